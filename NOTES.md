@@ -1,0 +1,34 @@
+# Notes
+
+## Open questions
+- **Is an episode's title a spoiler?** Viewers need something to check off, so everyone who is signed in sees every episode's number and title on the checklist. Writers are told so. Entries and searches never use the title of an episode that isn't checked off.
+- **What if a viewer skips the middle of a chain?** Say C disproves B, and B disproved A. To cross out A through B would make the entry depend on B's episode, which this viewer hasn't seen. So A is crossed out only if C names it too. The form ticks A along with B, and warns the writer if it's left out.
+- **What if a later twist shows that the first belief was right after all?** It stays crossed out, since a disproved belief never returns. The twist states it afresh.
+- **What if a viewer unchecks the episode that disproved a belief?** It's a fact for them again, since nothing may depend on an episode that isn't checked off.
+
+## Rules that must always hold
+Who may see and do what:
+- A **visitor** can only join or sign in.
+- A **viewer** sees the list of episodes, the airing orders, their own checklist and their own guide. Anyone who joins is a viewer.
+- A **writer** also sees the whole story. Only writers change episodes, characters, facts and airing orders.
+- An **admin** is a writer who also manages accounts. Nobody else sees an email address or gives a role.
+- Nobody sees or changes my checklist but me, not even an admin.
+
+What my guide shows:
+- No entry or search result depends on an episode that I haven't checked off.
+- A character whom I haven't met looks just like one who doesn't exist.
+- Two identities stay separate until I've seen their reveal, and then they're one entry.
+- A belief that I've seen disproved never returns as fact, whatever I watch next.
+
+What writers may save:
+- Every fact belongs to one episode that exists, and is about characters who exist.
+- Nobody is unmasked as themselves.
+- A fact only disproves a belief that comes before it in the story, and is about the same character. A correction that crossed from one name to another would hint that they're one person.
+- No two episodes have the same season and number.
+
+## Other rules
+- The story's order is by season, then number, then the order in which an episode's facts were written.
+- I meet a character, with their name and portrait, once I've checked off an episode that has a fact about them.
+- A joined entry goes by the name of the one behind the mask, and either name's address opens it.
+- An unmasking can be disproved too. The entries then come apart, and both show it crossed out.
+- If I see a correction before the belief that it disproves, it reads as a plain fact. The belief later arrives already crossed out.
