@@ -23,7 +23,8 @@ fn id_of(staff: TestClient, name: Str) -> Text {
 test "an admin invites someone as a writer, demotes them, and disables them"
     with scenarios, test_tabs {
   play(() => {
-    (office, since) = (signed_in("admin").open_tab("/account"), checkpoint())
+    (office, since) = (signed_in("admin").open_tab("/"), checkpoint())
+    office.click("Account")
     office.click("People")
     office.type("Their name", "ann")
     office.type("Their email", "ann@example.com")
@@ -33,9 +34,11 @@ test "an admin invites someone as a writer, demotes them, and disables them"
 
     ann = signed_in("ann")
     expect ann.send(Server.episodes.list()).is_empty()
-    office.click("Make ann@example.com viewer")
+    office.click("Change ann@example.com")
+    office.click("Make viewer")
     expect ann.send(Server.episodes.list()) fails e and e.kind is :forbidden
-    office.click("Disable ann@example.com")
+    office.click("Change ann@example.com")
+    office.click("Disable")
     expect ann.send(Server.episodes.list()) fails e and e.kind is :signed_out
   })
 }

@@ -1,19 +1,14 @@
 // A user's own account.
-import ../../src/account
-import ./layout { Field, Layout }
+import /src/account
+import ./layout { Field, Shell }
 
-view AccountScreen() at "/account" in Layout {
-  live me = await Server.account.me()
+view AccountScreen() at "/account" in Shell {
   var is_changed = false
 
-  <title>"Your account"</title>
-  <nav class="row">
-    <a href="/">"Back"</a>
-    if @me.is_admin { <a href="/people">"People"</a> }
-  </nav>
-  <h1>"Your account"</h1>
+  <title>"Your password"</title>
+  <h1>"Your password"</h1>
   <form
-    class="card"
+    class="card short-form"
     on.submit={
       @is_changed = false
       await Server.account.change_password(form)

@@ -2,18 +2,19 @@
 // import that file here.
 import calls { CallError }
 import site
-import ./layout { Layout }
 import ./account_screen
-import ./writers/episodes_screen
+import ./guide_screen
+import ./layout { VisitorLayout }
 import ./people_screen
 import ./reset_screens
 import ./sign_in { SignInForm }
+import ./writers/episodes_screen
 
 const config = site.Config {}
 
 // This takes a screen's place if there's no such address, or if a query that the screen awaits is
 // refused.
-view ErrorPage(error: CallError) at else in Layout {
+view ErrorPage(error: CallError) at else in VisitorLayout {
   // If a session has just ended, the layout is already offering a sign-in.
   if error.kind is :signed_out and not Server.session_ended {
     <SignInForm/>

@@ -1,17 +1,9 @@
 // The writers' list of episodes.
-import /src/account
 import /src/episodes
-import ../layout { Field, Layout }
+import ../layout { Field }
+import ./room { WritersRoom }
 
-view Home() at "/" in Layout {
-  live me = await Server.account.me()
-
-  <h1>"Hello, {@me.name}"</h1>
-  if @me.is_writer { <a href="/writers/episodes">"Writers' room"</a> }
-  <button on.click={Server.sign_out("/")}>"Sign out"</button>
-}
-
-view EpisodesScreen() at "/writers/episodes" in Layout {
+view EpisodesScreen() at "/writers/episodes" in WritersRoom {
   live listed = await Server.episodes.list()
 
   <h1>"Episodes"</h1>

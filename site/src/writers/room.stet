@@ -1,0 +1,19 @@
+// The frame of the writers' room.
+import icons { Icon }
+import ../layout { Shell, section }
+
+pub view WritersRoom(children: view()) in Shell {
+  <div class="room-bar">
+    <nav aria-label="Writers' room">
+      <RoomLink to="episodes" label="Episodes"/>
+    </nav>
+    <span class="badge warning wide-only"><Icon name={icons.triangle_alert}/>"Spoilers ahead"</span>
+  </div>
+  children()
+}
+
+view RoomLink(to: Str, label: Str) {
+  <a href="/writers/{to}" aria-current={if section(1) == to { "page" }}>
+    {label}
+  </a>
+}
