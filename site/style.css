@@ -21,6 +21,8 @@ h1, h2, h3, p { overflow-wrap: anywhere }
 .room-bar a { padding-block: 0.6rem; border-bottom: 3px solid transparent; color: var(--muted-foreground); font-weight: 600; text-decoration: none; white-space: nowrap }
 .room-bar a[aria-current] { border-color: var(--primary); color: var(--foreground) }
 
+.episode-code { padding: 0.1em 0.5em; border-radius: 0.5em; background: var(--muted); color: var(--foreground); font-size: 0.78rem; font-weight: 700; white-space: nowrap }
+.pair { display: grid; grid-template-columns: 1fr 1fr; gap: 1rem }
 .short-form { max-width: 28rem }
 
 .sign-in { width: 100%; max-width: 24rem; margin-inline: auto }

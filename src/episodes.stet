@@ -1,16 +1,49 @@
 // The writers' list of episodes.
-import calls
+import calls { Edit, Seen }
+import fields
 import server/backend { Staff, Tx }
 import ./access
 import ./state { SavedEpisode, State }
-import ./story { Episode, EpisodeDetails }
+import /share/story { Episode, EpisodeDetails }
 
-export query list(_: Staff, db: State) -> List<Episode> { access.episodes(db) }
+// `position` is the episode's place in the story, which the table sorts by.
+pub data EpisodeRow { id: Text, position: Int, season: Int, number: Int, code: Text, title: Text }
+
+pub EpisodeRow is fields.Fields
+
+export query list(_: Staff, db: State) -> List<EpisodeRow> {
+  var rows = List<EpisodeRow>()
+  for position, episode in access.episodes(db) {
+    Episode { id, season, number, title } = episode
+    rows.push(EpisodeRow { id, position, season, number, code: episode.code(), title })
+  }
+
+  rows
+}
+
+export query one(_: Staff, db: State, id: Text) -> Episode { access.episode(db, id) }
 
 export mutation add(_: Staff, edit db: State, edit tx: Tx, details: EpisodeDetails) -> Text {
   id = state.new_id(edit tx)
   save(edit db, id, details)
   id
+}
+
+export mutation update(
+  _: Staff,
+  edit db: State,
+  id: Text,
+  change: Edit<EpisodeDetails>,
+) -> EpisodeDetails {
+  details = change.over(access.episode(db, id).details())
+  save(edit db, id, details)
+  details
+}
+
+export mutation delete(_: Staff, edit db: State, seen: Seen<Episode>) {
+  id = seen.value.id
+  seen.check_unchanged(access.episode(db, id))
+  db.episodes.remove(id)
 }
 
 fn save(edit db: State, id: Str, details: EpisodeDetails) {

@@ -6,7 +6,7 @@ import server/members
 import server/saved_state
 import server/store
 import ./roles { Role }
-import ./story { EpisodeNumber, Season, Title }
+import /share/story { EpisodeNumber, Season, Title }
 
 // A form shows the message that follows each `where`.
 pub type UserName = Text

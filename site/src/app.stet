@@ -9,6 +9,7 @@ import ./people_screen
 import ./reset_screens
 import ./sign_in { SignInForm }
 import ./writers/episodes_screen
+import ./writers/script_screen
 
 const config = site.Config {}
 

@@ -1,19 +1,51 @@
 // The writers' list of episodes.
+import icons { Icon }
+import extra/data_table { DataTable }
 import /src/episodes
-import ../layout { Field }
+import ./episode_forms { NewEpisodeDialog }
 import ./room { WritersRoom }
 
 view EpisodesScreen() at "/writers/episodes" in WritersRoom {
-  live listed = await Server.episodes.list()
+  live rows = await Server.episodes.list()
+  live columns = [
+    data_table.column("position", "Episode", width: 120, also_shows: ["code"]),
+    data_table.column("title", "Title"),
+  ]
+  live table = data_table.table(@rows, row => row.id, @columns, default_sort: "position")
+  var is_adding = false
 
-  <h1>"Episodes"</h1>
-  <ul class="list">
-    for episode in @listed { <li>{episode.title}</li> }
-  </ul>
-  <form on.submit={_ = await Server.episodes.add(form)}>
-    <Field label="Title" name="title" required/>
-    <Field label="Season" name="season" type="number" required/>
-    <Field label="Number" name="number" type="number" required/>
-    <button class="primary">"Add"</button>
-  </form>
+  <title>"Episodes"</title>
+  <header>
+    <hgroup>
+      <h1>"Episodes"</h1>
+      <p>"Open one to write down what it reveals."</p>
+    </hgroup>
+    <button class="primary" on.click={@is_adding = true}>
+      <Icon name={icons.plus}/>"New episode"
+    </button>
+  </header>
+  if @rows.is_empty() {
+    <div class="empty">
+      <h2>"Once upon a time…"</h2>
+      <p>"Add your first episode to begin the story."</p>
+    </div>
+  } else {
+    <DataTable table={@table} label="All episodes">
+      view cell(row, field) {
+        match field {
+          "position" => <span class="episode-code">{row.code}</span>
+          "title" => <a class="row-link" href="/writers/episodes/{row.id}">{row.title}</a>
+          else => "{@table.cell_text(row, field)}"
+        }
+      }
+    </DataTable>
+  }
+  if @is_adding {
+    latest = @rows.last()
+    <NewEpisodeDialog
+      season={latest?.season else 1}
+      number={(latest?.number else 0) + 1}
+      on.close={@is_adding = false}
+    />
+  }
 }

@@ -17,3 +17,10 @@ view RoomLink(to: Str, label: Str) {
     {label}
   </a>
 }
+
+pub view FormButtons(submit: Str, on.cancel) {
+  <footer>
+    <button type="button" on.click={on.cancel()}>"Cancel"</button>
+    <button class="primary">{submit}</button>
+  </footer>
+}

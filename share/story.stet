@@ -10,3 +10,9 @@ pub data EpisodeDetails { season: Season, number: EpisodeNumber, title: Title }
 
 // All that a viewer may know of an episode before they've seen it.
 pub data Episode { key id: Text, season: Season, number: EpisodeNumber, title: Title }
+
+pub fn Episode.code(self) -> Text { "S{@season} E{@number}" }
+
+pub fn Episode.details(self) -> EpisodeDetails {
+  EpisodeDetails { season: @season, number: @number, title: @title }
+}

@@ -1,0 +1,54 @@
+// The dialogs that add an episode and edit one.
+import editing { Draft }
+import router
+import widgets/dialog { Dialog }
+import /share/story { Episode }
+import /src/episodes
+import ../layout { Field }
+import ./room { FormButtons }
+
+const title_hint = "Every viewer sees titles on their checklist, so keep secrets out of them."
+
+pub view NewEpisodeDialog(season: Int, number: Int, on.close) {
+  <Dialog aria-label="Add an episode" on.close={on.close()}>
+    <form
+      on.submit={
+        id = await Server.episodes.add(form)
+        router.push("/writers/episodes/{id}")
+      }
+    >
+      <h2>"Add an episode"</h2>
+      <Field label="Title" name="title" required autofocus autocomplete="off"/>
+      <small class="muted">{title_hint}</small>
+      <div class="pair">
+        <Field label="Season" name="season" type="number" value="{season}" required/>
+        <Field label="Number" name="number" type="number" value="{number}" required/>
+      </div>
+      <FormButtons submit="Add episode" on.cancel={on.close()}/>
+    </form>
+  </Dialog>
+}
+
+pub view EditEpisodeDialog(episode: Episode, on.close) {
+  var draft = Draft.of(episode.details())
+
+  <Dialog aria-label="Edit this episode" on.close={on.close()}>
+    <form
+      edits={edit @draft}
+      key={episode.id}
+      on.submit={
+        await Server.episodes.update(episode.id, form)
+        on.close()
+      }
+    >
+      <h2>"Edit this episode"</h2>
+      <Field label="Title" value={edit @draft.title} required autofocus/>
+      <small class="muted">{title_hint}</small>
+      <div class="pair">
+        <Field label="Season" type="number" value={edit @draft.season} required/>
+        <Field label="Number" type="number" value={edit @draft.number} required/>
+      </div>
+      <FormButtons submit="Save" on.cancel={on.close()}/>
+    </form>
+  </Dialog>
+}
