@@ -25,6 +25,15 @@ h1, h2, h3, p { overflow-wrap: anywhere }
 .pair { display: grid; grid-template-columns: 1fr 1fr; gap: 1rem }
 .short-form { max-width: 28rem }
 
+.portrait { flex: none; width: var(--portrait, 3rem); height: var(--portrait, 3rem); border: 2px solid var(--ink); border-radius: 50% }
+
+.welcome { display: grid; gap: 0.75rem; justify-items: center; padding-top: 4vh; text-align: center }
+.welcome p { max-width: 30rem; color: var(--muted-foreground); font-size: 1.1rem }
+.strangers { --portrait: clamp(3.6rem, 16vw, 5.5rem); display: flex; align-items: center }
+.strangers .portrait { margin-inline: -0.25rem; rotate: -7deg }
+.strangers .portrait:nth-child(even) { rotate: 7deg }
+.strangers .portrait:nth-child(3) { z-index: 1; scale: 1.25; rotate: 0deg }
+
 .sign-in { width: 100%; max-width: 24rem; margin-inline: auto }
 .signed-out { visibility: hidden }
 .sign-in-again { width: 26rem; border: 0; background: none; box-shadow: none }

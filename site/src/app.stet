@@ -7,7 +7,7 @@ import ./guide_screen
 import ./layout { VisitorLayout }
 import ./people_screen
 import ./reset_screens
-import ./sign_in { SignInForm }
+import ./welcome { Welcome }
 import ./writers/episodes_screen
 import ./writers/script_screen
 
@@ -18,7 +18,7 @@ const config = site.Config {}
 view ErrorPage(error: CallError) at else in VisitorLayout {
   // If a session has just ended, the layout is already offering a sign-in.
   if error.kind is :signed_out and not Server.session_ended {
-    <SignInForm/>
+    <Welcome/>
   } else {
     <h1>{error.message}</h1>
     <a href="/">"Back to your guide"</a>
