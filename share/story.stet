@@ -1,4 +1,5 @@
 // What the writers enter. A form shows the message that follows each `where`.
+import ./look { Look, plain_look }
 
 pub type Season = Int where 1 <= it <= 99, "Enter a season from 1 to 99."
 pub type EpisodeNumber = Int where 1 <= it <= 9_999, "Enter a number from 1 to 9,999."
@@ -16,3 +17,13 @@ pub fn Episode.code(self) -> Text { "S{@season} E{@number}" }
 pub fn Episode.details(self) -> EpisodeDetails {
   EpisodeDetails { season: @season, number: @number, title: @title }
 }
+
+pub type CharacterName = Text
+  where not it.is_blank() and it.char_count() <= 60, "Enter a name of up to 60 characters."
+
+pub data CharacterDetails { name: CharacterName, look: Look = plain_look }
+
+// One name that someone goes by. A hero and their secret identity are two characters.
+pub data Character { key id: Text, name: CharacterName, look: Look }
+
+pub fn Character.details(self) -> CharacterDetails { CharacterDetails { name: @name, look: @look } }

@@ -10,6 +10,8 @@
   /* The cartoon's own colors, which are the same in light and dark. */
   --ink: #2b2150;
   --sun: #ffd84d;
+
+  --outline: light-dark(var(--ink), #5d5385);
 }
 
 h1 { font-size: clamp(1.6rem, 4vw, 2.2rem); font-weight: 800 }
@@ -26,6 +28,17 @@ h1, h2, h3, p { overflow-wrap: anywhere }
 .short-form { max-width: 28rem }
 
 .portrait { flex: none; width: var(--portrait, 3rem); height: var(--portrait, 3rem); border: 2px solid var(--ink); border-radius: 50% }
+
+.with-portrait { --portrait: 4.5rem }
+.mirror { --portrait: 7.5rem; display: flex; justify-content: center }
+.look-choices { --column-width: 6rem; --gap: 0.75rem }
+
+/* A card that's a link, with a comic book's hard shadow. */
+.tile { height: 100%; border: 2px solid var(--outline); border-radius: 1.1rem; background: var(--card); box-shadow: 0 4px 0 var(--outline); color: inherit; text-decoration: none; transition: translate 0.12s }
+.tile:hover { translate: 0 -3px }
+
+.cast { --portrait: 5.5rem; display: grid; grid-template-columns: repeat(auto-fill, minmax(9.5rem, 1fr)); gap: 1.25rem 1rem; padding: 0; list-style: none }
+.cast a { display: grid; align-content: start; justify-items: center; gap: 0.5rem; padding: 1rem 0.5rem; font-weight: 700; text-align: center; overflow-wrap: anywhere }
 
 .welcome { display: grid; gap: 0.75rem; justify-items: center; padding-top: 4vh; text-align: center }
 .welcome p { max-width: 30rem; color: var(--muted-foreground); font-size: 1.1rem }

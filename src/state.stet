@@ -6,7 +6,8 @@ import server/members
 import server/saved_state
 import server/store
 import ./roles { Role }
-import /share/story { EpisodeNumber, Season, Title }
+import /share/look { Look }
+import /share/story { CharacterName, EpisodeNumber, Season, Title }
 
 // A form shows the message that follows each `where`.
 pub type UserName = Text
@@ -22,9 +23,12 @@ pub EpisodeIndexes is store.Indexes<Text, SavedEpisode> {
   }
 }
 
+pub data SavedCharacter { name: CharacterName, look: Look }
+
 pub type State {
   pub names: store.Table<Text, UserName> = store.Table(),  // by user id
   pub episodes: store.Table<Text, SavedEpisode, store.InMemory, EpisodeIndexes> = store.Table(),
+  pub characters: store.Table<Text, SavedCharacter> = store.Table(),
 }
 
 pub State is store.Tables
@@ -49,7 +53,7 @@ pub State is saved_state.Stored {
 
   // This runs after every change. If a rule is broken, nothing is saved.
   fn rules(before: State, after: State, edit tx: saved_state.Tx) {
-    State { names, episodes } = after
+    State { names, episodes, characters } = after
 
     only_own_name = names.all_changes(before.names, (member_id, _, _) => member_id == tx.user_id)
     tx.guard_rule(
@@ -58,6 +62,7 @@ pub State is saved_state.Stored {
     )
 
     is_same_story = episodes.all_changes(before.episodes, (_, _, _) => false)
+      and characters.all_changes(before.characters, (_, _, _) => false)
     kept_story =
       tx.keeps_rule("only writers change the story", is_same_story or tx.role >= Role.writer.rank())
     proved require kept_story

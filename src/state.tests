@@ -1,6 +1,8 @@
 // These tests break each rule on purpose. The mutations never do, so nothing else would notice if
 // one were weakened.
+import /share/look { plain_look }
 
+const pip = SavedCharacter { name: "Pip", look: plain_look }
 const pilot = SavedEpisode { season: 1, number: 1, title: "Pilot" }
 
 fn sample_state() -> State {
@@ -31,4 +33,5 @@ test "only writers change the story" {
   expect is_only_for_writers(db => db.episodes.put("pilot", SavedEpisode { ..pilot, title: "New" }))
 
   expect is_only_for_writers(db => db.episodes.put("next", SavedEpisode { ..pilot, number: 2 }))
+  expect is_only_for_writers(db => db.characters.put("new", pip))
 }

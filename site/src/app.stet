@@ -8,6 +8,7 @@ import ./layout { VisitorLayout }
 import ./people_screen
 import ./reset_screens
 import ./welcome { Welcome }
+import ./writers/cast_screens
 import ./writers/episodes_screen
 import ./writers/script_screen
 
