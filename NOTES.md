@@ -32,3 +32,5 @@ What writers may save:
 - A joined entry goes by the name of the one behind the mask, and either name's address opens it.
 - An unmasking can be disproved too. The entries then come apart, and both show it crossed out.
 - If I see a correction before the belief that it disproves, it reads as a plain fact. The belief later arrives already crossed out.
+- An episode or a character can't be deleted while it has facts, and nor can a belief while a fact disproves it.
+- No two characters have the same name.

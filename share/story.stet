@@ -27,3 +27,39 @@ pub data CharacterDetails { name: CharacterName, look: Look = plain_look }
 pub data Character { key id: Text, name: CharacterName, look: Look }
 
 pub fn Character.details(self) -> CharacterDetails { CharacterDetails { name: @name, look: @look } }
+
+pub type FactText = Text
+  where not it.is_blank() and it.char_count() <= 400, "Say what we learn, in up to 400 characters."
+
+pub data FactDetails {
+  episode_id: Text,
+  character_id: Text,
+  text: FactText,
+  really_id: Text? = none,
+  disproves: List<Text> = [],
+}
+
+// If `really` is there, this fact shows that `about` is that character in disguise. Only writers
+// are sent one, since `disproves` would tell a viewer of beliefs that they haven't come across.
+pub data Fact {
+  key id: Text,
+  episode: Episode,
+  about: Character,
+  text: FactText,
+  really: Character? = none,
+  disproves: List<Text> = [],
+}
+
+pub fn Fact.names(self, character_id: Str) -> Bool {
+  @about.id == character_id or (@really is some(other) and other.id == character_id)
+}
+
+pub fn Fact.details(self) -> FactDetails {
+  FactDetails {
+    episode_id: @episode.id,
+    character_id: @about.id,
+    text: @text,
+    really_id: @really?.id,
+    disproves: @disproves,
+  }
+}

@@ -4,7 +4,10 @@ import calls
 import text_search
 import server/backend { Staff }
 import ./state { SavedCharacter, SavedEpisode, State }
-import /share/story { Character, Episode }
+import /share/story { Character, Episode, Fact }
+import ./continuity
+
+// ## Episodes
 
 // Every episode, in the story's order. Anyone who is signed in may see these.
 pub fn episodes(db: State) -> List<Episode> {
@@ -19,6 +22,8 @@ fn shown_episode(id: Str, saved: SavedEpisode) -> Episode {
   Episode { id, season: saved.season, number: saved.number, title: saved.title }
 }
 
+// ## Characters
+
 // In the order of their names.
 pub fn whole_cast(db: State, _writer: Staff) -> List<Character> {
   everyone = db.characters.all().map(row => shown_character(row.key(), row.value()))
@@ -32,4 +37,52 @@ pub fn character(db: State, _writer: Staff, id: Str) -> Character {
 
 fn shown_character(id: Str, saved: SavedCharacter) -> Character {
   Character { id, name: saved.name, look: saved.look }
+}
+
+// ## Facts
+
+pub fn all_facts(db: State, _writer: Staff) -> List<Fact> {
+  facts_from(db, db.episodes.all().keys())
+}
+
+pub fn fact(db: State, writer: Staff, id: Str) -> Fact {
+  all_facts(db, writer).first_where(it => it.id == id)
+    else fail calls.not_found("That fact has been removed.")
+}
+
+pub fn script(db: State, _writer: Staff, episode_id: Str) -> List<continuity.SavedFact> {
+  chapter(db, episode_id)?.facts else fail calls.not_found("That episode has been removed.")
+}
+
+data Chapter { episode: Episode, facts: List<continuity.SavedFact> }
+
+fn chapter(db: State, id: Str) -> Chapter? {
+  Chapter { episode: shown_episode(id, try db.episodes.get(id)), facts: db.open_script(id) }
+}
+
+// What these episodes reveal, in the story's order. Rows are only fetched by their ids, so no other
+// episode is read, and nor is a character that these don't name.
+fn facts_from(db: State, episode_ids: [Text]) -> List<Fact> {
+  chapters = episode_ids.map(id => chapter(db, id))
+  in_story_order(chapters).map(((source, saved)) => shown_fact(db, source, saved))
+}
+
+fn in_story_order(chapters: [Chapter?]) -> List<(Episode, continuity.SavedFact)> {
+  found = chapters.filter_map(it => it).sorted_by(it => (it.episode.season, it.episode.number))
+  found.flat_map(it => it.facts.map(saved => (it.episode, saved)))
+}
+
+fn shown_fact(db: State, source: Episode, saved: continuity.SavedFact) -> Fact {
+  Fact {
+    id: saved.id,
+    episode: source,
+    about: named_character(db, saved.character_id),
+    text: saved.text,
+    really: if saved.really_id is some(id) { named_character(db, id) } else { none },
+    disproves: saved.disproves,
+  }
+}
+
+fn named_character(db: State, id: Str) -> Character {
+  shown_character(id, db.characters.get(id) else panic("an invariant keeps a fact's characters"))
 }

@@ -32,6 +32,12 @@ export mutation update(
 export mutation delete(writer: Staff, edit db: State, seen: Seen<Character>) {
   id = seen.value.id
   seen.check_unchanged(access.character(db, writer, id))
+  if access.all_facts(db, writer).first_where(it => it.names(id)) is some(fact) {
+    fail calls.invalid(
+      "A fact in “{fact.episode.title}” is about this character. Delete their facts first."
+    )
+  }
+
   db.characters.remove(id)
 }
 

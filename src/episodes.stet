@@ -37,12 +37,21 @@ export mutation update(
 ) -> EpisodeDetails {
   details = change.over(access.episode(db, id).details())
   save(edit db, id, details)
+  if not db.has_continuity() {
+    fail calls.invalid("That would put a belief after the fact that disproves it.", field: "number")
+  }
+
   details
 }
 
-export mutation delete(_: Staff, edit db: State, seen: Seen<Episode>) {
+export mutation delete(writer: Staff, edit db: State, seen: Seen<Episode>) {
   id = seen.value.id
   seen.check_unchanged(access.episode(db, id))
+  if not access.script(db, writer, id).is_empty() {
+    fail calls.invalid("This episode still reveals some facts. Move or delete them first.")
+  }
+
+  db.scripts.remove(id)
   db.episodes.remove(id)
 }
 

@@ -5,6 +5,7 @@ import ./account
 import ./account_mail
 import ./cast
 import ./episodes
+import ./facts
 import ./people
 import ./reset
 import ./state { database }
@@ -21,6 +22,7 @@ pub fn add(edit router: backend.Router) {
   account.add_routes(edit router)
   cast.add_routes(edit router)
   episodes.add_routes(edit router)
+  facts.add_routes(edit router)
   people.add_routes(edit router)
   reset.add_routes(edit router)
   backend.add_sign_out(edit router, database)

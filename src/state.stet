@@ -3,8 +3,10 @@
 import codec
 import sha256
 import server/members
+import server/private_rows { Private }
 import server/saved_state
 import server/store
+import ./continuity { SavedFact }
 import ./roles { Role }
 import /share/look { Look }
 import /share/story { CharacterName, EpisodeNumber, Season, Title }
@@ -25,10 +27,16 @@ pub EpisodeIndexes is store.Indexes<Text, SavedEpisode> {
 
 pub data SavedCharacter { name: CharacterName, look: Look }
 
+// All that one episode reveals, in the order that it was written.
+pub data Script { facts: List<SavedFact> }
+
 pub type State {
   pub names: store.Table<Text, UserName> = store.Table(),  // by user id
   pub episodes: store.Table<Text, SavedEpisode, store.InMemory, EpisodeIndexes> = store.Table(),
   pub characters: store.Table<Text, SavedCharacter> = store.Table(),
+
+  // By episode id. A script's owner is its episode, and main.stet lists what may look inside.
+  pub scripts: store.Table<Text, Private<Script>> = store.Table(),
 }
 
 pub State is store.Tables
@@ -53,7 +61,7 @@ pub State is saved_state.Stored {
 
   // This runs after every change. If a rule is broken, nothing is saved.
   fn rules(before: State, after: State, edit tx: saved_state.Tx) {
-    State { names, episodes, characters } = after
+    State { names, episodes: _, characters: _, scripts: _ } = after
 
     only_own_name = names.all_changes(before.names, (member_id, _, _) => member_id == tx.user_id)
     tx.guard_rule(
@@ -61,12 +69,47 @@ pub State is saved_state.Stored {
       only_own_name or tx.role >= Role.admin.rank(),
     )
 
-    is_same_story = episodes.all_changes(before.episodes, (_, _, _) => false)
-      and characters.all_changes(before.characters, (_, _, _) => false)
-    kept_story =
-      tx.keeps_rule("only writers change the story", is_same_story or tx.role >= Role.writer.rank())
+    by_writer = tx.role >= Role.writer.rank() or after.has_same_story(before)
+    kept_story = tx.keeps_rule("only writers change the story", by_writer)
     proved require kept_story
   }
+
+  // A release also tests these on the rows that it starts with.
+  fn invariants(before: State, after: State, edit checks: saved_state.Checks) {
+    if after.has_same_story(before) { return }
+
+    checks.guard_rule(
+      "every fact belongs to an episode that exists",
+      after.scripts.all().keys().all(id => after.episodes.has(id)),
+    )
+    checks.guard_rule("every fact is about characters who exist", after.has_whole_cast())
+    checks.guard_rule(
+      "a fact only disproves an earlier belief about the same character",
+      after.has_continuity(),
+    )
+  }
+}
+
+fn State.has_same_story(self, before: State) -> Bool {
+  @episodes.all_changes(before.episodes, (_, _, _) => false)
+    and @characters.all_changes(before.characters, (_, _, _) => false)
+    and @scripts.all_changes(before.scripts, (_, _, _) => false)
+}
+
+fn State.has_whole_cast(self) -> Bool {
+  @facts_in_order().all(fact => fact.character_ids().all(id => @characters.has(id)))
+}
+
+pub fn State.has_continuity(self) -> Bool { continuity.holds(@facts_in_order()) }
+
+fn State.facts_in_order(self) -> List<SavedFact> {
+  @episodes.all_by(it => it.place).keys().flat_map(id => @open_script(id))
+}
+
+// This doesn't ask who wants to know, so main.stet lists its callers.
+pub fn State.open_script(self, episode_id: Str) -> List<SavedFact> {
+  stored = @scripts.get(episode_id) else return []
+  stored.read(private_rows.read_as(episode_id))?.facts else []
 }
 
 // The store's own ids begin with a counter, whose gaps would tell a viewer how much is hidden.

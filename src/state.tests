@@ -4,11 +4,21 @@ import /share/look { plain_look }
 
 const pip = SavedCharacter { name: "Pip", look: plain_look }
 const pilot = SavedEpisode { season: 1, number: 1, title: "Pilot" }
+const belief = SavedFact { id: "belief", character_id: "pip", text: "Can't swim." }
+const twist = SavedFact { id: "twist", character_id: "pip", text: "Swims.", disproves: ["belief"] }
 
 fn sample_state() -> State {
   var sample = State {}
   sample.episodes.insert("pilot", pilot)
+  sample.episodes.insert("finale", SavedEpisode { ..pilot, number: 9 })
+  for id in ["pip", "comet"] { sample.characters.insert(id, pip) }
+  write(edit sample, "pilot", [belief])
+  write(edit sample, "finale", [twist])
   sample
+}
+
+fn write(edit db: State, episode_id: Str, facts: List<SavedFact>) {
+  db.scripts.put(episode_id, Private(episode_id, Script { facts }))
 }
 
 fn is_allowed(user_id: Str, role: Role, make_edit: fn(edit State)) -> Bool {
@@ -34,4 +44,24 @@ test "only writers change the story" {
 
   expect is_only_for_writers(db => db.episodes.put("next", SavedEpisode { ..pilot, number: 2 }))
   expect is_only_for_writers(db => db.characters.put("new", pip))
+  expect is_only_for_writers(db => write(edit db, "finale", []))
+}
+
+test "a fact's episode and characters exist" {
+  expect not is_allowed("wren", :writer, db => db.episodes.remove("finale"))
+  expect not is_allowed("wren", :writer, db => db.characters.remove("pip"))
+  expect is_allowed("wren", :writer, db => db.characters.remove("comet"))
+  unmasking = SavedFact { ..twist, really_id: "nobody" }
+  expect not is_allowed("wren", :writer, db => write(edit db, "finale", [unmasking]))
+}
+
+test "a fact only disproves an earlier belief about the same character" {
+  wrong =
+    each(SavedFact { ..twist, character_id: "comet" }, SavedFact { ..twist, disproves: ["twist"] })
+  expect not is_allowed("wren", :writer, db => write(edit db, "finale", [wrong]))
+  expect not is_allowed("wren", :writer, db => write(edit db, "pilot", []))
+  expect not is_allowed("wren", :writer, db => db.episodes.put("pilot", SavedEpisode {
+    ..pilot,
+    season: 2,
+  }))
 }

@@ -6,6 +6,7 @@ pub view WritersRoom(children: view()) in Shell {
   <div class="room-bar">
     <nav aria-label="Writers' room">
       <RoomLink to="episodes" label="Episodes"/>
+      <RoomLink to="cast" label="Cast"/>
     </nav>
     <span class="badge warning wide-only"><Icon name={icons.triangle_alert}/>"Spoilers ahead"</span>
   </div>

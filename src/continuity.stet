@@ -1,0 +1,39 @@
+// A fact as it's saved, and the rule about what one may disprove.
+import /share/story { FactText }
+
+// `really_id` makes this an unmasking, and `disproves` has the ids of other facts.
+pub data SavedFact {
+  id: Text,
+  character_id: Text,
+  text: FactText,
+  really_id: Text? = none,
+  disproves: List<Text> = [],
+} where really_id != some(character_id)
+
+pub fn SavedFact.character_ids(self) -> List<Text> {
+  if @really_id is some(other_id) { [@character_id, other_id] } else { [@character_id] }
+}
+
+// Whether each fact disproves only earlier ones that name its own character. `facts` is in the
+// story's order.
+pub fn holds(facts: [SavedFact]) -> Bool {
+  claim result == every i in 0..facts.size {
+    every id in facts[i].disproves { is_belief_about(facts[..i], id, facts[i].character_id) }
+  }
+
+  var beliefs = Set<(Text, Text)>()
+  for fact in facts {
+    if fact.disproves.any(id => not beliefs.has((id, fact.character_id))) { return false }
+    beliefs.add((fact.id, fact.character_id))
+    if fact.really_id is some(other_id) { beliefs.add((fact.id, other_id)) }
+  }
+
+  true
+}
+
+spec fn is_belief_about(earlier: [SavedFact], id: Text, character_id: Text) -> Bool {
+  any belief in earlier {
+    belief.id == id
+      and (belief.character_id == character_id or belief.really_id == some(character_id))
+  }
+}

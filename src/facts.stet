@@ -1,0 +1,71 @@
+// The writers' facts. Each is saved in the script of the episode that reveals it.
+import calls { Edit, Seen }
+import server/backend { Staff, Tx }
+import server/private_rows { Private }
+import /share/story { Fact, FactDetails }
+import ./access
+import ./continuity { SavedFact }
+import ./state { Script, State }
+
+export query in_episode(writer: Staff, db: State, episode_id: Text) -> List<Fact> {
+  access.all_facts(db, writer).filter(fact => fact.episode.id == episode_id)
+}
+
+export mutation add(writer: Staff, edit db: State, edit tx: Tx, details: FactDetails) -> Text {
+  id = state.new_id(edit tx)
+  save(edit db, writer, id, details)
+  if not db.has_continuity() {
+    fail calls.invalid("A fact can only disprove an earlier belief about the same character.")
+  }
+
+  id
+}
+
+export mutation update(
+  writer: Staff,
+  edit db: State,
+  id: Text,
+  change: Edit<FactDetails>,
+) -> FactDetails {
+  saved = access.fact(db, writer, id)
+  details = change.over(saved.details())
+  if details.episode_id != saved.episode.id { remove(edit db, writer, saved) }
+  save(edit db, writer, id, details)
+  if not db.has_continuity() {
+    fail calls.invalid(
+      "A belief has to come before the fact that disproves it, and be about the same character."
+    )
+  }
+
+  details
+}
+
+// If the disproof were dropped along with a belief, retyping that belief would make it true again.
+export mutation delete(writer: Staff, edit db: State, seen: Seen<Fact>) {
+  saved = access.fact(db, writer, seen.value.id)
+  seen.check_unchanged(saved)
+  remove(edit db, writer, saved)
+  if not db.has_continuity() {
+    fail calls.invalid("A later fact disproves this one. Edit or delete that first.")
+  }
+}
+
+fn save(edit db: State, writer: Staff, id: Str, details: FactDetails) {
+  FactDetails { episode_id, character_id, text, really_id, disproves } = details
+  if really_id == some(character_id) {
+    fail calls.invalid("Choose someone else to be behind the mask.", field: "really_id")
+  }
+
+  fact = SavedFact { id, character_id, text, really_id, disproves }
+  for named_id in fact.character_ids() { _ = access.character(db, writer, named_id) }
+
+  var facts = access.script(db, writer, episode_id)
+  if facts.find_where(it => it.id == id) is some(i) { facts[i] = fact } else { facts.push(fact) }
+  db.scripts.put(episode_id, Private(episode_id, Script { facts }))
+}
+
+fn remove(edit db: State, writer: Staff, fact: Fact) {
+  episode_id = fact.episode.id
+  facts = access.script(db, writer, episode_id).filter(it => it.id != fact.id)
+  db.scripts.put(episode_id, Private(episode_id, Script { facts }))
+}
