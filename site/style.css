@@ -40,6 +40,16 @@ h1, h2, h3, p { overflow-wrap: anywhere }
 .cast { --portrait: 5.5rem; display: grid; grid-template-columns: repeat(auto-fill, minmax(9.5rem, 1fr)); gap: 1.25rem 1rem; padding: 0; list-style: none }
 .cast a { display: grid; align-content: start; justify-items: center; gap: 0.5rem; padding: 1rem 0.5rem; font-weight: 700; text-align: center; overflow-wrap: anywhere }
 
+.threads { display: grid; gap: 0.75rem; padding: 0; list-style: none }
+.threads > li { display: flex; align-items: start; gap: 0.25rem; padding: 1rem }
+.threads > li > div { display: grid; flex: 1; gap: 0.25rem; justify-items: start; min-width: 0; margin-inline-start: 0.75rem }
+.threads h3 { font-size: 1rem }
+.threads h3 a { color: inherit; text-decoration: none }
+.threads > li > div > small { display: flex; gap: 0.4rem }
+.threads small svg { flex: none; margin-top: 0.15em }
+.source { color: var(--muted-foreground); font-size: 0.85rem; text-decoration: none }
+a.source:hover, .threads h3 a:hover { text-decoration: underline }
+
 .welcome { display: grid; gap: 0.75rem; justify-items: center; padding-top: 4vh; text-align: center }
 .welcome p { max-width: 30rem; color: var(--muted-foreground); font-size: 1.1rem }
 .strangers { --portrait: clamp(3.6rem, 16vw, 5.5rem); display: flex; align-items: center }

@@ -5,7 +5,7 @@ import text_search
 import server/backend { Staff }
 import ./state { SavedCharacter, SavedEpisode, State }
 import /share/story { Character, Episode, Fact }
-import ./continuity
+import ./continuity { SavedFact }
 
 // ## Episodes
 
@@ -50,11 +50,11 @@ pub fn fact(db: State, writer: Staff, id: Str) -> Fact {
     else fail calls.not_found("That fact has been removed.")
 }
 
-pub fn script(db: State, _writer: Staff, episode_id: Str) -> List<continuity.SavedFact> {
+pub fn script(db: State, _writer: Staff, episode_id: Str) -> List<SavedFact> {
   chapter(db, episode_id)?.facts else fail calls.not_found("That episode has been removed.")
 }
 
-data Chapter { episode: Episode, facts: List<continuity.SavedFact> }
+data Chapter { episode: Episode, facts: List<SavedFact> }
 
 fn chapter(db: State, id: Str) -> Chapter? {
   Chapter { episode: shown_episode(id, try db.episodes.get(id)), facts: db.open_script(id) }
@@ -67,12 +67,12 @@ fn facts_from(db: State, episode_ids: [Text]) -> List<Fact> {
   in_story_order(chapters).map(((source, saved)) => shown_fact(db, source, saved))
 }
 
-fn in_story_order(chapters: [Chapter?]) -> List<(Episode, continuity.SavedFact)> {
+fn in_story_order(chapters: [Chapter?]) -> List<(Episode, SavedFact)> {
   found = chapters.filter_map(it => it).sorted_by(it => (it.episode.season, it.episode.number))
   found.flat_map(it => it.facts.map(saved => (it.episode, saved)))
 }
 
-fn shown_fact(db: State, source: Episode, saved: continuity.SavedFact) -> Fact {
+fn shown_fact(db: State, source: Episode, saved: SavedFact) -> Fact {
   Fact {
     id: saved.id,
     episode: source,

@@ -7,15 +7,36 @@ import ./state { SavedEpisode, State }
 import /share/story { Episode, EpisodeDetails }
 
 // `position` is the episode's place in the story, which the table sorts by.
-pub data EpisodeRow { id: Text, position: Int, season: Int, number: Int, code: Text, title: Text }
+pub data EpisodeRow {
+  id: Text,
+  position: Int,
+  season: Int,
+  number: Int,
+  code: Text,
+  title: Text,
+  facts: Int,
+  twists: Int,
+  unmaskings: Int,
+}
 
 pub EpisodeRow is fields.Fields
 
-export query list(_: Staff, db: State) -> List<EpisodeRow> {
+export query list(writer: Staff, db: State) -> List<EpisodeRow> {
   var rows = List<EpisodeRow>()
   for position, episode in access.episodes(db) {
     Episode { id, season, number, title } = episode
-    rows.push(EpisodeRow { id, position, season, number, code: episode.code(), title })
+    script = access.script(db, writer, id)
+    rows.push(EpisodeRow {
+      id,
+      position,
+      season,
+      number,
+      code: episode.code(),
+      title,
+      facts: script.size,
+      twists: script.count(it => not it.disproves.is_empty()),
+      unmaskings: script.count(it => it.really_id is not none),
+    })
   }
 
   rows

@@ -1,3 +1,4 @@
+import test_tabs { css }
 import server/scenarios { TestClient }
 import /share/story { EpisodeDetails }
 import ./account { signed_in }
@@ -53,7 +54,7 @@ test "nothing that a twist rests on can be deleted, or moved after it" {
     _ = add_fact(writer, second, pip, "Flies.", disproves: [
       add_fact(writer, first, pip, "Can't fly."),
     ])
-    belief = copy writer.send(Server.facts.in_episode(first))[0]
+    belief = copy writer.send(Server.facts.in_episode(first))[0].fact
 
     expect writer.send(Server.facts.delete(Seen.of(belief))) fails e
       and e.message.contains("A later fact disproves")
@@ -70,5 +71,40 @@ test "nothing that a twist rests on can be deleted, or moved after it" {
     expect writer.send(Server.episodes.update(first, renumbering)) fails e
       and e.message.contains("would put a belief after")
     expect writer.send(Server.facts.in_episode(first)).size == 1
+  })
+}
+
+// ## Through the page
+
+test "writers see what each fact is tied to, and each episode's counts" with test_tabs {
+  play(() => {
+    writer = signed_in("admin")
+    (first, second) = (add_episode(writer, 1, "First"), add_episode(writer, 2, "Second"))
+    (pip, comet) = (add_character(writer, "Pip"), add_character(writer, "Comet"))
+    six = add_fact(writer, first, pip, "Is six.")
+    seven = add_fact(writer, second, pip, "Is seven.", disproves: [six])
+    _ = add_fact(writer, second, pip, "Is eight.", disproves: [seven])
+    _ = add_fact(writer, second, comet, "The mask slips.", really_id: pip)
+
+    tab = writer.open_tab("/writers/episodes")
+    expect tab.texts(css("td"))
+      == ["S1 E1", "First", "1", "0", "0", "S1 E2", "Second", "3", "2", "1"]
+    tab.visit("/writers/cast/{pip}")
+    expect tab.texts(css(".threads h3")) == ["Pip", "Pip", "Pip", "Comet is really Pip"]
+    expect tab.texts(css(".threads small")) == [
+      "Disproved in S1 E2",
+      "Disproves “Is six.” (S1 E1)",
+      "Disproved in S1 E2",
+      "Disproves “Is seven.” (S1 E2)",
+      "Viewers who skip ahead to this will still believe “Is six.” (S1 E1)",
+    ]
+
+    tab.visit("/writers/episodes/{second}")
+    tab.click("Delete: Is seven.")
+    tab.click("Delete")
+    expect tab.has_text(css("body"), "A later fact disproves this one.")
+    tab.click("Delete: Is eight.")
+    tab.click("Delete")
+    expect tab.texts(css(".threads p")) == ["Is seven.", "The mask slips."]
   })
 }

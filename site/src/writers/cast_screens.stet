@@ -5,8 +5,10 @@ import router
 import widgets/dialog
 import /share/story { Character }
 import /src/cast
+import /src/facts
 import ../portrait { Portrait }
 import ./character_forms { EditCharacterDialog, NewCharacterDialog }
+import ./fact_list { FactList }
 import ./room { WritersRoom }
 
 view CastScreen() at "/writers/cast" in WritersRoom {
@@ -38,8 +40,18 @@ view CastScreen() at "/writers/cast" in WritersRoom {
 
 view CharacterScreen(id: Text) at "/writers/cast/{id}" in WritersRoom {
   live character = await Server.cast.one(id)
+  live arc = await Server.facts.about(id)
 
   <CharacterHeader character={@character}/>
+  <section>
+    <header>
+      <h2>"Their whole story"</h2>
+    </header>
+    if @arc.is_empty() {
+      <p class="empty">"No viewer can meet {@character.name} until there's a fact about them."</p>
+    }
+    <FactList listed={@arc} shows_episodes={true}/>
+  </section>
 }
 
 view CharacterHeader(character: Character) {

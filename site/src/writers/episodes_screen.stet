@@ -10,6 +10,9 @@ view EpisodesScreen() at "/writers/episodes" in WritersRoom {
   live columns = [
     data_table.column("position", "Episode", width: 120, also_shows: ["code"]),
     data_table.column("title", "Title"),
+    data_table.column("facts", "Facts"),
+    data_table.column("twists", "Twists"),
+    data_table.column("unmaskings", "Unmaskings"),
   ]
   live table = data_table.table(@rows, row => row.id, @columns, default_sort: "position")
   var is_adding = false

@@ -5,13 +5,25 @@ import router
 import widgets/dialog
 import /share/story { Episode }
 import /src/episodes
+import /src/facts
 import ./episode_forms { EditEpisodeDialog }
+import ./fact_list { FactList }
 import ./room { WritersRoom }
 
 view ScriptScreen(id: Text) at "/writers/episodes/{id}" in WritersRoom {
   live episode = await Server.episodes.one(id)
+  live script = await Server.facts.in_episode(id)
 
   <EpisodeHeader episode={@episode}/>
+  <section>
+    <header>
+      <h2>"What it reveals"</h2>
+    </header>
+    if @script.is_empty() {
+      <p class="empty">"This episode doesn't reveal anything yet."</p>
+    }
+    <FactList listed={@script}/>
+  </section>
 }
 
 view EpisodeHeader(episode: Episode) {
