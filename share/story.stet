@@ -33,7 +33,7 @@ pub type FactText = Text
 
 pub data FactDetails {
   episode_id: Text,
-  character_id: Text,
+  character_id: Text?,
   text: FactText,
   really_id: Text? = none,
   disproves: List<Text> = [],

@@ -50,6 +50,11 @@ h1, h2, h3, p { overflow-wrap: anywhere }
 .source { color: var(--muted-foreground); font-size: 0.85rem; text-decoration: none }
 a.source:hover, .threads h3 a:hover { text-decoration: underline }
 
+.fact-dialog { width: 38rem }
+.fact-dialog [role=combobox] { width: 100% }
+.fact-subject { --column-width: 12rem; --gap: 1rem }
+.beliefs label { align-items: baseline; font-weight: 400 }
+
 .welcome { display: grid; gap: 0.75rem; justify-items: center; padding-top: 4vh; text-align: center }
 .welcome p { max-width: 30rem; color: var(--muted-foreground); font-size: 1.1rem }
 .strangers { --portrait: clamp(3.6rem, 16vw, 5.5rem); display: flex; align-items: center }

@@ -58,7 +58,9 @@ export mutation delete(writer: Staff, edit db: State, seen: Seen<Fact>) {
 }
 
 fn save(edit db: State, writer: Staff, id: Str, details: FactDetails) {
-  FactDetails { episode_id, character_id, text, really_id, disproves } = details
+  FactDetails { episode_id, text, really_id, disproves, .. } = details
+  character_id =
+    details.character_id else fail calls.invalid("Choose who this is about.", field: "character_id")
   if really_id == some(character_id) {
     fail calls.invalid("Choose someone else to be behind the mask.", field: "really_id")
   }

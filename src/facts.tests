@@ -108,3 +108,53 @@ test "writers see what each fact is tied to, and each episode's counts" with tes
     expect tab.texts(css(".threads p")) == ["Is seven.", "The mask slips."]
   })
 }
+
+test "a writer enters a twist, and the whole chain behind it is ticked" with test_tabs {
+  play(() => {
+    writer = signed_in("admin")
+    ids = [1, 2, 3, 4].map(number => add_episode(writer, number, "Part {number}"))
+    (pip, comet) = (add_character(writer, "Pip"), add_character(writer, "Comet"))
+    _ = add_fact(writer, ids[1], pip, "Is seven.", disproves: [
+      add_fact(writer, ids[0], pip, "Is six."),
+    ])
+    _ = (add_fact(writer, ids[3], pip, "Moves away."), add_fact(writer, ids[0], comet, "Flies."))
+
+    tab = writer.open_tab("/writers/episodes/{ids[2]}")
+    tab.click("New fact")
+    tab.type("What we learn", "Is eight.")
+    tab.click("Add fact")
+    expect tab.is_visible("Choose who this is about.")
+    tab.type("About", "Pip")
+    expect tab.texts(css(".beliefs label")) == ["S1 E1 Is six.", "S1 E2 Is seven."]
+    tab.click("S1 E2 Is seven.")
+    tab.click("Add fact")
+    expect tab.texts(css(".threads small"))
+      == ["Disproves “Is six.” (S1 E1)", "Disproves “Is seven.” (S1 E2)"]
+
+    tab.click("Edit: Is eight.")
+    expect tab.texts(css(".beliefs label")) == ["S1 E1 Is six.", "S1 E2 Is seven."]
+    tab.type("About", "Comet")
+    tab.click("Let that belief stand")
+    tab.type("Unmasked as", "Pip")
+    tab.click("Save")
+    expect tab.texts(css(".threads h3")) == ["Comet is really Pip"]
+    expect tab.count(css(".threads small")) == 0
+  })
+}
+
+test "a writer adds a fact from a character's page, and moves it to another episode"
+    with test_tabs {
+  play(() => {
+    writer = signed_in("admin")
+    _ = (add_episode(writer, 1, "First"), add_episode(writer, 2, "Second"))
+    tab = writer.open_tab("/writers/cast/{add_character(writer, "Pip")}")
+    tab.click("New fact")
+    tab.type("Revealed in", "S1 E1 · First")
+    tab.type("What we learn", "Is six.")
+    tab.click("Add fact")
+    tab.click("Edit: Is six.")
+    tab.type("Revealed in", "S1 E2 · Second")
+    tab.click("Save")
+    expect tab.texts(css(".threads .source")) == ["S1 E2 · Second"]
+  })
+}

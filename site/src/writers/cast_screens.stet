@@ -8,6 +8,7 @@ import /src/cast
 import /src/facts
 import ../portrait { Portrait }
 import ./character_forms { EditCharacterDialog, NewCharacterDialog }
+import ./fact_forms { NewFactButton }
 import ./fact_list { FactList }
 import ./room { WritersRoom }
 
@@ -46,6 +47,7 @@ view CharacterScreen(id: Text) at "/writers/cast/{id}" in WritersRoom {
   <section>
     <header>
       <h2>"Their whole story"</h2>
+      <NewFactButton character_id={id}/>
     </header>
     if @arc.is_empty() {
       <p class="empty">"No viewer can meet {@character.name} until there's a fact about them."</p>

@@ -5,6 +5,7 @@ import widgets/dialog
 import /src/facts
 import /src/threads { Thread }
 import ../portrait { Portrait }
+import ./fact_forms { EditFactDialog }
 
 pub view FactList(listed: List<Thread>, shows_episodes: Bool = false) {
   <ul class="threads">
@@ -17,6 +18,7 @@ pub view FactList(listed: List<Thread>, shows_episodes: Bool = false) {
 view FactRow(thread: Thread, shows_episode: Bool) {
   live fact = thread.fact
   live decision = calls.deciding_on(@fact)
+  var is_editing = false
 
   <li class="card">
     <Portrait look={@fact.about.look}/>
@@ -38,6 +40,9 @@ view FactRow(thread: Thread, shows_episode: Bool) {
       }
       <Ties thread={thread}/>
     </div>
+    <button class="ghost icon" aria-label="Edit: {@fact.text}" on.click={@is_editing = true}>
+      <Icon name={icons.pencil}/>
+    </button>
     <button
       class="ghost icon"
       aria-label="Delete: {@fact.text}"
@@ -54,6 +59,9 @@ view FactRow(thread: Thread, shows_episode: Bool) {
     >
       <Icon name={icons.trash}/>
     </button>
+    if @is_editing {
+      <EditFactDialog fact={@fact} on.close={@is_editing = false}/>
+    }
   </li>
 }
 

@@ -7,6 +7,7 @@ import /share/story { Episode }
 import /src/episodes
 import /src/facts
 import ./episode_forms { EditEpisodeDialog }
+import ./fact_forms { NewFactButton }
 import ./fact_list { FactList }
 import ./room { WritersRoom }
 
@@ -18,6 +19,7 @@ view ScriptScreen(id: Text) at "/writers/episodes/{id}" in WritersRoom {
   <section>
     <header>
       <h2>"What it reveals"</h2>
+      <NewFactButton episode_id={id}/>
     </header>
     if @script.is_empty() {
       <p class="empty">"This episode doesn't reveal anything yet."</p>

@@ -1,0 +1,114 @@
+// The fields of a fact. `fact_id` is none for one that hasn't been saved yet.
+import editing { Draft }
+import text_search
+import widgets/combobox { Option }
+import /share/story { Character, Fact, FactDetails }
+import /src/cast
+import /src/episodes
+import /src/facts
+
+pub view FactFields(edit draft: Draft<FactDetails>, fact_id: Text?) {
+  live loaded_episodes = Server.episodes.list()
+  live loaded_cast = Server.cast.list()
+
+  rows = @loaded_episodes else return
+  characters = @loaded_cast else return
+
+  <div class="columns fact-subject">
+    <CharacterField label="About" value={edit @draft.character_id} characters={characters}/>
+    <label>
+      "Revealed in"
+      <select value={edit @draft.episode_id} required>
+        <option value="">"Choose an episode"</option>
+        for row in rows key row.id { <option value={row.id}>"{row.code} · {row.title}"</option> }
+      </select>
+    </label>
+  </div>
+  <div>
+    <label>"What we learn" <textarea value={edit @draft.text} required></textarea></label>
+    <small class="muted">"Write it for someone who has seen only this episode."</small>
+  </div>
+  <div>
+    <CharacterField label="Unmasked as" value={edit @draft.really_id} characters={characters}/>
+    <small class="muted">
+      "Leave this blank unless the fact shows that two characters are one."
+    </small>
+  </div>
+  <Beliefs draft={edit @draft} fact_id={fact_id} story_order={rows.map(row => row.id)}/>
+}
+
+view CharacterField(label: Str, edit value: Draft<Text?>, characters: List<Character>) {
+  var typed = ""
+  live options = characters.map(it => Option { value: it.id, label: it.name })
+
+  <div>
+    <label>
+      {label}
+      <combobox.SelectField
+        value={edit @value}
+        options={@options.filter(it => text_search.contains(it.label, @typed))}
+        saved={@options.first_where(it => it.value == chosen_id(@value))}
+        aria-label={label}
+        placeholder="Type a name"
+        on.search={@typed = value}
+      />
+    </label>
+  </div>
+}
+
+fn chosen_id(part: Draft<Text?>) -> Text { (part.value() else none) else "" }
+
+// Offers the character's earlier facts. One that's ticked stays here even if it's no longer on
+// offer, so that a disproof is never dropped without the writer's knowing.
+view Beliefs(edit draft: Draft<FactDetails>, fact_id: Text?, story_order: List<Text>) {
+  live ticked = @draft.disproves.value() else []
+  live arc = Server.facts.about(chosen_id(@draft.character_id))
+  live known = (@arc else []).map(thread => thread.fact)
+  live earlier = facts_before(@known, fact_id, @draft.episode_id.text(), story_order)
+  live offered = @known.filter(it => @earlier.has(it.id) or @ticked.has(it.id))
+  live strays = @ticked.filter(id => not @known.any(it => it.id == id))
+
+  // Whatever the belief had replaced is usually false too, and a viewer may have seen only that.
+  fn tick_chain(belief: Fact) {
+    ids = @draft.disproves.value() else []
+    @draft.disproves.set(ids + belief.disproves.filter(id => @earlier.has(id) and not ids.has(id)))
+  }
+
+  if not @offered.is_empty() {
+    <fieldset name="disproves" class="beliefs">
+      <legend>"Does it disprove an earlier belief?"</legend>
+      for belief in @offered {
+        <label>
+          <input
+            type="checkbox"
+            value={belief.id}
+            checked={edit @draft.disproves}
+            on.change={if checked { tick_chain(belief) }}
+          />
+          <span><span class="episode-code">{belief.episode.code()}</span>" {belief.text}"</span>
+        </label>
+      }
+    </fieldset>
+  }
+  if @arc is not none and not @strays.is_empty() {
+    <div class="alert warning">
+      <p>"This still disproves a belief that isn't about this character."</p>
+      <button
+        type="button"
+        on.click={@draft.disproves.set(@ticked.filter(id => not @strays.has(id)))}
+      >
+        "Let that belief stand"
+      </button>
+    </div>
+  }
+}
+
+// The ids of the facts in `arc` that would come before this one. A fact that's new to an episode
+// goes at its end.
+fn facts_before(arc: [Fact], fact_id: Text?, episode_id: Str, story_order: [Text]) -> List<Text> {
+  position = story_order.find_where(id => id == episode_id) else return []
+  end = arc.find_where(it => fact_id == some(it.id) and it.episode.id == episode_id) else arc.size
+  arc[..end]
+    .filter(it => fact_id != some(it.id) and story_order[..position + 1].has(it.episode.id))
+    .map(it => it.id)
+}
