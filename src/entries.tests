@@ -1,0 +1,101 @@
+import /share/look { plain_look }
+
+fn person(name: Str) -> Character { Character { id: name, name, look: plain_look } }
+
+// A fact's text is its id too.
+pub fn fact(name: Str, text: Str, really: Text? = none, disproves: List<Text> = []) -> Fact {
+  episode = Episode { id: "1", season: 1, number: 1, title: "Pilot" }
+  Fact {
+    id: text,
+    episode,
+    about: person(name),
+    text,
+    really: really.map(it => person(it)),
+    disproves,
+  }
+}
+
+// Writes an entry as "Lead+Alias: fact, ~belief".
+fn describe(facts: [Fact]) -> List<Text> {
+  build(facts).map(entry => {
+    names = ([entry.lead] + entry.aliases).map(it => "{it.name}")
+    lines =
+      entry.known.facts.map(it => it.text) + entry.known.crossed_out.map(it => "~{it.belief.text}")
+    "{names.join("+")}: {lines.join(", ")}"
+  })
+}
+
+expect describe([]).is_empty()
+
+test "entries are joined by an unmasking, under the name behind the mask" {
+  (flies, shy) = (fact("Comet", "flies"), fact("Pip", "shy"))
+  expect describe([flies, shy]) == ["Comet: flies", "Pip: shy"]
+  expect describe([flies, shy, fact("Comet", "unmasked", really: "Pip")])
+    == ["Pip+Comet: flies, shy, unmasked"]
+}
+
+test "a mask behind a mask is only joined as far as the viewer has seen" {
+  (outer, inner) = (fact("A", "outer", really: "B"), fact("B", "inner", really: "C"))
+  expect describe([outer, fact("C", "bakes")]) == ["B+A: outer", "C: bakes"]
+  expect describe([outer, inner]) == ["C+A+B: outer, inner"]
+  expect describe([inner, outer]) == ["C+B+A: inner, outer"]
+}
+
+test "a belief stays crossed out when its correction is disproved too" {
+  chain = [
+    fact("Pip", "six"),
+    fact("Pip", "seven", disproves: ["six"]),
+    fact("Pip", "eight", disproves: ["seven"]),
+  ]
+  expect describe(chain) == ["Pip: eight, ~six, ~seven"]
+}
+
+test "a false unmasking comes apart again, and is crossed out in both entries" {
+  hoax = [fact("Comet", "unmasked", really: "June"), fact("Comet", "hoax", disproves: ["unmasked"])]
+  expect describe(hoax) == ["Comet: hoax, ~unmasked", "June: ~unmasked"]
+}
+
+// ## A slow, plain model
+
+type Someone = Int where 0 <= it <= 5
+type Position = Int where 0 <= it <= 11
+data Drawn { about: Someone, really: Someone?, disproves: Position? }
+
+// Everyone who can be reached from `start` by unmaskings, in either direction.
+fn reachable(facts: [Fact], start: Str) -> Set<Text> {
+  var found = Set<Text>()
+  found.add(start)
+  for _ in 0..6 {
+    for link in facts {
+      other = link.really else continue
+      if found.has(link.about.id) or found.has(other.id) { found.extend([link.about.id, other.id]) }
+    }
+  }
+
+  found
+}
+
+test "any facts at all give the entries that the model does" (drawn: List<Drawn>) {
+  var facts = List<Fact>()
+  for i, it in drawn {
+    disproves: List<Text> = if it.disproves is some(target) { ["{target}"] } else { [] }
+    facts.push(fact("P{it.about}", "{i}", really: it.really.map(n => "P{n}"), disproves: disproves))
+  }
+
+  standing = facts.filter(it => facts.all(other => not other.disproves.has(it.id)))
+  guide = build(facts)
+  for n in 0..=5 {
+    name: Text = "P{n}"
+    theirs = guide.filter(entry => entry.goes_by(name))
+    expect theirs.size == if facts.any(it => it.names(name)) { 1 } else { 0 }
+    entry = theirs.first() else continue
+
+    group = reachable(standing, name)
+    expect ([entry.lead] + entry.aliases).map(it => it.id).sorted() == group.keys().sorted()
+    about = facts.filter(it => group.any(id => it.names(id)))
+    expect entry.known.facts.map(it => it.id)
+      == about.filter(it => standing.has(it)).map(it => it.id)
+    expect entry.known.crossed_out.map(it => it.belief.id)
+      == about.filter(it => not standing.has(it)).map(it => it.id)
+  }
+}
