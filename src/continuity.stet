@@ -17,12 +17,15 @@ pub fn SavedFact.character_ids(self) -> List<Text> {
 // Whether each fact disproves only earlier ones that name its own character. `facts` is in the
 // story's order.
 pub fn holds(facts: [SavedFact]) -> Bool {
-  claim result == every i in 0..facts.size {
-    every id in facts[i].disproves { is_belief_about(facts[..i], id, facts[i].character_id) }
-  }
+  claim result == every i in 0..facts.size { only_looks_back(facts, i) }
 
   var beliefs = Set<(Text, Text)>()
-  for fact in facts {
+  for at, fact in facts {
+    invariant every i in 0..at { only_looks_back(facts, i) }
+    invariant every id: Text {
+      every character_id: Text { beliefs.has((id, character_id)) == is_earlier_belief(facts, at, id, character_id) }
+    }
+
     if fact.disproves.any(id => not beliefs.has((id, fact.character_id))) { return false }
     beliefs.add((fact.id, fact.character_id))
     if fact.really_id is some(other_id) { beliefs.add((fact.id, other_id)) }
@@ -31,9 +34,12 @@ pub fn holds(facts: [SavedFact]) -> Bool {
   true
 }
 
-spec fn is_belief_about(earlier: [SavedFact], id: Text, character_id: Text) -> Bool {
-  any belief in earlier {
-    belief.id == id
-      and (belief.character_id == character_id or belief.really_id == some(character_id))
+spec fn only_looks_back(facts: [SavedFact], at: Int) -> Bool {
+  facts.get(at) is some(fact) and every id in fact.disproves { is_earlier_belief(facts, at, id, fact.character_id) }
+}
+
+spec fn is_earlier_belief(facts: [SavedFact], at: Int, id: Text, character_id: Text) -> Bool {
+  any i in 0..at {
+    facts.get(i) is some(belief) and belief.id == id and (belief.character_id == character_id or belief.really_id == some(character_id))
   }
 }

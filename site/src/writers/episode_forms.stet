@@ -13,6 +13,7 @@ pub view NewEpisodeDialog(season: Int, number: Int, on.close) {
   <Dialog aria-label="Add an episode" on.close={on.close()}>
     <form
       on.submit={
+        // allow(unchecked-edit): the form only suggests the next number.
         id = await Server.episodes.add(form)
         router.push("/writers/episodes/{id}")
       }
