@@ -23,7 +23,9 @@ pub fn holds(facts: [SavedFact]) -> Bool {
   for at, fact in facts {
     invariant every i in 0..at { only_looks_back(facts, i) }
     invariant every id: Text {
-      every character_id: Text { beliefs.has((id, character_id)) == is_earlier_belief(facts, at, id, character_id) }
+      every character_id: Text {
+        beliefs.has((id, character_id)) == is_earlier_belief(facts, at, id, character_id)
+      }
     }
 
     if fact.disproves.any(id => not beliefs.has((id, fact.character_id))) { return false }
@@ -35,11 +37,14 @@ pub fn holds(facts: [SavedFact]) -> Bool {
 }
 
 spec fn only_looks_back(facts: [SavedFact], at: Int) -> Bool {
-  facts.get(at) is some(fact) and every id in fact.disproves { is_earlier_belief(facts, at, id, fact.character_id) }
+  facts.get(at) is some(fact)
+    and every id in fact.disproves { is_earlier_belief(facts, at, id, fact.character_id) }
 }
 
 spec fn is_earlier_belief(facts: [SavedFact], at: Int, id: Text, character_id: Text) -> Bool {
   any i in 0..at {
-    facts.get(i) is some(belief) and belief.id == id and (belief.character_id == character_id or belief.really_id == some(character_id))
+    facts.get(i) is some(belief)
+      and belief.id == id
+      and (belief.character_id == character_id or belief.really_id == some(character_id))
   }
 }

@@ -2,6 +2,7 @@
 import icons { Icon }
 import extra/data_table { DataTable }
 import /src/episodes
+import /src/sample
 import ./episode_forms { NewEpisodeDialog }
 import ./room { WritersRoom }
 
@@ -30,7 +31,8 @@ view EpisodesScreen() at "/writers/episodes" in WritersRoom {
   if @rows.is_empty() {
     <div class="empty">
       <h2>"Once upon a time…"</h2>
-      <p>"Add your first episode to begin the story."</p>
+      <p>"Add your first episode to begin the story, or try things out on a made-up cartoon."</p>
+      <button on.click={await Server.sample.load()}>"Load a sample show"</button>
     </div>
   } else {
     <DataTable table={@table} label="All episodes">

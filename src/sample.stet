@@ -1,0 +1,41 @@
+// Loads the sample show, by the same mutations that a writer would use.
+import calls
+import server/backend { Staff, Tx }
+import /share/look { Look }
+import /share/story { CharacterDetails, EpisodeDetails, FactDetails }
+import ./cast
+import ./episodes
+import ./facts
+import ./sample_show { Part, Who, beats }
+import ./state { State }
+
+export mutation load(writer: Staff, edit db: State, edit tx: Tx) {
+  if db.episodes.size() > 0 or db.characters.size() > 0 {
+    fail calls.invalid("The sample can only be loaded while there are no episodes or characters.")
+  }
+
+  episode_ids = Part.all.map(part => {
+    details = EpisodeDetails { season: part.season, number: part.number, title: part.title }
+    episodes.add(writer, edit db, edit tx, details)
+  })
+
+  character_ids = Who.all.map(who => {
+    face = Look { creature: who.creature, color: who.color, accessory: who.accessory }
+    cast.add(writer, edit db, edit tx, CharacterDetails { name: who.full_name, look: face })
+  })
+
+  var fact_ids = Map<Text, Text>()
+  for beat in beats {
+    details = FactDetails {
+      episode_id: episode_ids[Int(beat.part)],
+      character_id: character_ids[Int(beat.who)],
+      text: beat.text,
+      really_id: beat.really.map(who => character_ids[Int(who)]),
+      disproves: beat.disproves.map(
+        label => fact_ids.get(label) else panic("a belief comes first")
+      ),
+    }
+
+    fact_ids[beat.label] = facts.add(writer, edit db, edit tx, details)
+  }
+}
