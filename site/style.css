@@ -55,6 +55,17 @@ a.source:hover, .threads h3 a:hover { text-decoration: underline }
 .fact-subject { --column-width: 12rem; --gap: 1rem }
 .beliefs label { align-items: baseline; font-weight: 400 }
 
+.progress-line { display: flex; align-items: center; gap: 1rem; font-weight: 600; white-space: nowrap }
+.progress-line progress { flex: 1; min-width: 0; height: 0.8rem }
+
+.checklist { display: grid; gap: 0.5rem; padding: 0; list-style: none }
+.checklist li { display: flex; flex-wrap: wrap; align-items: center; justify-content: end; gap: 0 1rem; padding: 0.35rem 1rem; border: 2px solid var(--border); border-radius: 1rem; background: var(--card) }
+.checklist li.seen { border-color: var(--primary); background: color-mix(in srgb, var(--primary) 8%, var(--card)) }
+.checklist label { display: flex; flex: 1 1 14rem; align-items: center; gap: 0.9rem; min-height: 2.75rem; font-size: 1.05rem; cursor: pointer }
+.checklist input { flex: none; width: 1.5rem; height: 1.5rem; margin: 0 }
+.checklist .episode-code { margin-inline-end: 0.4rem }
+.checklist button { color: var(--muted-foreground) }
+
 .welcome { display: grid; gap: 0.75rem; justify-items: center; padding-top: 4vh; text-align: center }
 .welcome p { max-width: 30rem; color: var(--muted-foreground); font-size: 1.1rem }
 .strangers { --portrait: clamp(3.6rem, 16vw, 5.5rem); display: flex; align-items: center }

@@ -2,10 +2,18 @@
 // `Staff` is for writers, since the server gives that to nobody else.
 import calls
 import text_search
-import server/backend { Staff }
-import ./state { SavedCharacter, SavedEpisode, State }
+import server/backend { Staff, User }
+import server/private_rows
+import ./state { Checklist, SavedCharacter, SavedEpisode, State }
 import /share/story { Character, Episode, Fact }
 import ./continuity { SavedFact }
+
+// ## Checklists
+
+pub fn checklist(db: State, user: User) -> Checklist {
+  stored = db.checklists.get(user.id) else return Checklist {}
+  stored.read(private_rows.read_as(user.id)) else panic("a checklist is saved under its owner's id")
+}
 
 // ## Episodes
 

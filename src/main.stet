@@ -17,8 +17,12 @@ import ./people
 import ./routes
 import ./state { database }
 
-// No query can read a script except through access.stet.
-claim never uses private_rows.read_as except [access.chapter, state.State.facts_in_order]
+// No query can read a script or a checklist except through access.stet.
+claim never uses private_rows.read_as except [
+  access.chapter,
+  access.checklist,
+  state.State.facts_in_order,
+]
 
 fn main() {
   system.private_file_modes()  // so that this machine's other users can't read what it saves

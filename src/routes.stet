@@ -4,6 +4,7 @@ import server/http
 import ./account
 import ./account_mail
 import ./cast
+import ./checklist
 import ./episodes
 import ./facts
 import ./people
@@ -22,6 +23,7 @@ pub fn config() -> http.Config {
 pub fn add(edit router: backend.Router) {
   account.add_routes(edit router)
   cast.add_routes(edit router)
+  checklist.add_routes(edit router)
   episodes.add_routes(edit router)
   facts.add_routes(edit router)
   people.add_routes(edit router)

@@ -30,6 +30,9 @@ pub data SavedCharacter { name: CharacterName, look: Look }
 // All that one episode reveals, in the order that it was written.
 pub data Script { facts: List<SavedFact> }
 
+// `seen` may still have an episode that has been deleted, whose id is never used again.
+pub data Checklist { seen: Set<Text> = Set() }
+
 pub type State {
   pub names: store.Table<Text, UserName> = store.Table(),  // by user id
   pub episodes: store.Table<Text, SavedEpisode, store.InMemory, EpisodeIndexes> = store.Table(),
@@ -37,6 +40,7 @@ pub type State {
 
   // By episode id. A script's owner is its episode, and main.stet lists what may look inside.
   pub scripts: store.Table<Text, Private<Script>> = store.Table(),
+  pub checklists: store.Table<Text, Private<Checklist>> = store.Table(),  // by user id
 }
 
 pub State is store.Tables
@@ -61,13 +65,20 @@ pub State is saved_state.Stored {
 
   // This runs after every change. If a rule is broken, nothing is saved.
   fn rules(before: State, after: State, edit tx: saved_state.Tx) {
-    State { names, episodes: _, characters: _, scripts: _ } = after
+    State { names, episodes: _, characters: _, scripts: _, checklists } = after
 
     only_own_name = names.all_changes(before.names, (member_id, _, _) => member_id == tx.user_id)
     tx.guard_rule(
       "only an admin can set someone else's name",
       only_own_name or tx.role >= Role.admin.rank(),
     )
+
+    only_own_checklist = checklists.all_changes(before.checklists, (user_id, _, row) => {
+      user_id == tx.user_id and (row is none or row?.owner == tx.user_id)
+    })
+
+    kept_checklists = tx.keeps_rule("only its viewer changes a checklist", only_own_checklist)
+    proved require kept_checklists
 
     by_writer = tx.role >= Role.writer.rank() or after.has_same_story(before)
     kept_story = tx.keeps_rule("only writers change the story", by_writer)

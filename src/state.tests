@@ -65,3 +65,13 @@ test "a fact only disproves an earlier belief about the same character" {
     season: 2,
   }))
 }
+
+test "only its viewer changes a checklist" {
+  anns = Private("ann", Checklist {})
+  expect is_allowed("ann", :viewer, db => db.checklists.put("ann", anns))
+  expect not is_allowed(
+    "bo",
+    each(:viewer, :admin),
+    db => db.checklists.put(each("ann", "bo"), anns),
+  )
+}

@@ -41,6 +41,10 @@ pub view Shell(children: view()) in Layout {
           <Icon name={icons.book_open}/>
           "My guide"
         </a>
+        <a href="/episodes" aria-current={if section(0) == "episodes" { "page" }}>
+          <Icon name={icons.tv}/>
+          "My episodes"
+        </a>
         if @me.is_writer {
           <a href="/writers/episodes" aria-current={if section(0) == "writers" { "page" }}>
             <Icon name={icons.pencil_line}/>

@@ -1,0 +1,76 @@
+// Where a viewer checks off episodes. It shows no facts, so a box that's ticked by mistake spoils
+// nothing.
+import widgets/toasts
+import /src/checklist { Item }
+import ./layout { Shell }
+
+view ChecklistScreen() at "/episodes" in Shell {
+  live list = await Server.checklist.mine()
+  live items = @list.items
+  live next = @items.find_where(it => not it.is_seen)
+
+  action catch_up(ids: List<Text>) {
+    overlap if running
+
+    await Server.checklist.set_all_seen(ids, true)
+    if await toasts.show_with_button("Checked off {ids.size} episodes", "Undo") {
+      await Server.checklist.set_all_seen(ids, false)
+    }
+  }
+
+  <title>"My episodes"</title>
+  <header>
+    <hgroup>
+      <h1>"Which have you seen?"</h1>
+      <p>"Check them off in any order. Your guide only knows what these have shown."</p>
+    </hgroup>
+  </header>
+  if @items.is_empty() {
+    <p class="empty">"The writers haven't added any episodes yet."</p>
+  } else {
+    <Progress items={@items}/>
+  }
+  <ol class="checklist">
+    for i, item in @items key item.episode.id {
+      <li class.seen={item.is_seen}>
+        <EpisodeBox item={item}/>
+        if @next == some(i) {
+          <span class="badge primary">"Up next"</span>
+        } else if not item.is_seen {
+          <button
+            class="ghost small"
+            aria-label="Seen all up to {item.episode.title}"
+            on.click={catch_up(
+              @items[..i + 1].filter(it => not it.is_seen).map(it => it.episode.id)
+            )}
+          >
+            "Seen all up to here"
+          </button>
+        }
+      </li>
+    }
+  </ol>
+}
+
+// The box shows what's being saved until the server replies, and goes back if that's refused.
+view EpisodeBox(item: Item) {
+  live id = item.episode.id
+  live is_seen = Server.checklist.set_seen.pending_for(@id)?.is_seen else item.is_seen
+
+  <label>
+    <input type="checkbox" checked={@is_seen} on.change={Server.checklist.set_seen(@id, checked)}/>
+    <span>
+      <span class="episode-code">{item.episode.code()}</span>" "
+      <strong>{item.episode.title}</strong>
+    </span>
+  </label>
+}
+
+pub view Progress(items: List<Item>) {
+  live seen = items.count(it => it.is_seen)
+
+  <div class="progress-line">
+    <progress aria-label="Episodes seen" value={@seen} max={items.size}></progress>
+    <span>"{@seen} of {items.size.with_noun("episode", "episodes")} seen"</span>
+  </div>
+}

@@ -1,0 +1,70 @@
+import test_tabs { css }
+import server/scenarios { TestClient, wait }
+import ./account { joined }
+import ./episodes { add_episode }
+import ./main { play }
+import ./sample { Show, loaded_show }
+import ./sample_show { Part }
+
+with scenarios
+
+pub fn watch(viewer: TestClient, show: Show, parts: [Part]) {
+  viewer.send(Server.checklist.set_all_seen(parts.map(it => show.episode(it)), true))
+}
+
+fn seen_codes(viewer: TestClient) -> List<Text> {
+  viewer.send(Server.checklist.mine()).items.filter(it => it.is_seen).map(it => it.episode.code())
+}
+
+test "a viewer checks episodes off and on, and nobody else's list changes" with test_tabs {
+  play(() => {
+    (show, ann) = (loaded_show(), joined("ann"))
+    tab = ann.open_tab("/episodes")
+    for box in ["S1 E1 The Lighthouse Blinks", "S2 E4 Lights Out", "S1 E5 Fog on Toast"] {
+      tab.click(box)
+    }
+
+    tab.click("S2 E4 Lights Out")
+    expect tab.is_visible("2 of 10 episodes seen")
+    expect tab.has_text(css(".checklist li:nth-child(2)"), "Up next")
+    expect seen_codes(ann) == ["S1 E1", "S1 E5"]
+    expect seen_codes(joined("bo")).is_empty() and seen_codes(show.writer).is_empty()
+  })
+}
+
+test "catching up can be undone, which keeps what was checked off before" with test_tabs {
+  play(() => {
+    (show, ann) = (loaded_show(), joined("ann"))
+    watch(ann, show, [:parcel])
+    tab = ann.open_tab("/episodes")
+    tab.click("Seen all up to The Great Kite Race")
+    expect seen_codes(ann) == ["S1 E1", "S1 E2", "S1 E3", "S1 E4"]
+    expect tab.is_visible("Checked off 3 episodes")
+    tab.click("Undo")
+    expect seen_codes(ann) == ["S1 E2"]
+  })
+}
+
+test "catching up leaves out an episode that was added after the list was shown" with test_tabs {
+  play(() => {
+    (show, ann) = (loaded_show(), joined("ann"))
+    tab = ann.open_tab("/episodes")
+    tab.set_network(:late_request(2s))
+    tab.click("Seen all up to The Bottom of the Bay")
+    _ = add_episode(show.writer, 7, "The Lost Episode")
+    wait(10s)
+    expect seen_codes(ann).size == 7 and not seen_codes(ann).has("S1 E7")
+  })
+}
+
+test "a tick shows at once, and goes back if it can't be saved" with test_tabs {
+  play(() => {
+    (_, tab) = (loaded_show(), joined("ann").open_tab("/episodes"))
+    tab.set_network(:offline)
+    tab.click("S1 E5 Fog on Toast")
+    expect tab.is_checked("S1 E5 Fog on Toast")
+    wait(1m)
+    expect not tab.is_checked("S1 E5 Fog on Toast")
+    expect tab.has_text(css("body"), "The server can't be reached")
+  })
+}
