@@ -66,6 +66,38 @@ a.source:hover, .threads h3 a:hover { text-decoration: underline }
 .checklist .episode-code { margin-inline-end: 0.4rem }
 .checklist button { color: var(--muted-foreground) }
 
+.cards { display: grid; grid-template-columns: repeat(auto-fill, minmax(min(15rem, 42vw), 1fr)); gap: 1.4rem clamp(0.75rem, 2vw, 1.25rem); padding: 0; list-style: none }
+.cards .tile { display: flex; flex-direction: column; align-items: stretch; gap: 0; width: 100%; padding: 0; overflow: hidden }
+.card-words { display: flex; flex: 1; flex-direction: column; gap: 0.35rem; padding: 0.85rem 1rem; border-top: 2px solid var(--outline) }
+.card-words h2 { font-size: 1.15rem }
+.card-words small { margin-top: auto; padding-top: 0.25rem }
+.excerpt { font-size: 0.95rem }
+.aliases { display: flex; gap: 0.4rem; color: var(--primary-text); font-size: 0.92rem; font-weight: 600 }
+.aliases svg { flex: none; margin-top: 0.15em }
+
+/* The dots are a comic's halftone. Disguises tuck in behind the face that wears them. */
+.stage { --portrait: clamp(4.25rem, 16vw, 6.5rem); display: flex; flex-wrap: wrap; align-items: end; align-content: center; justify-content: center; padding: 1rem 0.5rem; background-image: radial-gradient(#fff5 2px, transparent 2.5px); background-size: 13px 13px }
+.stage .portrait:first-child { position: relative }
+.stage .portrait + .portrait { --portrait: clamp(2.75rem, 11vw, 4.25rem); margin-inline-start: -0.5rem; rotate: 10deg }
+
+.banner { display: flex; flex-wrap: wrap; border: 2px solid var(--outline); border-radius: 1.1rem; background: var(--card); box-shadow: 0 4px 0 var(--outline); overflow: hidden }
+.banner .stage { --portrait: 8.5rem; flex: 1 1 auto; padding: 1.25rem 2rem }
+.banner > :last-child { display: grid; flex: 99 1 18rem; align-content: center; gap: 0.5rem; padding: 1.25rem 1.75rem }
+
+.knowledge { display: flex; flex-wrap: wrap; gap: 2rem }
+.knowledge section { flex: 1 1 20rem; min-width: 0 }
+.knowledge h2 { display: flex; align-items: center; gap: 0.5rem; margin-bottom: 0.75rem }
+.knowledge ul { display: grid; gap: 0.6rem; padding: 0; list-style: none }
+.knowledge li { display: flex; gap: 0.9rem; padding: 0.85rem 1rem; border: 2px solid var(--border); border-radius: 1rem; background: var(--card) }
+.knowledge li > div { display: grid; justify-items: start; gap: 0.15rem }
+.knowledge li p { font-size: 1.05rem }
+.knowledge h3 { font-size: 0.9rem }
+.knowledge h3 a { color: inherit; text-decoration: none }
+.knowledge .unmasking { border-color: var(--sun); background: color-mix(in srgb, var(--sun) 16%, var(--card)) }
+.crossed-out li { border-style: dashed; background: none }
+.crossed-out .portrait { filter: grayscale(1); opacity: 0.7 }
+s { text-decoration-color: var(--destructive); text-decoration-thickness: 2px }
+
 .welcome { display: grid; gap: 0.75rem; justify-items: center; padding-top: 4vh; text-align: center }
 .welcome p { max-width: 30rem; color: var(--muted-foreground); font-size: 1.1rem }
 .strangers { --portrait: clamp(3.6rem, 16vw, 5.5rem); display: flex; align-items: center }

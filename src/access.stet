@@ -49,6 +49,11 @@ fn shown_character(id: Str, saved: SavedCharacter) -> Character {
 
 // ## Facts
 
+// All that a viewer may know.
+pub fn known_facts(db: State, user: User) -> List<Fact> {
+  facts_from(db, checklist(db, user).seen.keys())
+}
+
 pub fn all_facts(db: State, _writer: Staff) -> List<Fact> {
   facts_from(db, db.episodes.all().keys())
 }

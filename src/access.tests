@@ -2,6 +2,11 @@ import server/access_test { Customer }
 import server/scenarios { anonymous }
 import server/two_worlds
 import ./account { joined, signed_in }
+import ./cast { add_character }
+import ./checklist
+import ./episodes { add_episode }
+import ./facts { add_fact }
+import ./guide
 import ./main { play }
 import ./people { invited }
 
@@ -12,6 +17,11 @@ test "each route keeps users apart" with scenarios {
   access_test.run(play, set_up_users, [
     :shared("/_calls/account/join"),
     :shared("/_calls/reset/*"),
+
+    // Everyone has the same episodes to check off.
+    :shared_reply("/_calls/checklist/mine"),
+    :shared_input("/_calls/checklist/set_seen", "episode_id"),
+    :shared_input("/_calls/checklist/set_all_seen", "episode_ids"),
   ])
 }
 
@@ -35,6 +45,14 @@ fn set_up_users(name: Str) -> Customer {
   expect signed_out.post("/_calls/sign_out", "").status() == 204
   ((writer, _), (leaver, leaver_id)) =
     (invited("writer-{name}", :writer), invited("left-{name}", :writer))
+
+  // Each has seen an episode that the other hasn't, so the other mustn't be shown its facts.
+  episode_id = add_episode(admin, name.size, "An episode")
+  character_id = add_character(admin, "Friend of {name}")
+  _ = add_fact(admin, episode_id, character_id, "Is known only to {name}.")
+  user.send(Server.checklist.set_seen(episode_id, true))
+  _ = user.send(Server.guide.entry(character_id))
+
   Customer {
     people: [user],
     staff: [copy admin, copy writer],  // They may see every user's data.

@@ -16,7 +16,8 @@ pub fn Line.new(fact: Fact) -> Line {
   }
 }
 
-pub data CrossedOut { belief: Line, corrections: List<Line> }
+// This leaves out what the corrections say, since they may have been disproved in their turn.
+pub data CrossedOut { belief: Line, disproved_in: List<Episode> }
 
 // Facts, sorted into those that still stand and those that don't.
 pub data Knowledge { facts: List<Line>, crossed_out: List<CrossedOut> }
@@ -59,12 +60,15 @@ fn still_standing(facts: [Fact]) -> List<Fact> {
 }
 
 fn cross_out(facts: [Fact]) -> List<CrossedOut> {
-  var corrections = Map<Text, List<Line>>()
+  var sources = Map<Text, List<Episode>>()
   for fact in facts {
-    for id in Set.of(fact.disproves) { corrections.get_or_insert(id, []).push(Line(fact)) }
+    for id in fact.disproves {
+      edit episodes = sources.get_or_insert(id, [])
+      if not episodes.has(fact.episode) { episodes.push(fact.episode) }
+    }
   }
 
-  facts.filter_map(it => CrossedOut { corrections: try corrections.get(it.id), belief: Line(it) })
+  facts.filter_map(it => CrossedOut { disproved_in: try sources.get(it.id), belief: Line(it) })
 }
 
 // Everyone whom the facts name, as those who lead an entry and those who don't.

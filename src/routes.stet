@@ -7,6 +7,7 @@ import ./cast
 import ./checklist
 import ./episodes
 import ./facts
+import ./guide
 import ./people
 import ./reset
 import ./sample
@@ -26,6 +27,7 @@ pub fn add(edit router: backend.Router) {
   checklist.add_routes(edit router)
   episodes.add_routes(edit router)
   facts.add_routes(edit router)
+  guide.add_routes(edit router)
   people.add_routes(edit router)
   reset.add_routes(edit router)
   sample.add_routes(edit router)

@@ -4,6 +4,7 @@ import calls { CallError }
 import site
 import ./account_screen
 import ./checklist_screen
+import ./entry_screen
 import ./guide_screen
 import ./layout { VisitorLayout }
 import ./people_screen

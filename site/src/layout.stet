@@ -37,7 +37,7 @@ pub view Shell(children: view()) in Layout {
     <header>
       <a class="brand" href="/"><Icon name={icons.venetian_mask}/>{app_name}</a>
       <nav aria-label="Main">
-        <a href="/" aria-current={if section(0) is "" { "page" }}>
+        <a href="/" aria-current={if section(0) is "" | "characters" { "page" }}>
           <Icon name={icons.book_open}/>
           "My guide"
         </a>

@@ -1,0 +1,66 @@
+// What a viewer knows, and what they know isn't so.
+import icons { Icon }
+import /share/story { Episode }
+import /src/entries { CrossedOut, Knowledge, Line }
+import ./portrait { Portrait }
+
+pub view KnowledgeColumns(known: Knowledge) {
+  <div class="knowledge">
+    <section class="facts">
+      <h2><Icon name={icons.lightbulb}/>"What you know"</h2>
+      if known.facts.is_empty() { <p class="muted">"Nothing for certain, so far."</p> }
+      <ul>
+        for line in known.facts { <FactItem line={line}/> }
+      </ul>
+    </section>
+    if not known.crossed_out.is_empty() {
+      <section class="crossed-out">
+        <h2><Icon name={icons.eraser}/>"Not true after all"</h2>
+        <ul>
+          for it in known.crossed_out key it.belief.id { <CrossedOutItem crossed_out={it}/> }
+        </ul>
+      </section>
+    }
+  </div>
+}
+
+view FactItem(line: Line) {
+  <li class.unmasking={line.really is not none}>
+    <Portrait look={line.about.look}/>
+    <div>
+      <h3><a href="/characters/{line.about.id}">{heading(line)}</a></h3>
+      <p>{line.text}</p>
+      <Source episode={line.episode}/>
+    </div>
+  </li>
+}
+
+view CrossedOutItem(crossed_out: CrossedOut) {
+  live belief = crossed_out.belief
+
+  <li>
+    <Portrait look={@belief.about.look}/>
+    <div>
+      <h3>
+        if @belief.really is none { {heading(@belief)} } else { <s>{heading(@belief)}</s> }
+      </h3>
+      <p><s>{@belief.text}</s></p>
+      <Source episode={@belief.episode} lead_in="It seemed so in "/>
+      for episode in crossed_out.disproved_in {
+        <Source episode={episode} lead_in="Disproved in "/>
+      }
+    </div>
+  </li>
+}
+
+fn heading(line: Line) -> Text {
+  if line.really is some(other) {
+    "{line.about.name} is really {other.name}!"
+  } else {
+    line.about.name
+  }
+}
+
+view Source(episode: Episode, lead_in: Str = "") {
+  <span class="source">"{lead_in}{episode.code()} · {episode.title}"</span>
+}

@@ -1,0 +1,90 @@
+// The answers here are worked out by hand from sample_show.stet.
+import test_tabs { css }
+import server/scenarios { anonymous, becomes_true }
+import ./account { joined }
+import ./checklist { watch }
+import ./main { play }
+import ./sample { loaded_show }
+
+with scenarios
+
+test "a guide starts empty, and has just those whom the viewer has met" with test_tabs {
+  play(() => {
+    (_, tab) = (loaded_show(), joined("ann").open_tab("/"))
+    tab.click("Check off episodes")
+    tab.click("S1 E2 Special Delivery")
+    tab.click("S2 E1 The Bottom of the Bay")
+    tab.click("My guide")
+    expect tab.is_visible("2 episodes you've seen")
+    expect tab.texts(css(".cards h2"))
+      == ["Bolt", "Granny Puddle", "Juniper", "Madame Midnight", "Professor Hoot"]
+    expect tab.texts(css(".cards small"))
+      == ["2 facts · 1 crossed out", "1 fact", "1 fact", "1 fact", "1 fact"]
+    expect tab.texts(css(".aliases")) == ["Also known as Mister Whisper"]
+    expect tab.count(css(".cards .portrait")) == 6 and tab.count(css(".cards .creature-owl")) == 1
+  })
+}
+
+test "two entries become one at the unmasking, and two again if it's unchecked" with test_tabs {
+  play(() => {
+    (show, ann) = (loaded_show(), joined("ann"))
+    watch(ann, show, [:blink])
+    tab = ann.open_tab("/characters/{show.character(:comet)}")
+    expect tab.texts(css("h1")) == ["Captain Comet"] and not tab.screen().contains("Pip")
+
+    watch(ann, show, [:ladder])
+    expect becomes_true(15s, () => tab.texts(css("h1")) == ["Pip Thistle"])
+    expect tab.texts(css(".facts h3"))
+      == ["Pip Thistle", "Captain Comet", "Pip Thistle", "Captain Comet is really Pip Thistle!"]
+    expect tab.texts(css(".crossed-out s")) == ["Is terrified of heights."]
+
+    ann.send(Server.checklist.set_seen(show.episode(:ladder), false))
+    expect becomes_true(15s, () => tab.texts(css("h1")) == ["Captain Comet"])
+    expect not tab.screen().contains("Pip")
+  })
+}
+
+test "a belief from an episode that's watched late arrives already crossed out" with test_tabs {
+  play(() => {
+    (show, ann) = (loaded_show(), joined("ann"))
+    watch(ann, show, [:ball])
+    tab = ann.open_tab("/characters/{show.character(:rusty)}")
+    expect not tab.is_visible("Not true after all")
+
+    watch(ann, show, [:blink])
+    tab.reload()
+    expect tab.texts(css(".facts p")) == ["Never so much as touched the lantern."]
+    expect tab.texts(css(".crossed-out .source"))
+      == ["It seemed so in S1 E1 · The Lighthouse Blinks", "Disproved in S2 E3 · The Barnacle Ball"]
+
+    watch(ann, show, [:kites])
+    tab.reload()
+    expect tab.texts(css(".facts p")) == ["Never so much as touched the lantern."]
+    expect tab.texts(css(".crossed-out s"))
+      == ["Stole the lighthouse's lantern.", "Borrowed the lantern to read by."]
+  })
+}
+
+test "a false unmasking only fools those who haven't seen it disproved" {
+  play(() => {
+    (show, ann, bo) = (loaded_show(), joined("ann"), joined("bo"))
+    watch(ann, show, [:kites])
+    watch(bo, show, [:clock, :kites])
+    comet = Server.guide.entry(show.character(:comet))
+    expect ann.send(comet).lead.name == "Juniper"
+    expect bo.send(comet).lead.name == "Captain Comet" and bo.send(comet).aliases.is_empty()
+  })
+}
+
+test "a link to someone whom the viewer hasn't met is like a link to nobody" with test_tabs {
+  play(() => {
+    (show, ann) = (loaded_show(), joined("ann"))
+    watch(ann, show, [:blink])
+    (unmet, nobody) =
+      (ann.open_tab("/characters/{show.character(:whisper)}"), ann.open_tab("/characters/0"))
+    expect unmet.is_visible("There's nobody like that in the episodes you've checked off.")
+    expect unmet.texts(css("body")) == nobody.texts(css("body"))
+    expect anonymous().send(Server.guide.entry(show.character(:pip))) fails e
+      and e.kind is :signed_out
+  })
+}
