@@ -34,3 +34,4 @@ What writers may save:
 - If I see a correction before the belief that it disproves, it reads as a plain fact. The belief later arrives already crossed out.
 - An episode or a character can't be deleted while it has facts, and nor can a belief while a fact disproves it.
 - No two characters have the same name.
+- A search finds the entries that have all of its words (up to 20), whatever their case or accents, with matching names first. It finds a disproved belief too, and shows it crossed out.

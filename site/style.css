@@ -66,6 +66,9 @@ a.source:hover, .threads h3 a:hover { text-decoration: underline }
 .checklist .episode-code { margin-inline-end: 0.4rem }
 .checklist button { color: var(--muted-foreground) }
 
+.search-box { flex: 0 1 22rem; min-height: 3rem; border-radius: 99px }
+mark { padding: 0; border-radius: 0.2em; background: var(--sun); color: var(--ink) }
+
 .cards { display: grid; grid-template-columns: repeat(auto-fill, minmax(min(15rem, 42vw), 1fr)); gap: 1.4rem clamp(0.75rem, 2vw, 1.25rem); padding: 0; list-style: none }
 .cards .tile { display: flex; flex-direction: column; align-items: stretch; gap: 0; width: 100%; padding: 0; overflow: hidden }
 .card-words { display: flex; flex: 1; flex-direction: column; gap: 0.35rem; padding: 0.85rem 1rem; border-top: 2px solid var(--outline) }

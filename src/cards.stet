@@ -1,5 +1,6 @@
-// The guide's front page has a card for each entry.
+// Searches a guide, and gives a card for each entry that's found.
 import text_search
+import /share/searching { search_words }
 import /share/story { Character }
 import ./entries { Entry }
 
@@ -13,15 +14,36 @@ pub data Card {
   crossed_out_count: Int,
 }
 
-pub fn of(guide: [Entry]) -> List<Card> {
-  guide.map(entry => Card(entry)).sorted_by(card => text_search.fold(card.lead.name))
+// An entry has to have every word, in its names or in what's known of it. The more of them that are
+// in its names, the earlier it comes.
+pub fn search(guide: [Entry], typed: Str) -> List<Card> {
+  words = search_words(typed)
+  found = guide.filter(entry => count_words(all_text(entry), words) == words.size)
+  found
+    .sorted_by(entry => (-count_words(names(entry), words), text_search.fold(entry.lead.name)))
+    .map(entry => Card(entry, words))
 }
 
-fn Card.new(entry: Entry) -> Card {
+fn count_words(text: Str, words: [Text]) -> Int {
+  folded = text_search.fold(text)
+  words.count(word => folded.contains(word))
+}
+
+fn names(entry: Entry) -> Text {
+  ([entry.lead] + entry.aliases).map(it => Text(it.name)).join(" ")
+}
+
+fn all_text(entry: Entry) -> Text {
+  "{names(entry)} {excerpts(entry).map(it => it.text).join(" ")}"
+}
+
+// The excerpt shows why the entry was found, if its names don't.
+fn Card.new(entry: Entry, words: [Text]) -> Card {
+  unexplained = words.filter(word => not text_search.contains(names(entry), word))
   Card {
     lead: entry.lead,
     aliases: entry.aliases,
-    excerpt: excerpts(entry).first(),
+    excerpt: excerpts(entry).min_by(it => -count_words(it.text, unexplained)),
     fact_count: entry.known.facts.size,
     crossed_out_count: entry.known.crossed_out.size,
   }

@@ -6,8 +6,9 @@ import ./cards { Card }
 import ./entries { Entry }
 import ./state { State }
 
-export query browse(user: User, db: State) -> List<Card> {
-  cards.of(entries.build(access.known_facts(db, user)))
+// A blank search finds every entry.
+export query search(user: User, db: State, typed: Text) -> List<Card> {
+  cards.search(entries.build(access.known_facts(db, user)), typed)
 }
 
 // A character whom the viewer hasn't met gets the same refusal as one who doesn't exist.

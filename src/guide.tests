@@ -1,6 +1,6 @@
 // The answers here are worked out by hand from sample_show.stet.
-import test_tabs { css }
-import server/scenarios { anonymous, becomes_true }
+import test_tabs { BrowserTab, css }
+import server/scenarios { anonymous, becomes_true, wait }
 import ./account { joined }
 import ./checklist { watch }
 import ./main { play }
@@ -86,5 +86,39 @@ test "a link to someone whom the viewer hasn't met is like a link to nobody" wit
     expect unmet.texts(css("body")) == nobody.texts(css("body"))
     expect anonymous().send(Server.guide.entry(show.character(:pip))) fails e
       and e.kind is :signed_out
+  })
+}
+
+// ## Searching
+
+fn names_found(tab: BrowserTab, typed: Str) -> List<Text> {
+  tab.type("Search your guide", typed)
+  wait(1s)
+  tab.texts(css(".cards h2"))
+}
+
+test "a search finds only what the viewer knows, with names first" with test_tabs {
+  play(() => {
+    (show, ann) = (loaded_show(), joined("ann"))
+    watch(ann, show, [:blink, :clock])
+    tab = ann.open_tab("/")
+    expect names_found(tab, "JUNÍPER") == ["Juniper", "Captain Comet"]
+    expect tab.texts(css("mark")) == ["Juniper", "Juniper"]
+    expect names_found(tab, "pip comet").is_empty() and names_found(tab, "helmet").is_empty()
+    expect tab.is_visible("Nothing in the episodes you've seen matches “helmet”.")
+
+    watch(ann, show, [:ladder])
+    expect names_found(tab, "pip comet") == ["Pip Thistle"]
+    expect names_found(tab, "comet") == ["Pip Thistle", "Juniper"]
+  })
+}
+
+test "a search never offers a disproved belief as fact" with test_tabs {
+  play(() => {
+    (show, ann) = (loaded_show(), joined("ann"))
+    watch(ann, show, [:ball, :blink])
+    tab = ann.open_tab("/")
+    expect names_found(tab, "stole") == ["Rusty"]
+    expect tab.texts(css(".excerpt")) == ["Not true: Stole the lighthouse's lantern."]
   })
 }

@@ -1,21 +1,22 @@
-// The grid of cards that a guide opens with.
+// The cards that a guide opens with.
 import icons { Icon }
+import /share/searching
 import /share/story { Character }
 import /src/cards { Card }
 import ./portrait { Portrait }
 
-pub view CardFace(card: Card) {
+pub view CardFace(card: Card, search: Str = "") {
   <Stage lead={card.lead} aliases={card.aliases}/>
   <div class="card-words">
-    <h2>{card.lead.name}</h2>
+    <h2><Marked text={card.lead.name} search={search}/></h2>
     <Aliases aliases={card.aliases}/>
     if card.excerpt is some(excerpt) {
       <p class="excerpt">
         if excerpt.is_crossed_out {
           <strong>"Not true: "</strong>
-          <s>{excerpt.text}</s>
+          <s><Marked text={excerpt.text} search={search}/></s>
         } else {
-          {excerpt.text}
+          <Marked text={excerpt.text} search={search}/>
         }
       </p>
     }
@@ -40,5 +41,11 @@ pub view Aliases(aliases: List<Character>) {
       <Icon name={icons.venetian_mask}/>
       <span>"Also known as {aliases.map(it => Text(it.name)).join(" and ")}"</span>
     </p>
+  }
+}
+
+view Marked(text: Str, search: Str) {
+  for i, piece in searching.pieces(text, search) key i {
+    if piece.is_match { <mark>{piece.text}</mark> } else { {piece.text} }
   }
 }

@@ -1,12 +1,13 @@
 // A viewer's own guide.
+import icons { Icon }
 import /src/checklist
 import /src/guide
 import ./character_cards { CardFace }
 import ./layout { Shell }
 import ./welcome { Strangers }
 
-view GuideScreen() at "/" in Shell {
-  live found = await Server.guide.browse()
+view GuideScreen(edit search: Text = "") at "/" in Shell {
+  live found = await Server.guide.search(@search)
   live list = await Server.checklist.mine()
   live seen = @list.items.count(it => it.is_seen)
 
@@ -20,8 +21,19 @@ view GuideScreen() at "/" in Shell {
         ", and nothing else."
       </p>
     </hgroup>
+    <div class="input search-box">
+      <Icon name={icons.search}/>
+      <input
+        type="search"
+        aria-label="Search your guide"
+        placeholder="Search names and facts"
+        value={edit @search}
+      />
+    </div>
   </header>
-  if @found.is_empty() {
+  if @found.is_empty() and not @search.is_blank() {
+    <p class="empty" role="status">"Nothing in the episodes you've seen matches “{@search}”."</p>
+  } else if @found.is_empty() {
     <div class="empty">
       <Strangers/>
       <h2>"You haven't met anyone yet"</h2>
@@ -31,7 +43,11 @@ view GuideScreen() at "/" in Shell {
   }
   <ul class="cards">
     for card in @found key card.lead.id {
-      <li><a class="tile" href="/characters/{card.lead.id}"><CardFace card={card}/></a></li>
+      <li>
+        <a class="tile" href="/characters/{card.lead.id}">
+          <CardFace card={card} search={@search}/>
+        </a>
+      </li>
     }
   </ul>
 }
