@@ -17,6 +17,7 @@
 h1 { font-size: clamp(1.6rem, 4vw, 2.2rem); font-weight: 800 }
 h2 { font-weight: 750 }
 h1, h2, h3, p { overflow-wrap: anywhere }
+:is(.card-words, .knowledge, .threads, .banner) :is(p, h1, h3), .card-words h2 { margin: 0 }
 
 .room-bar { display: flex; align-items: center; justify-content: space-between; border-bottom: 1px solid var(--border) }
 .room-bar nav { display: flex; gap: clamp(0.9rem, 4vw, 1.75rem); overflow-x: auto }
@@ -73,7 +74,7 @@ mark { padding: 0; border-radius: 0.2em; background: var(--sun); color: var(--in
 .cards .tile { display: flex; flex-direction: column; align-items: stretch; gap: 0; width: 100%; padding: 0; overflow: hidden }
 .card-words { display: flex; flex: 1; flex-direction: column; gap: 0.35rem; padding: 0.85rem 1rem; border-top: 2px solid var(--outline) }
 .card-words h2 { font-size: 1.15rem }
-.card-words small { margin-top: auto; padding-top: 0.25rem }
+.card-words small { margin-top: auto; padding-top: 0.25rem; font-size: 0.8rem }
 .excerpt { font-size: 0.95rem }
 .aliases { display: flex; gap: 0.4rem; color: var(--primary-text); font-size: 0.92rem; font-weight: 600 }
 .aliases svg { flex: none; margin-top: 0.15em }
@@ -87,7 +88,7 @@ mark { padding: 0; border-radius: 0.2em; background: var(--sun); color: var(--in
 .banner .stage { --portrait: 8.5rem; flex: 1 1 auto; padding: 1.25rem 2rem }
 .banner > :last-child { display: grid; flex: 99 1 18rem; align-content: center; gap: 0.5rem; padding: 1.25rem 1.75rem }
 
-.knowledge { display: flex; flex-wrap: wrap; gap: 2rem }
+.knowledge { display: flex; flex-wrap: wrap; gap: 2rem; margin-top: 2rem }
 .knowledge section { flex: 1 1 20rem; min-width: 0 }
 .knowledge h2 { display: flex; align-items: center; gap: 0.5rem; margin-bottom: 0.75rem }
 .knowledge ul { display: grid; gap: 0.6rem; padding: 0; list-style: none }

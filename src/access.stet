@@ -26,6 +26,14 @@ pub fn episode(db: State, id: Str) -> Episode {
   shown_episode(id, db.episodes.get(id) else fail calls.not_found("That episode has been removed."))
 }
 
+pub fn seen_episode(db: State, user: User, id: Str) -> Episode {
+  if not checklist(db, user).seen.has(id) {
+    fail calls.forbidden("No peeking! Check that episode off once you've seen it.")
+  }
+
+  episode(db, id)
+}
+
 fn shown_episode(id: Str, saved: SavedEpisode) -> Episode {
   Episode { id, season: saved.season, number: saved.number, title: saved.title }
 }

@@ -22,6 +22,13 @@ pub data CrossedOut { belief: Line, disproved_in: List<Episode> }
 // Facts, sorted into those that still stand and those that don't.
 pub data Knowledge { facts: List<Line>, crossed_out: List<CrossedOut> }
 
+pub fn Knowledge.new(facts: [Fact]) -> Knowledge {
+  // A belief that any known fact disproves is never given as a fact.
+  claim every line in result.facts { not is_disproved(facts, line.id) }
+
+  Knowledge { facts: still_standing(facts).map(it => Line(it)), crossed_out: cross_out(facts) }
+}
+
 pub data Entry { lead: Character, aliases: List<Character>, known: Knowledge }
 
 // `facts` is in the story's order. The order in which they were learned makes no difference.
@@ -40,9 +47,8 @@ pub fn build(facts: [Fact]) -> List<Entry> {
     }
   }
 
-  standing = still_standing(facts)
-  known = Knowledge { facts: standing.map(it => Line(it)), crossed_out: cross_out(facts) }
-  who = identities.revealed_by(standing)
+  known = Knowledge(facts)
+  who = identities.revealed_by(still_standing(facts))
   (leads, aliases) = split_cast(facts, who)
   leads.map(lead => entry_for(lead, aliases.filter(it => who.lead_of(it.id) == lead.id), known))
 }

@@ -1,9 +1,10 @@
-// A viewer's own guide. Each answer is made from `access.known_facts` and nothing else.
+// A viewer's own guide. Each answer is made only from the episodes that they've checked off.
 import calls
 import server/backend { User }
+import /share/story { Episode }
 import ./access
 import ./cards { Card }
-import ./entries { Entry }
+import ./entries { Entry, Knowledge }
 import ./state { State }
 
 // A blank search finds every entry.
@@ -15,4 +16,13 @@ export query search(user: User, db: State, typed: Text) -> List<Card> {
 export query entry(user: User, db: State, character_id: Text) -> Entry {
   entries.build(access.known_facts(db, user)).first_where(it => it.goes_by(character_id))
     else fail calls.not_found("There's nobody like that in the episodes you've checked off.")
+}
+
+pub data Recap { episode: Episode, known: Knowledge }
+
+// What one episode revealed, in the light of all the others that the viewer has seen.
+export query recap(user: User, db: State, episode_id: Text) -> Recap {
+  episode = access.seen_episode(db, user, episode_id)
+  known = Knowledge(access.known_facts(db, user))
+  Recap { episode, known: known.only(line => line.episode.id == episode_id) }
 }

@@ -89,6 +89,20 @@ test "a link to someone whom the viewer hasn't met is like a link to nobody" wit
   })
 }
 
+test "an episode's recap opens once it's seen, and doesn't repeat what's disproved" with test_tabs {
+  play(() => {
+    (show, ann) = (loaded_show(), joined("ann"))
+    tab = ann.open_tab("/episodes/{show.episode(:fog)}")
+    expect tab.is_visible("No peeking! Check that episode off once you've seen it.")
+
+    watch(ann, show, [:dark, :fog])
+    tab.visit("/episodes")
+    tab.click("What Fog on Toast revealed")
+    expect tab.texts(css(".facts h3")) == ["Mister Whisper", "Professor Hoot"]
+    expect tab.texts(css(".crossed-out s")) == ["Isn't afraid of anything."]
+  })
+}
+
 // ## Searching
 
 fn names_found(tab: BrowserTab, typed: Str) -> List<Text> {

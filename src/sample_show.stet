@@ -59,7 +59,7 @@ pub const beats: List<Beat> = [
   beat(:soup, :midnight, "Collects anything that glows, and smells faintly of almonds."),
 
   beat(:kites, :juniper, "Wins the kite race backward, by accident."),
-  beat(:kites, :comet, "The famous cape turns up in a kite bag.", label: "cape", really: :juniper),
+  beat(:kites, :comet, "Hides the famous cape in a kite bag.", label: "cape", really: :juniper),
   beat(:kites, :rusty, "Borrowed the lantern to read by.", label: "borrowed", disproves: ["stole"]),
 
   beat(:fog, :whisper, "Sells secrets from a rowboat, at two buttons each."),

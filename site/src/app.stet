@@ -8,6 +8,7 @@ import ./entry_screen
 import ./guide_screen
 import ./layout { VisitorLayout }
 import ./people_screen
+import ./recap_screen
 import ./reset_screens
 import ./welcome { Welcome }
 import ./writers/cast_screens

@@ -34,9 +34,13 @@ view ChecklistScreen() at "/episodes" in Shell {
     for i, item in @items key item.episode.id {
       <li class.seen={item.is_seen}>
         <EpisodeBox item={item}/>
-        if @next == some(i) {
+        if item.is_seen {
+          <a href="/episodes/{item.episode.id}" aria-label="What {item.episode.title} revealed">
+            "What it revealed"
+          </a>
+        } else if @next == some(i) {
           <span class="badge primary">"Up next"</span>
-        } else if not item.is_seen {
+        } else {
           <button
             class="ghost small"
             aria-label="Seen all up to {item.episode.title}"
@@ -66,7 +70,7 @@ view EpisodeBox(item: Item) {
   </label>
 }
 
-pub view Progress(items: List<Item>) {
+view Progress(items: List<Item>) {
   live seen = items.count(it => it.is_seen)
 
   <div class="progress-line">

@@ -1,5 +1,4 @@
 // A viewer's own guide.
-import icons { Icon }
 import /src/checklist
 import /src/guide
 import ./character_cards { CardFace }
@@ -21,15 +20,13 @@ view GuideScreen(edit search: Text = "") at "/" in Shell {
         ", and nothing else."
       </p>
     </hgroup>
-    <div class="input search-box">
-      <Icon name={icons.search}/>
-      <input
-        type="search"
-        aria-label="Search your guide"
-        placeholder="Search names and facts"
-        value={edit @search}
-      />
-    </div>
+    <input
+      class="search-box"
+      type="search"
+      aria-label="Search your guide"
+      placeholder="Search names and facts"
+      value={edit @search}
+    />
   </header>
   if @found.is_empty() and not @search.is_blank() {
     <p class="empty" role="status">"Nothing in the episodes you've seen matches “{@search}”."</p>

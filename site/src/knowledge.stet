@@ -62,5 +62,5 @@ fn heading(line: Line) -> Text {
 }
 
 view Source(episode: Episode, lead_in: Str = "") {
-  <span class="source">"{lead_in}{episode.code()} · {episode.title}"</span>
+  <a class="source" href="/episodes/{episode.id}">"{lead_in}{episode.code()} · {episode.title}"</a>
 }
