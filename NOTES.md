@@ -35,3 +35,4 @@ What writers may save:
 - An episode or a character can't be deleted while it has facts, and nor can a belief while a fact disproves it.
 - No two characters have the same name.
 - A search finds the entries that have all of its words (up to 20), whatever their case or accents, with matching names first. It finds a disproved belief too, and shows it crossed out.
+- An airing order only arranges the checklist. Once it's been rearranged, a new episode goes at its end.

@@ -56,6 +56,8 @@ a.source:hover, .threads h3 a:hover { text-decoration: underline }
 .fact-subject { --column-width: 12rem; --gap: 1rem }
 .beliefs label { align-items: baseline; font-weight: 400 }
 
+.lineups { display: grid; grid-template-columns: repeat(auto-fill, minmax(min(20rem, 100%), 1fr)); align-items: start; gap: 1rem }
+
 .progress-line { display: flex; align-items: center; gap: 1rem; font-weight: 600; white-space: nowrap }
 .progress-line progress { flex: 1; min-width: 0; height: 0.8rem }
 

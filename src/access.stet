@@ -4,8 +4,8 @@ import calls
 import text_search
 import server/backend { Staff, User }
 import server/private_rows
-import ./state { Checklist, SavedCharacter, SavedEpisode, State }
-import /share/story { Character, Episode, Fact }
+import ./state { Checklist, SavedCharacter, SavedEpisode, SavedOrder, State }
+import /share/story { Character, Episode, Fact, Order }
 import ./continuity { SavedFact }
 
 // ## Checklists
@@ -36,6 +36,24 @@ pub fn seen_episode(db: State, user: User, id: Str) -> Episode {
 
 fn shown_episode(id: Str, saved: SavedEpisode) -> Episode {
   Episode { id, season: saved.season, number: saved.number, title: saved.title }
+}
+
+// ## Airing orders
+// Anyone who is signed in may see these too.
+
+pub fn orders(db: State) -> List<Order> {
+  all = db.orders.all().map(row => Order { id: row.key(), name: row.value().name })
+  all.sorted_by(it => text_search.fold(it.name))
+}
+
+pub fn order(db: State, id: Str) -> SavedOrder {
+  db.orders.get(id) else fail calls.not_found("That airing order has been removed.")
+}
+
+// Episodes that the order hasn't placed go last. If there's no such order, that's all of them.
+pub fn episodes_as_aired(db: State, order_id: Str) -> List<Episode> {
+  placed = Set.of(db.orders.get(order_id)?.episode_ids else [])
+  episodes(db).sorted_by(it => placed.position(it.id) else placed.size)
 }
 
 // ## Characters

@@ -8,6 +8,7 @@ import ./checklist
 import ./episodes
 import ./facts
 import ./guide
+import ./orders
 import ./people
 import ./reset
 import ./sample
@@ -28,6 +29,7 @@ pub fn add(edit router: backend.Router) {
   episodes.add_routes(edit router)
   facts.add_routes(edit router)
   guide.add_routes(edit router)
+  orders.add_routes(edit router)
   people.add_routes(edit router)
   reset.add_routes(edit router)
   sample.add_routes(edit router)

@@ -9,7 +9,7 @@ import server/store
 import ./continuity { SavedFact }
 import ./roles { Role }
 import /share/look { Look }
-import /share/story { CharacterName, EpisodeNumber, Season, Title }
+import /share/story { CharacterName, EpisodeNumber, OrderName, Season, Title }
 
 // A form shows the message that follows each `where`.
 pub type UserName = Text
@@ -30,6 +30,9 @@ pub data SavedCharacter { name: CharacterName, look: Look }
 // All that one episode reveals, in the order that it was written.
 pub data Script { facts: List<SavedFact> }
 
+// `episode_ids` may leave out newer episodes, and may still have deleted ones.
+pub data SavedOrder { name: OrderName, episode_ids: List<Text> = [] }
+
 // `seen` may still have an episode that has been deleted, whose id is never used again.
 pub data Checklist { seen: Set<Text> = Set() }
 
@@ -37,6 +40,7 @@ pub type State {
   pub names: store.Table<Text, UserName> = store.Table(),  // by user id
   pub episodes: store.Table<Text, SavedEpisode, store.InMemory, EpisodeIndexes> = store.Table(),
   pub characters: store.Table<Text, SavedCharacter> = store.Table(),
+  pub orders: store.Table<Text, SavedOrder> = store.Table(),
 
   // By episode id. A script's owner is its episode, and main.stet lists what may look inside.
   pub scripts: store.Table<Text, Private<Script>> = store.Table(),
@@ -65,7 +69,7 @@ pub State is saved_state.Stored {
 
   // This runs after every change. If a rule is broken, nothing is saved.
   fn rules(before: State, after: State, edit tx: saved_state.Tx) {
-    State { names, episodes: _, characters: _, scripts: _, checklists } = after
+    State { names, episodes: _, characters: _, orders, scripts: _, checklists } = after
 
     only_own_name = names.all_changes(before.names, (member_id, _, _) => member_id == tx.user_id)
     tx.guard_rule(
@@ -80,8 +84,9 @@ pub State is saved_state.Stored {
     kept_checklists = tx.keeps_rule("only its viewer changes a checklist", only_own_checklist)
     proved require kept_checklists
 
-    by_writer = tx.role >= Role.writer.rank() or after.has_same_story(before)
-    kept_story = tx.keeps_rule("only writers change the story", by_writer)
+    by_writer = tx.role >= Role.writer.rank()
+      or (after.has_same_story(before) and orders.all_changes(before.orders, (_, _, _) => false))
+    kept_story = tx.keeps_rule("only writers change the story or how it airs", by_writer)
     proved require kept_story
   }
 

@@ -39,11 +39,12 @@ test "only an admin can set someone else's name" {
   expect is_allowed("bo", :admin, db => db.names.put("ann", "Ann"))
 }
 
-test "only writers change the story" {
+test "only writers change the story or how it airs" {
   expect is_only_for_writers(db => db.episodes.put("pilot", SavedEpisode { ..pilot, title: "New" }))
 
   expect is_only_for_writers(db => db.episodes.put("next", SavedEpisode { ..pilot, number: 2 }))
   expect is_only_for_writers(db => db.characters.put("new", pip))
+  expect is_only_for_writers(db => db.orders.put("new", SavedOrder { name: "Peru" }))
   expect is_only_for_writers(db => write(edit db, "finale", []))
 }
 

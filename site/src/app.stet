@@ -13,6 +13,7 @@ import ./reset_screens
 import ./welcome { Welcome }
 import ./writers/cast_screens
 import ./writers/episodes_screen
+import ./writers/orders_screen
 import ./writers/script_screen
 
 const config = site.Config {}

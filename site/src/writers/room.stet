@@ -7,6 +7,7 @@ pub view WritersRoom(children: view()) in Shell {
     <nav aria-label="Writers' room">
       <RoomLink to="episodes" label="Episodes"/>
       <RoomLink to="cast" label="Cast"/>
+      <RoomLink to="orders" label="Airing orders"/>
     </nav>
     <span class="badge warning wide-only"><Icon name={icons.triangle_alert}/>"Spoilers ahead"</span>
   </div>
