@@ -18,8 +18,9 @@ test "each route keeps users apart" with scenarios {
     :shared("/_calls/account/join"),
     :shared("/_calls/reset/*"),
 
-    // Everyone has the same episodes to check off.
+    // Everyone has the same episodes and airing orders to choose from.
     :shared_reply("/_calls/checklist/mine"),
+    :shared_input("/_calls/checklist/choose_order", "order_id"),
     :shared_input("/_calls/checklist/set_seen", "episode_id"),
     :shared_input("/_calls/checklist/set_all_seen", "episode_ids"),
   ])

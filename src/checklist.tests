@@ -1,8 +1,10 @@
+import calls { Seen }
 import test_tabs { css }
 import server/scenarios { TestClient, wait }
 import ./account { joined }
 import ./episodes { add_episode }
 import ./main { play }
+import ./orders
 import ./sample { Show, loaded_show }
 import ./sample_show { Part }
 
@@ -66,5 +68,24 @@ test "a tick shows at once, and goes back if it can't be saved" with test_tabs {
     wait(1m)
     expect not tab.is_checked("S1 E5 Fog on Toast")
     expect tab.has_text(css("body"), "The server can't be reached")
+  })
+}
+
+test "a viewer catches up in their own country's order, and keeps that if it's deleted"
+    with test_tabs {
+  play(() => {
+    (show, ann) = (loaded_show(), joined("ann"))
+    tab = ann.open_tab("/episodes")
+    tab.type("Where you watch", "Finland")
+    tab.click("Seen all up to The Bottom of the Bay")
+    expect seen_codes(ann) == ["S1 E3", "S1 E5", "S2 E1"]
+    expect tab.texts(css("li:has(.badge) strong")) == ["The Barnacle Ball"]
+
+    finland = copy show.writer.send(Server.orders.list())[1].order
+    show.writer.send(Server.orders.delete(Seen.of(finland)))
+    tab.reload()
+    expect tab.value("Where you watch") == "" and tab.is_visible("3 of 10 episodes seen")
+    expect tab.texts(css("li:has(.badge) strong")) == ["The Lighthouse Blinks"]
+    expect ann.send(Server.checklist.choose_order(finland.id)) fails e and e.kind is :not_found
   })
 }

@@ -6,8 +6,8 @@ import /share/story { CharacterDetails, EpisodeDetails, FactDetails }
 import ./cast
 import ./episodes
 import ./facts
-import ./sample_show { Part, Who, beats }
-import ./state { State }
+import ./sample_show { Part, Who, airings, beats }
+import ./state { SavedOrder, State }
 
 export mutation load(writer: Staff, edit db: State, edit tx: Tx) {
   if db.episodes.size() > 0 or db.characters.size() > 0 {
@@ -18,6 +18,11 @@ export mutation load(writer: Staff, edit db: State, edit tx: Tx) {
     details = EpisodeDetails { season: part.season, number: part.number, title: part.title }
     episodes.add(writer, edit db, edit tx, details)
   })
+
+  for (name, parts) in airings {
+    order = SavedOrder { name, episode_ids: parts.map(part => episode_ids[Int(part)]) }
+    db.orders.insert(state.new_id(edit tx), order)
+  }
 
   character_ids = Who.all.map(who => {
     face = Look { creature: who.creature, color: who.color, accessory: who.accessory }

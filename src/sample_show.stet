@@ -15,6 +15,12 @@ pub table Part | season: Int | number: Int | title: Str {
   dark         | 2           | 4           | "Lights Out"
 }
 
+pub const airings: List<(Text, List<Part>)> = [
+  ("Brazil", [:parcel, :blink, :clock, :soup, :kites, :fog, :ladder, :bay, :dark, :ball]),
+  ("Finland", [:soup, :fog, :bay, :ball, :dark, :blink, :parcel, :kites, :clock, :ladder]),
+  ("Japan", [:blink, :ladder, :ball, :parcel, :soup, :clock, :kites, :bay, :fog, :dark]),
+]
+
 pub table Who | full_name: Str    | creature: Creature | color: Color | accessory: Accessory {
   pip         | "Pip Thistle"     | :mouse             | :peach       | :cap
   comet       | "Captain Comet"   | :robot             | :sky         | :mask

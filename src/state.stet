@@ -33,8 +33,9 @@ pub data Script { facts: List<SavedFact> }
 // `episode_ids` may leave out newer episodes, and may still have deleted ones.
 pub data SavedOrder { name: OrderName, episode_ids: List<Text> = [] }
 
-// `seen` may still have an episode that has been deleted, whose id is never used again.
-pub data Checklist { seen: Set<Text> = Set() }
+// `seen` may still have an episode that has been deleted, whose id is never used again. `order_id`
+// is "" for the story's order.
+pub data Checklist { seen: Set<Text> = Set(), order_id: Text = "" }
 
 pub type State {
   pub names: store.Table<Text, UserName> = store.Table(),  // by user id

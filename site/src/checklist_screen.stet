@@ -3,6 +3,7 @@
 import widgets/toasts
 import /src/checklist { Item }
 import ./layout { Shell }
+import ./order_picker { OrderPicker }
 
 view ChecklistScreen() at "/episodes" in Shell {
   live list = await Server.checklist.mine()
@@ -24,6 +25,14 @@ view ChecklistScreen() at "/episodes" in Shell {
       <h1>"Which have you seen?"</h1>
       <p>"Check them off in any order. Your guide only knows what these have shown."</p>
     </hgroup>
+    if not @list.orders.is_empty() {
+      <OrderPicker
+        label="Where you watch"
+        orders={@list.orders}
+        chosen={@list.order_id}
+        on.pick={await Server.checklist.choose_order(value)}
+      />
+    }
   </header>
   if @items.is_empty() {
     <p class="empty">"The writers haven't added any episodes yet."</p>
