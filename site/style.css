@@ -49,7 +49,7 @@ h1, h2, h3, p { overflow-wrap: anywhere }
 .threads > li > div > small { display: flex; gap: 0.4rem }
 .threads small svg { flex: none; margin-top: 0.15em }
 .source { color: var(--muted-foreground); font-size: 0.85rem; text-decoration: none }
-a.source:hover, .threads h3 a:hover { text-decoration: underline }
+.source[href]:hover, .threads h3 a:hover { text-decoration: underline }
 
 .fact-dialog { width: 38rem }
 .fact-dialog [role=combobox] { width: 100% }
@@ -57,6 +57,11 @@ a.source:hover, .threads h3 a:hover { text-decoration: underline }
 .beliefs label { align-items: baseline; font-weight: 400 }
 
 .lineups { display: grid; grid-template-columns: repeat(auto-fill, minmax(min(20rem, 100%), 1fr)); align-items: start; gap: 1rem }
+
+.preview-controls { display: flex; flex-wrap: wrap; align-items: center; gap: 1rem 2rem }
+.preview-controls > div { flex: 1 1 16rem }
+.preview-controls input { width: 100% }
+.preview-entry { width: 60rem }
 
 .progress-line { display: flex; align-items: center; gap: 1rem; font-weight: 600; white-space: nowrap }
 .progress-line progress { flex: 1; min-width: 0; height: 0.8rem }

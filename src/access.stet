@@ -84,6 +84,10 @@ pub fn all_facts(db: State, _writer: Staff) -> List<Fact> {
   facts_from(db, db.episodes.all().keys())
 }
 
+pub fn previewed_facts(db: State, _writer: Staff, watched: [Episode]) -> List<Fact> {
+  facts_from(db, watched.map(it => it.id))
+}
+
 pub fn fact(db: State, writer: Staff, id: Str) -> Fact {
   all_facts(db, writer).first_where(it => it.id == id)
     else fail calls.not_found("That fact has been removed.")

@@ -14,6 +14,7 @@ import ./welcome { Welcome }
 import ./writers/cast_screens
 import ./writers/episodes_screen
 import ./writers/orders_screen
+import ./writers/preview_screen
 import ./writers/script_screen
 
 const config = site.Config {}

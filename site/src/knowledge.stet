@@ -4,38 +4,45 @@ import /share/story { Episode }
 import /src/entries { CrossedOut, Knowledge, Line }
 import ./portrait { Portrait }
 
-pub view KnowledgeColumns(known: Knowledge) {
+// A writer's preview has no links, since they'd lead to that writer's own guide.
+pub view KnowledgeColumns(known: Knowledge, has_links: Bool = true) {
   <div class="knowledge">
     <section class="facts">
       <h2><Icon name={icons.lightbulb}/>"What you know"</h2>
       if known.facts.is_empty() { <p class="muted">"Nothing for certain, so far."</p> }
       <ul>
-        for line in known.facts { <FactItem line={line}/> }
+        for line in known.facts { <FactItem line={line} has_links={has_links}/> }
       </ul>
     </section>
     if not known.crossed_out.is_empty() {
       <section class="crossed-out">
         <h2><Icon name={icons.eraser}/>"Not true after all"</h2>
         <ul>
-          for it in known.crossed_out key it.belief.id { <CrossedOutItem crossed_out={it}/> }
+          for it in known.crossed_out key it.belief.id {
+            <CrossedOutItem crossed_out={it} has_links={has_links}/>
+          }
         </ul>
       </section>
     }
   </div>
 }
 
-view FactItem(line: Line) {
+view FactItem(line: Line, has_links: Bool) {
   <li class.unmasking={line.really is not none}>
     <Portrait look={line.about.look}/>
     <div>
-      <h3><a href="/characters/{line.about.id}">{heading(line)}</a></h3>
+      <h3>
+        <a href={if has_links { "/characters/{line.about.id}" }}>
+          {heading(line)}
+        </a>
+      </h3>
       <p>{line.text}</p>
-      <Source episode={line.episode}/>
+      <Source is_link={has_links} episode={line.episode}/>
     </div>
   </li>
 }
 
-view CrossedOutItem(crossed_out: CrossedOut) {
+view CrossedOutItem(crossed_out: CrossedOut, has_links: Bool) {
   live belief = crossed_out.belief
 
   <li>
@@ -45,9 +52,9 @@ view CrossedOutItem(crossed_out: CrossedOut) {
         if @belief.really is none { {heading(@belief)} } else { <s>{heading(@belief)}</s> }
       </h3>
       <p><s>{@belief.text}</s></p>
-      <Source episode={@belief.episode} lead_in="It seemed so in "/>
+      <Source is_link={has_links} episode={@belief.episode} lead_in="It seemed so in "/>
       for episode in crossed_out.disproved_in {
-        <Source episode={episode} lead_in="Disproved in "/>
+        <Source is_link={has_links} episode={episode} lead_in="Disproved in "/>
       }
     </div>
   </li>
@@ -61,6 +68,8 @@ fn heading(line: Line) -> Text {
   }
 }
 
-view Source(episode: Episode, lead_in: Str = "") {
-  <a class="source" href="/episodes/{episode.id}">"{lead_in}{episode.code()} · {episode.title}"</a>
+view Source(episode: Episode, is_link: Bool, lead_in: Str = "") {
+  <a class="source" href={if is_link { "/episodes/{episode.id}" }}>
+    "{lead_in}{episode.code()} · {episode.title}"
+  </a>
 }

@@ -8,6 +8,7 @@ pub view WritersRoom(children: view()) in Shell {
       <RoomLink to="episodes" label="Episodes"/>
       <RoomLink to="cast" label="Cast"/>
       <RoomLink to="orders" label="Airing orders"/>
+      <RoomLink to="preview" label="Preview"/>
     </nav>
     <span class="badge warning wide-only"><Icon name={icons.triangle_alert}/>"Spoilers ahead"</span>
   </div>
