@@ -77,7 +77,22 @@ fn shown_character(id: Str, saved: SavedCharacter) -> Character {
 
 // All that a viewer may know.
 pub fn known_facts(db: State, user: User) -> List<Fact> {
+  claim every it in result { checklist(db, user).seen.has(it.episode.id) }
+  claim every id: Text {
+    if has_seen_disproved(db, user, id) {
+      any it in result { it.disproves.has(id) }
+    }
+  }
+
   facts_from(db, checklist(db, user).seen.keys())
+}
+
+// This goes by the saved rows, and not by what a guide makes of them.
+pub spec fn has_seen_disproved(db: State, user: User, fact_id: Text) -> Bool {
+  any episode_id in checklist(db, user).seen {
+    db.episodes.has(episode_id)
+      and any saved in db.open_script(episode_id) { saved.disproves.has(fact_id) }
+  }
 }
 
 pub fn all_facts(db: State, _writer: Staff) -> List<Fact> {
@@ -106,11 +121,32 @@ fn chapter(db: State, id: Str) -> Chapter? {
 // What these episodes reveal, in the story's order. Rows are only fetched by their ids, so no other
 // episode is read, and nor is a character that these don't name.
 fn facts_from(db: State, episode_ids: [Text]) -> List<Fact> {
+  claim every it in result { episode_ids.has(it.episode.id) }
+  claim every id in episode_ids {
+    if db.episodes.has(id) {
+      every saved in db.open_script(id) {
+        any it in result { it.id == saved.id and it.disproves == saved.disproves }
+      }
+    }
+  }
+
   chapters = episode_ids.map(id => chapter(db, id))
   in_story_order(chapters).map(((source, saved)) => shown_fact(db, source, saved))
 }
 
 fn in_story_order(chapters: [Chapter?]) -> List<(Episode, SavedFact)> {
+  claim every pair in result {
+    any it in chapters { it is some(one) and one.episode.id == pair.0.id }
+  }
+
+  claim every it in chapters {
+    if it is some(one) {
+      every saved in one.facts {
+        any pair in result { pair.1 == saved }
+      }
+    }
+  }
+
   found = chapters.filter_map(it => it).sorted_by(it => (it.episode.season, it.episode.number))
   found.flat_map(it => it.facts.map(saved => (it.episode, saved)))
 }

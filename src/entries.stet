@@ -1,7 +1,7 @@
 // Turns the facts that a viewer knows into the entries of their guide. Nothing here can read the
 // store, so an entry depends on those facts alone.
 import /share/story { Character, Episode, Fact }
-import ./identities { never_cross }
+import ./identities { Identities, never_cross }
 
 // A fact as a viewer is sent it, which doesn't say whether it disproves anything.
 pub data Line { key id: Text, episode: Episode, about: Character, text: Text, really: Character? }
@@ -38,19 +38,54 @@ pub fn build(facts: [Fact]) -> List<Entry> {
     every line in entry.known.facts { not is_disproved(facts, line.id) }
   }
 
-  // Two names only share an entry if known unmaskings lead from one to the other.
+  // Two names only share an entry if unmaskings that still stand lead from one to the other.
   claim every side: Set<Text> {
-    if never_cross(facts, side) {
+    if never_cross(still_standing(facts), side) {
       every entry in result {
         every alias in entry.aliases { side.has(alias.id) == side.has(entry.lead.id) }
       }
     }
   }
 
+  // An unmasking that still stands leaves no entry with one of its names and not the other.
+  claim every fact in facts {
+    if fact.really is some(other) and not is_disproved(facts, fact.id) {
+      every entry in result { entry.goes_by(fact.about.id) == entry.goes_by(other.id) }
+    }
+  }
+
   known = Knowledge(facts)
   who = identities.revealed_by(still_standing(facts))
-  (leads, aliases) = split_cast(facts, who)
-  leads.map(lead => entry_for(lead, aliases.filter(it => who.lead_of(it.id) == lead.id), known))
+  cast = everyone_named(facts)
+  prove every fact in facts {
+    if fact.really is some(other) and not is_disproved(facts, fact.id) {
+      who.lead_of(fact.about.id) == who.lead_of(other.id)
+        and cast.any(it => it.id == fact.about.id)
+        and cast.any(it => it.id == other.id)
+    }
+  }
+
+  group(cast, who, known)
+}
+
+// Gives an entry to each lead in the cast.
+fn group(cast: [Character], who: Identities, known: Knowledge) -> List<Entry> {
+  claim every entry in result {
+    every line in entry.known.facts { known.facts.any(it => it.id == line.id) }
+  }
+
+  claim every entry in result {
+    every alias in entry.aliases { who.lead_of(alias.id) == entry.lead.id }
+  }
+
+  claim every entry in result {
+    every it in cast {
+      entry.goes_by(it.id) == (who.lead_of(it.id) == entry.lead.id)
+    }
+  }
+
+  leads = cast.filter(it => who.lead_of(it.id) == it.id)
+  leads.map(lead => entry_for(lead, cast, who, known))
 }
 
 pub spec fn is_disproved(facts: [Fact], id: Text) -> Bool {
@@ -77,19 +112,32 @@ fn cross_out(facts: [Fact]) -> List<CrossedOut> {
   facts.filter_map(it => CrossedOut { disproved_in: try sources.get(it.id), belief: Line(it) })
 }
 
-// Everyone whom the facts name, as those who lead an entry and those who don't.
-fn split_cast(facts: [Fact], who: identities.Identities) -> (List<Character>, List<Character>) {
-  var met = Map<Text, Character>()
-  for fact in facts {
-    met[fact.about.id] = fact.about
-    if fact.really is some(other) { met[other.id] = other }
+fn everyone_named(facts: [Fact]) -> List<Character> {
+  claim every id: Text {
+    result.any(it => it.id == id) == facts.any(it => it.names(id))
   }
 
-  cast = met.values()
-  (cast.filter(it => who.lead_of(it.id) == it.id), cast.filter(it => who.lead_of(it.id) != it.id))
+  var cast = List<Character>(), met = Set<Text>()
+  for at, fact in facts {
+    invariant every id: Text { cast.any(it => it.id == id) == met.has(id) }
+    invariant every id: Text { met.has(id) == facts[..at].any(it => it.names(id)) }
+
+    if met.add(fact.about.id) { cast.push(fact.about) }
+    if fact.really is some(other) and met.add(other.id) { cast.push(other) }
+  }
+
+  cast
 }
 
-fn entry_for(lead: Character, aliases: List<Character>, known: Knowledge) -> Entry {
+fn entry_for(lead: Character, cast: [Character], who: Identities, known: Knowledge) -> Entry {
+  claim result.lead.id == lead.id
+  claim every line in result.known.facts { known.facts.any(it => it.id == line.id) }
+  claim every alias in result.aliases { who.lead_of(alias.id) == lead.id }
+  claim if who.lead_of(lead.id) == lead.id {
+    every it in cast { result.goes_by(it.id) == (who.lead_of(it.id) == lead.id) }
+  }
+
+  aliases = cast.filter(it => it.id != lead.id and who.lead_of(it.id) == lead.id)
   ids = [lead.id] + aliases.map(it => it.id)
   Entry { lead, aliases, known: known.only(line => line.names_any(ids)) }
 }

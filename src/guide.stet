@@ -14,6 +14,8 @@ export query search(user: User, db: State, typed: Text) -> List<Card> {
 
 // A character whom the viewer hasn't met gets the same refusal as one who doesn't exist.
 export query entry(user: User, db: State, character_id: Text) -> Entry {
+  claim if succeeds { nothing_disproved(db, user, result.known) }
+
   entries.build(access.known_facts(db, user)).first_where(it => it.goes_by(character_id))
     else fail calls.not_found("There's nobody like that in the episodes you've checked off.")
 }
@@ -22,7 +24,14 @@ pub data Recap { episode: Episode, known: Knowledge }
 
 // What one episode revealed, in the light of all the others that the viewer has seen.
 export query recap(user: User, db: State, episode_id: Text) -> Recap {
+  claim if succeeds { nothing_disproved(db, user, result.known) }
+
   episode = access.seen_episode(db, user, episode_id)
   known = Knowledge(access.known_facts(db, user))
   Recap { episode, known: known.only(line => line.episode.id == episode_id) }
+}
+
+// Whatever else is checked off, and whenever it was, a disproved belief isn't given as a fact.
+spec fn nothing_disproved(db: State, user: User, known: Knowledge) -> Bool {
+  every line in known.facts { not access.has_seen_disproved(db, user, line.id) }
 }
