@@ -1,6 +1,7 @@
 import server/access_test { Customer }
 import server/scenarios { anonymous }
 import server/two_worlds
+import /share/story { FactDetails }
 import ./account { joined, signed_in }
 import ./cast { add_character }
 import ./checklist
@@ -8,7 +9,9 @@ import ./episodes { add_episode }
 import ./facts { add_fact }
 import ./guide
 import ./main { play }
+import ./orders
 import ./people { invited }
+import ./sample
 
 // This fails if a user can see or change what's another's, or use what's above their role. It finds
 // each export by itself.
@@ -36,6 +39,52 @@ test "only an admin can tell what a viewer's email address is" with scenarios {
       () => admin.post_call(Server.people.invite("Ann", "ann@example.com", :viewer)),
       () => admin.post_call(Server.people.invite("Ann", "amy@example.com", :viewer)),
     )
+
+    for outsider in [bo, wren, anonymous()] { _ = outsider.post_call(Server.sample.load()) }
+  })
+}
+
+// Each of these plays a scene with a secret and without it, and fails if any route then sends an
+// outsider something different.
+test "a viewer can't tell that an episode they haven't seen has a twist" with scenarios {
+  set_time_limit(5m)
+  checking_off: [Str] = ["POST /_calls/checklist/set_seen", "POST /_calls/checklist/set_all_seen"]
+  two_worlds.run(play, worlds => {
+    (writer, ann) = (signed_in("admin"), joined("ann"))
+    (seen, unseen) = (add_episode(writer, 1, "First"), add_episode(writer, 2, "Second"))
+    (pip, comet) = (add_character(writer, "Pip"), add_character(writer, "Comet"))
+    belief = add_fact(writer, seen, comet, "Lives on the moon.")
+    ann.send(Server.checklist.set_seen(seen, true))
+    twist = FactDetails {
+      episode_id: unseen,
+      character_id: comet,
+      text: "helmet",
+      really_id: pip,
+      disproves: [belief],
+    }
+
+    _ = worlds.secretly(
+      owner: writer,
+      outsiders: [ann, anonymous()],
+      () => writer.post_call(Server.facts.add(twist)),
+    )
+
+    _ = add_fact(writer, seen, pip, "Delivers the mail.")
+    for typed in ["", "helmet", "pip comet"] { _ = ann.send(Server.guide.search(typed)) }
+  }, except: checking_off)
+}
+
+test "nobody else can tell what a viewer has seen, not even an admin" with scenarios {
+  set_time_limit(5m)
+  two_worlds.run(play, worlds => {
+    (admin, ann, bo) = (signed_in("admin"), joined("ann"), joined("bo"))
+    episode_id = add_episode(admin, 1, "First")
+    _ = add_fact(admin, episode_id, add_character(admin, "Pip"), "Delivers the mail.")
+    _ = worlds.secretly(
+      owner: ann,
+      outsiders: [admin, bo],
+      () => ann.post_call(Server.checklist.set_seen(episode_id, true)),
+    )
   })
 }
 
@@ -53,6 +102,20 @@ fn set_up_users(name: Str) -> Customer {
   _ = add_fact(admin, episode_id, character_id, "Is known only to {name}.")
   user.send(Server.checklist.set_seen(episode_id, true))
   _ = user.send(Server.guide.entry(character_id))
+
+  // The test can't find arguments that work for these by itself.
+  later_id = add_episode(admin, name.size, "A later episode", season: 2)
+  _ = add_fact(
+    admin,
+    later_id,
+    add_character(admin, "Mask of {name}"),
+    "Unmasked!",
+    really_id: character_id,
+  )
+  admin.send(Server.orders.add("Peru"))
+  order_id = copy admin.send(Server.orders.list())[0].order.id
+  admin.send(Server.orders.move(order_id, later_id, episode_id))
+  user.send(Server.checklist.choose_order(order_id))
 
   Customer {
     people: [user],
