@@ -1,5 +1,5 @@
 import server/access_test { Customer }
-import server/scenarios { anonymous }
+import server/scenarios { TestClient, anonymous }
 import server/two_worlds
 import /share/story { FactDetails }
 import ./account { joined, signed_in }
@@ -11,6 +11,7 @@ import ./guide
 import ./main { play }
 import ./orders
 import ./people { invited }
+import ./reset
 import ./sample
 
 // This fails if a user can see or change what's another's, or use what's above their role. It finds
@@ -40,7 +41,7 @@ test "only an admin can tell what a viewer's email address is" with scenarios {
       () => admin.post_call(Server.people.invite("Ann", "amy@example.com", :viewer)),
     )
 
-    for outsider in [bo, wren, anonymous()] { _ = outsider.post_call(Server.sample.load()) }
+    try_the_rest([bo, wren, anonymous()])
   })
 }
 
@@ -71,6 +72,7 @@ test "a viewer can't tell that an episode they haven't seen has a twist" with sc
 
     _ = add_fact(writer, seen, pip, "Delivers the mail.")
     for typed in ["", "helmet", "pip comet"] { _ = ann.send(Server.guide.search(typed)) }
+    try_the_rest([ann, anonymous()])
   }, except: checking_off)
 }
 
@@ -85,7 +87,17 @@ test "nobody else can tell what a viewer has seen, not even an admin" with scena
       outsiders: [admin, bo],
       () => ann.post_call(Server.checklist.set_seen(episode_id, true)),
     )
+
+    try_the_rest([admin, bo])
   })
+}
+
+// Makes the calls that two_worlds finds no arguments for.
+fn try_the_rest(outsiders: [TestClient]) {
+  for outsider in outsiders {
+    _ = outsider.post_call(Server.sample.load())
+    _ = outsider.post_call(Server.reset.set_password("a-guess", "a-password"))
+  }
 }
 
 // This is called for each of two users, on one server. If the test can't make an export work, it

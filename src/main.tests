@@ -1,6 +1,19 @@
-// Scenes run the real main on a simulated network, disk and clock.
-import server/scenarios
-import ./account { joined }  // so that stet eval has it
+// Scenes run the real main on a simulated network, disk and clock. Those in this file are about
+// what happens between people, and when things go wrong.
+import calls { Seen }
+import tasks
+import test_tabs { css }
+import server/scenarios { kill, start, wait }
+import /share/story { FactDetails }
+import ./account { joined, signed_in }
+import ./cast { add_character }
+import ./checklist { watch }
+import ./episodes { add_episode }
+import ./facts { add_fact }
+import ./guide
+import ./people { invited }
+import ./sample { loaded_show }
+import ./sample_show { airings, beats }
 
 // Starts the server and runs a scene.
 pub fn play(scene: fn()) {
@@ -13,4 +26,123 @@ pub fn play(scene: fn()) {
   ]
 
   scenarios.run(main, settings: settings, scene)
+}
+
+// The expected answers come from the sample's own list, by way of no code of the server's.
+test "at each step of each airing order, a viewer's facts are those seen and not disproved"
+    with scenarios {
+  set_time_limit(2m)
+  (_, parts) = airings[each(0..airings.size)]
+  play(() => {
+    (show, ann) = (loaded_show(), joined("ann"))
+    for i, part in parts {
+      watch(ann, show, [part])
+      seen = beats.filter(it => parts[..i + 1].has(it.part))
+      standing = seen.filter(it => not seen.any(other => other.disproves.has(it.label)))
+      entries =
+        ann.send(Server.guide.search("")).map(it => ann.send(Server.guide.entry(it.lead.id)))
+      shown = entries.flat_map(entry => entry.known.facts.map(it => it.text))
+      expect shown.sorted() == standing.map(it => it.text).sorted()
+    }
+  })
+}
+
+test "writers who add facts at once, and devices that tick at once, lose nothing" with scenarios {
+  set_time_limit(2m)
+  play(() => {
+    (admin, (wren, _), ann) = (signed_in("admin"), invited("wren", :writer), joined("ann"))
+    ids = [1, 2].map(number => add_episode(admin, number, "Part {number}"))
+    pip = add_character(admin, "Pip")
+    simulate(only: [], () => {
+      _ = tasks.map_index(4, i => match i {
+        0 => { _ = add_fact(admin, ids[0], pip, "Is six.") }
+        1 => { _ = add_fact(wren, ids[0], pip, "Is shy.") }
+        else => ann.send(Server.checklist.set_seen(ids[i - 2], true))
+      })
+    })
+
+    expect ann.send(Server.guide.entry(pip)).known.facts.size == 2
+    expect ann.send(Server.checklist.mine()).items.all(it => it.is_seen)
+  })
+}
+
+test "if one writer deletes a belief while another disproves it, just one succeeds" with scenarios {
+  set_time_limit(2m)
+  play(() => {
+    (admin, (wren, _)) = (signed_in("admin"), invited("wren", :writer))
+    (episode_id, pip) = (add_episode(admin, 1, "Pilot"), add_character(admin, "Pip"))
+    _ = add_fact(admin, episode_id, pip, "Is six.")
+    belief = copy admin.send(Server.facts.about(pip))[0].fact
+    twist = FactDetails { episode_id, character_id: pip, text: "Is ten.", disproves: [belief.id] }
+    simulate(only: [], () => {
+      replies = tasks.map_index(2, i => {
+        if i == 0 {
+          admin.post_call(Server.facts.delete(Seen.of(belief)))
+        } else {
+          wren.post_call(Server.facts.add(twist))
+        }
+      })
+
+      expect replies.map(it => it.status()).sorted() == [200, 400]
+    })
+  })
+}
+
+test "a writer's edit doesn't overwrite another's until they say so" with scenarios, test_tabs {
+  play(() => {
+    (show, (wren, _)) = (loaded_show(), invited("wren", :writer))
+    script: Text = "/writers/episodes/{show.episode(:fog)}"
+    (first, second) = (show.writer.open_tab(script), wren.open_tab(script))
+    first.click("Edit: Isn't afraid of anything.")
+    second.click("Edit: Isn't afraid of anything.")
+    first.type("What we learn", "Is fearless.")
+    second.type("What we learn", "Is bold.")
+    first.click("Save")
+    second.click("Save")
+    expect second.has_text(css("dialog"), "This changed to “Is fearless.” while you were editing")
+    second.click("Keep mine")
+    second.click("Save")
+    expect second.is_visible("Is bold.") and second.is_visible("Disproved in S2 E4")
+  })
+}
+
+test "a fact is added once, whatever the network does" with scenarios, test_tabs {
+  play(() => {
+    writer = signed_in("admin")
+    (_, pip) = (add_episode(writer, 1, "Pilot"), add_character(writer, "Pip"))
+    tab = writer.open_tab("/writers/cast/{pip}")
+    tab.click("New fact")
+    tab.type("Revealed in", "S1 E1 · Pilot")
+    tab.type("What we learn", "Is six.")
+    tab.set_network(each(:lost_request(1), :lost_reply(1), :repeat(5s)))
+    tab.click("Add fact")
+    wait(45s)
+    expect tab.texts(css(".threads p")) == ["Is six."]
+  })
+}
+
+test "a guide is the same after the server is killed" with scenarios {
+  play(() => {
+    (show, ann) = (loaded_show(), joined("ann"))
+    watch(ann, show, [:ladder, :blink])
+    before = ann.send(Server.guide.search(""))
+    kill()
+    start([])
+    expect before.size == 3 and ann.send(Server.guide.search("")) == before
+  })
+}
+
+test "a viewer who calls the writers' exports directly is refused" with scenarios {
+  play(() => {
+    (show, ann) = (loaded_show(), joined("ann"))
+    secret = copy show.writer.send(Server.facts.in_episode(show.episode(:dark)))[0].fact
+    replies = [
+      ann.post_call(Server.cast.list()),
+      ann.post_call(Server.facts.about(secret.about.id)),
+      ann.post_call(Server.facts.in_episode(secret.episode.id)),
+      ann.post_call(Server.facts.add(secret.details())),
+      ann.post_call(Server.facts.delete(Seen.of(secret))),
+    ]
+    expect replies.all(it => it.status() == 403)
+  })
 }
