@@ -1,0 +1,85 @@
+"""Enters 300 episodes, 200 characters and 3,000 facts, and reads the guide back."""
+import http.client
+import json
+import os
+import socket
+import subprocess
+import sys
+import tempfile
+import time
+import uuid
+
+EMAIL, PASSWORD = "admin@example.com", "a-long-test-password"
+
+
+class Client:
+    def __init__(self, port):
+        self.connection = http.client.HTTPConnection("127.0.0.1", port, timeout=30)
+        self.headers = {"content-type": "application/json", "origin": f"http://127.0.0.1:{port}"}
+        for _ in range(300):
+            try:
+                self.connection.connect()
+                return
+            except ConnectionRefusedError:
+                time.sleep(0.1)
+        sys.exit("The server didn't start.")
+
+    def call(self, export, **arguments):
+        headers = {**self.headers, "idempotency-key": uuid.uuid4().hex}
+        self.connection.request("POST", f"/_calls/{export}", json.dumps(arguments), headers)
+        reply = self.connection.getresponse()
+        body = reply.read()
+        assert reply.status < 300, (export, reply.status, body)
+        if cookies := reply.headers.get_all("set-cookie"):
+            self.headers["cookie"] = "; ".join(cookie.split(";")[0] for cookie in cookies)
+        return json.loads(body or "null")
+
+
+def write_show(client):
+    """Each character gets 15 facts. The last disproves the first, and unmasks every other one."""
+    look = {"creature": "cat", "color": "sky", "accessory": "nothing"}
+    episodes = [
+        client.call("episodes/add", details={"season": 1, "number": n + 1, "title": f"Part {n}"})
+        for n in range(300)
+    ]
+    cast = [client.call("cast/add", details={"name": f"Cat {n}", "look": look}) for n in range(200)]
+    facts = []
+    for n in range(3000):
+        who, is_last = n % 200, n >= 2800
+        facts.append(client.call("facts/add", details={
+            "episode_id": episodes[n // 10],
+            "character_id": cast[who],
+            "text": f"Keeps marble#{n:04} in a biscuit tin, under the third step of the lighthouse.",
+            "really_id": cast[who - 1] if is_last and who % 2 else None,
+            "disproves": [facts[who]] if is_last else [],
+        }))
+    return episodes
+
+
+def check(client):
+    client.call("account/sign_in", email=EMAIL, password=PASSWORD)
+    client.call("checklist/set_all_seen", episode_ids=write_show(client), is_seen=True)
+    cards = client.call("guide/search", typed="")
+    assert [(card["fact_count"], card["crossed_out_count"]) for card in cards] == [(28, 2)] * 100
+
+    began = time.monotonic()
+    found = client.call("guide/search", typed="marble#1201")
+    print(f"A search took {(time.monotonic() - began) * 1000:.0f} ms.")
+    assert [card["lead"]["name"] for card in found] == ["Cat 0"]
+
+
+def free_port():
+    with socket.socket() as probe:
+        probe.bind(("127.0.0.1", 0))
+        return probe.getsockname()[1]
+
+
+with tempfile.TemporaryDirectory() as folder:
+    port = free_port()
+    settings = {"PORT": str(port), "DATA": folder, "ADMIN_EMAIL": EMAIL, "ADMIN_PASSWORD": PASSWORD}
+    server = subprocess.Popen([sys.argv[1]], env={**os.environ, **settings}, stderr=subprocess.DEVNULL)
+    try:
+        check(Client(port))
+    finally:
+        server.kill()
+        server.wait()
