@@ -28,6 +28,7 @@ test "a viewer checks episodes off and on, and nobody else's list changes" with 
 
     tab.click("S2 E4 Lights Out")
     expect tab.is_visible("2 of 10 episodes seen")
+    expect tab.count(css(`progress[value="2"][max="10"]`)) == 1
     expect tab.has_text(css(".checklist li:nth-child(2)"), "Up next")
     expect seen_codes(ann) == ["S1 E1", "S1 E5"]
     expect seen_codes(joined("bo")).is_empty() and seen_codes(show.writer).is_empty()

@@ -1,4 +1,4 @@
-// Loads the sample show, by the same mutations that a writer would use.
+// Loads the sample show. Its story goes in by the same mutations that a writer would use.
 import calls
 import server/backend { Staff, Tx }
 import /share/look { Look }

@@ -10,7 +10,7 @@ import ./layout { VisitorLayout }
 import ./people_screen
 import ./recap_screen
 import ./reset_screens
-import ./welcome { Welcome }
+import ./welcome { Strangers, Welcome }
 import ./writers/cast_screens
 import ./writers/episodes_screen
 import ./writers/orders_screen
@@ -26,7 +26,10 @@ view ErrorPage(error: CallError) at else in VisitorLayout {
   if error.kind is :signed_out and not Server.session_ended {
     <Welcome/>
   } else {
-    <h1>{error.message}</h1>
-    <a href="/">"Back to your guide"</a>
+    <div class="empty refusal">
+      <Strangers/>
+      <h1>{error.message}</h1>
+      <a class="button primary" href="/">"Back to your guide"</a>
+    </div>
   }
 }

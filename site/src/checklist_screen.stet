@@ -51,7 +51,7 @@ view ChecklistScreen() at "/episodes" in Shell {
           <span class="badge primary">"Up next"</span>
         } else {
           <button
-            class="ghost small"
+            class="small"
             aria-label="Seen all up to {item.episode.title}"
             on.click={catch_up(
               @items[..i + 1].filter(it => not it.is_seen).map(it => it.episode.id)

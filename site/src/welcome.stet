@@ -25,6 +25,6 @@ pub view Welcome() {
     <p>
       "Check off the episodes you've seen, in any order, and get a character guide that never tells you more than they did."
     </p>
+    <SignInForm/>
   </div>
-  <SignInForm/>
 }

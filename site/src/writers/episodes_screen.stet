@@ -33,6 +33,7 @@ view EpisodesScreen() at "/writers/episodes" in WritersRoom {
       <h2>"Once upon a time…"</h2>
       <p>"Add your first episode to begin the story, or try things out on a made-up cartoon."</p>
       <button on.click={await Server.sample.load()}>"Load a sample show"</button>
+      <small>"Viewers will see the sample too, until you delete it piece by piece."</small>
     </div>
   } else {
     <DataTable table={@table} label="All episodes">

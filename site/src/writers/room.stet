@@ -1,8 +1,16 @@
 // The frame of the writers' room.
 import icons { Icon }
+import /src/account
 import ../layout { Shell, section }
 
 pub view WritersRoom(children: view()) in Shell {
+  live me = await Server.account.me()
+
+  if @me.is_writer { <RoomBar/> }
+  children()
+}
+
+view RoomBar() {
   <div class="room-bar">
     <nav aria-label="Writers' room">
       <RoomLink to="episodes" label="Episodes"/>
@@ -12,7 +20,6 @@ pub view WritersRoom(children: view()) in Shell {
     </nav>
     <span class="badge warning wide-only"><Icon name={icons.triangle_alert}/>"Spoilers ahead"</span>
   </div>
-  children()
 }
 
 view RoomLink(to: Str, label: Str) {
