@@ -2,9 +2,10 @@
 
 ## Open questions
 - **Is an episode's title a spoiler?** Viewers need something to check off, so everyone who is signed in sees every episode's number and title on the checklist. Writers are told so. Entries and searches never use the title of an episode that isn't checked off.
-- **What if a viewer skips the middle of a chain?** Say C disproves B, and B disproved A. To cross out A through B would make the entry depend on B's episode, which this viewer hasn't seen. So A is crossed out only if C names it too. The form ticks A along with B, and warns the writer if it's left out.
+- **What if a viewer skips the middle of a chain?** Say C disproves B, and B disproved A. To cross out A through B would make the entry depend on B's episode, which this viewer hasn't seen. So A is crossed out only if C names it too. The form ticks A along with B, and the writers' list of facts warns if it's left out.
 - **What if a later twist shows that the first belief was right after all?** It stays crossed out, since a disproved belief never returns. The twist states it afresh.
 - **What if a viewer unchecks the episode that disproved a belief?** It's a fact for them again, since nothing may depend on an episode that isn't checked off.
+- **What if several episodes repeat a belief?** Each fact has one episode, so it's entered once for each, and its correction has to name them all. The form lists them, but doesn't guess which mean the same.
 
 ## Rules that must always hold
 Who may see and do what:
@@ -36,3 +37,5 @@ What writers may save:
 - No two characters have the same name.
 - A search finds the entries that have all of its words (up to 20), whatever their case or accents, with matching names first. It finds a disproved belief too, and shows it crossed out.
 - An airing order only arranges the checklist. Once it's been rearranged, a new episode goes at its end.
+- An episode's recap opens once I've checked it off, and crosses out whatever my other episodes disprove.
+- The sample show only loads while there are no episodes or characters.
