@@ -65,6 +65,22 @@ test "a belief from an episode that's watched late arrives already crossed out" 
   })
 }
 
+test "a mask behind a mask is told in the story's order, however it was watched" with test_tabs {
+  play(() => {
+    (show, ann) = (loaded_show(), joined("ann"))
+    watch(ann, show, [:dark, :bay, :fog])
+    tab = ann.open_tab("/characters/{show.character(:whisper)}")
+    expect tab.texts(css("h1")) == ["Mayor Marzipan"]
+    expect tab.is_visible("Also known as Mister Whisper and Madame Midnight")
+    expect tab.texts(css(".facts .source")) == [
+      "S1 E5 · Fog on Toast",
+      "S2 E1 · The Bottom of the Bay",
+      "S2 E4 · Lights Out",
+      "S2 E4 · Lights Out",
+    ]
+  })
+}
+
 test "a false unmasking only fools those who haven't seen it disproved" {
   play(() => {
     (show, ann, bo) = (loaded_show(), joined("ann"), joined("bo"))
