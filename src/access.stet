@@ -4,6 +4,7 @@ import calls
 import text_search
 import server/backend { Staff, User }
 import server/private_rows
+import server/store
 import ./state { Checklist, SavedCharacter, SavedEpisode, SavedOrder, State }
 import /share/story { Character, Episode, Fact, Order }
 import ./continuity { SavedFact }
@@ -131,7 +132,7 @@ fn facts_from(db: State, episode_ids: [Text]) -> List<Fact> {
   }
 
   chapters = episode_ids.map(id => chapter(db, id))
-  in_story_order(chapters).map(((source, saved)) => shown_fact(db, source, saved))
+  in_story_order(chapters).map(((source, saved)) => shown_fact(db.characters, source, saved))
 }
 
 fn in_story_order(chapters: [Chapter?]) -> List<(Episode, SavedFact)> {
@@ -151,17 +152,20 @@ fn in_story_order(chapters: [Chapter?]) -> List<(Episode, SavedFact)> {
   found.flat_map(it => it.facts.map(saved => (it.episode, saved)))
 }
 
-fn shown_fact(db: State, source: Episode, saved: SavedFact) -> Fact {
+type Cast = store.Table<Text, SavedCharacter>
+
+// This takes only the cast, so that a proof needn't ask whether it reads an episode.
+fn shown_fact(cast: Cast, source: Episode, saved: SavedFact) -> Fact {
   Fact {
     id: saved.id,
     episode: source,
-    about: named_character(db, saved.character_id),
+    about: named_character(cast, saved.character_id),
     text: saved.text,
-    really: if saved.really_id is some(id) { named_character(db, id) } else { none },
+    really: if saved.really_id is some(id) { named_character(cast, id) } else { none },
     disproves: saved.disproves,
   }
 }
 
-fn named_character(db: State, id: Str) -> Character {
-  shown_character(id, db.characters.get(id) else panic("an invariant keeps a fact's characters"))
+fn named_character(cast: Cast, id: Str) -> Character {
+  shown_character(id, cast.get(id) else panic("an invariant keeps a fact's characters"))
 }

@@ -31,6 +31,8 @@ pub fn hides_episode(
   still_known = access.known_facts(db, user)
   prove identical(known, still_known)
   after = Replies(db, user, asked)
+  prove identical(before.search, after.search)
+  prove identical(before.entry, after.entry)
   proof_only(identical(before, after))
 }
 
@@ -51,6 +53,8 @@ pub fn hides_character(
   still_known = access.known_facts(db, user)
   prove identical(known, still_known)
   after = Replies(db, user, asked)
+  prove identical(before.search, after.search)
+  prove identical(before.entry, after.entry)
   proof_only(identical(before, after))
 }
 
