@@ -119,6 +119,44 @@ test "an episode's recap opens once it's seen, and doesn't repeat what's disprov
   })
 }
 
+// ## A mask has one face
+
+test "a false unmasking that's watched after the true one joins nobody" with test_tabs {
+  play(() => {
+    (show, ann) = (loaded_show(), joined("ann"))
+    watch(ann, show, [:ladder])
+    watch(ann, show, [:kites])
+    tab = ann.open_tab("/")
+    expect tab.texts(css(".cards h2")) == ["Juniper", "Pip Thistle", "Rusty"]
+    expect tab.texts(css(".aliases")) == ["Also known as Captain Comet"]
+    expect tab.texts(css(".cards small"))
+      == ["1 fact · 1 crossed out", "2 facts · 1 crossed out", "1 fact"]
+    expect names_found(tab, "cape") == ["Juniper", "Pip Thistle"]
+    expect tab.count(css(".excerpt", text: "Not true: Hides the famous cape in a kite bag.")) == 2
+
+    addresses: List<Text> = [
+      "/characters/{show.character(:juniper)}",
+      "/characters/{show.character(:pip)}",
+      "/episodes/{show.episode(:kites)}",
+    ]
+    for address in addresses {
+      tab.visit(address)
+      expect tab.texts(css(".crossed-out h3")) == ["Captain Comet is really Juniper!"]
+      expect tab.texts(css(".crossed-out .source")) == [
+        "It seemed so in S1 E4 · The Great Kite Race",
+        "Disproved in S2 E2 · A Very Long Ladder",
+      ]
+    }
+
+    ann.send(Server.checklist.set_seen(show.episode(:ladder), false))
+    tab.visit("/")
+    expect tab.texts(css(".cards h2")) == ["Juniper", "Rusty"]
+    expect tab.texts(css(".aliases")) == ["Also known as Captain Comet"]
+    expect tab.texts(css(".cards small")) == ["2 facts", "1 fact"]
+    expect names_found(tab, "Pip").is_empty()
+  })
+}
+
 // ## Searching
 
 fn names_found(tab: BrowserTab, typed: Str) -> List<Text> {
