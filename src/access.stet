@@ -96,6 +96,36 @@ pub spec fn has_seen_disproved(db: State, user: User, fact_id: Text) -> Bool {
   }
 }
 
+// So does this: a later fact that the viewer has seen unmasks the same character as someone else.
+pub spec fn has_seen_replaced(db: State, user: User, fact_id: Text) -> Bool {
+  any first_id in checklist(db, user).seen {
+    any second_id in checklist(db, user).seen {
+      chapter(db, first_id) is some(first)
+        and chapter(db, second_id) is some(second)
+        and is_replaced_in(first, second, fact_id)
+    }
+  }
+}
+
+spec fn is_replaced_in(first: Chapter, second: Chapter, fact_id: Text) -> Bool {
+  any i, belief in first.facts {
+    any j, twist in second.facts {
+      belief.id == fact_id
+        and comes_before(first, i, second, j)
+        and belief.character_id == twist.character_id
+        and belief.really_id is some(face)
+        and twist.really_id is some(other_face)
+        and face != other_face
+    }
+  }
+}
+
+// The story's order is by season, then number, then the order that the facts were written in.
+spec fn comes_before(first: Chapter, i: Int, second: Chapter, j: Int) -> Bool {
+  (first.episode.season, first.episode.number) < (second.episode.season, second.episode.number)
+    or (identical(first, second) and i < j)
+}
+
 pub fn all_facts(db: State, _writer: Staff) -> List<Fact> {
   facts_from(db, db.episodes.all().keys())
 }

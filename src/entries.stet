@@ -1,7 +1,7 @@
 // Turns the facts that a viewer knows into the entries of their guide. Nothing here can read the
 // store, so an entry depends on those facts alone.
 import /share/story { Character, Episode, Fact }
-import ./identities { Identities, never_cross }
+import ./identities { Identities, is_unmasked, never_cross, show_two_faces }
 
 // A fact as a viewer is sent it, which doesn't say whether it disproves anything.
 pub data Line { key id: Text, episode: Episode, about: Character, text: Text, really: Character? }
@@ -36,6 +36,11 @@ pub fn build(facts: [Fact]) -> List<Entry> {
   // A belief that any known fact disproves is never given as a fact.
   claim every entry in result {
     every line in entry.known.facts { not is_disproved(facts, line.id) }
+  }
+
+  // Every other name in an entry has been unmasked, so two people who haven't never share one.
+  claim every entry in result {
+    every alias in entry.aliases { is_unmasked(facts, alias.id) }
   }
 
   // Two names only share an entry if unmaskings that still stand lead from one to the other.
@@ -89,7 +94,16 @@ fn group(cast: [Character], who: Identities, known: Knowledge) -> List<Entry> {
 }
 
 pub spec fn is_disproved(facts: [Fact], id: Text) -> Bool {
-  any fact in facts { fact.disproves.has(id) }
+  is_replaced(facts, id) or any fact in facts { fact.disproves.has(id) }
+}
+
+// A mask has one face, so an unmasking is replaced by a later one that shows someone else.
+pub spec fn is_replaced(facts: [Fact], id: Text) -> Bool {
+  any later in 0..facts.size {
+    any earlier in 0..later {
+      facts[earlier].id == id and show_two_faces(facts[earlier], facts[later])
+    }
+  }
 }
 
 // A correction counts even if it's disproved in its turn, so that no belief ever comes back.

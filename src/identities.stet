@@ -34,6 +34,18 @@ pub spec fn never_cross(facts: [Fact], side: Set<Text>) -> Bool {
   }
 }
 
+pub spec fn is_unmasked(facts: [Fact], character_id: Text) -> Bool {
+  any fact in facts { fact.about.id == character_id and fact.really is not none }
+}
+
+// Whether these unmask the same character as two different people.
+pub spec fn show_two_faces(one: Fact, other: Fact) -> Bool {
+  one.about.id == other.about.id
+    and one.really is some(face)
+    and other.really is some(other_face)
+    and face.id != other_face.id
+}
+
 // The mask's whole group follows the lead of whoever is behind it.
 fn Identities.join(edit self, mask_id: Str, real_id: Str) {
   claim every id: Text {
