@@ -19,7 +19,8 @@ What my guide shows:
 - No entry or search result depends on an episode that I haven't checked off.
 - A character whom I haven't met looks just like one who doesn't exist.
 - Two identities stay separate until I've seen their reveal, and then they're one entry.
-- A belief that I've seen disproved never returns as fact, whatever I watch next.
+- A belief that I've seen disproved never returns as fact, whatever I watch next. Nor does an unmasking that I've seen replaced.
+- Two people whom I haven't seen unmasked as anyone never share an entry.
 
 What writers may save:
 - Every fact belongs to one episode that exists, and is about characters who exist.
@@ -32,6 +33,7 @@ What writers may save:
 - I meet a character, with their name and portrait, once I've checked off an episode that has a fact about them.
 - A joined entry goes by the name of the one behind the mask, and either name's address opens it.
 - An unmasking can be disproved too. The entries then come apart, and both show it crossed out.
+- A mask has one face. An unmasking disproves every earlier unmasking of that character as someone else, ticked or not, and like any disproof it still counts if it's disproved in its turn. A repeat as the same person disproves nothing. One person may have several masks, and a mask behind a mask joins all three names.
 - If I see a correction before the belief that it disproves, it reads as a plain fact. The belief later arrives already crossed out.
 - An episode or a character can't be deleted while it has facts, and nor can a belief while a fact disproves it.
 - No two characters have the same name.

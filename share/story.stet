@@ -41,6 +41,7 @@ pub data FactDetails {
 
 // If `really` is there, this fact shows that `about` is that character in disguise. Only writers
 // are sent one, since `disproves` would tell a viewer of beliefs that they haven't come across.
+// That list has just what the writer ticked, and not the unmaskings that this one `replaces`.
 pub data Fact {
   key id: Text,
   episode: Episode,
@@ -52,6 +53,16 @@ pub data Fact {
 
 pub fn Fact.names(self, character_id: Str) -> Bool {
   @about.id == character_id or (@really is some(other) and other.id == character_id)
+}
+
+// A mask has one face, so an unmasking disproves each earlier one that showed another. This is
+// never saved, so it follows the facts as they change.
+pub fn Fact.replaces(self, earlier: Fact) -> Bool {
+  @really is some(face) and earlier.shows_another_face(@about.id, face.id)
+}
+
+pub fn Fact.shows_another_face(self, mask_id: Str, face_id: Str) -> Bool {
+  @really is some(face) and @about.id == mask_id and face.id != face_id
 }
 
 pub fn Fact.details(self) -> FactDetails {

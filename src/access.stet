@@ -7,7 +7,9 @@ import server/private_rows
 import server/store
 import ./state { Checklist, SavedCharacter, SavedEpisode, SavedOrder, State }
 import /share/story { Character, Episode, Fact, Order }
+import ./chapters { Chapter, in_story_order, is_replaced_in, keeps_order }
 import ./continuity { SavedFact }
+import ./disproofs { is_replaced }
 
 // ## Checklists
 
@@ -85,6 +87,10 @@ pub fn known_facts(db: State, user: User) -> List<Fact> {
     }
   }
 
+  claim every id: Text {
+    if has_seen_replaced(db, user, id) { is_replaced(result, id) }
+  }
+
   facts_from(db, checklist(db, user).seen.keys())
 }
 
@@ -107,25 +113,6 @@ pub spec fn has_seen_replaced(db: State, user: User, fact_id: Text) -> Bool {
   }
 }
 
-spec fn is_replaced_in(first: Chapter, second: Chapter, fact_id: Text) -> Bool {
-  any i, belief in first.facts {
-    any j, twist in second.facts {
-      belief.id == fact_id
-        and comes_before(first, i, second, j)
-        and belief.character_id == twist.character_id
-        and belief.really_id is some(face)
-        and twist.really_id is some(other_face)
-        and face != other_face
-    }
-  }
-}
-
-// The story's order is by season, then number, then the order that the facts were written in.
-spec fn comes_before(first: Chapter, i: Int, second: Chapter, j: Int) -> Bool {
-  (first.episode.season, first.episode.number) < (second.episode.season, second.episode.number)
-    or (identical(first, second) and i < j)
-}
-
 pub fn all_facts(db: State, _writer: Staff) -> List<Fact> {
   facts_from(db, db.episodes.all().keys())
 }
@@ -143,8 +130,6 @@ pub fn script(db: State, _writer: Staff, episode_id: Str) -> List<SavedFact> {
   chapter(db, episode_id)?.facts else fail calls.not_found("That episode has been removed.")
 }
 
-data Chapter { episode: Episode, facts: List<SavedFact> }
-
 fn chapter(db: State, id: Str) -> Chapter? {
   Chapter { episode: shown_episode(id, try db.episodes.get(id)), facts: db.open_script(id) }
 }
@@ -161,25 +146,33 @@ fn facts_from(db: State, episode_ids: [Text]) -> List<Fact> {
     }
   }
 
-  chapters = episode_ids.map(id => chapter(db, id))
-  in_story_order(chapters).map(((source, saved)) => shown_fact(db.characters, source, saved))
-}
-
-fn in_story_order(chapters: [Chapter?]) -> List<(Episode, SavedFact)> {
-  claim every pair in result {
-    any it in chapters { it is some(one) and one.episode.id == pair.0.id }
-  }
-
-  claim every it in chapters {
-    if it is some(one) {
-      every saved in one.facts {
-        any pair in result { pair.1 == saved }
+  claim every first_id in episode_ids {
+    every second_id in episode_ids {
+      if chapter(db, first_id) is some(first) and chapter(db, second_id) is some(second) {
+        every id: Text {
+          if is_replaced_in(first, second, id) { is_replaced(result, id) }
+        }
       }
     }
   }
 
-  found = chapters.filter_map(it => it).sorted_by(it => (it.episode.season, it.episode.number))
-  found.flat_map(it => it.facts.map(saved => (it.episode, saved)))
+  told = in_story_order(episode_ids.map(id => chapter(db, id)))
+  facts = told.map(((source, saved)) => shown_fact(db.characters, source, saved))
+  prove every i in 0..told.size {
+    facts[i].id == told[i].1.id
+      and facts[i].about.id == told[i].1.character_id
+      and facts[i].really?.id == told[i].1.really_id
+  }
+
+  prove every first_id in episode_ids {
+    every second_id in episode_ids {
+      if chapter(db, first_id) is some(first) and chapter(db, second_id) is some(second) {
+        keeps_order(told, first, second)
+      }
+    }
+  }
+
+  facts
 }
 
 type Cast = store.Table<Text, SavedCharacter>

@@ -1,7 +1,8 @@
 // Turns the facts that a viewer knows into the entries of their guide. Nothing here can read the
 // store, so an entry depends on those facts alone.
 import /share/story { Character, Episode, Fact }
-import ./identities { Identities, is_unmasked, never_cross, show_two_faces }
+import ./disproofs { corrections, is_disproved }
+import ./identities { Identities, have_one_face, is_unmasked, never_cross }
 
 // A fact as a viewer is sent it, which doesn't say whether it disproves anything.
 pub data Line { key id: Text, episode: Episode, about: Character, text: Text, really: Character? }
@@ -62,6 +63,13 @@ pub fn build(facts: [Fact]) -> List<Entry> {
   known = Knowledge(facts)
   who = identities.revealed_by(still_standing(facts))
   cast = everyone_named(facts)
+  prove every side: Set<Text> {
+    if never_cross(still_standing(facts), side) {
+      every id: Text { side.has(who.lead_of(id)) == side.has(id) }
+    }
+  }
+
+  prove every id: Text { who.lead_of(id) == id or is_unmasked(facts, id) }
   prove every fact in facts {
     if fact.really is some(other) and not is_disproved(facts, fact.id) {
       who.lead_of(fact.about.id) == who.lead_of(other.id)
@@ -80,7 +88,9 @@ fn group(cast: [Character], who: Identities, known: Knowledge) -> List<Entry> {
   }
 
   claim every entry in result {
-    every alias in entry.aliases { who.lead_of(alias.id) == entry.lead.id }
+    every alias in entry.aliases {
+      who.lead_of(alias.id) == entry.lead.id and alias.id != entry.lead.id
+    }
   }
 
   claim every entry in result {
@@ -93,37 +103,25 @@ fn group(cast: [Character], who: Identities, known: Knowledge) -> List<Entry> {
   leads.map(lead => entry_for(lead, cast, who, known))
 }
 
-pub spec fn is_disproved(facts: [Fact], id: Text) -> Bool {
-  is_replaced(facts, id) or any fact in facts { fact.disproves.has(id) }
-}
-
-// A mask has one face, so an unmasking is replaced by a later one that shows someone else.
-pub spec fn is_replaced(facts: [Fact], id: Text) -> Bool {
-  any later in 0..facts.size {
-    any earlier in 0..later {
-      facts[earlier].id == id and show_two_faces(facts[earlier], facts[later])
-    }
-  }
-}
-
-// A correction counts even if it's disproved in its turn, so that no belief ever comes back.
 fn still_standing(facts: [Fact]) -> List<Fact> {
   claim result == facts.filter(it => not is_disproved(facts, it.id))
+  claim have_one_face(result)
 
-  disproved = Set.of(facts.flat_map(it => it.disproves))
+  disproved = corrections(facts)
   facts.filter(it => not disproved.has(it.id))
 }
 
 fn cross_out(facts: [Fact]) -> List<CrossedOut> {
-  var sources = Map<Text, List<Episode>>()
-  for fact in facts {
-    for id in fact.disproves {
-      edit episodes = sources.get_or_insert(id, [])
-      if not episodes.has(fact.episode) { episodes.push(fact.episode) }
+  disproved = corrections(facts)
+  facts.filter_map(belief => {
+    var disproved_in = List<Episode>()
+    for at in try disproved.get(belief.id) {
+      // An episode's facts are next to each other.
+      if disproved_in.last() != facts[at].episode { disproved_in.push(facts[at].episode) }
     }
-  }
 
-  facts.filter_map(it => CrossedOut { disproved_in: try sources.get(it.id), belief: Line(it) })
+    CrossedOut { belief: Line(belief), disproved_in }
+  })
 }
 
 fn everyone_named(facts: [Fact]) -> List<Character> {
@@ -146,7 +144,7 @@ fn everyone_named(facts: [Fact]) -> List<Character> {
 fn entry_for(lead: Character, cast: [Character], who: Identities, known: Knowledge) -> Entry {
   claim result.lead.id == lead.id
   claim every line in result.known.facts { known.facts.any(it => it.id == line.id) }
-  claim every alias in result.aliases { who.lead_of(alias.id) == lead.id }
+  claim every alias in result.aliases { who.lead_of(alias.id) == lead.id and alias.id != lead.id }
   claim if who.lead_of(lead.id) == lead.id {
     every it in cast { result.goes_by(it.id) == (who.lead_of(it.id) == lead.id) }
   }

@@ -55,6 +55,13 @@ test "a false unmasking comes apart again, and is crossed out in both entries" {
   expect describe(hoax) == ["Comet: hoax, ~unmasked", "June: ~unmasked"]
 }
 
+test "a mask has one face, even within an episode, but a face may have several masks" {
+  (june, pip) = (fact("Comet", "june", really: "June"), fact("Comet", "pip", really: "Pip"))
+  expect describe([june, pip]) == ["June: ~june", "Pip+Comet: pip, ~june"]
+  expect describe([pip, fact("Comet", "again", really: "Pip")]) == ["Pip+Comet: pip, again"]
+  expect describe([pip, fact("Owl", "too", really: "Pip")]) == ["Pip+Comet+Owl: pip, too"]
+}
+
 // ## A slow, plain model
 
 type Someone = Int where 0 <= it <= 5
@@ -75,14 +82,32 @@ fn reachable(facts: [Fact], start: Str) -> Set<Text> {
   found
 }
 
+// The episodes with a fact that has this one ticked, or that later shows another face under its
+// mask.
+fn episodes_against(facts: [Fact], belief: Fact) -> List<Episode> {
+  var found = List<Episode>(), is_later = false
+  for it in facts {
+    faces = Set.of([belief, it].filter_map(one => one.really?.id))
+    is_new_face = is_later and it.about == belief.about and faces.size == 2
+    if (is_new_face or it.disproves.has(belief.id)) and not found.has(it.episode) {
+      found.push(it.episode)
+    }
+
+    if it == belief { is_later = true }
+  }
+
+  found
+}
+
 test "any facts at all give the entries that the model does" (drawn: List<Drawn>) {
   var facts = List<Fact>()
   for i, it in drawn {
     disproves: List<Text> = if it.disproves is some(target) { ["{target}"] } else { [] }
-    facts.push(fact("P{it.about}", "{i}", really: it.really.map(n => "P{n}"), disproves: disproves))
+    told = fact("P{it.about}", "{i}", really: it.really.map(n => "P{n}"), disproves: disproves)
+    facts.push(Fact { ..told, episode: Episode { ..told.episode, id: "{i / 3}" } })
   }
 
-  standing = facts.filter(it => facts.all(other => not other.disproves.has(it.id)))
+  standing = facts.filter(it => episodes_against(facts, it).is_empty())
   guide = build(facts)
   for n in 0..=5 {
     name: Text = "P{n}"
@@ -97,5 +122,7 @@ test "any facts at all give the entries that the model does" (drawn: List<Drawn>
       == about.filter(it => standing.has(it)).map(it => it.id)
     expect entry.known.crossed_out.map(it => it.belief.id)
       == about.filter(it => not standing.has(it)).map(it => it.id)
+    expect entry.known.crossed_out.map(it => it.disproved_in)
+      == about.filter(it => not standing.has(it)).map(it => episodes_against(facts, it))
   }
 }

@@ -1,10 +1,16 @@
 // The answers here are worked out by hand from sample_show.stet.
+import calls { Edit, Seen }
 import test_tabs { BrowserTab, css }
-import server/scenarios { anonymous, becomes_true, wait }
-import ./account { joined }
+import server/scenarios { TestClient, anonymous, becomes_true, wait }
+import /share/story { EpisodeDetails, Fact, FactDetails }
+import ./account { joined, signed_in }
+import ./cast { add_character }
 import ./checklist { watch }
+import ./episodes { add_episode }
+import ./facts { add_fact }
 import ./main { play }
 import ./sample { loaded_show }
+import ./preview
 
 with scenarios
 
@@ -154,6 +160,112 @@ test "a false unmasking that's watched after the true one joins nobody" with tes
     expect tab.texts(css(".aliases")) == ["Also known as Captain Comet"]
     expect tab.texts(css(".cards small")) == ["2 facts", "1 fact"]
     expect names_found(tab, "Pip").is_empty()
+  })
+}
+
+test "each episode that disproves an unmasking is named once, ticked or not" {
+  play(() => {
+    (show, ann) = (loaded_show(), joined("ann"))
+    watch(ann, show, [:kites, :clock, :ladder])
+    comet = Server.guide.entry(show.character(:comet))
+    before = ann.send(comet)
+    [cape] = before.known.crossed_out else never
+    expect cape.disproved_in.map(it => it.code()) == ["S1 E6", "S2 E2"]
+
+    helmet = copy show.writer.send(Server.facts.in_episode(show.episode(:ladder)))[1].fact
+    rewrite(show.writer, helmet, FactDetails { ..helmet.details(), disproves: [cape.belief.id] })
+    expect ann.send(comet) == before
+  })
+}
+
+test "a mask behind a mask crosses nothing out" {
+  play(() => {
+    (show, ann) = (loaded_show(), joined("ann"))
+    watch(ann, show, [:bay, :dark])
+    mayor = ann.send(Server.guide.entry(show.character(:mayor)))
+    expect mayor.aliases.map(it => Text(it.name)) == ["Mister Whisper", "Madame Midnight"]
+    expect mayor.known.facts.size == 3 and mayor.known.crossed_out.is_empty()
+  })
+}
+
+fn rewrite(writer: TestClient, fact: Fact, details: FactDetails) {
+  _ = writer.send(Server.facts.update(fact.id, Edit.of(fact.details(), details)))
+}
+
+// Shadow is unmasked as Ada in episode 1 and as Ben in episode 2, and episode 3 is still empty.
+pub data Mystery { writer: TestClient, episode_ids: List<Text>, shadow: Text, ada: Text, ben: Text }
+
+pub fn Mystery.new() -> Mystery {
+  writer = signed_in("admin")
+  episode_ids = [1, 2, 3].map(number => add_episode(writer, number, "Part {number}"))
+  (shadow, ada, ben) =
+    (add_character(writer, "Shadow"), add_character(writer, "Ada"), add_character(writer, "Ben"))
+  _ = add_fact(writer, episode_ids[0], shadow, "It's Ada.", really_id: ada)
+  _ = add_fact(writer, episode_ids[1], shadow, "It's Ben.", really_id: ben)
+  Mystery { writer, episode_ids, shadow, ada, ben }
+}
+
+pub fn Mystery.fact_in(self, number: Int) -> Fact {
+  @writer.send(Server.facts.in_episode(@episode_ids[number - 1]))[0].fact
+}
+
+// Writes an entry as "Lead+Alias: E3, ~E1 by E2", in which each fact goes by its episode.
+fn Mystery.guide_after(self, seen: [Int]) -> List<Text> {
+  for i, id in @episode_ids { @writer.send(Server.checklist.set_seen(id, seen.has(i + 1))) }
+
+  @writer.send(Server.guide.search("")).map(card => {
+    Entry { lead, aliases, known } = @writer.send(Server.guide.entry(card.lead.id))
+    names = ([lead] + aliases).map(it => "{it.name}")
+    standing = known.facts.map(it => "E{it.episode.number}")
+    crossed_out = known.crossed_out.map(it => {
+      "~E{it.belief.episode.number} by {it.disproved_in.map(one => "E{one.number}").join(" ")}"
+    })
+
+    "{names.join("+")}: {(standing + crossed_out).join(", ")}"
+  })
+}
+
+test "a face that comes back is stated afresh, and only a seen one in between crosses out" {
+  play(() => {
+    show = Mystery()
+    _ = add_fact(show.writer, show.episode_ids[2], show.shadow, "Ada again.", really_id: show.ada)
+    expect show.guide_after([1, 3]) == ["Ada+Shadow: E1, E3"]
+    expect show.guide_after([1, 2, 3]) == ["Ada+Shadow: E3, ~E1 by E2, ~E2 by E3", "Ben: ~E2 by E3"]
+    expect show.writer.send(Server.preview.after("", 3)).entries
+      == [show.ada, show.ben].map(id => show.writer.send(Server.guide.entry(id)))
+
+    show.writer.send(Server.facts.delete(Seen.of(show.fact_in(2))))
+    expect show.guide_after([1, 2, 3]) == ["Ada+Shadow: E1, E3"]
+  })
+}
+
+test "a replaced unmasking doesn't return when its replacement is disproved" {
+  play(() => {
+    show = Mystery()
+    _ = add_fact(show.writer, show.episode_ids[2], show.shadow, "Isn't Ben.", disproves: [
+      show.fact_in(2).id,
+    ])
+    expect show.guide_after([1, 2, 3])
+      == ["Ada: ~E1 by E2", "Ben: ~E2 by E3", "Shadow: E3, ~E1 by E2, ~E2 by E3"]
+    expect show.guide_after([1, 3]) == ["Ada+Shadow: E1, E3"]
+  })
+}
+
+test "the tie between two unmaskings follows them as they're renumbered, moved and edited" {
+  play(() => {
+    show = Mystery()
+    was = show.fact_in(1).episode.details()
+    renumbering = Edit.of(was, EpisodeDetails { ..was, number: 4 })
+    _ = show.writer.send(Server.episodes.update(show.episode_ids[0], renumbering))
+    expect show.guide_after([1, 2]) == ["Ada+Shadow: E4, ~E2 by E4", "Ben: ~E2 by E4"]
+
+    ben = show.fact_in(2)
+    rewrite(show.writer, ben, FactDetails { ..ben.details(), episode_id: show.episode_ids[0] })
+    expect show.guide_after([1, 2]) == ["Ada: ~E4 by E4", "Ben+Shadow: E4, ~E4 by E4"]
+
+    ada = show.fact_in(1)
+    rewrite(show.writer, ada, FactDetails { ..ada.details(), really_id: show.ben })
+    expect show.guide_after([1, 2]) == ["Ben+Shadow: E4, E4"]
   })
 }
 

@@ -20,6 +20,11 @@ pub fn revealed_by(facts: [Fact]) -> Identities {
     }
   }
 
+  // While each mask has one face, only a mask follows someone else's lead.
+  claim if have_one_face(facts) {
+    every id: Text { result.lead_of(id) == id or is_unmasked(facts, id) }
+  }
+
   var identities = Identities {}
   for fact in facts {
     if fact.really is some(other) { identities.join(fact.about.id, other.id) }
@@ -36,6 +41,12 @@ pub spec fn never_cross(facts: [Fact], side: Set<Text>) -> Bool {
 
 pub spec fn is_unmasked(facts: [Fact], character_id: Text) -> Bool {
   any fact in facts { fact.about.id == character_id and fact.really is not none }
+}
+
+pub spec fn have_one_face(facts: [Fact]) -> Bool {
+  every one in facts {
+    every other in facts { not show_two_faces(one, other) }
+  }
 }
 
 // Whether these unmask the same character as two different people.
