@@ -55,6 +55,10 @@ pub fn Fact.names(self, character_id: Str) -> Bool {
   @about.id == character_id or (@really is some(other) and other.id == character_id)
 }
 
+pub fn Fact.corrects(self, earlier: Fact) -> Bool {
+  @disproves.has(earlier.id) or @replaces(earlier)
+}
+
 // A mask has one face, so an unmasking disproves each earlier one that showed another. This is
 // never saved, so it follows the facts as they change.
 pub fn Fact.replaces(self, earlier: Fact) -> Bool {
@@ -63,6 +67,12 @@ pub fn Fact.replaces(self, earlier: Fact) -> Bool {
 
 pub fn Fact.shows_another_face(self, mask_id: Str, face_id: Str) -> Bool {
   @really is some(face) and @about.id == mask_id and face.id != face_id
+}
+
+// Whether a twist that disproves this fact should disprove `earlier` too, for viewers who skip this
+// one. `face_id` is the face that the twist shows, if any, since it may bring a replaced one back.
+pub fn Fact.passes_on(self, earlier: Fact, face_id: Text?) -> Bool {
+  @disproves.has(earlier.id) or (@replaces(earlier) and earlier.really?.id != face_id)
 }
 
 pub fn Fact.details(self) -> FactDetails {

@@ -1,4 +1,5 @@
 import /share/look { plain_look }
+import ./threads { threads_of }
 
 fn person(name: Str) -> Character { Character { id: name, name, look: plain_look } }
 
@@ -99,7 +100,7 @@ fn episodes_against(facts: [Fact], belief: Fact) -> List<Episode> {
   found
 }
 
-test "any facts at all give the entries that the model does" (drawn: List<Drawn>) {
+fn story_of(drawn: [Drawn]) -> List<Fact> {
   var facts = List<Fact>()
   for i, it in drawn {
     disproves: List<Text> = if it.disproves is some(target) { ["{target}"] } else { [] }
@@ -107,6 +108,11 @@ test "any facts at all give the entries that the model does" (drawn: List<Drawn>
     facts.push(Fact { ..told, episode: Episode { ..told.episode, id: "{i / 3}" } })
   }
 
+  facts
+}
+
+test "any facts at all give the entries that the model does" (drawn: List<Drawn>) {
+  facts = story_of(drawn)
   standing = facts.filter(it => episodes_against(facts, it).is_empty())
   guide = build(facts)
   for n in 0..=5 {
@@ -124,5 +130,19 @@ test "any facts at all give the entries that the model does" (drawn: List<Drawn>
       == about.filter(it => not standing.has(it)).map(it => it.id)
     expect entry.known.crossed_out.map(it => it.disproved_in)
       == about.filter(it => not standing.has(it)).map(it => episodes_against(facts, it))
+  }
+}
+
+test "the writers' lists have the model's ties, on both facts" (drawn: List<Drawn>) {
+  // The server only saves a tick on an earlier fact.
+  var facts = story_of(drawn)
+  for i, edit it in facts { it.disproves.retain(id => (id.to_int() else never) < i) }
+
+  listed = threads_of(facts, _ => true)
+  for thread in listed {
+    expect Set.of(thread.disproved_by.map(it => it.episode.id)).keys()
+      == episodes_against(facts, thread.fact).map(it => it.id)
+    expect thread.disproves
+      == listed.filter(it => it.disproved_by.has(thread.fact)).map(it => it.fact)
   }
 }

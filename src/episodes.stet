@@ -3,6 +3,7 @@ import calls { Edit, Seen }
 import fields
 import server/backend { Staff, Tx }
 import ./access
+import ./continuity { SavedFact }
 import ./state { SavedEpisode, State }
 import /share/story { Episode, EpisodeDetails }
 
@@ -22,7 +23,7 @@ pub data EpisodeRow {
 pub EpisodeRow is fields.Fields
 
 export query list(writer: Staff, db: State) -> List<EpisodeRow> {
-  var rows = List<EpisodeRow>()
+  var rows = List<EpisodeRow>(), faces = Map<Text, Set<Text>>()
   for position, episode in access.episodes(db) {
     Episode { id, season, number, title } = episode
     script = access.script(db, writer, id)
@@ -34,12 +35,23 @@ export query list(writer: Staff, db: State) -> List<EpisodeRow> {
       code: episode.code(),
       title,
       facts: script.size,
-      twists: script.count(it => not it.disproves.is_empty()),
+      twists: count_twists(script, edit faces),
       unmaskings: script.count(it => it.really_id is not none),
     })
   }
 
   rows
+}
+
+// A twist is a fact that disproves another, as any unmasking does once its mask has had two faces.
+// `faces` has those that the story has shown so far, for each mask.
+fn count_twists(script: [SavedFact], edit faces: Map<Text, Set<Text>>) -> Int {
+  script.count(fact => {
+    face_id = fact.really_id else return not fact.disproves.is_empty()
+    edit shown = faces.get_or_insert(fact.character_id, Set())
+    shown.add(face_id)
+    shown.size > 1 or not fact.disproves.is_empty()
+  })
 }
 
 export query one(_: Staff, db: State, id: Text) -> Episode { access.episode(db, id) }

@@ -6,16 +6,14 @@ import /share/story { Fact, FactDetails }
 import ./access
 import ./continuity { SavedFact }
 import ./state { Script, State }
-import ./threads { Thread }
+import ./threads { Thread, threads_of }
 
 export query in_episode(writer: Staff, db: State, episode_id: Text) -> List<Thread> {
-  facts = access.all_facts(db, writer)
-  facts.filter(it => it.episode.id == episode_id).map(it => Thread(it, facts))
+  threads_of(access.all_facts(db, writer), it => it.episode.id == episode_id)
 }
 
 export query about(writer: Staff, db: State, character_id: Text) -> List<Thread> {
-  facts = access.all_facts(db, writer)
-  facts.filter(it => it.names(character_id)).map(it => Thread(it, facts))
+  threads_of(access.all_facts(db, writer), it => it.names(character_id))
 }
 
 export mutation add(writer: Staff, edit db: State, edit tx: Tx, details: FactDetails) -> Text {

@@ -4,6 +4,7 @@ import /share/story { EpisodeDetails }
 import ./account { signed_in }
 import ./cast { add_character }
 import ./episodes { add_episode }
+import ./guide { Mystery }
 import ./main { play }
 
 with scenarios
@@ -74,6 +75,15 @@ test "nothing that a twist rests on can be deleted, or moved after it" {
   })
 }
 
+test "a replaced unmasking is a loose end of a twist that disproves only its replacement" {
+  play(() => {
+    show = Mystery()
+    third = show.episode_ids[2]
+    _ = add_fact(show.writer, third, show.shadow, "Isn't Ben.", disproves: [show.fact_in(2).id])
+    expect show.writer.send(Server.facts.in_episode(third))[0].loose_ends == [show.fact_in(1)]
+  })
+}
+
 // ## Through the page
 
 test "writers see what each fact is tied to, and each episode's counts" with test_tabs {
@@ -106,6 +116,28 @@ test "writers see what each fact is tied to, and each episode's counts" with tes
     tab.click("Delete: Is eight.")
     tab.click("Delete")
     expect tab.texts(css(".threads p")) == ["Is seven.", "The mask slips."]
+  })
+}
+
+test "writers see the tie between two unmaskings on both, and once if it's ticked" with test_tabs {
+  play(() => {
+    show = Mystery()
+    ticked: List<Text> = if each(false, true) { [show.fact_in(2).id] } else { [] }
+    Mystery { writer, episode_ids, shadow, ada, .. } = show
+    _ = add_fact(writer, episode_ids[2], shadow, "Ada again.", really_id: ada, disproves: ticked)
+
+    // Skipping to the last leaves a viewer believing that it's Ada, which needs no warning.
+    tab = writer.open_tab("/writers/cast/{shadow}")
+    expect tab.texts(css(".threads small")) == [
+      "Disproved in S1 E2",
+      "Disproves “It's Ada.” (S1 E1)",
+      "Disproved in S1 E3",
+      "Disproves “It's Ben.” (S1 E2)",
+    ]
+    tab.visit("/writers/episodes/{episode_ids[1]}")
+    expect tab.texts(css(".threads small"))
+      == ["Disproves “It's Ada.” (S1 E1)", "Disproved in S1 E3"]
+    expect writer.send(Server.episodes.list()).map(it => it.twists) == [0, 1, 1]
   })
 }
 

@@ -10,13 +10,28 @@ pub data Thread {
   loose_ends: List<Fact>,
 }
 
-pub fn Thread.new(fact: Fact, all_facts: [Fact]) -> Thread {
-  disproves = all_facts.filter(it => fact.disproves.has(it.id))
-  further_back = disproves.flat_map(it => it.disproves).filter(id => not fact.disproves.has(id))
-  Thread {
-    fact,
-    disproves,
-    disproved_by: all_facts.filter(it => it.disproves.has(fact.id)),
-    loose_ends: all_facts.filter(it => further_back.has(it.id)),
+// `all_facts` is in the story's order.
+pub fn threads_of(all_facts: [Fact], is_wanted: fn(Fact) -> Bool) -> List<Thread> {
+  var found = List<Thread>()
+  for at, fact in all_facts {
+    if is_wanted(fact) { found.push(Thread(all_facts[..at], fact, all_facts[at + 1..])) }
   }
+
+  found
+}
+
+fn Thread.new(earlier: [Fact], fact: Fact, later: [Fact]) -> Thread {
+  face_id = fact.really?.id
+  var disproves = List<Fact>(), loose_ends = List<Fact>()
+  for belief in reverse earlier {
+    if fact.corrects(belief) {
+      disproves.push(belief)
+    } else if disproves.any(it => it.passes_on(belief, face_id)) {
+      loose_ends.push(belief)
+    }
+  }
+
+  disproves.reverse()
+  loose_ends.reverse()
+  Thread { fact, disproves, disproved_by: later.filter(it => it.corrects(fact)), loose_ends }
 }
