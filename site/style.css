@@ -125,6 +125,7 @@ h1, h2, h3, p { overflow-wrap: anywhere }
 .fact-dialog { width: 38rem }
 .fact-dialog [role=combobox] { width: 100% }
 .fact-subject { --column-width: 12rem; --gap: 1rem }
+.replaced ul { display: grid; gap: 0.25rem; margin: 0.5rem 0 0; padding: 0; list-style: none; overflow-wrap: anywhere }
 .beliefs label { align-items: baseline; font-weight: 400 }
 
 .lineups {

@@ -16,6 +16,11 @@ export query about(writer: Staff, db: State, character_id: Text) -> List<Thread>
   threads_of(access.all_facts(db, writer), it => it.names(character_id))
 }
 
+// The fact form needs no ties, and a mask that's often unmasked has a great many.
+export query beliefs(writer: Staff, db: State, character_id: Text) -> List<Fact> {
+  access.all_facts(db, writer).filter(it => it.names(character_id))
+}
+
 export mutation add(writer: Staff, edit db: State, edit tx: Tx, details: FactDetails) -> Text {
   id = state.new_id(edit tx)
   save(edit db, writer, id, details)

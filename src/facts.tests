@@ -174,6 +174,48 @@ test "a writer enters a twist, and the whole chain behind it is ticked" with tes
   })
 }
 
+test "the form says which unmaskings this one will cross out, and saves no tick" with test_tabs {
+  play(() => {
+    show = Mystery()
+    (ada, ben) =
+      ("S1 E1 Shadow is really Ada: “It's Ada.”", "S1 E2 Shadow is really Ben: “It's Ben.”")
+    _ = add_character(show.writer, "Cy")
+    tab = show.writer.open_tab("/writers/cast/{show.shadow}")
+    tab.click("New fact")
+    tab.type("Revealed in", "S1 E3 · Part 3")
+    tab.type("What we learn", "The hood falls.")
+    expect tab.count(css(".replaced")) == 0
+    tab.type("Unmasked as", "Ben")
+    expect tab.texts(css(".replaced li")) == [ada]
+    tab.type("Unmasked as", "Cy")
+    expect tab.texts(css(".replaced li")) == [ada, ben]
+    tab.type("Revealed in", "S1 E1 · Part 1")
+    expect tab.texts(css(".replaced li")) == [ada]
+    tab.click("Add fact")
+    expect show.writer.send(Server.facts.beliefs(show.shadow)).map(it => it.disproves.size)
+      == [0, 0, 0]
+
+    tab.click("Edit: It's Ada.")
+    expect tab.count(css(".replaced")) == 0
+    tab.type("Revealed in", "S1 E2 · Part 2")
+    expect tab.texts(css(".replaced li")) == ["S1 E1 Shadow is really Cy: “The hood falls.”", ben]
+  })
+}
+
+test "ticking an unmasking ticks the one it replaced, unless that face is coming back"
+    with test_tabs {
+  play(() => {
+    show = Mystery()
+    is_ada_again = each(false, true)
+    tab = show.writer.open_tab("/writers/cast/{show.shadow}")
+    tab.click("New fact")
+    tab.type("Revealed in", "S1 E3 · Part 3")
+    if is_ada_again { tab.type("Unmasked as", "Ada") }
+    tab.click("S1 E2 It's Ben.")
+    expect tab.is_checked("S1 E1 It's Ada.") == not is_ada_again
+  })
+}
+
 test "a writer adds a fact from a character's page, and moves it to another episode"
     with test_tabs {
   play(() => {

@@ -139,6 +139,7 @@ test "a viewer who calls the writers' exports directly is refused" with scenario
     replies = [
       ann.post_call(Server.cast.list()),
       ann.post_call(Server.facts.about(secret.about.id)),
+      ann.post_call(Server.facts.beliefs(secret.about.id)),
       ann.post_call(Server.facts.in_episode(secret.episode.id)),
       ann.post_call(Server.facts.add(secret.details())),
       ann.post_call(Server.facts.delete(Seen.of(secret))),

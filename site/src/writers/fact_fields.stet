@@ -62,18 +62,26 @@ fn chosen_id(part: Draft<Text?>) -> Text { (part.value() else none) else "" }
 // offer, so that a disproof is never dropped without the writer's knowing.
 view Beliefs(edit draft: Draft<FactDetails>, fact_id: Text?, story_order: List<Text>) {
   live ticked = @draft.disproves.value() else []
-  live arc = Server.facts.about(chosen_id(@draft.character_id))
-  live known = (@arc else []).map(thread => thread.fact)
+  live character_id = chosen_id(@draft.character_id)
+  live face_id = @draft.really_id.value() else none
+  live arc = Server.facts.beliefs(@character_id)
+  live known = @arc else []
   live earlier = facts_before(@known, fact_id, @draft.episode_id.text(), story_order)
-  live offered = @known.filter(it => @earlier.has(it.id) or @ticked.has(it.id))
+  live earlier_ids = @earlier.map(it => it.id)
+  live offered = @known.filter(it => @earlier_ids.has(it.id) or @ticked.has(it.id))
   live strays = @ticked.filter(id => not @known.any(it => it.id == id))
 
   // Whatever the belief had replaced is usually false too, and a viewer may have seen only that.
   fn tick_chain(belief: Fact) {
     ids = @draft.disproves.value() else []
-    @draft.disproves.set(ids + belief.disproves.filter(id => @earlier.has(id) and not ids.has(id)))
+    end = @earlier.find_where(it => it.id == belief.id) else @earlier.size
+    chain = @earlier[..end].filter(it => belief.passes_on(it, @face_id) and not ids.has(it.id))
+    @draft.disproves.set(ids + chain.map(it => it.id))
   }
 
+  if @face_id is some(face_id) {
+    <Replaced unmaskings={@earlier.filter(it => it.shows_another_face(@character_id, face_id))}/>
+  }
   if not @offered.is_empty() {
     <fieldset name="disproves" class="beliefs">
       <legend>"Does it disprove an earlier belief?"</legend>
@@ -103,12 +111,31 @@ view Beliefs(edit draft: Draft<FactDetails>, fact_id: Text?, story_order: List<T
   }
 }
 
-// The ids of the facts in `arc` that would come before this one. A fact that's new to an episode
+// These aren't ticked for the writer, since a tick would be saved, and then hold both facts in place.
+view Replaced(unmaskings: List<Fact>) {
+  if unmaskings.is_empty() { return }
+
+  <div class="alert replaced" role="status">
+    <div>
+      <p>"A mask has one face, so this will cross out:"</p>
+      <ul>
+        for belief in unmaskings {
+          face = belief.really else continue
+          <li>
+            <span class="episode-code">{belief.episode.code()}</span>
+            " {belief.about.name} is really {face.name}: “{belief.text}”"
+          </li>
+        }
+      </ul>
+    </div>
+  </div>
+}
+
+// The facts in `arc` that would come before this one. A fact that's new to an episode
 // goes at its end.
-fn facts_before(arc: [Fact], fact_id: Text?, episode_id: Str, story_order: [Text]) -> List<Text> {
+fn facts_before(arc: [Fact], fact_id: Text?, episode_id: Str, story_order: [Text]) -> List<Fact> {
   position = story_order.find_where(id => id == episode_id) else return []
   end = arc.find_where(it => fact_id == some(it.id) and it.episode.id == episode_id) else arc.size
   arc[..end]
     .filter(it => fact_id != some(it.id) and story_order[..position + 1].has(it.episode.id))
-    .map(it => it.id)
 }
