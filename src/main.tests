@@ -13,7 +13,7 @@ import ./facts { add_fact }
 import ./guide
 import ./people { invited }
 import ./sample { loaded_show }
-import ./sample_show { airings, beats }
+import ./sample_show { Beat, Part, airings, beats }
 
 // Starts the server and runs a scene.
 pub fn play(scene: fn()) {
@@ -28,17 +28,25 @@ pub fn play(scene: fn()) {
   scenarios.run(main, settings: settings, scene)
 }
 
+fn disproves(twist: Beat, belief: Beat) -> Bool {
+  are_unmaskings =
+    twist.who == belief.who and twist.really is not none and belief.really is not none
+  twist.disproves.has(belief.label)
+    or (are_unmaskings and twist.really != belief.really and Int(belief.part) < Int(twist.part))
+}
+
 // The expected answers come from the sample's own list, by way of no code of the server's.
 test "at each step of each airing order, a viewer's facts are those seen and not disproved"
     with scenarios {
   set_time_limit(2m)
-  (_, parts) = airings[each(0..airings.size)]
+  orders = airings.map(it => it.1) + [Part.all.reversed(), [:ladder, :kites]]
+  parts = orders[each(0..orders.size)]
   play(() => {
     (show, ann) = (loaded_show(), joined("ann"))
     for i, part in parts {
       watch(ann, show, [part])
       seen = beats.filter(it => parts[..i + 1].has(it.part))
-      standing = seen.filter(it => not seen.any(other => other.disproves.has(it.label)))
+      standing = seen.filter(it => not seen.any(other => disproves(other, it)))
       entries =
         ann.send(Server.guide.search("")).map(it => ann.send(Server.guide.entry(it.lead.id)))
       shown = entries.flat_map(entry => entry.known.facts.map(it => it.text))
