@@ -302,3 +302,20 @@ test "a search never offers a disproved belief as fact" with test_tabs {
     expect tab.texts(css(".excerpt")) == ["Not true: Stole the lighthouse's lantern."]
   })
 }
+
+test "punctuation in a search ends a word" with test_tabs {
+  play(() => {
+    (show, ann) = (loaded_show(), joined("ann"))
+    ann.send(Server.checklist.set_all_seen(show.episode_ids, true))
+    tab = ann.open_tab("/")
+    for typed in ["Rusty?", "¿Rusty?", "Rusty？"] {
+      expect names_found(tab, typed) == ["Rusty"]
+      expect tab.texts(css("h2 mark")) == ["Rusty"]
+    }
+
+    expect names_found(tab, "Pip, Comet") == ["Pip Thistle"]
+    expect names_found(tab, "“Captain Comet”") == ["Pip Thistle", "Juniper"]
+    expect names_found(tab, `"Captain Comet"`) == ["Pip Thistle", "Juniper"]
+    expect names_found(tab, "?").is_empty()
+  })
+}
