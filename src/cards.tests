@@ -1,0 +1,32 @@
+import unicode
+import ./entries { build, fact }
+
+// Searches a guide in which each of these has an entry.
+fn names_found(cast: [Text], typed: Str) -> List<Text> {
+  search(build(cast.map(name => fact(name, "Hums"))), typed).map(it => Text(it.lead.name))
+}
+
+test "no punctuation mark of any language hides a name, wherever it's typed" {
+  for range in (unicode.category_ranges("P") else never).chunks(2) {
+    for code in range[0]..=range[1] {
+      mark = Char(u32(code))
+      searches: List<Text> = ["{mark}Pip", "Pip{mark}", "Thistle{mark}Pip", "Pip\u{a0}{mark}"]
+      for typed in searches {
+        expect (typed, names_found(["Pip Thistle", "Rusty"], typed)) == (typed, ["Pip Thistle"])
+      }
+    }
+  }
+}
+
+test "a search with no letter or digit is matched with its marks" {
+  cast: List<Text> = ["???", "❤️!", "R2", "Ёж"]
+  expect names_found(cast, "???") == ["???"] and names_found(cast, "? ’?") == ["???"]
+  expect names_found(cast, "❤️!") == ["❤️!"] and names_found(cast, "❤️?").is_empty()
+  expect names_found(cast, "’ '").size == 4
+  expect names_found(cast, "2?") == ["R2"] and names_found(cast, "«ёж»") == ["Ёж"]
+}
+
+test "symbols and vowel signs are still part of a word" {
+  expect names_found(["C++", "Cy"], "c++?") == ["C++"]
+  expect names_found(["राम", "मर"], "राम।") == ["राम"]
+}
