@@ -38,6 +38,7 @@ What writers may save:
 - An episode or a character can't be deleted while it has facts, and nor can a belief while a fact disproves it.
 - No two characters have the same name.
 - A search finds the entries that have all of its words (up to 20), whatever their case or accents, with matching names first. It finds a disproved belief too, and shows it crossed out.
+- Punctuation of any language ends a word in a search. Symbols such as + and emoji don't. In a search with no letter or digit, only an apostrophe does, so "???" can be found.
 - An airing order only arranges the checklist. Once it's been rearranged, a new episode goes at its end.
 - An episode's recap opens once I've checked it off, and crosses out whatever my other episodes disprove.
 - The sample show only loads while there are no episodes or characters.

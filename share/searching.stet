@@ -1,16 +1,24 @@
 // How a search is read. The server finds entries by these words, and the page marks them.
 import text_search
+import unicode
 
 // This bounds the work that one search can ask for.
 const max_words = 20
 
-// A phone types a curly apostrophe where a writer may have a straight one, so both end a word.
+// Punctuation ends a word. But a search with no letter or digit may be for a name such as "???", so
+// there only an apostrophe does, which a phone types curly where a writer may have it straight.
 pub fn search_words(typed: Str) -> List<Text> {
-  spaced = text_search.fold(typed).replace("’", " ").replace("'", " ")
+  folded = text_search.fold(typed)
+  is_worded = folded.chars.any(c => unicode.is_letter(c) or unicode.is_digit(c))
+  parts =
+    unicode.split_where(folded, c => if is_worded { is_punctuation(c) } else { c is '\'' | '’' })
+  spaced = parts.join(" ")
   var words = spaced.words().list().map(word => Text(word))
   words.truncate(max_words)
   words
 }
+
+fn is_punctuation(c: Char) -> Bool { unicode.category(c).label.starts_with("P") }
 
 pub data Piece { text: Text, is_match: Bool }
 
@@ -31,6 +39,7 @@ pub fn pieces(text: Str, typed: Str) -> List<Piece> {
 }
 
 expect search_words("  Café  O’Clock ") == ["cafe", "o", "clock"]
+expect search_words("a,".repeat(30)).size == 20
 
 expect pieces("A Café kite", "kit cafe ite").filter(it => it.is_match).map(it => it.text)
   == ["Café", "kit", "e"]
