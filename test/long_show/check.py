@@ -53,12 +53,13 @@ def write_show(client):
             "really_id": cast[who - 1] if is_last and who % 2 else None,
             "disproves": [facts[who]] if is_last else [],
         }))
-    return episodes
+    return episodes, cast
 
 
 def check(client):
     client.call("account/sign_in", email=EMAIL, password=PASSWORD)
-    client.call("checklist/set_all_seen", episode_ids=write_show(client), is_seen=True)
+    episodes, cast = write_show(client)
+    client.call("checklist/set_all_seen", episode_ids=episodes, is_seen=True)
     cards = client.call("guide/search", typed="")
     assert [(card["fact_count"], card["crossed_out_count"]) for card in cards] == [(28, 2)] * 100
 
@@ -66,6 +67,25 @@ def check(client):
     found = client.call("guide/search", typed="marble#1201")
     print(f"A search took {(time.monotonic() - began) * 1000:.0f} ms.")
     assert [card["lead"]["name"] for card in found] == ["Cat 0"]
+    check_weekly_unmasking(client, episodes, cast)
+
+
+def check_weekly_unmasking(client, episodes, cast):
+    """One mask shows another face in every episode, and only the last of them stands."""
+    mask = client.call("cast/add", details={"name": "Phantom"})
+    for n, episode in enumerate(episodes):
+        client.call("facts/add", details={
+            "episode_id": episode,
+            "character_id": mask,
+            "text": "The sheet comes off.",
+            "really_id": cast[n % 200],
+        })
+    assert len(client.call("guide/search", typed="")) == 100
+
+    entry = client.call("guide/entry", character_id=mask)
+    assert [it["name"] for it in [entry["lead"], *entry["aliases"]]] == ["Cat 98", "Phantom", "Cat 99"]
+    assert (len(entry["known"]["facts"]), len(entry["known"]["crossed_out"])) == (28 + 1, 2 + 299)
+    assert len(client.call("facts/about", character_id=mask)[-1]["disproves"]) == 298
 
 
 def free_port():
