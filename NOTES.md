@@ -1,11 +1,7 @@
 # Notes
 
 ## Open questions
-- **Is an episode's title a spoiler?** Viewers need something to check off, so everyone who is signed in sees every episode's number and title on the checklist. Writers are told so. Entries and searches never use the title of an episode that isn't checked off.
-- **What if a viewer skips the middle of a chain?** Say C disproves B, and B disproved A. To cross out A through B would make the entry depend on B's episode, which this viewer hasn't seen. So A is crossed out only if C names it too. The form ticks A along with B, and the writers' list of facts warns if it's left out.
-- **What if a later twist shows that the first belief was right after all?** It stays crossed out, since a disproved belief never returns. The twist states it afresh.
-- **What if a viewer unchecks the episode that disproved a belief?** It's a fact for them again, since nothing may depend on an episode that isn't checked off.
-- **What if several episodes repeat a belief?** Each fact has one episode, so it's entered once for each, and its correction has to name them all. The form lists them, but doesn't guess which mean the same.
+None.
 
 ## Rules that must always hold
 Who may see and do what:
@@ -30,12 +26,18 @@ What writers may save:
 
 ## Other rules
 - The story's order is by season, then number, then the order in which an episode's facts were written.
+- Every episode's number and title is on every checklist. Entries and searches never use the title of one that isn't checked off.
 - I meet a character, with their name and portrait, once I've checked off an episode that has a fact about them.
 - A joined entry goes by the name of the one behind the mask, and either name's address opens it.
 - An unmasking can be disproved too. The entries then come apart, and both show it crossed out.
 - A mask has one face. An unmasking disproves every earlier unmasking of that character as someone else, ticked or not, and like any disproof it still counts if it's disproved in its turn. A repeat as the same person disproves nothing. One person may have several masks, and a mask behind a mask joins all three names.
 - If I see a correction before the belief that it disproves, it reads as a plain fact. The belief later arrives already crossed out.
-- An episode or a character can't be deleted while it has facts, and nor can a belief while a fact disproves it.
+- A skipped correction crosses out nothing. If C disproves B and B disproved A, a viewer who skipped B has A crossed out only if C disproves it too. The form ticks A along with B, and the writers' lists warn if it's left out, unless C brings back the face that B replaced.
+- A belief that was right after all stays crossed out, and the twist states it afresh.
+- Unchecking an episode takes back its disproofs.
+- A belief that several episodes repeat is entered once for each, and its correction has to disprove them all.
+- An episode or a character can't be deleted while it has facts, and nor can a belief while a fact has it ticked. The tie between two unmaskings isn't a tick, so it never stops an edit, a move or a deletion.
+- The writers' list of episodes counts a fact as a twist if it disproves another, ticked or not.
 - No two characters have the same name.
 - A search finds the entries that have all of its words (up to 20), whatever their case or accents, with matching names first. It finds a disproved belief too, and shows it crossed out.
 - Punctuation of any language ends a word in a search. Symbols such as + and emoji don't. In a search with no letter or digit, only an apostrophe does, so "???" can be found.
