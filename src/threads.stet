@@ -14,7 +14,9 @@ pub data Thread {
 pub fn threads_of(all_facts: [Fact], is_wanted: fn(Fact) -> Bool) -> List<Thread> {
   var found = List<Thread>()
   for at, fact in all_facts {
-    if is_wanted(fact) { found.push(Thread(all_facts[..at], fact, all_facts[at + 1..])) }
+    if is_wanted(fact) {
+      found.push(Thread(all_facts[..at], fact, all_facts[at + 1..]))
+    }
   }
 
   found

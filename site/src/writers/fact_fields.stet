@@ -111,7 +111,7 @@ view Beliefs(edit draft: Draft<FactDetails>, fact_id: Text?, story_order: List<T
   }
 }
 
-// These aren't ticked for the writer, since a tick would be saved, and then hold both facts in place.
+// These aren't ticked for the writer, since a saved tick would hold both facts in place.
 view Replaced(unmaskings: List<Fact>) {
   if unmaskings.is_empty() { return }
 
@@ -136,6 +136,5 @@ view Replaced(unmaskings: List<Fact>) {
 fn facts_before(arc: [Fact], fact_id: Text?, episode_id: Str, story_order: [Text]) -> List<Fact> {
   position = story_order.find_where(id => id == episode_id) else return []
   end = arc.find_where(it => fact_id == some(it.id) and it.episode.id == episode_id) else arc.size
-  arc[..end]
-    .filter(it => fact_id != some(it.id) and story_order[..position + 1].has(it.episode.id))
+  arc[..end].filter(it => fact_id != some(it.id) and story_order[..position + 1].has(it.episode.id))
 }
