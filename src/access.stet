@@ -10,10 +10,13 @@ import /share/story { Character, Episode, Fact, Order }
 import ./chapters { Chapter, in_story_order, is_replaced_in, keeps_order }
 import ./continuity { SavedFact }
 import ./disproofs { is_replaced }
+import ./seen { saved_checklist }
 
 // ## Checklists
 
 pub fn checklist(db: State, user: User) -> Checklist {
+  claim identical(result, saved_checklist(db, user.id))
+
   stored = db.checklists.get(user.id) else return Checklist {}
   stored.read(private_rows.read_as(user.id)) else panic("a checklist is saved under its owner's id")
 }
@@ -22,7 +25,9 @@ pub fn checklist(db: State, user: User) -> Checklist {
 
 // Every episode, in the story's order. Anyone who is signed in may see these.
 pub fn episodes(db: State) -> List<Episode> {
-  db.episodes.all_by(it => it.place).map(row => shown_episode(row.key(), row.value()))
+  claim every id: Text { result.any(it => it.id == id) == db.episodes.has(id) }
+
+  db.episodes.all_by(it => it.place).to_list().map(((id, saved)) => shown_episode(id, saved))
 }
 
 pub fn episode(db: State, id: Str) -> Episode {

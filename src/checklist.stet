@@ -1,14 +1,23 @@
 // The episodes that a viewer has checked off.
-import server/backend { Tx, User }
+import server/backend { User }
 import server/private_rows { Private }
 import /share/story { Episode, Order }
 import ./access
+import ./seen { has_ticked, saved_checklist }
 import ./state { Checklist, State }
 
 pub data Item { episode: Episode, is_seen: Bool }
 pub data MyList { items: List<Item>, orders: List<Order>, order_id: Text }
 
 export query mine(user: User, db: State) -> MyList {
+  // Every episode is listed, and is ticked just if its tick is saved.
+  claim succeeds and every id: Text {
+    result.items.any(it => it.episode.id == id) == db.episodes.has(id)
+  }
+
+  claim succeeds
+    and every it in result.items { it.is_seen == has_ticked(db, user.id, it.episode.id) }
+
   own = access.checklist(db, user)
   aired = access.episodes_as_aired(db, own.order_id)
   orders = access.orders(db)
@@ -19,33 +28,59 @@ export query mine(user: User, db: State) -> MyList {
   }
 }
 
-export mutation choose_order(user: User, edit db: State, edit tx: Tx, order_id: Text) {
+export mutation choose_order(user: User, edit db: State, order_id: Text) {
+  claim succeeds == (order_id == "" or db.orders.has(order_id))
+  claim if succeeds { saved_checklist(db, user.id).order_id == order_id }
+  claim every id: Text {
+    has_ticked(db, user.id, id) == has_ticked(old db, user.id, id)
+  }
+
   if order_id != "" { _ = access.order(db, order_id) }
-  save(edit db, tx, Checklist { ..access.checklist(db, user), order_id })
+  save(edit db, user, Checklist { ..access.checklist(db, user), order_id })
 }
 
 // This takes the new value and not a toggle, since the screen may be out of date.
-export mutation set_seen(user: User, edit db: State, edit tx: Tx, episode_id: Text, is_seen: Bool) {
-  set_all_seen(user, edit db, edit tx, [episode_id], is_seen)
+export mutation set_seen(user: User, edit db: State, episode_id: Text, is_seen: Bool) {
+  claim succeeds == (not is_seen or db.episodes.has(episode_id))
+  claim if succeeds { sets_only(old db, db, user.id, [episode_id], is_seen) }
+
+  set_all_seen(user, edit db, [episode_id], is_seen)
 }
 
 // The page names each episode that it showed, so one that a writer has slipped in since isn't
 // checked off along with them.
-export mutation set_all_seen(
-  user: User,
-  edit db: State,
-  edit tx: Tx,
-  episode_ids: List<Text>,
-  is_seen: Bool,
-) {
+export mutation set_all_seen(user: User, edit db: State, episode_ids: List<Text>, is_seen: Bool) {
+  claim succeeds == (not is_seen or every id in episode_ids { db.episodes.has(id) })
+  claim if succeeds { sets_only(old db, db, user.id, episode_ids, is_seen) }
+
   var own = access.checklist(db, user)
-  for id in episode_ids {
+  for done, id in episode_ids {
+    invariant every other: Text {
+      own.seen.has(other)
+        == if episode_ids[..done].has(other) { is_seen } else { has_ticked(db, user.id, other) }
+    }
+
     if is_seen { own.seen.add(access.episode(db, id).id) } else { own.seen.swap_remove(id) }
   }
 
-  save(edit db, tx, own)
+  save(edit db, user, own)
 }
 
-fn save(edit db: State, tx: Tx, own: Checklist) {
-  db.checklists.put(tx.user_id, Private(tx.user_id, own))
+fn save(edit db: State, user: User, own: Checklist) {
+  db.checklists.put(user.id, Private(user.id, own))
+}
+
+// These episodes' ticks are now `is_seen`, and the rest of the checklist is as it was.
+spec fn sets_only(
+  before: State,
+  after: State,
+  user_id: Text,
+  episode_ids: [Text],
+  is_seen: Bool,
+) -> Bool {
+  saved_checklist(after, user_id).order_id == saved_checklist(before, user_id).order_id
+    and every id: Text {
+      has_ticked(after, user_id, id)
+        == if episode_ids.has(id) { is_seen } else { has_ticked(before, user_id, id) }
+    }
 }

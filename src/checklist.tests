@@ -60,6 +60,20 @@ test "catching up leaves out an episode that was added after the list was shown"
   })
 }
 
+test "catching up past a deleted episode ticks nothing, and a new order unticks nothing" {
+  play(() => {
+    (show, ann) = (loaded_show(), joined("ann"))
+    watch(ann, show, [:parcel])
+    gone = show.writer.send(Server.episodes.one(add_episode(show.writer, 7, "The Lost Episode")))
+    show.writer.send(Server.episodes.delete(Seen.of(gone)))
+    expect ann.send(Server.checklist.set_all_seen([show.episode(:blink), gone.id], true)) fails e
+      and e.kind is :not_found
+
+    ann.send(Server.checklist.choose_order(show.writer.send(Server.orders.list())[0].order.id))
+    expect seen_codes(ann) == ["S1 E2"]
+  })
+}
+
 test "a tick shows at once, and goes back if it can't be saved" with test_tabs {
   play(() => {
     (_, tab) = (loaded_show(), joined("ann").open_tab("/episodes"))
