@@ -1,13 +1,18 @@
 // Turns the facts that a viewer knows into the entries of their guide. Nothing here can read the
 // store, so an entry depends on those facts alone.
+part proofs/entries
+
 import /share/story { Character, Episode, Fact }
 import ./disproofs { corrections, is_disproved }
 import ./identities { Identities, have_one_face, is_unmasked, never_cross }
+import ./learned { Learned, Names }
 
 // A fact as a viewer is sent it, which doesn't say whether it disproves anything.
 pub data Line { key id: Text, episode: Episode, about: Character, text: Text, really: Character? }
 
 pub fn Line.new(fact: Fact) -> Line {
+  claim result == line_for(fact)
+
   Line {
     id: fact.id,
     episode: fact.episode,
@@ -26,6 +31,8 @@ pub data Knowledge { facts: List<Line>, crossed_out: List<CrossedOut> }
 pub fn Knowledge.new(facts: [Fact]) -> Knowledge {
   // A belief that any known fact disproves is never given as a fact.
   claim every line in result.facts { not is_disproved(facts, line.id) }
+  claim result.facts == learned_from(facts).standing.map(line_for)
+  claim result.crossed_out.map(it => it.belief) == learned_from(facts).disproved.map(line_for)
 
   Knowledge { facts: still_standing(facts).map(it => Line(it)), crossed_out: cross_out(facts) }
 }
@@ -44,63 +51,58 @@ pub fn build(facts: [Fact]) -> List<Entry> {
     every alias in entry.aliases { is_unmasked(facts, alias.id) }
   }
 
-  // Two names only share an entry if unmaskings that still stand lead from one to the other.
-  claim every side: Set<Text> {
-    if never_cross(still_standing(facts), side) {
-      every entry in result {
-        every alias in entry.aliases { side.has(alias.id) == side.has(entry.lead.id) }
-      }
-    }
+  // Everyone who has been met has just one entry, with all of their facts and nobody else's.
+  claim every id: Text {
+    result.count(entry => entry.names().has(id)) == Int(learned_from(facts).has_met(id))
   }
 
-  // An unmasking that still stands leaves no entry with one of its names and not the other.
-  claim every fact in facts {
-    if fact.really is some(other) and not is_disproved(facts, fact.id) {
-      every entry in result { entry.goes_by(fact.about.id) == entry.goes_by(other.id) }
-    }
-  }
+  claim every entry in result { entry.names().are_one_person(learned_from(facts).standing) }
+  claim every entry in result { entry.has_its_facts(learned_from(facts)) }
 
   known = Knowledge(facts)
   who = identities.revealed_by(still_standing(facts))
   cast = everyone_named(facts)
-  prove every side: Set<Text> {
-    if never_cross(still_standing(facts), side) {
-      every id: Text { side.has(who.lead_of(id)) == side.has(id) }
-    }
+  guide = group(cast, who, known)
+
+  spec learned = learned_from(facts)
+  proof meets_everyone_named(facts)
+  prove every entry in guide { entry.names().are_one_person(learned.standing) } by {
+    followers_are_one_person(entry.names(), cast, who, learned.standing)
   }
 
-  prove every id: Text { who.lead_of(id) == id or is_unmasked(facts, id) }
-  prove every fact in facts {
-    if fact.really is some(other) and not is_disproved(facts, fact.id) {
-      who.lead_of(fact.about.id) == who.lead_of(other.id)
-        and cast.any(it => it.id == fact.about.id)
-        and cast.any(it => it.id == other.id)
-    }
+  prove every entry in guide { entry.has_its_facts(learned) } by {
+    lines_are_facts(entry, known, learned)
   }
 
-  group(cast, who, known)
+  guide
 }
 
 // Gives an entry to each lead in the cast.
 fn group(cast: [Character], who: Identities, known: Knowledge) -> List<Entry> {
+  proved require has_each_once(cast) and has_every_lead(cast, who)
+
   claim every entry in result {
     every line in entry.known.facts { known.facts.any(it => it.id == line.id) }
   }
 
-  claim every entry in result {
-    every alias in entry.aliases {
-      who.lead_of(alias.id) == entry.lead.id and alias.id != entry.lead.id
-    }
-  }
-
-  claim every entry in result {
-    every it in cast {
-      entry.goes_by(it.id) == (who.lead_of(it.id) == entry.lead.id)
-    }
+  claim every entry in result { are_followers(entry.names(), cast, who) }
+  claim every entry in result { entry.has_its_lines(known) }
+  claim every id: Text {
+    result.count(entry => entry.names().has(id)) == Int(is_in(cast, id))
   }
 
   leads = cast.filter(it => who.lead_of(it.id) == it.id)
-  leads.map(lead => entry_for(lead, cast, who, known))
+  guide = leads.map(lead => entry_for(lead, cast, who, known))
+  prove every i in 0..leads.size { guide[i].lead == leads[i] }
+  prove guide.map(entry => entry.lead) == leads
+  prove every entry in guide { are_followers(entry.names(), cast, who) }
+  prove every id: Text {
+    guide.count(entry => entry.names().has(id)) == Int(is_in(cast, id))
+  } by {
+    has_one_entry(guide, cast, who, id)
+  }
+
+  guide
 }
 
 fn still_standing(facts: [Fact]) -> List<Fact> {
@@ -112,26 +114,35 @@ fn still_standing(facts: [Fact]) -> List<Fact> {
 }
 
 fn cross_out(facts: [Fact]) -> List<CrossedOut> {
-  disproved = corrections(facts)
-  facts.filter_map(belief => {
-    var disproved_in = List<Episode>()
-    for at in try disproved.get(belief.id) {
-      // An episode's facts are next to each other.
-      if disproved_in.last() != facts[at].episode { disproved_in.push(facts[at].episode) }
-    }
+  claim result.map(it => it.belief) == learned_from(facts).disproved.map(line_for)
 
-    CrossedOut { belief: Line(belief), disproved_in }
+  disproved = corrections(facts)
+  beliefs = facts.filter(it => disproved.has(it.id))
+  prove beliefs == learned_from(facts).disproved
+  beliefs.map(it => CrossedOut {
+    belief: Line(it),
+    disproved_in: episodes_of(facts, disproved[it.id]),
   })
 }
 
-fn everyone_named(facts: [Fact]) -> List<Character> {
-  claim every id: Text {
-    result.any(it => it.id == id) == facts.any(it => it.names(id))
+fn episodes_of(facts: [Fact], positions: [Int]) -> List<Episode> {
+  var found = List<Episode>()
+  for at in positions {
+    // An episode's facts are next to each other.
+    if found.last() != facts[at].episode { found.push(facts[at].episode) }
   }
+
+  found
+}
+
+fn everyone_named(facts: [Fact]) -> List<Character> {
+  claim every id: Text { is_in(result, id) == facts.any(it => it.names(id)) }
+  claim has_each_once(result)
 
   var cast = List<Character>(), met = Set<Text>()
   for at, fact in facts {
     invariant every id: Text { cast.any(it => it.id == id) == met.has(id) }
+    invariant every id: Text { cast.count(it => it.id == id) == Int(met.has(id)) }
     invariant every id: Text { met.has(id) == facts[..at].any(it => it.names(id)) }
 
     if met.add(fact.about.id) { cast.push(fact.about) }
@@ -142,15 +153,17 @@ fn everyone_named(facts: [Fact]) -> List<Character> {
 }
 
 fn entry_for(lead: Character, cast: [Character], who: Identities, known: Knowledge) -> Entry {
-  claim result.lead.id == lead.id
+  proved require who.lead_of(lead.id) == lead.id and is_in(cast, lead.id)
+
+  claim result.lead == lead
   claim every line in result.known.facts { known.facts.any(it => it.id == line.id) }
-  claim every alias in result.aliases { who.lead_of(alias.id) == lead.id and alias.id != lead.id }
-  claim if who.lead_of(lead.id) == lead.id {
-    every it in cast { result.goes_by(it.id) == (who.lead_of(it.id) == lead.id) }
-  }
+  claim are_followers(result.names(), cast, who)
+  claim result.has_its_lines(known)
 
   aliases = cast.filter(it => it.id != lead.id and who.lead_of(it.id) == lead.id)
   ids = [lead.id] + aliases.map(it => it.id)
+  spec names = Names { lead, aliases }
+  prove every id: Text { ids.has(id) == names.has(id) }
   Entry { lead, aliases, known: known.only(line => line.names_any(ids)) }
 }
 
@@ -166,5 +179,33 @@ pub fn Knowledge.only(self, is_wanted: fn(Line) -> Bool) -> Knowledge {
 }
 
 pub fn Entry.goes_by(self, character_id: Str) -> Bool {
+  claim result == @names().has(character_id)
+
   @lead.id == character_id or @aliases.any(it => it.id == character_id)
+}
+
+// ## What the claims mean
+
+pub spec fn learned_from(facts: [Fact]) -> Learned {
+  Learned {
+    standing: facts.filter(it => not is_disproved(facts, it.id)),
+    disproved: facts.filter(it => is_disproved(facts, it.id)),
+  }
+}
+
+pub spec fn line_for(fact: Fact) -> Line {
+  Fact { id, episode, about, text, really, .. } = fact
+  Line { id, episode, about, text, really }
+}
+
+pub spec fn Entry.names(self) -> Names { Names { lead: @lead, aliases: @aliases } }
+
+pub spec fn Entry.has_its_facts(self, learned: Learned) -> Bool {
+  @known.shows(learned.about(@names()))
+}
+
+// Each fact is there once, as it was written, and is crossed out just if it's disproved.
+pub spec fn Knowledge.shows(self, learned: Learned) -> Bool {
+  is_permutation(@facts, learned.standing.map(line_for))
+    and is_permutation(@crossed_out.map(it => it.belief), learned.disproved.map(line_for))
 }

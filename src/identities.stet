@@ -25,6 +25,10 @@ pub fn revealed_by(facts: [Fact]) -> Identities {
     every id: Text { result.lead_of(id) == id or is_unmasked(facts, id) }
   }
 
+  // Nobody follows a follower or a stranger, who would have no entry to put them in.
+  claim every id: Text { result.lead_of(result.lead_of(id)) == result.lead_of(id) }
+  claim every id: Text { result.lead_of(id) == id or facts.any(it => it.names(result.lead_of(id))) }
+
   var identities = Identities {}
   for fact in facts {
     if fact.really is some(other) { identities.join(fact.about.id, other.id) }

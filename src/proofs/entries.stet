@@ -1,0 +1,115 @@
+// The steps from how entries are built to what `build` claims of them.
+part of entries
+
+spec fn is_in(cast: [Character], id: Text) -> Bool {
+  any it in cast { it.id == id }
+}
+
+spec fn has_each_once(cast: [Character]) -> Bool {
+  every id: Text { cast.count(it => it.id == id) <= 1 }
+}
+
+spec fn has_every_lead(cast: [Character], who: Identities) -> Bool {
+  every it in cast {
+    any lead in cast {
+      lead.id == who.lead_of(it.id) and who.lead_of(lead.id) == lead.id
+    }
+  }
+}
+
+// Whether these are a lead and all who follow them.
+spec fn are_followers(names: Names, cast: [Character], who: Identities) -> Bool {
+  (every id: Text {
+    names.has(id) == (is_in(cast, id) and who.lead_of(id) == names.lead.id)
+  }) and every alias in names.aliases { alias.id != names.lead.id }
+}
+
+spec fn Entry.has_its_lines(self, known: Knowledge) -> Bool {
+  @known.facts == known.facts.filter(line => line.is_about(@names()))
+    and @known.crossed_out == known.crossed_out.filter(it => it.belief.is_about(@names()))
+}
+
+spec fn Line.is_about(self, names: Names) -> Bool {
+  names.has(@about.id) or (@really is some(face) and names.has(face.id))
+}
+
+proof fn meets_everyone_named(facts: [Fact]) {
+  claim every id: Text {
+    learned_from(facts).has_met(id) == facts.any(it => it.names(id))
+  }
+}
+
+proof fn has_one_entry(guide: [Entry], cast: [Character], who: Identities, id: Text) {
+  require guide.map(entry => entry.lead) == cast.filter(it => who.lead_of(it.id) == it.id)
+  require every entry in guide { are_followers(entry.names(), cast, who) }
+  require has_each_once(cast) and has_every_lead(cast, who)
+
+  claim guide.count(entry => entry.names().has(id)) == Int(is_in(cast, id))
+
+  if is_in(cast, id) {
+    lead_id = who.lead_of(id)
+    count_same(guide, entry => entry.names().has(id), entry => entry.lead.id == lead_id)
+    prove guide.count(entry => entry.lead.id == lead_id)
+      == guide.map(entry => entry.lead).count(it => it.id == lead_id)
+    prove cast.filter(it => who.lead_of(it.id) == it.id).count(it => it.id == lead_id)
+      == cast.count(it => it.id == lead_id)
+    count_range(cast, it => it.id == lead_id)
+  } else {
+    count_range(guide, entry => entry.names().has(id))
+  }
+}
+
+proof fn followers_are_one_person(
+  names: Names,
+  cast: [Character],
+  who: Identities,
+  standing: [Fact],
+) {
+  require are_followers(names, cast, who)
+  require every fact in standing {
+    if fact.really is some(face) {
+      who.lead_of(fact.about.id) == who.lead_of(face.id)
+        and is_in(cast, fact.about.id)
+        and is_in(cast, face.id)
+    }
+  }
+
+  require every side: Set<Text> {
+    if never_cross(standing, side) {
+      every id: Text { side.has(who.lead_of(id)) == side.has(id) }
+    }
+  }
+
+  require every id: Text { who.lead_of(id) == id or is_unmasked(standing, id) }
+
+  claim names.are_one_person(standing)
+
+  prove every alias in names.aliases {
+    names.has(alias.id) and who.lead_of(alias.id) == names.lead.id
+  }
+
+  prove names.are_linked(standing)
+  prove names.leave_nobody_out(standing)
+}
+
+proof fn lines_are_facts(entry: Entry, known: Knowledge, learned: Learned) {
+  require known.facts == learned.standing.map(line_for)
+  require known.crossed_out.map(it => it.belief) == learned.disproved.map(line_for)
+  require entry.has_its_lines(known)
+
+  claim entry.has_its_facts(learned)
+
+  picking_lines(learned.standing, entry.names())
+  picking_lines(learned.disproved, entry.names())
+  picking_beliefs(known.crossed_out, entry.names())
+}
+
+proof fn picking_lines(facts: [Fact], names: Names) {
+  claim facts.map(line_for).filter(line => line.is_about(names))
+    == facts.filter(it => names.are_in(it)).map(line_for)
+}
+
+proof fn picking_beliefs(crossed_out: [CrossedOut], names: Names) {
+  claim crossed_out.filter(it => it.belief.is_about(names)).map(it => it.belief)
+    == crossed_out.map(it => it.belief).filter(line => line.is_about(names))
+}
