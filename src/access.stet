@@ -1,5 +1,7 @@
 // Who may see what. Queries and mutations get their rows from these functions. One that takes
 // `Staff` is for writers, since the server gives that to nobody else.
+part proofs/access
+
 import calls
 import text_search
 import server/backend { Staff, User }
@@ -7,10 +9,10 @@ import server/private_rows
 import server/store
 import ./state { Checklist, SavedCharacter, SavedEpisode, SavedOrder, State }
 import /share/story { Character, Episode, Fact, Order }
-import ./chapters { Chapter, in_story_order, is_replaced_in, keeps_order }
+import ./chapters { Chapter, are_numbered_apart, flattened, has_each_fact, in_story_order, is_replaced_in, keeps_every_order, keeps_order, makes_up_no_order }
 import ./continuity { SavedFact }
-import ./disproofs { is_replaced }
-import ./seen { saved_checklist }
+import ./disproofs { is_disproved, is_replaced }
+import ./seen { fact_for, has_seen_disproved, has_seen_replaced, knows_is_false, saved_chapter, saved_checklist, saved_facts }
 
 // ## Checklists
 
@@ -87,35 +89,27 @@ fn shown_character(id: Str, saved: SavedCharacter) -> Character {
 pub fn known_facts(db: State, user: User) -> List<Fact> {
   claim every it in result { checklist(db, user).seen.has(it.episode.id) }
   claim every id: Text {
-    if has_seen_disproved(db, user, id) {
+    if has_seen_disproved(db, user.id, id) {
       any it in result { it.disproves.has(id) }
     }
   }
 
   claim every id: Text {
-    if has_seen_replaced(db, user, id) { is_replaced(result, id) }
+    if has_seen_replaced(db, user.id, id) { is_replaced(result, id) }
   }
 
-  facts_from(db, checklist(db, user).seen.keys())
-}
-
-// This goes by the saved rows, and not by what a guide makes of them.
-pub spec fn has_seen_disproved(db: State, user: User, fact_id: Text) -> Bool {
-  any episode_id in checklist(db, user).seen {
-    db.episodes.has(episode_id)
-      and any saved in db.open_script(episode_id) { saved.disproves.has(fact_id) }
+  // Nothing is left out or added, and nothing else is disproved.
+  claim is_permutation(result, saved_facts(db, saved_checklist(db, user.id).seen.keys()))
+  claim if db.has_unique_numbers() {
+    every id: Text { if is_disproved(result, id) { knows_is_false(db, user.id, id) } }
   }
-}
 
-// So does this: a later fact that the viewer has seen unmasks the same character as someone else.
-pub spec fn has_seen_replaced(db: State, user: User, fact_id: Text) -> Bool {
-  any first_id in checklist(db, user).seen {
-    any second_id in checklist(db, user).seen {
-      chapter(db, first_id) is some(first)
-        and chapter(db, second_id) is some(second)
-        and is_replaced_in(first, second, fact_id)
-    }
-  }
+  claim are_read_from(db, saved_checklist(db, user.id).seen.keys(), result)
+
+  ticked = checklist(db, user).seen.keys()
+  prove has_no_repeats(ticked)
+  prove every id: Text { is_replaced_within(db, ticked, id) == has_seen_replaced(db, user.id, id) }
+  facts_from(db, ticked)
 }
 
 pub fn all_facts(db: State, _writer: Staff) -> List<Fact> {
@@ -136,6 +130,8 @@ pub fn script(db: State, _writer: Staff, episode_id: Str) -> List<SavedFact> {
 }
 
 fn chapter(db: State, id: Str) -> Chapter? {
+  claim identical(result, saved_chapter(db, id))
+
   Chapter { episode: shown_episode(id, try db.episodes.get(id)), facts: db.open_script(id) }
 }
 
@@ -143,41 +139,36 @@ fn chapter(db: State, id: Str) -> Chapter? {
 // episode is read, and nor is a character that these don't name.
 fn facts_from(db: State, episode_ids: [Text]) -> List<Fact> {
   claim every it in result { episode_ids.has(it.episode.id) }
-  claim every id in episode_ids {
-    if db.episodes.has(id) {
-      every saved in db.open_script(id) {
-        any it in result { it.id == saved.id and it.disproves == saved.disproves }
-      }
+  claim is_permutation(result, saved_facts(db, episode_ids))
+  claim every id: Text {
+    (any it in result { it.disproves.has(id) }) == any episode_id in episode_ids {
+      db.episodes.has(episode_id) and any saved in db.saved_script(episode_id) { saved.disproves.has(id) }
     }
   }
 
-  claim every first_id in episode_ids {
-    every second_id in episode_ids {
-      if chapter(db, first_id) is some(first) and chapter(db, second_id) is some(second) {
-        every id: Text {
-          if is_replaced_in(first, second, id) { is_replaced(result, id) }
-        }
-      }
-    }
+  claim every id: Text { if is_replaced_within(db, episode_ids, id) { is_replaced(result, id) } }
+  claim if db.has_unique_numbers() and has_no_repeats(episode_ids) {
+    every id: Text { if is_replaced(result, id) { is_replaced_within(db, episode_ids, id) } }
   }
 
-  told = in_story_order(episode_ids.map(id => chapter(db, id)))
+  claim are_read_from(db, episode_ids, result)
+
+  found = episode_ids.map(id => chapter(db, id))
+  told = in_story_order(found)
   facts = told.map(((source, saved)) => shown_fact(db.characters, source, saved))
-  prove every i in 0..told.size {
-    facts[i].id == told[i].1.id
-      and facts[i].about.id == told[i].1.character_id
-      and facts[i].really?.id == told[i].1.really_id
-  }
-
-  prove every first_id in episode_ids {
-    every second_id in episode_ids {
-      if chapter(db, first_id) is some(first) and chapter(db, second_id) is some(second) {
-        keeps_order(told, first, second)
-      }
-    }
-  }
-
+  prove identical(found, episode_ids.map(id => saved_chapter(db, id)))
+  prove facts == told.map(pair => fact_for(db, pair.0, pair.1))
+  proof has_the_saved_facts(db, episode_ids, found, told, facts)
+  proof has_the_saved_ticks(db, episode_ids, found, told, facts)
+  proof keeps_replacements(db, episode_ids, found, told, facts)
+  proof adds_no_replacement(db, episode_ids, found, told, facts)
   facts
+}
+
+// Whether these facts come from the episodes' own rows and their characters', and from no others.
+pub spec fn are_read_from(db: State, episode_ids: [Text], facts: [Fact]) -> Bool {
+  found = episode_ids.map(id => saved_chapter(db, id))
+  in_story_order(found) returns _ and facts == in_story_order(found).map(pair => fact_for(db, pair.0, pair.1))
 }
 
 type Cast = store.Table<Text, SavedCharacter>

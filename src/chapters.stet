@@ -1,42 +1,75 @@
 // Puts the saved facts of some episodes in the story's order, which decides who is behind a mask.
+part proofs/chapters
+
 import /share/story { Episode }
 import ./continuity { SavedFact }
 
 pub data Chapter { episode: Episode, facts: List<SavedFact> }
 
 pub fn in_story_order(chapters: [Chapter?]) -> List<(Episode, SavedFact)> {
-  claim every pair in result {
-    any it in chapters { it is some(one) and one.episode.id == pair.0.id }
-  }
-
-  claim every it in chapters {
-    if it is some(one) {
-      every saved in one.facts {
-        any pair in result { pair.1 == saved }
-      }
-    }
-  }
-
-  claim every one in chapters {
-    every other in chapters {
-      if one is some(first) and other is some(second) { keeps_order(result, first, second) }
-    }
-  }
+  claim is_permutation(result, flattened(chapters.filter_map(it => it)))
+  claim has_each_fact(result, chapters)
+  claim keeps_every_order(result, chapters)
+  claim if are_numbered_apart(chapters) { makes_up_no_order(result, chapters) }
 
   found = chapters.filter_map(it => it).sorted_by(it => (it.episode.season, it.episode.number))
-  proof flattening_keeps_order(found)
-  prove every it in chapters {
-    if it is some(one) {
-      any other in found { identical(one, other) }
-    }
-  }
-
-  prove every a in 0..found.size {
-    every b in 0..found.size { keeps_order(flattened(found), found[a], found[b]) }
+  prove are_the_same(found, chapters)
+  proof flattening_any_order(found, chapters.filter_map(it => it))
+  proof flattening_has_each_fact(found, chapters)
+  proof flattening_keeps_every_order(found, chapters)
+  prove if are_numbered_apart(chapters) { makes_up_no_order(flattened(found), chapters) } by {
+    sorting_leaves_no_tie(chapters, found)
+    flattening_makes_up_no_order(found, chapters)
   }
 
   found.flat_map(it => it.facts.map(saved => (it.episode, saved)))
 }
+
+pub spec fn has_each_fact(told: [(Episode, SavedFact)], chapters: [Chapter?]) -> Bool {
+  (every pair in told {
+    any it in chapters { it is some(one) and one.episode == pair.0 and one.facts.has(pair.1) }
+  }) and every it in chapters {
+    if it is some(one) {
+      every saved in one.facts {
+        any pair in told { pair.1 == saved }
+      }
+    }
+  }
+}
+
+pub spec fn keeps_every_order(told: [(Episode, SavedFact)], chapters: [Chapter?]) -> Bool {
+  every one in chapters {
+    every other in chapters {
+      if one is some(first) and other is some(second) { keeps_order(told, first, second) }
+    }
+  }
+}
+
+pub spec fn makes_up_no_order(told: [(Episode, SavedFact)], chapters: [Chapter?]) -> Bool {
+  every later in 0..told.size {
+    every earlier in 0..later { is_told_first(chapters, told[earlier].1, told[later].1) }
+  }
+}
+
+pub spec fn is_told_first(chapters: [Chapter?], belief: SavedFact, twist: SavedFact) -> Bool {
+  any one in chapters {
+    any other in chapters {
+      one is some(first) and other is some(second) and any i, earlier in first.facts {
+        any j, later in second.facts { earlier == belief and later == twist and comes_before(first, i, second, j) }
+      }
+    }
+  }
+}
+
+pub spec fn are_numbered_apart(chapters: [Chapter?]) -> Bool {
+  every b in 0..chapters.size {
+    every a in 0..b {
+      if chapters[a] is some(one) and chapters[b] is some(other) { one.place() != other.place() }
+    }
+  }
+}
+
+spec fn Chapter.place(self) -> (Int, Int) { (@episode.season, @episode.number) }
 
 // Whether a fact in `second` shows another face under the mask of this earlier one in `first`.
 pub spec fn is_replaced_in(first: Chapter, second: Chapter, fact_id: Text) -> Bool {
@@ -72,20 +105,6 @@ spec fn has_in_order(told: [(Episode, SavedFact)], belief: SavedFact, twist: Sav
   }
 }
 
-spec fn flattened(chapters: [Chapter]) -> [(Episode, SavedFact)] {
+pub spec fn flattened(chapters: [Chapter]) -> [(Episode, SavedFact)] {
   chapters.flat_map(it => it.facts.map(saved => (it.episode, saved)))
-}
-
-proof fn flattening_keeps_order(chapters: [Chapter]) {
-  claim every b in 0..chapters.size {
-    every a in 0..=b {
-      every i, belief in chapters[a].facts {
-        every j, twist in chapters[b].facts {
-          if a < b or i < j { has_in_order(flattened(chapters), belief, twist) }
-        }
-      }
-    }
-  }
-
-  if chapters.size > 0 { flattening_keeps_order(chapters[..chapters.size - 1]) }
 }

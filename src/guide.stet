@@ -6,6 +6,7 @@ import ./access
 import ./cards { Card }
 import ./entries { Entry, Knowledge }
 import ./identities { is_unmasked }
+import ./seen
 import ./state { State }
 
 // A blank search finds every entry.
@@ -40,8 +41,8 @@ export query recap(user: User, db: State, episode_id: Text) -> Recap {
 // Whatever else is checked off, and whenever it was, a disproved belief isn't given as a fact.
 spec fn nothing_disproved(db: State, user: User, known: Knowledge) -> Bool {
   every line in known.facts {
-    not access.has_seen_disproved(db, user, line.id)
-      and not access.has_seen_replaced(db, user, line.id)
+    not seen.has_seen_disproved(db, user.id, line.id)
+      and not seen.has_seen_replaced(db, user.id, line.id)
   }
 }
 

@@ -5,10 +5,13 @@ import calls { CallError }
 import error
 import server/backend { User }
 import server/private_rows { Private }
+import /share/story { Fact }
 import ./access
 import ./cards { Card }
+import ./chapters { in_story_order }
 import ./entries { Entry }
 import ./guide { Recap }
+import ./seen { fact_for, has_ticked, saved_chapter, saved_checklist }
 import ./state { SavedCharacter, SavedEpisode, Script, State }
 
 // It makes no difference what an unseen episode reveals, what it's called, where it comes in the
@@ -24,16 +27,10 @@ pub fn hides_episode(
   claim result
 
   if access.checklist(db, user).seen.has(episode_id) { return proof_only(true) }
-  known = access.known_facts(db, user)
-  before = Replies(db, user, asked)
+  before = copy db
   db.episodes.put(episode_id, episode)
   db.scripts.put(episode_id, script)
-  still_known = access.known_facts(db, user)
-  prove identical(known, still_known)
-  after = Replies(db, user, asked)
-  prove identical(before.search, after.search)
-  prove identical(before.entry, after.entry)
-  proof_only(identical(before, after))
+  reply_alike(before, db, user, asked)
 }
 
 // The same goes for a character whom no seen episode names.
@@ -44,18 +41,64 @@ pub fn hides_character(
   character_id: Text,
   character: SavedCharacter,
 ) -> ProofOnly<Bool> fails nothing {
+  proved require not is_named_to(db, user.id, character_id)
+
   claim result
 
-  if access.known_facts(db, user).any(it => it.names(character_id)) { return proof_only(true) }
-  known = access.known_facts(db, user)
-  before = Replies(db, user, asked)
+  before = copy db
   db.characters.put(character_id, character)
-  still_known = access.known_facts(db, user)
-  prove identical(known, still_known)
-  after = Replies(db, user, asked)
-  prove identical(before.search, after.search)
-  prove identical(before.entry, after.entry)
-  proof_only(identical(before, after))
+  reply_alike(before, db, user, asked)
+}
+
+spec fn is_named_to(db: State, user_id: Text, character_id: Text) -> Bool {
+  any id in saved_checklist(db, user_id).seen {
+    saved_chapter(db, id) is some(chapter)
+      and any saved in chapter.facts { saved.character_id == character_id or saved.really_id == character_id }
+  }
+}
+
+// Whether two stores agree on a viewer's ticks, on the ticked episodes, and on the characters whom
+// those name. They may differ in anything else.
+spec fn look_alike(one: State, other: State, user_id: Text) -> Bool {
+  identical(saved_checklist(one, user_id).seen, saved_checklist(other, user_id).seen)
+    and every id in saved_checklist(one, user_id).seen { agree_on(one, other, id) }
+}
+
+spec fn agree_on(one: State, other: State, episode_id: Text) -> Bool {
+  identical(saved_chapter(one, episode_id), saved_chapter(other, episode_id))
+    and if saved_chapter(one, episode_id) is some(chapter) {
+      every saved in chapter.facts { fact_for(one, chapter.episode, saved) == fact_for(other, chapter.episode, saved) }
+    }
+}
+
+fn reply_alike(one: State, other: State, user: User, asked: Text) -> ProofOnly<Bool> fails nothing {
+  proved require look_alike(one, other, user.id)
+
+  claim result
+
+  (known, also_known) = (access.known_facts(one, user), access.known_facts(other, user))
+  proof read_alike(one, other, saved_checklist(one, user.id).seen.keys(), known, also_known)
+  prove identical(known, also_known)
+  prove has_ticked(one, user.id, asked) == has_ticked(other, user.id, asked)
+  prove if has_ticked(one, user.id, asked) { identical(one.episodes.row(asked), other.episodes.row(asked)) }
+  (first, second) = (Replies(one, user, asked), Replies(other, user, asked))
+  prove identical(first.search, second.search)
+  prove identical(first.entry, second.entry)
+  prove identical(first.recap, second.recap)
+  proof_only(identical(first, second))
+}
+
+proof fn read_alike(one: State, other: State, ids: [Text], known: [Fact], also_known: [Fact]) {
+  require every id in ids { agree_on(one, other, id) }
+  require access.are_read_from(one, ids, known) and access.are_read_from(other, ids, also_known)
+
+  claim known == also_known
+
+  found = ids.map(id => saved_chapter(one, id))
+  prove identical(found, ids.map(id => saved_chapter(other, id)))
+  if in_story_order(found) returns told {
+    prove every pair in told { fact_for(one, pair.0, pair.1) == fact_for(other, pair.0, pair.1) }
+  }
 }
 
 // A refusal could give something away too.

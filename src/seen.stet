@@ -1,6 +1,11 @@
 // What a viewer has seen, for claims to speak of. This goes by the saved rows, and calls none of the
 // code that it judges.
 import server/private_rows
+import /share/look { plain_look }
+import /share/story { Character, Episode, Fact }
+import ./chapters { Chapter, flattened, is_replaced_in }
+import ./continuity { SavedFact }
+import ./learned { Learned }
 import ./state { Checklist, State }
 
 pub spec fn saved_checklist(db: State, user_id: Text) -> Checklist {
@@ -10,4 +15,59 @@ pub spec fn saved_checklist(db: State, user_id: Text) -> Checklist {
 
 pub spec fn has_ticked(db: State, user_id: Text, episode_id: Text) -> Bool {
   saved_checklist(db, user_id).seen.has(episode_id)
+}
+
+// All the facts of the episodes that the viewer has ticked.
+pub spec fn learned_by(db: State, user_id: Text) -> Learned {
+  facts = saved_facts(db, saved_checklist(db, user_id).seen.keys())
+  Learned {
+    standing: facts.filter(it => not knows_is_false(db, user_id, it.id)),
+    disproved: facts.filter(it => knows_is_false(db, user_id, it.id)),
+  }
+}
+
+pub spec fn knows_is_false(db: State, user_id: Text, fact_id: Text) -> Bool {
+  has_seen_disproved(db, user_id, fact_id) or has_seen_replaced(db, user_id, fact_id)
+}
+
+// A fact that the viewer has seen has this one ticked.
+pub spec fn has_seen_disproved(db: State, user_id: Text, fact_id: Text) -> Bool {
+  any episode_id in saved_checklist(db, user_id).seen {
+    db.episodes.has(episode_id)
+      and any saved in db.saved_script(episode_id) { saved.disproves.has(fact_id) }
+  }
+}
+
+// A later fact that the viewer has seen unmasks the same character as someone else.
+pub spec fn has_seen_replaced(db: State, user_id: Text, fact_id: Text) -> Bool {
+  any first_id in saved_checklist(db, user_id).seen {
+    any second_id in saved_checklist(db, user_id).seen {
+      saved_chapter(db, first_id) is some(first)
+        and saved_chapter(db, second_id) is some(second)
+        and is_replaced_in(first, second, fact_id)
+    }
+  }
+}
+
+pub spec fn saved_facts(db: State, episode_ids: [Text]) -> [Fact] {
+  found = episode_ids.map(id => saved_chapter(db, id)).filter_map(it => it)
+  flattened(found).map(pair => fact_for(db, pair.0, pair.1))
+}
+
+pub spec fn saved_chapter(db: State, id: Text) -> Chapter? {
+  row = try db.episodes.row(id)
+  episode = Episode { id, season: row.season, number: row.number, title: row.title }
+  Chapter { episode, facts: db.saved_script(id) }
+}
+
+pub spec fn fact_for(db: State, episode: Episode, saved: SavedFact) -> Fact {
+  SavedFact { id, character_id, text, really_id, disproves } = saved
+  really = really_id.map(it => character_for(db, it))
+  Fact { id, episode, about: character_for(db, character_id), text, really, disproves }
+}
+
+// A fact's characters always exist, so the "?" is never used.
+pub spec fn character_for(db: State, id: Text) -> Character {
+  row = db.characters.row(id) else return Character { id, name: "?", look: plain_look }
+  Character { id, name: row.name, look: row.look }
 }

@@ -125,8 +125,25 @@ fn State.facts_in_order(self) -> List<SavedFact> {
 
 // This doesn't ask who wants to know, so main.stet lists its callers.
 pub fn State.open_script(self, episode_id: Str) -> List<SavedFact> {
+  claim result == @saved_script(episode_id)
+
   stored = @scripts.get(episode_id) else return []
   stored.read(private_rows.read_as(episode_id))?.facts else []
+}
+
+pub spec fn State.saved_script(self, episode_id: Text) -> List<SavedFact> {
+  stored = @scripts.row(episode_id) else return []
+  stored.read(private_rows.read_as(episode_id))?.facts else []
+}
+
+pub spec fn State.has_unique_numbers(self) -> Bool {
+  every id: Text {
+    every other_id: Text {
+      if @episodes.row(id) is some(one) and @episodes.row(other_id) is some(other) {
+        id == other_id or one.season != other.season or one.number != other.number
+      }
+    }
+  }
 }
 
 // The store's own ids begin with a counter, whose gaps would tell a viewer how much is hidden.
