@@ -31,9 +31,7 @@ export query mine(user: User, db: State) -> MyList {
 export mutation choose_order(user: User, edit db: State, order_id: Text) {
   claim succeeds == (order_id == "" or db.orders.has(order_id))
   claim if succeeds { saved_checklist(db, user.id).order_id == order_id }
-  claim every id: Text {
-    has_ticked(db, user.id, id) == has_ticked(old db, user.id, id)
-  }
+  claim identical(saved_checklist(db, user.id).seen, saved_checklist(old db, user.id).seen)
 
   if order_id != "" { _ = access.order(db, order_id) }
   save(edit db, user, Checklist { ..access.checklist(db, user), order_id })

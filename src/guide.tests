@@ -11,6 +11,7 @@ import ./facts { add_fact }
 import ./main { play }
 import ./sample { loaded_show }
 import ./preview
+import ./orders
 
 with scenarios
 
@@ -122,6 +123,30 @@ test "an episode's recap opens once it's seen, and doesn't repeat what's disprov
     tab.click("What Fog on Toast revealed")
     expect tab.texts(css(".facts h3")) == ["Mister Whisper", "Professor Hoot"]
     expect tab.texts(css(".crossed-out s")) == ["Isn't afraid of anything."]
+  })
+}
+
+test "a guide stays the same as unseen rows are deleted, orders change and others tick" {
+  play(() => {
+    (show, ann) = (Mystery(), joined("ann"))
+    Mystery { writer, episode_ids, .. } = show
+    ann.send(Server.checklist.set_seen(episode_ids[0], true))
+    (search, entry) = (Server.guide.search(""), Server.guide.entry(show.shadow))
+    before = (ann.send(search), ann.send(entry))
+    expect before.1.lead.name == "Ada"
+
+    joined("bo").send(Server.checklist.set_all_seen(episode_ids, true))
+    writer.send(Server.orders.add("Peru"))
+    peru = copy writer.send(Server.orders.list())[0].order.id
+    writer.send(Server.orders.move(peru, episode_ids[1], episode_ids[0]))
+    ann.send(Server.checklist.choose_order(peru))
+    expect (ann.send(search), ann.send(entry)) == before
+
+    twist = show.fact_in(2)
+    writer.send(Server.facts.delete(Seen.of(twist)))
+    writer.send(Server.episodes.delete(Seen.of(twist.episode)))
+    writer.send(Server.cast.delete(Seen.of(twist.really else never)))
+    expect (ann.send(search), ann.send(entry)) == before
   })
 }
 

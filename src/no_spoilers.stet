@@ -9,27 +9,29 @@ import /share/story { Fact }
 import ./access
 import ./cards { Card }
 import ./chapters { in_story_order }
+import ./checklist
 import ./entries { Entry }
 import ./guide { Recap }
 import ./seen { fact_for, has_ticked, saved_chapter, saved_checklist }
-import ./state { SavedCharacter, SavedEpisode, Script, State }
+import ./state { Checklist, SavedCharacter, SavedEpisode, SavedOrder, Script, State }
 
 // It makes no difference what an unseen episode reveals, what it's called, where it comes in the
-// story, or whether it was there before.
+// story, or whether it's there at all. In these proofs, a row that's none is deleted.
 pub fn hides_episode(
   edit db: State,
   user: User,
   asked: Text,
   episode_id: Text,
-  episode: SavedEpisode,
-  script: Private<Script>,
+  episode: SavedEpisode?,
+  script: Private<Script>?,
 ) -> ProofOnly<Bool> fails nothing {
+  proved require not has_ticked(db, user.id, episode_id)
+
   claim result
 
-  if access.checklist(db, user).seen.has(episode_id) { return proof_only(true) }
   before = copy db
-  db.episodes.put(episode_id, episode)
-  db.scripts.put(episode_id, script)
+  if episode is some(row) { db.episodes.put(episode_id, row) } else { db.episodes.remove(episode_id) }
+  if script is some(row) { db.scripts.put(episode_id, row) } else { db.scripts.remove(episode_id) }
   reply_alike(before, db, user, asked)
 }
 
@@ -39,14 +41,41 @@ pub fn hides_character(
   user: User,
   asked: Text,
   character_id: Text,
-  character: SavedCharacter,
+  character: SavedCharacter?,
 ) -> ProofOnly<Bool> fails nothing {
   proved require not is_named_to(db, user.id, character_id)
 
   claim result
 
   before = copy db
-  db.characters.put(character_id, character)
+  if character is some(row) { db.characters.put(character_id, row) } else { db.characters.remove(character_id) }
+  reply_alike(before, db, user, asked)
+}
+
+// Writers can add, rearrange or delete any airing order, even the viewer's own.
+pub fn ignores_order(edit db: State, user: User, asked: Text, order_id: Text, order: SavedOrder?) -> ProofOnly<Bool> fails nothing {
+  claim result
+
+  before = copy db
+  if order is some(row) { db.orders.put(order_id, row) } else { db.orders.remove(order_id) }
+  reply_alike(before, db, user, asked)
+}
+
+pub fn ignores_choice_of_order(edit db: State, user: User, asked: Text, order_id: Text) -> ProofOnly<Bool> fails nothing {
+  claim result
+
+  before = copy db
+  checklist.choose_order(user, edit db, order_id) catch _ { return reply_alike(before, db, user, asked) }
+  reply_alike(before, db, user, asked)
+}
+
+pub fn hides_other_checklist(edit db: State, user: User, asked: Text, other_id: Text, theirs: Private<Checklist>?) -> ProofOnly<Bool> fails nothing {
+  proved require other_id != user.id
+
+  claim result
+
+  before = copy db
+  if theirs is some(row) { db.checklists.put(other_id, row) } else { db.checklists.remove(other_id) }
   reply_alike(before, db, user, asked)
 }
 
