@@ -51,13 +51,7 @@ pub fn build(facts: [Fact]) -> List<Entry> {
     every alias in entry.aliases { is_unmasked(facts, alias.id) }
   }
 
-  // Everyone who has been met has just one entry, with all of their facts and nobody else's.
-  claim every id: Text {
-    result.count(entry => entry.names().has(id)) == Int(learned_from(facts).has_met(id))
-  }
-
-  claim every entry in result { entry.names().are_one_person(learned_from(facts).standing) }
-  claim every entry in result { entry.has_its_facts(learned_from(facts)) }
+  claim is_guide_to(result, learned_from(facts))
 
   known = Knowledge(facts)
   who = identities.revealed_by(still_standing(facts))
@@ -75,6 +69,15 @@ pub fn build(facts: [Fact]) -> List<Entry> {
   }
 
   guide
+}
+
+pub fn revealed_in(facts: [Fact], episode_id: Text) -> Knowledge {
+  claim every line in result.facts { not is_disproved(facts, line.id) }
+  claim result.shows(learned_from(facts).in_episode(episode_id))
+
+  known = Knowledge(facts)
+  proof picking_an_episode(known, learned_from(facts), episode_id)
+  known.only(line => line.episode.id == episode_id)
 }
 
 // Gives an entry to each lead in the cast.
@@ -171,7 +174,7 @@ fn Line.names_any(self, ids: [Text]) -> Bool {
   ids.has(@about.id) or (@really is some(other) and ids.has(other.id))
 }
 
-pub fn Knowledge.only(self, is_wanted: fn(Line) -> Bool) -> Knowledge {
+fn Knowledge.only(self, is_wanted: fn(Line) -> Bool) -> Knowledge {
   Knowledge {
     facts: @facts.filter(is_wanted),
     crossed_out: @crossed_out.filter(it => is_wanted(it.belief)),
@@ -185,6 +188,12 @@ pub fn Entry.goes_by(self, character_id: Str) -> Bool {
 }
 
 // ## What the claims mean
+
+// Everyone who has been met has just one entry, with all of their facts and nobody else's.
+pub spec fn is_guide_to(guide: [Entry], learned: Learned) -> Bool {
+  (every id: Text { guide.count(entry => entry.names().has(id)) == Int(learned.has_met(id)) })
+    and every entry in guide { entry.names().are_one_person(learned.standing) and entry.has_its_facts(learned) }
+}
 
 pub spec fn learned_from(facts: [Fact]) -> Learned {
   Learned {

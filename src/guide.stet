@@ -1,12 +1,15 @@
 // A viewer's own guide. Each answer is made only from the episodes that they've checked off.
+part proofs/guide
+
 import calls
 import server/backend { User }
 import /share/story { Character, Episode }
 import ./access
 import ./cards { Card }
-import ./entries { Entry, Knowledge }
+import ./entries { Entry, Knowledge, learned_from }
 import ./identities { is_unmasked }
-import ./seen
+import ./learned { Learned, Names }
+import ./seen { has_ticked, learned_by }
 import ./state { State }
 
 // A blank search finds every entry.
@@ -15,7 +18,7 @@ export query search(user: User, db: State, typed: Text) -> List<Card> {
     every card in result { are_all_masks(db, user, card.aliases) }
   }
 
-  cards.search(entries.build(access.known_facts(db, user)), typed)
+  cards.search(own_entries(db, user), typed)
 }
 
 // A character whom the viewer hasn't met gets the same refusal as one who doesn't exist.
@@ -23,7 +26,15 @@ export query entry(user: User, db: State, character_id: Text) -> Entry {
   claim if succeeds { nothing_disproved(db, user, result.known) }
   claim if succeeds { are_all_masks(db, user, result.aliases) }
 
-  entries.build(access.known_facts(db, user)).first_where(it => it.goes_by(character_id))
+  spec learned = learned_by(db, user.id)
+  claim if db.has_unique_numbers() { succeeds == learned.has_met(character_id) }
+  claim if db.has_unique_numbers() and succeeds {
+    result.names().has(character_id)
+      and result.names().are_one_person(learned.standing)
+      and result.has_its_facts(learned)
+  }
+
+  own_entries(db, user).first_where(it => it.goes_by(character_id))
     else fail calls.not_found("There's nobody like that in the episodes you've checked off.")
 }
 
@@ -33,9 +44,37 @@ pub data Recap { episode: Episode, known: Knowledge }
 export query recap(user: User, db: State, episode_id: Text) -> Recap {
   claim if succeeds { nothing_disproved(db, user, result.known) }
 
+  claim succeeds == (has_ticked(db, user.id, episode_id) and db.episodes.has(episode_id))
+  claim if db.has_unique_numbers() and succeeds {
+    result.known.shows(learned_by(db, user.id).in_episode(episode_id))
+  }
+
   episode = access.seen_episode(db, user, episode_id)
-  known = Knowledge(access.known_facts(db, user))
-  Recap { episode, known: known.only(line => line.episode.id == episode_id) }
+  facts = access.known_facts(db, user)
+  known = entries.revealed_in(facts, episode_id)
+  prove if db.has_unique_numbers() {
+    known.shows(learned_by(db, user.id).in_episode(episode_id))
+  } by {
+    learns_the_saved_rows(db, user.id, facts)
+    recap_in_any_order(known, learned_from(facts), learned_by(db, user.id), episode_id)
+  }
+
+  Recap { episode, known }
+}
+
+fn own_entries(db: State, user: User) -> List<Entry> {
+  claim every it in result { nothing_disproved(db, user, it.known) }
+  claim every it in result { are_all_masks(db, user, it.aliases) }
+  claim if db.has_unique_numbers() { entries.is_guide_to(result, learned_by(db, user.id)) }
+
+  facts = access.known_facts(db, user)
+  guide = entries.build(facts)
+  prove if db.has_unique_numbers() { entries.is_guide_to(guide, learned_by(db, user.id)) } by {
+    learns_the_saved_rows(db, user.id, facts)
+    guide_in_any_order(guide, learned_from(facts), learned_by(db, user.id))
+  }
+
+  guide
 }
 
 // Whatever else is checked off, and whenever it was, a disproved belief isn't given as a fact.
@@ -48,5 +87,5 @@ spec fn nothing_disproved(db: State, user: User, known: Knowledge) -> Bool {
 
 // An entry has one lead, so two people whom the viewer hasn't seen unmasked never share it.
 spec fn are_all_masks(db: State, user: User, aliases: [Character]) -> Bool {
-  every alias in aliases { is_unmasked(access.known_facts(db, user), alias.id) }
+  every alias in aliases { is_unmasked(seen.facts_seen_by(db, user.id), alias.id) }
 }

@@ -18,6 +18,13 @@ pub spec fn Learned.about(self, names: Names) -> Learned {
   }
 }
 
+pub spec fn Learned.in_episode(self, episode_id: Text) -> Learned {
+  Learned {
+    standing: @standing.filter(it => it.episode.id == episode_id),
+    disproved: @disproved.filter(it => it.episode.id == episode_id),
+  }
+}
+
 // The names that an entry or a card goes by.
 pub spec data Names { lead: Character, aliases: [Character] }
 

@@ -18,8 +18,14 @@ pub spec fn has_ticked(db: State, user_id: Text, episode_id: Text) -> Bool {
 }
 
 // All the facts of the episodes that the viewer has ticked.
+pub spec fn facts_seen_by(db: State, user_id: Text) -> [Fact] {
+  saved_facts(db, saved_checklist(db, user_id).seen.keys())
+}
+
 pub spec fn learned_by(db: State, user_id: Text) -> Learned {
-  facts = saved_facts(db, saved_checklist(db, user_id).seen.keys())
+  opaque
+
+  facts = facts_seen_by(db, user_id)
   Learned {
     standing: facts.filter(it => not knows_is_false(db, user_id, it.id)),
     disproved: facts.filter(it => knows_is_false(db, user_id, it.id)),

@@ -99,17 +99,31 @@ proof fn lines_are_facts(entry: Entry, known: Knowledge, learned: Learned) {
 
   claim entry.has_its_facts(learned)
 
-  picking_lines(learned.standing, entry.names())
-  picking_lines(learned.disproved, entry.names())
-  picking_beliefs(known.crossed_out, entry.names())
+  names = entry.names()
+  picking_lines(learned.standing, it => names.are_in(it), line => line.is_about(names))
+  picking_lines(learned.disproved, it => names.are_in(it), line => line.is_about(names))
+  picking_beliefs(known.crossed_out, line => line.is_about(names))
 }
 
-proof fn picking_lines(facts: [Fact], names: Names) {
-  claim facts.map(line_for).filter(line => line.is_about(names))
-    == facts.filter(it => names.are_in(it)).map(line_for)
+proof fn picking_an_episode(known: Knowledge, learned: Learned, id: Text) {
+  require known.facts == learned.standing.map(line_for)
+  require known.crossed_out.map(it => it.belief) == learned.disproved.map(line_for)
+
+  claim known.facts.filter(line => line.episode.id == id) == learned.in_episode(id).standing.map(line_for)
+  claim known.crossed_out.filter(it => it.belief.episode.id == id).map(it => it.belief) == learned.in_episode(id).disproved.map(line_for)
+
+  picking_lines(learned.standing, it => it.episode.id == id, line => line.episode.id == id)
+  picking_lines(learned.disproved, it => it.episode.id == id, line => line.episode.id == id)
+  picking_beliefs(known.crossed_out, line => line.episode.id == id)
 }
 
-proof fn picking_beliefs(crossed_out: [CrossedOut], names: Names) {
-  claim crossed_out.filter(it => it.belief.is_about(names)).map(it => it.belief)
-    == crossed_out.map(it => it.belief).filter(line => line.is_about(names))
+proof fn picking_lines(facts: [Fact], wants_fact: fn(Fact) -> Bool, wants_line: fn(Line) -> Bool) {
+  require every it in facts { wants_fact(it) == wants_line(line_for(it)) }
+
+  claim facts.map(line_for).filter(wants_line) == facts.filter(wants_fact).map(line_for)
+}
+
+proof fn picking_beliefs(crossed_out: [CrossedOut], wants_line: fn(Line) -> Bool) {
+  claim crossed_out.filter(it => wants_line(it.belief)).map(it => it.belief)
+    == crossed_out.map(it => it.belief).filter(wants_line)
 }

@@ -1,0 +1,92 @@
+// Entries are built from facts in the story's order, and the claims go by the saved rows. These
+// show that the difference doesn't matter.
+part of guide
+
+import /share/story { Fact }
+import ../disproofs { is_disproved }
+
+spec fn are_reordered(one: Learned, other: Learned) -> Bool {
+  is_permutation(one.standing, other.standing) and is_permutation(one.disproved, other.disproved)
+}
+
+proof fn learns_the_saved_rows(db: State, user_id: Text, facts: [Fact]) {
+  require is_permutation(facts, seen.facts_seen_by(db, user_id))
+  require every id: Text {
+    is_disproved(facts, id) == seen.knows_is_false(db, user_id, id)
+  }
+
+  claim are_reordered(learned_from(facts), learned_by(db, user_id))
+
+  saved = seen.facts_seen_by(db, user_id)
+  filter_same(
+    facts,
+    it => is_disproved(facts, it.id),
+    it => seen.knows_is_false(db, user_id, it.id),
+  )
+  filter_same(
+    facts,
+    it => not is_disproved(facts, it.id),
+    it => not seen.knows_is_false(db, user_id, it.id),
+  )
+  permutation_filter(facts, saved, it => seen.knows_is_false(db, user_id, it.id))
+  permutation_filter(facts, saved, it => not seen.knows_is_false(db, user_id, it.id))
+}
+
+proof fn guide_in_any_order(guide: [Entry], one: Learned, other: Learned) {
+  require are_reordered(one, other) and entries.is_guide_to(guide, one)
+
+  claim entries.is_guide_to(guide, other)
+
+  meeting_in_any_order(one, other)
+  prove every it in guide { it.names().are_one_person(other.standing) } by {
+    person_in_any_order(it.names(), one.standing, other.standing)
+  }
+
+  prove every it in guide { it.has_its_facts(other) } by { entry_in_any_order(it, one, other) }
+}
+
+proof fn meeting_in_any_order(one: Learned, other: Learned) {
+  require are_reordered(one, other)
+
+  claim every id: Text { one.has_met(id) == other.has_met(id) }
+}
+
+proof fn person_in_any_order(names: Names, one: [Fact], other: [Fact]) {
+  require is_permutation(one, other) and names.are_one_person(one)
+
+  claim names.are_one_person(other)
+
+  prove every side: Set<Text> {
+    if identities.never_cross(other, side) { identities.never_cross(one, side) }
+  }
+}
+
+proof fn entry_in_any_order(shown: Entry, one: Learned, other: Learned) {
+  require are_reordered(one, other) and shown.has_its_facts(one)
+
+  claim shown.has_its_facts(other)
+
+  names = shown.names()
+  permutation_filter(one.standing, other.standing, it => names.are_in(it))
+  permutation_filter(one.disproved, other.disproved, it => names.are_in(it))
+  lines_in_any_order(shown.known, one.about(names), other.about(names))
+}
+
+proof fn recap_in_any_order(known: Knowledge, one: Learned, other: Learned, id: Text) {
+  require are_reordered(one, other) and known.shows(one.in_episode(id))
+
+  claim known.shows(other.in_episode(id))
+
+  permutation_filter(one.standing, other.standing, it => it.episode.id == id)
+  permutation_filter(one.disproved, other.disproved, it => it.episode.id == id)
+  lines_in_any_order(known, one.in_episode(id), other.in_episode(id))
+}
+
+proof fn lines_in_any_order(known: Knowledge, one: Learned, other: Learned) {
+  require are_reordered(one, other) and known.shows(one)
+
+  claim known.shows(other)
+
+  permutation_map(one.standing, other.standing, entries.line_for)
+  permutation_map(one.disproved, other.disproved, entries.line_for)
+}
