@@ -3,6 +3,7 @@ import text_search
 import /share/searching { search_words }
 import /share/story { Character }
 import ./entries { Entry }
+import ./learned { Learned, Names }
 
 pub data Excerpt { text: Text, is_crossed_out: Bool }
 
@@ -17,11 +18,32 @@ pub data Card {
 // An entry has to have every word, in its names or in what's known of it. The more of them that are
 // in its names, the earlier it comes.
 pub fn search(guide: [Entry], typed: Str) -> List<Card> {
+  claim every card in result {
+    any entry in guide { card.is_for(entry) }
+  }
+
+  claim every id: Text {
+    result.count(card => card.names().has(id)) <= guide.count(entry => entry.names().has(id))
+  }
+
+  claim if search_words(typed).is_empty() {
+    every entry in guide {
+      any card in result { card.is_for(entry) }
+    }
+  }
+
   words = search_words(typed)
   found = guide.filter(entry => count_words(all_text(entry), words) == words.size)
-  found
-    .sorted_by(entry => (-count_words(names(entry), words), text_search.fold(entry.lead.name)))
-    .map(entry => Card(entry, words))
+  spec unranked = found
+  ranked =
+    found.sorted_by(entry => (-count_words(names(entry), words), text_search.fold(entry.lead.name)))
+  cards = ranked.map(entry => Card(entry, words))
+  prove every id: Text {
+    unranked.count(it => it.names().has(id)) <= guide.count(it => it.names().has(id))
+  }
+
+  proof cards_keep_names(cards, ranked, unranked)
+  cards
 }
 
 fn count_words(text: Str, words: [Text]) -> Int {
@@ -39,6 +61,8 @@ fn all_text(entry: Entry) -> Text {
 
 // The excerpt shows why the entry was found, if its names don't.
 fn Card.new(entry: Entry, words: [Text]) -> Card {
+  claim result.is_for(entry)
+
   unexplained = words.filter(word => not text_search.contains(names(entry), word))
   Card {
     lead: entry.lead,
@@ -51,7 +75,60 @@ fn Card.new(entry: Entry, words: [Text]) -> Card {
 
 // Facts that were learned under the entry's own name come first, since they introduce it best.
 fn excerpts(entry: Entry) -> List<Excerpt> {
+  claim every it in result { it.is_from(entry) }
+  claim result.size == entry.known.facts.size + entry.known.crossed_out.size
+
   facts = entry.known.facts.sorted_by(line => line.about.id != entry.lead.id)
   facts.map(line => Excerpt { text: line.text, is_crossed_out: false })
     + entry.known.crossed_out.map(it => Excerpt { text: it.belief.text, is_crossed_out: true })
+}
+
+// ## What the claims mean
+
+pub spec fn Card.names(self) -> Names { Names { lead: @lead, aliases: @aliases } }
+
+// A disproved belief is neither counted nor quoted as a fact, and nothing else is crossed out.
+pub spec fn Card.sums_up(self, learned: Learned) -> Bool {
+  own = learned.about(@names())
+  @fact_count == own.standing.size
+    and @crossed_out_count == own.disproved.size
+    and @excerpt is some(excerpt)
+    and if excerpt.is_crossed_out {
+      any belief in own.disproved { belief.text == excerpt.text }
+    } else {
+      any fact in own.standing { fact.text == excerpt.text }
+    }
+}
+
+pub spec fn Card.is_for(self, entry: Entry) -> Bool {
+  @lead == entry.lead
+    and @aliases == entry.aliases
+    and @fact_count == entry.known.facts.size
+    and @crossed_out_count == entry.known.crossed_out.size
+    and if @excerpt is some(excerpt) {
+      excerpt.is_from(entry)
+    } else {
+      @fact_count + @crossed_out_count == 0
+    }
+}
+
+spec fn Excerpt.is_from(self, entry: Entry) -> Bool {
+  if @is_crossed_out {
+    any it in entry.known.crossed_out { it.belief.text == @text }
+  } else {
+    any line in entry.known.facts { line.text == @text }
+  }
+}
+
+proof fn cards_keep_names(cards: [Card], ranked: [Entry], found: [Entry]) {
+  require is_permutation(ranked, found)
+  require cards.size == ranked.size and every i in 0..cards.size { cards[i].is_for(ranked[i]) }
+
+  claim every id: Text {
+    cards.count(it => it.names().has(id)) == found.count(it => it.names().has(id))
+  }
+
+  prove every id: Text {
+    cards.count(it => it.names().has(id)) == ranked.count(it => it.names().has(id))
+  }
 }

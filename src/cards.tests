@@ -30,3 +30,18 @@ test "symbols and vowel signs are still part of a word" {
   expect names_found(["C++", "Cy"], "c++?") == ["C++"]
   expect names_found(["राम", "मर"], "राम।") == ["राम"]
 }
+
+test "a card quotes and counts a disproved belief only as crossed out" {
+  guide = build([
+    fact("Comet", "Wears June's cape", really: "June"),
+    fact("Pip", "Is six"),
+    fact("Pip", "Is seven", disproves: ["Is six"]),
+    fact("Comet", "Drops the helmet", really: "Pip"),
+  ])
+  [june, pip] = search(guide, each("", " ")) else never
+  expect (june.fact_count, june.crossed_out_count, pip.fact_count, pip.crossed_out_count)
+    == (0, 1, 2, 2)
+  expect june.excerpt == Excerpt { text: "Wears June's cape", is_crossed_out: true }
+  expect pip.excerpt == Excerpt { text: "Is seven", is_crossed_out: false }
+  expect search(guide, "six")[0].excerpt == Excerpt { text: "Is six", is_crossed_out: true }
+}

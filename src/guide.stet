@@ -3,6 +3,7 @@ part proofs/guide
 
 import calls
 import server/backend { User }
+import /share/searching { search_words }
 import /share/story { Character, Episode }
 import ./access
 import ./cards { Card }
@@ -18,7 +19,29 @@ export query search(user: User, db: State, typed: Text) -> List<Card> {
     every card in result { are_all_masks(db, user, card.aliases) }
   }
 
-  cards.search(own_entries(db, user), typed)
+  spec learned = learned_by(db, user.id)
+  claim succeeds
+  claim if db.has_unique_numbers() and succeeds {
+    every card in result { card.names().are_one_person(learned.standing) and card.sums_up(learned) }
+  }
+
+  // Nobody has two cards, and nobody has one before they've been met.
+  claim if db.has_unique_numbers() and succeeds {
+    every id: Text { result.count(card => card.names().has(id)) <= Int(learned.has_met(id)) }
+  }
+
+  claim if db.has_unique_numbers() and succeeds and search_words(typed).is_empty() {
+    every id: Text { if learned.has_met(id) { any card in result { card.names().has(id) } } }
+  }
+
+  guide = own_entries(db, user)
+  found = cards.search(guide, typed)
+  prove every card in found {
+    every it in guide {
+      if db.has_unique_numbers() and card.is_for(it) { card.names().are_one_person(learned.standing) and card.sums_up(learned) }
+    }
+  } by { card_sums_up(card, it, guide, learned) }
+  found
 }
 
 // A character whom the viewer hasn't met gets the same refusal as one who doesn't exist.

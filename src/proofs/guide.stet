@@ -90,3 +90,17 @@ proof fn lines_in_any_order(known: Knowledge, one: Learned, other: Learned) {
   permutation_map(one.standing, other.standing, entries.line_for)
   permutation_map(one.disproved, other.disproved, entries.line_for)
 }
+
+proof fn card_sums_up(card: Card, shown: Entry, guide: [Entry], learned: Learned) {
+  require entries.is_guide_to(guide, learned) and guide.has(shown) and card.is_for(shown)
+
+  claim card.names().are_one_person(learned.standing) and card.sums_up(learned)
+
+  own = learned.about(shown.names())
+  prove identical(card.names(), shown.names()) and shown.known.shows(own)
+  count_range(guide, it => it.names().has(shown.lead.id))
+  prove learned.has_met(shown.lead.id)
+  prove own.standing.size + own.disproved.size > 0
+  prove every line in shown.known.facts { any fact in own.standing { fact.text == line.text } }
+  prove every it in shown.known.crossed_out { any belief in own.disproved { belief.text == it.belief.text } }
+}
