@@ -113,6 +113,8 @@ pub fn known_facts(db: State, user: User) -> List<Fact> {
 }
 
 pub fn all_facts(db: State, _writer: Staff) -> List<Fact> {
+  claim every id: Text { if db.episodes.has(id) { has_whole_script(db, id, result) } }
+
   facts_from(db, db.episodes.all().keys())
 }
 
@@ -140,6 +142,7 @@ fn chapter(db: State, id: Str) -> Chapter? {
 fn facts_from(db: State, episode_ids: [Text]) -> List<Fact> {
   claim every it in result { episode_ids.has(it.episode.id) }
   claim is_permutation(result, saved_facts(db, episode_ids))
+  claim every id in episode_ids { if db.episodes.has(id) { has_whole_script(db, id, result) } }
   claim every id: Text {
     (any it in result { it.disproves.has(id) }) == any episode_id in episode_ids {
       db.episodes.has(episode_id) and any saved in db.saved_script(episode_id) { saved.disproves.has(id) }

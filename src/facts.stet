@@ -61,6 +61,8 @@ export mutation delete(writer: Staff, edit db: State, seen: Seen<Fact>) {
 }
 
 fn save(edit db: State, writer: Staff, id: Str, details: FactDetails) {
+  claim if succeeds and (old db).is_valid() { db.is_valid() }
+
   FactDetails { episode_id, text, really_id, disproves, .. } = details
   character_id =
     details.character_id else fail calls.invalid("Choose who this is about.", field: "character_id")
@@ -70,14 +72,28 @@ fn save(edit db: State, writer: Staff, id: Str, details: FactDetails) {
 
   fact = SavedFact { id, character_id, text, really_id, disproves }
   for named_id in fact.character_ids() { _ = access.character(db, writer, named_id) }
+  prove db.has_cast_of(fact)
 
   var facts = access.script(db, writer, episode_id)
   if facts.find_where(it => it.id == id) is some(i) { facts[i] = fact } else { facts.push(fact) }
-  db.scripts.put(episode_id, Private(episode_id, Script { facts }))
+  put_script(edit db, episode_id, facts)
 }
 
 fn remove(edit db: State, writer: Staff, fact: Fact) {
+  claim if succeeds and (old db).is_valid() { db.is_valid() }
+
   episode_id = fact.episode.id
   facts = access.script(db, writer, episode_id).filter(it => it.id != fact.id)
+  put_script(edit db, episode_id, facts)
+}
+
+fn put_script(edit db: State, episode_id: Text, take facts: List<SavedFact>) {
+  proved require db.episodes.has(episode_id)
+  proved require if db.is_valid() {
+    every it in facts { db.has_cast_of(it) }
+  }
+
+  claim if (old db).is_valid() { db.is_valid() }
+
   db.scripts.put(episode_id, Private(episode_id, Script { facts }))
 }

@@ -15,22 +15,30 @@ export mutation load(writer: Staff, edit db: State, edit tx: Tx) {
   }
 
   episode_ids = Part.all.map(part => {
+    invariant if (old db).is_valid() { db.is_valid() }
+
     details = EpisodeDetails { season: part.season, number: part.number, title: part.title }
     episodes.add(writer, edit db, edit tx, details)
   })
 
   for (name, parts) in airings {
+    invariant if (old db).is_valid() { db.is_valid() }
+
     order = SavedOrder { name, episode_ids: parts.map(part => episode_ids[Int(part)]) }
     db.orders.insert(state.new_id(edit tx), order)
   }
 
   character_ids = Who.all.map(who => {
+    invariant if (old db).is_valid() { db.is_valid() }
+
     face = Look { creature: who.creature, color: who.color, accessory: who.accessory }
     cast.add(writer, edit db, edit tx, CharacterDetails { name: who.full_name, look: face })
   })
 
   var fact_ids = Map<Text, Text>()
   for beat in beats {
+    invariant if (old db).is_valid() { db.is_valid() }
+
     details = FactDetails {
       episode_id: episode_ids[Int(beat.part)],
       character_id: character_ids[Int(beat.who)],

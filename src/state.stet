@@ -1,5 +1,7 @@
 // What the server saves, and the rules that it follows. Rows are held in memory, and each change is
 // synced to a log on disk before the reply is sent.
+part valid_story
+
 import codec
 import sha256
 import server/members
@@ -89,21 +91,25 @@ pub State is saved_state.Stored {
       or (after.has_same_story(before) and orders.all_changes(before.orders, (_, _, _) => false))
     kept_story = tx.keeps_rule("only writers change the story or how it airs", by_writer)
     proved require kept_story
+
+    if not tx.skips_proof {
+      proved require if before.is_valid() { after.is_valid() }
+    }
   }
 
   // A release also tests these on the rows that it starts with.
   fn invariants(before: State, after: State, edit checks: saved_state.Checks) {
-    if after.has_same_story(before) { return }
+    if not after.has_same_story(before) {
+      checks.guard_rule("no two episodes have the same number", after.has_no_shared_number())
+      checks.guard_rule("every fact belongs to an episode that exists", after.has_no_stray_script())
+      checks.guard_rule("every fact is about characters who exist", after.has_whole_cast())
+      checks.guard_rule(
+        "a fact only disproves an earlier belief about the same character",
+        after.has_continuity(),
+      )
+    }
 
-    checks.guard_rule(
-      "every fact belongs to an episode that exists",
-      after.scripts.all().keys().all(id => after.episodes.has(id)),
-    )
-    checks.guard_rule("every fact is about characters who exist", after.has_whole_cast())
-    checks.guard_rule(
-      "a fact only disproves an earlier belief about the same character",
-      after.has_continuity(),
-    )
+    proved require if before.is_valid() and checks.have_passed() { after.is_valid() }
   }
 }
 
@@ -113,7 +119,26 @@ fn State.has_same_story(self, before: State) -> Bool {
     and @scripts.all_changes(before.scripts, (_, _, _) => false)
 }
 
+// The index sees to this too, but a proof can't tell that.
+fn State.has_no_shared_number(self) -> Bool {
+  claim if result { @has_unique_numbers() }
+
+  rows = @episodes.all().to_list()
+  holders = Map.of(rows, ((id, episode)) => ((episode.season, episode.number), id))
+  rows.all(((id, episode)) => holders.get((episode.season, episode.number)) == id)
+}
+
+fn State.has_no_stray_script(self) -> Bool {
+  claim result == @has_every_episode()
+
+  @scripts.all()
+    .keys()
+    .all(id => @episodes.has(id) and @scripts.read(id, it => it.owner == id) == true)
+}
+
 fn State.has_whole_cast(self) -> Bool {
+  claim if result and @has_every_episode() { @has_every_character() }
+
   @facts_in_order().all(fact => fact.character_ids().all(id => @characters.has(id)))
 }
 
@@ -129,21 +154,6 @@ pub fn State.open_script(self, episode_id: Str) -> List<SavedFact> {
 
   stored = @scripts.get(episode_id) else return []
   stored.read(private_rows.read_as(episode_id))?.facts else []
-}
-
-pub spec fn State.saved_script(self, episode_id: Text) -> List<SavedFact> {
-  stored = @scripts.row(episode_id) else return []
-  stored.read(private_rows.read_as(episode_id))?.facts else []
-}
-
-pub spec fn State.has_unique_numbers(self) -> Bool {
-  every id: Text {
-    every other_id: Text {
-      if @episodes.row(id) is some(one) and @episodes.row(other_id) is some(other) {
-        id == other_id or one.season != other.season or one.number != other.number
-      }
-    }
-  }
 }
 
 // The store's own ids begin with a counter, whose gaps would tell a viewer how much is hidden.

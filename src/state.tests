@@ -56,6 +56,19 @@ test "a fact's episode and characters exist" {
   expect not is_allowed("wren", :writer, db => write(edit db, "finale", [unmasking]))
 }
 
+test "a script is saved under its own episode, or else it would read as empty" {
+  misfiled = Private("pilot", Script { facts: [twist] })
+  expect not is_allowed("wren", :writer, db => db.scripts.put("finale", misfiled))
+}
+
+test "no two episodes have the same season and number" {
+  expect not is_allowed("wren", :writer, db => db.episodes.put("remake", pilot))
+  expect is_allowed("wren", :writer, db => db.episodes.put("sequel", SavedEpisode {
+    ..pilot,
+    season: 2,
+  }))
+}
+
 test "a fact only disproves an earlier belief about the same character" {
   wrong =
     each(SavedFact { ..twist, character_id: "comet" }, SavedFact { ..twist, disproves: ["twist"] })

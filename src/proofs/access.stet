@@ -11,6 +11,12 @@ spec fn is_replaced_within(db: State, episode_ids: [Text], fact_id: Text) -> Boo
   }
 }
 
+spec fn has_whole_script(db: State, episode_id: Text, facts: [Fact]) -> Bool {
+  every saved in db.saved_script(episode_id) {
+    any it in facts { it.id == saved.id and it.about.id == saved.character_id and it.really?.id == saved.really_id }
+  }
+}
+
 spec fn has_no_repeats(ids: [Text]) -> Bool {
   every b in 0..ids.size { every a in 0..b { ids[a] != ids[b] } }
 }
@@ -31,6 +37,7 @@ proof fn has_the_saved_ticks(db: State, ids: [Text], found: [Chapter?], told: [(
   require were_read(db, ids, found, told, facts) and has_each_fact(told, found)
 
   claim every it in facts { ids.has(it.episode.id) }
+  claim every id in ids { if db.episodes.has(id) { has_whole_script(db, id, facts) } }
   claim every id: Text {
     (any it in facts { it.disproves.has(id) }) == any episode_id in ids {
       db.episodes.has(episode_id) and any saved in db.saved_script(episode_id) { saved.disproves.has(id) }
