@@ -17,7 +17,7 @@ pub fn SavedFact.character_ids(self) -> List<Text> {
 // Whether each fact disproves only earlier ones that name its own character. `facts` is in the
 // story's order.
 pub fn holds(facts: [SavedFact]) -> Bool {
-  claim result == every i in 0..facts.size { only_looks_back(facts, i) }
+  claim result == all_look_back(facts)
 
   var beliefs = Set<(Text, Text)>()
   for at, fact in facts {
@@ -36,15 +36,22 @@ pub fn holds(facts: [SavedFact]) -> Bool {
   true
 }
 
-spec fn only_looks_back(facts: [SavedFact], at: Int) -> Bool {
+pub spec fn all_look_back(facts: [SavedFact]) -> Bool {
+  every i in 0..facts.size { only_looks_back(facts, i) }
+}
+
+pub spec fn only_looks_back(facts: [SavedFact], at: Int) -> Bool {
   facts.get(at) is some(fact)
     and every id in fact.disproves { is_earlier_belief(facts, at, id, fact.character_id) }
 }
 
-spec fn is_earlier_belief(facts: [SavedFact], at: Int, id: Text, character_id: Text) -> Bool {
+pub spec fn is_earlier_belief(facts: [SavedFact], at: Int, id: Text, character_id: Text) -> Bool {
   any i in 0..at {
     facts.get(i) is some(belief)
-      and belief.id == id
-      and (belief.character_id == character_id or belief.really_id == some(character_id))
+      and belief.is_belief(id, character_id)
   }
+}
+
+pub spec fn SavedFact.is_belief(self, id: Text, character_id: Text) -> Bool {
+  @id == id and (@character_id == character_id or @really_id == some(character_id))
 }

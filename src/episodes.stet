@@ -58,6 +58,7 @@ export query one(_: Staff, db: State, id: Text) -> Episode { access.episode(db, 
 
 export mutation add(_: Staff, edit db: State, edit tx: Tx, details: EpisodeDetails) -> Text {
   id = state.new_id(edit tx)
+  if db.episodes.has(id) { panic("a new id is never in use") }
   save(edit db, id, details)
   id
 }

@@ -61,7 +61,7 @@ export mutation delete(writer: Staff, edit db: State, seen: Seen<Fact>) {
 }
 
 fn save(edit db: State, writer: Staff, id: Str, details: FactDetails) {
-  claim if succeeds and (old db).is_valid() { db.is_valid() }
+  claim if succeeds and (old db).is_whole() { db.is_whole() }
 
   FactDetails { episode_id, text, really_id, disproves, .. } = details
   character_id =
@@ -80,7 +80,7 @@ fn save(edit db: State, writer: Staff, id: Str, details: FactDetails) {
 }
 
 fn remove(edit db: State, writer: Staff, fact: Fact) {
-  claim if succeeds and (old db).is_valid() { db.is_valid() }
+  claim if succeeds and (old db).is_whole() { db.is_whole() }
 
   episode_id = fact.episode.id
   facts = access.script(db, writer, episode_id).filter(it => it.id != fact.id)
@@ -89,11 +89,11 @@ fn remove(edit db: State, writer: Staff, fact: Fact) {
 
 fn put_script(edit db: State, episode_id: Text, take facts: List<SavedFact>) {
   proved require db.episodes.has(episode_id)
-  proved require if db.is_valid() {
+  proved require if db.is_whole() {
     every it in facts { db.has_cast_of(it) }
   }
 
-  claim if (old db).is_valid() { db.is_valid() }
+  claim if (old db).is_whole() { db.is_whole() }
 
   db.scripts.put(episode_id, Private(episode_id, Script { facts }))
 }

@@ -22,7 +22,7 @@ import ./state { database }
 claim never uses private_rows.read_as except [
   access.chapter,
   access.checklist,
-  state.State.facts_in_order,
+  state.State.facts_in,
 ]
 
 fn main() {

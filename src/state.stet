@@ -1,6 +1,7 @@
 // What the server saves, and the rules that it follows. Rows are held in memory, and each change is
 // synced to a log on disk before the reply is sent.
 part valid_story
+part proofs/state
 
 import codec
 import sha256
@@ -137,15 +138,52 @@ fn State.has_no_stray_script(self) -> Bool {
 }
 
 fn State.has_whole_cast(self) -> Bool {
-  claim if result and @has_every_episode() { @has_every_character() }
+  claim result == @has_every_character()
 
-  @facts_in_order().all(fact => fact.character_ids().all(id => @characters.has(id)))
+  ids = @scripts.all().keys()
+  prove every id: Text { ids.has(id) or @saved_script(id).is_empty() }
+  facts = @facts_in(ids)
+  prove every id in ids {
+    every it in @saved_script(id) { facts.has(it) }
+  }
+
+  facts.all(fact => fact.character_ids().all(id => @characters.has(id)))
 }
 
-pub fn State.has_continuity(self) -> Bool { continuity.holds(@facts_in_order()) }
+pub fn State.has_continuity(self) -> Bool {
+  claim if @is_whole() { result == @only_looks_back() }
 
-fn State.facts_in_order(self) -> List<SavedFact> {
-  @episodes.all_by(it => it.place).keys().flat_map(id => @open_script(id))
+  ids = @episodes_in_order()
+  facts = @facts_in(ids)
+  prove if @is_whole() { continuity.all_look_back(facts) == @only_looks_back() } by {
+    reading_in_order(self, ids)
+  }
+
+  continuity.holds(facts)
+}
+
+fn State.episodes_in_order(self) -> List<Text> {
+  claim if @has_unique_numbers() { @is_story_order(result) }
+
+  // A proof can't tell that a walk by the index gives each episode just once.
+  rows = @episodes.all().to_list().sorted_by(row => (row.1.season, row.1.number))
+  ids = rows.map(row => row.0)
+  prove every row in rows { @episodes.row(row.0) == row.1 }
+  prove every b in 0..ids.size {
+    every a in 0..b { ids[a] != ids[b] }
+  }
+
+  prove every b in 0..ids.size {
+    every a in 0..b { not @is_earlier(ids[b], ids[a]) }
+  }
+
+  ids
+}
+
+fn State.facts_in(self, episode_ids: [Text]) -> List<SavedFact> {
+  claim result == @scripts_of(episode_ids)
+
+  episode_ids.flat_map(id => @open_script(id))
 }
 
 // This doesn't ask who wants to know, so main.stet lists its callers.
