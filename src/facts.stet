@@ -22,6 +22,10 @@ export query beliefs(writer: Staff, db: State, character_id: Text) -> List<Fact>
 }
 
 export mutation add(writer: Staff, edit db: State, edit tx: Tx, details: FactDetails) -> Text {
+  claim if succeeds {
+    is_saved(db, result, details) and leaves_the_rest(old db, db, result)
+  }
+
   id = state.new_id(edit tx)
   save(edit db, writer, id, details)
   if not db.has_continuity() {
@@ -37,6 +41,8 @@ export mutation update(
   id: Text,
   change: Edit<FactDetails>,
 ) -> FactDetails {
+  claim if succeeds { is_saved(db, id, result) and leaves_the_rest(old db, db, id) }
+
   saved = access.fact(db, writer, id)
   details = change.over(saved.details())
   if details.episode_id != saved.episode.id { remove(edit db, writer, saved) }
@@ -52,6 +58,8 @@ export mutation update(
 
 // If the disproof were dropped along with a belief, retyping that belief would make it true again.
 export mutation delete(writer: Staff, edit db: State, seen: Seen<Fact>) {
+  claim if succeeds { leaves_the_rest(old db, db, seen.value.id) }
+
   saved = access.fact(db, writer, seen.value.id)
   seen.check_unchanged(saved)
   remove(edit db, writer, saved)
@@ -61,6 +69,10 @@ export mutation delete(writer: Staff, edit db: State, seen: Seen<Fact>) {
 }
 
 fn save(edit db: State, writer: Staff, id: Str, details: FactDetails) {
+  claim if succeeds {
+    is_saved(db, id, details) and leaves_the_rest(old db, db, id)
+  }
+
   claim if succeeds and (old db).is_whole() { db.is_whole() }
 
   FactDetails { episode_id, text, really_id, disproves, .. } = details
@@ -80,6 +92,7 @@ fn save(edit db: State, writer: Staff, id: Str, details: FactDetails) {
 }
 
 fn remove(edit db: State, writer: Staff, fact: Fact) {
+  claim if succeeds { leaves_the_rest(old db, db, fact.id) }
   claim if succeeds and (old db).is_whole() { db.is_whole() }
 
   episode_id = fact.episode.id
@@ -94,6 +107,27 @@ fn put_script(edit db: State, episode_id: Text, take facts: List<SavedFact>) {
   }
 
   claim if (old db).is_whole() { db.is_whole() }
+  claim every id: Text {
+    db.saved_script(id) == if id == episode_id { old facts } else { (old db).saved_script(id) }
+  }
 
   db.scripts.put(episode_id, Private(episode_id, Script { facts }))
+}
+
+spec fn is_saved(db: State, id: Text, details: FactDetails) -> Bool {
+  any it in db.saved_script(details.episode_id) {
+    it.id == id
+      and some(it.character_id) == details.character_id
+      and it.text == details.text
+      and it.really_id == details.really_id
+      and it.disproves == details.disproves
+  }
+}
+
+// Every other fact keeps its episode, its place there and its disproofs.
+spec fn leaves_the_rest(before: State, after: State, id: Text) -> Bool {
+  every episode_id: Text {
+    after.saved_script(episode_id).filter(it => it.id != id)
+      == before.saved_script(episode_id).filter(it => it.id != id)
+  }
 }

@@ -103,7 +103,9 @@ pub State is saved_state.Stored {
     if not after.has_same_story(before) {
       checks.guard_rule("no two episodes have the same number", after.has_no_shared_number())
       checks.guard_rule("every fact belongs to an episode that exists", after.has_no_stray_script())
-      checks.guard_rule("every fact is about characters who exist", after.has_whole_cast())
+      facts = after.every_fact()
+      checks.guard_rule("no fact is saved twice", Set.of(facts.map(it => it.id)).size == facts.size)
+      checks.guard_rule("every fact is about characters who exist", after.has_whole_cast(facts))
       checks.guard_rule(
         "a fact only disproves an earlier belief about the same character",
         after.has_continuity(),
@@ -137,17 +139,23 @@ fn State.has_no_stray_script(self) -> Bool {
     .all(id => @episodes.has(id) and @scripts.read(id, it => it.owner == id) == true)
 }
 
-fn State.has_whole_cast(self) -> Bool {
-  claim result == @has_every_character()
+fn State.every_fact(self) -> List<SavedFact> {
+  claim every id: Text {
+    every it in @saved_script(id) { result.has(it) }
+  }
 
   ids = @scripts.all().keys()
   prove every id: Text { ids.has(id) or @saved_script(id).is_empty() }
-  facts = @facts_in(ids)
-  prove every id in ids {
-    every it in @saved_script(id) { facts.has(it) }
-  }
+  @facts_in(ids)
+}
 
-  facts.all(fact => fact.character_ids().all(id => @characters.has(id)))
+fn State.has_whole_cast(self, facts: [SavedFact]) -> Bool {
+  claim result == every it in facts { @has_cast_of(it) }
+
+  facts.all(
+    it => @characters.has(it.character_id)
+      and if it.really_id is some(id) { @characters.has(id) } else { true }
+  )
 }
 
 pub fn State.has_continuity(self) -> Bool {

@@ -61,6 +61,11 @@ test "a script is saved under its own episode, or else it would read as empty" {
   expect not is_allowed("wren", :writer, db => db.scripts.put("finale", misfiled))
 }
 
+test "a fact belongs to just one episode, and is there just once" {
+  expect not is_allowed("wren", :writer, db => write(edit db, "finale", [belief, twist]))
+  expect not is_allowed("wren", :writer, db => write(edit db, "pilot", [belief, belief]))
+}
+
 test "no two episodes have the same season and number" {
   expect not is_allowed("wren", :writer, db => db.episodes.put("remake", pilot))
   expect is_allowed("wren", :writer, db => db.episodes.put("sequel", SavedEpisode {
