@@ -37,3 +37,13 @@ test "a writer draws a character, renames them and deletes them" with test_tabs 
     expect tab.texts(css(".cast a")) == ["Pip"]
   })
 }
+
+test "a character can't be renamed to another's name" {
+  play(() => {
+    writer = signed_in("admin")
+    (_, hoot) = (add_character(writer, "Pip"), add_character(writer, "Hoot"))
+    renaming = Edit.of(CharacterDetails { name: "Hoot" }, CharacterDetails { name: "PIP" })
+    expect writer.send(Server.cast.update(hoot, renaming)) fails e
+      and e.message == "Another character already has that name."
+  })
+}
