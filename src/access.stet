@@ -9,10 +9,16 @@ import server/private_rows
 import server/store
 import ./state { Checklist, SavedCharacter, SavedEpisode, SavedOrder, State }
 import /share/story { Character, Episode, Fact, Order }
-import ./chapters { Chapter, are_numbered_apart, flattened, has_each_fact, in_story_order, is_replaced_in, keeps_every_order, keeps_order, makes_up_no_order }
+import ./chapters {
+  Chapter, are_numbered_apart, flattened, has_each_fact, in_story_order, is_replaced_in,
+  keeps_every_order, keeps_order, makes_up_no_order,
+}
 import ./continuity { SavedFact }
 import ./disproofs { is_disproved, is_replaced }
-import ./seen { fact_for, has_seen_disproved, has_seen_replaced, knows_is_false, saved_chapter, saved_checklist, saved_facts }
+import ./seen {
+  fact_for, has_seen_disproved, has_seen_replaced, is_replaced_within, knows_is_false,
+  saved_chapter, saved_checklist, saved_facts,
+}
 
 // ## Checklists
 
@@ -101,19 +107,22 @@ pub fn known_facts(db: State, user: User) -> List<Fact> {
   // Nothing is left out or added, and nothing else is disproved.
   claim is_permutation(result, saved_facts(db, saved_checklist(db, user.id).seen.keys()))
   claim if db.has_unique_numbers() {
-    every id: Text { if is_disproved(result, id) { knows_is_false(db, user.id, id) } }
+    every id: Text {
+      if is_disproved(result, id) { knows_is_false(db, user.id, id) }
+    }
   }
 
   claim are_read_from(db, saved_checklist(db, user.id).seen.keys(), result)
 
   ticked = checklist(db, user).seen.keys()
   prove has_no_repeats(ticked)
-  prove every id: Text { is_replaced_within(db, ticked, id) == has_seen_replaced(db, user.id, id) }
   facts_from(db, ticked)
 }
 
 pub fn all_facts(db: State, _writer: Staff) -> List<Fact> {
-  claim every id: Text { if db.episodes.has(id) { has_whole_script(db, id, result) } }
+  claim every id: Text {
+    if db.episodes.has(id) { has_whole_script(db, id, result) }
+  }
 
   facts_from(db, db.episodes.all().keys())
 }
@@ -142,16 +151,25 @@ fn chapter(db: State, id: Str) -> Chapter? {
 fn facts_from(db: State, episode_ids: [Text]) -> List<Fact> {
   claim every it in result { episode_ids.has(it.episode.id) }
   claim is_permutation(result, saved_facts(db, episode_ids))
-  claim every id in episode_ids { if db.episodes.has(id) { has_whole_script(db, id, result) } }
+  claim every id in episode_ids {
+    if db.episodes.has(id) { has_whole_script(db, id, result) }
+  }
+
   claim every id: Text {
     (any it in result { it.disproves.has(id) }) == any episode_id in episode_ids {
-      db.episodes.has(episode_id) and any saved in db.saved_script(episode_id) { saved.disproves.has(id) }
+      db.episodes.has(episode_id)
+        and any saved in db.saved_script(episode_id) { saved.disproves.has(id) }
     }
   }
 
-  claim every id: Text { if is_replaced_within(db, episode_ids, id) { is_replaced(result, id) } }
+  claim every id: Text {
+    if is_replaced_within(db, episode_ids, id) { is_replaced(result, id) }
+  }
+
   claim if db.has_unique_numbers() and has_no_repeats(episode_ids) {
-    every id: Text { if is_replaced(result, id) { is_replaced_within(db, episode_ids, id) } }
+    every id: Text {
+      if is_replaced(result, id) { is_replaced_within(db, episode_ids, id) }
+    }
   }
 
   claim are_read_from(db, episode_ids, result)
@@ -171,7 +189,8 @@ fn facts_from(db: State, episode_ids: [Text]) -> List<Fact> {
 // Whether these facts come from the episodes' own rows and their characters', and from no others.
 pub spec fn are_read_from(db: State, episode_ids: [Text], facts: [Fact]) -> Bool {
   found = episode_ids.map(id => saved_chapter(db, id))
-  in_story_order(found) returns _ and facts == in_story_order(found).map(pair => fact_for(db, pair.0, pair.1))
+  in_story_order(found) returns _
+    and facts == in_story_order(found).map(pair => fact_for(db, pair.0, pair.1))
 }
 
 type Cast = store.Table<Text, SavedCharacter>

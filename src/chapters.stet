@@ -27,14 +27,17 @@ pub fn in_story_order(chapters: [Chapter?]) -> List<(Episode, SavedFact)> {
 
 pub spec fn has_each_fact(told: [(Episode, SavedFact)], chapters: [Chapter?]) -> Bool {
   (every pair in told {
-    any it in chapters { it is some(one) and one.episode == pair.0 and one.facts.has(pair.1) }
-  }) and every it in chapters {
-    if it is some(one) {
-      every saved in one.facts {
-        any pair in told { pair.1 == saved }
+    any it in chapters {
+      it is some(one) and one.episode == pair.0 and one.facts.has(pair.1)
+    }
+  })
+    and every it in chapters {
+      if it is some(one) {
+        every saved in one.facts {
+          any pair in told { pair.1 == saved }
+        }
       }
     }
-  }
 }
 
 pub spec fn keeps_every_order(told: [(Episode, SavedFact)], chapters: [Chapter?]) -> Bool {
@@ -55,7 +58,9 @@ pub spec fn is_told_first(chapters: [Chapter?], belief: SavedFact, twist: SavedF
   any one in chapters {
     any other in chapters {
       one is some(first) and other is some(second) and any i, earlier in first.facts {
-        any j, later in second.facts { earlier == belief and later == twist and comes_before(first, i, second, j) }
+        any j, later in second.facts {
+          earlier == belief and later == twist and comes_before(first, i, second, j)
+        }
       }
     }
   }

@@ -47,8 +47,7 @@ pub spec fn only_looks_back(facts: [SavedFact], at: Int) -> Bool {
 
 pub spec fn is_earlier_belief(facts: [SavedFact], at: Int, id: Text, character_id: Text) -> Bool {
   any i in 0..at {
-    facts.get(i) is some(belief)
-      and belief.is_belief(id, character_id)
+    facts.get(i) is some(belief) and belief.is_belief(id, character_id)
   }
 }
 

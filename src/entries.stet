@@ -191,8 +191,12 @@ pub fn Entry.goes_by(self, character_id: Str) -> Bool {
 
 // Everyone who has been met has just one entry, with all of their facts and nobody else's.
 pub spec fn is_guide_to(guide: [Entry], learned: Learned) -> Bool {
-  (every id: Text { guide.count(entry => entry.names().has(id)) == Int(learned.has_met(id)) })
-    and every entry in guide { entry.names().are_one_person(learned.standing) and entry.has_its_facts(learned) }
+  (every id: Text {
+    guide.count(entry => entry.names().has(id)) == Int(learned.has_met(id))
+  })
+    and every entry in guide {
+      entry.names().are_one_person(learned.standing) and entry.has_its_facts(learned)
+    }
 }
 
 pub spec fn learned_from(facts: [Fact]) -> Learned {

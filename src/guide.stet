@@ -22,25 +22,38 @@ export query search(user: User, db: State, typed: Text) -> List<Card> {
   spec learned = learned_by(db, user.id)
   claim succeeds
   claim if db.has_unique_numbers() and succeeds {
-    every card in result { card.names().are_one_person(learned.standing) and card.sums_up(learned) }
+    every card in result {
+      card.names().are_one_person(learned.standing) and card.sums_up(learned)
+    }
   }
 
   // Nobody has two cards, and nobody has one before they've been met.
   claim if db.has_unique_numbers() and succeeds {
-    every id: Text { result.count(card => card.names().has(id)) <= Int(learned.has_met(id)) }
+    every id: Text {
+      result.count(card => card.names().has(id)) <= Int(learned.has_met(id))
+    }
   }
 
   claim if db.has_unique_numbers() and succeeds and search_words(typed).is_empty() {
-    every id: Text { if learned.has_met(id) { any card in result { card.names().has(id) } } }
+    every id: Text {
+      if learned.has_met(id) {
+        any card in result { card.names().has(id) }
+      }
+    }
   }
 
   guide = own_entries(db, user)
   found = cards.search(guide, typed)
   prove every card in found {
     every it in guide {
-      if db.has_unique_numbers() and card.is_for(it) { card.names().are_one_person(learned.standing) and card.sums_up(learned) }
+      if db.has_unique_numbers() and card.is_for(it) {
+        card.names().are_one_person(learned.standing) and card.sums_up(learned)
+      }
     }
-  } by { card_sums_up(card, it, guide, learned) }
+  } by {
+    card_sums_up(card, it, guide, learned)
+  }
+
   found
 }
 

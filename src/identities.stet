@@ -27,7 +27,9 @@ pub fn revealed_by(facts: [Fact]) -> Identities {
 
   // Nobody follows a follower or a stranger, who would have no entry to put them in.
   claim every id: Text { result.lead_of(result.lead_of(id)) == result.lead_of(id) }
-  claim every id: Text { result.lead_of(id) == id or facts.any(it => it.names(result.lead_of(id))) }
+  claim every id: Text {
+    result.lead_of(id) == id or facts.any(it => it.names(result.lead_of(id)))
+  }
 
   var identities = Identities {}
   for fact in facts {

@@ -30,7 +30,12 @@ pub fn hides_episode(
   claim result
 
   before = copy db
-  if episode is some(row) { db.episodes.put(episode_id, row) } else { db.episodes.remove(episode_id) }
+  if episode is some(row) {
+    db.episodes.put(episode_id, row)
+  } else {
+    db.episodes.remove(episode_id)
+  }
+
   if script is some(row) { db.scripts.put(episode_id, row) } else { db.scripts.remove(episode_id) }
   reply_alike(before, db, user, asked)
 }
@@ -48,12 +53,23 @@ pub fn hides_character(
   claim result
 
   before = copy db
-  if character is some(row) { db.characters.put(character_id, row) } else { db.characters.remove(character_id) }
+  if character is some(row) {
+    db.characters.put(character_id, row)
+  } else {
+    db.characters.remove(character_id)
+  }
+
   reply_alike(before, db, user, asked)
 }
 
 // Writers can add, rearrange or delete any airing order, even the viewer's own.
-pub fn ignores_order(edit db: State, user: User, asked: Text, order_id: Text, order: SavedOrder?) -> ProofOnly<Bool> fails nothing {
+pub fn ignores_order(
+  edit db: State,
+  user: User,
+  asked: Text,
+  order_id: Text,
+  order: SavedOrder?,
+) -> ProofOnly<Bool> fails nothing {
   claim result
 
   before = copy db
@@ -61,28 +77,48 @@ pub fn ignores_order(edit db: State, user: User, asked: Text, order_id: Text, or
   reply_alike(before, db, user, asked)
 }
 
-pub fn ignores_choice_of_order(edit db: State, user: User, asked: Text, order_id: Text) -> ProofOnly<Bool> fails nothing {
+pub fn ignores_choice_of_order(
+  edit db: State,
+  user: User,
+  asked: Text,
+  order_id: Text,
+) -> ProofOnly<Bool> fails nothing {
   claim result
 
   before = copy db
-  checklist.choose_order(user, edit db, order_id) catch _ { return reply_alike(before, db, user, asked) }
+  checklist.choose_order(user, edit db, order_id) catch _ {
+    return reply_alike(before, db, user, asked)
+  }
+
   reply_alike(before, db, user, asked)
 }
 
-pub fn hides_other_checklist(edit db: State, user: User, asked: Text, other_id: Text, theirs: Private<Checklist>?) -> ProofOnly<Bool> fails nothing {
+pub fn hides_other_checklist(
+  edit db: State,
+  user: User,
+  asked: Text,
+  other_id: Text,
+  theirs: Private<Checklist>?,
+) -> ProofOnly<Bool> fails nothing {
   proved require other_id != user.id
 
   claim result
 
   before = copy db
-  if theirs is some(row) { db.checklists.put(other_id, row) } else { db.checklists.remove(other_id) }
+  if theirs is some(row) {
+    db.checklists.put(other_id, row)
+  } else {
+    db.checklists.remove(other_id)
+  }
+
   reply_alike(before, db, user, asked)
 }
 
 spec fn is_named_to(db: State, user_id: Text, character_id: Text) -> Bool {
   any id in saved_checklist(db, user_id).seen {
-    saved_chapter(db, id) is some(chapter)
-      and any saved in chapter.facts { saved.character_id == character_id or saved.really_id == character_id }
+    saved_chapter(db, id) is some(chapter) and any saved in chapter.facts {
+      saved.character_id == character_id or saved.really_id == character_id
+    }
   }
 }
 
@@ -96,7 +132,9 @@ spec fn look_alike(one: State, other: State, user_id: Text) -> Bool {
 spec fn agree_on(one: State, other: State, episode_id: Text) -> Bool {
   identical(saved_chapter(one, episode_id), saved_chapter(other, episode_id))
     and if saved_chapter(one, episode_id) is some(chapter) {
-      every saved in chapter.facts { fact_for(one, chapter.episode, saved) == fact_for(other, chapter.episode, saved) }
+      every saved in chapter.facts {
+        fact_for(one, chapter.episode, saved) == fact_for(other, chapter.episode, saved)
+      }
     }
 }
 
@@ -109,7 +147,10 @@ fn reply_alike(one: State, other: State, user: User, asked: Text) -> ProofOnly<B
   proof read_alike(one, other, saved_checklist(one, user.id).seen.keys(), known, also_known)
   prove identical(known, also_known)
   prove has_ticked(one, user.id, asked) == has_ticked(other, user.id, asked)
-  prove if has_ticked(one, user.id, asked) { identical(one.episodes.row(asked), other.episodes.row(asked)) }
+  prove if has_ticked(one, user.id, asked) {
+    identical(one.episodes.row(asked), other.episodes.row(asked))
+  }
+
   (first, second) = (Replies(one, user, asked), Replies(other, user, asked))
   prove identical(first.search, second.search)
   prove identical(first.entry, second.entry)
@@ -126,7 +167,9 @@ proof fn read_alike(one: State, other: State, ids: [Text], known: [Fact], also_k
   found = ids.map(id => saved_chapter(one, id))
   prove identical(found, ids.map(id => saved_chapter(other, id)))
   if in_story_order(found) returns told {
-    prove every pair in told { fact_for(one, pair.0, pair.1) == fact_for(other, pair.0, pair.1) }
+    prove every pair in told {
+      fact_for(one, pair.0, pair.1) == fact_for(other, pair.0, pair.1)
+    }
   }
 }
 

@@ -1,5 +1,5 @@
-// What a viewer has seen, for claims to speak of. This goes by the saved rows, and calls none of the
-// code that it judges.
+// What a viewer has seen, for claims to speak of. This goes by the saved rows, and calls none of
+// the code that it judges.
 import server/private_rows
 import /share/look { plain_look }
 import /share/story { Character, Episode, Fact }
@@ -46,8 +46,12 @@ pub spec fn has_seen_disproved(db: State, user_id: Text, fact_id: Text) -> Bool 
 
 // A later fact that the viewer has seen unmasks the same character as someone else.
 pub spec fn has_seen_replaced(db: State, user_id: Text, fact_id: Text) -> Bool {
-  any first_id in saved_checklist(db, user_id).seen {
-    any second_id in saved_checklist(db, user_id).seen {
+  is_replaced_within(db, saved_checklist(db, user_id).seen.keys(), fact_id)
+}
+
+pub spec fn is_replaced_within(db: State, episode_ids: [Text], fact_id: Text) -> Bool {
+  any first_id in episode_ids {
+    any second_id in episode_ids {
       saved_chapter(db, first_id) is some(first)
         and saved_chapter(db, second_id) is some(second)
         and is_replaced_in(first, second, fact_id)

@@ -1,56 +1,84 @@
 // The steps from how facts are read to what `facts_from` claims of the saved rows.
 part of access
 
-spec fn is_replaced_within(db: State, episode_ids: [Text], fact_id: Text) -> Bool {
-  any first_id in episode_ids {
-    any second_id in episode_ids {
-      saved_chapter(db, first_id) is some(first)
-        and saved_chapter(db, second_id) is some(second)
-        and is_replaced_in(first, second, fact_id)
+spec fn has_whole_script(db: State, episode_id: Text, facts: [Fact]) -> Bool {
+  every saved in db.saved_script(episode_id) {
+    any it in facts {
+      it.id == saved.id and it.about.id == saved.character_id and it.really?.id == saved.really_id
     }
   }
 }
 
-spec fn has_whole_script(db: State, episode_id: Text, facts: [Fact]) -> Bool {
-  every saved in db.saved_script(episode_id) {
-    any it in facts { it.id == saved.id and it.about.id == saved.character_id and it.really?.id == saved.really_id }
+spec fn has_no_repeats(ids: [Text]) -> Bool {
+  every b in 0..ids.size {
+    every a in 0..b { ids[a] != ids[b] }
   }
 }
 
-spec fn has_no_repeats(ids: [Text]) -> Bool {
-  every b in 0..ids.size { every a in 0..b { ids[a] != ids[b] } }
+spec fn were_read(
+  db: State,
+  ids: [Text],
+  found: [Chapter?],
+  told: [(Episode, SavedFact)],
+  facts: [Fact],
+) -> Bool {
+  identical(found, ids.map(id => saved_chapter(db, id)))
+    and facts == told.map(pair => fact_for(db, pair.0, pair.1))
 }
 
-spec fn were_read(db: State, ids: [Text], found: [Chapter?], told: [(Episode, SavedFact)], facts: [Fact]) -> Bool {
-  identical(found, ids.map(id => saved_chapter(db, id))) and facts == told.map(pair => fact_for(db, pair.0, pair.1))
-}
-
-proof fn has_the_saved_facts(db: State, ids: [Text], found: [Chapter?], told: [(Episode, SavedFact)], facts: [Fact]) {
-  require were_read(db, ids, found, told, facts) and is_permutation(told, flattened(found.filter_map(it => it)))
+proof fn has_the_saved_facts(
+  db: State,
+  ids: [Text],
+  found: [Chapter?],
+  told: [(Episode, SavedFact)],
+  facts: [Fact],
+) {
+  require were_read(db, ids, found, told, facts)
+    and is_permutation(told, flattened(found.filter_map(it => it)))
 
   claim is_permutation(facts, saved_facts(db, ids))
 
   permutation_map(told, flattened(found.filter_map(it => it)), pair => fact_for(db, pair.0, pair.1))
 }
 
-proof fn has_the_saved_ticks(db: State, ids: [Text], found: [Chapter?], told: [(Episode, SavedFact)], facts: [Fact]) {
+proof fn has_the_saved_ticks(
+  db: State,
+  ids: [Text],
+  found: [Chapter?],
+  told: [(Episode, SavedFact)],
+  facts: [Fact],
+) {
   require were_read(db, ids, found, told, facts) and has_each_fact(told, found)
 
   claim every it in facts { ids.has(it.episode.id) }
-  claim every id in ids { if db.episodes.has(id) { has_whole_script(db, id, facts) } }
+  claim every id in ids {
+    if db.episodes.has(id) { has_whole_script(db, id, facts) }
+  }
+
   claim every id: Text {
     (any it in facts { it.disproves.has(id) }) == any episode_id in ids {
-      db.episodes.has(episode_id) and any saved in db.saved_script(episode_id) { saved.disproves.has(id) }
+      db.episodes.has(episode_id)
+        and any saved in db.saved_script(episode_id) { saved.disproves.has(id) }
     }
   }
 
-  prove every i in 0..told.size { facts[i].disproves == told[i].1.disproves and facts[i].episode == told[i].0 }
+  prove every i in 0..told.size {
+    facts[i].disproves == told[i].1.disproves and facts[i].episode == told[i].0
+  }
 }
 
-proof fn keeps_replacements(db: State, ids: [Text], found: [Chapter?], told: [(Episode, SavedFact)], facts: [Fact]) {
+proof fn keeps_replacements(
+  db: State,
+  ids: [Text],
+  found: [Chapter?],
+  told: [(Episode, SavedFact)],
+  facts: [Fact],
+) {
   require were_read(db, ids, found, told, facts) and keeps_every_order(told, found)
 
-  claim every id: Text { if is_replaced_within(db, ids, id) { is_replaced(facts, id) } }
+  claim every id: Text {
+    if is_replaced_within(db, ids, id) { is_replaced(facts, id) }
+  }
 
   prove every i in 0..told.size {
     facts[i].id == told[i].1.id
@@ -60,19 +88,28 @@ proof fn keeps_replacements(db: State, ids: [Text], found: [Chapter?], told: [(E
 
   prove every first_id in ids {
     every second_id in ids {
-      if saved_chapter(db, first_id) is some(first) and saved_chapter(db, second_id) is some(second) {
+      if saved_chapter(db, first_id) is some(first)
+          and saved_chapter(db, second_id) is some(second) {
         keeps_order(told, first, second)
       }
     }
   }
 }
 
-proof fn adds_no_replacement(db: State, ids: [Text], found: [Chapter?], told: [(Episode, SavedFact)], facts: [Fact]) {
+proof fn adds_no_replacement(
+  db: State,
+  ids: [Text],
+  found: [Chapter?],
+  told: [(Episode, SavedFact)],
+  facts: [Fact],
+) {
   require were_read(db, ids, found, told, facts)
   require if are_numbered_apart(found) { makes_up_no_order(told, found) }
 
   claim if db.has_unique_numbers() and has_no_repeats(ids) {
-    every id: Text { if is_replaced(facts, id) { is_replaced_within(db, ids, id) } }
+    every id: Text {
+      if is_replaced(facts, id) { is_replaced_within(db, ids, id) }
+    }
   }
 
   if not (db.has_unique_numbers() and has_no_repeats(ids)) { return }

@@ -2,12 +2,17 @@
 part of chapters
 
 spec fn are_the_same(found: [Chapter], chapters: [Chapter?]) -> Bool {
-  (every one in found { chapters.has(some(one)) })
-    and every it in chapters { if it is some(one) { any other in found { identical(one, other) } } }
+  (every one in found { chapters.has(some(one)) }) and every it in chapters {
+    if it is some(one) {
+      any other in found { identical(one, other) }
+    }
+  }
 }
 
 spec fn are_sorted(found: [Chapter]) -> Bool {
-  every b in 0..found.size { every a in 0..b { found[a].place() <= found[b].place() } }
+  every b in 0..found.size {
+    every a in 0..b { found[a].place() <= found[b].place() }
+  }
 }
 
 proof fn flattening_has_each_fact(found: [Chapter], chapters: [Chapter?]) {
@@ -15,8 +20,15 @@ proof fn flattening_has_each_fact(found: [Chapter], chapters: [Chapter?]) {
 
   claim has_each_fact(flattened(found), chapters)
 
-  prove every pair in flattened(found) { any one in found { one.episode == pair.0 and one.facts.has(pair.1) } }
-  prove every one in found { every saved in one.facts { any pair in flattened(found) { pair.1 == saved } } }
+  prove every pair in flattened(found) {
+    any one in found { one.episode == pair.0 and one.facts.has(pair.1) }
+  }
+
+  prove every one in found {
+    every saved in one.facts {
+      any pair in flattened(found) { pair.1 == saved }
+    }
+  }
 }
 
 proof fn flattening_keeps_every_order(found: [Chapter], chapters: [Chapter?]) {
@@ -49,7 +61,9 @@ proof fn flattening_any_order(one: [Chapter], other: [Chapter]) {
 
   claim is_permutation(flattened(one), flattened(other))
 
-  prove every pair: (Episode, SavedFact) { flattened(one).count_of(pair) == flattened(other).count_of(pair) } by {
+  prove every pair: (Episode, SavedFact) {
+    flattened(one).count_of(pair) == flattened(other).count_of(pair)
+  } by {
     counts_by_chapter(one, pair)
     counts_by_chapter(other, pair)
     permutation_sum(one, other, it => times_told(it, pair))
@@ -67,7 +81,9 @@ proof fn counts_by_chapter(chapters: [Chapter], pair: (Episode, SavedFact)) {
 }
 
 spec fn are_ascending(found: [Chapter]) -> Bool {
-  every b in 0..found.size { every a in 0..b { found[a].place() < found[b].place() } }
+  every b in 0..found.size {
+    every a in 0..b { found[a].place() < found[b].place() }
+  }
 }
 
 proof fn sorting_leaves_no_tie(chapters: [Chapter?], found: [Chapter]) {
@@ -77,14 +93,18 @@ proof fn sorting_leaves_no_tie(chapters: [Chapter?], found: [Chapter]) {
   claim are_ascending(found)
 
   skipping_leaves_no_tie(chapters)
-  prove every b in 0..found.size { every a in 0..b { found[a].place() != found[b].place() } }
+  prove every b in 0..found.size {
+    every a in 0..b { found[a].place() != found[b].place() }
+  }
 }
 
 proof fn skipping_leaves_no_tie(chapters: [Chapter?]) {
   require are_numbered_apart(chapters)
 
   spec present = chapters.filter_map(it => it)
-  claim every b in 0..present.size { every a in 0..b { present[a].place() != present[b].place() } }
+  claim every b in 0..present.size {
+    every a in 0..b { present[a].place() != present[b].place() }
+  }
 
   last = chapters.last() else return
   rest = chapters[..chapters.size - 1]
@@ -107,7 +127,17 @@ proof fn flattening_makes_up_no_order(found: [Chapter], chapters: [Chapter?]) {
   rest = found[..found.size - 1]
   flattening_makes_up_no_order(rest, chapters)
   prove flattened(found) == flattened(rest) + last.facts.map(saved => (last.episode, saved))
-  prove every j in 0..last.facts.size { every i in 0..j { is_told_first(chapters, last.facts[i], last.facts[j]) } }
-  prove every one in rest { every belief in one.facts { every twist in last.facts { is_told_first(chapters, belief, twist) } } }
-  prove every pair in flattened(rest) { every twist in last.facts { is_told_first(chapters, pair.1, twist) } }
+  prove every j in 0..last.facts.size {
+    every i in 0..j { is_told_first(chapters, last.facts[i], last.facts[j]) }
+  }
+
+  prove every one in rest {
+    every belief in one.facts {
+      every twist in last.facts { is_told_first(chapters, belief, twist) }
+    }
+  }
+
+  prove every pair in flattened(rest) {
+    every twist in last.facts { is_told_first(chapters, pair.1, twist) }
+  }
 }

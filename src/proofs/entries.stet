@@ -109,8 +109,10 @@ proof fn picking_an_episode(known: Knowledge, learned: Learned, id: Text) {
   require known.facts == learned.standing.map(line_for)
   require known.crossed_out.map(it => it.belief) == learned.disproved.map(line_for)
 
-  claim known.facts.filter(line => line.episode.id == id) == learned.in_episode(id).standing.map(line_for)
-  claim known.crossed_out.filter(it => it.belief.episode.id == id).map(it => it.belief) == learned.in_episode(id).disproved.map(line_for)
+  claim known.facts.filter(line => line.episode.id == id)
+    == learned.in_episode(id).standing.map(line_for)
+  claim known.crossed_out.filter(it => it.belief.episode.id == id).map(it => it.belief)
+    == learned.in_episode(id).disproved.map(line_for)
 
   picking_lines(learned.standing, it => it.episode.id == id, line => line.episode.id == id)
   picking_lines(learned.disproved, it => it.episode.id == id, line => line.episode.id == id)

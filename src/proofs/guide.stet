@@ -101,6 +101,11 @@ proof fn card_sums_up(card: Card, shown: Entry, guide: [Entry], learned: Learned
   count_range(guide, it => it.names().has(shown.lead.id))
   prove learned.has_met(shown.lead.id)
   prove own.standing.size + own.disproved.size > 0
-  prove every line in shown.known.facts { any fact in own.standing { fact.text == line.text } }
-  prove every it in shown.known.crossed_out { any belief in own.disproved { belief.text == it.belief.text } }
+  prove every line in shown.known.facts {
+    any fact in own.standing { fact.text == line.text }
+  }
+
+  prove every it in shown.known.crossed_out {
+    any belief in own.disproved { belief.text == it.belief.text }
+  }
 }
