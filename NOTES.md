@@ -10,12 +10,14 @@ Who may see and do what:
 - A **writer** also sees the whole story. Only writers change episodes, characters, facts and airing orders.
 - An **admin** is a writer who also manages accounts. Nobody else sees an email address or gives a role.
 - Nobody sees or changes my checklist but me, not even an admin.
+- Checking episodes off, unchecking them or choosing an order leaves my other ticks as they were.
 
 What my guide shows:
 - No entry or search result depends on an episode that I haven't checked off.
 - A character whom I haven't met looks just like one who doesn't exist.
+- Everyone I've met has one entry, with every fact about them that I've seen. Only a belief that I've seen disproved is crossed out.
 - Two identities stay separate until I've seen their reveal, and then they're one entry.
-- A belief that I've seen disproved never returns as fact, whatever I watch next. Nor does an unmasking that I've seen replaced.
+- A belief that I've seen disproved never returns as fact, whatever I watch next. Nor does an unmasking that I've seen replaced. That goes for a search card's excerpt and counts too.
 - Two people whom I haven't seen unmasked as anyone never share an entry.
 
 What writers may save:

@@ -10,8 +10,8 @@ import server/store
 import ./state { Checklist, SavedCharacter, SavedEpisode, SavedOrder, State }
 import /share/story { Character, Episode, Fact, Order }
 import ./chapters {
-  Chapter, are_numbered_apart, flattened, has_each_fact, in_story_order, is_replaced_in,
-  keeps_every_order, keeps_order, makes_up_no_order,
+  Chapter, are_numbered_apart, flattened, has_each_fact, in_story_order, keeps_every_order,
+  keeps_order, makes_up_no_order,
 }
 import ./continuity { SavedFact }
 import ./disproofs { is_disproved, is_replaced }

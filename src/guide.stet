@@ -1,4 +1,7 @@
 // A viewer's own guide. Each answer is made only from the episodes that they've checked off.
+//
+// The claims go by the saved rows. Some need the story's order to have no ties, so they begin with
+// `has_unique_numbers`, which state.stet proves of every store.
 part proofs/guide
 
 import calls

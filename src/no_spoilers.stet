@@ -1,6 +1,6 @@
 // Proves that nothing in a viewer's guide depends on an episode that they haven't checked off. Each
-// function asks the real queries, changes what should be hidden, and asks again. Nothing calls
-// them, but main.stet imports this file so that they're proved for all of their arguments.
+// public function changes what should be hidden, and compares the real queries' replies. Nothing
+// calls them, but main.stet imports this file so that they're proved for all of their arguments.
 import calls { CallError }
 import error
 import server/backend { User }
