@@ -3,6 +3,7 @@ import server/scenarios { TestClient }
 import /share/story { EpisodeDetails }
 import ./account { signed_in }
 import ./cast { add_character }
+import ./checklist
 import ./episodes { add_episode }
 import ./guide { Mystery }
 import ./main { play }
@@ -81,6 +82,20 @@ test "a replaced unmasking is a loose end of a twist that disproves only its rep
     third = show.episode_ids[2]
     _ = add_fact(show.writer, third, show.shadow, "Isn't Ben.", disproves: [show.fact_in(2).id])
     expect show.writer.send(Server.facts.in_episode(third))[0].loose_ends == [show.fact_in(1)]
+  })
+}
+
+test "a repeat of a disproved unmasking is a loose end, whichever way round it's put" {
+  play(() => {
+    writer = signed_in("admin")
+    ids = [1, 2, 3, 4].map(number => add_episode(writer, number, "Part {number}"))
+    (shadow, ada) = (add_character(writer, "Shadow"), add_character(writer, "Ada"))
+    _ = add_fact(writer, ids[0], ada, "Wears the hood.", really_id: shadow)
+    belief = add_fact(writer, ids[1], shadow, "It's Ada.", really_id: ada)
+    _ = add_fact(writer, ids[2], shadow, "Still Ada.", really_id: ada)
+    _ = add_fact(writer, ids[3], shadow, "Isn't Ada.", disproves: [belief])
+    expect writer.send(Server.facts.in_episode(ids[3]))[0].loose_ends.map(it => it.text)
+      == ["Wears the hood.", "Still Ada."]
   })
 }
 
@@ -213,6 +228,32 @@ test "ticking an unmasking ticks the one it replaced, unless that face is coming
     if is_ada_again { tab.type("Unmasked as", "Ada") }
     tab.click("S1 E2 It's Ben.")
     expect tab.is_checked("S1 E1 It's Ada.") == not is_ada_again
+  })
+}
+
+test "ticking a belief ticks its repeats and all behind it, so no late episode brings one back"
+    with test_tabs {
+  play(() => {
+    writer = signed_in("admin")
+    ids = [1, 2, 3, 4, 5].map(number => add_episode(writer, number, "Part {number}"))
+    (shadow, ada) = (add_character(writer, "Shadow"), add_character(writer, "Ada"))
+    ghost = add_fact(writer, ids[0], shadow, "Is a ghost.")
+    robot = add_fact(writer, ids[1], shadow, "Is a robot.", disproves: [ghost])
+    _ = add_fact(writer, ids[2], shadow, "It's Ada.", really_id: ada, disproves: [robot])
+    _ = add_fact(writer, ids[3], shadow, "Still Ada.", really_id: ada)
+
+    tab = writer.open_tab("/writers/episodes/{ids[4]}")
+    tab.click("New fact")
+    tab.type("About", "Shadow")
+    tab.type("What we learn", "Is three raccoons.")
+    tab.click(each("S1 E3 It's Ada.", "S1 E4 Still Ada."))
+    tab.click("Add fact")
+    for id in ids.reversed() {
+      writer.send(Server.checklist.set_all_seen(ids, false))
+      writer.send(Server.checklist.set_all_seen([ids[4], id], true))
+      expect writer.send(Server.guide.entry(shadow)).known.facts.map(it => it.text)
+        == ["Is three raccoons."]
+    }
   })
 }
 
