@@ -1,0 +1,62 @@
+// A warning is judged by the guides that viewers would really get.
+import /share/story { Episode }
+import ./entries { Knowledge, fact }
+
+// With so few characters, an unmasking is often repeated.
+type Someone = Int where 0 <= it <= 2
+type StepsBack = Int where 0 <= it <= 2
+data Drawn { about: Someone, really: Someone?, disproves: StepsBack?, shares_episode: Bool }
+type Plot = List<Drawn> where it.size <= 12
+
+// Makes a story that the server would accept.
+fn story_of(plot: Plot) -> List<Fact> {
+  var facts = List<Fact>(), episode_count = 0
+  for i, drawn in plot {
+    name: Text = "P{drawn.about}"
+    face = if drawn.really == drawn.about { none } else { drawn.really.map(it => Text("P{it}")) }
+    beliefs = facts.filter(it => it.names(name)).reversed()
+    ticked = if drawn.disproves is some(n) { beliefs.get(n)?.id } else { none }
+    told = fact(name, "{i}", really: face, disproves: [ticked].filter_map(it => it))
+    if not drawn.shares_episode { episode_count += 1 }
+    facts.push(Fact { ..told, episode: Episode { ..told.episode, id: "{episode_count}" } })
+  }
+
+  facts
+}
+
+// Whether a viewer who has seen only these two facts' episodes is given the first as true.
+fn is_still_believed(facts: [Fact], belief: Fact, twist: Fact) -> Bool {
+  seen = facts.filter(it => it.episode == belief.episode or it.episode == twist.episode)
+  Knowledge(seen).facts.any(it => it.id == belief.id)
+}
+
+fn names_joined(told: Fact) -> List<Text> {
+  if told.really is some(face) { [told.about.id, face.id].sorted() } else { [] }
+}
+
+test "a late episode brings back nothing that a twist overturns, unless the writer is warned" (
+  plot: Plot,
+) {
+  facts = story_of(plot)
+  for at, thread in threads_of(facts, _ => true) {
+    overturned = thread.disproves + thread.loose_ends
+    for belief in facts[..at].filter(it => is_still_believed(facts, it, thread.fact)) {
+      pair = names_joined(belief)
+      is_repeat = not pair.is_empty()
+        and pair != names_joined(thread.fact)
+        and overturned.any(it => names_joined(it) == pair)
+      if is_repeat or overturned.any(it => it.disproves.has(belief.id)) {
+        expect thread.loose_ends.has(belief)
+      }
+    }
+  }
+}
+
+test "a writer who ticks all that a warning names gets no new one" (plot: Plot) {
+  facts = story_of(plot)
+  for at, thread in threads_of(facts, _ => true) {
+    var mended = copy facts
+    mended[at].disproves.extend(thread.loose_ends.map(it => it.id))
+    expect threads_of(mended, it => it.id == thread.fact.id)[0].loose_ends.is_empty()
+  }
+}
