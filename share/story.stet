@@ -69,12 +69,6 @@ pub fn Fact.shows_another_face(self, mask_id: Str, face_id: Str) -> Bool {
   @really is some(face) and @about.id == mask_id and face.id != face_id
 }
 
-// Whether a twist that disproves this fact should disprove `earlier` too, for viewers who skip this
-// one. `face_id` is the face that the twist shows, if any, since it may bring a replaced one back.
-pub fn Fact.passes_on(self, earlier: Fact, face_id: Text?) -> Bool {
-  @disproves.has(earlier.id) or (@replaces(earlier) and earlier.really?.id != face_id)
-}
-
 pub fn Fact.details(self) -> FactDetails {
   FactDetails {
     episode_id: @episode.id,

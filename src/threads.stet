@@ -1,8 +1,9 @@
 // How each fact is tied to the others, for the writers to check.
 import /share/story { Fact }
+import /share/twists
 
-// `loose_ends` has the beliefs that this fact only disproves by way of another. A viewer who skips
-// that one's episode keeps them.
+// `loose_ends` has the beliefs that this fact overturns but doesn't disprove, which a viewer may
+// therefore keep.
 pub data Thread {
   fact: Fact,
   disproves: List<Fact>,
@@ -23,17 +24,11 @@ pub fn threads_of(all_facts: [Fact], is_wanted: fn(Fact) -> Bool) -> List<Thread
 }
 
 fn Thread.new(earlier: [Fact], fact: Fact, later: [Fact]) -> Thread {
-  face_id = fact.really?.id
-  var disproves = List<Fact>(), loose_ends = List<Fact>()
-  for belief in reverse earlier {
-    if fact.corrects(belief) {
-      disproves.push(belief)
-    } else if disproves.any(it => it.passes_on(belief, face_id)) {
-      loose_ends.push(belief)
-    }
+  overturned = twists.overturned(earlier, fact.about.id, fact.really?.id, it => fact.corrects(it))
+  Thread {
+    fact,
+    disproves: earlier.filter(it => fact.corrects(it)),
+    disproved_by: later.filter(it => it.corrects(fact)),
+    loose_ends: overturned.filter(it => not fact.corrects(it)),
   }
-
-  disproves.reverse()
-  loose_ends.reverse()
-  Thread { fact, disproves, disproved_by: later.filter(it => it.corrects(fact)), loose_ends }
 }

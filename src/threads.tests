@@ -34,19 +34,26 @@ fn names_joined(told: Fact) -> List<Text> {
   if told.really is some(face) { [told.about.id, face.id].sorted() } else { [] }
 }
 
+// Whether `other` makes the same unmasking as `belief`, before anything has corrected that.
+fn is_repeat(facts: [Fact], other: Fact, belief: Fact) -> Bool {
+  (start, end) = (facts.find(belief) else never, facts.find(other) else never)
+  belief.really is not none
+    and names_joined(other) == names_joined(belief)
+    and (end < start or not facts[start + 1..end + 1].any(it => it.corrects(belief)))
+}
+
 test "a late episode brings back nothing that a twist overturns, unless the writer is warned" (
   plot: Plot,
 ) {
   facts = story_of(plot)
   for at, thread in threads_of(facts, _ => true) {
     overturned = thread.disproves + thread.loose_ends
-    for belief in facts[..at].filter(it => is_still_believed(facts, it, thread.fact)) {
-      pair = names_joined(belief)
-      is_repeat = not pair.is_empty()
-        and pair != names_joined(thread.fact)
-        and overturned.any(it => names_joined(it) == pair)
-      if is_repeat or overturned.any(it => it.disproves.has(belief.id)) {
-        expect thread.loose_ends.has(belief)
+    for kept in facts[..at].filter(it => is_still_believed(facts, it, thread.fact)) {
+      is_restated = names_joined(kept) == names_joined(thread.fact)
+      if overturned.any(
+        it => it.disproves.has(kept.id) or (is_repeat(facts, kept, it) and not is_restated)
+      ) {
+        expect thread.loose_ends.has(kept)
       }
     }
   }
@@ -59,4 +66,15 @@ test "a writer who ticks all that a warning names gets no new one" (plot: Plot) 
     mended[at].disproves.extend(thread.loose_ends.map(it => it.id))
     expect threads_of(mended, it => it.id == thread.fact.id)[0].loose_ends.is_empty()
   }
+}
+
+test "a face that has come back doesn't fall with the first time that it was shown" {
+  ticked: List<Text> = each(["ben"], ["ben", "ada"])
+  facts = [
+    fact("Shadow", "ada", really: "Ada"),
+    fact("Shadow", "ben", really: "Ben"),
+    fact("Shadow", "ada again", really: "Ada"),
+    fact("Shadow", "ben lied", disproves: ticked),
+  ]
+  expect not threads_of(facts, _ => true)[3].loose_ends.has(facts[2])
 }

@@ -3,6 +3,7 @@ import editing { Draft }
 import text_search
 import widgets/combobox { Option }
 import /share/story { Character, Fact, FactDetails }
+import /share/twists
 import /src/cast
 import /src/episodes
 import /src/facts
@@ -71,12 +72,11 @@ view Beliefs(edit draft: Draft<FactDetails>, fact_id: Text?, story_order: List<T
   live offered = @known.filter(it => @earlier_ids.has(it.id) or @ticked.has(it.id))
   live strays = @ticked.filter(id => not @known.any(it => it.id == id))
 
-  // Whatever the belief had replaced is usually false too, and a viewer may have seen only that.
+  // What the belief repeats or had replaced is usually false too, and a viewer may see only that.
   fn tick_chain(belief: Fact) {
     ids = @draft.disproves.value() else []
-    end = @earlier.find_where(it => it.id == belief.id) else @earlier.size
-    chain = @earlier[..end].filter(it => belief.passes_on(it, @face_id) and not ids.has(it.id))
-    @draft.disproves.set(ids + chain.map(it => it.id))
+    chain = twists.overturned(@earlier, @character_id, @face_id, it => it.id == belief.id)
+    @draft.disproves.set(ids + chain.map(it => it.id).filter(id => not ids.has(id)))
   }
 
   if @face_id is some(face_id) {
