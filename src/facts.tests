@@ -99,6 +99,18 @@ test "a repeat of a disproved unmasking is a loose end, whichever way round it's
   })
 }
 
+test "a belief is no loose end if nobody can see it and the twist without its correction" {
+  play(() => {
+    writer = signed_in("admin")
+    (first, second) = (add_episode(writer, 1, "First"), add_episode(writer, 2, "Second"))
+    pip = add_character(writer, "Pip")
+    six = add_fact(writer, first, pip, "Is six.")
+    seven = add_fact(writer, each(first, second), pip, "Is seven.", disproves: [six])
+    _ = add_fact(writer, second, pip, "Is eight.", disproves: [seven])
+    expect writer.send(Server.facts.about(pip))[2].loose_ends.is_empty()
+  })
+}
+
 // ## Through the page
 
 test "writers see what each fact is tied to, and each episode's counts" with test_tabs {
