@@ -59,6 +59,13 @@ test "a late episode brings back nothing that a twist overturns, unless the writ
   }
 }
 
+test "each warning is true of a viewer who skips from the belief to the twist" (plot: Plot) {
+  facts = story_of(plot)
+  for thread in threads_of(facts, _ => true) {
+    for belief in thread.loose_ends { expect is_still_believed(facts, belief, thread.fact) }
+  }
+}
+
 test "a writer who ticks all that a warning names gets no new one" (plot: Plot) {
   facts = story_of(plot)
   for at, thread in threads_of(facts, _ => true) {
