@@ -34,7 +34,7 @@ What writers may save:
 - An unmasking can be disproved too. The entries then come apart, and both show it crossed out.
 - A mask has one face. An unmasking disproves every earlier unmasking of that character as someone else, ticked or not, and like any disproof it still counts if it's disproved in its turn. A repeat as the same person disproves nothing. One person may have several masks, and a mask behind a mask joins all three names.
 - If I see a correction before the belief that it disproves, it reads as a plain fact. The belief later arrives already crossed out.
-- A skipped correction crosses out nothing. If C disproves B and B disproved A, a viewer who skipped B has A crossed out only if C disproves it too. The form ticks A along with B, however long the chain is, and the writers' lists warn if it's left out, unless C brings back the face that B replaced.
+- A skipped correction crosses out nothing. If C disproves B and B disproved A, a viewer who skipped B has A crossed out only if C disproves it too. The form ticks A along with B, however long the chain is, and the writers' lists warn if it's left out, unless C brings back the face that B replaced. They don't warn if A's own episode or C's disproves it anyway.
 - A belief that was right after all stays crossed out, and the twist states it afresh.
 - Unchecking an episode takes back its disproofs.
 - A belief that several episodes repeat is entered once for each, and its correction has to disprove them all. Two unmaskings of the same two names, either way round, are repeats unless the first was corrected in between. The form ticks those together, and the lists warn if one is left out.

@@ -116,22 +116,28 @@ test "a belief is no loose end if nobody can see it and the twist without its co
 test "writers see what each fact is tied to, and each episode's counts" with test_tabs {
   play(() => {
     writer = signed_in("admin")
-    (first, second) = (add_episode(writer, 1, "First"), add_episode(writer, 2, "Second"))
+    (first, second, third) = (
+      add_episode(writer, 1, "First"),
+      add_episode(writer, 2, "Second"),
+      add_episode(writer, 3, "Third"),
+    )
     (pip, comet) = (add_character(writer, "Pip"), add_character(writer, "Comet"))
     six = add_fact(writer, first, pip, "Is six.")
     seven = add_fact(writer, second, pip, "Is seven.", disproves: [six])
-    _ = add_fact(writer, second, pip, "Is eight.", disproves: [seven])
-    _ = add_fact(writer, second, comet, "The mask slips.", really_id: pip)
+    _ = add_fact(writer, third, pip, "Is eight.", disproves: [seven])
+    _ = add_fact(writer, third, comet, "The mask slips.", really_id: pip)
 
     tab = writer.open_tab("/writers/episodes")
-    expect tab.texts(css("td"))
-      == ["S1 E1", "First", "1", "0", "0", "S1 E2", "Second", "3", "2", "1"]
+    expect tab.texts(css("td")) == [
+      "S1 E1", "First", "1", "0", "0", "S1 E2", "Second", "1", "1", "0", "S1 E3", "Third", "2", "1",
+      "1",
+    ]
     tab.visit("/writers/cast/{pip}")
     expect tab.texts(css(".threads h3")) == ["Pip", "Pip", "Pip", "Comet is really Pip"]
     expect tab.texts(css(".threads small")) == [
       "Disproved in S1 E2",
       "Disproves “Is six.” (S1 E1)",
-      "Disproved in S1 E2",
+      "Disproved in S1 E3",
       "Disproves “Is seven.” (S1 E2)",
       "Viewers who skip ahead to this will still believe “Is six.” (S1 E1)",
     ]
@@ -140,9 +146,10 @@ test "writers see what each fact is tied to, and each episode's counts" with tes
     tab.click("Delete: Is seven.")
     tab.click("Delete")
     expect tab.has_text(css("body"), "A later fact disproves this one.")
+    tab.visit("/writers/episodes/{third}")
     tab.click("Delete: Is eight.")
     tab.click("Delete")
-    expect tab.texts(css(".threads p")) == ["Is seven.", "The mask slips."]
+    expect tab.texts(css(".threads p")) == ["The mask slips."]
   })
 }
 
