@@ -48,6 +48,19 @@ test "catching up can be undone, which keeps what was checked off before" with t
   })
 }
 
+test "undoing a catch-up keeps a tick that was still being saved" with test_tabs {
+  play(() => {
+    (_, ann) = (loaded_show(), joined("ann"))
+    tab = ann.open_tab("/episodes")
+    tab.set_network(:late_request(1s))
+    tab.click("S1 E2 Special Delivery")
+    tab.click("Seen all up to The Great Kite Race")
+    wait(3s)
+    tab.click("Undo")
+    expect seen_codes(ann) == ["S1 E2"]
+  })
+}
+
 test "catching up leaves out an episode that was added after the list was shown" with test_tabs {
   play(() => {
     (show, ann) = (loaded_show(), joined("ann"))
