@@ -61,6 +61,45 @@ test "undoing a catch-up keeps a tick that was still being saved" with test_tabs
   })
 }
 
+// The page hasn't heard of a change that it's still sending, or that another device has just made.
+type Change = none_at_all | still_sending | on_another_device
+data Box { was_seen: Bool, change: Change }
+
+test "catching up ticks all so far, and Undo puts back just what was there, however stale the page" (
+  boxes: [Box; 3],
+) with test_tabs {
+  set_time_limit(2m)
+  play(() => {
+    (show, ann) = (loaded_show(), joined("ann"))
+    parts: List<Part> = [:parcel, :soup, :kites]
+    for i, box in boxes {
+      ann.send(Server.checklist.set_seen(show.episode(parts[i]), box.was_seen))
+    }
+
+    tab = ann.open_tab("/episodes")
+    tab.set_network(:late_request(1s))
+    tab.click("S2 E4 Lights Out")
+    var before = List<Text>()
+    for i, box in boxes {
+      code: Text = "S1 E{parts[i].number}"
+      match box.change {
+        :none_at_all => {}
+        :still_sending => tab.click("{code} {parts[i].title}")
+        :on_another_device =>
+          ann.send(Server.checklist.set_seen(show.episode(parts[i]), not box.was_seen))
+      }
+
+      if box.was_seen == (box.change is :none_at_all) { before.push(code) }
+    }
+
+    tab.click("Seen all up to Fog on Toast")
+    wait(3s)
+    expect seen_codes(ann) == ["S1 E1", "S1 E2", "S1 E3", "S1 E4", "S1 E5", "S2 E4"]
+    tab.click("Undo")
+    expect seen_codes(ann) == before + ["S2 E4"]
+  })
+}
+
 test "catching up leaves out an episode that was added after the list was shown" with test_tabs {
   play(() => {
     (show, ann) = (loaded_show(), joined("ann"))
