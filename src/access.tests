@@ -27,6 +27,7 @@ test "each route keeps users apart" with scenarios {
     :shared_input("/_calls/checklist/choose_order", "order_id"),
     :shared_input("/_calls/checklist/set_seen", "episode_id"),
     :shared_input("/_calls/checklist/set_all_seen", "episode_ids"),
+    :shared_input("/_calls/checklist/catch_up", "episode_ids"),
   ])
 }
 
@@ -49,7 +50,11 @@ test "only an admin can tell what a viewer's email address is" with scenarios {
 // outsider something different.
 test "a viewer can't tell that an episode they haven't seen has a twist" with scenarios {
   set_time_limit(5m)
-  checking_off: [Str] = ["POST /_calls/checklist/set_seen", "POST /_calls/checklist/set_all_seen"]
+  checking_off: [Str] = [
+    "POST /_calls/checklist/set_seen",
+    "POST /_calls/checklist/set_all_seen",
+    "POST /_calls/checklist/catch_up",
+  ]
   two_worlds.run(play, worlds => {
     (writer, ann) = (signed_in("admin"), joined("ann"))
     (seen, unseen) = (add_episode(writer, 1, "First"), add_episode(writer, 2, "Second"))

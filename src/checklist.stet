@@ -45,8 +45,25 @@ export mutation set_seen(user: User, edit db: State, episode_id: Text, is_seen: 
   set_all_seen(user, edit db, [episode_id], is_seen)
 }
 
-// The page names each episode that it showed, so one that a writer has slipped in since isn't
-// checked off along with them.
+// Checks off these episodes, and returns those that weren't already, for Undo. The page names each
+// one that it showed, so one that a writer has slipped in since isn't checked off along with them.
+export mutation catch_up(user: User, edit db: State, episode_ids: List<Text>) -> List<Text> {
+  claim succeeds == every id in episode_ids { db.episodes.has(id) }
+  claim if succeeds { sets_only(old db, db, user.id, episode_ids, true) }
+
+  // So unchecking them takes back this call's ticks, and no other.
+  claim if succeeds {
+    every id: Text {
+      result.has(id) == (has_ticked(db, user.id, id) != has_ticked(old db, user.id, id))
+    }
+  }
+
+  own = access.checklist(db, user)
+  new_ids = episode_ids.filter(id => not own.seen.has(id))
+  set_all_seen(user, edit db, episode_ids, true)
+  new_ids
+}
+
 export mutation set_all_seen(user: User, edit db: State, episode_ids: List<Text>, is_seen: Bool) {
   claim succeeds == (not is_seen or every id in episode_ids { db.episodes.has(id) })
   claim if succeeds { sets_only(old db, db, user.id, episode_ids, is_seen) }

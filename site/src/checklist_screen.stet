@@ -13,9 +13,10 @@ view ChecklistScreen() at "/episodes" in Shell {
   action catch_up(ids: List<Text>) {
     overlap if running
 
-    await Server.checklist.set_all_seen(ids, true)
-    if await toasts.show_with_button("Checked off {ids.size} episodes", "Undo") {
-      await Server.checklist.set_all_seen(ids, false)
+    new_ids = await Server.checklist.catch_up(ids)
+    message = "Checked off {new_ids.size.with_noun("episode", "episodes")}"
+    if await toasts.show_with_button(message, "Undo") {
+      await Server.checklist.set_all_seen(new_ids, false)
     }
   }
 
@@ -53,9 +54,7 @@ view ChecklistScreen() at "/episodes" in Shell {
           <button
             class="small"
             aria-label="Seen all up to {item.episode.title}"
-            on.click={catch_up(
-              @items[..i + 1].filter(it => not it.is_seen).map(it => it.episode.id)
-            )}
+            on.click={catch_up(@items[..i + 1].map(it => it.episode.id))}
           >
             "Seen all up to here"
           </button>
