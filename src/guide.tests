@@ -344,3 +344,13 @@ test "punctuation in a search ends a word" with test_tabs {
     expect names_found(tab, "?").is_empty()
   })
 }
+
+test "a thin space ends a word, and a search of nothing else finds everyone" with test_tabs {
+  play(() => {
+    (show, ann) = (loaded_show(), joined("ann"))
+    watch(ann, show, [:kites])
+    tab = ann.open_tab("/")
+    expect names_found(tab, "Rusty\u{2009}?") == ["Rusty"]
+    expect names_found(tab, "\u{2009}") == ["Juniper", "Rusty"]
+  })
+}
