@@ -8,6 +8,9 @@ const max_words = 20
 // Punctuation ends a word. But a search with no letter or digit may be for a name such as "???", so
 // there only an apostrophe does, which a phone types curly where a writer may have it straight.
 pub fn search_words(typed: Str) -> List<Text> {
+  // The page takes a blank search that finds nobody to mean that nobody has been met.
+  claim if typed.is_blank() { result.is_empty() }
+
   folded = text_search.fold(typed)
   is_worded = folded.chars.any(c => unicode.is_letter(c) or unicode.is_digit(c))
   parts =

@@ -18,6 +18,18 @@ test "no punctuation mark of any language hides a name, wherever it's typed" {
   }
 }
 
+test "no space of any language hides a name" {
+  spaces = List.filled_by(0x3001, code => Char(u32(code))).filter(c => c.is_space())
+  for space in spaces + ['\u{200b}'] {
+    searches: List<Text> = ["{space}Pip", "Pip{space}?", "Thistle{space}Pip"]
+    for typed in searches {
+      expect (typed, names_found(["Pip Thistle", "???"], typed)) == (typed, ["Pip Thistle"])
+    }
+
+    expect names_found(["Pip Thistle", "???"], "???{space}") == ["???"]
+  }
+}
+
 test "a search with no letter or digit is matched with its marks" {
   cast: List<Text> = ["???", "❤️!", "R2", "Ёж"]
   expect names_found(cast, "???") == ["???"] and names_found(cast, "? ’?") == ["???"]
