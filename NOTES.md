@@ -42,7 +42,7 @@ What writers may save:
 - The writers' list of episodes counts a fact as a twist if it disproves another, ticked or not.
 - No two characters have the same name.
 - A search finds the entries that have all of its words (up to 20), whatever their case or accents, with matching names first. It finds a disproved belief too, and shows it crossed out.
-- Punctuation of any language ends a word in a search. Symbols such as + and emoji don't. In a search with no letter or digit, only an apostrophe does, so "???" can be found.
+- A space or punctuation of any language ends a word in a search. Symbols such as + and emoji don't. In a search with no letter or digit, only a space or an apostrophe does, so "???" can be found.
 - "Seen all up to here" checks off every episode that my list showed down to that one. Its Undo unchecks just those that weren't checked off already.
 - An airing order only arranges the checklist. Once it's been rearranged, a new episode goes at its end.
 - An episode's recap opens once I've checked it off, and crosses out whatever my other episodes disprove.

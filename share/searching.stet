@@ -11,15 +11,20 @@ pub fn search_words(typed: Str) -> List<Text> {
   // The page takes a blank search that finds nobody to mean that nobody has been met.
   claim if typed.is_blank() { result.is_empty() }
 
+  if typed.is_blank() { return [] }
   folded = text_search.fold(typed)
   is_worded = folded.chars.any(c => unicode.is_letter(c) or unicode.is_digit(c))
-  parts =
-    unicode.split_where(folded, c => if is_worded { is_punctuation(c) } else { c is '\'' | '’' })
-  spaced = parts.join(" ")
-  var words = spaced.words().list().map(word => Text(word))
+  parts = unicode.split_where(folded, c => {
+    is_gap(c) or if is_worded { is_punctuation(c) } else { c is '\'' | '’' }
+  })
+
+  var words = parts.filter(it => not it.is_empty()).map(word => Text(word))
   words.truncate(max_words)
   words
 }
+
+// Thai and Khmer part their words with a zero-width space.
+fn is_gap(c: Char) -> Bool { c.is_space() or c == '\u{200b}' }
 
 fn is_punctuation(c: Char) -> Bool { unicode.category(c).label.starts_with("P") }
 
