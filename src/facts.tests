@@ -292,3 +292,18 @@ test "a writer adds a fact from a character's page, and moves it to another epis
     expect tab.texts(css(".threads .source")) == ["S1 E2 · Second"]
   })
 }
+
+test "a stray click beside the form doesn't throw away the fact that's being typed" with test_tabs {
+  play(() => {
+    writer = signed_in("admin")
+    tab = writer.open_tab("/writers/episodes/{add_episode(writer, 1, "First")}")
+    tab.click("New fact")
+    tab.type("What we learn", "Is six, and nearly seven.")
+    tab.point_at(css("dialog"), -30.0, 30.0)
+    tab.pointer_down()
+    tab.pointer_up()
+    expect tab.count(css("dialog textarea")) == 1
+    tab.click("Keep editing")
+    expect tab.value("What we learn") == "Is six, and nearly seven."
+  })
+}
