@@ -114,6 +114,37 @@ test "a writer's edit doesn't overwrite another's until they say so" with scenar
   })
 }
 
+test "each of the writers' dialogs asks before Escape discards its changes, and only then"
+    with scenarios, test_tabs {
+  set_time_limit(2m)
+  play(() => {
+    show = loaded_show()
+    script: Text = "/writers/episodes/{show.episode(:fog)}"
+    forms: List<(Text, Text, Text)> = [
+      ("/writers/episodes", "New episode", "Title"),
+      (script, "Edit episode", "Title"),
+      (script, "New fact", "What we learn"),
+      (script, "Edit: Isn't afraid of anything.", "What we learn"),
+      ("/writers/cast", "New character", "Name"),
+      ("/writers/cast/{show.character(:pip)}", "Edit character", "Name"),
+    ]
+    (address, button, field) = forms[each(0..6)]
+    tab = show.writer.open_tab(address)
+    tab.click(button)
+    tab.press_in(field, "escape")
+    expect tab.count(css("dialog form")) == 0
+
+    tab.click(button)
+    tab.type(field, "Half a thought")
+    tab.press_in(field, "escape")
+    tab.click("Keep editing")
+    expect tab.value(field) == "Half a thought"
+    tab.press_in(field, "escape")
+    tab.click("Discard")
+    expect tab.count(css("dialog")) == 0 and not tab.screen().contains("Half a thought")
+  })
+}
+
 test "a fact is added once, whatever the network does" with scenarios, test_tabs {
   play(() => {
     writer = signed_in("admin")
