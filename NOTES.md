@@ -46,4 +46,5 @@ What writers may save:
 - "Seen all up to here" checks off every episode that my list showed down to that one. Its Undo unchecks just those that weren't checked off already.
 - An airing order only arranges the checklist. Once it's been rearranged, a new episode goes at its end.
 - An episode's recap opens once I've checked it off, and crosses out whatever my other episodes disprove.
+- Escape, or a click outside a writer's dialog, asks before it discards a change. Cancel doesn't ask.
 - The sample show only loads while there are no episodes or characters.

@@ -1,18 +1,18 @@
 // The dialogs that add a character and edit one.
 import editing { Draft }
-import widgets/dialog { Dialog }
 import /share/look { Accessory, Color, Creature, plain_look }
 import /share/story { Character, CharacterDetails }
 import /src/cast
 import ../layout { Field }
 import ../portrait { Portrait }
-import ./room { FormButtons }
+import ./room { FormButtons, FormDialog, dialog_form }
 
 pub view NewCharacterDialog(on.close) {
   var draft = Draft<CharacterDetails>.blank()
 
-  <Dialog aria-label="Add a character" on.close={on.close()}>
+  <FormDialog aria-label="Add a character" on.close={on.close()}>
     <form
+      id={dialog_form}
       edits={edit @draft}
       key={1}
       on.submit={
@@ -24,14 +24,15 @@ pub view NewCharacterDialog(on.close) {
       <CharacterFields draft={edit @draft}/>
       <FormButtons submit="Add character" on.cancel={on.close()}/>
     </form>
-  </Dialog>
+  </FormDialog>
 }
 
 pub view EditCharacterDialog(character: Character, on.close) {
   var draft = Draft.of(character.details())
 
-  <Dialog aria-label="Edit this character" on.close={on.close()}>
+  <FormDialog aria-label="Edit this character" on.close={on.close()}>
     <form
+      id={dialog_form}
       edits={edit @draft}
       key={character.id}
       on.submit={
@@ -43,7 +44,7 @@ pub view EditCharacterDialog(character: Character, on.close) {
       <CharacterFields draft={edit @draft}/>
       <FormButtons submit="Save" on.cancel={on.close()}/>
     </form>
-  </Dialog>
+  </FormDialog>
 }
 
 view CharacterFields(edit draft: Draft<CharacterDetails>) {

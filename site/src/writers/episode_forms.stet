@@ -1,17 +1,17 @@
 // The dialogs that add an episode and edit one.
 import editing { Draft }
 import router
-import widgets/dialog { Dialog }
 import /share/story { Episode }
 import /src/episodes
 import ../layout { Field }
-import ./room { FormButtons }
+import ./room { FormButtons, FormDialog, dialog_form }
 
 const title_hint = "Every viewer sees titles on their checklist, so keep secrets out of them."
 
 pub view NewEpisodeDialog(season: Int, number: Int, on.close) {
-  <Dialog aria-label="Add an episode" on.close={on.close()}>
+  <FormDialog aria-label="Add an episode" on.close={on.close()}>
     <form
+      id={dialog_form}
       on.submit={
         // allow(unchecked-edit): the form only suggests the next number.
         id = await Server.episodes.add(form)
@@ -27,14 +27,15 @@ pub view NewEpisodeDialog(season: Int, number: Int, on.close) {
       </div>
       <FormButtons submit="Add episode" on.cancel={on.close()}/>
     </form>
-  </Dialog>
+  </FormDialog>
 }
 
 pub view EditEpisodeDialog(episode: Episode, on.close) {
   var draft = Draft.of(episode.details())
 
-  <Dialog aria-label="Edit this episode" on.close={on.close()}>
+  <FormDialog aria-label="Edit this episode" on.close={on.close()}>
     <form
+      id={dialog_form}
       edits={edit @draft}
       key={episode.id}
       on.submit={
@@ -51,5 +52,5 @@ pub view EditEpisodeDialog(episode: Episode, on.close) {
       </div>
       <FormButtons submit="Save" on.cancel={on.close()}/>
     </form>
-  </Dialog>
+  </FormDialog>
 }

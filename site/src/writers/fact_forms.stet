@@ -1,11 +1,10 @@
 // The dialogs that add a fact and edit one.
 import editing { Draft }
 import icons { Icon }
-import widgets/dialog { Dialog }
 import /share/story { Fact, FactDetails }
 import /src/facts
 import ./fact_fields { FactFields }
-import ./room { FormButtons }
+import ./room { FormButtons, FormDialog, dialog_form }
 
 // The form starts with the episode or the character whose page this is on.
 pub view NewFactButton(episode_id: Text = "", character_id: Text? = none) {
@@ -23,8 +22,9 @@ view NewFactDialog(episode_id: Text, character_id: Text?, on.close) {
     new.character_id.set(character_id)
   })
 
-  <Dialog class="fact-dialog" aria-label="Add a fact" on.close={on.close()}>
+  <FormDialog class="fact-dialog" aria-label="Add a fact" on.close={on.close()}>
     <form
+      id={dialog_form}
       edits={edit @draft}
       key={1}
       on.submit={
@@ -36,14 +36,15 @@ view NewFactDialog(episode_id: Text, character_id: Text?, on.close) {
       <FactFields draft={edit @draft} fact_id={none}/>
       <FormButtons submit="Add fact" on.cancel={on.close()}/>
     </form>
-  </Dialog>
+  </FormDialog>
 }
 
 pub view EditFactDialog(fact: Fact, on.close) {
   var draft = Draft.of(fact.details())
 
-  <Dialog class="fact-dialog" aria-label="Edit this fact" on.close={on.close()}>
+  <FormDialog class="fact-dialog" aria-label="Edit this fact" on.close={on.close()}>
     <form
+      id={dialog_form}
       edits={edit @draft}
       key={fact.id}
       on.submit={
@@ -55,5 +56,5 @@ pub view EditFactDialog(fact: Fact, on.close) {
       <FactFields draft={edit @draft} fact_id={fact.id}/>
       <FormButtons submit="Save" on.cancel={on.close()}/>
     </form>
-  </Dialog>
+  </FormDialog>
 }

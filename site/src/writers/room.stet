@@ -1,5 +1,7 @@
 // The frame of the writers' room.
+import form_state
 import icons { Icon }
+import widgets/dialog { Dialog }
 import /src/account
 import ../layout { Shell, section }
 
@@ -26,6 +28,28 @@ view RoomLink(to: Str, label: Str) {
   <a href="/writers/{to}" aria-current={if section(1) == to { "page" }}>
     {label}
   </a>
+}
+
+// The id of the form in a FormDialog. Only one is ever open.
+pub const dialog_form: Literal = "dialog-form"
+
+// Escape or a click outside may be a slip, so those ask before they throw away a change.
+pub view FormDialog(on.close, children: view(), ...Dialog) {
+  <Dialog
+    ...
+    on.close={
+      if not form_state.is_dirty(dialog_form) or await dialog.confirm(
+        "Discard your changes?",
+        accept: "Discard",
+        decline: "Keep editing",
+        is_destructive: true,
+      ) {
+        await on.close()
+      }
+    }
+  >
+    children()
+  </Dialog>
 }
 
 pub view FormButtons(submit: Str, on.cancel) {
