@@ -63,6 +63,12 @@ test "a mask has one face, even within an episode, but a face may have several m
   expect describe([pip, fact("Owl", "too", really: "Pip")]) == ["Pip+Comet+Owl: pip, too"]
 }
 
+// It would take minutes to go through all of the facts for each character.
+test "a guide to a huge cast is built within a test's time limit" {
+  guide = build(List.filled_by(40_000, n => fact("P{n / 2}", "{n}")))
+  expect guide.size == 20_000 and guide.all(it => it.known.facts.size == 2)
+}
+
 // ## A slow, plain model
 
 type Someone = Int where 0 <= it <= 5
