@@ -57,3 +57,12 @@ test "a card quotes and counts a disproved belief only as crossed out" {
   expect pip.excerpt == Excerpt { text: "Is seven", is_crossed_out: false }
   expect search(guide, "six")[0].excerpt == Excerpt { text: "Is six", is_crossed_out: true }
 }
+
+// At this size, going through every character, fact or belief for each entry would take minutes.
+test "a search of a huge show with twists and masks ends within a test's time limit" {
+  facts = List.filled_by(20_000, n => n).flat_map(n => [
+    fact("P{n}", "belief {n}", really: if n % 50 == 1 { "P{n - 1}" } else { none }),
+    fact("P{n}", "twist {n}", disproves: if n % 2 == 0 { ["belief {n}"] } else { [] }),
+  ])
+  expect search(build(facts), "twist").size == 20_000 - 400
+}
