@@ -38,12 +38,13 @@ pub view FormDialog(on.close, children: view(), ...Dialog) {
   <Dialog
     ...
     on.close={
-      if not form_state.is_dirty(dialog_form) or await dialog.confirm(
-        "Discard your changes?",
-        accept: "Discard",
-        decline: "Keep editing",
-        is_destructive: true,
-      ) {
+      if not form_state.is_dirty(dialog_form)
+          or await dialog.confirm(
+            "Discard your changes?",
+            accept: "Discard",
+            decline: "Keep editing",
+            is_destructive: true,
+          ) {
         await on.close()
       }
     }
