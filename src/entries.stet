@@ -82,7 +82,7 @@ pub fn revealed_in(facts: [Fact], episode_id: Text) -> Knowledge {
 
 // Gives an entry to each lead in the cast.
 fn group(cast: [Character], who: Identities, known: Knowledge) -> List<Entry> {
-  proved require has_each_once(cast) and has_every_lead(cast, who)
+  proved require has_each_once(cast) and has_every_lead(cast, who) and known.names_only(cast)
 
   claim every entry in result {
     every line in entry.known.facts { known.facts.any(it => it.id == line.id) }
@@ -95,10 +95,16 @@ fn group(cast: [Character], who: Identities, known: Knowledge) -> List<Entry> {
   }
 
   leads = cast.filter(it => who.lead_of(it.id) == it.id)
-  guide = leads.map(lead => entry_for(lead, cast, who, known))
+  files = Files(cast, who, known)
+  guide = leads.map(lead => files.entry_for(lead, cast, known))
   prove every i in 0..leads.size { guide[i].lead == leads[i] }
   prove guide.map(entry => entry.lead) == leads
-  prove every entry in guide { are_followers(entry.names(), cast, who) }
+  prove every entry in guide {
+    are_followers(entry.names(), cast, who) and entry.has_its_lines(known)
+  } by {
+    filed_entry_is_whole(entry, files, cast, who, known)
+  }
+
   prove every id: Text {
     guide.count(entry => entry.names().has(id)) == Int(is_in(cast, id))
   } by {
@@ -155,23 +161,66 @@ fn everyone_named(facts: [Fact]) -> List<Character> {
   cast
 }
 
-fn entry_for(lead: Character, cast: [Character], who: Identities, known: Knowledge) -> Entry {
-  proved require who.lead_of(lead.id) == lead.id and is_in(cast, lead.id)
+// Where to find all that goes in each entry, so that no entry has to look through the rest.
+data Files { followers: Index, facts: Index, crossed_out: Index }
 
-  claim result.lead == lead
-  claim every line in result.known.facts { known.facts.any(it => it.id == line.id) }
-  claim are_followers(result.names(), cast, who)
-  claim result.has_its_lines(known)
+fn Files.new(cast: [Character], who: Identities, known: Knowledge) -> Files {
+  claim result.hold(cast, who, known)
 
-  aliases = cast.filter(it => it.id != lead.id and who.lead_of(it.id) == lead.id)
-  ids = [lead.id] + aliases.map(it => it.id)
-  spec names = Names { lead, aliases }
-  prove every id: Text { ids.has(id) == names.has(id) }
-  Entry { lead, aliases, known: known.only(line => line.names_any(ids)) }
+  Files {
+    followers: index_by(cast, it => (who.lead_of(it.id), who.lead_of(it.id))),
+    facts: index_by(known.facts, line => line.leads(who)),
+    crossed_out: index_by(known.crossed_out, it => it.belief.leads(who)),
+  }
 }
 
-fn Line.names_any(self, ids: [Text]) -> Bool {
-  ids.has(@about.id) or (@really is some(other) and ids.has(other.id))
+fn Files.entry_for(self, lead: Character, cast: [Character], known: Knowledge) -> Entry {
+  claim result.lead == lead and @make(result, cast, known)
+
+  Entry {
+    lead,
+    aliases: look_up(cast, @followers, lead.id).filter(it => it.id != lead.id),
+    known: Knowledge {
+      facts: look_up(known.facts, @facts, lead.id),
+      crossed_out: look_up(known.crossed_out, @crossed_out, lead.id),
+    },
+  }
+}
+
+// Positions in a list, by a lead's id.
+type Index = Map<Text, List<Int>>
+
+// Files each item under both of its leads, or once if they're the same.
+fn index_by<T: Copy + Equal>(items: [T], leads_of: fn(T) -> (Text, Text)) -> Index {
+  claim every id: Text {
+    filed_under(id, items, result)
+      == items.filter(it => leads_of(it).0 == id or leads_of(it).1 == id)
+  }
+
+  var index = Index()
+  for at, item in items {
+    invariant every id: Text {
+      filed_under(id, items, index)
+        == items[..at].filter(it => leads_of(it).0 == id or leads_of(it).1 == id)
+    }
+
+    (first, second) = leads_of(item)
+    index.get_or_insert(first, []).push(at)
+    if second != first { index.get_or_insert(second, []).push(at) }
+  }
+
+  index
+}
+
+fn look_up<T: Copy>(items: [T], index: Index, lead_id: Text) -> List<T> {
+  claim result == filed_under(lead_id, items, index)
+
+  (index.get(lead_id) else []).map(at => copy items[at])
+}
+
+// The entries that this goes in, which are only two for an unmasking that has been disproved.
+fn Line.leads(self, who: Identities) -> (Text, Text) {
+  (who.lead_of(@about.id), who.lead_of(@really?.id else @about.id))
 }
 
 fn Knowledge.only(self, is_wanted: fn(Line) -> Bool) -> Knowledge {

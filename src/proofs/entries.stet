@@ -33,6 +33,63 @@ spec fn Line.is_about(self, names: Names) -> Bool {
   names.has(@about.id) or (@really is some(face) and names.has(face.id))
 }
 
+spec fn Knowledge.names_only(self, cast: [Character]) -> Bool {
+  (every line in @facts { line.names_only(cast) })
+    and every it in @crossed_out { it.belief.names_only(cast) }
+}
+
+spec fn Line.names_only(self, cast: [Character]) -> Bool {
+  is_in(cast, @about.id) and if @really is some(face) { is_in(cast, face.id) }
+}
+
+spec fn Line.is_filed_under(self, lead_id: Text, who: Identities) -> Bool {
+  @leads(who).0 == lead_id or @leads(who).1 == lead_id
+}
+
+spec fn filed_under<T: Copy>(lead_id: Text, items: [T], index: Index) -> [T] {
+  (index.get(lead_id) else []).filter_map(at => items.get(at))
+}
+
+spec fn Files.hold(self, cast: [Character], who: Identities, known: Knowledge) -> Bool {
+  every id: Text {
+    filed_under(id, cast, @followers) == cast.filter(it => who.lead_of(it.id) == id)
+      and filed_under(id, known.facts, @facts)
+        == known.facts.filter(line => line.is_filed_under(id, who))
+      and filed_under(id, known.crossed_out, @crossed_out)
+        == known.crossed_out.filter(it => it.belief.is_filed_under(id, who))
+  }
+}
+
+spec fn Files.make(self, entry: Entry, cast: [Character], known: Knowledge) -> Bool {
+  id = entry.lead.id
+  entry.aliases == filed_under(id, cast, @followers).filter(it => it.id != id)
+    and entry.known.facts == filed_under(id, known.facts, @facts)
+    and entry.known.crossed_out == filed_under(id, known.crossed_out, @crossed_out)
+}
+
+proof fn filed_entry_is_whole(
+  entry: Entry,
+  files: Files,
+  cast: [Character],
+  who: Identities,
+  known: Knowledge,
+) {
+  require files.hold(cast, who, known) and known.names_only(cast)
+  require who.lead_of(entry.lead.id) == entry.lead.id and is_in(cast, entry.lead.id)
+  require files.make(entry, cast, known)
+
+  claim are_followers(entry.names(), cast, who) and entry.has_its_lines(known)
+
+  (lead_id, names) = (entry.lead.id, entry.names())
+  prove are_followers(names, cast, who)
+  filter_same(known.facts, it => it.is_filed_under(lead_id, who), it => it.is_about(names))
+  filter_same(
+    known.crossed_out,
+    it => it.belief.is_filed_under(lead_id, who),
+    it => it.belief.is_about(names),
+  )
+}
+
 proof fn meets_everyone_named(facts: [Fact]) {
   claim every id: Text {
     learned_from(facts).has_met(id) == facts.any(it => it.names(id))
