@@ -57,6 +57,8 @@ fn count_twists(script: [SavedFact], edit faces: Map<Text, Set<Text>>) -> Int {
 export query one(_: Staff, db: State, id: Text) -> Episode { access.episode(db, id) }
 
 export mutation add(_: Staff, edit db: State, edit tx: Tx, details: EpisodeDetails) -> Text {
+  claim if succeeds { has_same_facts(old db, db) }
+
   id = state.new_id(edit tx)
   if db.episodes.has(id) { panic("a new id is never in use") }
   save(edit db, id, details)
@@ -69,6 +71,8 @@ export mutation update(
   id: Text,
   change: Edit<EpisodeDetails>,
 ) -> EpisodeDetails {
+  claim if succeeds { has_same_facts(old db, db) }
+
   details = change.over(access.episode(db, id).details())
   save(edit db, id, details)
   if not db.has_continuity() {
@@ -79,6 +83,8 @@ export mutation update(
 }
 
 export mutation delete(writer: Staff, edit db: State, seen: Seen<Episode>) {
+  claim if succeeds { has_same_facts(old db, db) }
+
   id = seen.value.id
   seen.check_unchanged(access.episode(db, id))
   if not access.script(db, writer, id).is_empty() {
@@ -97,4 +103,9 @@ fn save(edit db: State, id: Str, details: EpisodeDetails) {
   }
 
   db.episodes.put(id, SavedEpisode { season, number, title })
+}
+
+// If a twist went along with its episode, what it disproved would be true again.
+spec fn has_same_facts(before: State, after: State) -> Bool {
+  every id: Text { after.saved_script(id) == before.saved_script(id) }
 }

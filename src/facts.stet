@@ -43,6 +43,12 @@ export mutation update(
 ) -> FactDetails {
   claim if succeeds { is_saved(db, id, result) and leaves_the_rest(old db, db, id) }
 
+  // What's saved is what the writer typed.
+  claim if succeeds { Edit<FactDetails>.over(self: change) returned result }
+
+  // The order in an episode decides which of two unmaskings stands, so an edit keeps it.
+  claim if succeeds { keeps_its_place(old db, db, result.episode_id, id) }
+
   saved = access.fact(db, writer, id)
   details = change.over(saved.details())
   if details.episode_id != saved.episode.id { remove(edit db, writer, saved) }
@@ -73,6 +79,7 @@ fn save(edit db: State, writer: Staff, id: Str, details: FactDetails) {
     is_saved(db, id, details) and leaves_the_rest(old db, db, id)
   }
 
+  claim if succeeds { keeps_its_place(old db, db, details.episode_id, id) }
   claim if succeeds and (old db).is_whole() { db.is_whole() }
 
   FactDetails { episode_id, text, really_id, disproves, .. } = details
@@ -93,6 +100,10 @@ fn save(edit db: State, writer: Staff, id: Str, details: FactDetails) {
 
 fn remove(edit db: State, writer: Staff, fact: Fact) {
   claim if succeeds { leaves_the_rest(old db, db, fact.id) }
+  claim every id: Text {
+    id == fact.episode.id or db.saved_script(id) == (old db).saved_script(id)
+  }
+
   claim if succeeds and (old db).is_whole() { db.is_whole() }
 
   episode_id = fact.episode.id
@@ -130,4 +141,9 @@ spec fn leaves_the_rest(before: State, after: State, id: Text) -> Bool {
     after.saved_script(episode_id).filter(it => it.id != id)
       == before.saved_script(episode_id).filter(it => it.id != id)
   }
+}
+
+spec fn keeps_its_place(before: State, after: State, episode_id: Text, id: Text) -> Bool {
+  (was, now) = (before.saved_script(episode_id), after.saved_script(episode_id))
+  if was.any(it => it.id == id) { now.map(it => it.id) == was.map(it => it.id) }
 }
