@@ -89,7 +89,7 @@ test "nobody else can tell what a viewer has seen, not even an admin" with scena
     _ = add_fact(admin, episode_id, add_character(admin, "Pip"), "Delivers the mail.")
     _ = worlds.secretly(
       owner: ann,
-      outsiders: [admin, bo],
+      outsiders: [admin, bo, anonymous()],
       () => ann.post_call(Server.checklist.set_seen(episode_id, true)),
     )
 
@@ -99,6 +99,7 @@ test "nobody else can tell what a viewer has seen, not even an admin" with scena
 
 // Makes the calls that two_worlds finds no arguments for.
 fn try_the_rest(outsiders: [TestClient]) {
+  _ = invited("cy")  // A visitor then sets a password, with a real link.
   for outsider in outsiders {
     _ = outsider.post_call(Server.sample.load())
     _ = outsider.post_call(Server.reset.set_password("a-guess", "a-password"))
