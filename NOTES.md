@@ -1,7 +1,11 @@
 # Notes
 
 ## Open questions
-None.
+1. **Should disproving an unmasking cross out its repeats by itself?** Say E1 and E2 both show that Shadow is Ada, and E3 disproves only E2's. A viewer who has seen E2 and E3, and then watches E1, sees the two joined again, which SPEC.md seems to forbid. It's left so because you ruled that a correction has to disprove each repeat. The form ticks them and the lists warn, but a writer can still save it. The same goes for a repeat that's entered the other way round, as "Ada is really Shadow": once Shadow is unmasked as Ben, that reads as a mask behind a mask, and joins all three. The alternative is to cross repeats out unticked, as a replaced face is, which would change guides to shows that are already saved.
+2. **May an unmasking disprove a belief about the face?** "Comet is really Pip" can disprove a belief about Comet, but not "Pip can't fly". That takes a second fact, about Pip. Allowing it would give nothing away, since the unmasking names both.
+3. **Should a mask with very many faces list fewer ties?** Each replaced unmasking lists every later one, as you asked, so the writers' page for a mask with 1,000 faces is refused. The alternative is to list the first few and a count.
+4. **May two airing orders have the same name?** They can today, and a viewer can't tell them apart. Characters can't.
+5. **Should one account's calls be limited?** They aren't, and anyone can join. One viewer who sends hundreds of searches at once didn't slow the others much, but can keep the server busy and use some hundreds of MB. `calls_per_tenant` in src/routes.stet would cap that, and also the devices of a class that shares an account.
 
 ## Rules that must always hold
 Who may see and do what:
