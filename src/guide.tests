@@ -217,17 +217,42 @@ fn rewrite(writer: TestClient, fact: Fact, details: FactDetails) {
   _ = writer.send(Server.facts.update(fact.id, Edit.of(fact.details(), details)))
 }
 
-// Shadow is unmasked as Ada in episode 1 and as Ben in episode 2, and episode 3 is still empty.
 pub data Mystery { writer: TestClient, episode_ids: List<Text>, shadow: Text, ada: Text, ben: Text }
 
+// Shadow is unmasked as Ada in episode 1 and as Ben in episode 2, and episode 3 is still empty.
 pub fn Mystery.new() -> Mystery {
+  show = Mystery.unwritten(3)
+  _ = show.unmask(1, show.shadow, show.ada, "It's Ada.")
+  _ = show.unmask(2, show.shadow, show.ben, "It's Ben.")
+  show
+}
+
+// Shadow is unmasked as Ada in episodes 1 and 2, and episode 3 ticks just one of those.
+pub fn Mystery.repeated(ticked_episode: Int) -> Mystery {
+  show = Mystery.unwritten(3)
+  ids = [
+    show.unmask(1, show.shadow, show.ada, "It's Ada."),
+    show.unmask(2, show.shadow, show.ada, "Still Ada."),
+  ]
+  _ = show.disprove(3, ids[ticked_episode - 1], "Isn't Ada.")
+  show
+}
+
+pub fn Mystery.unwritten(episode_count: Size) -> Mystery {
   writer = signed_in("admin")
-  episode_ids = [1, 2, 3].map(number => add_episode(writer, number, "Part {number}"))
+  episode_ids = List.filled_by(episode_count, i => add_episode(writer, i + 1, "Part {i + 1}"))
   (shadow, ada, ben) =
     (add_character(writer, "Shadow"), add_character(writer, "Ada"), add_character(writer, "Ben"))
-  _ = add_fact(writer, episode_ids[0], shadow, "It's Ada.", really_id: ada)
-  _ = add_fact(writer, episode_ids[1], shadow, "It's Ben.", really_id: ben)
   Mystery { writer, episode_ids, shadow, ada, ben }
+}
+
+pub fn Mystery.unmask(self, number: Int, mask_id: Str, face_id: Text, text: Str) -> Text {
+  add_fact(@writer, @episode_ids[number - 1], mask_id, text, really_id: face_id)
+}
+
+// Adds a plain fact about Shadow.
+pub fn Mystery.disprove(self, number: Int, belief_id: Text, text: Str) -> Text {
+  add_fact(@writer, @episode_ids[number - 1], @shadow, text, disproves: [belief_id])
 }
 
 pub fn Mystery.fact_in(self, number: Int) -> Fact {
@@ -291,6 +316,64 @@ test "the tie between two unmaskings follows them as they're renumbered, moved a
     ada = show.fact_in(1)
     rewrite(show.writer, ada, FactDetails { ..ada.details(), really_id: show.ben })
     expect show.guide_after([1, 2]) == ["Ben+Shadow: E4, E4"]
+  })
+}
+
+// ## A repeated unmasking
+
+test "a repeat of a disproved unmasking arrives crossed out, whichever of the two is ticked" {
+  play(() => {
+    ticked = each(1, 2)
+    show = Mystery.repeated(ticked)
+    expect show.guide_after([ticked, 3])
+      == ["Ada: ~E{ticked} by E3", "Shadow: E3, ~E{ticked} by E3"]
+    expect show.guide_after([1, 2, 3])
+      == ["Ada: ~E1 by E3, ~E2 by E3", "Shadow: E3, ~E1 by E3, ~E2 by E3"]
+
+    cards = show.writer.send(Server.guide.search(""))
+    expect cards.map(it => (it.fact_count, it.crossed_out_count)) == [(0, 2), (1, 2)]
+    recap = show.writer.send(Server.guide.recap(show.episode_ids[0])).known
+    expect recap.facts.is_empty() and recap.crossed_out.map(it => it.belief.text) == ["It's Ada."]
+    expect show.writer.send(Server.preview.after("", 3)).cards == cards
+  })
+}
+
+test "a repeat stands until the ticked unmasking is seen, whatever that one says" {
+  play(() => {
+    show = Mystery.repeated(2)
+    expect show.guide_after([1, 3]) == ["Ada+Shadow: E1, E3"]
+
+    (entry, ticked) = (Server.guide.entry(show.shadow), show.fact_in(2))
+    before = show.writer.send(entry)
+    rewrite(show.writer, ticked, FactDetails { ..ticked.details(), really_id: show.ben })
+    expect show.writer.send(entry) == before
+  })
+}
+
+test "a repeat that isn't ticked can be deleted, or moved after the disproof, where it stands" {
+  play(() => {
+    show = Mystery.repeated(2)
+    repeat = show.fact_in(1)
+    if each(true, false) {
+      show.writer.send(Server.facts.delete(Seen.of(repeat)))
+      expect show.guide_after([1, 2, 3]) == ["Ada: ~E2 by E3", "Shadow: E3, ~E2 by E3"]
+    } else {
+      moved = FactDetails { ..repeat.details(), episode_id: show.episode_ids[2] }
+      rewrite(show.writer, repeat, moved)
+      expect show.guide_after([1, 2, 3]) == ["Ada+Shadow: E3, E3, ~E2 by E3"]
+    }
+  })
+}
+
+test "a new face crosses out a repeat that was entered the other way round" {
+  play(() => {
+    show = Mystery.unwritten(3)
+    _ = show.unmask(1, show.ada, show.shadow, "Wears the hood.")
+    _ = show.unmask(2, show.shadow, show.ada, "It's Ada.")
+    _ = show.unmask(3, show.shadow, show.ben, "It's Ben.")
+    expect show.guide_after([1, 2, 3])
+      == ["Ada: ~E1 by E3, ~E2 by E3", "Ben+Shadow: E3, ~E1 by E3, ~E2 by E3"]
+    expect show.guide_after([1, 3]) == ["Ben+Ada+Shadow: E1, E3"]
   })
 }
 
