@@ -80,14 +80,37 @@ spec fn Chapter.place(self) -> (Int, Int) { (@episode.season, @episode.number) }
 pub spec fn is_replaced_in(first: Chapter, second: Chapter, fact_id: Text) -> Bool {
   any i, belief in first.facts {
     any j, twist in second.facts {
-      belief.id == fact_id
-        and comes_before(first, i, second, j)
-        and belief.character_id == twist.character_id
-        and belief.really_id is some(face)
-        and twist.really_id is some(other_face)
-        and face != other_face
+      belief.id == fact_id and comes_before(first, i, second, j) and is_new_face(belief, twist)
     }
   }
+}
+
+// Whether this unmasking comes before a fact that ticks or replaces one of the same two names.
+pub spec fn falls_as_repeat_in(chapters: [Chapter?], fact_id: Text) -> Bool {
+  any twist: SavedFact {
+    any belief: SavedFact {
+      any repeat: SavedFact {
+        repeat.id == fact_id
+          and is_told_first(chapters, repeat, twist)
+          and is_told_first(chapters, belief, twist)
+          and falls_with(repeat, belief, twist)
+      }
+    }
+  }
+}
+
+pub spec fn falls_with(repeat: SavedFact, belief: SavedFact, twist: SavedFact) -> Bool {
+  (twist.disproves.has(belief.id) or is_new_face(belief, twist))
+    and belief.really_id is some(face)
+    and ((repeat.character_id == belief.character_id and repeat.really_id == face)
+      or (repeat.character_id == face and repeat.really_id == belief.character_id))
+}
+
+spec fn is_new_face(belief: SavedFact, twist: SavedFact) -> Bool {
+  belief.character_id == twist.character_id
+    and belief.really_id is some(face)
+    and twist.really_id is some(other_face)
+    and face != other_face
 }
 
 // The story's order is by season, then number, then the order that the facts were written in.

@@ -89,18 +89,23 @@ fn reachable(facts: [Fact], start: Str) -> Set<Text> {
   found
 }
 
-// The episodes with a fact that has this one ticked, or that later shows another face under its
-// mask.
-fn episodes_against(facts: [Fact], belief: Fact) -> List<Episode> {
-  var found = List<Episode>(), is_later = false
-  for it in facts {
-    faces = Set.of([belief, it].filter_map(one => one.really?.id))
-    is_new_face = is_later and it.about == belief.about and faces.size == 2
-    if (is_new_face or it.disproves.has(belief.id)) and not found.has(it.episode) {
-      found.push(it.episode)
-    }
+pub fn names_joined(told: Fact) -> List<Text> {
+  if told.really is some(face) { [told.about.id, face.id].sorted() } else { [] }
+}
 
-    if it == belief { is_later = true }
+// The episodes with a fact that has this one ticked. For an unmasking, so do those with a later
+// fact that ticks any earlier one of the same two names, or shows another face under its mask.
+fn episodes_against(facts: [Fact], belief: Fact) -> List<Episode> {
+  var found = List<Episode>(), tellings = List<Fact>()
+  for it in facts {
+    is_against_one = tellings.any(told => {
+      faces = Set.of([told, it].filter_map(one => one.really?.id))
+      it.disproves.has(told.id) or (it.about == told.about and faces.size == 2)
+    })
+
+    is_against = it.disproves.has(belief.id) or (tellings.has(belief) and is_against_one)
+    if is_against and not found.has(it.episode) { found.push(it.episode) }
+    if it.really is not none and names_joined(it) == names_joined(belief) { tellings.push(it) }
   }
 
   found

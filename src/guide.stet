@@ -118,10 +118,7 @@ fn own_entries(db: State, user: User) -> List<Entry> {
 
 // Whatever else is checked off, and whenever it was, a disproved belief isn't given as a fact.
 spec fn nothing_disproved(db: State, user: User, known: Knowledge) -> Bool {
-  every line in known.facts {
-    not seen.has_seen_disproved(db, user.id, line.id)
-      and not seen.has_seen_replaced(db, user.id, line.id)
-  }
+  every line in known.facts { not seen.knows_is_false(db, user.id, line.id) }
 }
 
 // An entry has one lead, so two people whom the viewer hasn't seen unmasked never share it.

@@ -3,7 +3,7 @@
 import server/private_rows
 import /share/look { plain_look }
 import /share/story { Character, Episode, Fact }
-import ./chapters { Chapter, flattened, is_replaced_in }
+import ./chapters { Chapter, falls_as_repeat_in, flattened, is_replaced_in }
 import ./continuity { SavedFact }
 import ./learned { Learned }
 import ./state { Checklist, State }
@@ -33,7 +33,9 @@ pub spec fn learned_by(db: State, user_id: Text) -> Learned {
 }
 
 pub spec fn knows_is_false(db: State, user_id: Text, fact_id: Text) -> Bool {
-  has_seen_disproved(db, user_id, fact_id) or has_seen_replaced(db, user_id, fact_id)
+  has_seen_disproved(db, user_id, fact_id)
+    or has_seen_replaced(db, user_id, fact_id)
+    or has_seen_repeat_disproved(db, user_id, fact_id)
 }
 
 // A fact that the viewer has seen has this one ticked.
@@ -47,6 +49,16 @@ pub spec fn has_seen_disproved(db: State, user_id: Text, fact_id: Text) -> Bool 
 // A later fact that the viewer has seen unmasks the same character as someone else.
 pub spec fn has_seen_replaced(db: State, user_id: Text, fact_id: Text) -> Bool {
   is_replaced_within(db, saved_checklist(db, user_id).seen.keys(), fact_id)
+}
+
+// A later fact that the viewer has seen ticks or replaces an unmasking of the same two names, which
+// they've seen too.
+pub spec fn has_seen_repeat_disproved(db: State, user_id: Text, fact_id: Text) -> Bool {
+  falls_as_repeat_within(db, saved_checklist(db, user_id).seen.keys(), fact_id)
+}
+
+pub spec fn falls_as_repeat_within(db: State, episode_ids: [Text], fact_id: Text) -> Bool {
+  falls_as_repeat_in(episode_ids.map(id => saved_chapter(db, id)), fact_id)
 }
 
 pub spec fn is_replaced_within(db: State, episode_ids: [Text], fact_id: Text) -> Bool {

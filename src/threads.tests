@@ -1,15 +1,15 @@
 // A warning is judged by the guides that viewers would really get.
 import /share/story { Episode }
-import ./entries { Knowledge, fact }
+import ./entries { Knowledge, fact, names_joined }
 
 // With so few characters, an unmasking is often repeated.
 type Someone = Int where 0 <= it <= 2
 type StepsBack = Int where 0 <= it <= 2
-data Drawn { about: Someone, really: Someone?, disproves: StepsBack?, shares_episode: Bool }
-type Plot = List<Drawn> where it.size <= 12
+pub data Drawn { about: Someone, really: Someone?, disproves: StepsBack?, shares_episode: Bool }
+pub type Plot = List<Drawn> where it.size <= 12
 
-// Makes a story that the server would accept.
-fn story_of(plot: Plot) -> List<Fact> {
+// Makes a story that the server would accept. Its episodes' ids sort in the story's order.
+pub fn story_of(plot: Plot) -> List<Fact> {
   var facts = List<Fact>(), episode_count = 0
   for i, drawn in plot {
     name: Text = "P{drawn.about}"
@@ -18,7 +18,10 @@ fn story_of(plot: Plot) -> List<Fact> {
     ticked = if drawn.disproves is some(n) { beliefs.get(n)?.id } else { none }
     told = fact(name, "{i}", really: face, disproves: [ticked].filter_map(it => it))
     if not drawn.shares_episode { episode_count += 1 }
-    facts.push(Fact { ..told, episode: Episode { ..told.episode, id: "{episode_count}" } })
+    facts.push(Fact {
+      ..told,
+      episode: Episode { ..told.episode, id: "{episode_count.zero_pad(2)}" },
+    })
   }
 
   facts
@@ -28,10 +31,6 @@ fn story_of(plot: Plot) -> List<Fact> {
 fn is_still_believed(facts: [Fact], belief: Fact, twist: Fact) -> Bool {
   seen = facts.filter(it => it.episode == belief.episode or it.episode == twist.episode)
   Knowledge(seen).facts.any(it => it.id == belief.id)
-}
-
-fn names_joined(told: Fact) -> List<Text> {
-  if told.really is some(face) { [told.about.id, face.id].sorted() } else { [] }
 }
 
 // Whether `other` makes the same unmasking as `belief`, before anything has corrected that.

@@ -45,6 +45,18 @@ fn Model.story(self) -> List<Fact> {
 
 fn is_about(fact: Fact, who: Character) -> Bool { fact.about == who or fact.really == who }
 
+fn has_same_two_names(one: Fact, other: Fact) -> Bool {
+  one.really is some(face) and is_about(other, one.about) and is_about(other, face)
+}
+
+fn ticks_or_replaces(later: Fact, belief: Fact) -> Bool {
+  is_new_face = later.about == belief.about
+    and belief.really is not none
+    and later.really is not none
+    and later.really != belief.really
+  is_new_face or later.disproves.has(belief.id)
+}
+
 fn Model.may_be_saved(self) -> Bool {
   told = @story()
   for i, fact in told {
@@ -66,12 +78,10 @@ fn Model.known(self, is_wanted: fn(Fact) -> Bool) -> Knowledge {
     if not is_wanted(fact) { continue }
     Fact { id, episode, about, text, really, .. } = fact
     var against = List<Episode>()
-    for later in watched[i + 1..] {
-      is_new_face = later.about == about
-        and really is not none
-        and later.really is not none
-        and later.really != really
-      if (is_new_face or later.disproves.has(id)) and not against.has(later.episode) {
+    for j in i + 1..watched.size {
+      later = watched[j]
+      tellings = watched[..j].filter(it => it == fact or has_same_two_names(it, fact))
+      if tellings.any(it => ticks_or_replaces(later, it)) and not against.has(later.episode) {
         against.push(later.episode)
       }
     }
@@ -262,5 +272,19 @@ test "it agrees on a ring of masks, and on rows that were deleted while in use" 
     :tick(3, true),
     :delete_character(3),
     :rewrite(2, Draft { episode: 1, about: 0, really: 3, disproves: none }),
+  ])
+}
+
+test "it agrees on repeats of an unmasking, as they're skipped, moved and deleted" with scenarios {
+  compare_with_model([
+    :add(Draft { episode: 0, about: 1, really: 0, disproves: none }),
+    :add(Draft { episode: 2, about: 0, really: 1, disproves: none }),
+    :add(Draft { episode: 3, about: 1, really: none, disproves: 2 }),
+    :tick(1, false),
+    :tick(1, true),
+    :move(4, 3),
+    :add(Draft { episode: 3, about: 0, really: 2, disproves: none }),
+    :renumber(0, 4),
+    :delete(3),
   ])
 }
