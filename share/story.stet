@@ -41,7 +41,7 @@ pub data FactDetails {
 
 // If `really` is there, this fact shows that `about` is that character in disguise. Only writers
 // are sent one, since `disproves` would tell a viewer of beliefs that they haven't come across.
-// That list has just what the writer ticked, and not the unmaskings that this one `replaces`.
+// That list has just what the writer ticked, and disproofs.stet works out what else is disproved.
 pub data Fact {
   key id: Text,
   episode: Episode,
@@ -55,6 +55,13 @@ pub fn Fact.names(self, character_id: Str) -> Bool {
   @about.id == character_id or (@really is some(other) and other.id == character_id)
 }
 
+// The ids of an unmasking's two names, in the same order whichever of them is the mask.
+pub fn Fact.pair(self) -> (Text, Text)? {
+  face = try @really
+  if @about.id < face.id { (@about.id, face.id) } else { (face.id, @about.id) }
+}
+
+// Whether this ticks or replaces the earlier fact itself, and not just a repeat of it.
 pub fn Fact.corrects(self, earlier: Fact) -> Bool {
   @disproves.has(earlier.id) or @replaces(earlier)
 }

@@ -2,38 +2,60 @@
 // form ticks these beliefs, and the writers' lists warn of any that's left out.
 import ./story { Fact }
 
-// Returns the beliefs that the twist disproves, and all that fall with them. `earlier` has the
-// facts before it, in the story's order. If it's an unmasking, `face_id` is whom it shows.
-pub fn overturned(
+// A fact that's saved, or is still being typed. If it's an unmasking, `face_id` is whom it shows.
+pub data Twist { about_id: Text, face_id: Text?, ticked: List<Text> }
+
+fn Twist.corrects(self, earlier: Fact) -> Bool {
+  @ticked.has(earlier.id)
+    or (@face_id is some(face_id) and earlier.shows_another_face(@about_id, face_id))
+}
+
+// Returns the beliefs at the `disproved` positions, and all that the twist should tick with them.
+// `earlier` has the facts before it, in the story's order, and `against` what disproves each.
+pub fn Twist.overturned(
+  self,
   earlier: [Fact],
-  about_id: Str,
-  face_id: Text?,
-  is_disproved: fn(Fact) -> Bool,
+  against: [List<Int>],
+  disproved: [Int],
 ) -> List<Fact> {
-  positions = List.filled_by(earlier.size, at => at)
-  var has_fallen = earlier.map(is_disproved)
-  var pending = positions.filter(at => has_fallen[at])
+  var has_fallen = List.filled(earlier.size, false), pending = List<Int>()
+  for at in disproved {
+    has_fallen[at] = true
+    pending.push(at)
+  }
+
   while pending.pop() is some(at) {
     belief = earlier[at]
 
-    // To say it again after it has been corrected is to state it afresh, and isn't a repeat.
-    correction = earlier[at + 1..].find_where(it => it.corrects(belief))
-    end = if correction is some(gap) { at + 1 + gap } else { earlier.size }
-    for i, other in earlier[..end] {
+    // To say it again after it has been disproved is to state it afresh, and isn't a repeat.
+    end = against[at].first() else earlier.size
+    for i, other in earlier {
+      if i >= end { break }
       if has_fallen[i] { continue }
 
-      // The twist doesn't overturn a face that it brings back.
-      was_replaced = i < at and belief.replaces(other) and other.really?.id != face_id
-      is_repeat =
-        joins(other, belief.about.id, belief.really?.id) and not joins(other, about_id, face_id)
-      if belief.disproves.has(other.id) or was_replaced or is_repeat {
+      was_disproved =
+        against[i].has(at) and (belief.disproves.has(other.id) or not @brings_back(other))
+      if was_disproved or joins(other, belief.about.id, belief.really?.id) {
         has_fallen[i] = true
         pending.push(i)
       }
     }
   }
 
-  positions.filter(at => has_fallen[at]).map(at => earlier[at])
+  // An unmasking that's left standing was stated afresh, and a tick on an older one would cross it
+  // out. That's for the writer to choose.
+  positions = List.filled_by(earlier.size, at => at)
+  var spared = Set.of(positions.filter(at => not has_fallen[at]).filter_map(at => earlier[at].pair()))
+  for it in earlier {
+    if @corrects(it) and it.pair() is some(pair) { spared.swap_remove(pair) }
+  }
+
+  fallen = positions.filter(at => has_fallen[at]).map(at => earlier[at])
+  fallen.filter(it => not (it.pair() is some(pair) and spared.has(pair)))
+}
+
+fn Twist.brings_back(self, unmasking: Fact) -> Bool {
+  unmasking.really?.id == @face_id or joins(unmasking, @about_id, @face_id)
 }
 
 // Whether this fact says that these two are one person, whichever of them it calls the mask.

@@ -8,13 +8,13 @@ import server/backend { Staff, User }
 import server/private_rows
 import server/store
 import ./state { Checklist, SavedCharacter, SavedEpisode, SavedOrder, State }
+import /share/disproofs { is_disproved, is_replaced }
 import /share/story { Character, Episode, Fact, Order }
 import ./chapters {
   Chapter, are_numbered_apart, flattened, has_each_fact, in_story_order, keeps_every_order,
   keeps_order, makes_up_no_order,
 }
 import ./continuity { SavedFact }
-import ./disproofs { is_disproved, is_replaced }
 import ./seen {
   fact_for, has_seen_disproved, has_seen_replaced, is_replaced_within, knows_is_false,
   saved_chapter, saved_checklist, saved_facts,

@@ -2,8 +2,8 @@
 // store, so an entry depends on those facts alone.
 part proofs/entries
 
+import /share/disproofs { corrections, is_disproved }
 import /share/story { Character, Episode, Fact }
-import ./disproofs { corrections, is_disproved }
 import ./identities { Identities, have_one_face, is_unmasked, never_cross }
 import ./learned { Learned, Names }
 

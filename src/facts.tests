@@ -111,6 +111,23 @@ test "a belief is no loose end if nobody can see it and the twist without its co
   })
 }
 
+test "the lists don't warn of an unmasking whose tick would cross out a fresh one" {
+  play(() => {
+    show = Mystery.unwritten(5)
+    _ = show.unmask(1, show.ada, show.shadow, "Wears the hood.")
+    doubt = show.disprove(3, show.unmask(2, show.shadow, show.ada, "It's Ada."), "Isn't Ada.")
+    _ = show.unmask(4, show.shadow, show.ada, "Ada after all.")
+
+    // A new face crosses the fresh one out anyway.
+    is_ben = each(false, true)
+    face_id = if is_ben { show.ben } else { none }
+    Mystery { writer, episode_ids, shadow, .. } = show
+    _ = add_fact(writer, episode_ids[4], shadow, "Lied.", really_id: face_id, disproves: [doubt])
+    warned = writer.send(Server.facts.in_episode(episode_ids[4]))[0].loose_ends
+    expect warned.map(it => it.episode.number) == if is_ben { [1] } else { [] }
+  })
+}
+
 // ## Through the page
 
 test "writers see what each fact is tied to, and each episode's counts" with test_tabs {
@@ -273,6 +290,31 @@ test "ticking a belief ticks its repeats and all behind it, so no late episode b
       expect writer.send(Server.guide.entry(shadow)).known.facts.map(it => it.text)
         == ["Is three raccoons."]
     }
+  })
+}
+
+test "the form doesn't tick an unmasking that was stated afresh later, but a writer may"
+    with test_tabs {
+  play(() => {
+    show = Mystery.unwritten(4)
+    _ = show.disprove(2, show.unmask(1, show.shadow, show.ada, "It's Ada."), "Isn't Ada.")
+    _ = show.unmask(3, show.shadow, show.ada, "Ada after all.")
+    tab = show.writer.open_tab("/writers/episodes/{show.episode_ids[3]}")
+    tab.click("New fact")
+    tab.type("About", "Shadow")
+    tab.type("What we learn", "Had a double.")
+    tab.click("S1 E2 Isn't Ada.")
+    expect not tab.is_checked("S1 E1 It's Ada.")
+    tab.click("Add fact")
+    expect tab.texts(css(".threads small")) == ["Disproves “Isn't Ada.” (S1 E2)"]
+    expect show.guide_after([1, 2, 3, 4]) == ["Ada+Shadow: E3, E4, ~E1 by E2, ~E2 by E4"]
+
+    tab.click("Edit: Had a double.")
+    tab.click("S1 E1 It's Ada.")
+    expect not tab.is_checked("S1 E3 Ada after all.")
+    tab.click("Save")
+    expect show.guide_after([1, 2, 3, 4])
+      == ["Ada: ~E1 by E2 E4, ~E3 by E4", "Shadow: E4, ~E1 by E2 E4, ~E2 by E4, ~E3 by E4"]
   })
 }
 

@@ -260,7 +260,7 @@ pub fn Mystery.fact_in(self, number: Int) -> Fact {
 }
 
 // Writes an entry as "Lead+Alias: E3, ~E1 by E2", in which each fact goes by its episode.
-fn Mystery.guide_after(self, seen: [Int]) -> List<Text> {
+pub fn Mystery.guide_after(self, seen: [Int]) -> List<Text> {
   for i, id in @episode_ids { @writer.send(Server.checklist.set_seen(id, seen.has(i + 1))) }
 
   @writer.send(Server.guide.search("")).map(card => {

@@ -1,4 +1,5 @@
 // Which characters are one and the same. Each group has a lead, whose name its entry goes by.
+import /share/disproofs { show_two_faces }
 import /share/story { Fact }
 
 // Anyone who isn't listed is their own lead.
@@ -53,14 +54,6 @@ pub spec fn have_one_face(facts: [Fact]) -> Bool {
   every one in facts {
     every other in facts { not show_two_faces(one, other) }
   }
-}
-
-// Whether these unmask the same character as two different people.
-pub spec fn show_two_faces(one: Fact, other: Fact) -> Bool {
-  one.about.id == other.about.id
-    and one.really is some(face)
-    and other.really is some(other_face)
-    and face.id != other_face.id
 }
 
 // The mask's whole group follows the lead of whoever is behind it.

@@ -1,9 +1,10 @@
 // How each fact is tied to the others, for the writers to check.
+import /share/disproofs
 import /share/story { Fact }
-import /share/twists
+import /share/twists { Twist }
 
-// `loose_ends` has the beliefs that this fact overturns but doesn't disprove, which a viewer may
-// therefore keep.
+// `loose_ends` has the beliefs that this fact overturns but doesn't tick or replace, which a viewer
+// may therefore keep.
 pub data Thread {
   fact: Fact,
   disproves: List<Fact>,
@@ -13,30 +14,31 @@ pub data Thread {
 
 // `all_facts` is in the story's order.
 pub fn threads_of(all_facts: [Fact], is_wanted: fn(Fact) -> Bool) -> List<Thread> {
+  against = disproofs.against_each(all_facts)
   var found = List<Thread>()
   for at, fact in all_facts {
-    if is_wanted(fact) { found.push(Thread(all_facts, at)) }
+    if is_wanted(fact) { found.push(Thread(all_facts, against, at)) }
   }
 
   found
 }
 
-fn Thread.new(all_facts: [Fact], at: Int) -> Thread {
-  (earlier, fact, later) = (all_facts[..at], all_facts[at], all_facts[at + 1..])
-  overturned = twists.overturned(earlier, fact.about.id, fact.really?.id, it => fact.corrects(it))
+fn Thread.new(all_facts: [Fact], against: [List<Int>], at: Int) -> Thread {
+  (earlier, fact) = (all_facts[..at], all_facts[at])
+  disproved = List.filled_by(at, i => i).filter(i => against[i].has(at))
+  twist = Twist { about_id: fact.about.id, face_id: fact.really?.id, ticked: fact.disproves }
+  overturned = twist.overturned(earlier, against, disproved)
   Thread {
     fact,
-    disproves: earlier.filter(it => fact.corrects(it)),
-    disproved_by: later.filter(it => it.corrects(fact)),
+    disproves: disproved.map(i => earlier[i]),
+    disproved_by: against[at].map(i => all_facts[i]),
     loose_ends: overturned.filter(it => not fact.corrects(it) and can_outlast(all_facts, it, fact)),
   }
 }
 
-// Nobody sees half of an episode, so a correction in the belief's or the twist's can't be skipped.
+// Whether a viewer who has seen just these two facts' episodes keeps the belief.
 fn can_outlast(all_facts: [Fact], belief: Fact, twist: Fact) -> Bool {
-  at = all_facts.find_where(it => it.id == belief.id) else panic("a belief is one of the facts")
-  not all_facts[at + 1..].any(it => {
-    (it.episode.id == belief.episode.id or it.episode.id == twist.episode.id)
-      and it.corrects(belief)
-  })
+  seen =
+    all_facts.filter(it => it.episode.id == belief.episode.id or it.episode.id == twist.episode.id)
+  not disproofs.corrections(seen).has(belief.id)
 }

@@ -33,12 +33,20 @@ fn is_still_believed(facts: [Fact], belief: Fact, twist: Fact) -> Bool {
   Knowledge(seen).facts.any(it => it.id == belief.id)
 }
 
-// Whether `other` makes the same unmasking as `belief`, before anything has corrected that.
-fn is_repeat(facts: [Fact], other: Fact, belief: Fact) -> Bool {
-  (start, end) = (facts.find(belief) else never, facts.find(other) else never)
-  belief.really is not none
-    and names_joined(other) == names_joined(belief)
-    and (end < start or not facts[start + 1..end + 1].any(it => it.corrects(belief)))
+// Whether the twist ticks or replaces this belief, or an unmasking of the same two names.
+fn is_disproved_by(facts: [Fact], belief: Fact, twist: Fact) -> Bool {
+  earlier = facts[..facts.find(twist) else never]
+  earlier.has(belief) and earlier.any(it => is_alike(it, belief) and twist.corrects(it))
+}
+
+fn is_alike(one: Fact, other: Fact) -> Bool {
+  one == other or (one.really is not none and names_joined(one) == names_joined(other))
+}
+
+// Whether `other` makes the same unmasking as `belief`, after something has disproved that.
+fn is_fresh(facts: [Fact], other: Fact, belief: Fact) -> Bool {
+  is_alike(other, belief)
+    and facts[..(facts.find(other) else never) + 1].any(it => is_disproved_by(facts, belief, it))
 }
 
 test "a late episode brings back nothing that a twist overturns, unless the writer is warned" (
@@ -48,11 +56,25 @@ test "a late episode brings back nothing that a twist overturns, unless the writ
   for at, thread in threads_of(facts, _ => true) {
     overturned = thread.disproves + thread.loose_ends
     for kept in facts[..at].filter(it => is_still_believed(facts, it, thread.fact)) {
-      is_restated = names_joined(kept) == names_joined(thread.fact)
+      // There's no warning if heeding it would cross out a fresh unmasking too.
+      if facts[..at].any(it => is_fresh(facts, it, kept) and not overturned.has(it)) { continue }
       if overturned.any(
-        it => it.disproves.has(kept.id) or (is_repeat(facts, kept, it) and not is_restated)
+        it => it.disproves.has(kept.id) or (is_alike(kept, it) and not is_fresh(facts, kept, it))
       ) {
         expect thread.loose_ends.has(kept)
+      }
+    }
+  }
+}
+
+test "heeding the warnings crosses out no other fact that any viewer would keep" (plot: Plot) {
+  facts = story_of(plot)
+  for at, thread in threads_of(facts, _ => true) {
+    var mended = copy facts
+    mended[at].disproves.extend(thread.loose_ends.map(it => it.id))
+    for it in facts[..at] {
+      if is_disproved_by(mended, it, mended[at]) and is_still_believed(facts, it, thread.fact) {
+        expect thread.loose_ends.has(it)
       }
     }
   }
@@ -74,13 +96,20 @@ test "a writer who ticks all that a warning names gets no new one" (plot: Plot) 
   }
 }
 
-test "a face that has come back doesn't fall with the first time that it was shown" {
-  ticked: List<Text> = each(["ben"], ["ben", "ada"])
-  facts = [
+test "a face that has come back only falls if the first time that it was shown is ticked" {
+  ticks_the_first = each(false, true)
+  facts = story_told([
     fact("Shadow", "ada", really: "Ada"),
     fact("Shadow", "ben", really: "Ben"),
     fact("Shadow", "ada again", really: "Ada"),
-    fact("Shadow", "ben lied", disproves: ticked),
-  ]
-  expect not threads_of(facts, _ => true)[3].loose_ends.has(facts[2])
+    fact("Shadow", "ben lied", disproves: if ticks_the_first { ["ben", "ada"] } else { ["ben"] }),
+  ])
+  thread = threads_of(facts, _ => true)[3]
+  expect thread.disproves.has(facts[2]) == ticks_the_first
+  expect thread.loose_ends.has(facts[2]) == ticks_the_first
+}
+
+// Gives each fact an episode of its own.
+fn story_told(facts: [Fact]) -> List<Fact> {
+  facts.map(it => Fact { ..it, episode: Episode { ..it.episode, id: it.id } })
 }

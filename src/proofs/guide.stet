@@ -2,8 +2,8 @@
 // show that the difference doesn't matter.
 part of guide
 
+import /share/disproofs { is_disproved }
 import /share/story { Fact }
-import ../disproofs { is_disproved }
 
 spec fn are_reordered(one: Learned, other: Learned) -> Bool {
   is_permutation(one.standing, other.standing) and is_permutation(one.disproved, other.disproved)

@@ -2,8 +2,9 @@
 import editing { Draft }
 import text_search
 import widgets/combobox { Option }
+import /share/disproofs
 import /share/story { Character, Fact, FactDetails }
-import /share/twists
+import /share/twists { Twist }
 import /src/cast
 import /src/episodes
 import /src/facts
@@ -75,7 +76,9 @@ view Beliefs(edit draft: Draft<FactDetails>, fact_id: Text?, story_order: List<T
   // What the belief repeats or had replaced is usually false too, and a viewer may see only that.
   fn tick_chain(belief: Fact) {
     ids = @draft.disproves.value() else []
-    chain = twists.overturned(@earlier, @character_id, @face_id, it => it.id == belief.id)
+    at = @earlier.find_where(it => it.id == belief.id) else return
+    twist = Twist { about_id: @character_id, face_id: @face_id, ticked: ids + [belief.id] }
+    chain = twist.overturned(@earlier, disproofs.against_each(@earlier), [at])
     @draft.disproves.set(ids + chain.map(it => it.id).filter(id => not ids.has(id)))
   }
 
