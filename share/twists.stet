@@ -10,6 +10,16 @@ fn Twist.corrects(self, earlier: Fact) -> Bool {
     or (@face_id is some(face_id) and earlier.shows_another_face(@about_id, face_id))
 }
 
+// The unmaskings that the twist crosses out: those that it ticks or replaces, and their repeats.
+pub fn Twist.unmaskings_crossed_out(self, earlier: [Fact]) -> List<Fact> {
+  pairs = @pairs_parted(earlier)
+  earlier.filter(it => it.pair() is some(pair) and pairs.has(pair))
+}
+
+fn Twist.pairs_parted(self, earlier: [Fact]) -> Set<(Text, Text)> {
+  Set.of(earlier.filter_map(it => if @corrects(it) { it.pair() } else { none }))
+}
+
 // Returns the beliefs at the `disproved` positions, and all that the twist should tick with them.
 // `earlier` has the facts before it, in the story's order, and `against` what disproves each.
 pub fn Twist.overturned(
@@ -45,11 +55,9 @@ pub fn Twist.overturned(
   // An unmasking that's left standing was stated afresh, and a tick on an older one would cross it
   // out. That's for the writer to choose.
   positions = List.filled_by(earlier.size, at => at)
-  var spared = Set.of(positions.filter(at => not has_fallen[at]).filter_map(at => earlier[at].pair()))
-  for it in earlier {
-    if @corrects(it) and it.pair() is some(pair) { spared.swap_remove(pair) }
-  }
-
+  standing = positions.filter(at => not has_fallen[at]).filter_map(at => earlier[at].pair())
+  parted = @pairs_parted(earlier)
+  spared = Set.of(standing.filter(pair => not parted.has(pair)))
   fallen = positions.filter(at => has_fallen[at]).map(at => earlier[at])
   fallen.filter(it => not (it.pair() is some(pair) and spared.has(pair)))
 }

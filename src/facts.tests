@@ -181,14 +181,30 @@ test "writers see the tie between two unmaskings on both, and once if it's ticke
     tab = writer.open_tab("/writers/cast/{shadow}")
     expect tab.texts(css(".threads small")) == [
       "Disproved in S1 E2",
-      "Disproves “It's Ada.” (S1 E1)",
+      "Disproves “It's Ada.” (S1 E1, Shadow unmasked as Ada)",
       "Disproved in S1 E3",
-      "Disproves “It's Ben.” (S1 E2)",
+      "Disproves “It's Ben.” (S1 E2, Shadow unmasked as Ben)",
     ]
     tab.visit("/writers/episodes/{episode_ids[1]}")
     expect tab.texts(css(".threads small"))
-      == ["Disproves “It's Ada.” (S1 E1)", "Disproved in S1 E3"]
+      == ["Disproves “It's Ada.” (S1 E1, Shadow unmasked as Ada)", "Disproved in S1 E3"]
     expect writer.send(Server.episodes.list()).map(it => it.twists) == [0, 1, 1]
+  })
+}
+
+test "writers see the tie to a repeat on both facts, and are warned that it can be kept"
+    with test_tabs {
+  play(() => {
+    show = Mystery.repeated(2)
+    tab = show.writer.open_tab("/writers/cast/{show.shadow}")
+    first = "“It's Ada.” (S1 E1, Shadow unmasked as Ada)"
+    expect tab.texts(css(".threads small")) == [
+      "Disproved in S1 E3",
+      "Disproved in S1 E3",
+      "Disproves {first}",
+      "Disproves “Still Ada.” (S1 E2, Shadow unmasked as Ada)",
+      "Viewers who skip ahead to this will still believe {first}",
+    ]
   })
 }
 
@@ -253,6 +269,32 @@ test "the form says which unmaskings this one will cross out, and saves no tick"
   })
 }
 
+test "the form says that a new face crosses out a repeat that's the other way round"
+    with test_tabs {
+  play(() => {
+    show = Mystery.unwritten(3)
+    _ = show.unmask(1, show.ada, show.shadow, "Wears the hood.")
+    _ = show.unmask(2, show.shadow, show.ada, "It's Ada.")
+    both: List<Text> = [
+      "S1 E1 Ada is really Shadow: “Wears the hood.”",
+      "S1 E2 Shadow is really Ada: “It's Ada.”",
+    ]
+    tab = show.writer.open_tab("/writers/cast/{show.shadow}")
+    tab.click("New fact")
+    tab.type("Revealed in", "S1 E3 · Part 3")
+    tab.type("Unmasked as", "Ben")
+    expect tab.texts(css(".beliefs label")) == both and tab.texts(css(".replaced li")) == both
+    tab.click(both[1])
+    expect tab.is_checked(both[0]) and tab.texts(css(".replaced li")) == both
+
+    // The first has nothing to fall with until the second has been told.
+    tab.click(both[0])
+    tab.click(both[1])
+    tab.type("Revealed in", "S1 E1 · Part 1")
+    expect tab.count(css(".replaced")) == 0
+  })
+}
+
 test "ticking an unmasking ticks the one it replaced, unless that face is coming back"
     with test_tabs {
   play(() => {
@@ -262,8 +304,8 @@ test "ticking an unmasking ticks the one it replaced, unless that face is coming
     tab.click("New fact")
     tab.type("Revealed in", "S1 E3 · Part 3")
     if is_ada_again { tab.type("Unmasked as", "Ada") }
-    tab.click("S1 E2 It's Ben.")
-    expect tab.is_checked("S1 E1 It's Ada.") == not is_ada_again
+    tab.click("S1 E2 Shadow is really Ben: “It's Ben.”")
+    expect tab.is_checked("S1 E1 Shadow is really Ada: “It's Ada.”") == not is_ada_again
   })
 }
 
@@ -282,7 +324,9 @@ test "ticking a belief ticks its repeats and all behind it, so no late episode b
     tab.click("New fact")
     tab.type("About", "Shadow")
     tab.type("What we learn", "Is three raccoons.")
-    tab.click(each("S1 E3 It's Ada.", "S1 E4 Still Ada."))
+    tab.click(
+      each("S1 E3 Shadow is really Ada: “It's Ada.”", "S1 E4 Shadow is really Ada: “Still Ada.”")
+    )
     tab.click("Add fact")
     for id in ids.reversed() {
       writer.send(Server.checklist.set_all_seen(ids, false))
@@ -304,14 +348,17 @@ test "the form doesn't tick an unmasking that was stated afresh later, but a wri
     tab.type("About", "Shadow")
     tab.type("What we learn", "Had a double.")
     tab.click("S1 E2 Isn't Ada.")
-    expect not tab.is_checked("S1 E1 It's Ada.")
+    expect not tab.is_checked("S1 E1 Shadow is really Ada: “It's Ada.”")
+    expect tab.count(css(".replaced")) == 0
     tab.click("Add fact")
     expect tab.texts(css(".threads small")) == ["Disproves “Isn't Ada.” (S1 E2)"]
     expect show.guide_after([1, 2, 3, 4]) == ["Ada+Shadow: E3, E4, ~E1 by E2, ~E2 by E4"]
 
     tab.click("Edit: Had a double.")
-    tab.click("S1 E1 It's Ada.")
-    expect not tab.is_checked("S1 E3 Ada after all.")
+    tab.click("S1 E1 Shadow is really Ada: “It's Ada.”")
+    expect not tab.is_checked("S1 E3 Shadow is really Ada: “Ada after all.”")
+    expect tab.texts(css(".replaced li"))
+      == ["S1 E1 Shadow is really Ada: “It's Ada.”", "S1 E3 Shadow is really Ada: “Ada after all.”"]
     tab.click("Save")
     expect show.guide_after([1, 2, 3, 4])
       == ["Ada: ~E1 by E2 E4, ~E3 by E4", "Shadow: E4, ~E1 by E2 E4, ~E2 by E4, ~E3 by E4"]

@@ -72,19 +72,20 @@ view Beliefs(edit draft: Draft<FactDetails>, fact_id: Text?, story_order: List<T
   live earlier_ids = @earlier.map(it => it.id)
   live offered = @known.filter(it => @earlier_ids.has(it.id) or @ticked.has(it.id))
   live strays = @ticked.filter(id => not @known.any(it => it.id == id))
+  live twist = Twist { about_id: @character_id, face_id: @face_id, ticked: @ticked }
+  live replaced = Twist { ..@twist, ticked: [] }.unmaskings_crossed_out(@earlier)
+  live replaced_ids = Set.of(@replaced.map(it => it.id))
 
   // What the belief repeats or had replaced is usually false too, and a viewer may see only that.
   fn tick_chain(belief: Fact) {
     ids = @draft.disproves.value() else []
     at = @earlier.find_where(it => it.id == belief.id) else return
-    twist = Twist { about_id: @character_id, face_id: @face_id, ticked: ids + [belief.id] }
-    chain = twist.overturned(@earlier, disproofs.against_each(@earlier), [at])
+    with_belief = Twist { ..@twist, ticked: ids + [belief.id] }
+    chain = with_belief.overturned(@earlier, disproofs.against_each(@earlier), [at])
     @draft.disproves.set(ids + chain.map(it => it.id).filter(id => not ids.has(id)))
   }
 
-  if @face_id is some(face_id) {
-    <Replaced unmaskings={@earlier.filter(it => it.shows_another_face(@character_id, face_id))}/>
-  }
+  <CrossedOut reason="A mask has one face" unmaskings={@replaced}/>
   if not @offered.is_empty() {
     <fieldset name="disproves" class="beliefs">
       <legend>"Does it disprove an earlier belief?"</legend>
@@ -96,11 +97,15 @@ view Beliefs(edit draft: Draft<FactDetails>, fact_id: Text?, story_order: List<T
             checked={edit @draft.disproves}
             on.change={if checked { tick_chain(belief) }}
           />
-          <span><span class="episode-code">{belief.episode.code()}</span>" {belief.text}"</span>
+          <span><Quote belief={belief}/></span>
         </label>
       }
     </fieldset>
   }
+  <CrossedOut
+    reason="A tick disproves every earlier unmasking of the same two names"
+    unmaskings={@twist.unmaskings_crossed_out(@earlier).filter(it => not @replaced_ids.has(it.id))}
+  />
   if @arc is not none and not @strays.is_empty() {
     <div class="alert warning">
       <p>"This still disproves a belief that isn't about this character."</p>
@@ -114,24 +119,27 @@ view Beliefs(edit draft: Draft<FactDetails>, fact_id: Text?, story_order: List<T
   }
 }
 
-// These aren't ticked for the writer, since a saved tick would hold both facts in place.
-view Replaced(unmaskings: List<Fact>) {
+// These needn't be ticked, and a saved tick would hold both facts in place.
+view CrossedOut(reason: Str, unmaskings: List<Fact>) {
   if unmaskings.is_empty() { return }
 
   <div class="alert replaced" role="status">
     <div>
-      <p>"A mask has one face, so this will cross out:"</p>
+      <p>"{reason}, so this will cross out:"</p>
       <ul>
-        for belief in unmaskings {
-          face = belief.really else continue
-          <li>
-            <span class="episode-code">{belief.episode.code()}</span>
-            " {belief.about.name} is really {face.name}: “{belief.text}”"
-          </li>
-        }
+        for belief in unmaskings { <li><Quote belief={belief}/></li> }
       </ul>
     </div>
   </div>
+}
+
+view Quote(belief: Fact) {
+  <span class="episode-code">{belief.episode.code()}</span>
+  if belief.really is some(face) {
+    " {belief.about.name} is really {face.name}: “{belief.text}”"
+  } else {
+    " {belief.text}"
+  }
 }
 
 // The facts in `arc` that would come before this one. A fact that's new to an episode

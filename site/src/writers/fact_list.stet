@@ -2,6 +2,7 @@
 import calls
 import icons { Icon }
 import widgets/dialog
+import /share/story { Fact }
 import /src/facts
 import /src/threads { Thread }
 import ../portrait { Portrait }
@@ -67,7 +68,7 @@ view FactRow(thread: Thread, shows_episode: Bool) {
 
 view Ties(thread: Thread) {
   for belief in thread.disproves {
-    <small><Icon name={icons.eraser}/>"Disproves “{belief.text}” ({belief.episode.code()})"</small>
+    <small><Icon name={icons.eraser}/>"Disproves {quoted(belief)}"</small>
   }
   for correction in thread.disproved_by {
     <small class="danger">
@@ -77,7 +78,12 @@ view Ties(thread: Thread) {
   for belief in thread.loose_ends {
     <small class="warning">
       <Icon name={icons.triangle_alert}/>
-      "Viewers who skip ahead to this will still believe “{belief.text}” ({belief.episode.code()})"
+      "Viewers who skip ahead to this will still believe {quoted(belief)}"
     </small>
   }
+}
+
+fn quoted(belief: Fact) -> Text {
+  face = belief.really else return "“{belief.text}” ({belief.episode.code()})"
+  "“{belief.text}” ({belief.episode.code()}, {belief.about.name} unmasked as {face.name})"
 }
