@@ -3,6 +3,7 @@ import server/scenarios
 import ./account { signed_in }
 import ./episodes { add_episode }
 import ./main { play }
+import ./sample
 
 with scenarios
 
@@ -40,5 +41,40 @@ test "a deleted episode leaves every order, and nothing can be moved next to it"
     expect writer.send(Server.orders.move(peru, first, second)) fails e
       and e.message.contains("have changed")
     expect writer.send(Server.orders.list())[0].episodes.map(it => it.id) == [first]
+  })
+}
+
+test "an order can't be given another's name, and the name's field says so" with test_tabs {
+  play(() => {
+    writer = signed_in("admin")
+    for name in ["Japan", "Brazil"] { writer.send(Server.orders.add(name)) }
+    taken = "Another airing order already has that name."
+    tab = writer.open_tab("/writers/orders")
+    tab.type("Country or channel", " japan ")
+    tab.click("Add order")
+    expect tab.has_text(css("header form"), taken)
+    expect tab.attribute("Country or channel", "aria-invalid") == "true"
+
+    tab.click("Rename Brazil")
+    tab.type("Name", "JAPAN")
+    tab.click("Save")
+    expect tab.has_text(css(".lineups form"), taken)
+    expect tab.attribute("Name", "aria-invalid") == "true"
+    tab.click("Cancel")
+
+    tab.click("Rename Japan")
+    tab.type("Name", "JAPAN")
+    tab.click("Save")
+    expect tab.texts(css(".lineups h2")) == ["Brazil", "JAPAN"]
+  })
+}
+
+test "the sample leaves out an order whose name a writer has already used" {
+  play(() => {
+    writer = signed_in("admin")
+    writer.send(Server.orders.add("japan"))
+    writer.send(Server.sample.load())
+    expect writer.send(Server.orders.list()).map(it => Text(it.order.name))
+      == ["Brazil", "Finland", "japan"]
   })
 }
