@@ -5,6 +5,7 @@ part proofs/state
 
 import codec
 import sha256
+import unicode
 import server/members
 import server/private_rows { Private }
 import server/saved_state
@@ -92,6 +93,18 @@ pub State is saved_state.Stored {
       or (after.has_same_story(before) and orders.all_changes(before.orders, (_, _, _) => false))
     kept_story = tx.keeps_rule("only writers change the story or how it airs", by_writer)
     proved require kept_story
+
+    // This isn't an invariant, since a show may have been saved with two alike.
+    has_own_name = orders.all_new_values(
+      before.orders,
+      it => it.name,
+      name => {
+        name_key = unicode.name_key(name)
+        orders.all().values().count(it => unicode.name_key(it.name) == name_key) == 1
+      },
+    )
+
+    tx.guard_rule("no airing order is given another's name", has_own_name)
 
     if not tx.skips_proof {
       proved require if before.is_valid() { after.is_valid() }

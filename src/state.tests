@@ -12,6 +12,7 @@ fn sample_state() -> State {
   sample.episodes.insert("pilot", pilot)
   sample.episodes.insert("finale", SavedEpisode { ..pilot, number: 9 })
   for id in ["pip", "comet"] { sample.characters.insert(id, pip) }
+  for id in ["old", "twin"] { sample.orders.insert(id, SavedOrder { name: "Japan" }) }
   write(edit sample, "pilot", [belief])
   write(edit sample, "finale", [twist])
   sample
@@ -83,6 +84,18 @@ test "a fact only disproves an earlier belief about the same character" {
     ..pilot,
     season: 2,
   }))
+}
+
+test "no airing order is given another's name, but two that were saved alike can be changed" {
+  japan = SavedOrder { name: "Japan" }
+  expect not is_allowed("wren", :writer, db => db.orders.put(each("new", "twin"), SavedOrder {
+    name: " JAPAN",
+  }))
+
+  expect is_allowed("wren", :writer, db => db.orders.put("twin", SavedOrder { name: "Japan 2" }))
+  expect is_allowed("wren", :writer, db => db.orders.remove("twin"))
+  arranged = SavedOrder { ..japan, episode_ids: ["finale"] }
+  expect is_allowed("wren", :writer, db => db.orders.put("twin", arranged))
 }
 
 test "only its viewer changes a checklist" {
