@@ -89,5 +89,9 @@ pub fn Fact.details(self) -> FactDetails {
 pub type OrderName = Text
   where not it.is_blank() and it.char_count() <= 40, "Enter a name of up to 40 characters."
 
+pub data OrderDetails { name: OrderName }
+
 // An airing order, which is named for a country or a channel.
 pub data Order { key id: Text, name: OrderName }
+
+pub fn Order.details(self) -> OrderDetails { OrderDetails { name: @name } }

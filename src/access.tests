@@ -130,7 +130,7 @@ fn set_up_users(name: Str) -> Customer {
     "Unmasked!",
     really_id: character_id,
   )
-  admin.send(Server.orders.add("Peru"))
+  admin.send(Server.orders.add("Order of {name}"))
   order_id = copy admin.send(Server.orders.list())[0].order.id
   admin.send(Server.orders.move(order_id, later_id, episode_id))
   user.send(Server.checklist.choose_order(order_id))

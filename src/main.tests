@@ -1,16 +1,17 @@
 // Scenes run the real main on a simulated network, disk and clock. Those in this file are about
 // what happens between people, and when things go wrong.
-import calls { Seen }
+import calls { Edit, Seen }
 import tasks
 import test_tabs { css }
 import server/scenarios { kill, start, wait }
-import /share/story { FactDetails }
+import /share/story { FactDetails, OrderDetails }
 import ./account { joined, signed_in }
 import ./cast { add_character }
 import ./checklist { watch }
 import ./episodes { add_episode }
 import ./facts { add_fact }
 import ./guide
+import ./orders
 import ./people { invited }
 import ./sample { loaded_show }
 import ./sample_show { Beat, Part, airings, beats }
@@ -88,6 +89,27 @@ test "if one writer deletes a belief while another disproves it, just one succee
           admin.post_call(Server.facts.delete(Seen.of(belief)))
         } else {
           wren.post_call(Server.facts.add(twist))
+        }
+      })
+
+      expect replies.map(it => it.status()).sorted() == [200, 400]
+    })
+  })
+}
+
+test "if two writers give two orders one name at once, just one succeeds" with scenarios {
+  set_time_limit(2m)
+  play(() => {
+    (admin, (wren, _)) = (signed_in("admin"), invited("wren", :writer))
+    admin.send(Server.orders.add("Brazil"))
+    brazil = copy admin.send(Server.orders.list())[0].order
+    renaming = Edit.of(brazil.details(), OrderDetails { name: "japan" })
+    simulate(only: [], () => {
+      replies = tasks.map_index(2, i => {
+        if i == 0 {
+          admin.post_call(Server.orders.add("Japan"))
+        } else {
+          wren.post_call(Server.orders.rename(brazil.id, renaming))
         }
       })
 

@@ -1,8 +1,9 @@
 // The orders in which the episodes air around the world. An order only arranges a checklist, and
 // makes no difference to a guide.
 import calls { Edit, Seen }
+import unicode
 import server/backend { Staff, Tx }
-import /share/story { Episode, Order, OrderName }
+import /share/story { Episode, Order, OrderDetails, OrderName }
 import ./access
 import ./state { SavedOrder, State }
 
@@ -13,14 +14,19 @@ export query list(_: Staff, db: State) -> List<Lineup> {
 }
 
 export mutation add(_: Staff, edit db: State, edit tx: Tx, name: OrderName) {
-  db.orders.insert(state.new_id(edit tx), SavedOrder { name })
+  save(edit db, state.new_id(edit tx), SavedOrder { name })
 }
 
-export mutation rename(_: Staff, edit db: State, id: Text, name: Edit<OrderName>) -> OrderName {
+export mutation rename(
+  _: Staff,
+  edit db: State,
+  id: Text,
+  change: Edit<OrderDetails>,
+) -> OrderDetails {
   saved = access.order(db, id)
-  new_name = name.over(saved.name)
-  db.orders.put(id, SavedOrder { ..saved, name: new_name })
-  new_name
+  details = change.over(OrderDetails { name: saved.name })
+  save(edit db, id, SavedOrder { ..saved, name: details.name })
+  details
 }
 
 // Puts an episode just before another, or else last. Since this isn't sent the whole list, two
@@ -37,6 +43,8 @@ export mutation move(_: Staff, edit db: State, id: Text, episode_id: Text, befor
   }
 
   ids.insert(place, moved.id)
+
+  // This doesn't test the name, since a show may have been saved with two alike.
   db.orders.put(id, SavedOrder { ..saved, episode_ids: ids })
 }
 
@@ -44,4 +52,18 @@ export mutation delete(_: Staff, edit db: State, seen: Seen<Order>) {
   id = seen.value.id
   seen.check_unchanged(Order { id, name: access.order(db, id).name })
   db.orders.remove(id)
+}
+
+fn save(edit db: State, id: Str, order: SavedOrder) {
+  if is_name_taken(db, id, order.name) {
+    fail calls.invalid("Another airing order already has that name.", field: "name")
+  }
+
+  db.orders.put(id, order)
+}
+
+// Viewers pick an order by its name, so they couldn't tell two with the same one apart.
+pub fn is_name_taken(db: State, own_id: Str, name: Str) -> Bool {
+  name_key = unicode.name_key(name)
+  access.orders(db).any(it => it.id != own_id and unicode.name_key(it.name) == name_key)
 }

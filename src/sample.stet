@@ -6,6 +6,7 @@ import /share/story { CharacterDetails, EpisodeDetails, FactDetails }
 import ./cast
 import ./episodes
 import ./facts
+import ./orders
 import ./sample_show { Part, Who, airings, beats }
 import ./state { SavedOrder, State }
 
@@ -24,8 +25,9 @@ export mutation load(writer: Staff, edit db: State, edit tx: Tx) {
   for (name, parts) in airings {
     invariant if (old db).is_valid() { db.is_valid() }
 
-    order = SavedOrder { name, episode_ids: parts.map(part => episode_ids[Int(part)]) }
-    db.orders.insert(state.new_id(edit tx), order)
+    id = state.new_id(edit tx)
+    if orders.is_name_taken(db, id, name) { continue }
+    db.orders.insert(id, SavedOrder { name, episode_ids: parts.map(part => episode_ids[Int(part)]) })
   }
 
   character_ids = Who.all.map(who => {

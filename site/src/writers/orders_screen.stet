@@ -109,7 +109,7 @@ view OrderHeading(order: Order) {
 }
 
 view RenameForm(order: Order, on.close) {
-  var draft = Draft.of(order.name)
+  var draft = Draft.of(order.details())
 
   <form
     edits={edit @draft}
@@ -119,7 +119,7 @@ view RenameForm(order: Order, on.close) {
       on.close()
     }
   >
-    <div><input aria-label="Name" value={edit @draft} required autofocus/></div>
+    <div><input aria-label="Name" value={edit @draft.name} required autofocus/></div>
     <FormButtons submit="Save" on.cancel={on.close()}/>
   </form>
 }
