@@ -128,6 +128,8 @@ h1, h2, h3, p { overflow-wrap: anywhere }
 .replaced ul { display: grid; gap: 0.25rem; margin: 0.5rem 0 0; padding: 0; list-style: none; overflow-wrap: anywhere }
 .beliefs label { align-items: baseline; font-weight: 400 }
 
+header .field-error { color: var(--destructive) }
+
 .lineups {
   display: grid;
   grid-template-columns: repeat(auto-fill, minmax(min(20rem, 100%), 1fr));
