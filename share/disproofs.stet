@@ -47,7 +47,7 @@ spec fn join_the_same_two(one: Fact, other: Fact) -> Bool {
 }
 
 // For each disproved belief's id, the positions of the facts that disprove it, in order.
-type Corrections = Map<Text, List<Int>>
+pub type Corrections = Map<Text, List<Int>>
 
 // A correction counts even if it's disproved in its turn, so that no belief ever comes back.
 pub fn corrections(facts: [Fact]) -> Corrections {
@@ -78,33 +78,54 @@ fn note(edit found: Corrections, id: Str, at: Int) {
   if positions.last() != at { positions.push(at) }
 }
 
-// The positions of the unmaskings, so that no fact has to look through them all.
+// The positions of the unmaskings, so that no fact has to look through them all. Each pair of names
+// has a number, which is quicker to compare.
 data Unmaskings {
-  by_id: Map<Text, List<Int>>,
-  by_mask: Map<Text, List<Int>>,
-  by_pair: Map<(Text, Text), List<Int>>,
+  by_id: Index<Text>,
+  by_mask: Index<Text>,
+  by_pair: Index<Int>,
+  pair_numbers: List<Int?>,
 }
 
 fn Unmaskings.new(facts: [Fact]) -> Unmaskings {
-  var found = Unmaskings { by_id: Map(), by_mask: Map(), by_pair: Map() }
-  for at, fact in facts {
-    pair = fact.pair() else continue
-    found.by_id.get_or_insert(fact.id, []).push(at)
-    found.by_mask.get_or_insert(fact.about.id, []).push(at)
-    found.by_pair.get_or_insert(pair, []).push(at)
+  pairs = Set.of(facts.filter_map(it => it.pair()))
+  pair_numbers: List<Int?> = facts.map(it => Int(try pairs.position(try it.pair())))
+  Unmaskings {
+    by_id: index_of(facts.map(it => if it.really is none { none } else { some(it.id) })),
+    by_mask: index_of(facts.map(it => if it.really is none { none } else { some(it.about.id) })),
+    by_pair: index_of(pair_numbers),
+    pair_numbers,
   }
-
-  found
 }
 
 // The positions of the unmaskings that the fact at `at` ticks or replaces, and of their repeats.
 fn Unmaskings.disproved_by(self, facts: [Fact], at: Int) -> List<Int> {
   fact = facts[at]
-  var suspects = fact.disproves.flat_map(id => @by_id.get(id) else [])
-  if fact.really is not none { suspects.extend(@by_mask.get(fact.about.id) else []) }
-  corrected = suspects.filter(i => i < at and fact.corrects(facts[i]))
-  pairs = Set.of(corrected.filter_map(i => facts[i].pair()))
-  pairs.keys().flat_map(pair => @by_pair.get(pair) else []).filter(i => i < at)
+  ticked = look_up(@by_id, fact.disproves)
+  same_mask = if fact.really is none { [] } else { look_up(@by_mask, [fact.about.id]) }
+  corrected = (ticked + same_mask).filter(i => i < at and fact.corrects(facts[i]))
+  pairs = Set.of(corrected.filter_map(i => @pair_numbers[i]))
+  look_up(@by_pair, pairs.keys()).filter(i => i < at)
+}
+
+type Index<K> = Map<K, List<Int>>
+
+fn index_of<K: Key + Copy>(keys: [K?]) -> Index<K> {
+  var index = Index<K>()
+  for at, it in keys {
+    if it is some(key) { index.get_or_insert(key, []).push(at) }
+  }
+
+  index
+}
+
+fn look_up<K: Key>(index: Index<K>, keys: [K]) -> List<Int> {
+  var found = List<Int>()
+  for key in keys {
+    if index.get(key) is some(positions) { found.extend(positions) }
+  }
+
+  found
 }
 
 spec fn disproves(facts: [Fact], at: Int, id: Text) -> Bool {

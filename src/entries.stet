@@ -2,7 +2,7 @@
 // store, so an entry depends on those facts alone.
 part proofs/entries
 
-import /share/disproofs { corrections, is_disproved }
+import /share/disproofs { Corrections, corrections, is_disproved }
 import /share/story { Character, Episode, Fact }
 import ./identities { Identities, have_one_face, is_unmasked, never_cross }
 import ./learned { Learned, Names }
@@ -34,7 +34,11 @@ pub fn Knowledge.new(facts: [Fact]) -> Knowledge {
   claim result.facts == learned_from(facts).standing.map(line_for)
   claim result.crossed_out.map(it => it.belief) == learned_from(facts).disproved.map(line_for)
 
-  Knowledge { facts: still_standing(facts).map(it => Line(it)), crossed_out: cross_out(facts) }
+  disproved = corrections(facts)
+  Knowledge {
+    facts: still_standing(facts, disproved).map(it => Line(it)),
+    crossed_out: cross_out(facts, disproved),
+  }
 }
 
 pub data Entry { lead: Character, aliases: List<Character>, known: Knowledge }
@@ -54,7 +58,7 @@ pub fn build(facts: [Fact]) -> List<Entry> {
   claim is_guide_to(result, learned_from(facts))
 
   known = Knowledge(facts)
-  who = identities.revealed_by(still_standing(facts))
+  who = identities.revealed_by(still_standing(facts, corrections(facts)))
   cast = everyone_named(facts)
   guide = group(cast, who, known)
 
@@ -114,18 +118,20 @@ fn group(cast: [Character], who: Identities, known: Knowledge) -> List<Entry> {
   guide
 }
 
-fn still_standing(facts: [Fact]) -> List<Fact> {
+fn still_standing(facts: [Fact], disproved: Corrections) -> List<Fact> {
+  proved require every id: Text { disproved.has(id) == is_disproved(facts, id) }
+
   claim result == facts.filter(it => not is_disproved(facts, it.id))
   claim have_one_face(result)
 
-  disproved = corrections(facts)
   facts.filter(it => not disproved.has(it.id))
 }
 
-fn cross_out(facts: [Fact]) -> List<CrossedOut> {
+fn cross_out(facts: [Fact], disproved: Corrections) -> List<CrossedOut> {
+  proved require every id: Text { disproved.has(id) == is_disproved(facts, id) }
+
   claim result.map(it => it.belief) == learned_from(facts).disproved.map(line_for)
 
-  disproved = corrections(facts)
   beliefs = facts.filter(it => disproved.has(it.id))
   prove beliefs == learned_from(facts).disproved
   beliefs.map(it => CrossedOut {
