@@ -1,4 +1,6 @@
 // Which facts disprove which. `facts` is always in the story's order.
+part proofs/disproofs
+
 import ./story { Fact }
 
 pub spec fn is_disproved(facts: [Fact], id: Text) -> Bool {
@@ -19,7 +21,9 @@ pub spec fn is_replaced(facts: [Fact], id: Text) -> Bool {
 // A fact that ticks or replaces an unmasking disproves each earlier one of the same two names.
 pub spec fn falls_as_repeat(facts: [Fact], id: Text) -> Bool {
   any later in 0..facts.size {
-    any repeat in 0..later { facts[repeat].id == id and parts(facts, later, facts[repeat]) }
+    any repeat in 0..later {
+      facts[repeat].id == id and parts(facts, later, facts[repeat])
+    }
   }
 }
 
@@ -60,8 +64,28 @@ pub fn corrections(facts: [Fact]) -> Corrections {
       found.has(id) == any i in 0..at { disproves(facts, i, id) }
     }
 
-    for id in fact.disproves { note(edit found, id, at) }
-    for i in unmaskings.disproved_by(facts, at) { note(edit found, facts[i].id, at) }
+    spec before = found
+    for done, ticked_id in fact.disproves {
+      invariant every id: Text {
+        found.has(id) == (before.has(id) or fact.disproves[..done].has(id))
+      }
+
+      note(edit found, ticked_id, at)
+    }
+
+    spec ticked = found
+    fallen = unmaskings.disproved_by(facts, at)
+    for done, earlier in fallen {
+      invariant every id: Text {
+        found.has(id) == (ticked.has(id) or any i in fallen[..done] { facts[i].id == id })
+      }
+
+      note(edit found, facts[earlier].id, at)
+    }
+
+    prove every id: Text {
+      found.has(id) == (before.has(id) or disproves(facts, at, id))
+    }
   }
 
   found
@@ -88,6 +112,8 @@ data Unmaskings {
 }
 
 fn Unmaskings.new(facts: [Fact]) -> Unmaskings {
+  claim result.hold(facts)
+
   pairs = Set.of(facts.filter_map(it => it.pair()))
   pair_numbers: List<Int?> = facts.map(it => Int(try pairs.position(try it.pair())))
   Unmaskings {
@@ -100,19 +126,64 @@ fn Unmaskings.new(facts: [Fact]) -> Unmaskings {
 
 // The positions of the unmaskings that the fact at `at` ticks or replaces, and of their repeats.
 fn Unmaskings.disproved_by(self, facts: [Fact], at: Int) -> List<Int> {
+  proved require @hold(facts) and 0 <= at < facts.size
+
+  claim every i: Int {
+    result.has(i) == (0 <= i < at and parts(facts, at, facts[i]))
+  }
+
   fact = facts[at]
   ticked = look_up(@by_id, fact.disproves)
   same_mask = if fact.really is none { [] } else { look_up(@by_mask, [fact.about.id]) }
   corrected = (ticked + same_mask).filter(i => i < at and fact.corrects(facts[i]))
-  pairs = Set.of(corrected.filter_map(i => @pair_numbers[i]))
-  look_up(@by_pair, pairs.keys()).filter(i => i < at)
+  pairs = Set.of(corrected.filter_map(i => @pair_numbers[i])).keys()
+  repeats = look_up(@by_pair, pairs)
+
+  // To share a number with a corrected unmasking is to share its two names.
+  prove every i in 0..at {
+    corrected.has(i) == (facts[i].really is not none and fact.corrects(facts[i]))
+  }
+
+  prove every i in corrected {
+    if @pair_numbers[i] is some(number) { pairs.has(number) }
+  }
+
+  prove every number in pairs {
+    any i in corrected { @pair_numbers[i] == some(number) }
+  }
+
+  prove every j in 0..at {
+    repeats.has(j) == (@pair_numbers[j] is some(number) and pairs.has(number))
+  }
+
+  prove every j in 0..at {
+    if repeats.has(j) { parts(facts, at, facts[j]) }
+  }
+
+  prove every j in 0..at {
+    if parts(facts, at, facts[j]) { repeats.has(j) }
+  }
+
+  repeats.filter(i => i < at)
 }
 
 type Index<K> = Map<K, List<Int>>
 
 fn index_of<K: Key + Copy>(keys: [K?]) -> Index<K> {
+  claim every key: K {
+    every i: Int {
+      is_filed(result, key, i) == (0 <= i < keys.size and keys[i] == some(key))
+    }
+  }
+
   var index = Index<K>()
   for at, it in keys {
+    invariant every key: K {
+      every i: Int {
+        is_filed(index, key, i) == (0 <= i < at and keys[i] == some(key))
+      }
+    }
+
     if it is some(key) { index.get_or_insert(key, []).push(at) }
   }
 
@@ -120,16 +191,18 @@ fn index_of<K: Key + Copy>(keys: [K?]) -> Index<K> {
 }
 
 fn look_up<K: Key>(index: Index<K>, keys: [K]) -> List<Int> {
+  claim every i: Int {
+    result.has(i) == any key in keys { is_filed(index, key, i) }
+  }
+
   var found = List<Int>()
-  for key in keys {
+  for done, key in keys {
+    invariant every i: Int {
+      found.has(i) == any it in keys[..done] { is_filed(index, it, i) }
+    }
+
     if index.get(key) is some(positions) { found.extend(positions) }
   }
 
   found
-}
-
-spec fn disproves(facts: [Fact], at: Int, id: Text) -> Bool {
-  facts.get(at) is some(fact)
-    and (fact.disproves.has(id)
-      or any i in 0..at { facts[i].id == id and parts(facts, at, facts[i]) })
 }

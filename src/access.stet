@@ -8,16 +8,17 @@ import server/backend { Staff, User }
 import server/private_rows
 import server/store
 import ./state { Checklist, SavedCharacter, SavedEpisode, SavedOrder, State }
-import /share/disproofs { is_disproved, is_replaced }
+import /share/disproofs { falls_as_repeat, is_disproved, is_replaced }
 import /share/story { Character, Episode, Fact, Order }
 import ./chapters {
-  Chapter, are_numbered_apart, flattened, has_each_fact, in_story_order, keeps_every_order,
-  keeps_order, makes_up_no_order,
+  Chapter, are_numbered_apart, falls_as_repeat_in, falls_with, flattened, has_each_fact,
+  in_story_order, keeps_every_order, keeps_order, makes_up_no_order,
 }
 import ./continuity { SavedFact }
 import ./seen {
-  fact_for, has_seen_disproved, has_seen_replaced, is_replaced_within, knows_is_false,
-  saved_chapter, saved_checklist, saved_facts,
+  fact_for, falls_as_repeat_within, has_seen_disproved, has_seen_repeat_disproved,
+  has_seen_replaced, is_replaced_within, knows_is_false, saved_chapter, saved_checklist,
+  saved_facts,
 }
 
 // ## Checklists
@@ -104,6 +105,10 @@ pub fn known_facts(db: State, user: User) -> List<Fact> {
     if has_seen_replaced(db, user.id, id) { is_replaced(result, id) }
   }
 
+  claim every id: Text {
+    if has_seen_repeat_disproved(db, user.id, id) { falls_as_repeat(result, id) }
+  }
+
   // Nothing is left out or added, and nothing else is disproved.
   claim is_permutation(result, saved_facts(db, saved_checklist(db, user.id).seen.keys()))
   claim if db.has_unique_numbers() {
@@ -172,6 +177,16 @@ fn facts_from(db: State, episode_ids: [Text]) -> List<Fact> {
     }
   }
 
+  claim every id: Text {
+    if falls_as_repeat_within(db, episode_ids, id) { falls_as_repeat(result, id) }
+  }
+
+  claim if db.has_unique_numbers() and has_no_repeats(episode_ids) {
+    every id: Text {
+      if falls_as_repeat(result, id) { falls_as_repeat_within(db, episode_ids, id) }
+    }
+  }
+
   claim are_read_from(db, episode_ids, result)
 
   found = episode_ids.map(id => chapter(db, id))
@@ -183,6 +198,8 @@ fn facts_from(db: State, episode_ids: [Text]) -> List<Fact> {
   proof has_the_saved_ticks(db, episode_ids, found, told, facts)
   proof keeps_replacements(db, episode_ids, found, told, facts)
   proof adds_no_replacement(db, episode_ids, found, told, facts)
+  proof keeps_fallen_repeats(db, episode_ids, found, told, facts)
+  proof adds_no_fallen_repeat(db, episode_ids, found, told, facts)
   facts
 }
 

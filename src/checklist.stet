@@ -3,7 +3,7 @@ import server/backend { User }
 import server/private_rows { Private }
 import /share/story { Episode, Order }
 import ./access
-import ./seen { has_ticked, saved_checklist }
+import ./seen { has_ticked, knows_is_false, saved_checklist }
 import ./state { Checklist, State }
 
 pub data Item { episode: Episode, is_seen: Bool }
@@ -68,6 +68,13 @@ export mutation set_all_seen(user: User, edit db: State, episode_ids: List<Text>
   claim succeeds == (not is_seen or every id in episode_ids { db.episodes.has(id) })
   claim if succeeds { sets_only(old db, db, user.id, episode_ids, is_seen) }
 
+  // Whatever has been crossed out stays so, whatever is watched next.
+  claim if succeeds and is_seen {
+    every id: Text {
+      if knows_is_false(old db, user.id, id) { knows_is_false(db, user.id, id) }
+    }
+  }
+
   var own = access.checklist(db, user)
   for done, id in episode_ids {
     invariant every other: Text {
@@ -78,7 +85,9 @@ export mutation set_all_seen(user: User, edit db: State, episode_ids: List<Text>
     if is_seen { own.seen.add(access.episode(db, id).id) } else { own.seen.swap_remove(id) }
   }
 
+  spec before = db
   save(edit db, user, own)
+  proof seen.watching_more(before, db, user.id)
 }
 
 fn save(edit db: State, user: User, own: Checklist) {

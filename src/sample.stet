@@ -27,7 +27,10 @@ export mutation load(writer: Staff, edit db: State, edit tx: Tx) {
 
     id = state.new_id(edit tx)
     if orders.is_name_taken(db, id, name) { continue }
-    db.orders.insert(id, SavedOrder { name, episode_ids: parts.map(part => episode_ids[Int(part)]) })
+    db.orders.insert(id, SavedOrder {
+      name,
+      episode_ids: parts.map(part => episode_ids[Int(part)]),
+    })
   }
 
   character_ids = Who.all.map(who => {

@@ -1,5 +1,7 @@
 // What a viewer has seen, for claims to speak of. This goes by the saved rows, and calls none of
 // the code that it judges.
+part proofs/seen
+
 import server/private_rows
 import /share/look { plain_look }
 import /share/story { Character, Episode, Fact }

@@ -120,3 +120,69 @@ proof fn adds_no_replacement(
       and facts[i].really?.id == told[i].1.really_id
   }
 }
+
+spec fn falls_as_told(told: [(Episode, SavedFact)], id: Text) -> Bool {
+  any later in 0..told.size {
+    any repeat in 0..later {
+      any belief in 0..later {
+        told[repeat].1.id == id and falls_with(told[repeat].1, told[belief].1, told[later].1)
+      }
+    }
+  }
+}
+
+proof fn repeats_fall_alike(db: State, told: [(Episode, SavedFact)], facts: [Fact]) {
+  require facts == told.map(pair => fact_for(db, pair.0, pair.1))
+
+  claim every id: Text { falls_as_repeat(facts, id) == falls_as_told(told, id) }
+
+  prove every i in 0..told.size {
+    facts[i].id == told[i].1.id
+      and facts[i].about.id == told[i].1.character_id
+      and facts[i].really?.id == told[i].1.really_id
+      and facts[i].disproves == told[i].1.disproves
+  }
+}
+
+proof fn keeps_fallen_repeats(
+  db: State,
+  ids: [Text],
+  found: [Chapter?],
+  told: [(Episode, SavedFact)],
+  facts: [Fact],
+) {
+  require were_read(db, ids, found, told, facts) and keeps_every_order(told, found)
+
+  claim every id: Text {
+    if falls_as_repeat_within(db, ids, id) { falls_as_repeat(facts, id) }
+  }
+
+  repeats_fall_alike(db, told, facts)
+  prove every id: Text {
+    if falls_as_repeat_in(found, id) { falls_as_told(told, id) }
+  }
+}
+
+proof fn adds_no_fallen_repeat(
+  db: State,
+  ids: [Text],
+  found: [Chapter?],
+  told: [(Episode, SavedFact)],
+  facts: [Fact],
+) {
+  require were_read(db, ids, found, told, facts)
+  require if are_numbered_apart(found) { makes_up_no_order(told, found) }
+
+  claim if db.has_unique_numbers() and has_no_repeats(ids) {
+    every id: Text {
+      if falls_as_repeat(facts, id) { falls_as_repeat_within(db, ids, id) }
+    }
+  }
+
+  if not (db.has_unique_numbers() and has_no_repeats(ids)) { return }
+  prove are_numbered_apart(found)
+  repeats_fall_alike(db, told, facts)
+  prove every id: Text {
+    if falls_as_told(told, id) { falls_as_repeat_in(found, id) }
+  }
+}
