@@ -68,6 +68,7 @@ def check(client):
     print(f"A search took {(time.monotonic() - began) * 1000:.0f} ms.")
     assert [card["lead"]["name"] for card in found] == ["Cat 0"]
     check_weekly_unmasking(client, episodes, cast)
+    check_weekly_repeat(client, episodes)
 
 
 def check_weekly_unmasking(client, episodes, cast):
@@ -86,6 +87,31 @@ def check_weekly_unmasking(client, episodes, cast):
     assert [it["name"] for it in [entry["lead"], *entry["aliases"]]] == ["Cat 98", "Phantom", "Cat 99"]
     assert (len(entry["known"]["facts"]), len(entry["known"]["crossed_out"])) == (28 + 1, 2 + 299)
     assert len(client.call("facts/about", character_id=mask)[-1]["disproves"]) == 298
+
+
+def check_weekly_repeat(client, episodes):
+    """Every episode repeats one unmasking, each way round in turn, and the last ticks just one."""
+    names = [client.call("cast/add", details={"name": name}) for name in ["Shadow", "Ada"]]
+    repeats = [
+        client.call("facts/add", details={
+            "episode_id": episode,
+            "character_id": names[n % 2],
+            "text": "The hood falls.",
+            "really_id": names[1 - n % 2],
+        })
+        for n, episode in enumerate(episodes)
+    ]
+    client.call("facts/add", details={
+        "episode_id": episodes[-1],
+        "character_id": names[0],
+        "text": "Isn't Ada.",
+        "disproves": [repeats[150]],
+    })
+    entry = client.call("guide/entry", character_id=names[0])
+    assert entry["aliases"] == []
+    assert (len(entry["known"]["facts"]), len(entry["known"]["crossed_out"])) == (1, 300)
+    twist = client.call("facts/about", character_id=names[0])[-1]
+    assert (len(twist["disproves"]), len(twist["loose_ends"])) == (300, 299)
 
 
 def free_port():
