@@ -43,6 +43,7 @@ pub fn Twist.overturned(
       if i >= end { break }
       if has_fallen[i] { continue }
 
+      // The twist doesn't overturn a face that it brings back, unless the belief has that ticked.
       was_disproved =
         against[i].has(at) and (belief.disproves.has(other.id) or not @brings_back(other))
       if was_disproved or joins(other, belief.about.id, belief.really?.id) {
