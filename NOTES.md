@@ -1,16 +1,23 @@
 # Notes
 
 ## Open questions
-1. **Should the lists warn of a fresh unmasking that a writer has chosen to cross out?** Say E1 unmasks Shadow as Ada, E2 disproves that, E3 states it afresh, and a fact in E4 ticks E1's. The form says that E3's will be crossed out too, and doesn't tick it. A viewer who skips E1 still keeps E3's, so the lists warn of it until it's ticked as well. The alternative is to warn only of repeats.
+1. **Should moving a draft count as rearranging an airing order?** It does, since drafts are arranged under the same rules. The move changes no checklist. But an episode that's added afterward goes at the order's end, as it would after any move, and not at its place in the story.
 
 ## Rules that must always hold
 Who may see and do what:
 - A **visitor** can only join or sign in.
-- A **viewer** sees the list of episodes, the airing orders, their own checklist and their own guide. Anyone who joins is a viewer.
-- A **writer** also sees the whole story. Only writers change episodes, characters, facts and airing orders.
+- A **viewer** sees the list of episodes that are out, the airing orders, their own checklist and their own guide. Anyone who joins is a viewer.
+- A **writer** also sees the whole story. Only writers change episodes, premieres, characters, facts, airing orders and air dates.
 - An **admin** is a writer who also manages accounts. Nobody else sees an email address or gives a role.
 - Nobody sees or changes my checklist but me, not even an admin.
 - Checking episodes off, unchecking them or choosing an order leaves my other ticks as they were.
+
+Drafts and air dates:
+- Outside the writers' room, nothing that I'm sent depends on a draft that I haven't checked off, not even on whether it exists. That goes for a writer too, and for lists, counts and refusals.
+- No premiere, withdrawal or air date changes my ticks, entries, searches or recaps.
+- An air date never lets a draft out, or hints at one.
+- Writers never learn whether anyone has kept a withdrawn episode.
+- "Seen all up to here" never checks off an episode that hasn't aired in my order.
 
 What my guide shows:
 - No entry or search result depends on an episode that I haven't checked off.
@@ -31,7 +38,17 @@ What writers may save:
 
 ## Other rules
 - The story's order is by season, then number, then the order in which an episode's facts were written.
-- Every episode's number and title is on every checklist. Entries and searches never use the title of one that isn't checked off.
+- An episode is out from its premiere, by the server's clock. Before that, or with no premiere, it's a draft. A new one has none unless its writer gives one, and episodes may come out in any order.
+- The sample's episodes, and those that were saved before there were premieres, are out with no date. They can be withdrawn like any other.
+- Clearing or postponing a premiere that has passed withdraws the episode. Whoever has checked it off keeps it, with any later edits, until they uncheck it. They aren't told that it was withdrawn.
+- The page asks before a change releases or withdraws an episode at once, or moves a fact from a draft into an episode that's out. Adding an episode with a premiere that has passed counts as releasing it. The server decides when to ask, and saves nothing until the writer has agreed.
+- In the writers' room, drafts are marked, and are edited and arranged like any episode. The preview steps through them whatever the air dates, and says when it includes one.
+- Times are entered and shown in the reader's own time zone, which each form names.
+- In each airing order, an episode airs with its premiere, at a time of its own, or isn't scheduled. That stays with it through any move or renaming. The story's order has no air dates.
+- Setting an air date for "all below it" covers the episodes that the writer's list showed, drafts included. One that's added later airs with its premiere.
+- An episode that's out, but hasn't aired in my order and isn't checked off, is listed under "Not on here yet", in the order's sequence, with any air date and with its title folded away. It's never up next, and isn't in my total. I can check it off by itself, and it then takes its usual place.
+- My checklist says that I'm caught up once I've seen everything on it outside "Not on here yet".
+- The number and title of every episode that's out is on every checklist. Entries and searches never use the title of one that isn't checked off.
 - I meet a character, with their name and portrait, once I've checked off an episode that has a fact about them.
 - A joined entry goes by the name of the one behind the mask, and either name's address opens it.
 - An unmasking can be disproved too. The entries then come apart, and both show it crossed out.
@@ -42,7 +59,7 @@ What writers may save:
 - A skipped correction crosses out nothing. If C disproves B and B disproved A, a viewer who skipped B has A crossed out only if C disproves it too. The form ticks A along with B, however long the chain is, and the writers' lists warn if it's left out, unless C brings back the face that B replaced. They don't warn if A's own episode or C's disproves it anyway.
 - A belief that was right after all stays crossed out, and the twist states it afresh.
 - Unchecking an episode takes back its disproofs.
-- Two unmaskings of the same two names, either way round, are repeats unless the first was disproved in between, and then the second is fresh. The form ticks repeats together. The lists warn of any unmasking that a fact crosses out, if a viewer who skips the ticked or replaced one would keep it.
+- Two unmaskings of the same two names, either way round, are repeats unless the first was disproved in between, and then the second is fresh. The form ticks repeats together. The lists warn of any unmasking that a fact crosses out, if a viewer who skips the ticked or replaced one would keep it. That goes for a fresh one too.
 - The form doesn't tick by itself, and the lists don't warn of, an unmasking whose tick would cross out a fresh one that the fact otherwise leaves alone. A writer may still tick it. A fact doesn't leave one alone if it crosses that out anyway, or if that's in the chain behind a belief that it ticks.
 - The form lists the unmaskings that a fact will cross out, and the writers' lists show each tie on both facts, however many there are. Wherever either quotes an unmasking, it says who was unmasked as whom.
 - An episode or a character can't be deleted while it has facts, and nor can a belief while a fact has it ticked. The tie to a replaced or repeated unmasking isn't a tick, so it never stops an edit, a move or a deletion.
@@ -51,8 +68,8 @@ What writers may save:
 - Two airing orders that were saved with one name can each still be arranged, renamed apart or deleted.
 - A search finds the entries that have all of its words (up to 20), whatever their case or accents, with matching names first. It finds a disproved belief too, and shows it crossed out.
 - A space or punctuation of any language ends a word in a search. Symbols such as + and emoji don't. In a search with no letter or digit, only a space or an apostrophe does, so "???" can be found.
-- "Seen all up to here" checks off every episode that my list showed down to that one. Its Undo unchecks just those that weren't checked off already.
-- An airing order only arranges the checklist. Once it's been rearranged, a new episode goes at its end.
+- "Seen all up to here" checks off every episode that my list showed down to that one, apart from any that by then hasn't aired in my order. If one has since been withdrawn or deleted, it checks off none. Its Undo unchecks just those that weren't checked off already.
+- An airing order only arranges the checklist, and says what has aired. Once it's been rearranged, a new episode goes at its end.
 - An episode's recap opens once I've checked it off, and crosses out whatever my other episodes disprove.
 - Escape, or a click outside a writer's dialog, asks before it discards a change. Cancel doesn't ask.
 - The sample show only loads while there are no episodes or characters. It leaves out an airing order whose name is taken.
