@@ -9,6 +9,7 @@ import server/private_rows
 import server/store
 import ./state { Checklist, SavedCharacter, SavedEpisode, SavedOrder, State }
 import /share/disproofs { falls_as_repeat, is_disproved, is_replaced }
+import /share/schedule { Premiere }
 import /share/story { Character, Episode, Fact, Order }
 import ./chapters {
   Chapter, are_numbered_apart, falls_as_repeat_in, falls_with, flattened, has_each_fact,
@@ -32,15 +33,29 @@ pub fn checklist(db: State, user: User) -> Checklist {
 
 // ## Episodes
 
-// Every episode, in the story's order. Anyone who is signed in may see these.
-pub fn episodes(db: State) -> List<Episode> {
-  claim every id: Text { result.any(it => it.id == id) == db.episodes.has(id) }
+// Every episode, drafts included, in the story's order.
+pub fn episodes(db: State, _writer: Staff) -> List<Episode> { episodes_where(db, (_, _) => true) }
 
-  db.episodes.all_by(it => it.place).to_list().map(((id, saved)) => shown_episode(id, saved))
+pub fn episode(db: State, _writer: Staff, id: Str) -> Episode {
+  shown_episode(id, saved_episode(db, id))
 }
 
-pub fn episode(db: State, id: Str) -> Episode {
-  shown_episode(id, db.episodes.get(id) else fail calls.not_found("That episode has been removed."))
+pub fn premiere(db: State, _writer: Staff, id: Str) -> Premiere { saved_episode(db, id).premiere }
+
+// The episodes that a viewer may know of, in their airing order. A writer has no more than anyone.
+pub fn listed_episodes(db: State, own: Checklist, now: Moment) -> List<Episode> {
+  listed = episodes_where(db, (id, saved) => is_listed(own, now, id, saved))
+  as_aired(db, own.order_id, listed)
+}
+
+// A draft gets the same refusal as an episode that doesn't exist.
+pub fn check_listed(db: State, own: Checklist, now: Moment, id: Str) {
+  if not is_listed(own, now, id, saved_episode(db, id)) { fail no_such_episode() }
+}
+
+// Whoever checked an episode off before it was withdrawn keeps it.
+fn is_listed(own: Checklist, now: Moment, id: Str, saved: SavedEpisode) -> Bool {
+  saved.premiere.is_out(now) or own.seen.has(id)
 }
 
 pub fn seen_episode(db: State, user: User, id: Str) -> Episode {
@@ -48,16 +63,27 @@ pub fn seen_episode(db: State, user: User, id: Str) -> Episode {
     fail calls.forbidden("No peeking! Check that episode off once you've seen it.")
   }
 
-  episode(db, id)
+  shown_episode(id, saved_episode(db, id))
 }
+
+fn episodes_where(db: State, is_wanted: fn(Text, SavedEpisode) -> Bool) -> List<Episode> {
+  rows = db.episodes.all_by(it => it.place).to_list()
+  rows.filter(row => is_wanted(row.0, row.1)).map(row => shown_episode(row.0, row.1))
+}
+
+fn saved_episode(db: State, id: Str) -> SavedEpisode {
+  db.episodes.get(id) else fail no_such_episode()
+}
+
+fn no_such_episode() -> calls.CallError { calls.not_found("That episode has been removed.") }
 
 fn shown_episode(id: Str, saved: SavedEpisode) -> Episode {
   Episode { id, season: saved.season, number: saved.number, title: saved.title }
 }
 
 // ## Airing orders
-// Anyone who is signed in may see these too.
 
+// Anyone who is signed in may see these.
 pub fn orders(db: State) -> List<Order> {
   all = db.orders.all().map(row => Order { id: row.key(), name: row.value().name })
   all.sorted_by(it => text_search.fold(it.name))
@@ -67,10 +93,14 @@ pub fn order(db: State, id: Str) -> SavedOrder {
   db.orders.get(id) else fail calls.not_found("That airing order has been removed.")
 }
 
+pub fn episodes_as_aired(db: State, writer: Staff, order_id: Str) -> List<Episode> {
+  as_aired(db, order_id, episodes(db, writer))
+}
+
 // Episodes that the order hasn't placed go last. If there's no such order, that's all of them.
-pub fn episodes_as_aired(db: State, order_id: Str) -> List<Episode> {
+fn as_aired(db: State, order_id: Str, in_story: [Episode]) -> List<Episode> {
   placed = Set.of(db.orders.get(order_id)?.episode_ids else [])
-  episodes(db).sorted_by(it => placed.position(it.id) else placed.size)
+  in_story.sorted_by(it => placed.position(it.id) else placed.size)
 }
 
 // ## Characters
@@ -142,7 +172,7 @@ pub fn fact(db: State, writer: Staff, id: Str) -> Fact {
 }
 
 pub fn script(db: State, _writer: Staff, episode_id: Str) -> List<SavedFact> {
-  chapter(db, episode_id)?.facts else fail calls.not_found("That episode has been removed.")
+  chapter(db, episode_id)?.facts else fail no_such_episode()
 }
 
 fn chapter(db: State, id: Str) -> Chapter? {

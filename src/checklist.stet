@@ -1,25 +1,26 @@
 // The episodes that a viewer has checked off.
-import server/backend { User }
+import server/backend { Now, User }
 import server/private_rows { Private }
 import /share/story { Episode, Order }
 import ./access
-import ./seen { has_ticked, knows_is_false, saved_checklist }
+import ./seen { has_ticked, knows_is_false, may_know_of, saved_checklist }
 import ./state { Checklist, State }
 
 pub data Item { episode: Episode, is_seen: Bool }
 pub data MyList { items: List<Item>, orders: List<Order>, order_id: Text }
 
-export query mine(user: User, db: State) -> MyList {
-  // Every episode is listed, and is ticked just if its tick is saved.
+export query mine(user: User, now: Now, db: State) -> MyList {
+  // Every episode that's out or kept is listed, and no other. It's ticked just if its tick is
+  // saved.
   claim succeeds and every id: Text {
-    result.items.any(it => it.episode.id == id) == db.episodes.has(id)
+    result.items.any(it => it.episode.id == id) == may_know_of(db, user.id, now, id)
   }
 
   claim succeeds
     and every it in result.items { it.is_seen == has_ticked(db, user.id, it.episode.id) }
 
   own = access.checklist(db, user)
-  aired = access.episodes_as_aired(db, own.order_id)
+  aired = access.listed_episodes(db, own, now)
   orders = access.orders(db)
   MyList {
     items: aired.map(episode => Item { episode, is_seen: own.seen.has(episode.id) }),
@@ -38,17 +39,22 @@ export mutation choose_order(user: User, edit db: State, order_id: Text) {
 }
 
 // This takes the new value and not a toggle, since the screen may be out of date.
-export mutation set_seen(user: User, edit db: State, episode_id: Text, is_seen: Bool) {
-  claim succeeds == (not is_seen or db.episodes.has(episode_id))
+export mutation set_seen(user: User, now: Now, edit db: State, episode_id: Text, is_seen: Bool) {
+  claim succeeds == (not is_seen or may_know_of(old db, user.id, now, episode_id))
   claim if succeeds { sets_only(old db, db, user.id, [episode_id], is_seen) }
 
-  set_all_seen(user, edit db, [episode_id], is_seen)
+  set_all_seen(user, now, edit db, [episode_id], is_seen)
 }
 
 // Checks off these episodes, and returns those that weren't already, for Undo. The page names each
 // one that it showed, so one that a writer has slipped in since isn't checked off along with them.
-export mutation catch_up(user: User, edit db: State, episode_ids: List<Text>) -> List<Text> {
-  claim succeeds == every id in episode_ids { db.episodes.has(id) }
+export mutation catch_up(
+  user: User,
+  now: Now,
+  edit db: State,
+  episode_ids: List<Text>,
+) -> List<Text> {
+  claim succeeds == every id in episode_ids { may_know_of(old db, user.id, now, id) }
   claim if succeeds { sets_only(old db, db, user.id, episode_ids, true) }
 
   // So unchecking them takes back this call's ticks, and no other.
@@ -60,12 +66,19 @@ export mutation catch_up(user: User, edit db: State, episode_ids: List<Text>) ->
 
   own = access.checklist(db, user)
   new_ids = episode_ids.filter(id => not own.seen.has(id))
-  set_all_seen(user, edit db, episode_ids, true)
+  set_all_seen(user, now, edit db, episode_ids, true)
   new_ids
 }
 
-export mutation set_all_seen(user: User, edit db: State, episode_ids: List<Text>, is_seen: Bool) {
-  claim succeeds == (not is_seen or every id in episode_ids { db.episodes.has(id) })
+export mutation set_all_seen(
+  user: User,
+  now: Now,
+  edit db: State,
+  episode_ids: List<Text>,
+  is_seen: Bool,
+) {
+  claim succeeds
+    == (not is_seen or every id in episode_ids { may_know_of(old db, user.id, now, id) })
   claim if succeeds { sets_only(old db, db, user.id, episode_ids, is_seen) }
 
   // Whatever has been crossed out stays so, whatever is watched next.
@@ -76,13 +89,17 @@ export mutation set_all_seen(user: User, edit db: State, episode_ids: List<Text>
   }
 
   var own = access.checklist(db, user)
+  if is_seen {
+    for id in episode_ids { access.check_listed(db, own, now, id) }
+  }
+
   for done, id in episode_ids {
     invariant every other: Text {
       own.seen.has(other)
         == if episode_ids[..done].has(other) { is_seen } else { has_ticked(db, user.id, other) }
     }
 
-    if is_seen { own.seen.add(access.episode(db, id).id) } else { own.seen.swap_remove(id) }
+    if is_seen { own.seen.add(id) } else { own.seen.swap_remove(id) }
   }
 
   spec before = db

@@ -5,6 +5,7 @@ import server/backend { Staff, Tx }
 import ./access
 import ./continuity { SavedFact }
 import ./state { SavedEpisode, State }
+import /share/schedule { Premiere }
 import /share/story { Episode, EpisodeDetails }
 
 // `position` is the episode's place in the story, which the table sorts by.
@@ -24,7 +25,7 @@ pub EpisodeRow is fields.Fields
 
 export query list(writer: Staff, db: State) -> List<EpisodeRow> {
   var rows = List<EpisodeRow>(), faces = Map<Text, Set<Text>>()
-  for position, episode in access.episodes(db) {
+  for position, episode in access.episodes(db, writer) {
     Episode { id, season, number, title } = episode
     script = access.script(db, writer, id)
     rows.push(EpisodeRow {
@@ -54,27 +55,37 @@ fn count_twists(script: [SavedFact], edit faces: Map<Text, Set<Text>>) -> Int {
   })
 }
 
-export query one(_: Staff, db: State, id: Text) -> Episode { access.episode(db, id) }
+export query one(writer: Staff, db: State, id: Text) -> Episode { access.episode(db, writer, id) }
 
-export mutation add(_: Staff, edit db: State, edit tx: Tx, details: EpisodeDetails) -> Text {
+export mutation add(
+  _: Staff,
+  edit db: State,
+  edit tx: Tx,
+  details: EpisodeDetails,
+  premiere: Premiere = :unset,
+) -> Text {
   claim if succeeds { has_same_facts(old db, db) }
+  claim if succeeds { db.episodes.row(result)?.premiere == premiere }
 
   id = state.new_id(edit tx)
   if db.episodes.has(id) { panic("a new id is never in use") }
-  save(edit db, id, details)
+  save(edit db, id, details, premiere)
   id
 }
 
 export mutation update(
-  _: Staff,
+  writer: Staff,
   edit db: State,
   id: Text,
   change: Edit<EpisodeDetails>,
 ) -> EpisodeDetails {
   claim if succeeds { has_same_facts(old db, db) }
+  claim if succeeds {
+    db.episodes.row(id)?.premiere == (old db).episodes.row(id)?.premiere
+  }
 
-  details = change.over(access.episode(db, id).details())
-  save(edit db, id, details)
+  details = change.over(access.episode(db, writer, id).details())
+  save(edit db, id, details, access.premiere(db, writer, id))
   if not db.has_continuity() {
     fail calls.invalid("That would put a belief after the fact that disproves it.", field: "number")
   }
@@ -86,7 +97,7 @@ export mutation delete(writer: Staff, edit db: State, seen: Seen<Episode>) {
   claim if succeeds { has_same_facts(old db, db) }
 
   id = seen.value.id
-  seen.check_unchanged(access.episode(db, id))
+  seen.check_unchanged(access.episode(db, writer, id))
   if not access.script(db, writer, id).is_empty() {
     fail calls.invalid("This episode still reveals some facts. Move or delete them first.")
   }
@@ -95,14 +106,14 @@ export mutation delete(writer: Staff, edit db: State, seen: Seen<Episode>) {
   db.episodes.remove(id)
 }
 
-fn save(edit db: State, id: Str, details: EpisodeDetails) {
+fn save(edit db: State, id: Str, details: EpisodeDetails, premiere: Premiere) {
   EpisodeDetails { season, number, title } = details
   if db.episodes.find(it => it.place, (season, number)) is some((other_id, other))
       and other_id != id {
     fail calls.invalid("“{other.title}” already has that number.", field: "number")
   }
 
-  db.episodes.put(id, SavedEpisode { season, number, title })
+  db.episodes.put(id, SavedEpisode { season, number, title, premiere })
 }
 
 // If a twist went along with its episode, what it disproved would be true again.

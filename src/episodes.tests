@@ -5,8 +5,14 @@ import ./main { play }
 
 with scenarios
 
-pub fn add_episode(writer: TestClient, number: Int, title: Str, season: Int = 1) -> Text {
-  writer.send(Server.episodes.add(EpisodeDetails { season, number, title }))
+pub fn add_episode(
+  writer: TestClient,
+  number: Int,
+  title: Str,
+  season: Int = 1,
+  premiere: Premiere = :already_out,
+) -> Text {
+  writer.send(Server.episodes.add(EpisodeDetails { season, number, title }, premiere: premiere))
 }
 
 test "only writers add episodes, and no two share a number" {

@@ -9,8 +9,9 @@ import ./state { SavedOrder, State }
 
 pub data Lineup { order: Order, episodes: List<Episode> }
 
-export query list(_: Staff, db: State) -> List<Lineup> {
-  access.orders(db).map(order => Lineup { order, episodes: access.episodes_as_aired(db, order.id) })
+export query list(writer: Staff, db: State) -> List<Lineup> {
+  access.orders(db)
+    .map(order => Lineup { order, episodes: access.episodes_as_aired(db, writer, order.id) })
 }
 
 export mutation add(_: Staff, edit db: State, edit tx: Tx, name: OrderName) {
@@ -31,10 +32,10 @@ export mutation rename(
 
 // Puts an episode just before another, or else last. Since this isn't sent the whole list, two
 // writers' moves are both kept.
-export mutation move(_: Staff, edit db: State, id: Text, episode_id: Text, before_id: Text?) {
+export mutation move(writer: Staff, edit db: State, id: Text, episode_id: Text, before_id: Text?) {
   saved = access.order(db, id)
-  moved = access.episode(db, episode_id)
-  var ids = access.episodes_as_aired(db, id).map(it => it.id).filter(it => it != moved.id)
+  moved = access.episode(db, writer, episode_id)
+  var ids = access.episodes_as_aired(db, writer, id).map(it => it.id).filter(it => it != moved.id)
   place = if before_id is some(next_id) {
     ids.find_where(it => it == next_id)
       else fail calls.invalid("The episodes have changed. Move it again.")

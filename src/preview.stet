@@ -15,7 +15,7 @@ pub data Preview {
 }
 
 export query after(writer: Staff, db: State, order_id: Text, count: Int) -> Preview {
-  aired = access.episodes_as_aired(db, order_id)
+  aired = access.episodes_as_aired(db, writer, order_id)
   watched = aired[..count.clamp(0, aired.size)]
   guide = entries.build(access.previewed_facts(db, writer, watched))
   Preview {

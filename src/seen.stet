@@ -19,6 +19,17 @@ pub spec fn has_ticked(db: State, user_id: Text, episode_id: Text) -> Bool {
   saved_checklist(db, user_id).seen.has(episode_id)
 }
 
+pub spec fn is_out(db: State, now: Moment, episode_id: Text) -> Bool {
+  db.episodes.row(episode_id) is some(row)
+    and (row.premiere is :already_out or (row.premiere is :at(moment) and now >= moment))
+}
+
+// The episode is out, or the viewer has kept it since it was withdrawn.
+pub spec fn may_know_of(db: State, user_id: Text, now: Moment, episode_id: Text) -> Bool {
+  is_out(db, now, episode_id)
+    or (db.episodes.has(episode_id) and has_ticked(db, user_id, episode_id))
+}
+
 // All the facts of the episodes that the viewer has ticked.
 pub spec fn facts_seen_by(db: State, user_id: Text) -> [Fact] {
   saved_facts(db, saved_checklist(db, user_id).seen.keys())

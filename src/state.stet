@@ -13,13 +13,20 @@ import server/store
 import ./continuity { SavedFact }
 import ./roles { Role }
 import /share/look { Look }
+import /share/schedule { Premiere }
 import /share/story { CharacterName, EpisodeNumber, OrderName, Season, Title }
 
 // A form shows the message that follows each `where`.
 pub type UserName = Text
   where not it.is_blank() and it.char_count() <= 100, "Enter a name of up to 100 characters."
 
-pub data SavedEpisode { season: Season, number: EpisodeNumber, title: Title }
+// The default is for rows that were saved before there were premieres. A new row has to name one.
+pub data SavedEpisode {
+  season: Season,
+  number: EpisodeNumber,
+  title: Title,
+  premiere: Premiere = :already_out,
+}
 
 pub data EpisodeIndexes { place: store.Index<(Int, Int)> }
 

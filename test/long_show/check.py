@@ -39,7 +39,11 @@ def write_show(client):
     """Each character gets 15 facts. The last disproves the first, and unmasks every other one."""
     look = {"creature": "cat", "color": "sky", "accessory": "nothing"}
     episodes = [
-        client.call("episodes/add", details={"season": 1, "number": n + 1, "title": f"Part {n}"})
+        client.call(
+            "episodes/add",
+            details={"season": 1, "number": n + 1, "title": f"Part {n}"},
+            premiere="already_out",
+        )
         for n in range(300)
     ]
     cast = [client.call("cast/add", details={"name": f"Cat {n}", "look": look}) for n in range(200)]

@@ -1,0 +1,106 @@
+// Drafts, and how they come out. Most scenes start from the sample, with a finale that's a draft.
+import test_tabs { css }
+import server/scenarios { TestClient, becomes_true, kill, move_clock, start, wait }
+import /share/schedule { Premiere }
+import ./account { joined }
+import ./cast { add_character }
+import ./checklist { watch }
+import ./episodes { add_episode }
+import ./facts { add_fact }
+import ./guide
+import ./main { play }
+import ./sample { Show, loaded_show }
+import ./sample_show { Part }
+
+with scenarios
+
+// Ann has checked off all ten of the sample's episodes, and Bo none. `finale` is the id of S3 E1.
+pub data NextSeason {
+  show: Show,
+  writer: TestClient,
+  ann: TestClient,
+  bo: TestClient,
+  finale: Text,
+}
+
+pub fn NextSeason.new(premiere: Premiere = :unset) -> NextSeason {
+  (show, ann, bo) = (loaded_show(), joined("ann"), joined("bo"))
+  writer = copy show.writer
+  watch(ann, show, Part.all)
+  finale = add_episode(writer, 1, "Rust Never Sleeps", season: 3, premiere: premiere)
+  (terror, granny) = (add_character(writer, "Tin Terror"), show.character(:granny))
+  _ = add_fact(writer, finale, terror, "The visor lifts.", really_id: show.character(:bolt))
+  pirate = writer.send(Server.facts.beliefs(granny)).filter(it => it.text.contains("pirate queen"))
+  _ = add_fact(writer, finale, granny, "Gets seasick.", disproves: pirate.map(it => it.id))
+  NextSeason { show, writer, ann, bo, finale }
+}
+
+pub fn listed_codes(viewer: TestClient) -> List<Text> {
+  viewer.send(Server.checklist.mine()).items.map(it => it.episode.code())
+}
+
+fn replies_about(viewer: TestClient, id: Text) -> List<(Int, Text)> {
+  replies = [
+    viewer.post_call(Server.checklist.set_seen(id, true)),
+    viewer.post_call(Server.checklist.set_all_seen([id], true)),
+    viewer.post_call(Server.checklist.catch_up([id])),
+    viewer.post_call(Server.guide.recap(id)),
+    viewer.post_call(Server.checklist.set_seen(id, false)),
+  ]
+  replies.map(it => (Int(it.status()), Text(it.body)))
+}
+
+fn expect_hidden(viewer: TestClient, id: Text) {
+  expect listed_codes(viewer).size == 10
+  replies = replies_about(viewer, id)
+  expect replies == replies_about(viewer, "made-up")
+  expect replies.map(it => it.0) == [404, 404, 404, 403, 200]
+}
+
+test "outside the writers' room, a draft looks like an episode that doesn't exist" with test_tabs {
+  play(() => {
+    NextSeason { show, writer, ann, bo, finale } = NextSeason()
+    tab = ann.open_tab("/episodes")
+    expect tab.count(css(".checklist li")) == 10 and tab.is_visible("10 of 10 episodes seen")
+    expect not tab.received_text().contains(finale)
+    expect ann.send(Server.guide.search("")).size == 7
+    expect ann.send(Server.guide.search("Terror")).is_empty()
+    for viewer in [ann, bo, writer] { expect_hidden(viewer, finale) }
+
+    both: List<Text> = [show.episode(:blink), finale]
+    expect bo.send(Server.checklist.catch_up(both)) fails e and e.kind is :not_found
+    expect bo.send(Server.checklist.set_all_seen(both, true)) fails e and e.kind is :not_found
+    expect not bo.send(Server.checklist.mine()).items.any(it => it.is_seen)
+  })
+}
+
+test "an open checklist gains an episode at its premiere, even after a stop" with test_tabs {
+  play(() => {
+    NextSeason { ann, .. } = NextSeason(premiere: :at(Clock.now() + 1h))
+    (tab, before) = (ann.open_tab("/episodes"), ann.send(Server.guide.search("")))
+    move_clock(59m)
+    wait(5s)
+    expect tab.is_visible("10 of 10 episodes seen")
+    is_stopped = each(false, true)
+    if is_stopped { kill() }
+    wait(55s)
+    if is_stopped { start([]) }
+    expect becomes_true(
+      if is_stopped { 30s } else { 3s },
+      () => tab.is_visible("10 of 11 episodes seen"),
+    )
+    expect tab.texts(css("li:has(.badge) strong")) == ["Rust Never Sleeps"]
+    expect ann.send(Server.guide.search("")) == before
+
+    wait(1s)
+    tab.click("S3 E1 Rust Never Sleeps")
+    expect card_of(ann, "Bolt") == (["Tin Terror"], 3, 1)
+    expect card_of(ann, "Granny Puddle") == ([], 2, 2)
+  })
+}
+
+// Someone's aliases, and how many of their facts stand and are crossed out.
+pub fn card_of(viewer: TestClient, name: Str) -> (List<Text>, Int, Int) {
+  card = viewer.send(Server.guide.search("")).first_where(it => it.lead.name == name) else never
+  (card.aliases.map(it => Text(it.name)), card.fact_count, card.crossed_out_count)
+}
