@@ -138,7 +138,7 @@ fn set_up_users(name: Str) -> Customer {
   Customer {
     people: [user],
     staff: [copy admin, copy writer],  // They may see every user's data.
-    staff_only: ["people", "episodes", "cast", "facts", "orders", "preview", "sample"].map(
+    staff_only: ["people", "episodes", "cast", "facts", "orders", "premieres", "preview", "sample"].map(
       file => "/_calls/{file}/*"
     ),
     refused: [(signed_out, "/_calls/account/me"), (writer, "/_calls/people/*")],

@@ -4,9 +4,11 @@ import fields
 import server/backend { Staff, Tx }
 import ./access
 import ./continuity { SavedFact }
+import ./seen { is_out }
 import ./state { SavedEpisode, State }
 import /share/schedule { Premiere }
 import /share/story { Episode, EpisodeDetails }
+import /share/warnings { Warning }
 
 // `position` is the episode's place in the story, which the table sorts by.
 pub data EpisodeRow {
@@ -63,13 +65,16 @@ export mutation add(
   edit tx: Tx,
   details: EpisodeDetails,
   premiere: Premiere = :unset,
+  is_confirmed: Bool = false,
 ) -> Text {
   claim if succeeds { has_same_facts(old db, db) }
   claim if succeeds { db.episodes.row(result)?.premiere == premiere }
+  claim if succeeds and not is_confirmed { not is_out(db, tx.now, result) }
 
   id = state.new_id(edit tx)
   if db.episodes.has(id) { panic("a new id is never in use") }
   save(edit db, id, details, premiere)
+  if premiere.is_out(tx.now) and not is_confirmed { fail Warning.release.refusal() }
   id
 }
 

@@ -1,8 +1,8 @@
 // Drafts, and how they come out. Most scenes start from the sample, with a finale that's a draft.
 import test_tabs { css }
-import server/scenarios { TestClient, becomes_true, kill, move_clock, start, wait }
-import /share/schedule { Premiere }
-import ./account { joined }
+import server/scenarios { TestClient, becomes_true, day, kill, move_clock, start, wait }
+import /share/story { EpisodeDetails }
+import ./account { joined, signed_in }
 import ./cast { add_character }
 import ./checklist { watch }
 import ./episodes { add_episode }
@@ -37,6 +37,11 @@ pub fn NextSeason.new(premiere: Premiere = :unset) -> NextSeason {
 
 pub fn listed_codes(viewer: TestClient) -> List<Text> {
   viewer.send(Server.checklist.mine()).items.map(it => it.episode.code())
+}
+
+pub fn set_premiere(writer: TestClient, id: Text, premiere: Premiere) {
+  was = writer.send(Server.premieres.of(id)).premiere
+  _ = writer.send(Server.premieres.set(id, Edit.of(was, premiere), is_confirmed: true))
 }
 
 fn replies_about(viewer: TestClient, id: Text) -> List<(Int, Text)> {
@@ -103,4 +108,65 @@ test "an open checklist gains an episode at its premiere, even after a stop" wit
 pub fn card_of(viewer: TestClient, name: Str) -> (List<Text>, Int, Int) {
   card = viewer.send(Server.guide.search("")).first_where(it => it.lead.name == name) else never
   (card.aliases.map(it => Text(it.name)), card.fact_count, card.crossed_out_count)
+}
+
+test "whoever has checked off a withdrawn episode keeps it, until they uncheck it" {
+  play(() => {
+    NextSeason { writer, ann, bo, finale, .. } = NextSeason()
+    (list, search, recap) =
+      (Server.checklist.mine(), Server.guide.search(""), Server.guide.recap(finale))
+    without = (ann.send(list), ann.send(search))
+    writer.send(Server.premieres.release_now(Seen.of(writer.send(Server.episodes.one(finale)))))
+    ann.send(Server.checklist.set_seen(finale, true))
+    kept = (ann.send(list), ann.send(search), ann.send(recap))
+    expect kept.0.items.count(it => it.is_seen) == 11
+
+    set_premiere(writer, finale, each(Premiere.unset, Premiere.at(Clock.now() + day)))
+    expect (ann.send(list), ann.send(search), ann.send(recap)) == kept
+    expect ann.send(Server.checklist.catch_up([finale])).is_empty()
+    expect_hidden(bo, finale)
+
+    ann.send(Server.checklist.set_seen(finale, false))
+    expect (ann.send(list), ann.send(search)) == without
+    expect_hidden(ann, finale)
+  })
+}
+
+test "a change has to be confirmed just if it releases or withdraws an episode at once" {
+  play(() => {
+    (writer, now) = (signed_in("admin"), Clock.now())
+    choices: List<Premiere> = [:unset, :at(now + 1h), :at(now - 1h), :already_out]
+    for from, was in choices {
+      for to, premiere in choices {
+        id = add_episode(writer, 1 + to, "Part", season: 1 + from, premiere: was)
+        change = Server.premieres.set(id, Edit.of(was, premiere))
+        if (from < 2) == (to < 2) {
+          expect writer.send(change) == premiere
+        } else {
+          expect writer.send(change) fails e
+            and e.code == if from < 2 { "release" } else { "withdrawal" }
+          expect writer.send(Server.premieres.of(id))
+            == Status { premiere: was, is_draft: from < 2 }
+        }
+      }
+    }
+  })
+}
+
+test "an edit keeps the premiere, and so does releasing an episode that's out" {
+  play(() => {
+    (writer, premiere) = (signed_in("admin"), Premiere.at(Clock.now() + 1h))
+    id = add_episode(writer, 1, "Pilot", premiere: premiere)
+    was = writer.send(Server.episodes.one(id)).details()
+    _ = writer.send(Server.episodes.update(id, Edit.of(was, EpisodeDetails {
+      ..was,
+      title: "Fog",
+    })))
+
+    expect writer.send(Server.premieres.of(id)) == Status { premiere, is_draft: true }
+
+    move_clock(2h)
+    writer.send(Server.premieres.release_now(Seen.of(writer.send(Server.episodes.one(id)))))
+    expect writer.send(Server.premieres.of(id)) == Status { premiere, is_draft: false }
+  })
 }

@@ -10,6 +10,7 @@ import ./facts
 import ./guide
 import ./orders
 import ./people
+import ./premieres
 import ./preview
 import ./reset
 import ./sample
@@ -32,6 +33,7 @@ pub fn add(edit router: backend.Router) {
   guide.add_routes(edit router)
   orders.add_routes(edit router)
   people.add_routes(edit router)
+  premieres.add_routes(edit router)
   preview.add_routes(edit router)
   reset.add_routes(edit router)
   sample.add_routes(edit router)

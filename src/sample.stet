@@ -19,7 +19,7 @@ export mutation load(writer: Staff, edit db: State, edit tx: Tx) {
     invariant if (old db).is_valid() { db.is_valid() }
 
     details = EpisodeDetails { season: part.season, number: part.number, title: part.title }
-    episodes.add(writer, edit db, edit tx, details, premiere: :already_out)
+    episodes.add(writer, edit db, edit tx, details, premiere: :already_out, is_confirmed: true)
   })
 
   for (name, parts) in airings {

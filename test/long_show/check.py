@@ -43,6 +43,7 @@ def write_show(client):
             "episodes/add",
             details={"season": 1, "number": n + 1, "title": f"Part {n}"},
             premiere="already_out",
+            is_confirmed=True,
         )
         for n in range(300)
     ]

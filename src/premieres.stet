@@ -1,0 +1,58 @@
+// Writers say when each episode comes out. Nothing here reads a checklist, so they can't tell
+// whether anyone has kept one that they withdraw.
+import calls { Edit, Seen }
+import server/backend { Now, Staff }
+import /share/schedule { Premiere }
+import /share/story { Episode }
+import /share/warnings { Warning }
+import ./access
+import ./seen { is_out }
+import ./state { State }
+
+pub data Status { premiere: Premiere, is_draft: Bool }
+
+export query of(writer: Staff, now: Now, db: State, id: Text) -> Status {
+  premiere = access.premiere(db, writer, id)
+  Status { premiere, is_draft: not premiere.is_out(now) }
+}
+
+export mutation set(
+  writer: Staff,
+  now: Now,
+  edit db: State,
+  id: Text,
+  change: Edit<Premiere>,
+  is_confirmed: Bool = false,
+) -> Premiere {
+  claim if succeeds { db.episodes.row(id)?.premiere == result }
+  claim if succeeds { Edit<Premiere>.over(self: change) returned result }
+
+  // No episode is released or withdrawn at once unless the writer has agreed to it.
+  claim is_confirmed or every other: Text { is_out(db, now, other) == is_out(old db, now, other) }
+
+  was = access.premiere(db, writer, id)
+  premiere = change.over(was)
+  if premiere.is_out(now) != was.is_out(now) and not is_confirmed {
+    fail (if was.is_out(now) { Warning.withdrawal } else { Warning.release }).refusal()
+  }
+
+  save(edit db, id, premiere)
+  premiere
+}
+
+// An episode that has come out in the meantime keeps the premiere that it had.
+export mutation release_now(writer: Staff, now: Now, edit db: State, seen: Seen<Episode>) {
+  claim if succeeds {
+    every id: Text {
+      is_out(db, now, id) == (id == seen.value.id or is_out(old db, now, id))
+    }
+  }
+
+  id = seen.value.id
+  seen.check_unchanged(access.episode(db, writer, id))
+  if not access.premiere(db, writer, id).is_out(now) { save(edit db, id, :at(now)) }
+}
+
+fn save(edit db: State, id: Str, premiere: Premiere) {
+  _ = db.episodes.update(id, episode => { episode.premiere = premiere })
+}
