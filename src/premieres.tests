@@ -1,5 +1,6 @@
 // Drafts, and how they come out. Most scenes start from the sample, with a finale that's a draft.
-import test_tabs { css }
+import test_tabs { BrowserTab, css, open_blank_tab }
+import time
 import server/scenarios { TestClient, becomes_true, day, kill, move_clock, start, wait }
 import /share/story { EpisodeDetails }
 import ./account { joined, signed_in }
@@ -23,11 +24,11 @@ pub data NextSeason {
   finale: Text,
 }
 
-pub fn NextSeason.new(premiere: Premiere = :unset) -> NextSeason {
+pub fn NextSeason.new() -> NextSeason {
   (show, ann, bo) = (loaded_show(), joined("ann"), joined("bo"))
   writer = copy show.writer
   watch(ann, show, Part.all)
-  finale = add_episode(writer, 1, "Rust Never Sleeps", season: 3, premiere: premiere)
+  finale = add_episode(writer, 1, "Rust Never Sleeps", season: 3, premiere: :unset)
   (terror, granny) = (add_character(writer, "Tin Terror"), show.character(:granny))
   _ = add_fact(writer, finale, terror, "The visor lifts.", really_id: show.character(:bolt))
   pirate = writer.send(Server.facts.beliefs(granny)).filter(it => it.text.contains("pirate queen"))
@@ -42,6 +43,14 @@ pub fn listed_codes(viewer: TestClient) -> List<Text> {
 pub fn set_premiere(writer: TestClient, id: Text, premiere: Premiere) {
   was = writer.send(Server.premieres.of(id)).premiere
   _ = writer.send(Server.premieres.set(id, Edit.of(was, premiere), is_confirmed: true))
+}
+
+pub fn open_tab_in(zone: Str, client: TestClient, address: Str) -> BrowserTab {
+  client.open_tab(address, browser: "{zone}").close()
+  tab = open_blank_tab(browser: "{zone}")
+  tab.set_time_zone(zone)
+  tab.visit(address)
+  tab
 }
 
 fn replies_about(viewer: TestClient, id: Text) -> List<(Int, Text)> {
@@ -81,14 +90,21 @@ test "outside the writers' room, a draft looks like an episode that doesn't exis
 
 test "an open checklist gains an episode at its premiere, even after a stop" with test_tabs {
   play(() => {
-    NextSeason { ann, .. } = NextSeason(premiere: :at(Clock.now() + 1h))
+    NextSeason { writer, ann, finale, .. } = NextSeason()
+    desk = writer.open_tab("/writers/episodes/{finale}")
+    desk.click("Set premiere")
+    desk.click("At a date and time")
+    desk.type("Premiere", "2027-03-01T10:00")
+    desk.click("Save")
+    expect desk.count(css("dialog")) == 0
+
     (tab, before) = (ann.open_tab("/episodes"), ann.send(Server.guide.search("")))
-    move_clock(59m)
+    move_clock((time.parse("2027-03-01T09:58:55Z") else never) - Clock.now())
     wait(5s)
     expect tab.is_visible("10 of 10 episodes seen")
     is_stopped = each(false, true)
     if is_stopped { kill() }
-    wait(55s)
+    wait(1m)
     if is_stopped { start([]) }
     expect becomes_true(
       if is_stopped { 30s } else { 3s },
@@ -168,5 +184,103 @@ test "an edit keeps the premiere, and so does releasing an episode that's out" {
     move_clock(2h)
     writer.send(Server.premieres.release_now(Seen.of(writer.send(Server.episodes.one(id)))))
     expect writer.send(Server.premieres.of(id)) == Status { premiere, is_draft: false }
+  })
+}
+
+test "the page asks before it releases or withdraws an episode" with test_tabs {
+  play(() => {
+    NextSeason { writer, bo, finale, .. } = NextSeason()
+    tab = writer.open_tab("/writers/episodes/{finale}")
+    expect tab.texts(css(".premiere span")) == ["Draft", "No premiere"]
+    tab.click("Release now")
+    tab.click("Cancel")
+    expect listed_codes(bo).size == 10
+    tab.click("Release now")
+    tab.click("Release")
+    expect listed_codes(bo).size == 11
+    expect tab.texts(css(".premiere span")) == ["Premiered Mar 1, 2027, 9:00 AM"]
+
+    tab.click("Change premiere")
+    expect tab.value("Premiere") == "2027-03-01T09:00"
+    tab.click("Save")
+    expect tab.count(css("dialog")) == 0
+
+    tab.click("Change premiere")
+    tab.click("No premiere, so it's a draft")
+    tab.click("Save")
+    expect tab.screen().contains("keeps it, and will see your later edits too")
+    decline(tab)
+    expect listed_codes(bo).size == 11
+    tab.click("Save")
+    tab.click("Withdraw")
+    expect tab.texts(css(".premiere span")) == ["Draft", "No premiere"]
+    expect listed_codes(bo).size == 10
+  })
+}
+
+// Says no to a question that's asked over a form, which has a Cancel of its own.
+pub fn decline(tab: BrowserTab) { tab.click(css("[role=alertdialog] button", text: "Cancel")) }
+
+test "a premiere that passes while a save is on its way isn't postponed unasked" with test_tabs {
+  play(() => {
+    writer = signed_in("admin")
+    id = add_episode(writer, 1, "Pilot", premiere: :at(Clock.now() + 10s))
+    tab = writer.open_tab("/writers/episodes/{id}")
+    tab.click("Change premiere")
+    tab.type("Premiere", "2027-03-08T09:00")
+    tab.set_network(:offline)
+    tab.click("Save")
+    wait(12s)
+    tab.set_network(:ok)
+    wait(15s)
+    expect tab.is_visible("Withdraw this episode?") and listed_codes(writer) == ["S1 E1"]
+  })
+}
+
+test "an episode that has no date stays out until a writer withdraws it" with test_tabs {
+  play(() => {
+    show = loaded_show()
+    tab = show.writer.open_tab("/writers/episodes/{show.episode(:fog)}")
+    expect tab.texts(css(".premiere span")) == ["Already out"]
+    tab.click("Change premiere")
+    tab.click("Save")
+    expect tab.count(css("dialog")) == 0 and listed_codes(show.writer).size == 10
+
+    tab.click("Change premiere")
+    tab.click("No premiere, so it's a draft")
+    tab.click("Save")
+    tab.click("Withdraw")
+    expect listed_codes(show.writer).size == 9
+  })
+}
+
+test "a new episode's premiere is in its writer's time zone, and one that's past is confirmed"
+    with test_tabs {
+  play(() => {
+    writer = signed_in("admin")
+    tab = open_tab_in("Asia/Tokyo", writer, "/writers/episodes")
+    tab.click("New episode")
+    expect tab.is_visible("In your time zone, Asia/Tokyo.")
+    tab.type("Title", "Pilot")
+    tab.type("Premiere (leave blank to keep it a draft)", "2027-03-01T17:30")
+    tab.click("Add episode")
+    decline(tab)
+    expect writer.send(Server.episodes.list()).is_empty()
+    tab.click("Add episode")
+    tab.click("Release")
+    expect tab.texts(css(".premiere span")) == ["Premiered Mar 1, 2027, 5:30 PM"]
+    id = copy writer.send(Server.episodes.list())[0].id
+    expect writer.send(Server.premieres.of(id)).premiere
+      == :at(time.parse("2027-03-01T08:30:00Z") else never)
+
+    tab.click("Episodes")
+    tab.click("New episode")
+    tab.type("Title", "Fog")
+    tab.type("Number", "1")
+    tab.click("Add episode")
+    expect tab.attribute("Number", "aria-invalid") == "true"
+    tab.type("Number", "2")
+    tab.click("Add episode")
+    expect tab.texts(css(".premiere span")) == ["Draft", "No premiere"]
   })
 }

@@ -1,21 +1,33 @@
 // The dialogs that add an episode and edit one.
 import editing { Draft }
 import router
-import /share/story { Episode }
+import /share/schedule { Premiere }
+import /share/story { Episode, EpisodeDetails }
 import /src/episodes
 import ../layout { Field }
+import ./asking
 import ./room { FormButtons, FormDialog, dialog_form }
+import ./times { TimeField }
 
-const title_hint = "Every viewer sees titles on their checklist, so keep secrets out of them."
+const title_hint = "Every viewer sees its title once it's out, so keep secrets out of it."
 
 pub view NewEpisodeDialog(season: Int, number: Int, on.close) {
+  fn add(details: EpisodeDetails, moment: Moment?) {
+    premiere: Premiere = if moment is some(time) { :at(time) } else { :unset }
+    id = await Server.episodes.add(details, premiere: premiere) catch refusal {
+      if not await asking.overrules(refusal) { return }
+      await Server.episodes.add(details, premiere: premiere, is_confirmed: true)
+    }
+
+    router.push("/writers/episodes/{id}")
+  }
+
   <FormDialog aria-label="Add an episode" on.close={on.close()}>
     <form
       id={dialog_form}
       on.submit={
         // allow(unchecked-edit): the form only suggests the next number.
-        id = await Server.episodes.add(form)
-        router.push("/writers/episodes/{id}")
+        await add(form)
       }
     >
       <h2>"Add an episode"</h2>
@@ -25,6 +37,7 @@ pub view NewEpisodeDialog(season: Int, number: Int, on.close) {
         <Field label="Season" name="season" type="number" value="{season}" required/>
         <Field label="Number" name="number" type="number" value="{number}" required/>
       </div>
+      <TimeField label="Premiere (leave blank to keep it a draft)" name="moment"/>
       <FormButtons submit="Add episode" on.cancel={on.close()}/>
     </form>
   </FormDialog>

@@ -6,16 +6,20 @@ import widgets/dialog
 import /share/story { Episode }
 import /src/episodes
 import /src/facts
+import /src/premieres
 import ./episode_forms { EditEpisodeDialog }
 import ./fact_forms { NewFactButton }
 import ./fact_list { FactList }
+import ./premiere_bar { PremiereBar }
 import ./room { WritersRoom }
 
 view ScriptScreen(id: Text) at "/writers/episodes/{id}" in WritersRoom {
   live episode = await Server.episodes.one(id)
+  live status = await Server.premieres.of(id)
   live script = await Server.facts.in_episode(id)
 
   <EpisodeHeader episode={@episode}/>
+  <PremiereBar episode={@episode} status={@status}/>
   <section>
     <header>
       <h2>"What it reveals"</h2>
