@@ -1,7 +1,7 @@
 // The writers' list of episodes.
 import calls { Edit, Seen }
 import fields
-import server/backend { Staff, Tx }
+import server/backend { Now, Staff, Tx }
 import ./access
 import ./continuity { SavedFact }
 import ./seen { is_out }
@@ -18,6 +18,8 @@ pub data EpisodeRow {
   number: Int,
   code: Text,
   title: Text,
+  premiere: Premiere,
+  is_draft: Bool,
   facts: Int,
   twists: Int,
   unmaskings: Int,
@@ -25,11 +27,11 @@ pub data EpisodeRow {
 
 pub EpisodeRow is fields.Fields
 
-export query list(writer: Staff, db: State) -> List<EpisodeRow> {
+export query list(writer: Staff, now: Now, db: State) -> List<EpisodeRow> {
   var rows = List<EpisodeRow>(), faces = Map<Text, Set<Text>>()
   for position, episode in access.episodes(db, writer) {
     Episode { id, season, number, title } = episode
-    script = access.script(db, writer, id)
+    (premiere, script) = (access.premiere(db, writer, id), access.script(db, writer, id))
     rows.push(EpisodeRow {
       id,
       position,
@@ -37,6 +39,8 @@ export query list(writer: Staff, db: State) -> List<EpisodeRow> {
       number,
       code: episode.code(),
       title,
+      premiere,
+      is_draft: not premiere.is_out(now),
       facts: script.size,
       twists: count_twists(script, edit faces),
       unmaskings: script.count(it => it.really_id is not none),

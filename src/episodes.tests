@@ -12,7 +12,13 @@ pub fn add_episode(
   season: Int = 1,
   premiere: Premiere = :already_out,
 ) -> Text {
-  writer.send(Server.episodes.add(EpisodeDetails { season, number, title }, premiere: premiere, is_confirmed: true))
+  writer.send(
+    Server.episodes.add(
+      EpisodeDetails { season, number, title },
+      premiere: premiere,
+      is_confirmed: true,
+    )
+  )
 }
 
 test "only writers add episodes, and no two share a number" {

@@ -2,16 +2,23 @@
 // makes no difference to a guide.
 import calls { Edit, Seen }
 import unicode
-import server/backend { Staff, Tx }
+import server/backend { Now, Staff, Tx }
 import /share/story { Episode, Order, OrderDetails, OrderName }
 import ./access
 import ./state { SavedOrder, State }
 
-pub data Lineup { order: Order, episodes: List<Episode> }
+pub data Slot { episode: Episode, is_draft: Bool }
+pub data Lineup { order: Order, slots: List<Slot> }
 
-export query list(writer: Staff, db: State) -> List<Lineup> {
-  access.orders(db)
-    .map(order => Lineup { order, episodes: access.episodes_as_aired(db, writer, order.id) })
+export query list(writer: Staff, now: Now, db: State) -> List<Lineup> {
+  access.orders(db).map(order => {
+    slots = access.episodes_as_aired(db, writer, order.id).map(episode => Slot {
+      episode,
+      is_draft: not access.premiere(db, writer, episode.id).is_out(now),
+    })
+
+    Lineup { order, slots }
+  })
 }
 
 export mutation add(_: Staff, edit db: State, edit tx: Tx, name: OrderName) {

@@ -284,3 +284,35 @@ test "a new episode's premiere is in its writer's time zone, and one that's past
     expect tab.texts(css(".premiere span")) == ["Draft", "No premiere"]
   })
 }
+
+test "the writers' room marks a draft until its premiere, and previews it" with test_tabs {
+  play(() => {
+    NextSeason { writer, finale, .. } = NextSeason()
+    set_premiere(writer, finale, :at(time.parse("2027-03-01T10:00:00Z") else never))
+    list = writer.open_tab("/writers/episodes")
+    expect list.texts(css("tr:has(.badge) a")) == ["Rust Never Sleeps"]
+    expect list.has_text(css("tr:has(.badge)"), "Draft Mar 1, 2027, 10:00 AM")
+
+    orders = writer.open_tab("/writers/orders")
+    expect orders.texts(css(".lineups li:has(.badge) .episode-code")) == ["S3 E1", "S3 E1", "S3 E1"]
+
+    script = writer.open_tab("/writers/episodes/{finale}")
+    expect script.texts(css(".premiere span")) == ["Draft", "Premieres Mar 1, 2027, 10:00 AM"]
+    script.click("New fact")
+    expect script.texts(css("option")).filter(it => it.contains("draft"))
+      == ["S3 E1 (draft) · Rust Never Sleeps"]
+
+    preview = writer.open_tab("/writers/preview?count=10")
+    expect not preview.screen().contains("draft")
+    preview.type("Episodes watched", "11")
+    wait(1s)
+    expect preview.is_visible("This includes a draft: S3 E1")
+    expect preview.has_text("Open Bolt", "Also known as Tin Terror")
+
+    move_clock(1h)
+    wait(5s)
+    for tab in [list, orders, script, preview] {
+      expect not tab.screen().lower_ascii().contains("draft")
+    }
+  })
+}

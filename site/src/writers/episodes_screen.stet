@@ -5,12 +5,14 @@ import /src/episodes
 import /src/sample
 import ./episode_forms { NewEpisodeDialog }
 import ./room { WritersRoom }
+import ./times { DraftBadge, premiere_text }
 
 view EpisodesScreen() at "/writers/episodes" in WritersRoom {
   live rows = await Server.episodes.list()
   live columns = [
     data_table.column("position", "Episode", width: 120, also_shows: ["code"]),
     data_table.column("title", "Title"),
+    data_table.column("premiere", "Premiere", sortable: false, searchable: false),
     data_table.column("facts", "Facts"),
     data_table.column("twists", "Twists"),
     data_table.column("unmaskings", "Unmaskings"),
@@ -41,6 +43,10 @@ view EpisodesScreen() at "/writers/episodes" in WritersRoom {
         match field {
           "position" => <span class="episode-code">{row.code}</span>
           "title" => <a class="row-link" href="/writers/episodes/{row.id}">{row.title}</a>
+          "premiere" => <span>
+            if row.is_draft { <DraftBadge/>" " }
+            {premiere_text(row.premiere)}
+          </span>
           else => "{@table.cell_text(row, field)}"
         }
       }

@@ -22,7 +22,9 @@ pub view FactFields(edit draft: Draft<FactDetails>, fact_id: Text?) {
       "Revealed in"
       <select value={edit @draft.episode_id} required>
         <option value="">"Choose an episode"</option>
-        for row in rows key row.id { <option value={row.id}>"{row.code} · {row.title}"</option> }
+        for row in rows key row.id {
+          <option value={row.id}>"{row.code}{if row.is_draft { " (draft)" } else { "" }} · {row.title}"</option>
+        }
       </select>
     </label>
   </div>

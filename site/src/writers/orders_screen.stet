@@ -4,9 +4,10 @@ import editing { Draft }
 import icons { Icon }
 import extra/sortable { Sortable }
 import widgets/dialog
-import /share/story { Episode, Order }
-import /src/orders { Lineup }
+import /share/story { Order }
+import /src/orders { Lineup, Slot }
 import ./room { FormButtons, WritersRoom }
+import ./times { DraftBadge }
 
 view OrdersScreen() at "/writers/orders" in WritersRoom {
   live lineups = await Server.orders.list()
@@ -47,32 +48,35 @@ view LineupCard(lineup: Lineup) {
   live id = lineup.order.id
   live moves = Server.orders.move.pending.filter(call => call.args.id == @id)
   live shown =
-    with_moves(lineup.episodes, @moves.map(it => (it.args.episode_id, it.args.before_id)))
+    with_moves(lineup.slots, @moves.map(it => (it.args.episode_id, it.args.before_id)))
 
   <div class="card stack">
     <OrderHeading order={lineup.order}/>
     <Sortable
       items={@shown}
-      id={episode => episode.id}
-      name={episode => episode.title}
+      id={slot => slot.episode.id}
+      name={slot => slot.episode.title}
       label={lineup.order.name}
       on.move={Server.orders.move(@id, value.id, value.before)}
     >
-      view row(episode) {
-        <span><span class="episode-code">{episode.code()}</span>" {episode.title}"</span>
+      view row(slot) {
+        <span>
+          <span class="episode-code">{slot.episode.code()}</span>" {slot.episode.title}"
+          if slot.is_draft { " " <DraftBadge/> }
+        </span>
       }
     </Sortable>
   </div>
 }
 
 // A row stays where it was dropped while its move is being saved.
-fn with_moves(take episodes: List<Episode>, moves: [(Text, Text?)]) -> List<Episode> {
+fn with_moves(take slots: List<Slot>, moves: [(Text, Text?)]) -> List<Slot> {
   for (moved_id, before_id) in moves {
-    moved = episodes.remove(episodes.find_where(it => it.id == moved_id) else continue)
-    episodes.insert(episodes.find_where(it => before_id == some(it.id)) else episodes.size, moved)
+    moved = slots.remove(slots.find_where(it => it.episode.id == moved_id) else continue)
+    slots.insert(slots.find_where(it => before_id == some(it.episode.id)) else slots.size, moved)
   }
 
-  episodes
+  slots
 }
 
 view OrderHeading(order: Order) {

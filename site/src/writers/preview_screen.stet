@@ -1,5 +1,6 @@
 // Lets a writer step through an airing order, and watch a viewer's guide fill in.
 import widgets/dialog { Dialog }
+import /src/episodes
 import /src/preview
 import ../character_cards { CardFace }
 import ../entry_screen { EntryBanner }
@@ -12,6 +13,11 @@ view PreviewScreen(
   edit count: Int = 1,
 ) at "/writers/preview" in WritersRoom {
   live shown = await Server.preview.after(@order, @count)
+
+  // A query that reads the clock is run again every few seconds, and a preview costs too much for that.
+  live rows = await Server.episodes.list()
+  live draft_ids = Set.of(@rows.filter(it => it.is_draft).map(it => it.id))
+  live drafts = @shown.watched.filter(it => @draft_ids.has(it.id))
   var open_id = ""
 
   <title>"Preview"</title>
@@ -40,6 +46,12 @@ view PreviewScreen(
       />
     </div>
   </div>
+  if not @drafts.is_empty() {
+    <p class="alert warning" role="status">
+      if @drafts.size == 1 { "This includes a draft: " } else { "This includes {@drafts.size} drafts: " }
+      {@drafts.map(it => it.code()).join(", ")}
+    </p>
+  }
   if @shown.cards.is_empty() { <p class="empty">"This viewer hasn't met anyone yet."</p> }
   <ul class="cards">
     for card in @shown.cards key card.lead.id {
