@@ -1,10 +1,12 @@
 // The writers' facts. Each is saved in the script of the episode that reveals it.
 import calls { Edit, Seen }
-import server/backend { Staff, Tx }
+import server/backend { Now, Staff, Tx }
 import server/private_rows { Private }
 import /share/story { Fact, FactDetails }
+import /share/warnings { Warning }
 import ./access
 import ./continuity { SavedFact }
+import ./seen { is_out }
 import ./state { Script, State }
 import ./threads { Thread, threads_of }
 
@@ -37,9 +39,11 @@ export mutation add(writer: Staff, edit db: State, edit tx: Tx, details: FactDet
 
 export mutation update(
   writer: Staff,
+  now: Now,
   edit db: State,
   id: Text,
   change: Edit<FactDetails>,
+  is_confirmed: Bool = false,
 ) -> FactDetails {
   claim if succeeds { is_saved(db, id, result) and leaves_the_rest(old db, db, id) }
 
@@ -49,6 +53,13 @@ export mutation update(
   // The order in an episode decides which of two unmaskings stands, so an edit keeps it.
   claim if succeeds { keeps_its_place(old db, db, result.episode_id, id) }
 
+  // A fact that was only in drafts doesn't reach an episode that's out unless the writer has agreed.
+  claim if succeeds and not is_confirmed and is_out(db, now, result.episode_id) {
+    any episode_id: Text {
+      is_out(db, now, episode_id) and (old db).saved_script(episode_id).any(it => it.id == id)
+    }
+  }
+
   saved = access.fact(db, writer, id)
   details = change.over(saved.details())
   if details.episode_id != saved.episode.id { remove(edit db, writer, saved) }
@@ -57,6 +68,11 @@ export mutation update(
     fail calls.invalid(
       "A belief has to come before the fact that disproves it, and be about the same character."
     )
+  }
+
+  was_out = access.premiere(db, writer, saved.episode.id).is_out(now)
+  if not was_out and access.premiere(db, writer, details.episode_id).is_out(now) and not is_confirmed {
+    fail Warning.fact_let_out.refusal()
   }
 
   details

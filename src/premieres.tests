@@ -2,7 +2,7 @@
 import test_tabs { BrowserTab, css, open_blank_tab }
 import time
 import server/scenarios { TestClient, becomes_true, day, kill, move_clock, start, wait }
-import /share/story { EpisodeDetails }
+import /share/story { EpisodeDetails, FactDetails }
 import ./account { joined, signed_in }
 import ./cast { add_character }
 import ./checklist { watch }
@@ -314,5 +314,40 @@ test "the writers' room marks a draft until its premiere, and previews it" with 
     for tab in [list, orders, script, preview] {
       expect not tab.screen().lower_ascii().contains("draft")
     }
+  })
+}
+
+test "the page asks before it moves a fact from a draft into an episode that's out" with test_tabs {
+  play(() => {
+    NextSeason { show, writer, ann, finale, .. } = NextSeason()
+    on_page = each("episodes/{finale}", "cast/{show.character(:bolt)}")
+    tab = writer.open_tab("/writers/{on_page}")
+    tab.click("Edit: The visor lifts.")
+    tab.type("Revealed in", "S2 E4 · Lights Out")
+    tab.click("Save")
+    expect tab.is_visible("Move this fact out of a draft?")
+    decline(tab)
+    expect writer.send(Server.facts.in_episode(finale)).size == 2
+    expect card_of(ann, "Bolt") == ([], 2, 1)
+
+    tab.click("Save")
+    tab.click("Move it")
+    expect tab.count(css("dialog")) == 0
+    expect card_of(ann, "Bolt") == (["Tin Terror"], 3, 1) and listed_codes(ann).size == 10
+  })
+}
+
+test "no other move of a fact has to be confirmed" {
+  play(() => {
+    NextSeason { show, writer, finale, .. } = NextSeason()
+    sequel = add_episode(writer, 2, "Sequel", season: 3, premiere: :unset)
+    fact = copy writer.send(Server.facts.in_episode(show.episode(:fog)))[0].fact
+    var was = fact.details()
+    for episode_id in [show.episode(:dark), finale, finale, sequel] {
+      moving = Edit.of(was, FactDetails { ..was, episode_id })
+      was = writer.send(Server.facts.update(fact.id, moving))
+    }
+
+    expect writer.send(Server.facts.in_episode(sequel)).size == 1
   })
 }

@@ -3,6 +3,7 @@ import editing { Draft }
 import icons { Icon }
 import /share/story { Fact, FactDetails }
 import /src/facts
+import ./asking
 import ./fact_fields { FactFields }
 import ./room { FormButtons, FormDialog, dialog_form }
 
@@ -48,8 +49,11 @@ pub view EditFactDialog(fact: Fact, on.close) {
       edits={edit @draft}
       key={fact.id}
       on.submit={
-        await Server.facts.update(fact.id, form)
-        on.close()
+        await Server.facts.update(fact.id, form) catch refusal {
+          if not await asking.overrules(refusal) { return }
+          await Server.facts.update(fact.id, form, is_confirmed: true)
+        }
+        await on.close()
       }
     >
       <h2>"Edit this fact"</h2>
