@@ -124,6 +124,19 @@ h1, h2, h3, p { overflow-wrap: anywhere }
 
 .fact-dialog { width: 38rem }
 .fact-dialog [role=combobox] { width: 100% }
+
+/* The lists of beliefs can be any length, so they scroll behind the buttons. */
+.fact-dialog { padding-bottom: 0; scroll-padding-bottom: 5rem }
+.fact-dialog .form-error { margin-bottom: 1rem }
+
+.fact-dialog footer {
+  position: sticky;
+  bottom: 0;
+  padding-block: 1rem;
+  border-top: 1px solid var(--border);
+  background: var(--popover);
+}
+
 .fact-subject { --column-width: 12rem; --gap: 1rem }
 .replaced ul { display: grid; gap: 0.25rem; margin: 0.5rem 0 0; padding: 0; list-style: none; overflow-wrap: anywhere }
 .beliefs label { align-items: baseline; font-weight: 400 }

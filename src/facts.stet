@@ -53,7 +53,8 @@ export mutation update(
   // The order in an episode decides which of two unmaskings stands, so an edit keeps it.
   claim if succeeds { keeps_its_place(old db, db, result.episode_id, id) }
 
-  // A fact that was only in drafts doesn't reach an episode that's out unless the writer has agreed.
+  // A fact that was only in drafts doesn't reach an episode that's out unless the writer has
+  // agreed.
   claim if succeeds and not is_confirmed and is_out(db, now, result.episode_id) {
     any episode_id: Text {
       is_out(db, now, episode_id) and (old db).saved_script(episode_id).any(it => it.id == id)
@@ -71,7 +72,9 @@ export mutation update(
   }
 
   was_out = access.premiere(db, writer, saved.episode.id).is_out(now)
-  if not was_out and access.premiere(db, writer, details.episode_id).is_out(now) and not is_confirmed {
+  if not was_out
+      and access.premiere(db, writer, details.episode_id).is_out(now)
+      and not is_confirmed {
     fail Warning.fact_let_out.refusal()
   }
 

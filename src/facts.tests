@@ -396,3 +396,18 @@ test "a stray click beside the form doesn't throw away the fact that's being typ
     expect tab.value("What we learn") == "Is six, and nearly seven."
   })
 }
+
+test "the form's buttons stay in view, however much it will cross out" with test_tabs {
+  play(() => {
+    show = Mystery.unwritten(9)
+    for number in 1..=8 { _ = show.unmask(number, show.shadow, show.ada, "It's Ada.") }
+    tab = show.writer.open_tab("/writers/episodes/{show.episode_ids[8]}")
+    _ = show.unmask(9, show.shadow, show.ben, "It's Ben.")
+    tab.resize(each(1280, 390), 800)
+    tab.reload()
+    tab.click("Edit: It's Ben.")
+    expect tab.count(css(".replaced li")) == 8
+    (frame, save) = (tab.bounding_box(css("dialog")), tab.bounding_box("Save"))
+    expect save.y + save.height <= min(frame.y + frame.height, 800.0)
+  })
+}
