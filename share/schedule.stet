@@ -1,4 +1,4 @@
-// When an episode comes out.
+// When an episode comes out, and when it airs in one country.
 
 // `already_out` is for an episode whose premiere was never recorded, such as the sample's.
 pub type Premiere = unset | at(Moment) | already_out
@@ -14,3 +14,14 @@ pub fn Premiere.is_out(self, now: Moment) -> Bool {
 
 expect Premiere.at(Moment.epoch()).is_out(Moment.epoch())
 expect not Premiere.at(Moment.epoch() + 1ms).is_out(Moment.epoch())
+
+pub type AirDate = with_premiere | at(Moment) | not_scheduled
+
+// This only speaks of an episode that's out, since no air date lets a draft out.
+pub fn AirDate.has_come(self, now: Moment) -> Bool {
+  match self {
+    :with_premiere => true
+    :at(moment) => moment <= now
+    :not_scheduled => false
+  }
+}

@@ -9,7 +9,7 @@ import server/private_rows
 import server/store
 import ./state { Checklist, SavedCharacter, SavedEpisode, SavedOrder, State }
 import /share/disproofs { falls_as_repeat, is_disproved, is_replaced }
-import /share/schedule { Premiere }
+import /share/schedule { AirDate, Premiere }
 import /share/story { Character, Episode, Fact, Order }
 import ./chapters {
   Chapter, are_numbered_apart, falls_as_repeat_in, falls_with, flattened, has_each_fact,
@@ -49,8 +49,10 @@ pub fn listed_episodes(db: State, own: Checklist, now: Moment) -> List<Episode> 
 }
 
 // A draft gets the same refusal as an episode that doesn't exist.
-pub fn check_listed(db: State, own: Checklist, now: Moment, id: Str) {
-  if not is_listed(own, now, id, saved_episode(db, id)) { fail no_such_episode() }
+pub fn check_listed(db: State, own: Checklist, now: Moment, ids: [Text]) {
+  if not ids.all(id => db.episodes.get(id) is some(saved) and is_listed(own, now, id, saved)) {
+    fail no_such_episode()
+  }
 }
 
 // Whoever checked an episode off before it was withdrawn keeps it.
@@ -91,6 +93,17 @@ pub fn orders(db: State) -> List<Order> {
 
 pub fn order(db: State, id: Str) -> SavedOrder {
   db.orders.get(id) else fail calls.not_found("That airing order has been removed.")
+}
+
+// These include drafts' dates, so a viewer is only sent those of the episodes on their list.
+pub fn air_dates(db: State, order_id: Str) -> AirDates {
+  AirDates { by_episode: db.orders.get(order_id)?.air_dates else Map() }
+}
+
+pub type AirDates { by_episode: Map<Text, AirDate> }
+
+pub fn AirDates.of(self, episode_id: Str) -> AirDate {
+  @by_episode.get(episode_id) else :with_premiere
 }
 
 pub fn episodes_as_aired(db: State, writer: Staff, order_id: Str) -> List<Episode> {

@@ -1,32 +1,49 @@
 // The episodes that a viewer has checked off.
 import server/backend { Now, User }
 import server/private_rows { Private }
+import /share/schedule { AirDate }
 import /share/story { Episode, Order }
-import ./access
-import ./seen { has_ticked, knows_is_false, may_know_of, saved_checklist }
+import ./access { AirDates }
+import ./seen { has_ticked, is_waiting_for, knows_is_false, may_know_of, saved_checklist }
 import ./state { Checklist, State }
 
 pub data Item { episode: Episode, is_seen: Bool }
-pub data MyList { items: List<Item>, orders: List<Order>, order_id: Text }
+
+// An episode that's out, but hasn't aired in the viewer's order and isn't checked off.
+pub data Awaited { episode: Episode, air_date: AirDate }
+
+pub data MyList { items: List<Item>, awaited: List<Awaited>, orders: List<Order>, order_id: Text }
 
 export query mine(user: User, now: Now, db: State) -> MyList {
-  // Every episode that's out or kept is listed, and no other. It's ticked just if its tick is
-  // saved.
+  // Every episode that's out or kept is in one of the two lists, and no other is in either.
   claim succeeds and every id: Text {
-    result.items.any(it => it.episode.id == id) == may_know_of(db, user.id, now, id)
+    result.items.any(it => it.episode.id == id)
+      == (may_know_of(db, user.id, now, id) and not is_waiting_for(db, user.id, now, id))
+  }
+
+  claim succeeds and every id: Text {
+    result.awaited.any(it => it.episode.id == id)
+      == (may_know_of(db, user.id, now, id) and is_waiting_for(db, user.id, now, id))
   }
 
   claim succeeds
     and every it in result.items { it.is_seen == has_ticked(db, user.id, it.episode.id) }
 
   own = access.checklist(db, user)
-  aired = access.listed_episodes(db, own, now)
+  (listed, dates) = (access.listed_episodes(db, own, now), access.air_dates(db, own.order_id))
+  here = listed.filter(it => not is_awaited(own, dates, now, it.id))
+  awaited = listed.filter(it => is_awaited(own, dates, now, it.id))
   orders = access.orders(db)
   MyList {
-    items: aired.map(episode => Item { episode, is_seen: own.seen.has(episode.id) }),
+    items: here.map(episode => Item { episode, is_seen: own.seen.has(episode.id) }),
+    awaited: awaited.map(episode => Awaited { episode, air_date: dates.of(episode.id) }),
     orders,
     order_id: if orders.any(it => it.id == own.order_id) { own.order_id } else { "" },
   }
+}
+
+fn is_awaited(own: Checklist, dates: AirDates, now: Moment, episode_id: Str) -> Bool {
+  not own.seen.has(episode_id) and not dates.of(episode_id).has_come(now)
 }
 
 export mutation choose_order(user: User, edit db: State, order_id: Text) {
@@ -48,6 +65,7 @@ export mutation set_seen(user: User, now: Now, edit db: State, episode_id: Text,
 
 // Checks off these episodes, and returns those that weren't already, for Undo. The page names each
 // one that it showed, so one that a writer has slipped in since isn't checked off along with them.
+// Nor is one that hasn't aired, which a page that's behind may name.
 export mutation catch_up(
   user: User,
   now: Now,
@@ -55,7 +73,8 @@ export mutation catch_up(
   episode_ids: List<Text>,
 ) -> List<Text> {
   claim succeeds == every id in episode_ids { may_know_of(old db, user.id, now, id) }
-  claim if succeeds { sets_only(old db, db, user.id, episode_ids, true) }
+  spec aired = episode_ids.filter(id => not is_waiting_for(old db, user.id, now, id))
+  claim if succeeds { sets_only(old db, db, user.id, aired, true) }
 
   // So unchecking them takes back this call's ticks, and no other.
   claim if succeeds {
@@ -65,8 +84,12 @@ export mutation catch_up(
   }
 
   own = access.checklist(db, user)
-  new_ids = episode_ids.filter(id => not own.seen.has(id))
-  set_all_seen(user, now, edit db, episode_ids, true)
+
+  // This comes first, or a draft's air date would spare it the refusal that a made-up id gets.
+  access.check_listed(db, own, now, episode_ids)
+  dates = access.air_dates(db, own.order_id)
+  new_ids = episode_ids.filter(id => not own.seen.has(id) and dates.of(id).has_come(now))
+  set_all_seen(user, now, edit db, new_ids, true)
   new_ids
 }
 
@@ -89,10 +112,7 @@ export mutation set_all_seen(
   }
 
   var own = access.checklist(db, user)
-  if is_seen {
-    for id in episode_ids { access.check_listed(db, own, now, id) }
-  }
-
+  if is_seen { access.check_listed(db, own, now, episode_ids) }
   for done, id in episode_ids {
     invariant every other: Text {
       own.seen.has(other)

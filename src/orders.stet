@@ -1,20 +1,24 @@
-// The orders in which the episodes air around the world. An order only arranges a checklist, and
-// makes no difference to a guide.
+// The orders in which the episodes air around the world. An order only arranges a checklist and
+// says what has aired, and makes no difference to a guide.
 import calls { Edit, Seen }
 import unicode
 import server/backend { Now, Staff, Tx }
+import /share/schedule { AirDate }
 import /share/story { Episode, Order, OrderDetails, OrderName }
 import ./access
+import ./seen { saved_air_date }
 import ./state { SavedOrder, State }
 
-pub data Slot { episode: Episode, is_draft: Bool }
+pub data Slot { episode: Episode, is_draft: Bool, air_date: AirDate }
 pub data Lineup { order: Order, slots: List<Slot> }
 
 export query list(writer: Staff, now: Now, db: State) -> List<Lineup> {
   access.orders(db).map(order => {
+    dates = access.air_dates(db, order.id)
     slots = access.episodes_as_aired(db, writer, order.id).map(episode => Slot {
       episode,
       is_draft: not access.premiere(db, writer, episode.id).is_out(now),
+      air_date: dates.of(episode.id),
     })
 
     Lineup { order, slots }
@@ -31,6 +35,8 @@ export mutation rename(
   id: Text,
   change: Edit<OrderDetails>,
 ) -> OrderDetails {
+  claim if succeeds { has_same_air_dates(old db, db) }
+
   saved = access.order(db, id)
   details = change.over(OrderDetails { name: saved.name })
   save(edit db, id, SavedOrder { ..saved, name: details.name })
@@ -40,6 +46,8 @@ export mutation rename(
 // Puts an episode just before another, or else last. Since this isn't sent the whole list, two
 // writers' moves are both kept.
 export mutation move(writer: Staff, edit db: State, id: Text, episode_id: Text, before_id: Text?) {
+  claim if succeeds { has_same_air_dates(old db, db) }
+
   saved = access.order(db, id)
   moved = access.episode(db, writer, episode_id)
   var ids = access.episodes_as_aired(db, writer, id).map(it => it.id).filter(it => it != moved.id)
@@ -54,6 +62,37 @@ export mutation move(writer: Staff, edit db: State, id: Text, episode_id: Text, 
 
   // This doesn't test the name, since a show may have been saved with two alike.
   db.orders.put(id, SavedOrder { ..saved, episode_ids: ids })
+}
+
+// The page names each episode that it showed below this one, so one that has been moved there
+// since keeps its date.
+export mutation set_air_date(
+  writer: Staff,
+  edit db: State,
+  id: Text,
+  episode_id: Text,
+  below_ids: List<Text>,
+  change: Edit<AirDate>,
+) -> AirDate {
+  claim if succeeds { Edit<AirDate>.over(self: change) returned result }
+  claim if succeeds {
+    every order_id: Text {
+      every other: Text {
+        is_named = order_id == id and (other == episode_id or below_ids.has(other))
+        saved_air_date(db, order_id, other)
+          == if is_named { result } else { saved_air_date(old db, order_id, other) }
+      }
+    }
+  }
+
+  var order = access.order(db, id)
+  air_date = change.over(access.air_dates(db, id).of(episode_id))
+  for named_id in [episode_id] + below_ids {
+    order.air_dates[access.episode(db, writer, named_id).id] = air_date
+  }
+
+  db.orders.put(id, order)
+  air_date
 }
 
 export mutation delete(_: Staff, edit db: State, seen: Seen<Order>) {
@@ -74,4 +113,10 @@ fn save(edit db: State, id: Str, order: SavedOrder) {
 pub fn is_name_taken(db: State, own_id: Str, name: Str) -> Bool {
   name_key = unicode.name_key(name)
   access.orders(db).any(it => it.id != own_id and unicode.name_key(it.name) == name_key)
+}
+
+spec fn has_same_air_dates(before: State, after: State) -> Bool {
+  every order_id: Text {
+    every id: Text { saved_air_date(after, order_id, id) == saved_air_date(before, order_id, id) }
+  }
 }

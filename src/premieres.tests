@@ -64,8 +64,9 @@ fn replies_about(viewer: TestClient, id: Text) -> List<(Int, Text)> {
   replies.map(it => (Int(it.status()), Text(it.body)))
 }
 
-fn expect_hidden(viewer: TestClient, id: Text) {
-  expect listed_codes(viewer).size == 10
+pub fn expect_hidden(viewer: TestClient, id: Text) {
+  list = viewer.send(Server.checklist.mine())
+  expect list.items.size + list.awaited.size == 10
   replies = replies_about(viewer, id)
   expect replies == replies_about(viewer, "made-up")
   expect replies.map(it => it.0) == [404, 404, 404, 403, 200]

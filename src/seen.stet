@@ -4,6 +4,7 @@ part proofs/seen
 
 import server/private_rows
 import /share/look { plain_look }
+import /share/schedule { AirDate }
 import /share/story { Character, Episode, Fact }
 import ./chapters { Chapter, falls_as_repeat_in, flattened, is_replaced_in }
 import ./continuity { SavedFact }
@@ -28,6 +29,18 @@ pub spec fn is_out(db: State, now: Moment, episode_id: Text) -> Bool {
 pub spec fn may_know_of(db: State, user_id: Text, now: Moment, episode_id: Text) -> Bool {
   is_out(db, now, episode_id)
     or (db.episodes.has(episode_id) and has_ticked(db, user_id, episode_id))
+}
+
+pub spec fn saved_air_date(db: State, order_id: Text, episode_id: Text) -> AirDate {
+  order = db.orders.row(order_id) else return :with_premiere
+  order.air_dates.get(episode_id) else :with_premiere
+}
+
+// The episode hasn't aired in the viewer's order, and they haven't checked it off.
+pub spec fn is_waiting_for(db: State, user_id: Text, now: Moment, episode_id: Text) -> Bool {
+  air_date = saved_air_date(db, saved_checklist(db, user_id).order_id, episode_id)
+  not has_ticked(db, user_id, episode_id)
+    and (air_date is :not_scheduled or (air_date is :at(moment) and now < moment))
 }
 
 // All the facts of the episodes that the viewer has ticked.

@@ -13,7 +13,7 @@ import server/store
 import ./continuity { SavedFact }
 import ./roles { Role }
 import /share/look { Look }
-import /share/schedule { Premiere }
+import /share/schedule { AirDate, Premiere }
 import /share/story { CharacterName, EpisodeNumber, OrderName, Season, Title }
 
 // A form shows the message that follows each `where`.
@@ -41,8 +41,12 @@ pub data SavedCharacter { name: CharacterName, look: Look }
 // All that one episode reveals, in the order that it was written.
 pub data Script { facts: List<SavedFact> }
 
-// `episode_ids` may leave out newer episodes, and may still have deleted ones.
-pub data SavedOrder { name: OrderName, episode_ids: List<Text> = [] }
+// `episode_ids` may leave out newer episodes, and may still have deleted ones. So may `air_dates`.
+pub data SavedOrder {
+  name: OrderName,
+  episode_ids: List<Text> = [],
+  air_dates: Map<Text, AirDate> = Map(),  // by episode id
+}
 
 // `seen` may still have an episode that has been deleted, whose id is never used again. `order_id`
 // is "" for the story's order.
