@@ -2,23 +2,23 @@
 // a page's clock may be wrong and its lists out of date.
 import calls { CallError }
 
-pub table Warning | question: Str | accept: Str {
-  release | "Release this episode now?" | "Release"
-  withdrawal | "Withdraw this episode?" | "Withdraw"
-  fact_let_out | "Move this fact out of a draft?" | "Move it"
+pub table Warning | question: Str                    | accept: Str {
+  release         | "Release this episode now?"      | "Release"
+  withdrawal      | "Withdraw this episode?"         | "Withdraw"
+  fact_let_out    | "Move this fact out of a draft?" | "Move it"
 }
 
 pub fn Warning.detail(self) -> Str {
   match self {
     :release => "Every viewer will see its title at once, and can check it off and read its facts."
-    :withdrawal =>
-      "It will be a draft again. Anyone who has already checked it off keeps it, and will see your later edits too."
+    :withdrawal => "It will be a draft again. Anyone who has already checked it off keeps it, and will see your later edits too."
     :fact_let_out =>
       "Its new episode is out, so everyone who has checked that off will see the fact at once."
   }
 }
 
-// The page asks its question when it gets this, and then sends the change again with `is_confirmed`.
+// The page asks its question when it gets this, and then sends the change again with
+// `is_confirmed`.
 pub fn Warning.refusal(self) -> CallError {
   calls.invalid("Nothing was saved, since this has to be confirmed. {@detail()}").with_code(@name)
 }

@@ -207,6 +207,7 @@ header .field-error { color: var(--destructive) }
 
 .checklist input { flex: none; width: 1.5rem; height: 1.5rem; margin: 0 }
 .checklist .episode-code { margin-inline-end: 0.4rem }
+.awaited li { border-style: dashed; background: none }
 
 /* ## The guide */
 

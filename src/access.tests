@@ -138,9 +138,9 @@ fn set_up_users(name: Str) -> Customer {
   Customer {
     people: [user],
     staff: [copy admin, copy writer],  // They may see every user's data.
-    staff_only: ["people", "episodes", "cast", "facts", "orders", "premieres", "preview", "sample"].map(
-      file => "/_calls/{file}/*"
-    ),
+    staff_only: [
+      "people", "episodes", "cast", "facts", "orders", "premieres", "preview", "sample",
+    ].map(file => "/_calls/{file}/*"),
     refused: [(signed_out, "/_calls/account/me"), (writer, "/_calls/people/*")],
     leavers: [(leaver, admin.new_call(Server.people.set_disabled(leaver_id, true)))],
   }

@@ -1,13 +1,16 @@
 // When episodes air in each order, and what that does to a checklist.
 import calls { Edit, Seen }
-import server/scenarios { TestClient, day }
+import test_tabs { BrowserTab, css }
+import time
+import server/scenarios { TestClient, becomes_true, day, move_clock, wait }
 import /share/schedule { AirDate }
 import /share/story { EpisodeDetails, OrderDetails }
 import ./checklist
 import ./episodes
+import ./guide
 import ./main { play }
 import ./orders { Lineup }
-import ./premieres { NextSeason, expect_hidden, listed_codes }
+import ./premieres { NextSeason, card_of, expect_hidden, listed_codes, open_tab_in }
 
 with scenarios
 
@@ -23,6 +26,60 @@ fn set_air_date(writer: TestClient, order_name: Str, episode_id: Text, air_date:
 
 fn awaited_codes(viewer: TestClient) -> List<Text> {
   viewer.send(Server.checklist.mine()).awaited.map(it => it.episode.code())
+}
+
+fn up_next(tab: BrowserTab) -> List<Text> { tab.texts(css("li:has(.badge) .episode-code")) }
+
+test "what hasn't aired waits at the end of the checklist, until it's checked off by itself"
+    with test_tabs {
+  play(() => {
+    NextSeason { show, writer, bo, .. } = NextSeason()
+    set_air_date(writer, "Brazil", show.episode(:blink), :not_scheduled)
+    next_week = time.parse("2027-03-08T21:00:00Z") else never
+    set_air_date(writer, "Brazil", show.episode(:ladder), :at(next_week))
+    tab = open_tab_in("America/Sao_Paulo", bo, "/episodes")
+    tab.type("Where you watch", "Brazil")
+    expect tab.is_visible("0 of 8 episodes seen") and not tab.is_visible("You're caught up!")
+    expect tab.texts(css(".awaited label")) == ["S1 E1", "S2 E2"]
+    expect tab.texts(css(".air-date")) == ["Not scheduled", "Airs Mar 8, 2027, 6:00 PM"]
+    expect not tab.screen().contains("Lighthouse") and not tab.screen().contains("Ladder")
+    tab.click("Show title of S2 E2")
+    expect tab.texts(css(".awaited label")) == ["S1 E1", "S2 E2 A Very Long Ladder"]
+    tab.click("Hide title of S2 E2")
+
+    tab.click("Seen all up to The Bottom of the Bay")
+    expect tab.texts(css(".seen .episode-code"))
+      == ["S1 E2", "S1 E6", "S1 E3", "S1 E4", "S1 E5", "S2 E1"]
+    expect tab.is_visible("6 of 8 episodes seen") and up_next(tab) == ["S2 E4"]
+    expect bo.send(Server.guide.entry(show.character(:pip))) fails e and e.kind is :not_found
+
+    tab.click("S2 E2")
+    expect tab.texts(css(".seen .episode-code"))[4..] == ["S1 E5", "S2 E2", "S2 E1"]
+    expect tab.is_visible("7 of 9 episodes seen")
+    expect card_of(bo, "Pip Thistle") == (["Captain Comet"], 3, 1)
+    in_brazil = bo.send(Server.guide.search(""))
+    tab.type("Where you watch", "Japan")
+    expect tab.is_visible("7 of 10 episodes seen") and not tab.is_visible("Not on here yet")
+    expect bo.send(Server.guide.search("")) == in_brazil
+  })
+}
+
+test "an episode that's released only counts where it has aired" with test_tabs {
+  play(() => {
+    NextSeason { writer, ann, finale, .. } = NextSeason()
+    set_air_date(writer, "Brazil", finale, :at(Clock.now() - day))
+    set_air_date(writer, "Japan", finale, :at(Clock.now() + day * 7))
+    writer.send(Server.premieres.release_now(Seen.of(writer.send(Server.episodes.one(finale)))))
+    tab = ann.open_tab("/episodes")
+    tab.type("Where you watch", "Brazil")
+    expect tab.is_visible("10 of 11 episodes seen") and not tab.is_visible("You're caught up!")
+    tab.type("Where you watch", "Japan")
+    expect tab.is_visible("10 of 10 episodes seen") and tab.is_visible("You're caught up!")
+    expect tab.texts(css(".awaited label")) == ["S3 E1"] and up_next(tab).is_empty()
+
+    move_clock(day * 7)
+    expect becomes_true(3s, () => up_next(tab) == ["S3 E1"])
+  })
 }
 
 test "an air date neither lets a draft out nor hints at it" {

@@ -117,6 +117,8 @@ pub fn is_name_taken(db: State, own_id: Str, name: Str) -> Bool {
 
 spec fn has_same_air_dates(before: State, after: State) -> Bool {
   every order_id: Text {
-    every id: Text { saved_air_date(after, order_id, id) == saved_air_date(before, order_id, id) }
+    every id: Text {
+      saved_air_date(after, order_id, id) == saved_air_date(before, order_id, id)
+    }
   }
 }

@@ -1,7 +1,9 @@
 // Where a viewer checks off episodes. It shows no facts, so a box that's ticked by mistake spoils
 // nothing.
+import locale
 import widgets/toasts
-import /src/checklist { Item }
+import /share/story { Episode }
+import /src/checklist { Awaited, Item }
 import ./layout { Shell }
 import ./order_picker { OrderPicker }
 
@@ -35,15 +37,18 @@ view ChecklistScreen() at "/episodes" in Shell {
       />
     }
   </header>
-  if @items.is_empty() {
+  if @items.is_empty() and @list.awaited.is_empty() {
     <p class="empty">"The writers haven't added any episodes yet."</p>
   } else {
     <Progress items={@items}/>
+    if @next is none {
+      <p class="alert success" role="status">"You're caught up!"</p>
+    }
   }
   <ol class="checklist">
     for i, item in @items key item.episode.id {
       <li class.seen={item.is_seen}>
-        <EpisodeBox item={item}/>
+        <EpisodeBox episode={item.episode} is_saved_as_seen={item.is_seen}/>
         if item.is_seen {
           <a href="/episodes/{item.episode.id}" aria-label="What {item.episode.title} revealed">
             "What it revealed"
@@ -62,18 +67,54 @@ view ChecklistScreen() at "/episodes" in Shell {
       </li>
     }
   </ol>
+  if not @list.awaited.is_empty() {
+    <section class="awaited">
+      <hgroup>
+        <h2>"Not on here yet"</h2>
+        <p>
+          "These haven't aired where you watch. Check one off if you've seen it somewhere else."
+        </p>
+      </hgroup>
+      <ol class="checklist">
+        for it in @list.awaited key it.episode.id { <AwaitedRow awaited={it}/> }
+      </ol>
+    </section>
+  }
+}
+
+view AwaitedRow(awaited: Awaited) {
+  var shows_title = false
+  live verb = if @shows_title { "Hide" } else { "Show" }
+
+  <li>
+    <EpisodeBox episode={awaited.episode} is_saved_as_seen={false} shows_title={@shows_title}/>
+    <span class="air-date muted">
+      if awaited.air_date is :at(moment) {
+        "Airs {locale.date_time(moment)}"
+      } else {
+        "Not scheduled"
+      }
+    </span>
+    <button
+      class="small"
+      aria-label="{@verb} title of {awaited.episode.code()}"
+      on.click={@shows_title = not @shows_title}
+    >
+      "{@verb} title"
+    </button>
+  </li>
 }
 
 // The box shows what's being saved until the server replies, and goes back if that's refused.
-view EpisodeBox(item: Item) {
-  live id = item.episode.id
-  live is_seen = Server.checklist.set_seen.pending_for(@id)?.is_seen else item.is_seen
+view EpisodeBox(episode: Episode, is_saved_as_seen: Bool, shows_title: Bool = true) {
+  live id = episode.id
+  live is_seen = Server.checklist.set_seen.pending_for(@id)?.is_seen else is_saved_as_seen
 
   <label>
     <input type="checkbox" checked={@is_seen} on.change={Server.checklist.set_seen(@id, checked)}/>
     <span>
-      <span class="episode-code">{item.episode.code()}</span>" "
-      <strong>{item.episode.title}</strong>
+      <span class="episode-code">{episode.code()}</span>
+      if shows_title { " " <strong>{episode.title}</strong> }
     </span>
   </label>
 }

@@ -23,7 +23,9 @@ pub view FactFields(edit draft: Draft<FactDetails>, fact_id: Text?) {
       <select value={edit @draft.episode_id} required>
         <option value="">"Choose an episode"</option>
         for row in rows key row.id {
-          <option value={row.id}>"{row.code}{if row.is_draft { " (draft)" } else { "" }} · {row.title}"</option>
+          <option value={row.id}>
+            "{row.code}{if row.is_draft { " (draft)" } else { "" }} · {row.title}"
+          </option>
         }
       </select>
     </label>

@@ -47,8 +47,7 @@ view OrdersScreen() at "/writers/orders" in WritersRoom {
 view LineupCard(lineup: Lineup) {
   live id = lineup.order.id
   live moves = Server.orders.move.pending.filter(call => call.args.id == @id)
-  live shown =
-    with_moves(lineup.slots, @moves.map(it => (it.args.episode_id, it.args.before_id)))
+  live shown = with_moves(lineup.slots, @moves.map(it => (it.args.episode_id, it.args.before_id)))
 
   <div class="card stack">
     <OrderHeading order={lineup.order}/>

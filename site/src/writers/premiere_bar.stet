@@ -16,7 +16,9 @@ pub view PremiereBar(episode: Episode, status: Status) {
   <div class="card row premiere">
     if status.is_draft { <DraftBadge/> }
     <span>
-      if status.premiere is :at(_) { if status.is_draft { "Premieres " } else { "Premiered " } }
+      if status.premiere is :at(_) {
+        if status.is_draft { "Premieres " } else { "Premiered " }
+      }
       {premiere_text(status.premiere)}
     </span>
     <button class="ghost end" on.click={@is_editing = true}>
@@ -58,12 +60,18 @@ view PremiereDialog(id: Text, premiere: Premiere, on.close) {
       <fieldset>
         <legend>"When does it come out?"</legend>
         if premiere is :already_out or @draft.already_out.is_on() {
-          <label><input type="radio" value="already_out" checked={edit @draft}/>"Already out"</label>
+          <label>
+            <input type="radio" value="already_out" checked={edit @draft}/>"Already out"
+          </label>
         }
-        <label><input type="radio" value="unset" checked={edit @draft}/>"No premiere, so it's a draft"</label>
+        <label>
+          <input type="radio" value="unset" checked={edit @draft}/>"No premiere, so it's a draft"
+        </label>
         <label><input type="radio" value="at" checked={edit @draft}/>"At a date and time"</label>
       </fieldset>
-      if @draft.at.is_on() { <TimeField label="Premiere" value={edit @draft.at} required/> }
+      if @draft.at.is_on() {
+        <TimeField label="Premiere" value={edit @draft.at} required/>
+      }
       <FormButtons submit="Save" on.cancel={on.close()}/>
     </form>
   </FormDialog>

@@ -14,7 +14,8 @@ view PreviewScreen(
 ) at "/writers/preview" in WritersRoom {
   live shown = await Server.preview.after(@order, @count)
 
-  // A query that reads the clock is run again every few seconds, and a preview costs too much for that.
+  // A query that reads the clock is run again every few seconds, and a preview costs too much for
+  // that.
   live rows = await Server.episodes.list()
   live draft_ids = Set.of(@rows.filter(it => it.is_draft).map(it => it.id))
   live drafts = @shown.watched.filter(it => @draft_ids.has(it.id))
@@ -48,7 +49,11 @@ view PreviewScreen(
   </div>
   if not @drafts.is_empty() {
     <p class="alert warning" role="status">
-      if @drafts.size == 1 { "This includes a draft: " } else { "This includes {@drafts.size} drafts: " }
+      if @drafts.size == 1 {
+        "This includes a draft: "
+      } else {
+        "This includes {@drafts.size} drafts: "
+      }
       {@drafts.map(it => it.code()).join(", ")}
     </p>
   }

@@ -6,7 +6,9 @@ import /share/schedule { Premiere }
 pub view TimeField(label: Str, ...input) {
   <div>
     <label>{label} <input type="datetime-local" .../></label>
-    <small class="muted">"In your time zone, {locale.zone_name() else "as this device has it"}."</small>
+    <small class="muted">
+      "In your time zone, {locale.zone_name() else "as this device has it"}."
+    </small>
   </div>
 }
 
@@ -18,4 +20,4 @@ pub fn premiere_text(premiere: Premiere) -> Text {
   }
 }
 
-pub view DraftBadge() {<span class="badge warning">"Draft"</span>}
+pub view DraftBadge() { <span class="badge warning">"Draft"</span> }
