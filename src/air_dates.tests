@@ -82,6 +82,61 @@ test "an episode that's released only counts where it has aired" with test_tabs 
   })
 }
 
+test "a writer marks an episode and all below it as not scheduled" with test_tabs {
+  play(() => {
+    NextSeason { writer, bo, .. } = NextSeason()
+    desk = writer.open_tab("/writers/orders")
+    desk.click("Air date of S1 E1 in Finland")
+    desk.click("Not scheduled")
+    desk.click("And all below it (5 episodes)")
+    desk.click("Save")
+    expect desk.texts(css(".slot:has(small) .episode-code"))
+      == ["S1 E1", "S1 E2", "S1 E4", "S1 E6", "S2 E2", "S3 E1"]
+
+    tab = bo.open_tab("/episodes")
+    tab.type("Where you watch", "Finland")
+    expect tab.is_visible("0 of 5 episodes seen")
+    expect tab.texts(css(".awaited label")) == ["S1 E1", "S1 E2", "S1 E4", "S1 E6", "S2 E2"]
+
+    // The first row's own date doesn't change here, but those below it still take it.
+    desk.click("Air date of S2 E4 in Finland")
+    desk.click("And all below it (6 episodes)")
+    desk.click("Save")
+    expect desk.count(css(".slot small")) == 0 and awaited_codes(bo).is_empty()
+  })
+}
+
+test "a writer gives one episode an air date, in their own time zone" with test_tabs {
+  play(() => {
+    NextSeason { writer, .. } = NextSeason()
+    desk = open_tab_in("Asia/Tokyo", writer, "/writers/orders")
+    desk.click("Air date of S2 E2 in Japan")
+    desk.click("At a date and time")
+    expect desk.is_visible("In your time zone, Asia/Tokyo.")
+    desk.type("Airs at", "2027-03-08T18:30")
+    desk.click("Save")
+    expect desk.texts(css(".slot small")) == ["Airs Mar 8, 2027, 6:30 PM"]
+    expect lineup_of(writer, "Japan").slots[1].air_date
+      == :at(time.parse("2027-03-08T09:30:00Z") else never)
+    desk.click("Air date of S2 E2 in Japan")
+    expect desk.value("Airs at") == "2027-03-08T18:30"
+  })
+}
+
+test "a checklist on which nothing has aired still lists what's to come" with test_tabs {
+  play(() => {
+    NextSeason { writer, bo, .. } = NextSeason()
+    japan = lineup_of(writer, "Japan")
+    for slot in japan.slots {
+      set_air_date(writer, "Japan", slot.episode.id, :not_scheduled)
+    }
+
+    bo.send(Server.checklist.choose_order(japan.order.id))
+    tab = bo.open_tab("/episodes")
+    expect tab.is_visible("0 of 0 episodes seen") and tab.count(css(".awaited li")) == 10
+  })
+}
+
 test "an air date neither lets a draft out nor hints at it" {
   play(() => {
     NextSeason { writer, ann, finale, .. } = NextSeason()

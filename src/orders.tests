@@ -14,7 +14,7 @@ test "a writer adds an order, rearranges it, renames it and deletes it" with tes
     tab = writer.open_tab("/writers/orders")
     tab.type("Country or channel", "Peru")
     tab.click("Add order")
-    tab.press_in(css(".lineups li:first-child button"), "space")
+    tab.press_in(css(".lineups li:first-child button:not(.ghost)"), "space")
     for key in ["arrowdown", "space"] { tab.press(key) }
 
     _ = add_episode(writer, 2, "B")

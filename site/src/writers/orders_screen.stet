@@ -2,10 +2,12 @@
 import calls
 import editing { Draft }
 import icons { Icon }
+import locale
 import extra/sortable { Sortable }
 import widgets/dialog
 import /share/story { Order }
 import /src/orders { Lineup, Slot }
+import ./air_date_form { AirDateDialog }
 import ./room { FormButtons, WritersRoom }
 import ./times { DraftBadge }
 
@@ -16,7 +18,9 @@ view OrdersScreen() at "/writers/orders" in WritersRoom {
   <header>
     <hgroup>
       <h1>"Airing orders"</h1>
-      <p>"Drag the episodes into the order that each place shows them."</p>
+      <p>
+        "Drag the episodes into the order that each place shows them, and say when they air there."
+      </p>
     </hgroup>
     <form
       class="row"
@@ -48,6 +52,7 @@ view LineupCard(lineup: Lineup) {
   live id = lineup.order.id
   live moves = Server.orders.move.pending.filter(call => call.args.id == @id)
   live shown = with_moves(lineup.slots, @moves.map(it => (it.args.episode_id, it.args.before_id)))
+  var dating_id = ""
 
   <div class="card stack">
     <OrderHeading order={lineup.order}/>
@@ -59,12 +64,39 @@ view LineupCard(lineup: Lineup) {
       on.move={Server.orders.move(@id, value.id, value.before)}
     >
       view row(slot) {
-        <span>
-          <span class="episode-code">{slot.episode.code()}</span>" {slot.episode.title}"
-          if slot.is_draft { " " <DraftBadge/> }
-        </span>
+        <SlotRow slot={slot} order={lineup.order} on.edit_date={@dating_id = slot.episode.id}/>
       }
     </Sortable>
+    if @shown.find_where(it => it.episode.id == @dating_id) is some(at) {
+      <AirDateDialog
+        order={lineup.order}
+        slot={@shown[at]}
+        below={@shown[at + 1..]}
+        on.close={@dating_id = ""}
+      />
+    }
+  </div>
+}
+
+view SlotRow(slot: Slot, order: Order, on.edit_date) {
+  <div class="slot">
+    <div>
+      <span class="episode-code">{slot.episode.code()}</span>" {slot.episode.title}"
+      if slot.is_draft { " " <DraftBadge/> }
+      match slot.air_date {
+        :with_premiere => {}
+        :at(moment) => <small class="muted">"Airs {locale.date_time(moment)}"</small>
+        :not_scheduled => <small class="muted">"Not scheduled"</small>
+      }
+    </div>
+    <button
+      class="ghost icon small"
+      aria-label="Air date of {slot.episode.code()} in {order.name}"
+      title="Air date"
+      on.click={on.edit_date()}
+    >
+      <Icon name={icons.calendar_clock}/>
+    </button>
   </div>
 }
 
