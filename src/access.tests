@@ -1,6 +1,8 @@
+import calls { Edit, Seen }
 import server/access_test { Customer }
 import server/scenarios { TestClient, anonymous }
 import server/two_worlds
+import /share/schedule { AirDate, Premiere }
 import /share/story { FactDetails }
 import ./account { joined, signed_in }
 import ./cast { add_character }
@@ -11,6 +13,7 @@ import ./guide
 import ./main { play }
 import ./orders
 import ./people { invited }
+import ./premieres { set_premiere }
 import ./reset
 import ./sample
 
@@ -81,17 +84,62 @@ test "a viewer can't tell that an episode they haven't seen has a twist" with sc
   }, except: checking_off)
 }
 
-test "nobody else can tell what a viewer has seen, not even an admin" with scenarios {
+test "a viewer can't tell that a draft exists, whatever they send" with scenarios {
+  set_time_limit(5m)
+  two_worlds.run(play, worlds => {
+    (writer, ann) = (signed_in("admin"), joined("ann"))
+    (first, third) = (add_episode(writer, 1, "First"), add_episode(writer, 3, "Third"))
+    _ = add_fact(writer, first, add_character(writer, "Pip"), "Delivers the mail.")
+    draft = writer.send(Server.episodes.one(add_episode(writer, 2, "Second", premiere: :unset)))
+    writer.send(Server.orders.add("Peru"))
+    peru = copy writer.send(Server.orders.list())[0].order.id
+    writer.send(Server.orders.move(peru, first, none))
+    unscheduling = Edit.of(AirDate.with_premiere, AirDate.not_scheduled)
+    _ = writer.send(Server.orders.set_air_date(peru, draft.id, [third], unscheduling))
+    ann.send(Server.checklist.choose_order(peru))
+    _ = worlds.secretly(
+      owner: writer,
+      outsiders: [ann, anonymous()],
+      () => writer.post_call(Server.episodes.delete(Seen.of(draft))),
+    )
+
+    _ = ann.post_call(Server.checklist.catch_up([first, draft.id]))
+    _ = ann.post_call(Server.checklist.set_seen(draft.id, true))
+    _ = ann.send(Server.checklist.catch_up([first, third]))
+    releasing = Server.premieres.set(
+      draft.id,
+      Edit.of(Premiere.unset, Premiere.already_out),
+      is_confirmed: true,
+    )
+    for outsider in [ann, anonymous()] { _ = outsider.post_call(releasing) }
+    try_the_rest([ann, anonymous()])
+  })
+}
+
+test "nobody else can tell what a viewer has seen or kept, not even an admin" with scenarios {
   set_time_limit(5m)
   two_worlds.run(play, worlds => {
     (admin, ann, bo) = (signed_in("admin"), joined("ann"), joined("bo"))
     episode_id = add_episode(admin, 1, "First")
     _ = add_fact(admin, episode_id, add_character(admin, "Pip"), "Delivers the mail.")
+    (withdrawn_id, deleted_id) = (add_episode(admin, 2, "Second"), add_episode(admin, 3, "Third"))
     _ = worlds.secretly(
       owner: ann,
       outsiders: [admin, bo, anonymous()],
-      () => ann.post_call(Server.checklist.set_seen(episode_id, true)),
+      () => ann.post_call(
+        Server.checklist.set_all_seen([episode_id, withdrawn_id, deleted_id], true)
+      ),
     )
+
+    for id in [withdrawn_id, deleted_id] { set_premiere(admin, id, :unset) }
+    admin.send(Server.orders.add("Peru"))
+    peru = copy admin.send(Server.orders.list())[0].order.id
+    unscheduling = Edit.of(AirDate.with_premiere, AirDate.not_scheduled)
+    deleted = admin.send(Server.episodes.one(deleted_id))
+    for outsider in [admin, bo] {
+      _ = outsider.post_call(Server.orders.set_air_date(peru, withdrawn_id, [], unscheduling))
+      _ = outsider.post_call(Server.episodes.delete(Seen.of(deleted)))
+    }
 
     try_the_rest([admin, bo])
   })
@@ -133,6 +181,8 @@ fn set_up_users(name: Str) -> Customer {
   admin.send(Server.orders.add("Order of {name}"))
   order_id = copy admin.send(Server.orders.list())[0].order.id
   admin.send(Server.orders.move(order_id, later_id, episode_id))
+  unscheduling = Edit.of(AirDate.with_premiere, AirDate.not_scheduled)
+  _ = admin.send(Server.orders.set_air_date(order_id, later_id, [], unscheduling))
   user.send(Server.checklist.choose_order(order_id))
 
   Customer {

@@ -146,8 +146,8 @@ test "writers see what each fact is tied to, and each episode's counts" with tes
 
     tab = writer.open_tab("/writers/episodes")
     expect tab.texts(css("td")) == [
-      "S1 E1", "First", "1", "0", "0", "S1 E2", "Second", "1", "1", "0", "S1 E3", "Third", "2", "1",
-      "1",
+      "S1 E1", "First", "Already out", "1", "0", "0", "S1 E2", "Second", "Already out", "1", "1",
+      "0", "S1 E3", "Third", "Already out", "2", "1", "1",
     ]
     tab.visit("/writers/cast/{pip}")
     expect tab.texts(css(".threads h3")) == ["Pip", "Pip", "Pip", "Comet is really Pip"]

@@ -4,6 +4,7 @@ import calls { Edit, Seen }
 import tasks
 import test_tabs { css }
 import server/scenarios { kill, start, wait }
+import /share/schedule { Premiere }
 import /share/story { FactDetails, OrderDetails }
 import ./account { joined, signed_in }
 import ./cast { add_character }
@@ -13,6 +14,7 @@ import ./facts { add_fact }
 import ./guide
 import ./orders
 import ./people { invited }
+import ./premieres
 import ./sample { loaded_show }
 import ./sample_show { Beat, Part, airings, beats }
 
@@ -114,6 +116,28 @@ test "if two writers give two orders one name at once, just one succeeds" with s
       })
 
       expect replies.map(it => it.status()).sorted() == [200, 400]
+    })
+  })
+}
+
+test "a tick that races a withdrawal is either kept or refused" with scenarios {
+  set_time_limit(2m)
+  play(() => {
+    (writer, ann) = (signed_in("admin"), joined("ann"))
+    id = add_episode(writer, 1, "Pilot")
+    withdrawal = Edit.of(Premiere.already_out, Premiere.unset)
+    simulate(only: [], () => {
+      replies = tasks.map_index(2, i => {
+        if i == 0 {
+          ann.post_call(Server.checklist.set_seen(id, true))
+        } else {
+          writer.post_call(Server.premieres.set(id, withdrawal, is_confirmed: true))
+        }
+      })
+
+      ticks = ann.send(Server.checklist.mine()).items.map(it => it.is_seen)
+      expect replies[1].status() == 200
+      expect (replies[0].status(), ticks) is (200, [true]) | (404, [])
     })
   })
 }

@@ -148,7 +148,7 @@ fn reply_alike(one: State, other: State, user: User, asked: Text) -> ProofOnly<B
   prove identical(known, also_known)
   prove has_ticked(one, user.id, asked) == has_ticked(other, user.id, asked)
   prove if has_ticked(one, user.id, asked) {
-    identical(one.episodes.row(asked), other.episodes.row(asked))
+    identical(saved_chapter(one, asked), saved_chapter(other, asked))
   }
 
   (first, second) = (Replies(one, user, asked), Replies(other, user, asked))

@@ -3,6 +3,7 @@
 import calls { Edit, Seen }
 import server/scenarios { TestClient }
 import /share/look { plain_look }
+import /share/schedule { Premiere }
 import /share/story { Character, Episode, Fact }
 import ./account { joined, signed_in }
 import ./cast { add_character }
@@ -12,6 +13,7 @@ import ./episodes { add_episode }
 import ./facts
 import ./guide
 import ./main { play }
+import ./premieres
 
 // With so few episodes and characters, steps often meet. A Position wraps around the facts.
 type Slot = Int where 0 <= it <= 3
@@ -27,6 +29,8 @@ type Step =
   | delete_episode(Slot)
   | delete_character(Slot)
   | tick(Slot, Bool)
+  | withdraw(Slot)
+  | release(Slot)
 
 type Steps = List<Step> where it.size <= 12
 
@@ -37,6 +41,7 @@ data Model {
   seen: Set<Text>,
   facts: List<Fact> = [],
   gone: Set<Text> = Set(),
+  drafts: Set<Text> = Set(),
 }
 
 fn Model.story(self) -> List<Fact> {
@@ -125,7 +130,13 @@ fn Model.fact_from(self, draft: Draft, id: Str, text: Str) -> Fact {
 fn Model.rewrite(edit self, writer: TestClient, at: Int, fact: Fact) -> Int {
   was = @facts.remove(at)
   @facts.insert(if was.episode == fact.episode { at } else { @facts.size }, fact)
-  writer.post_call(Server.facts.update(was.id, Edit.of(was.details(), fact.details()))).status()
+  is_let_out = @drafts.has(was.episode.id) and not @drafts.has(fact.episode.id)
+  change = Edit.of(was.details(), fact.details())
+  if is_let_out {
+    expect writer.send(Server.facts.update(was.id, change)) fails _
+  }
+
+  writer.post_call(Server.facts.update(was.id, change, is_confirmed: is_let_out)).status()
 }
 
 // Takes the step in the model, allowed or not, and returns the status of the server's reply to it.
@@ -172,12 +183,28 @@ fn Model.attempt(edit self, writer: TestClient, viewer: TestClient, step: Step, 
       if is_seen { @seen.add(id) } else { @seen.swap_remove(id) }
       viewer.post_call(Server.checklist.set_seen(id, is_seen)).status()
     }
+    :withdraw(slot) => {
+      id = copy @episodes[slot].id
+      @drafts.add(id)
+      was = writer.send(Server.premieres.of(id)).premiere catch _ { Premiere.unset }
+      writer.post_call(Server.premieres.set(id, Edit.of(was, Premiere.unset), is_confirmed: true))
+        .status()
+    }
+    :release(slot) => {
+      @drafts.swap_remove(@episodes[slot].id)
+      writer.post_call(Server.premieres.release_now(Seen.of(@episodes[slot]))).status()
+    }
   }
 }
 
-fn Model.has_deleted_target(self, step: Step) -> Bool {
+fn Model.has_missing_target(self, step: Step) -> Bool {
   match step {
-    :renumber(slot, _) | :delete_episode(slot) | :tick(slot, true) => @gone.has(@episodes[slot].id)
+    :renumber(slot, _) | :delete_episode(slot) | :withdraw(slot) | :release(slot) =>
+      @gone.has(@episodes[slot].id)
+    :tick(slot, true) => {
+      id = @episodes[slot].id
+      @gone.has(id) or (@drafts.has(id) and not @seen.has(id))
+    }
     :delete_character(slot) => @gone.has(@cast[slot].id)
     else => false
   }
@@ -239,7 +266,7 @@ fn compare_with_model(steps: [Step]) {
       if model.facts.is_empty() and step is :rewrite(_, _) | :move(_, _) | :delete(_) { continue }
       var next = copy model
       status = next.attempt(writer, viewer, step, "clue{i.zero_pad(3)}")
-      if next.may_be_saved() and not model.has_deleted_target(step) {
+      if next.may_be_saved() and not model.has_missing_target(step) {
         expect status == 200
         model = next
       } else {
@@ -286,5 +313,19 @@ test "it agrees on repeats of an unmasking, as they're skipped, moved and delete
     :add(Draft { episode: 3, about: 0, really: 2, disproves: none }),
     :renumber(0, 4),
     :delete(3),
+  ])
+}
+
+test "it agrees on a withdrawn episode, as it's kept, edited, unchecked and released"
+    with scenarios {
+  compare_with_model([
+    :withdraw(2),
+    :add(Draft { episode: 2, about: 2, really: 3, disproves: none }),
+    :tick(2, true),
+    :move(3, 3),
+    :tick(2, false),
+    :tick(2, true),
+    :release(2),
+    :tick(2, true),
   ])
 }

@@ -42,7 +42,7 @@ view ChecklistScreen() at "/episodes" in Shell {
   } else {
     <Progress items={@items}/>
     if @next is none {
-      <p class="alert success" role="status">"You're caught up!"</p>
+      <div class="alert success" role="status">"You're caught up!"</div>
     }
   }
   <ol class="checklist">

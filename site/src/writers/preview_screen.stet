@@ -48,14 +48,14 @@ view PreviewScreen(
     </div>
   </div>
   if not @drafts.is_empty() {
-    <p class="alert warning" role="status">
+    <div class="alert warning" role="status">
       if @drafts.size == 1 {
         "This includes a draft: "
       } else {
         "This includes {@drafts.size} drafts: "
       }
       {@drafts.map(it => it.code()).join(", ")}
-    </p>
+    </div>
   }
   if @shown.cards.is_empty() { <p class="empty">"This viewer hasn't met anyone yet."</p> }
   <ul class="cards">

@@ -1,0 +1,154 @@
+// A writer schedules episodes and a viewer checks them off, in generated steps, while time passes.
+// After each one, the viewer's checklist is compared with a plain model of NOTES.md.
+import calls { Edit, Seen }
+import server/scenarios { TestClient, move_clock }
+import /share/schedule { AirDate, Premiere }
+import /share/story { Episode }
+import ./account { joined, signed_in }
+import ./checklist { Awaited, Item }
+import ./episodes { add_episode }
+import ./main { play }
+import ./orders
+import ./premieres { set_premiere }
+
+type Slot = Int where 0 <= it <= 3
+type Hour = Int where 0 <= it <= 3
+type When = by_default | not_scheduled | at(Hour)
+
+type Step =
+  | premiere(Slot, Hour?)
+  | release(Slot)
+  | air(Slot, When)
+  | air_all_below(Slot, When)
+  | move_last(Slot)
+  | choose_peru(Bool)
+  | tick(Slot, Bool)
+  | catch_up(Slot)
+  | next_hour
+
+type Steps = List<Step> where it.size <= 16
+
+data Row { episode: Episode, out_at: Hour?, airs: When = :by_default, is_seen: Bool = false }
+
+// `rows` is in the story's order, and `peru` has their positions as they air there.
+data Model {
+  began: Moment,
+  peru_id: Text,
+  rows: List<Row>,
+  peru: List<Int> = [0, 1, 2, 3],
+  is_in_peru: Bool = true,
+  hour: Int = 0,
+}
+
+fn Model.moment(self, hour: Int) -> Moment { @began + 1h * hour }
+
+fn Model.air_date(self, airs: When) -> AirDate {
+  match airs {
+    :by_default => :with_premiere
+    :not_scheduled => :not_scheduled
+    :at(hour) => :at(@moment(hour))
+  }
+}
+
+fn Model.is_known(self, row: Row) -> Bool {
+  row.is_seen or (row.out_at is some(hour) and hour <= @hour)
+}
+
+fn Model.is_here(self, row: Row) -> Bool {
+  row.is_seen
+    or not @is_in_peru
+    or row.airs is :by_default
+    or (row.airs is :at(hour) and hour <= @hour)
+}
+
+fn Model.air(edit self, writer: TestClient, slots: [Int], airs: When) {
+  ids = slots.map(it => @rows[it].episode.id)
+  change = Edit.of(@air_date(@rows[slots[0]].airs), @air_date(airs))
+  _ = writer.send(Server.orders.set_air_date(@peru_id, ids[0], ids[1..], change))
+  for slot in slots { @rows[slot].airs = airs }
+}
+
+fn Model.take_step(edit self, writer: TestClient, viewer: TestClient, step: Step) {
+  match step {
+    :premiere(slot, out_at) => {
+      premiere: Premiere = if out_at is some(hour) { :at(@moment(hour)) } else { :unset }
+      set_premiere(writer, @rows[slot].episode.id, premiere)
+      @rows[slot].out_at = out_at
+    }
+    :release(slot) => {
+      writer.send(Server.premieres.release_now(Seen.of(@rows[slot].episode)))
+      @rows[slot].out_at = 0
+    }
+    :air(slot, airs) => @air(writer, [Int(slot)], airs)
+    :air_all_below(slot, airs) => @air(writer, copy @peru[(@peru.find(slot) else never)..], airs)
+    :move_last(slot) => {
+      writer.send(Server.orders.move(@peru_id, @rows[slot].episode.id, none))
+      @peru = @peru.filter(it => it != slot) + [Int(slot)]
+    }
+    :choose_peru(is_chosen) => {
+      viewer.send(Server.checklist.choose_order(if is_chosen { @peru_id } else { "" }))
+      @is_in_peru = is_chosen
+    }
+    :tick(slot, is_seen) => {
+      is_fair = not is_seen or @is_known(@rows[slot])
+      reply = viewer.post_call(Server.checklist.set_seen(@rows[slot].episode.id, is_seen))
+      expect reply.status() == if is_fair { 200 } else { 404 }
+      if is_fair { @rows[slot].is_seen = is_seen }
+    }
+    // This names episodes whether or not they're listed, as a page that's behind would.
+    :catch_up(last) => {
+      named = copy @rows[..last + 1]
+      call = Server.checklist.catch_up(named.map(it => it.episode.id))
+      if not named.all(it => @is_known(it)) {
+        expect viewer.send(call) fails e and e.kind is :not_found
+        return
+      }
+
+      ticked = named.filter(it => @is_here(it) and not it.is_seen).map(it => it.episode.id)
+      expect viewer.send(call) == ticked
+      for edit row in @rows {
+        if ticked.has(row.episode.id) { row.is_seen = true }
+      }
+    }
+    :next_hour => {
+      move_clock(1h)
+      @hour += 1
+    }
+  }
+}
+
+fn Model.check_list(self, viewer: TestClient) {
+  in_order = if @is_in_peru { @peru.map(it => @rows[it]) } else { @rows }
+  known = in_order.filter(it => @is_known(it))
+  list = viewer.send(Server.checklist.mine())
+  expect list.items
+    == known.filter(it => @is_here(it)).map(it => Item { episode: it.episode, is_seen: it.is_seen })
+  expect list.awaited == known
+    .filter(it => not @is_here(it))
+    .map(it => Awaited { episode: it.episode, air_date: @air_date(it.airs) })
+}
+
+test "a checklist has just what the model does, as episodes come out and air" (steps: Steps)
+    with scenarios {
+  set_time_limit(5m)
+  play(() => {
+    (writer, viewer) = (signed_in("admin"), joined("ann"))
+    writer.send(Server.orders.add("Peru"))
+    rows = [1, 2, 3, 4].map(number => Row {
+      episode: writer.send(
+        Server.episodes.one(add_episode(writer, number, "Part", premiere: :unset))
+      ),
+      out_at: none,
+    })
+
+    peru_id = copy writer.send(Server.orders.list())[0].order.id
+    var model = Model { began: Clock.now(), peru_id, rows }
+    opening: List<Step> = [
+      :choose_peru(true), :release(0), :premiere(1, 0), :premiere(2, 1), :air(1, :at(2)),
+    ]
+    for step in opening + steps {
+      model.take_step(writer, viewer, step)
+      model.check_list(viewer)
+    }
+  })
+}
