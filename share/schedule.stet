@@ -1,4 +1,5 @@
 // When an episode comes out, and when it airs in one country.
+import ./story { Episode }
 
 // `already_out` is for an episode whose premiere was never recorded, such as the sample's.
 pub type Premiere = unset | at(Moment) | already_out
@@ -16,6 +17,8 @@ expect Premiere.at(Moment.epoch()).is_out(Moment.epoch())
 expect not Premiere.at(Moment.epoch() + 1ms).is_out(Moment.epoch())
 
 pub type AirDate = with_premiere | at(Moment) | not_scheduled
+
+pub data Airing { episode: Episode, air_date: AirDate }
 
 // This only speaks of an episode that's out, since no air date lets a draft out.
 pub fn AirDate.has_come(self, now: Moment) -> Bool {

@@ -9,7 +9,7 @@ import server/private_rows
 import server/store
 import ./state { Checklist, SavedCharacter, SavedEpisode, SavedOrder, State }
 import /share/disproofs { falls_as_repeat, is_disproved, is_replaced }
-import /share/schedule { AirDate, Premiere }
+import /share/schedule { AirDate, Airing, Premiere }
 import /share/story { Character, Episode, Fact, Order }
 import ./chapters {
   Chapter, are_numbered_apart, falls_as_repeat_in, falls_with, flattened, has_each_fact,
@@ -18,8 +18,8 @@ import ./chapters {
 import ./continuity { SavedFact }
 import ./seen {
   fact_for, falls_as_repeat_within, has_seen_disproved, has_seen_repeat_disproved,
-  has_seen_replaced, is_replaced_within, knows_is_false, saved_chapter, saved_checklist,
-  saved_facts,
+  has_seen_replaced, is_out_or_kept, is_replaced_within, saved_air_date, knows_is_false,
+  saved_chapter, saved_checklist, saved_facts,
 }
 
 // ## Checklists
@@ -34,7 +34,9 @@ pub fn checklist(db: State, user: User) -> Checklist {
 // ## Episodes
 
 // Every episode, drafts included, in the story's order.
-pub fn episodes(db: State, _writer: Staff) -> List<Episode> { episodes_where(db, (_, _) => true) }
+pub fn episodes(db: State, _writer: Staff) -> List<Episode> {
+  db.episodes.all_by(it => it.place).to_list().map(((id, saved)) => shown_episode(id, saved))
+}
 
 pub fn episode(db: State, _writer: Staff, id: Str) -> Episode {
   shown_episode(id, saved_episode(db, id))
@@ -42,17 +44,65 @@ pub fn episode(db: State, _writer: Staff, id: Str) -> Episode {
 
 pub fn premiere(db: State, _writer: Staff, id: Str) -> Premiere { saved_episode(db, id).premiere }
 
-// The episodes that a viewer may know of, in their airing order. A writer has no more than anyone.
+// The episodes that a viewer may know of, as they air in their order. A writer has no more of them
+// than anyone.
+pub fn listed_airings(db: State, own: Checklist, now: Moment) -> List<Airing> {
+  claim every id: Text {
+    result.any(it => it.episode.id == id) == is_out_or_kept(db, own, now, id)
+  }
+
+  claim every it in result {
+    it.air_date == saved_air_date(db, own.order_id, it.episode.id)
+  }
+
+  with_air_dates(db, own.order_id, listed_episodes(db, own, now))
+}
+
 pub fn listed_episodes(db: State, own: Checklist, now: Moment) -> List<Episode> {
-  listed = episodes_where(db, (id, saved) => is_listed(own, now, id, saved))
-  as_aired(db, own.order_id, listed)
+  claim every id: Text {
+    result.any(it => it.id == id) == is_out_or_kept(db, own, now, id)
+  }
+
+  rows = listed_rows(db, own, now)
+  in_story = rows.map(row => shown_episode(row.0, row.1)).sorted_by(it => (it.season, it.number))
+  prove every id: Text {
+    in_story.any(it => it.id == id) == rows.any(row => row.0 == id)
+  }
+
+  as_aired(db, own.order_id, in_story)
+}
+
+// This goes by id, since a proof can't tell that a walk by the index gives each episode just once.
+pub fn listed_rows(db: State, own: Checklist, now: Moment) -> List<(Text, SavedEpisode)> {
+  claim every id: Text {
+    result.any(row => row.0 == id) == is_out_or_kept(db, own, now, id)
+  }
+
+  claim every row in result { identical(db.episodes.row(row.0), some(row.1)) }
+  claim result.strictly_sorted((a, b) => a.0 < b.0)
+
+  db.episodes.all().to_list().filter(row => is_listed(own, now, row.0, row.1))
 }
 
 // A draft gets the same refusal as an episode that doesn't exist.
 pub fn check_listed(db: State, own: Checklist, now: Moment, ids: [Text]) {
+  claim succeeds == every id in ids { is_out_or_kept(db, own, now, id) }
+
   if not ids.all(id => db.episodes.get(id) is some(saved) and is_listed(own, now, id, saved)) {
     fail no_such_episode()
   }
+}
+
+// Those of these episodes that have aired in the viewer's order. A draft is refused whatever its
+// air date, since to leave it out would tell it from a made-up id.
+pub fn aired_among(db: State, own: Checklist, now: Moment, ids: [Text]) -> List<Text> {
+  claim if succeeds {
+    result == ids.filter(id => saved_air_date(db, own.order_id, id).has_come(now))
+  }
+
+  check_listed(db, own, now, ids)
+  dates = air_dates(db, own.order_id)
+  ids.filter(id => air_date_in(dates, id).has_come(now))
 }
 
 // Whoever checked an episode off before it was withdrawn keeps it.
@@ -68,16 +118,11 @@ pub fn seen_episode(db: State, user: User, id: Str) -> Episode {
   shown_episode(id, saved_episode(db, id))
 }
 
-fn episodes_where(db: State, is_wanted: fn(Text, SavedEpisode) -> Bool) -> List<Episode> {
-  rows = db.episodes.all_by(it => it.place).to_list()
-  rows.filter(row => is_wanted(row.0, row.1)).map(row => shown_episode(row.0, row.1))
-}
-
 fn saved_episode(db: State, id: Str) -> SavedEpisode {
   db.episodes.get(id) else fail no_such_episode()
 }
 
-fn no_such_episode() -> calls.CallError { calls.not_found("That episode has been removed.") }
+pub fn no_such_episode() -> calls.CallError { calls.not_found("That episode has been removed.") }
 
 fn shown_episode(id: Str, saved: SavedEpisode) -> Episode {
   Episode { id, season: saved.season, number: saved.number, title: saved.title }
@@ -87,23 +132,46 @@ fn shown_episode(id: Str, saved: SavedEpisode) -> Episode {
 
 // Anyone who is signed in may see these.
 pub fn orders(db: State) -> List<Order> {
-  all = db.orders.all().map(row => Order { id: row.key(), name: row.value().name })
-  all.sorted_by(it => text_search.fold(it.name))
+  orders_by_id(db).sorted_by(it => text_search.fold(it.name))
+}
+
+pub fn orders_by_id(db: State) -> List<Order> {
+  claim every order: Order {
+    result.has(order) == (db.orders.row(order.id)?.name == order.name)
+  }
+
+  claim result.strictly_sorted((a, b) => a.id < b.id)
+
+  db.orders.all().map(row => Order { id: row.key(), name: row.value().name })
 }
 
 pub fn order(db: State, id: Str) -> SavedOrder {
   db.orders.get(id) else fail calls.not_found("That airing order has been removed.")
 }
 
-// These include drafts' dates, so a viewer is only sent those of the episodes on their list.
-pub fn air_dates(db: State, order_id: Str) -> AirDates {
-  AirDates { by_episode: db.orders.get(order_id)?.air_dates else Map() }
+pub fn airings(db: State, writer: Staff, order_id: Str) -> List<Airing> {
+  with_air_dates(db, order_id, episodes_as_aired(db, writer, order_id))
 }
 
-pub type AirDates { by_episode: Map<Text, AirDate> }
+pub fn air_date(db: State, _writer: Staff, order_id: Str, episode_id: Str) -> AirDate {
+  air_date_in(air_dates(db, order_id), episode_id)
+}
 
-pub fn AirDates.of(self, episode_id: Str) -> AirDate {
-  @by_episode.get(episode_id) else :with_premiere
+fn with_air_dates(db: State, order_id: Str, shown: [Episode]) -> List<Airing> {
+  claim result
+    == shown.map(episode => Airing { episode, air_date: saved_air_date(db, order_id, episode.id) })
+
+  dates = air_dates(db, order_id)
+  shown.map(episode => Airing { episode, air_date: air_date_in(dates, episode.id) })
+}
+
+// The story's order has none.
+fn air_dates(db: State, order_id: Str) -> Map<Text, AirDate> {
+  db.orders.get(order_id)?.air_dates else Map()
+}
+
+fn air_date_in(dates: Map<Text, AirDate>, episode_id: Str) -> AirDate {
+  dates.get(episode_id) else :with_premiere
 }
 
 pub fn episodes_as_aired(db: State, writer: Staff, order_id: Str) -> List<Episode> {
@@ -112,6 +180,10 @@ pub fn episodes_as_aired(db: State, writer: Staff, order_id: Str) -> List<Episod
 
 // Episodes that the order hasn't placed go last. If there's no such order, that's all of them.
 fn as_aired(db: State, order_id: Str, in_story: [Episode]) -> List<Episode> {
+  claim every id: Text {
+    result.any(it => it.id == id) == in_story.any(it => it.id == id)
+  }
+
   placed = Set.of(db.orders.get(order_id)?.episode_ids else [])
   in_story.sorted_by(it => placed.position(it.id) else placed.size)
 }
@@ -172,6 +244,8 @@ pub fn all_facts(db: State, _writer: Staff) -> List<Fact> {
     if db.episodes.has(id) { has_whole_script(db, id, result) }
   }
 
+  claim every it in result { is_in_its_script(db, it) }
+
   facts_from(db, db.episodes.all().keys())
 }
 
@@ -180,6 +254,8 @@ pub fn previewed_facts(db: State, _writer: Staff, watched: [Episode]) -> List<Fa
 }
 
 pub fn fact(db: State, writer: Staff, id: Str) -> Fact {
+  claim if succeeds { result.id == id and is_in_its_script(db, result) }
+
   all_facts(db, writer).first_where(it => it.id == id)
     else fail calls.not_found("That fact has been removed.")
 }
@@ -197,7 +273,7 @@ fn chapter(db: State, id: Str) -> Chapter? {
 // What these episodes reveal, in the story's order. Rows are only fetched by their ids, so no other
 // episode is read, and nor is a character that these don't name.
 fn facts_from(db: State, episode_ids: [Text]) -> List<Fact> {
-  claim every it in result { episode_ids.has(it.episode.id) }
+  claim every it in result { episode_ids.has(it.episode.id) and is_in_its_script(db, it) }
   claim is_permutation(result, saved_facts(db, episode_ids))
   claim every id in episode_ids {
     if db.episodes.has(id) { has_whole_script(db, id, result) }

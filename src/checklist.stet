@@ -1,18 +1,17 @@
 // The episodes that a viewer has checked off.
+import calls { CallError }
 import server/backend { Now, User }
 import server/private_rows { Private }
-import /share/schedule { AirDate }
+import /share/schedule { Airing }
 import /share/story { Episode, Order }
-import ./access { AirDates }
+import ./access
 import ./seen { has_ticked, is_waiting_for, knows_is_false, may_know_of, saved_checklist }
 import ./state { Checklist, State }
 
 pub data Item { episode: Episode, is_seen: Bool }
 
-// An episode that's out, but hasn't aired in the viewer's order and isn't checked off.
-pub data Awaited { episode: Episode, air_date: AirDate }
-
-pub data MyList { items: List<Item>, awaited: List<Awaited>, orders: List<Order>, order_id: Text }
+// `awaited` has the episodes that are out, but haven't aired in this order and aren't checked off.
+pub data MyList { items: List<Item>, awaited: List<Airing>, orders: List<Order>, order_id: Text }
 
 export query mine(user: User, now: Now, db: State) -> MyList {
   // Every episode that's out or kept is in one of the two lists, and no other is in either.
@@ -30,20 +29,19 @@ export query mine(user: User, now: Now, db: State) -> MyList {
     and every it in result.items { it.is_seen == has_ticked(db, user.id, it.episode.id) }
 
   own = access.checklist(db, user)
-  (listed, dates) = (access.listed_episodes(db, own, now), access.air_dates(db, own.order_id))
-  here = listed.filter(it => not is_awaited(own, dates, now, it.id))
-  awaited = listed.filter(it => is_awaited(own, dates, now, it.id))
+  listed = access.listed_airings(db, own, now)
+  here = listed.filter(it => not is_awaited(own, now, it)).map(it => it.episode)
   orders = access.orders(db)
   MyList {
     items: here.map(episode => Item { episode, is_seen: own.seen.has(episode.id) }),
-    awaited: awaited.map(episode => Awaited { episode, air_date: dates.of(episode.id) }),
+    awaited: listed.filter(it => is_awaited(own, now, it)),
     orders,
     order_id: if orders.any(it => it.id == own.order_id) { own.order_id } else { "" },
   }
 }
 
-fn is_awaited(own: Checklist, dates: AirDates, now: Moment, episode_id: Str) -> Bool {
-  not own.seen.has(episode_id) and not dates.of(episode_id).has_come(now)
+fn is_awaited(own: Checklist, now: Moment, airing: Airing) -> Bool {
+  not own.seen.has(airing.episode.id) and not airing.air_date.has_come(now)
 }
 
 export mutation choose_order(user: User, edit db: State, order_id: Text) {
@@ -58,6 +56,10 @@ export mutation choose_order(user: User, edit db: State, order_id: Text) {
 // This takes the new value and not a toggle, since the screen may be out of date.
 export mutation set_seen(user: User, now: Now, edit db: State, episode_id: Text, is_seen: Bool) {
   claim succeeds == (not is_seen or may_know_of(old db, user.id, now, episode_id))
+  claim if fails {
+    fails CallError(refusal) and refusal == access.no_such_episode()
+  }
+
   claim if succeeds { sets_only(old db, db, user.id, [episode_id], is_seen) }
 
   set_all_seen(user, now, edit db, [episode_id], is_seen)
@@ -73,6 +75,10 @@ export mutation catch_up(
   episode_ids: List<Text>,
 ) -> List<Text> {
   claim succeeds == every id in episode_ids { may_know_of(old db, user.id, now, id) }
+  claim if fails {
+    fails CallError(refusal) and refusal == access.no_such_episode()
+  }
+
   spec aired = episode_ids.filter(id => not is_waiting_for(old db, user.id, now, id))
   claim if succeeds { sets_only(old db, db, user.id, aired, true) }
 
@@ -84,11 +90,7 @@ export mutation catch_up(
   }
 
   own = access.checklist(db, user)
-
-  // This comes first, or a draft's air date would spare it the refusal that a made-up id gets.
-  access.check_listed(db, own, now, episode_ids)
-  dates = access.air_dates(db, own.order_id)
-  new_ids = episode_ids.filter(id => not own.seen.has(id) and dates.of(id).has_come(now))
+  new_ids = access.aired_among(db, own, now, episode_ids).filter(id => not own.seen.has(id))
   set_all_seen(user, now, edit db, new_ids, true)
   new_ids
 }
@@ -102,7 +104,13 @@ export mutation set_all_seen(
 ) {
   claim succeeds
     == (not is_seen or every id in episode_ids { may_know_of(old db, user.id, now, id) })
+  claim if fails {
+    fails CallError(refusal) and refusal == access.no_such_episode()
+  }
+
   claim if succeeds { sets_only(old db, db, user.id, episode_ids, is_seen) }
+
+  claim if (old db).is_valid() { db.is_valid() }
 
   // Whatever has been crossed out stays so, whatever is watched next.
   claim if succeeds and is_seen {

@@ -13,6 +13,7 @@ import server/http
 import server/private_rows
 import server/saved_state
 import ./access
+import ./no_hints
 import ./no_spoilers
 import ./people
 import ./routes

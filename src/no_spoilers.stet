@@ -1,17 +1,19 @@
 // Proves that nothing in a viewer's guide depends on an episode that they haven't checked off. Each
 // public function changes what should be hidden, and compares the real queries' replies. Nothing
 // calls them, but main.stet imports this file so that they're proved for all of their arguments.
-import calls { CallError }
+import calls { CallError, Edit, Seen }
 import error
-import server/backend { User }
+import server/backend { Now, Staff, User }
 import server/private_rows { Private }
-import /share/story { Fact }
+import /share/schedule { Premiere }
+import /share/story { Episode, Fact }
 import ./access
 import ./cards { Card }
 import ./chapters { in_story_order }
 import ./checklist
 import ./entries { Entry }
 import ./guide { Recap }
+import ./premieres
 import ./seen { fact_for, has_ticked, saved_chapter, saved_checklist }
 import ./state { Checklist, SavedCharacter, SavedEpisode, SavedOrder, Script, State }
 
@@ -62,7 +64,43 @@ pub fn hides_character(
   reply_alike(before, db, user, asked)
 }
 
-// Writers can add, rearrange or delete any airing order, even the viewer's own.
+// Setting or clearing a premiere changes no tick and no guide, even if the viewer has seen that
+// episode. Nor can its passing, since these queries aren't given the time.
+pub fn ignores_premiere(
+  edit db: State,
+  user: User,
+  asked: Text,
+  writer: Staff,
+  now: Now,
+  episode_id: Text,
+  change: Edit<Premiere>,
+  is_confirmed: Bool,
+) -> ProofOnly<Bool> fails nothing {
+  claim result
+
+  before = copy db
+  _ = reply(
+    () => premieres.set(writer, now, edit db, episode_id, change, is_confirmed: is_confirmed)
+  )
+  reply_alike(before, db, user, asked)
+}
+
+pub fn ignores_release(
+  edit db: State,
+  user: User,
+  asked: Text,
+  writer: Staff,
+  now: Now,
+  episode: Seen<Episode>,
+) -> ProofOnly<Bool> fails nothing {
+  claim result
+
+  before = copy db
+  _ = reply(() => premieres.release_now(writer, now, edit db, episode))
+  reply_alike(before, db, user, asked)
+}
+
+// Writers can add, rearrange or delete any airing order, even the viewer's own, and set its dates.
 pub fn ignores_order(
   edit db: State,
   user: User,
@@ -174,7 +212,7 @@ proof fn read_alike(one: State, other: State, ids: [Text], known: [Fact], also_k
 }
 
 // A refusal could give something away too.
-type Reply<T> = answered(T) | refused(CallError) | failed(error.Error)
+pub type Reply<T> = answered(T) | refused(CallError) | failed(error.Error)
 
 data Replies { search: Reply<List<Card>>, entry: Reply<Entry>, recap: Reply<Recap> }
 
@@ -187,7 +225,7 @@ fn Replies.new(db: State, user: User, asked: Text) -> Replies {
   }
 }
 
-fn reply<T>(ask: fn() -> T fails CallError | error.Error) -> Reply<T> {
+pub fn reply<T>(ask: fn() -> T fails CallError | error.Error) -> Reply<T> {
   answer = ask() catch failure {
     return match failure {
       CallError(refusal) => :refused(refusal)

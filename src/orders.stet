@@ -14,11 +14,10 @@ pub data Lineup { order: Order, slots: List<Slot> }
 
 export query list(writer: Staff, now: Now, db: State) -> List<Lineup> {
   access.orders(db).map(order => {
-    dates = access.air_dates(db, order.id)
-    slots = access.episodes_as_aired(db, writer, order.id).map(episode => Slot {
-      episode,
-      is_draft: not access.premiere(db, writer, episode.id).is_out(now),
-      air_date: dates.of(episode.id),
+    slots = access.airings(db, writer, order.id).map(it => Slot {
+      episode: it.episode,
+      is_draft: not access.premiere(db, writer, it.episode.id).is_out(now),
+      air_date: it.air_date,
     })
 
     Lineup { order, slots }
@@ -86,8 +85,14 @@ export mutation set_air_date(
   }
 
   var order = access.order(db, id)
-  air_date = change.over(access.air_dates(db, id).of(episode_id))
-  for named_id in [episode_id] + below_ids {
+  air_date = change.over(access.air_date(db, writer, id, episode_id))
+  named_ids = [episode_id] + below_ids
+  for done, named_id in named_ids {
+    invariant every other: Text {
+      (order.air_dates.get(other) else :with_premiere)
+        == if named_ids[..done].has(other) { air_date } else { saved_air_date(db, id, other) }
+    }
+
     order.air_dates[access.episode(db, writer, named_id).id] = air_date
   }
 

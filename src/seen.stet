@@ -25,10 +25,12 @@ pub spec fn is_out(db: State, now: Moment, episode_id: Text) -> Bool {
     and (row.premiere is :already_out or (row.premiere is :at(moment) and now >= moment))
 }
 
-// The episode is out, or the viewer has kept it since it was withdrawn.
 pub spec fn may_know_of(db: State, user_id: Text, now: Moment, episode_id: Text) -> Bool {
-  is_out(db, now, episode_id)
-    or (db.episodes.has(episode_id) and has_ticked(db, user_id, episode_id))
+  is_out_or_kept(db, saved_checklist(db, user_id), now, episode_id)
+}
+
+pub spec fn is_out_or_kept(db: State, own: Checklist, now: Moment, episode_id: Text) -> Bool {
+  is_out(db, now, episode_id) or (db.episodes.has(episode_id) and own.seen.has(episode_id))
 }
 
 pub spec fn saved_air_date(db: State, order_id: Text, episode_id: Text) -> AirDate {

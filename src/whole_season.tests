@@ -2,10 +2,10 @@
 // After each one, the viewer's checklist is compared with a plain model of NOTES.md.
 import calls { Edit, Seen }
 import server/scenarios { TestClient, move_clock }
-import /share/schedule { AirDate, Premiere }
+import /share/schedule { AirDate, Airing, Premiere }
 import /share/story { Episode }
 import ./account { joined, signed_in }
-import ./checklist { Awaited, Item }
+import ./checklist { Item }
 import ./episodes { add_episode }
 import ./main { play }
 import ./orders
@@ -125,7 +125,7 @@ fn Model.check_list(self, viewer: TestClient) {
     == known.filter(it => @is_here(it)).map(it => Item { episode: it.episode, is_seen: it.is_seen })
   expect list.awaited == known
     .filter(it => not @is_here(it))
-    .map(it => Awaited { episode: it.episode, air_date: @air_date(it.airs) })
+    .map(it => Airing { episode: it.episode, air_date: @air_date(it.airs) })
 }
 
 test "a checklist has just what the model does, as episodes come out and air" (steps: Steps)

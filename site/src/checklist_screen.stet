@@ -2,8 +2,9 @@
 // nothing.
 import locale
 import widgets/toasts
+import /share/schedule { Airing }
 import /share/story { Episode }
-import /src/checklist { Awaited, Item }
+import /src/checklist { Item }
 import ./layout { Shell }
 import ./order_picker { OrderPicker }
 
@@ -82,7 +83,7 @@ view ChecklistScreen() at "/episodes" in Shell {
   }
 }
 
-view AwaitedRow(awaited: Awaited) {
+view AwaitedRow(awaited: Airing) {
   var shows_title = false
   live verb = if @shows_title { "Hide" } else { "Show" }
 

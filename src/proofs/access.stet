@@ -9,6 +9,10 @@ spec fn has_whole_script(db: State, episode_id: Text, facts: [Fact]) -> Bool {
   }
 }
 
+spec fn is_in_its_script(db: State, fact: Fact) -> Bool {
+  db.saved_script(fact.episode.id).any(it => it.id == fact.id)
+}
+
 spec fn has_no_repeats(ids: [Text]) -> Bool {
   every b in 0..ids.size {
     every a in 0..b { ids[a] != ids[b] }
@@ -50,7 +54,7 @@ proof fn has_the_saved_ticks(
 ) {
   require were_read(db, ids, found, told, facts) and has_each_fact(told, found)
 
-  claim every it in facts { ids.has(it.episode.id) }
+  claim every it in facts { ids.has(it.episode.id) and is_in_its_script(db, it) }
   claim every id in ids {
     if db.episodes.has(id) { has_whole_script(db, id, facts) }
   }
