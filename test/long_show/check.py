@@ -8,6 +8,7 @@ import sys
 import tempfile
 import time
 import uuid
+from datetime import datetime, timedelta, timezone
 
 EMAIL, PASSWORD = "admin@example.com", "a-long-test-password"
 
@@ -74,6 +75,7 @@ def check(client):
     assert [card["lead"]["name"] for card in found] == ["Cat 0"]
     check_weekly_unmasking(client, episodes, cast)
     check_weekly_repeat(client, episodes)
+    check_schedule(client, episodes)
 
 
 def check_weekly_unmasking(client, episodes, cast):
@@ -117,6 +119,40 @@ def check_weekly_repeat(client, episodes):
     assert (len(entry["known"]["facts"]), len(entry["known"]["crossed_out"])) == (1, 300)
     twist = client.call("facts/about", character_id=names[0])[-1]
     assert (len(twist["disproves"]), len(twist["loose_ends"])) == (300, 299)
+
+
+def check_schedule(client, episodes):
+    """Two thirds of the show hasn't aired in Peru, and a finale premieres by the real clock."""
+    client.call("checklist/set_all_seen", episode_ids=episodes, is_seen=False)
+    client.call("orders/add", name="Peru")
+    peru = client.call("orders/list")[0]["order"]["id"]
+    client.call("checklist/choose_order", order_id=peru)
+    client.call(
+        "orders/set_air_date",
+        id=peru,
+        episode_id=episodes[100],
+        below_ids=episodes[101:],
+        change={"was": "with_premiere", "now": "not_scheduled"},
+    )
+    assert client.call("checklist/catch_up", episode_ids=episodes) == episodes[:100]
+
+    premiere = datetime.now(timezone.utc) + timedelta(seconds=2)
+    finale = client.call(
+        "episodes/add",
+        details={"season": 2, "number": 1, "title": "Finale"},
+        premiere={"at": premiere.isoformat()},
+        is_confirmed=True,  # A slow machine may take until after the premiere.
+    )
+    while True:
+        asked_at = datetime.now(timezone.utc)
+        mine = client.call("checklist/mine")
+        listed = [it["episode"]["id"] for it in mine["items"]]
+        assert [it["episode"]["id"] for it in mine["awaited"]] == episodes[100:]
+        if listed != episodes[:100]:
+            break
+        assert asked_at < premiere
+        time.sleep(0.1)
+    assert listed == episodes[:100] + [finale] and datetime.now(timezone.utc) >= premiere
 
 
 def free_port():
