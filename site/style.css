@@ -150,9 +150,9 @@ header .field-error { color: var(--destructive) }
   gap: 1rem;
 }
 
-.slot { display: flex; flex: 1; align-items: center; justify-content: space-between; gap: 0.5rem }
-.slot > div { min-width: 0; overflow-wrap: anywhere }
-.slot small { display: block }
+.airing { display: flex; flex: 1; align-items: center; justify-content: space-between; gap: 0.5rem }
+.airing > div { min-width: 0; overflow-wrap: anywhere }
+.airing small { display: block }
 
 .preview-controls { display: flex; flex-wrap: wrap; align-items: center; gap: 1rem 2rem }
 .preview-controls > div { flex: 1 1 16rem }

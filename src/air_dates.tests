@@ -19,8 +19,8 @@ fn lineup_of(writer: TestClient, name: Str) -> Lineup {
 }
 
 fn set_air_date(writer: TestClient, order_name: Str, episode_id: Text, air_date: AirDate) {
-  Lineup { order, slots } = lineup_of(writer, order_name)
-  was = slots.first_where(it => it.episode.id == episode_id)?.air_date else never
+  Lineup { order, airings } = lineup_of(writer, order_name)
+  was = airings.first_where(it => it.episode.id == episode_id)?.air_date else never
   _ = writer.send(Server.orders.set_air_date(order.id, episode_id, [], Edit.of(was, air_date)))
 }
 
@@ -90,7 +90,7 @@ test "a writer marks an episode and all below it as not scheduled" with test_tab
     desk.click("Not scheduled")
     desk.click("And all below it (5 episodes)")
     desk.click("Save")
-    expect desk.texts(css(".slot:has(small) .episode-code"))
+    expect desk.texts(css(".airing:has(small) .episode-code"))
       == ["S1 E1", "S1 E2", "S1 E4", "S1 E6", "S2 E2", "S3 E1"]
 
     tab = bo.open_tab("/episodes")
@@ -102,7 +102,7 @@ test "a writer marks an episode and all below it as not scheduled" with test_tab
     desk.click("Air date of S2 E4 in Finland")
     desk.click("And all below it (6 episodes)")
     desk.click("Save")
-    expect desk.count(css(".slot small")) == 0 and awaited_codes(bo).is_empty()
+    expect desk.count(css(".airing small")) == 0 and awaited_codes(bo).is_empty()
   })
 }
 
@@ -115,8 +115,8 @@ test "a writer gives one episode an air date, in their own time zone" with test_
     expect desk.is_visible("In your time zone, Asia/Tokyo.")
     desk.type("Airs at", "2027-03-08T18:30")
     desk.click("Save")
-    expect desk.texts(css(".slot small")) == ["Airs Mar 8, 2027, 6:30 PM"]
-    expect lineup_of(writer, "Japan").slots[1].air_date
+    expect desk.texts(css(".airing small")) == ["Airs Mar 8, 2027, 6:30 PM"]
+    expect lineup_of(writer, "Japan").airings[1].air_date
       == :at(time.parse("2027-03-08T09:30:00Z") else never)
     desk.click("Air date of S2 E2 in Japan")
     expect desk.value("Airs at") == "2027-03-08T18:30"
@@ -127,8 +127,8 @@ test "a checklist on which nothing has aired still lists what's to come" with te
   play(() => {
     NextSeason { writer, bo, .. } = NextSeason()
     japan = lineup_of(writer, "Japan")
-    for slot in japan.slots {
-      set_air_date(writer, "Japan", slot.episode.id, :not_scheduled)
+    for airing in japan.airings {
+      set_air_date(writer, "Japan", airing.episode.id, :not_scheduled)
     }
 
     bo.send(Server.checklist.choose_order(japan.order.id))

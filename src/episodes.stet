@@ -50,6 +50,12 @@ export query list(writer: Staff, now: Now, db: State) -> List<EpisodeRow> {
   rows
 }
 
+// A query that reads the clock is run again every few seconds, so the costly ones leave this out.
+export query draft_ids(writer: Staff, now: Now, db: State) -> List<Text> {
+  ids = access.episodes(db, writer).map(it => it.id)
+  ids.filter(id => not access.premiere(db, writer, id).is_out(now))
+}
+
 // A twist is a fact that disproves another, as any unmasking does once its mask has had two faces.
 // `faces` has those that the story has shown so far, for each mask.
 fn count_twists(script: [SavedFact], edit faces: Map<Text, Set<Text>>) -> Int {

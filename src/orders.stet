@@ -2,26 +2,17 @@
 // says what has aired, and makes no difference to a guide.
 import calls { Edit, Seen }
 import unicode
-import server/backend { Now, Staff, Tx }
-import /share/schedule { AirDate }
-import /share/story { Episode, Order, OrderDetails, OrderName }
+import server/backend { Staff, Tx }
+import /share/schedule { AirDate, Airing }
+import /share/story { Order, OrderDetails, OrderName }
 import ./access
 import ./seen { saved_air_date }
 import ./state { SavedOrder, State }
 
-pub data Slot { episode: Episode, is_draft: Bool, air_date: AirDate }
-pub data Lineup { order: Order, slots: List<Slot> }
+pub data Lineup { order: Order, airings: List<Airing> }
 
-export query list(writer: Staff, now: Now, db: State) -> List<Lineup> {
-  access.orders(db).map(order => {
-    slots = access.airings(db, writer, order.id).map(it => Slot {
-      episode: it.episode,
-      is_draft: not access.premiere(db, writer, it.episode.id).is_out(now),
-      air_date: it.air_date,
-    })
-
-    Lineup { order, slots }
-  })
+export query list(writer: Staff, db: State) -> List<Lineup> {
+  access.orders(db).map(order => Lineup { order, airings: access.airings(db, writer, order.id) })
 }
 
 export mutation add(_: Staff, edit db: State, edit tx: Tx, name: OrderName) {

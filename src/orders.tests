@@ -40,7 +40,7 @@ test "a deleted episode leaves every order, and nothing can be moved next to it"
     writer.send(Server.episodes.delete(Seen.of(writer.send(Server.episodes.one(second)))))
     expect writer.send(Server.orders.move(peru, first, second)) fails e
       and e.message.contains("have changed")
-    expect writer.send(Server.orders.list())[0].slots.map(it => it.episode.id) == [first]
+    expect writer.send(Server.orders.list())[0].airings.map(it => it.episode.id) == [first]
   })
 }
 

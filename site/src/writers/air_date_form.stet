@@ -1,14 +1,21 @@
 // The dialog that says when an episode airs in one order.
 import editing { Draft }
+import /share/schedule { Airing }
 import /share/story { Order }
-import /src/orders { Slot }
+import /src/orders
 import ./room { FormButtons, FormDialog, dialog_form }
 import ./times { TimeField }
 
-pub view AirDateDialog(order: Order, slot: Slot, below: List<Slot>, on.close) {
-  var draft = Draft.of(slot.air_date)
+pub view AirDateDialog(
+  order: Order,
+  airing: Airing,
+  is_draft: Bool,
+  below: List<Airing>,
+  on.close,
+) {
+  var draft = Draft.of(airing.air_date)
   var is_for_all_below = false
-  live episode = slot.episode
+  live episode = airing.episode
   live also_ids = if @is_for_all_below { below.map(it => it.episode.id) } else { [] }
 
   <FormDialog aria-label="Air date" on.close={on.close()}>
@@ -41,7 +48,7 @@ pub view AirDateDialog(order: Order, slot: Slot, below: List<Slot>, on.close) {
           "And all below it ({below.size.with_noun("episode", "episodes")})"
         </label>
       }
-      if slot.is_draft {
+      if is_draft {
         <small class="muted">
           "This is a draft, so it stays hidden until its premiere, whatever its air date."
         </small>

@@ -5,14 +5,17 @@ import icons { Icon }
 import locale
 import extra/sortable { Sortable }
 import widgets/dialog
+import /share/schedule { Airing }
 import /share/story { Order }
-import /src/orders { Lineup, Slot }
+import /src/episodes
+import /src/orders { Lineup }
 import ./air_date_form { AirDateDialog }
 import ./room { FormButtons, WritersRoom }
 import ./times { DraftBadge }
 
 view OrdersScreen() at "/writers/orders" in WritersRoom {
   live lineups = await Server.orders.list()
+  live draft_ids = await Server.episodes.draft_ids()
 
   <title>"Airing orders"</title>
   <header>
@@ -44,33 +47,41 @@ view OrdersScreen() at "/writers/orders" in WritersRoom {
     <p class="empty">"Until you add one, every checklist is in the story's order."</p>
   }
   <div class="lineups">
-    for lineup in @lineups key lineup.order.id { <LineupCard lineup={lineup}/> }
+    for lineup in @lineups key lineup.order.id {
+      <LineupCard lineup={lineup} draft_ids={@draft_ids}/>
+    }
   </div>
 }
 
-view LineupCard(lineup: Lineup) {
+view LineupCard(lineup: Lineup, draft_ids: List<Text>) {
   live id = lineup.order.id
   live moves = Server.orders.move.pending.filter(call => call.args.id == @id)
-  live shown = with_moves(lineup.slots, @moves.map(it => (it.args.episode_id, it.args.before_id)))
+  live shown = with_moves(lineup.airings, @moves.map(it => (it.args.episode_id, it.args.before_id)))
   var dating_id = ""
 
   <div class="card stack">
     <OrderHeading order={lineup.order}/>
     <Sortable
       items={@shown}
-      id={slot => slot.episode.id}
-      name={slot => slot.episode.title}
+      id={airing => airing.episode.id}
+      name={airing => airing.episode.title}
       label={lineup.order.name}
       on.move={Server.orders.move(@id, value.id, value.before)}
     >
-      view row(slot) {
-        <SlotRow slot={slot} order={lineup.order} on.edit_date={@dating_id = slot.episode.id}/>
+      view row(airing) {
+        <AiringRow
+          airing={airing}
+          is_draft={draft_ids.has(airing.episode.id)}
+          order={lineup.order}
+          on.edit_date={@dating_id = airing.episode.id}
+        />
       }
     </Sortable>
     if @shown.find_where(it => it.episode.id == @dating_id) is some(at) {
       <AirDateDialog
         order={lineup.order}
-        slot={@shown[at]}
+        airing={@shown[at]}
+        is_draft={draft_ids.has(@dating_id)}
         below={@shown[at + 1..]}
         on.close={@dating_id = ""}
       />
@@ -78,12 +89,12 @@ view LineupCard(lineup: Lineup) {
   </div>
 }
 
-view SlotRow(slot: Slot, order: Order, on.edit_date) {
-  <div class="slot">
+view AiringRow(airing: Airing, is_draft: Bool, order: Order, on.edit_date) {
+  <div class="airing">
     <div>
-      <span class="episode-code">{slot.episode.code()}</span>" {slot.episode.title}"
-      if slot.is_draft { " " <DraftBadge/> }
-      match slot.air_date {
+      <span class="episode-code">{airing.episode.code()}</span>" {airing.episode.title}"
+      if is_draft { " " <DraftBadge/> }
+      match airing.air_date {
         :with_premiere => {}
         :at(moment) => <small class="muted">"Airs {locale.date_time(moment)}"</small>
         :not_scheduled => <small class="muted">"Not scheduled"</small>
@@ -91,7 +102,7 @@ view SlotRow(slot: Slot, order: Order, on.edit_date) {
     </div>
     <button
       class="ghost icon small"
-      aria-label="Air date of {slot.episode.code()} in {order.name}"
+      aria-label="Air date of {airing.episode.code()} in {order.name}"
       title="Air date"
       on.click={on.edit_date()}
     >
@@ -101,13 +112,16 @@ view SlotRow(slot: Slot, order: Order, on.edit_date) {
 }
 
 // A row stays where it was dropped while its move is being saved.
-fn with_moves(take slots: List<Slot>, moves: [(Text, Text?)]) -> List<Slot> {
+fn with_moves(take airings: List<Airing>, moves: [(Text, Text?)]) -> List<Airing> {
   for (moved_id, before_id) in moves {
-    moved = slots.remove(slots.find_where(it => it.episode.id == moved_id) else continue)
-    slots.insert(slots.find_where(it => before_id == some(it.episode.id)) else slots.size, moved)
+    moved = airings.remove(airings.find_where(it => it.episode.id == moved_id) else continue)
+    airings.insert(
+      airings.find_where(it => before_id == some(it.episode.id)) else airings.size,
+      moved,
+    )
   }
 
-  slots
+  airings
 }
 
 view OrderHeading(order: Order) {

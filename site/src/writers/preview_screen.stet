@@ -13,11 +13,7 @@ view PreviewScreen(
   edit count: Int = 1,
 ) at "/writers/preview" in WritersRoom {
   live shown = await Server.preview.after(@order, @count)
-
-  // A query that reads the clock is run again every few seconds, and a preview costs too much for
-  // that.
-  live rows = await Server.episodes.list()
-  live draft_ids = Set.of(@rows.filter(it => it.is_draft).map(it => it.id))
+  live draft_ids = await Server.episodes.draft_ids()
   live drafts = @shown.watched.filter(it => @draft_ids.has(it.id))
   var open_id = ""
 
