@@ -35,6 +35,8 @@ pub fn checklist(db: State, user: User) -> Checklist {
 
 // Every episode, drafts included, in the story's order.
 pub fn episodes(db: State, _writer: Staff) -> List<Episode> {
+  claim every id: Text { result.any(it => it.id == id) == db.episodes.has(id) }
+
   db.episodes.all_by(it => it.place).to_list().map(((id, saved)) => shown_episode(id, saved))
 }
 
