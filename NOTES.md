@@ -1,7 +1,7 @@
 # Notes
 
 ## Open questions
-1. **Should moving a draft count as rearranging an airing order?** It does, since drafts are arranged under the same rules. The move changes no checklist. But an episode that's added afterward goes at the order's end, as it would after any move, and not at its place in the story.
+1. **Should disproving one copy of a plain fact cross out its word-for-word copies too?** It doesn't, since a writer's ticks say what's disproved, and a twist may state a belief afresh. So if a writer leaves a copy unticked, the entry has that sentence once as a fact and once under "Not true after all".
 
 ## Rules that must always hold
 Who may see and do what:
@@ -28,6 +28,8 @@ What my guide shows:
 - Once I've seen an unmasking disproved, no episode before the disproof ever gives it to me as fact again, whichever way round it's entered.
 - Whatever I've seen crossed out stays crossed out, whatever I watch next.
 - Two people whom I haven't seen unmasked as anyone never share an entry.
+- An entry names the episode of each of its facts, and of each disproof, once its lists are opened.
+- A card's counts are the numbers of lines in its entry.
 
 What writers may save:
 - Every fact belongs to one episode that exists, and is about characters who exist.
@@ -35,6 +37,7 @@ What writers may save:
 - A fact only disproves a belief that comes before it in the story, and is about the same character. A correction that crossed from one name to another would hint that they're one person.
 - No two episodes have the same season and number.
 - No airing order is added or renamed to a name that another has.
+- No saved fact is merged or lost because another says the same.
 
 ## Other rules
 - The story's order is by season, then number, then the order in which an episode's facts were written.
@@ -51,6 +54,10 @@ What writers may save:
 - The number and title of every episode that's out is on every checklist. Entries and searches never use the title of one that isn't checked off.
 - I meet a character, with their name and portrait, once I've checked off an episode that has a fact about them.
 - A joined entry goes by the name of the one behind the mask, and either name's address opens it.
+- An entry says a repeated fact once, in the preview too. Facts share a line if they're about the same character, have the same wording, and unmask that character as the same person or not at all. Wording is compared as names are. So the two names of a joined entry each keep their own line, and so does an unmasking that's entered the other way round.
+- That line has the wording and the place of the first copy that I've seen, in the story's order. Under it go the copies' episodes, each once, in the story's order. With more than three, it shows three and "and 2 more" (or however many), which opens the rest in place.
+- Crossed-out copies share a line in the same way, but never with one that still stands. Their episodes follow one "It seemed so in". "Disproved in" names each episode that disproves any of them, once, in the story's order, and is never folded away.
+- A search looks through every copy. Recaps, and the writers' lists and form, have each copy by itself.
 - An unmasking can be disproved too. The entries then come apart, and both show it crossed out.
 - A mask has one face. An unmasking disproves every earlier unmasking of that character as someone else, ticked or not, and like any disproof it still counts if it's disproved in its turn. A repeat as the same person disproves nothing. One person may have several masks, and a mask behind a mask joins all three names.
 - A fact that disproves an unmasking, by a tick or as a new face, also disproves every other unmasking of the same two names, either way round, that comes before that fact in the story, even one that was stated afresh. That counts once I've checked off the episodes of both the fact and the unmasking that it ticks or replaces. "Disproved in" names the fact's episode, once.
@@ -69,7 +76,7 @@ What writers may save:
 - A search finds the entries that have all of its words (up to 20), whatever their case or accents, with matching names first. It finds a disproved belief too, and shows it crossed out.
 - A space or punctuation of any language ends a word in a search. Symbols such as + and emoji don't. In a search with no letter or digit, only a space or an apostrophe does, so "???" can be found.
 - "Seen all up to here" checks off every episode that my list showed down to that one, apart from any that by then hasn't aired in my order. If one has since been withdrawn or deleted, it checks off none. Its Undo unchecks just those that weren't checked off already.
-- An airing order only arranges the checklist, and says what has aired. Once it's been rearranged, a new episode goes at its end.
+- An airing order only arranges the checklist, and says what has aired. Once it's been rearranged, even by moving a draft, a new episode goes at its end.
 - An episode's recap opens once I've checked it off, and crosses out whatever my other episodes disprove.
 - Escape, or a click outside a writer's dialog, asks before it discards a change. Cancel doesn't ask.
 - The sample show only loads while there are no episodes or characters. It leaves out an airing order whose name is taken.
