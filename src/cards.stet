@@ -4,6 +4,7 @@ import /share/searching { search_words }
 import /share/story { Character }
 import ./entries { Entry }
 import ./learned { Learned, Names }
+import ./repeats
 
 pub data Excerpt { text: Text, is_crossed_out: Bool }
 
@@ -64,12 +65,13 @@ fn Card.new(entry: Entry, words: [Text]) -> Card {
   claim result.is_for(entry)
 
   unexplained = words.filter(word => not text_search.contains(names(entry), word))
+  (fact_count, crossed_out_count) = repeats.count_lines(entry.known)
   Card {
     lead: entry.lead,
     aliases: entry.aliases,
     excerpt: excerpts(entry).min_by(it => -count_words(it.text, unexplained)),
-    fact_count: entry.known.facts.size,
-    crossed_out_count: entry.known.crossed_out.size,
+    fact_count,
+    crossed_out_count,
   }
 }
 

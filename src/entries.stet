@@ -8,7 +8,14 @@ import ./identities { Identities, have_one_face, is_unmasked, never_cross }
 import ./learned { Learned, Names }
 
 // A fact as a viewer is sent it, which doesn't say whether it disproves anything.
-pub data Line { key id: Text, episode: Episode, about: Character, text: Text, really: Character? }
+pub data Line {
+  key id: Text,
+  episode: Episode,
+  about: Character,
+  text: Text,
+  really: Character?,
+  also_in: List<Episode> = [],  // The later episodes that repeat it, which repeats.stet fills in.
+}
 
 pub fn Line.new(fact: Fact) -> Line {
   claim result == line_for(fact)

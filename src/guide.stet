@@ -13,6 +13,7 @@ import ./cards { Card }
 import ./entries { Entry, Knowledge, learned_from }
 import ./identities { is_unmasked }
 import ./learned { Learned, Names }
+import ./repeats
 import ./seen { has_ticked, learned_by }
 import ./state { State }
 
@@ -73,8 +74,9 @@ export query entry(user: User, db: State, character_id: Text) -> Entry {
       and result.has_its_facts(learned)
   }
 
-  own_entries(db, user).first_where(it => it.goes_by(character_id))
+  found = own_entries(db, user).first_where(it => it.goes_by(character_id))
     else fail calls.not_found("There's nobody like that in the episodes you've checked off.")
+  repeats.shorten(found)
 }
 
 pub data Recap { episode: Episode, known: Knowledge }

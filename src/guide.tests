@@ -213,7 +213,7 @@ test "a mask behind a mask crosses nothing out" {
   })
 }
 
-fn rewrite(writer: TestClient, fact: Fact, details: FactDetails) {
+pub fn rewrite(writer: TestClient, fact: Fact, details: FactDetails) {
   _ = writer.send(Server.facts.update(fact.id, Edit.of(fact.details(), details)))
 }
 

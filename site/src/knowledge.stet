@@ -37,7 +37,7 @@ view FactItem(line: Line, has_links: Bool) {
         </a>
       </h3>
       <p>{line.text}</p>
-      <Source is_link={has_links} episode={line.episode}/>
+      <Sources line={line} has_links={has_links}/>
     </div>
   </li>
 }
@@ -52,7 +52,7 @@ view CrossedOutItem(crossed_out: CrossedOut, has_links: Bool) {
         if @belief.really is none { {heading(@belief)} } else { <s>{heading(@belief)}</s> }
       </h3>
       <p><s>{@belief.text}</s></p>
-      <Source is_link={has_links} episode={@belief.episode} lead_in="It seemed so in "/>
+      <Sources line={@belief} has_links={has_links} lead_in="It seemed so in "/>
       for episode in crossed_out.disproved_in {
         <Source is_link={has_links} episode={episode} lead_in="Disproved in "/>
       }
@@ -66,6 +66,11 @@ fn heading(line: Line) -> Text {
   } else {
     line.about.name
   }
+}
+
+view Sources(line: Line, has_links: Bool, lead_in: Str = "") {
+  <Source is_link={has_links} episode={line.episode} lead_in={lead_in}/>
+  for episode in line.also_in { <Source is_link={has_links} episode={episode}/> }
 }
 
 view Source(episode: Episode, is_link: Bool, lead_in: Str = "") {

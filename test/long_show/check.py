@@ -62,6 +62,10 @@ def write_show(client):
     return episodes, cast
 
 
+def episodes_of(line):
+    return [it["id"] for it in [line["episode"], *line["also_in"]]]
+
+
 def check(client):
     client.call("account/sign_in", email=EMAIL, password=PASSWORD)
     episodes, cast = write_show(client)
@@ -92,7 +96,8 @@ def check_weekly_unmasking(client, episodes, cast):
 
     entry = client.call("guide/entry", character_id=mask)
     assert [it["name"] for it in [entry["lead"], *entry["aliases"]]] == ["Cat 98", "Phantom", "Cat 99"]
-    assert (len(entry["known"]["facts"]), len(entry["known"]["crossed_out"])) == (28 + 1, 2 + 299)
+    assert (len(entry["known"]["facts"]), len(entry["known"]["crossed_out"])) == (28 + 1, 2 + 200)
+    assert sum(len(episodes_of(it["belief"])) for it in entry["known"]["crossed_out"]) == 2 + 299
     assert len(client.call("facts/about", character_id=mask)[-1]["disproves"]) == 298
 
 
@@ -116,7 +121,10 @@ def check_weekly_repeat(client, episodes):
     })
     entry = client.call("guide/entry", character_id=names[0])
     assert entry["aliases"] == []
-    assert (len(entry["known"]["facts"]), len(entry["known"]["crossed_out"])) == (1, 300)
+    assert len(entry["known"]["facts"]) == 1
+    crossed_out = entry["known"]["crossed_out"]
+    assert [episodes_of(it["belief"]) for it in crossed_out] == [episodes[0::2], episodes[1::2]]
+    assert [[one["id"] for one in it["disproved_in"]] for it in crossed_out] == [episodes[-1:]] * 2
     twist = client.call("facts/about", character_id=names[0])[-1]
     assert (len(twist["disproves"]), len(twist["loose_ends"])) == (300, 299)
 

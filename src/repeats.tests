@@ -1,0 +1,180 @@
+// The answers here are worked out by hand from sample_show.stet.
+import calls { Seen }
+import test_tabs { BrowserTab, css }
+import server/scenarios { TestClient, wait }
+import /share/story { FactDetails }
+import ./account { joined }
+import ./checklist { watch }
+import ./facts { add_fact }
+import ./guide { rewrite }
+import ./main { play }
+import ./preview
+import ./sample { Show, loaded_show }
+import ./sample_show { Part, Who }
+
+with scenarios
+
+const lighthouse = "Keeps the lighthouse, and sleeps through most of it."
+const fog_machine = "Invented a machine that slices fog."
+
+// The sample, and Ann, who has seen all of it.
+fn watched_show() -> (Show, TestClient) {
+  (show, ann) = (loaded_show(), joined("ann"))
+  watch(ann, show, Part.all)
+  (show, ann)
+}
+
+fn tell(show: Show, who: Who, text: Str, parts: [Part], really: Who? = none) {
+  for part in parts {
+    face_id = really.map(it => show.character(it))
+    _ = add_fact(show.writer, show.episode(part), show.character(who), text, really_id: face_id)
+  }
+}
+
+fn open_entry(viewer: TestClient, show: Show, who: Who) -> BrowserTab {
+  viewer.open_tab("/characters/{show.character(who)}")
+}
+
+// The episodes under the nth line of a list, without their titles.
+fn sources(tab: BrowserTab, n: Int, list: Str = "facts") -> List<Text> {
+  tab.texts(css(".{list} li:nth-child({n}) .source")).map(it => Text(it.cut_text(" · ").0))
+}
+
+fn counts_on_card(viewer: TestClient, show: Show, who: Who) -> List<Text> {
+  viewer.open_tab("/").texts(css(".cards a[href='/characters/{show.character(who)}'] small"))
+}
+
+test "a fact that three episodes show is one line, and counts once" with test_tabs {
+  play(() => {
+    (show, ann) = watched_show()
+    tell(show, :hoot, lighthouse, [:ball, :clock])
+    tab = open_entry(ann, show, :hoot)
+    expect tab.texts(css(".facts p")) == [lighthouse, fog_machine]
+    expect sources(tab, 1) == ["S1 E2", "S1 E6", "S2 E3"] and sources(tab, 2) == ["S1 E5"]
+    expect counts_on_card(ann, show, :hoot) == ["2 facts"]
+
+    tab.click("S1 E6 · Thirteen O'Clock")
+    expect tab.texts(css("h1")) == ["Thirteen O'Clock"]
+    expect tab.texts(css(".facts p"))[2] == lighthouse and sources(tab, 3) == ["S1 E6"]
+
+    tab.visit("/")
+    tab.type("Search your guide", "sleeps")
+    wait(1s)
+    expect tab.texts(css(".cards h2")) == ["Professor Hoot"]
+  })
+}
+
+test "the preview has the viewer's lines, and the writers' page has every copy" with test_tabs {
+  play(() => {
+    (show, ann) = watched_show()
+    tell(show, :hoot, lighthouse, [:clock, :ball])
+    tab = show.writer.open_tab("/writers/preview?count=10")
+    expect tab.texts(css("[aria-label='Open Professor Hoot'] small")) == ["2 facts"]
+    tab.click("Open Professor Hoot")
+    expect tab.texts(css(".facts p")) == [lighthouse, fog_machine]
+    expect sources(tab, 1) == ["S1 E2", "S1 E6", "S2 E3"] and sources(tab, 2) == ["S1 E5"]
+    expect tab.count(css(".source[href]")) == 0
+    expect show.writer.send(Server.preview.after("", 10)).cards == ann.send(Server.guide.search(""))
+
+    tab.visit("/writers/cast/{show.character(:hoot)}")
+    expect tab.texts(css(".threads > li > div > p"))
+      == [lighthouse, fog_machine, lighthouse, lighthouse]
+  })
+}
+
+test "a line moves to the next copy's place when the first is deleted or unseen" with test_tabs {
+  play(() => {
+    (show, ann) = watched_show()
+    tell(show, :hoot, lighthouse, [:clock, :ball])
+    if each(true, false) {
+      first = copy show.writer.send(Server.facts.about(show.character(:hoot)))[0].fact
+      show.writer.send(Server.facts.delete(Seen.of(first)))
+    } else {
+      ann.send(Server.checklist.set_seen(show.episode(:parcel), false))
+    }
+
+    tab = open_entry(ann, show, :hoot)
+    expect tab.texts(css(".facts p")) == [fog_machine, lighthouse]
+    expect sources(tab, 2) == ["S1 E6", "S2 E3"]
+    expect counts_on_card(ann, show, :hoot) == ["2 facts"]
+  })
+}
+
+test "the same words about two names of a joined entry are a line for each" with test_tabs {
+  play(() => {
+    (show, ann) = watched_show()
+    tell(show, :pip, "Whistles badly.", [:soup])
+    tell(show, :comet, "Whistles badly.", [:fog])
+    expect open_entry(ann, show, :pip).count(css(".facts p", text: "Whistles badly.")) == 2
+    expect counts_on_card(ann, show, :pip) == ["7 facts · 2 crossed out"]
+  })
+}
+
+test "a repeated unmasking is one line, and its words without it are another" with test_tabs {
+  play(() => {
+    (show, ann) = watched_show()
+    helmet = "The helmet comes off at the very top of the lighthouse."
+    tell(show, :comet, helmet, [:ball], really: :pip)
+    tab = open_entry(ann, show, :pip)
+    expect tab.texts(css(".facts h3"))[4..] == ["Captain Comet is really Pip Thistle!"]
+    expect sources(tab, 5) == ["S2 E2", "S2 E3"]
+    expect counts_on_card(ann, show, :pip) == ["5 facts · 2 crossed out"]
+
+    tell(show, :comet, helmet, [:dark])
+    tab.reload()
+    expect tab.texts(css(".facts p"))[4..] == [helmet, helmet]
+    expect sources(tab, 5) == ["S2 E2", "S2 E3"] and sources(tab, 6) == ["S2 E4"]
+    expect counts_on_card(ann, show, :pip) == ["6 facts · 2 crossed out"]
+  })
+}
+
+test "copies of a belief share a line once both are crossed out, and not before" with test_tabs {
+  play(() => {
+    (show, ann) = watched_show()
+    (bolt, alone) = (show.character(:bolt), "Has no family at all.")
+    copy_id = add_fact(show.writer, show.episode(:kites), bolt, alone)
+    tab = open_entry(ann, show, :bolt)
+    expect tab.texts(css(".facts p"))[1] == alone and sources(tab, 2) == ["S1 E4"]
+    expect sources(tab, 1, list: "crossed-out") == ["It seemed so in S1 E2", "Disproved in S2 E1"]
+
+    sisters = copy show.writer.send(Server.facts.in_episode(show.episode(:bay)))[0].fact
+    ticked = FactDetails { ..sisters.details(), disproves: sisters.disproves + [copy_id] }
+    rewrite(show.writer, sisters, ticked)
+    tab.reload()
+    expect tab.texts(css(".crossed-out s")) == [alone]
+    expect sources(tab, 1, list: "crossed-out")
+      == ["It seemed so in S1 E2", "S1 E4", "Disproved in S2 E1"]
+    expect counts_on_card(ann, show, :bolt) == ["2 facts · 1 crossed out"]
+  })
+}
+
+test "a line's disproofs are in the story's order, whichever copy fell first" with test_tabs {
+  play(() => {
+    (show, ann) = watched_show()
+    bolt = show.character(:bolt)
+    copy_id = add_fact(show.writer, show.episode(:kites), bolt, "Has no family at all.")
+    _ = add_fact(show.writer, show.episode(:fog), bolt, "Gets a letter.", disproves: [copy_id])
+    expect sources(open_entry(ann, show, :bolt), 1, list: "crossed-out")
+      == ["It seemed so in S1 E2", "S1 E4", "Disproved in S1 E5", "Disproved in S2 E1"]
+  })
+}
+
+test "a recap has each copy, even two in one episode" {
+  play(() => {
+    (show, ann) = watched_show()
+    tell(show, :hoot, fog_machine, [:fog])
+    recap = ann.send(Server.guide.recap(show.episode(:fog)))
+    expect recap.known.facts.count(it => it.text == fog_machine) == 2
+  })
+}
+
+// These two are the same name, but a search drops the small iota as it does an accent.
+test "a search finds a copy by its own wording, even if its line has another" {
+  play(() => {
+    (show, ann) = watched_show()
+    tell(show, :hoot, "ᾠδή", [:blink])
+    tell(show, :hoot, "ὨΙΔΉ", [:soup])
+    found = ann.send(Server.guide.search(each("ωδη", "ωιδη")))
+    expect found.map(it => (Text(it.lead.name), it.fact_count)) == [("Professor Hoot", 3)]
+  })
+}
