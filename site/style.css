@@ -314,7 +314,8 @@ mark { padding: 0; border-radius: 0.2em; background: var(--sun); color: var(--in
   background: var(--card);
 }
 
-.knowledge li > div { display: grid; justify-items: start; gap: 0.15rem }
+.knowledge li > div, .more-sources { display: grid; justify-items: start; gap: 0.15rem }
+.more-sources button { font-size: 0.85rem }
 .knowledge li p { font-size: 1.05rem }
 .knowledge h3 { font-size: 0.9rem }
 .knowledge h3 a { color: inherit; text-decoration: none }

@@ -1,7 +1,7 @@
 // The answers here are worked out by hand from sample_show.stet.
 import calls { Seen }
 import test_tabs { BrowserTab, css }
-import server/scenarios { TestClient, wait }
+import server/scenarios { TestClient, becomes_true, wait }
 import /share/story { FactDetails }
 import ./account { joined }
 import ./checklist { watch }
@@ -79,6 +79,63 @@ test "the preview has the viewer's lines, and the writers' page has every copy" 
     tab.visit("/writers/cast/{show.character(:hoot)}")
     expect tab.texts(css(".threads > li > div > p"))
       == [lighthouse, fog_machine, lighthouse, lighthouse]
+  })
+}
+
+test "a line shows three episodes, and opens the rest in place" with test_tabs {
+  play(() => {
+    (show, ann) = watched_show()
+    tell(show, :hoot, lighthouse, [:clock, :ball, :clock])
+    tab = open_entry(ann, show, :hoot)
+    expect sources(tab, 1) == ["S1 E2", "S1 E6", "S2 E3"] and tab.count(css(".facts button")) == 0
+
+    tell(show, :hoot, lighthouse.upper_ascii(), [:bay])
+    tell(show, :hoot, lighthouse, [:dark])
+    tab.reload()
+    expect tab.texts(css(".facts p")) == [lighthouse, fog_machine]
+    expect sources(tab, 1) == ["S1 E2", "S1 E6", "S2 E1"]
+    expect counts_on_card(ann, show, :hoot) == ["2 facts"]
+
+    tab.click("and 2 more")
+    all_five: List<Text> = ["S1 E2", "S1 E6", "S2 E1", "S2 E3", "S2 E4"]
+    expect sources(tab, 1) == all_five and tab.count(css(".facts button")) == 0
+    expect tab.is_focused(css(".more-sources"))
+
+    // The list stays open as the entry changes round it.
+    tell(show, :hoot, "Keeps the lighthouse.", [:soup])
+    lines: List<Text> = [lighthouse, "Keeps the lighthouse.", fog_machine]
+    expect becomes_true(15s, () => tab.texts(css(".facts p")) == lines)
+    expect sources(tab, 1) == all_five and counts_on_card(ann, show, :hoot) == ["3 facts"]
+
+    tab.click("S2 E4 · Lights Out")
+    expect tab.texts(css("h1")) == ["Lights Out"]
+  })
+}
+
+test "a crossed-out line folds its episodes too, but never its disproofs" with test_tabs {
+  play(() => {
+    (show, ann) = watched_show()
+    bolt = show.character(:bolt)
+    for part in [Part.soup, :kites, :fog] {
+      copy_id = add_fact(show.writer, show.episode(part), bolt, "Has no family at all.")
+      _ = add_fact(show.writer, show.episode(part), bolt, "Gets a letter.", disproves: [copy_id])
+    }
+
+    is_preview = each(false, true)
+    tab = if is_preview {
+      show.writer.open_tab("/writers/preview?count=10")
+    } else {
+      open_entry(ann, show, :bolt)
+    }
+
+    if is_preview { tab.click("Open Bolt") }
+
+    seemed: List<Text> = ["It seemed so in S1 E2", "S1 E3", "S1 E4"]
+    disproved = ["S1 E3", "S1 E4", "S1 E5", "S2 E1"].map(it => Text("Disproved in {it}"))
+    expect sources(tab, 1, list: "crossed-out") == seemed + disproved
+    tab.click("and 1 more")
+    expect sources(tab, 1, list: "crossed-out") == seemed + ["S1 E5"] + disproved
+    expect (tab.count(css(".source[href]")) == 0) == is_preview
   })
 }
 

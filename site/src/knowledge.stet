@@ -68,9 +68,27 @@ fn heading(line: Line) -> Text {
   }
 }
 
+const episodes_at_first = 3
+
 view Sources(line: Line, has_links: Bool, lead_in: Str = "") {
-  <Source is_link={has_links} episode={line.episode} lead_in={lead_in}/>
-  for episode in line.also_in { <Source is_link={has_links} episode={episode}/> }
+  live episodes = [line.episode] + line.also_in
+  live shown_count = min(@episodes.size, episodes_at_first)
+  live rest = @episodes[@shown_count..]
+  var is_open = false
+
+  for i, episode in @episodes[..@shown_count] {
+    <Source is_link={has_links} episode={episode} lead_in={if i == 0 { lead_in } else { "" }}/>
+  }
+  if not @rest.is_empty() {
+    // This takes the focus when the button goes.
+    <div class="more-sources" tabindex="-1">
+      if @is_open {
+        for episode in @rest { <Source is_link={has_links} episode={episode}/> }
+      } else {
+        <button class="link" on.click={@is_open = true}>"and {@rest.size} more"</button>
+      }
+    </div>
+  }
 }
 
 view Source(episode: Episode, is_link: Bool, lead_in: Str = "") {
