@@ -4,13 +4,16 @@ import test_tabs { BrowserTab, css }
 import server/scenarios { TestClient, becomes_true, wait }
 import /share/story { FactDetails }
 import ./account { joined }
+import ./cards
 import ./checklist { watch }
+import ./entries { build }
 import ./facts { add_fact }
 import ./guide { rewrite }
 import ./main { play }
 import ./preview
 import ./sample { Show, loaded_show }
 import ./sample_show { Part, Who }
+import ./threads { Plot, story_of }
 
 with scenarios
 
@@ -234,4 +237,61 @@ test "a search finds a copy by its own wording, even if its line has another" {
     found = ann.send(Server.guide.search(each("ωδη", "ωιδη")))
     expect found.map(it => (Text(it.lead.name), it.fact_count)) == [("Professor Hoot", 3)]
   })
+}
+
+// ## A slow, plain model
+
+// The tests that use this only draw ASCII wordings.
+fn are_repeats(one: Line, other: Line) -> Bool {
+  one.about == other.about
+    and one.really == other.really
+    and one.text.trim().equals_no_case_ascii(other.text.trim())
+}
+
+fn mention(edit lines: List<CrossedOut>, told: CrossedOut) {
+  for edit it in lines {
+    if not are_repeats(it.belief, told.belief) { continue }
+    episode = told.belief.episode
+    if episode != it.belief.episode and not it.belief.also_in.has(episode) {
+      it.belief.also_in.push(episode)
+    }
+
+    it.disproved_in.extend(told.disproved_in.filter(one => not it.disproved_in.has(one)))
+    it.disproved_in.sort_by(one => one.season * 10_000 + one.number)
+    return
+  }
+
+  lines.push(told)
+}
+
+pub fn said_once(known: Knowledge) -> Knowledge {
+  var standing = List<CrossedOut>(), crossed_out = List<CrossedOut>()
+  for line in known.facts {
+    mention(edit standing, CrossedOut { belief: line, disproved_in: [] })
+  }
+
+  for it in known.crossed_out { mention(edit crossed_out, it) }
+  Knowledge { facts: standing.map(it => it.belief), crossed_out }
+}
+
+type Wording = Int where 0 <= it <= 3
+const wordings: List<Text> = ["Hums.", " HUMS. ", "hums.", "Hums"]
+
+test "any plot's entries and cards have the model's lines" (plot: Plot, drawn: List<Wording>) {
+  var story = story_of(plot)
+  for i, edit it in story {
+    it.text = wordings[drawn.get(i) else 0]
+    n = it.episode.id.to_int() else never
+    it.episode = Episode { ..it.episode, season: 1 + n / 3, number: 1 + n % 3 }
+  }
+
+  for entry in build(story) {
+    known = said_once(entry.known)
+    expect shorten(entry) == Entry { ..entry, known }
+    [card] = cards.search([entry], "") else never
+    expect card.fact_count == known.facts.size and card.crossed_out_count == known.crossed_out.size
+    expect (known.facts + known.crossed_out.map(it => it.belief)).any(
+      it => it.text == card.excerpt?.text
+    )
+  }
 }

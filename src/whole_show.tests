@@ -14,6 +14,7 @@ import ./facts
 import ./guide
 import ./main { play }
 import ./premieres
+import ./repeats { said_once }
 
 // With so few episodes and characters, steps often meet. A Position wraps around the facts.
 type Slot = Int where 0 <= it <= 3
@@ -22,6 +23,7 @@ data Draft { episode: Slot, about: Slot, really: Slot?, disproves: Position? }
 
 type Step =
   | add(Draft)
+  | repeat(Position, Slot)
   | rewrite(Position, Draft)
   | move(Position, Slot)
   | delete(Position)
@@ -126,6 +128,14 @@ fn Model.fact_from(self, draft: Draft, id: Str, text: Str) -> Fact {
   }
 }
 
+fn Model.add(edit self, writer: TestClient, fact: Fact) -> Int {
+  reply = writer.post_call(Server.facts.add(fact.details()))
+  saved = writer.send(Server.facts.beliefs(fact.about.id))
+    .first_where(it => it.text == fact.text and not @facts.any(known => known.id == it.id))
+  @facts.push(Fact { ..fact, id: saved?.id else fact.id })
+  reply.status()
+}
+
 // A fact that moves goes to the end of its new episode.
 fn Model.rewrite(edit self, writer: TestClient, at: Int, fact: Fact) -> Int {
   was = @facts.remove(at)
@@ -142,12 +152,15 @@ fn Model.rewrite(edit self, writer: TestClient, at: Int, fact: Fact) -> Int {
 // Takes the step in the model, allowed or not, and returns the status of the server's reply to it.
 fn Model.attempt(edit self, writer: TestClient, viewer: TestClient, step: Step, text: Str) -> Int {
   match step {
-    :add(draft) => {
-      fact = @fact_from(draft, "refused", text)
-      reply = writer.post_call(Server.facts.add(fact.details()))
-      saved = writer.send(Server.facts.beliefs(fact.about.id)).first_where(it => it.text == text)
-      @facts.push(Fact { ..fact, id: saved?.id else fact.id })
-      reply.status()
+    :add(draft) => @add(writer, @fact_from(draft, "refused", text))
+    :repeat(n, slot) => {
+      told = copy @facts[n % @facts.size]
+      @add(writer, Fact {
+        ..told,
+        id: "refused",
+        episode: @episodes[slot],
+        text: " {told.text.upper_ascii()}",
+      })
     }
     :rewrite(n, draft) => {
       at = n % @facts.size
@@ -214,7 +227,7 @@ fn Model.check_guide(self, viewer: TestClient) {
   cards = viewer.send(Server.guide.search(""))
   for who in @cast {
     names = @same_person(who)
-    known = @known(fact => names.any(it => is_about(fact, it)))
+    known = said_once(@known(fact => names.any(it => is_about(fact, it))))
     texts = known.facts.map(it => it.text) + known.crossed_out.map(it => it.belief.text)
     theirs = cards.filter(it => it.lead == who or it.aliases.has(who))
     expect theirs.map(it => (it.fact_count, it.crossed_out_count))
@@ -229,8 +242,8 @@ fn Model.check_guide(self, viewer: TestClient) {
     expect ([entry.lead] + entry.aliases).sorted_by(it => Text(it.name)) == names
     if @facts.last() is some(newest) {
       found = viewer.send(Server.guide.search("{who.name} {newest.text}"))
-      expect found.map(it => it.lead)
-        == List.filled(texts.count(it => it == newest.text), entry.lead)
+      is_theirs = texts.any(it => it.trim().equals_no_case_ascii(newest.text.trim()))
+      expect found.map(it => it.lead) == List.filled(Int(is_theirs), entry.lead)
     }
   }
 
@@ -263,7 +276,11 @@ fn compare_with_model(steps: [Step]) {
     viewer.send(Server.checklist.set_all_seen(model.seen.keys(), true))
 
     for i, step in opening + steps {
-      if model.facts.is_empty() and step is :rewrite(_, _) | :move(_, _) | :delete(_) { continue }
+      if model.facts.is_empty()
+          and step is :repeat(_, _) | :rewrite(_, _) | :move(_, _) | :delete(_) {
+        continue
+      }
+
       var next = copy model
       status = next.attempt(writer, viewer, step, "clue{i.zero_pad(3)}")
       if next.may_be_saved() and not model.has_missing_target(step) {
@@ -313,6 +330,22 @@ test "it agrees on repeats of an unmasking, as they're skipped, moved and delete
     :add(Draft { episode: 3, about: 0, really: 2, disproves: none }),
     :renumber(0, 4),
     :delete(3),
+  ])
+}
+
+test "it agrees on copies of a fact, as they're disproved, moved and skipped" with scenarios {
+  compare_with_model([
+    :repeat(0, 0),
+    :repeat(1, 3),
+    :repeat(2, 0),
+    :add(Draft { episode: 1, about: 0, really: none, disproves: 3 }),
+    :repeat(2, 2),
+    :add(Draft { episode: 3, about: 0, really: 2, disproves: none }),
+    :move(5, 1),
+    :tick(1, false),
+    :tick(1, true),
+    :renumber(3, 4),
+    :delete(4),
   ])
 }
 
