@@ -2,9 +2,9 @@
 import text_search
 import /share/searching { search_words }
 import /share/story { Character }
-import ./entries { Entry }
+import ./entries { Entry, line_for }
 import ./learned { Learned, Names }
-import ./repeats
+import ./repeats { beliefs_in, line_count }
 
 pub data Excerpt { text: Text, is_crossed_out: Bool }
 
@@ -90,10 +90,11 @@ fn excerpts(entry: Entry) -> List<Excerpt> {
 pub spec fn Card.names(self) -> Names { Names { lead: @lead, aliases: @aliases } }
 
 // A disproved belief is neither counted nor quoted as a fact, and nothing else is crossed out.
+// The counts are the numbers of lines that `shows_once` allows the entry.
 pub spec fn Card.sums_up(self, learned: Learned) -> Bool {
   own = learned.about(@names())
-  @fact_count == own.standing.size
-    and @crossed_out_count == own.disproved.size
+  @fact_count == line_count(own.standing.map(line_for))
+    and @crossed_out_count == line_count(own.disproved.map(line_for))
     and @excerpt is some(excerpt)
     and if excerpt.is_crossed_out {
       any belief in own.disproved { belief.text == excerpt.text }
@@ -105,12 +106,12 @@ pub spec fn Card.sums_up(self, learned: Learned) -> Bool {
 pub spec fn Card.is_for(self, entry: Entry) -> Bool {
   @lead == entry.lead
     and @aliases == entry.aliases
-    and @fact_count == entry.known.facts.size
-    and @crossed_out_count == entry.known.crossed_out.size
+    and @fact_count == line_count(entry.known.facts)
+    and @crossed_out_count == line_count(beliefs_in(entry.known.crossed_out))
     and if @excerpt is some(excerpt) {
       excerpt.is_from(entry)
     } else {
-      @fact_count + @crossed_out_count == 0
+      entry.known.facts.is_empty() and entry.known.crossed_out.is_empty()
     }
 }
 

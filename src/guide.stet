@@ -71,12 +71,19 @@ export query entry(user: User, db: State, character_id: Text) -> Entry {
   claim if db.has_unique_numbers() and succeeds {
     result.names().has(character_id)
       and result.names().are_one_person(learned.standing)
-      and result.has_its_facts(learned)
+      and repeats.shows_once(result.known, learned.about(result.names()))
   }
 
   found = own_entries(db, user).first_where(it => it.goes_by(character_id))
     else fail calls.not_found("There's nobody like that in the episodes you've checked off.")
-  repeats.shorten(found)
+  shown = repeats.shorten(found)
+  prove if db.has_unique_numbers() {
+    repeats.shows_once(shown.known, learned.about(found.names()))
+  } by {
+    showing_once(shown.known, found.known, learned.about(found.names()))
+  }
+
+  shown
 }
 
 pub data Recap { episode: Episode, known: Knowledge }

@@ -4,6 +4,7 @@ part of guide
 
 import /share/disproofs { is_disproved }
 import /share/story { Fact }
+import ../repeats { beliefs_in, say_once }
 
 spec fn are_reordered(one: Learned, other: Learned) -> Bool {
   is_permutation(one.standing, other.standing) and is_permutation(one.disproved, other.disproved)
@@ -91,6 +92,20 @@ proof fn lines_in_any_order(known: Knowledge, one: Learned, other: Learned) {
   permutation_map(one.disproved, other.disproved, entries.line_for)
 }
 
+proof fn showing_once(shown: Knowledge, known: Knowledge, learned: Learned) {
+  require known.shows(learned) and say_once(shown.facts, known.facts)
+  require say_once(beliefs_in(shown.crossed_out), beliefs_in(known.crossed_out))
+
+  claim repeats.shows_once(shown, learned)
+
+  repeats.saying_in_any_order(shown.facts, known.facts, learned.standing.map(entries.line_for))
+  repeats.saying_in_any_order(
+    beliefs_in(shown.crossed_out),
+    beliefs_in(known.crossed_out),
+    learned.disproved.map(entries.line_for),
+  )
+}
+
 proof fn card_sums_up(card: Card, shown: Entry, guide: [Entry], learned: Learned) {
   require entries.is_guide_to(guide, learned) and guide.has(shown) and card.is_for(shown)
 
@@ -98,6 +113,11 @@ proof fn card_sums_up(card: Card, shown: Entry, guide: [Entry], learned: Learned
 
   own = learned.about(shown.names())
   prove identical(card.names(), shown.names()) and shown.known.shows(own)
+  repeats.counting_in_any_order(shown.known.facts, own.standing.map(entries.line_for))
+  repeats.counting_in_any_order(
+    beliefs_in(shown.known.crossed_out),
+    own.disproved.map(entries.line_for),
+  )
   count_range(guide, it => it.names().has(shown.lead.id))
   prove learned.has_met(shown.lead.id)
   prove own.standing.size + own.disproved.size > 0
