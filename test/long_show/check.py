@@ -125,6 +125,8 @@ def check_weekly_repeat(client, episodes):
     crossed_out = entry["known"]["crossed_out"]
     assert [episodes_of(it["belief"]) for it in crossed_out] == [episodes[0::2], episodes[1::2]]
     assert [[one["id"] for one in it["disproved_in"]] for it in crossed_out] == [episodes[-1:]] * 2
+    cards = client.call("guide/search", typed="hood")
+    assert [(card["fact_count"], card["crossed_out_count"]) for card in cards] == [(0, 2), (1, 2)]
     twist = client.call("facts/about", character_id=names[0])[-1]
     assert (len(twist["disproves"]), len(twist["loose_ends"])) == (300, 299)
 
