@@ -30,3 +30,36 @@ README.md or NOTES.md names each of these. All were tried.
 3. **A true shortcut through two masks crosses out a true unmasking.** In the sample, add a later episode that unmasks Mister Whisper as Mayor Marzipan, which is so. "Mister Whisper is really Madame Midnight!" then goes under "Not true after all". Should a face that's further down the same chain count as another face?
 4. **Renumbering an episode can swap a mask's face, and nothing asks first.** E1 unmasks Hood as Ada, and E3 as Ben. Renumber E1 as E9, and a viewer of both has Ada back as fact, with Ben crossed out.
 5. **A mask with 1,000 faces** sends a viewer 39 MB for its entry. The writers' page for it is refused, as README.md says, and so is the whole preview after those episodes, which it doesn't say.
+
+## 2027-01-08, at fb0026a
+A second review of the same code, which looked where the one above didn't. Three small bugs were found. None loses saved data, or shows a viewer an episode that they haven't checked off. The bugs above are still open.
+
+### What was tried
+- **Accounts:** joining with a wrong code, a short password or an invited address, a withdrawn invitation's link, missing and odd mail settings, and two admins demoting each other at once. A writer who's demoted, disabled or signed out with a form open, and what the next person at that browser can see.
+- **In Chromium, some of it on a slow or dead connection:** two writers in one fact or one air date, Escape in stacked dialogs, quick drags in an airing order, checks made offline, Undo with two catch-ups pending, double clicks on rows that move, the preview's slider, and nine tabs at once.
+- **Running it:** a release started on data from before premieres (538aa77), going back to that release, two servers on one folder, and DATA_THERE with no data. Each did as README.md says.
+- **Size:** 300 episodes, 1,500 characters, 10,000 facts and 40 airing orders. The slowest screen was the airing orders, at 7 s. A search stayed under 0.3 s with 300 open guides, and while one viewer kept 200 calls open.
+- **Not tried:** out/backup, since `stet deploy docker` couldn't run with this copy of Stet.
+
+### Bugs, worst first
+**1. A correction that's about the face gets a warning that no edit of it can heed.**
+- Input: load the sample. In S2 E4, add "Only borrowed the helmet." about Pip Thistle, and tick "Captain Comet is really Pip Thistle" (S2 E2), which had replaced Comet's unmasking as Juniper (S1 E4).
+- Right answer: the Juniper unmasking is ticked too, or the writer is told how to cross it out. NOTES.md says "The form ticks A along with B, however long the chain is". It also says that a fact only disproves a belief about the same character, and doesn't say which rule gives way.
+- What it did: the form neither ticked nor offered it. The list then warned "Viewers who skip ahead to this will still believe “Hides the famous cape in a kite bag.”", but the edit form had no box for that, and the server refused the tick when it was sent directly. A viewer of S2 E4 and S1 E4 had "Juniper, also known as Captain Comet". A second fact, about Comet, cleared the warning, but nothing on the page suggests one.
+
+**2. When two writers choose different characters for one fact, the form shows an id in place of the name.**
+- Input: load the sample. Two writers open "The helmet comes off at the very top of the lighthouse." in S2 E2. One changes "Unmasked as" to Rusty and saves. The other changes it to Bolt and saves.
+- Right answer: "This changed to “Rusty” while you were editing.", so that the writer knows what they're choosing between. A clash over the wording quotes the other's words.
+- What it did: "This changed to “95e61d9248acdd373cd2e4fc” while you were editing.", above "Keep mine" and "Use theirs". The form doesn't name Rusty, so the writer can overrule who's behind the mask without having seen the other's choice. "About" does the same.
+
+**3. On a slow connection, the arrow keys in "Where you watch" save the wrong airing order.**
+- Input: load the sample and open "My episodes" in Chromium, with 300 ms of latency. With the focus on "Where you watch" and its list closed, press Down three times, 200 ms apart.
+- Right answer: Japan, as it is with no latency.
+- What it did: it ended on Brazil, and the checklist went into Brazil's order, with no message. While a choice was being saved, the field went back to showing "The story's order".
+
+### For the owner to decide
+Both were tried.
+1. **A withdrawn episode looks just like one that was never out, but viewers read what's put in it.** NOTES.md allows this. In the sample, a viewer checks off S1 E1 and a writer withdraws it. Its page then says "Draft" and "No premiere", as a new episode's does. Move a secret from an unreleased finale into "S1 E1 (draft)": nothing asks first, and the viewer has it at once. The only warning went to whoever withdrew the episode. Should the writers' room mark an episode that has been out, and ask before such a move? That needn't say whether anyone has kept it.
+2. **The form never takes back a tick that it added.** The box stays visibly ticked, but the writer didn't tick it. Should it go when its reason does?
+   - In the sample's S1 E5, add "Likes toast." about Rusty. Tick "Borrowed the lantern to read by." by mistake, untick it, and save. "Stole the lighthouse's lantern." stays ticked, so a viewer of S1 E1 and S1 E5 is told that S1 E5 disproved it, which gives away the twist of S1 E4.
+   - In S2 E4, add a fact about Captain Comet. Tick his unmasking as Pip Thistle, and only then set "Unmasked as" to Juniper. S1 E4's unmasking as Juniper stays ticked, though it isn't if the face is chosen first. A viewer of both episodes reads that "Captain Comet is really Juniper!" was disproved in S2 E4, the episode that confirms it.
