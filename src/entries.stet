@@ -6,6 +6,7 @@ import /share/disproofs { Corrections, corrections, is_disproved }
 import /share/story { Character, Episode, Fact }
 import ./identities { Identities, have_one_face, is_unmasked, never_cross }
 import ./learned { Learned, Names }
+import ./repeats { point_of }
 
 // A fact as a viewer is sent it, which doesn't say whether it disproves anything.
 pub data Line {
@@ -38,6 +39,18 @@ pub data Knowledge { facts: List<Line>, crossed_out: List<CrossedOut> }
 pub fn Knowledge.new(facts: [Fact]) -> Knowledge {
   // A belief that any known fact disproves is never given as a fact.
   claim every line in result.facts { not is_disproved(facts, line.id) }
+
+  // Nor is anything before that fact which would share a line with the belief.
+  claim every at, twist in facts {
+    every belief in facts[..at] {
+      every told in facts[..at] {
+        if twist.corrects(belief) and point_of(line_for(told)) == point_of(line_for(belief)) {
+          not result.facts.has(line_for(told))
+        }
+      }
+    }
+  }
+
   claim result.facts == learned_from(facts).standing.map(line_for)
   claim result.crossed_out.map(it => it.belief) == learned_from(facts).disproved.map(line_for)
 

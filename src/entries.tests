@@ -73,7 +73,7 @@ test "a guide to a huge cast is built within a test's time limit" {
 
 type Someone = Int where 0 <= it <= 5
 type Position = Int where 0 <= it <= 11
-data Drawn { about: Someone, really: Someone?, disproves: Position? }
+data Drawn { about: Someone, really: Someone?, disproves: Position?, is_copy: Bool }
 
 // Everyone who can be reached from `start` by unmaskings, in either direction.
 fn reachable(facts: [Fact], start: Str) -> Set<Text> {
@@ -93,8 +93,16 @@ pub fn names_joined(told: Fact) -> List<Text> {
   if told.really is some(face) { [told.about.id, face.id].sorted() } else { [] }
 }
 
-// The episodes with a fact that has this one ticked. For an unmasking, so do those with a later
-// fact that ticks any earlier one of the same two names, or shows another face under its mask.
+// The tests that use this only draw ASCII wordings.
+pub fn are_copies(one: Fact, other: Fact) -> Bool {
+  one.about == other.about
+    and one.really == other.really
+    and one.text.trim().equals_no_case_ascii(other.text.trim())
+}
+
+// The episodes with a fact that has this one ticked, or a later fact that ticks any earlier copy of
+// it. For an unmasking, so do those with a later fact that ticks any earlier one of the same two
+// names, or shows another face under its mask.
 fn episodes_against(facts: [Fact], belief: Fact) -> List<Episode> {
   var found = List<Episode>(), tellings = List<Fact>()
   for it in facts {
@@ -105,7 +113,8 @@ fn episodes_against(facts: [Fact], belief: Fact) -> List<Episode> {
 
     is_against = it.disproves.has(belief.id) or (tellings.has(belief) and is_against_one)
     if is_against and not found.has(it.episode) { found.push(it.episode) }
-    if it.really is not none and names_joined(it) == names_joined(belief) { tellings.push(it) }
+    has_same_names = it.really is not none and names_joined(it) == names_joined(belief)
+    if has_same_names or are_copies(it, belief) { tellings.push(it) }
   }
 
   found
@@ -116,7 +125,8 @@ fn story_of(drawn: [Drawn]) -> List<Fact> {
   for i, it in drawn {
     disproves: List<Text> = if it.disproves is some(target) { ["{target}"] } else { [] }
     told = fact("P{it.about}", "{i}", really: it.really.map(n => "P{n}"), disproves: disproves)
-    facts.push(Fact { ..told, episode: Episode { ..told.episode, id: "{i / 3}" } })
+    text: Text = if not it.is_copy { "{i}" } else if i % 2 == 0 { "Hums." } else { " HUMS. " }
+    facts.push(Fact { ..told, text, episode: Episode { ..told.episode, id: "{i / 3}" } })
   }
 
   facts

@@ -1,6 +1,7 @@
 // What must never happen to a viewer, judged only by what their guide said before.
 import /share/story { Fact }
 import ./entries { Knowledge, Line }
+import ./repeats { are_repeats }
 import ./threads { Plot, story_of }
 
 // What a viewer knows after each episode, if they watch them in the order of these ranks.
@@ -26,6 +27,22 @@ test "once an unmasking is disproved, no earlier episode gives it as fact, eithe
     for crossed_out in known.crossed_out {
       for line in guides[at..].flat_map(it => it.facts) {
         if join_the_same_two(line, crossed_out.belief) {
+          expect crossed_out.disproved_in.all(disproof => disproof.id <= line.episode.id)
+        }
+      }
+    }
+  }
+}
+
+test "once a belief is disproved, no episode before the disproof gives a copy of it as fact" (
+  plot: Plot,
+  ranks: List<u8>,
+) {
+  guides = watching(story_of(plot), ranks)
+  for at, known in guides {
+    for crossed_out in known.crossed_out {
+      for line in guides[at..].flat_map(it => it.facts) {
+        if are_repeats(line, crossed_out.belief) {
           expect crossed_out.disproved_in.all(disproof => disproof.id <= line.episode.id)
         }
       }

@@ -242,7 +242,7 @@ test "a search finds a copy by its own wording, even if its line has another" {
 // ## A slow, plain model
 
 // The tests that use this only draw ASCII wordings.
-fn are_repeats(one: Line, other: Line) -> Bool {
+pub fn are_repeats(one: Line, other: Line) -> Bool {
   one.about == other.about
     and one.really == other.really
     and one.text.trim().equals_no_case_ascii(other.text.trim())

@@ -1,11 +1,21 @@
 // A warning is judged by the guides that viewers would really get.
 import /share/story { Episode }
-import ./entries { Knowledge, fact, names_joined }
+import ./entries { Knowledge, are_copies, fact, names_joined }
 
-// With so few characters, an unmasking is often repeated.
+// With so few characters and wordings, an unmasking or a belief is often repeated.
 type Someone = Int where 0 <= it <= 2
 type StepsBack = Int where 0 <= it <= 2
-pub data Drawn { about: Someone, really: Someone?, disproves: StepsBack?, shares_episode: Bool }
+type Wording = Int where 0 <= it <= 2
+const wordings: List<Text> = ["Hums.", " HUMS. ", "Hums"]
+
+pub data Drawn {
+  about: Someone,
+  wording: Wording,
+  really: Someone?,
+  disproves: StepsBack?,
+  shares_episode: Bool,
+}
+
 pub type Plot = List<Drawn> where it.size <= 12
 
 // Makes a story that the server would accept. Its episodes' ids sort in the story's order.
@@ -20,6 +30,7 @@ pub fn story_of(plot: Plot) -> List<Fact> {
     if not drawn.shares_episode { episode_count += 1 }
     facts.push(Fact {
       ..told,
+      text: wordings[drawn.wording],
       episode: Episode { ..told.episode, id: "{episode_count.zero_pad(2)}" },
     })
   }
@@ -33,17 +44,17 @@ fn is_still_believed(facts: [Fact], belief: Fact, twist: Fact) -> Bool {
   Knowledge(seen).facts.any(it => it.id == belief.id)
 }
 
-// Whether the twist ticks or replaces this belief, or an unmasking of the same two names.
+// Whether the twist ticks or replaces this belief, a copy of it, or an unmasking of its two names.
 fn is_disproved_by(facts: [Fact], belief: Fact, twist: Fact) -> Bool {
   earlier = facts[..facts.find(twist) else never]
   earlier.has(belief) and earlier.any(it => is_alike(it, belief) and twist.corrects(it))
 }
 
 fn is_alike(one: Fact, other: Fact) -> Bool {
-  one == other or (one.really is not none and names_joined(one) == names_joined(other))
+  are_copies(one, other) or (one.really is not none and names_joined(one) == names_joined(other))
 }
 
-// Whether `other` makes the same unmasking as `belief`, after something has disproved that.
+// Whether `other` says the same as `belief`, after something has disproved that.
 fn is_fresh(facts: [Fact], other: Fact, belief: Fact) -> Bool {
   is_alike(other, belief)
     and facts[..(facts.find(other) else never) + 1].any(it => is_disproved_by(facts, belief, it))
@@ -56,7 +67,7 @@ test "a late episode brings back nothing that a twist overturns, unless the writ
   for at, thread in threads_of(facts, _ => true) {
     overturned = thread.disproves + thread.loose_ends
     for kept in facts[..at].filter(it => is_still_believed(facts, it, thread.fact)) {
-      // There's no warning if heeding it would cross out a fresh unmasking too.
+      // There's no warning if heeding it would cross out a fresh one too.
       if facts[..at].any(it => is_fresh(facts, it, kept) and not overturned.has(it)) { continue }
       if overturned.any(
         it => it.disproves.has(kept.id) or (is_alike(kept, it) and not is_fresh(facts, kept, it))

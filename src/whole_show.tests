@@ -8,7 +8,7 @@ import /share/story { Character, Episode, Fact }
 import ./account { joined, signed_in }
 import ./cast { add_character }
 import ./checklist
-import ./entries { CrossedOut, Knowledge, Line }
+import ./entries { CrossedOut, Knowledge, Line, are_copies }
 import ./episodes { add_episode }
 import ./facts
 import ./guide
@@ -87,7 +87,7 @@ fn Model.known(self, is_wanted: fn(Fact) -> Bool) -> Knowledge {
     var against = List<Episode>()
     for j in i + 1..watched.size {
       later = watched[j]
-      tellings = watched[..j].filter(it => it == fact or has_same_two_names(it, fact))
+      tellings = watched[..j].filter(it => are_copies(it, fact) or has_same_two_names(it, fact))
       if tellings.any(it => ticks_or_replaces(later, it)) and not against.has(later.episode) {
         against.push(later.episode)
       }
