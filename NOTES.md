@@ -1,7 +1,7 @@
 # Notes
 
 ## Open questions
-1. **Should disproving one copy of a plain fact cross out its word-for-word copies too?** It doesn't, since a writer's ticks say what's disproved, and a twist may state a belief afresh. So if a writer leaves a copy unticked, the entry has that sentence once as a fact and once under "Not true after all".
+None.
 
 ## Rules that must always hold
 Who may see and do what:
@@ -25,6 +25,7 @@ What my guide shows:
 - Everyone I've met has one entry, with every fact about them that I've seen. Only a belief that I've seen disproved is crossed out.
 - Two identities stay separate until I've seen their reveal, and then they're one entry.
 - A belief that I've seen disproved never returns as fact, whatever I watch next. Nor does an unmasking that I've seen replaced. That goes for a search card's excerpt and counts too.
+- Once I've seen a belief disproved, no episode before the disproof ever gives me a copy of it as fact.
 - Once I've seen an unmasking disproved, no episode before the disproof ever gives it to me as fact again, whichever way round it's entered.
 - Whatever I've seen crossed out stays crossed out, whatever I watch next.
 - Two people whom I haven't seen unmasked as anyone never share an entry.
@@ -58,6 +59,7 @@ What writers may save:
 - That line has the wording and the place of the first copy that I've seen, in the story's order. Under it go the copies' episodes, each once, in the story's order. With more than three, it shows three and "and 2 more" (or however many), which opens the rest in place.
 - Crossed-out copies share a line in the same way, but never with one that still stands. Their episodes follow one "It seemed so in". "Disproved in" names each episode that disproves any of them, once, in the story's order, and is never folded away.
 - A search looks through every copy. Recaps, and the writers' lists and form, have each copy by itself.
+- A fact that ticks a belief also disproves every copy of it that comes before that fact in the story. Copies are facts that would share a line. That counts once I've checked off the episodes of both the fact and the copy that it ticks. A later copy is stated afresh, and stands.
 - An unmasking can be disproved too. The entries then come apart, and both show it crossed out.
 - A mask has one face. An unmasking disproves every earlier unmasking of that character as someone else, ticked or not, and like any disproof it still counts if it's disproved in its turn. A repeat as the same person disproves nothing. One person may have several masks, and a mask behind a mask joins all three names.
 - A fact that disproves an unmasking, by a tick or as a new face, also disproves every other unmasking of the same two names, either way round, that comes before that fact in the story, even one that was stated afresh. That counts once I've checked off the episodes of both the fact and the unmasking that it ticks or replaces. "Disproved in" names the fact's episode, once.
@@ -66,10 +68,10 @@ What writers may save:
 - A skipped correction crosses out nothing. If C disproves B and B disproved A, a viewer who skipped B has A crossed out only if C disproves it too. The form ticks A along with B, however long the chain is, and the writers' lists warn if it's left out, unless C brings back the face that B replaced. They don't warn if A's own episode or C's disproves it anyway.
 - A belief that was right after all stays crossed out, and the twist states it afresh.
 - Unchecking an episode takes back its disproofs.
-- Two unmaskings of the same two names, either way round, are repeats unless the first was disproved in between, and then the second is fresh. The form ticks repeats together. The lists warn of any unmasking that a fact crosses out, if a viewer who skips the ticked or replaced one would keep it. That goes for a fresh one too.
-- The form doesn't tick by itself, and the lists don't warn of, an unmasking whose tick would cross out a fresh one that the fact otherwise leaves alone. A writer may still tick it. A fact doesn't leave one alone if it crosses that out anyway, or if that's in the chain behind a belief that it ticks.
-- The form lists the unmaskings that a fact will cross out, and the writers' lists show each tie on both facts, however many there are. Wherever either quotes an unmasking, it says who was unmasked as whom.
-- An episode or a character can't be deleted while it has facts, and nor can a belief while a fact has it ticked. The tie to a replaced or repeated unmasking isn't a tick, so it never stops an edit, a move or a deletion.
+- Two copies of a belief, or two unmaskings of the same two names, either way round, are repeats unless the first was disproved in between, and then the second is fresh. The form ticks repeats together. The lists warn of any copy or unmasking that a fact crosses out, if a viewer who skips the ticked or replaced one would keep it. That goes for a fresh one too.
+- The form doesn't tick by itself, and the lists don't warn of, a copy or an unmasking whose tick would cross out a fresh one that the fact otherwise leaves alone. A writer may still tick it. A fact doesn't leave one alone if it crosses that out anyway, or if that's in the chain behind a belief that it ticks.
+- The form lists the unmaskings that a fact will cross out, and the copies of a belief that it ticks, if there's more than one. The writers' lists show each tie on both facts, however many there are. Wherever either quotes an unmasking, it says who was unmasked as whom.
+- An episode or a character can't be deleted while it has facts, and nor can a belief while a fact has it ticked. The tie to a copy, or to a replaced or repeated unmasking, isn't a tick, so it never stops an edit, a move or a deletion.
 - The writers' list of episodes counts a fact as a twist if it disproves another, ticked or not.
 - No two characters have the same name. Names of characters and of airing orders are compared without their case or the spaces around them.
 - Two airing orders that were saved with one name can each still be arranged, renamed apart or deleted.

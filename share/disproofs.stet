@@ -1,7 +1,8 @@
 // Which facts disprove which. `facts` is always in the story's order.
 part proofs/disproofs
 
-import ./story { Fact }
+import unicode
+import ./story { Fact, Topic }
 
 pub spec fn is_disproved(facts: [Fact], id: Text) -> Bool {
   is_replaced(facts, id)
@@ -18,20 +19,20 @@ pub spec fn is_replaced(facts: [Fact], id: Text) -> Bool {
   }
 }
 
-// A fact that ticks or replaces an unmasking disproves each earlier one of the same two names.
+// A fact that ticks or replaces another disproves each earlier repeat of that too.
 pub spec fn falls_as_repeat(facts: [Fact], id: Text) -> Bool {
   any later in 0..facts.size {
     any repeat in 0..later {
-      facts[repeat].id == id and parts(facts, later, facts[repeat])
+      facts[repeat].id == id and overturns(facts, later, facts[repeat])
     }
   }
 }
 
-// Whether the fact at this position ticks or replaces any unmasking of the repeat's two names.
-spec fn parts(facts: [Fact], at: Int, repeat: Fact) -> Bool {
+// Whether the fact at this position ticks or replaces anything that says what the repeat does.
+spec fn overturns(facts: [Fact], at: Int, repeat: Fact) -> Bool {
   facts.get(at) is some(twist) and any i in 0..at {
     (twist.disproves.has(facts[i].id) or show_two_faces(facts[i], twist))
-      and join_the_same_two(facts[i], repeat)
+      and say_the_same(facts[i], repeat)
   }
 }
 
@@ -41,6 +42,26 @@ pub spec fn show_two_faces(one: Fact, other: Fact) -> Bool {
     and one.really is some(face)
     and other.really is some(other_face)
     and face.id != other_face.id
+}
+
+spec fn say_the_same(one: Fact, other: Fact) -> Bool {
+  join_the_same_two(one, other) or are_plain_copies(one, other)
+}
+
+spec fn are_plain_copies(one: Fact, other: Fact) -> Bool {
+  one.really is none
+    and other.really is none
+    and one.about.id == other.about.id
+    and have_one_wording(one.text, other.text)
+}
+
+// A proof can't tell that `name_key` always returns, and this has a value even if it doesn't.
+pub spec fn have_one_wording(one: Text, other: Text) -> Bool {
+  opaque
+
+  unicode.name_key(one) returns _
+    and unicode.name_key(other) returns _
+    and unicode.name_key(one) == unicode.name_key(other)
 }
 
 spec fn join_the_same_two(one: Fact, other: Fact) -> Bool {
@@ -57,7 +78,7 @@ pub type Corrections = Map<Text, List<Int>>
 pub fn corrections(facts: [Fact]) -> Corrections {
   claim every id: Text { result.has(id) == is_disproved(facts, id) }
 
-  unmaskings = Unmaskings(facts)
+  beliefs = Beliefs(facts)
   var found = Corrections()
   for at, fact in facts {
     invariant every id: Text {
@@ -74,7 +95,7 @@ pub fn corrections(facts: [Fact]) -> Corrections {
     }
 
     spec ticked = found
-    fallen = unmaskings.disproved_by(facts, at)
+    fallen = beliefs.disproved_by(facts, at)
     for done, earlier in fallen {
       invariant every id: Text {
         found.has(id) == (ticked.has(id) or any i in fallen[..done] { facts[i].id == id })
@@ -91,10 +112,15 @@ pub fn corrections(facts: [Fact]) -> Corrections {
   found
 }
 
-// The same, for each fact in turn.
-pub fn against_each(facts: [Fact]) -> List<List<Int>> {
+// For each fact in turn, the positions of those that disprove it, and a number for its topic.
+pub data Ties { against: List<List<Int>>, topics: List<Int> }
+
+pub fn Ties.new(facts: [Fact]) -> Ties {
   found = corrections(facts)
-  facts.map(it => found.get(it.id) else [])
+  Ties {
+    against: facts.map(it => found.get(it.id) else []),
+    topics: numbered(facts.map(it => some(it.topic()))).filter_map(it => it),
+  }
 }
 
 fn note(edit found: Corrections, id: Str, at: Int) {
@@ -102,66 +128,73 @@ fn note(edit found: Corrections, id: Str, at: Int) {
   if positions.last() != at { positions.push(at) }
 }
 
-// The positions of the unmaskings, so that no fact has to look through them all. Each pair of names
-// has a number, which is quicker to compare.
-data Unmaskings {
+// The positions of the facts that may be disproved, so that no fact has to look through them all.
+data Beliefs {
   by_id: Index<Text>,
   by_mask: Index<Text>,
-  by_pair: Index<Int>,
-  pair_numbers: List<Int?>,
+  by_topic: Index<Int>,
+  topic_numbers: List<Int?>,
 }
 
-fn Unmaskings.new(facts: [Fact]) -> Unmaskings {
+fn Beliefs.new(facts: [Fact]) -> Beliefs {
   claim result.hold(facts)
 
-  pairs = Set.of(facts.filter_map(it => it.pair()))
-  pair_numbers: List<Int?> = facts.map(it => Int(try pairs.position(try it.pair())))
-  Unmaskings {
-    by_id: index_of(facts.map(it => if it.really is none { none } else { some(it.id) })),
+  // Wording is slow to compare, so that's only done for characters with a belief that's ticked.
+  ticked = Set.of(facts.flat_map(it => it.disproves))
+  doubted = Set.of(facts.filter(it => ticked.has(it.id)).map(it => it.about.id))
+  topic_numbers = numbered(facts.map(it => {
+    if it.really is none and not doubted.has(it.about.id) { none } else { some(it.topic()) }
+  }))
+
+  Beliefs {
+    by_id: index_of(facts.map(it => if ticked.has(it.id) { some(it.id) } else { none })),
     by_mask: index_of(facts.map(it => if it.really is none { none } else { some(it.about.id) })),
-    by_pair: index_of(pair_numbers),
-    pair_numbers,
+    by_topic: index_of(topic_numbers),
+    topic_numbers,
   }
 }
 
-// The positions of the unmaskings that the fact at `at` ticks or replaces, and of their repeats.
-fn Unmaskings.disproved_by(self, facts: [Fact], at: Int) -> List<Int> {
+// A number is quicker to compare than the topic that it stands for.
+fn numbered(topics: [Topic?]) -> List<Int?> {
+  distinct = Set.of(topics.filter_map(it => it))
+  topics.map(it => Int(try distinct.position(try it)))
+}
+
+// The positions of the facts that the one at `at` ticks or replaces, and of their repeats.
+fn Beliefs.disproved_by(self, facts: [Fact], at: Int) -> List<Int> {
   proved require @hold(facts) and 0 <= at < facts.size
 
   claim every i: Int {
-    result.has(i) == (0 <= i < at and parts(facts, at, facts[i]))
+    result.has(i) == (0 <= i < at and overturns(facts, at, facts[i]))
   }
 
   fact = facts[at]
   ticked = look_up(@by_id, fact.disproves)
   same_mask = if fact.really is none { [] } else { look_up(@by_mask, [fact.about.id]) }
   corrected = (ticked + same_mask).filter(i => i < at and fact.corrects(facts[i]))
-  pairs = Set.of(corrected.filter_map(i => @pair_numbers[i])).keys()
-  repeats = look_up(@by_pair, pairs)
+  topics = Set.of(corrected.filter_map(i => @topic_numbers[i])).keys()
+  repeats = look_up(@by_topic, topics)
 
-  // To share a number with a corrected unmasking is to share its two names.
-  prove every i in 0..at {
-    corrected.has(i) == (facts[i].really is not none and fact.corrects(facts[i]))
-  }
-
+  // To share a number with a corrected fact is to say the same.
+  prove every i in 0..at { corrected.has(i) == fact.corrects(facts[i]) }
   prove every i in corrected {
-    if @pair_numbers[i] is some(number) { pairs.has(number) }
+    if @topic_numbers[i] is some(number) { topics.has(number) }
   }
 
-  prove every number in pairs {
-    any i in corrected { @pair_numbers[i] == some(number) }
-  }
-
-  prove every j in 0..at {
-    repeats.has(j) == (@pair_numbers[j] is some(number) and pairs.has(number))
+  prove every number in topics {
+    any i in corrected { @topic_numbers[i] == some(number) }
   }
 
   prove every j in 0..at {
-    if repeats.has(j) { parts(facts, at, facts[j]) }
+    repeats.has(j) == (@topic_numbers[j] is some(number) and topics.has(number))
   }
 
   prove every j in 0..at {
-    if parts(facts, at, facts[j]) { repeats.has(j) }
+    if repeats.has(j) { overturns(facts, at, facts[j]) }
+  }
+
+  prove every j in 0..at {
+    if overturns(facts, at, facts[j]) { repeats.has(j) }
   }
 
   repeats.filter(i => i < at)

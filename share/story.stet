@@ -1,4 +1,5 @@
 // What the writers enter. A form shows the message that follows each `where`.
+import unicode
 import ./look { Look, plain_look }
 
 pub type Season = Int where 1 <= it <= 99, "Enter a season from 1 to 99."
@@ -55,10 +56,13 @@ pub fn Fact.names(self, character_id: Str) -> Bool {
   @about.id == character_id or (@really is some(other) and other.id == character_id)
 }
 
-// The ids of an unmasking's two names, in the same order whichever of them is the mask.
-pub fn Fact.pair(self) -> (Text, Text)? {
-  face = try @really
-  if @about.id < face.id { (@about.id, face.id) } else { (face.id, @about.id) }
+// What a fact shares with its repeats. For an unmasking that's its two names, whichever of them is
+// the mask, and for any other fact it's the character and the wording.
+pub type Topic = pair(Text, Text) | belief(Text, Text)
+
+pub fn Fact.topic(self) -> Topic {
+  face = @really else return :belief(@about.id, unicode.name_key(@text))
+  if @about.id < face.id { :pair(@about.id, face.id) } else { :pair(face.id, @about.id) }
 }
 
 // Whether this ticks or replaces the earlier fact itself, and not just a repeat of it.

@@ -1,6 +1,7 @@
 // Puts the saved facts of some episodes in the story's order, which decides who is behind a mask.
 part proofs/chapters
 
+import /share/disproofs { have_one_wording }
 import /share/story { Episode }
 import ./continuity { SavedFact }
 
@@ -85,7 +86,8 @@ pub spec fn is_replaced_in(first: Chapter, second: Chapter, fact_id: Text) -> Bo
   }
 }
 
-// Whether this unmasking comes before a fact that ticks or replaces one of the same two names.
+// Whether this comes before a fact that ticks or replaces a copy of it, or an unmasking of the same
+// two names.
 pub spec fn falls_as_repeat_in(chapters: [Chapter?], fact_id: Text) -> Bool {
   any twist: SavedFact {
     any belief: SavedFact {
@@ -101,9 +103,14 @@ pub spec fn falls_as_repeat_in(chapters: [Chapter?], fact_id: Text) -> Bool {
 
 pub spec fn falls_with(repeat: SavedFact, belief: SavedFact, twist: SavedFact) -> Bool {
   (twist.disproves.has(belief.id) or is_new_face(belief, twist))
-    and belief.really_id is some(face)
-    and ((repeat.character_id == belief.character_id and repeat.really_id == face)
-      or (repeat.character_id == face and repeat.really_id == belief.character_id))
+    and if belief.really_id is some(face) {
+      (repeat.character_id == belief.character_id and repeat.really_id == face)
+        or (repeat.character_id == face and repeat.really_id == belief.character_id)
+    } else {
+      repeat.character_id == belief.character_id
+        and repeat.really_id is none
+        and have_one_wording(belief.text, repeat.text)
+    }
 }
 
 spec fn is_new_face(belief: SavedFact, twist: SavedFact) -> Bool {

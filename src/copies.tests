@@ -55,3 +55,69 @@ test "a copy stands until the ticked one is seen, and writers are warned of that
     expect tab.texts(css(".threads li:last-child small")) == ["Disproved in S2 E1"]
   })
 }
+
+// Opens the form for a new fact.
+pub fn start_fact(show: Show, part: Part, name: Str, text: Str) -> BrowserTab {
+  tab = show.writer.open_tab("/writers/episodes/{show.episode(part)}")
+  tab.click("New fact")
+  tab.type("About", name)
+  tab.type("What we learn", text)
+  tab
+}
+
+pub fn ticks(tab: BrowserTab) -> List<Text> {
+  tab.texts(css(".beliefs label")).filter(it => tab.is_checked(it))
+}
+
+test "a later copy stands, and neither the form nor the lists ask to cross it out" with test_tabs {
+  play(() => {
+    (show, ann) = (show_with_a_copy(), joined("ann"))
+    _ = add_fact(show.writer, show.episode(:ball), show.character(:bolt), alone.upper_ascii())
+    watch(ann, show, [:parcel, :bay, :kites, :ball])
+    expect card_of(ann, "Bolt") == ([], 3, 1)
+
+    sisters = "Has forty-one sisters, who live in a shipwreck."
+    tab = start_fact(show, :dark, "Bolt", "The sisters were cardboard.")
+    tab.click("S2 E1 {sisters}")
+    expect ticks(tab) == ["S2 E1 {sisters}"] and tab.count(css(".replaced")) == 0
+    tab.click("Add fact")
+    expect tab.texts(css(".threads li:last-child small")) == ["Disproves “{sisters}” (S2 E1)"]
+
+    watch(ann, show, [:dark])
+    expect card_of(ann, "Bolt") == ([], 3, 2)
+    expect ann.send(Server.guide.entry(show.character(:bolt))).known.facts[1].text
+      == alone.upper_ascii()
+  })
+}
+
+test "the form ticks copies together, and says that an unticked one will still fall"
+    with test_tabs {
+  play(() => {
+    both: List<Text> = ["S1 E2 {alone}", "S1 E4 {alone}"]
+    clicked = each(0, 1)
+    tab = start_fact(show_with_a_copy(), :fog, "Bolt", "Gets a letter.")
+    tab.click(both[clicked])
+    expect ticks(tab) == both
+    tab.click(both[1 - clicked])
+    expect ticks(tab) == [both[clicked]] and tab.texts(css(".replaced li")) == both
+  })
+}
+
+test "only what would share a line is a copy, in any alphabet" {
+  play(() => {
+    (show, ann) = (loaded_show(), joined("ann"))
+    (writer, pip, comet) = (copy show.writer, show.character(:pip), show.character(:comet))
+    for text in ["\u{a0}ЁЖ. ", "Е\u{308}ж.", "Еж.", "Ёж"] {
+      _ = add_fact(writer, show.episode(:soup), comet, text)
+    }
+
+    _ = add_fact(writer, show.episode(:soup), pip, "Ёж.")
+    _ = add_fact(writer, show.episode(:soup), comet, "Ёж.", really_id: pip)
+    belief_id = add_fact(writer, show.episode(:soup), comet, "Ёж.")
+    _ = add_fact(writer, show.episode(:fog), comet, "Has no spines.", disproves: [belief_id])
+    watch(ann, show, [:soup, :fog])
+    expect ann.send(Server.guide.recap(show.episode(:soup))).known.crossed_out
+        .map(it => it.belief.text)
+      == ["\u{a0}ЁЖ. ", "Е\u{308}ж.", "Ёж."]
+  })
+}

@@ -2,6 +2,7 @@
 // store, so an entry depends on those facts alone.
 part proofs/entries
 
+import unicode
 import /share/disproofs { Corrections, corrections, is_disproved }
 import /share/story { Character, Episode, Fact }
 import ./identities { Identities, have_one_face, is_unmasked, never_cross }
@@ -44,7 +45,7 @@ pub fn Knowledge.new(facts: [Fact]) -> Knowledge {
   claim every at, twist in facts {
     every belief in facts[..at] {
       every told in facts[..at] {
-        if twist.corrects(belief) and point_of(line_for(told)) == point_of(line_for(belief)) {
+        if twist.corrects(belief) and would_share_a_line(belief, told) {
           not result.facts.has(line_for(told))
         }
       }
@@ -53,6 +54,18 @@ pub fn Knowledge.new(facts: [Fact]) -> Knowledge {
 
   claim result.facts == learned_from(facts).standing.map(line_for)
   claim result.crossed_out.map(it => it.belief) == learned_from(facts).disproved.map(line_for)
+
+  prove every at, twist in facts {
+    every belief in facts[..at] {
+      every told in facts[..at] {
+        if twist.corrects(belief) and would_share_a_line(belief, told) {
+          is_disproved(facts, told.id)
+        }
+      }
+    }
+  } by {
+    a_copy_falls_too(facts, at, belief, told)
+  }
 
   disproved = corrections(facts)
   Knowledge {
@@ -284,6 +297,12 @@ pub spec fn learned_from(facts: [Fact]) -> Learned {
 pub spec fn line_for(fact: Fact) -> Line {
   Fact { id, episode, about, text, really, .. } = fact
   Line { id, episode, about, text, really }
+}
+
+spec fn would_share_a_line(one: Fact, other: Fact) -> Bool {
+  unicode.name_key(one.text) returns _
+    and unicode.name_key(other.text) returns _
+    and point_of(line_for(one)) == point_of(line_for(other))
 }
 
 pub spec fn Entry.names(self) -> Names { Names { lead: @lead, aliases: @aliases } }

@@ -2,13 +2,12 @@
 import calls { Seen }
 import test_tabs { BrowserTab, css }
 import server/scenarios { TestClient, becomes_true, wait }
-import /share/story { FactDetails }
 import ./account { joined }
 import ./cards
 import ./checklist { watch }
 import ./entries { build }
 import ./facts { add_fact }
-import ./guide { rewrite }
+import ./guide
 import ./main { play }
 import ./preview
 import ./sample { Show, loaded_show }
@@ -188,23 +187,21 @@ test "a repeated unmasking is one line, and its words without it are another" wi
   })
 }
 
-test "copies of a belief share a line once both are crossed out, and not before" with test_tabs {
+test "crossed-out copies share a line, but not with one that's stated afresh" with test_tabs {
   play(() => {
     (show, ann) = watched_show()
     (bolt, alone) = (show.character(:bolt), "Has no family at all.")
-    copy_id = add_fact(show.writer, show.episode(:kites), bolt, alone)
+    copy_id = add_fact(show.writer, show.episode(:ball), bolt, alone)
     tab = open_entry(ann, show, :bolt)
-    expect tab.texts(css(".facts p"))[1] == alone and sources(tab, 2) == ["S1 E4"]
+    expect tab.texts(css(".facts p"))[2] == alone and sources(tab, 3) == ["S2 E3"]
     expect sources(tab, 1, list: "crossed-out") == ["It seemed so in S1 E2", "Disproved in S2 E1"]
 
-    sisters = copy show.writer.send(Server.facts.in_episode(show.episode(:bay)))[0].fact
-    ticked = FactDetails { ..sisters.details(), disproves: sisters.disproves + [copy_id] }
-    rewrite(show.writer, sisters, ticked)
+    _ = add_fact(show.writer, show.episode(:dark), bolt, "Gets a letter.", disproves: [copy_id])
     tab.reload()
     expect tab.texts(css(".crossed-out s")) == [alone]
     expect sources(tab, 1, list: "crossed-out")
-      == ["It seemed so in S1 E2", "S1 E4", "Disproved in S2 E1"]
-    expect counts_on_card(ann, show, :bolt) == ["2 facts · 1 crossed out"]
+      == ["It seemed so in S1 E2", "S2 E3", "Disproved in S2 E1", "Disproved in S2 E4"]
+    expect counts_on_card(ann, show, :bolt) == ["3 facts · 1 crossed out"]
   })
 }
 

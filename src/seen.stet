@@ -79,8 +79,8 @@ pub spec fn has_seen_replaced(db: State, user_id: Text, fact_id: Text) -> Bool {
   is_replaced_within(db, saved_checklist(db, user_id).seen.keys(), fact_id)
 }
 
-// A later fact that the viewer has seen ticks or replaces an unmasking of the same two names, which
-// they've seen too.
+// A later fact that the viewer has seen ticks or replaces a copy of this one, or an unmasking of
+// the same two names, which they've seen too.
 pub spec fn has_seen_repeat_disproved(db: State, user_id: Text, fact_id: Text) -> Bool {
   falls_as_repeat_within(db, saved_checklist(db, user_id).seen.keys(), fact_id)
 }

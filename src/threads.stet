@@ -1,5 +1,5 @@
 // How each fact is tied to the others, for the writers to check.
-import /share/disproofs
+import /share/disproofs { Ties }
 import /share/story { Fact }
 import /share/twists { Twist }
 
@@ -14,24 +14,24 @@ pub data Thread {
 
 // `all_facts` is in the story's order.
 pub fn threads_of(all_facts: [Fact], is_wanted: fn(Fact) -> Bool) -> List<Thread> {
-  against = disproofs.against_each(all_facts)
+  ties = Ties(all_facts)
   var found = List<Thread>()
   for at, fact in all_facts {
-    if is_wanted(fact) { found.push(Thread(all_facts, against, at)) }
+    if is_wanted(fact) { found.push(Thread(all_facts, ties, at)) }
   }
 
   found
 }
 
-fn Thread.new(all_facts: [Fact], against: [List<Int>], at: Int) -> Thread {
+fn Thread.new(all_facts: [Fact], ties: Ties, at: Int) -> Thread {
   (earlier, fact) = (all_facts[..at], all_facts[at])
-  disproved = List.filled_by(at, i => i).filter(i => against[i].has(at))
+  disproved = List.filled_by(at, i => i).filter(i => ties.against[i].has(at))
   twist = Twist { about_id: fact.about.id, face_id: fact.really?.id, ticked: fact.disproves }
-  overturned = twist.overturned(earlier, against, disproved)
+  overturned = twist.overturned(earlier, ties, disproved)
   Thread {
     fact,
     disproves: disproved.map(i => earlier[i]),
-    disproved_by: against[at].map(i => all_facts[i]),
+    disproved_by: ties.against[at].map(i => all_facts[i]),
     loose_ends: overturned.filter(it => not fact.corrects(it) and can_outlast(all_facts, it, fact)),
   }
 }

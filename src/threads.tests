@@ -91,13 +91,13 @@ test "heeding the warnings crosses out no other fact that any viewer would keep"
   }
 }
 
-test "the form names just the unmaskings that the saved fact will cross out" (plot: Plot) {
+test "the form names just what the saved fact will cross out" (plot: Plot) {
   facts = story_of(plot)
   for at, thread in threads_of(facts, _ => true) {
     Fact { about, really, disproves, .. } = thread.fact
     twist = Twist { about_id: about.id, face_id: really?.id, ticked: disproves }
-    expect twist.unmaskings_crossed_out(facts[..at].filter(it => it.names(about.id)))
-      == thread.disproves.filter(it => it.really is not none)
+    offered = facts[..at].filter(it => it.names(about.id))
+    expect twist.crossed_out(offered, Ties(offered)) == thread.disproves
   }
 }
 

@@ -145,6 +145,7 @@ proof fn repeats_fall_alike(db: State, told: [(Episode, SavedFact)], facts: [Fac
       and facts[i].about.id == told[i].1.character_id
       and facts[i].really?.id == told[i].1.really_id
       and facts[i].disproves == told[i].1.disproves
+      and facts[i].text == told[i].1.text
   }
 }
 

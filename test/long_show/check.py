@@ -79,6 +79,7 @@ def check(client):
     assert [card["lead"]["name"] for card in found] == ["Cat 0"]
     check_weekly_unmasking(client, episodes, cast)
     check_weekly_repeat(client, episodes)
+    check_weekly_belief(client, episodes)
     check_schedule(client, episodes)
 
 
@@ -129,6 +130,30 @@ def check_weekly_repeat(client, episodes):
     assert [(card["fact_count"], card["crossed_out_count"]) for card in cards] == [(0, 2), (1, 2)]
     twist = client.call("facts/about", character_id=names[0])[-1]
     assert (len(twist["disproves"]), len(twist["loose_ends"])) == (300, 299)
+
+
+def check_weekly_belief(client, episodes):
+    """Every episode repeats one belief of the greatest length, and the last but one ticks a copy."""
+    hermit = client.call("cast/add", details={"name": "Hermit"})
+    copies = [
+        client.call("facts/add", details={
+            "episode_id": episode,
+            "character_id": hermit,
+            "text": "жЖ"[n % 2] * 400,
+        })
+        for n, episode in enumerate(episodes)
+    ]
+    client.call("facts/add", details={
+        "episode_id": episodes[-2],
+        "character_id": hermit,
+        "text": "Speaks at last.",
+        "disproves": [copies[150]],
+    })
+    known = client.call("guide/entry", character_id=hermit)["known"]
+    assert [episodes_of(it) for it in known["facts"]] == [episodes[-2:-1], episodes[-1:]]
+    assert [episodes_of(it["belief"]) for it in known["crossed_out"]] == [episodes[:-1]]
+    twist = client.call("facts/about", character_id=hermit)[-2]
+    assert (len(twist["disproves"]), len(twist["loose_ends"])) == (299, 298)
 
 
 def check_schedule(client, episodes):

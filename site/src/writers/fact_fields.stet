@@ -2,7 +2,7 @@
 import editing { Draft }
 import text_search
 import widgets/combobox { Option }
-import /share/disproofs
+import /share/disproofs { Ties }
 import /share/story { Character, Fact, FactDetails }
 import /share/twists { Twist }
 import /src/cast
@@ -77,19 +77,21 @@ view Beliefs(edit draft: Draft<FactDetails>, fact_id: Text?, story_order: List<T
   live offered = @known.filter(it => @earlier_ids.has(it.id) or @ticked.has(it.id))
   live strays = @ticked.filter(id => not @known.any(it => it.id == id))
   live twist = Twist { about_id: @character_id, face_id: @face_id, ticked: @ticked }
-  live replaced = Twist { ..@twist, ticked: [] }.unmaskings_crossed_out(@earlier)
+  live ties = Ties(@earlier)
+  live replaced = Twist { ..@twist, ticked: [] }.crossed_out(@earlier, @ties)
   live replaced_ids = Set.of(@replaced.map(it => it.id))
+  live by_ticks = @twist.crossed_out(@earlier, @ties).filter(it => not @replaced_ids.has(it.id))
 
   // What the belief repeats or had replaced is usually false too, and a viewer may see only that.
   fn tick_chain(belief: Fact) {
     ids = @draft.disproves.value() else []
     at = @earlier.find_where(it => it.id == belief.id) else return
     with_belief = Twist { ..@twist, ticked: ids + [belief.id] }
-    chain = with_belief.overturned(@earlier, disproofs.against_each(@earlier), [at])
+    chain = with_belief.overturned(@earlier, @ties, [at])
     @draft.disproves.set(ids + chain.map(it => it.id).filter(id => not ids.has(id)))
   }
 
-  <CrossedOut reason="A mask has one face" unmaskings={@replaced}/>
+  <CrossedOut reason="A mask has one face" beliefs={@replaced}/>
   if not @offered.is_empty() {
     <fieldset name="disproves" class="beliefs">
       <legend>"Does it disprove an earlier belief?"</legend>
@@ -108,7 +110,11 @@ view Beliefs(edit draft: Draft<FactDetails>, fact_id: Text?, story_order: List<T
   }
   <CrossedOut
     reason="A tick disproves every earlier unmasking of the same two names"
-    unmaskings={@twist.unmaskings_crossed_out(@earlier).filter(it => not @replaced_ids.has(it.id))}
+    beliefs={@by_ticks.filter(it => it.really is not none)}
+  />
+  <CrossedOut
+    reason="A tick disproves every earlier copy of the same belief"
+    beliefs={copies_among(@by_ticks)}
   />
   if @arc is not none and not @strays.is_empty() {
     <div class="alert warning">
@@ -124,17 +130,23 @@ view Beliefs(edit draft: Draft<FactDetails>, fact_id: Text?, story_order: List<T
 }
 
 // These needn't be ticked, and a saved tick would hold both facts in place.
-view CrossedOut(reason: Str, unmaskings: List<Fact>) {
-  if unmaskings.is_empty() { return }
+view CrossedOut(reason: Str, beliefs: List<Fact>) {
+  if beliefs.is_empty() { return }
 
   <div class="alert replaced" role="status">
     <div>
       <p>"{reason}, so this will cross out:"</p>
       <ul>
-        for belief in unmaskings { <li><Quote belief={belief}/></li> }
+        for belief in beliefs { <li><Quote belief={belief}/></li> }
       </ul>
     </div>
   </div>
+}
+
+// A plain belief that's only told once needs no more than its tick.
+fn copies_among(beliefs: [Fact]) -> List<Fact> {
+  groups = beliefs.filter(it => it.really is none).group_by(it => it.topic())
+  groups.values().filter(it => it.size > 1).flat_map(it => it)
 }
 
 view Quote(belief: Fact) {
