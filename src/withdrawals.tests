@@ -1,0 +1,84 @@
+// Drafts that have been out, which viewers may have kept.
+import test_tabs { css }
+import server/scenarios { TestClient, kill, start }
+import ./account { joined }
+import ./checklist { watch }
+import ./episodes { add_episode }
+import ./facts { add_fact }
+import ./main { play }
+import ./premieres { card_of, decline, set_premiere }
+import ./sample { Show, loaded_show }
+
+with scenarios
+
+const secret = "Is the moon's son."
+
+// Withdraws S1 E1, and returns the id of S3 E1, a draft with a secret.
+fn withdraw_the_pilot(show: Show) -> Text {
+  set_premiere(show.writer, show.episode(:blink), :unset)
+  finale = add_episode(show.writer, 1, "Moonrise", season: 3, premiere: :unset)
+  _ = add_fact(show.writer, finale, show.character(:rusty), secret)
+  finale
+}
+
+test "the page asks before it moves a secret into a withdrawn episode, kept or not" with test_tabs {
+  play(() => {
+    (show, ann, is_kept) = (loaded_show(), joined("ann"), each(true, false))
+    if is_kept { watch(ann, show, [:blink]) }
+    tab = show.writer.open_tab("/writers/episodes/{withdraw_the_pilot(show)}")
+    tab.click("Edit: {secret}")
+    tab.type(
+      "Revealed in",
+      tab.texts(css("option")).first_where(it => it.contains("S1 E1")) else never,
+    )
+    tab.click("Save")
+    if is_kept { expect card_of(ann, "Rusty") == ([], 1, 0) }
+
+    expect tab.is_visible("Move this fact into a withdrawn episode?")
+    decline(tab)
+    expect tab.texts(css(".threads p")) == [secret]
+
+    tab.click("Save")
+    tab.click("Move it")
+    expect tab.count(css("dialog")) == 0 and tab.count(css(".threads p")) == 0
+    if is_kept {
+      expect card_of(ann, "Rusty") == ([], 2, 0)
+      screen = ann.open_tab("/episodes")
+      expect screen.is_visible("1 of 10 episodes seen")
+      expect not screen.screen().lower_ascii().contains("withdrawn")
+    }
+  })
+}
+
+test "the writers' room marks a withdrawn episode apart from a draft, also after a restart"
+    with test_tabs {
+  play(() => {
+    show = loaded_show()
+    finale = withdraw_the_pilot(show)
+    kill()
+    start([])
+    tab = show.writer.open_tab("/writers/episodes")
+    expect tab.texts(css("td .badge")) == ["Withdrawn", "Draft"]
+
+    kept = "Viewers who checked this off before it was withdrawn may have kept it, and see whatever is saved in it."
+    tab.visit("/writers/episodes/{finale}")
+    expect tab.texts(css(".premiere span")) == ["Draft", "No premiere"] and not tab.is_visible(kept)
+    tab.visit("/writers/episodes/{show.episode(:blink)}")
+    expect tab.texts(css(".premiere span")) == ["Withdrawn", "No premiere"] and tab.is_visible(kept)
+    tab.click("New fact")
+    expect tab.texts(css("option")).filter(it => it.contains("("))
+      == ["S1 E1 (withdrawn) · The Lighthouse Blinks", "S3 E1 (draft) · Moonrise"]
+    tab.click("Cancel")
+
+    tab.visit("/writers/preview?count=11")
+    expect tab.is_visible("This includes a draft: S3 E1")
+    expect tab.is_visible("This includes a withdrawn episode: S1 E1")
+
+    tab.visit("/writers/orders")
+    expect tab.texts(css(".lineups .badge"))
+      == ["Withdrawn", "Draft", "Withdrawn", "Draft", "Withdrawn", "Draft"]
+    tab.click("Air date of S1 E1 in Japan")
+    expect tab.has_text(css("dialog"), "This is withdrawn")
+      and not tab.has_text(css("dialog"), "draft")
+  })
+}
