@@ -1,12 +1,16 @@
 // A writer schedules episodes and a viewer checks them off, in generated steps, while time passes.
-// After each one, the viewer's checklist is compared with a plain model of NOTES.md.
+// After each one, the viewer's checklist is compared with a plain model of NOTES.md. The writer
+// also moves a secret about, and has to be asked just when that might let it out.
 import calls { Edit, Seen }
 import server/scenarios { TestClient, move_clock }
 import /share/schedule { AirDate, Airing, Premiere }
-import /share/story { Episode }
+import /share/story { Episode, EpisodeDetails, FactDetails }
 import ./account { joined, signed_in }
+import ./cast { add_character }
 import ./checklist { Item }
 import ./episodes { add_episode }
+import ./facts { add_fact }
+import ./guide
 import ./main { play }
 import ./orders
 import ./premieres { set_premiere }
@@ -25,10 +29,18 @@ type Step =
   | tick(Slot, Bool)
   | catch_up(Slot)
   | next_hour
+  | retitle(Slot)
+  | move_secret(Slot)
 
 type Steps = List<Step> where it.size <= 16
 
-data Row { episode: Episode, out_at: Hour?, airs: When = :by_default, is_seen: Bool = false }
+data Row {
+  episode: Episode,
+  out_at: Hour?,
+  airs: When = :by_default,
+  is_seen: Bool = false,
+  has_been_out: Bool = false,
+}
 
 // `rows` is in the story's order, and `peru` has their positions as they air there.
 data Model {
@@ -38,6 +50,7 @@ data Model {
   peru: List<Int> = [0, 1, 2, 3],
   is_in_peru: Bool = true,
   hour: Int = 0,
+  secret_slot: Slot = 3,
 }
 
 fn Model.moment(self, hour: Int) -> Moment { @began + 1h * hour }
@@ -50,9 +63,9 @@ fn Model.air_date(self, airs: When) -> AirDate {
   }
 }
 
-fn Model.is_known(self, row: Row) -> Bool {
-  row.is_seen or (row.out_at is some(hour) and hour <= @hour)
-}
+fn Model.is_out(self, row: Row) -> Bool { row.out_at is some(hour) and hour <= @hour }
+
+fn Model.is_known(self, row: Row) -> Bool { row.is_seen or @is_out(row) }
 
 fn Model.is_here(self, row: Row) -> Bool {
   row.is_seen
@@ -66,6 +79,25 @@ fn Model.air(edit self, writer: TestClient, slots: [Int], airs: When) {
   change = Edit.of(@air_date(@rows[slots[0]].airs), @air_date(airs))
   _ = writer.send(Server.orders.set_air_date(@peru_id, ids[0], ids[1..], change))
   for slot in slots { @rows[slot].airs = airs }
+}
+
+// The writer only agrees once they've been asked.
+fn Model.move_secret(edit self, writer: TestClient, viewer: TestClient, slot: Slot) {
+  (from, to) = (copy @rows[@secret_slot], copy @rows[slot])
+  secret = copy writer.send(Server.facts.in_episode(from.episode.id))[0].fact
+  change = Edit.of(secret.details(), FactDetails { ..secret.details(), episode_id: to.episode.id })
+  before = viewer.send(Server.guide.search(""))
+  is_asked = writer.post_call(Server.facts.update(secret.id, change)).status() != 200
+  if not @is_out(from) {
+    expect viewer.send(Server.guide.search("")).all(card => before.has(card))
+  }
+
+  expect is_asked == (slot != @secret_slot and not @is_out(from) and to.has_been_out)
+  if is_asked {
+    _ = writer.send(Server.facts.update(secret.id, change, is_confirmed: true))
+  }
+
+  @secret_slot = slot
 }
 
 fn Model.take_step(edit self, writer: TestClient, viewer: TestClient, step: Step) {
@@ -114,6 +146,17 @@ fn Model.take_step(edit self, writer: TestClient, viewer: TestClient, step: Step
       move_clock(1h)
       @hour += 1
     }
+    :retitle(slot) => {
+      was = @rows[slot].episode.details()
+      change = Edit.of(was, EpisodeDetails { ..was, title: "{was.title}!" })
+      @rows[slot].episode.title =
+        writer.send(Server.episodes.update(@rows[slot].episode.id, change)).title
+    }
+    :move_secret(slot) => @move_secret(writer, viewer, slot)
+  }
+
+  for slot in 0..@rows.size {
+    if @is_out(@rows[slot]) { @rows[slot].has_been_out = true }
   }
 }
 
@@ -128,9 +171,7 @@ fn Model.check_list(self, viewer: TestClient) {
     .map(it => Airing { episode: it.episode, air_date: @air_date(it.airs) })
 }
 
-test "a checklist has just what the model does, as episodes come out and air" (steps: Steps)
-    with scenarios {
-  set_time_limit(5m)
+fn compare_with_model(steps: [Step]) {
   play(() => {
     (writer, viewer) = (signed_in("admin"), joined("ann"))
     writer.send(Server.orders.add("Peru"))
@@ -141,6 +182,7 @@ test "a checklist has just what the model does, as episodes come out and air" (s
       out_at: none,
     })
 
+    _ = add_fact(writer, rows[3].episode.id, add_character(writer, "Rusty"), "Is the moon's son.")
     peru_id = copy writer.send(Server.orders.list())[0].order.id
     var model = Model { began: Clock.now(), peru_id, rows }
     opening: List<Step> = [
@@ -151,4 +193,19 @@ test "a checklist has just what the model does, as episodes come out and air" (s
       model.check_list(viewer)
     }
   })
+}
+
+test "a checklist has just what the model does, as episodes come out and air" (steps: Steps)
+    with scenarios {
+  set_time_limit(5m)
+  compare_with_model(steps)
+}
+
+// After any steps, the secret goes from each episode to each, so that no withdrawal goes untried.
+test "a secret never moves from a draft to where a viewer might read it unasked" (steps: Steps)
+    with scenarios {
+  set_time_limit(5m)
+  tour: List<Slot> = [3, 0, 0, 1, 1, 2, 2, 3, 1, 0, 2, 0, 3, 2, 1, 3]
+  withdrawal: List<Step> = [:tick(0, true), :premiere(0, none)]
+  compare_with_model(withdrawal + steps + tour.map(slot => Step.move_secret(slot)))
 }

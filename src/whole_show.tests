@@ -140,7 +140,9 @@ fn Model.add(edit self, writer: TestClient, fact: Fact) -> Int {
 fn Model.rewrite(edit self, writer: TestClient, at: Int, fact: Fact) -> Int {
   was = @facts.remove(at)
   @facts.insert(if was.episode == fact.episode { at } else { @facts.size }, fact)
-  is_let_out = @drafts.has(was.episode.id) and not @drafts.has(fact.episode.id)
+
+  // Every episode here has been out, so a viewer might read any of them.
+  is_let_out = @drafts.has(was.episode.id) and was.episode != fact.episode
   change = Edit.of(was.details(), fact.details())
   if is_let_out {
     expect writer.send(Server.facts.update(was.id, change)) fails _
