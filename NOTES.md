@@ -16,6 +16,7 @@ Drafts and air dates:
 - Outside the writers' room, nothing that I'm sent depends on a draft that I haven't checked off, not even on whether it exists. That goes for a writer too, and for lists, counts and refusals.
 - No premiere, withdrawal or air date changes my ticks, entries, searches or recaps.
 - An air date never lets a draft out, or hints at one.
+- No fact moves from a draft to where a viewer might read it unless the writer agrees.
 - Writers never learn whether anyone has kept a withdrawn episode.
 - "Seen all up to here" never checks off an episode that hasn't aired in my order.
 
@@ -45,8 +46,9 @@ What writers may save:
 - An episode is out from its premiere, by the server's clock. Before that, or with no premiere, it's a draft. A new one has none unless its writer gives one, and episodes may come out in any order.
 - The sample's episodes, and those that were saved before there were premieres, are out with no date. They can be withdrawn like any other.
 - Clearing or postponing a premiere that has passed withdraws the episode. Whoever has checked it off keeps it, with any later edits, until they uncheck it. They aren't told that it was withdrawn.
-- The page asks before a change releases or withdraws an episode at once, or moves a fact from a draft into an episode that's out. Adding an episode with a premiere that has passed counts as releasing it. The server decides when to ask, and saves nothing until the writer has agreed.
+- The page asks before a change releases or withdraws an episode at once, or moves a fact from a draft, withdrawn or not, into another episode that's out or withdrawn. Adding an episode with a premiere that has passed counts as releasing it. The server decides when to ask, and saves nothing until the writer has agreed.
 - In the writers' room, drafts are marked, and are edited and arranged like any episode. The preview steps through them whatever the air dates, and says when it includes one.
+- A draft that has ever been out is marked "Withdrawn" instead, until it's out again, and its page says that viewers may have kept it. Postponing a premiere that hasn't passed doesn't count.
 - Times are entered and shown in the reader's own time zone, which each form names.
 - In each airing order, an episode airs with its premiere, at a time of its own, or isn't scheduled. That stays with it through any move or renaming. The story's order has no air dates.
 - Setting an air date for "all below it" covers the episodes that the writer's list showed, drafts included. One that's added later airs with its premiere.

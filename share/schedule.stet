@@ -16,6 +16,9 @@ pub fn Premiere.is_out(self, now: Moment) -> Bool {
 expect Premiere.at(Moment.epoch()).is_out(Moment.epoch())
 expect not Premiere.at(Moment.epoch() + 1ms).is_out(Moment.epoch())
 
+// A withdrawn episode is a draft that has been out, so viewers may have kept it.
+pub type Stage = draft | withdrawn | out
+
 pub type AirDate = with_premiere | at(Moment) | not_scheduled
 
 pub data Airing { episode: Episode, air_date: AirDate }

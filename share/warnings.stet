@@ -2,10 +2,11 @@
 // a page's clock may be wrong and its lists out of date.
 import calls { CallError }
 
-pub table Warning | question: Str                    | accept: Str {
-  release         | "Release this episode now?"      | "Release"
-  withdrawal      | "Withdraw this episode?"         | "Withdraw"
-  fact_let_out    | "Move this fact out of a draft?" | "Move it"
+pub table Warning     | question: Str                              | accept: Str {
+  release             | "Release this episode now?"                | "Release"
+  withdrawal          | "Withdraw this episode?"                   | "Withdraw"
+  fact_let_out        | "Move this fact out of a draft?"           | "Move it"
+  fact_into_withdrawn | "Move this fact into a withdrawn episode?" | "Move it"
 }
 
 pub fn Warning.detail(self) -> Str {
@@ -14,6 +15,7 @@ pub fn Warning.detail(self) -> Str {
     :withdrawal => "It will be a draft again. Anyone who has already checked it off keeps it, and will see your later edits too."
     :fact_let_out =>
       "Its new episode is out, so everyone who has checked that off will see the fact at once."
+    :fact_into_withdrawn => "Its new episode has been out, so viewers may have kept it. Any who have will see the fact at once."
   }
 }
 

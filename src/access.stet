@@ -9,7 +9,7 @@ import server/private_rows
 import server/store
 import ./state { Checklist, SavedCharacter, SavedEpisode, SavedOrder, State }
 import /share/disproofs { falls_as_repeat, is_disproved, is_replaced }
-import /share/schedule { AirDate, Airing, Premiere }
+import /share/schedule { AirDate, Airing, Premiere, Stage }
 import /share/story { Character, Episode, Fact, Order }
 import ./chapters {
   Chapter, are_numbered_apart, falls_as_repeat_in, falls_with, flattened, has_each_fact,
@@ -45,6 +45,11 @@ pub fn episode(db: State, _writer: Staff, id: Str) -> Episode {
 }
 
 pub fn premiere(db: State, _writer: Staff, id: Str) -> Premiere { saved_episode(db, id).premiere }
+
+// This reads no checklist, so it can't tell a writer whether anyone has kept the episode.
+pub fn stage(db: State, _writer: Staff, now: Moment, id: Str) -> Stage {
+  saved_episode(db, id).stage(now)
+}
 
 // The episodes that a viewer may know of, as they air in their order. A writer has no more of them
 // than anyone.

@@ -3,7 +3,7 @@ import server/access_test { Customer }
 import server/scenarios { TestClient, anonymous }
 import server/two_worlds
 import /share/schedule { AirDate, Premiere }
-import /share/story { FactDetails }
+import /share/story { EpisodeDetails, FactDetails }
 import ./account { joined, signed_in }
 import ./cast { add_character }
 import ./checklist
@@ -123,6 +123,7 @@ test "nobody else can tell what a viewer has seen or kept, not even an admin" wi
     episode_id = add_episode(admin, 1, "First")
     _ = add_fact(admin, episode_id, add_character(admin, "Pip"), "Delivers the mail.")
     (withdrawn_id, deleted_id) = (add_episode(admin, 2, "Second"), add_episode(admin, 3, "Third"))
+    _ = add_fact(admin, withdrawn_id, add_character(admin, "Rusty"), "Is the moon's son.")
     _ = worlds.secretly(
       owner: ann,
       outsiders: [admin, bo, anonymous()],
@@ -136,7 +137,14 @@ test "nobody else can tell what a viewer has seen or kept, not even an admin" wi
     peru = copy admin.send(Server.orders.list())[0].order.id
     unscheduling = Edit.of(AirDate.with_premiere, AirDate.not_scheduled)
     deleted = admin.send(Server.episodes.one(deleted_id))
+    kept = copy admin.send(Server.facts.in_episode(withdrawn_id))[0].fact
+    moving = Edit.of(kept.details(), FactDetails { ..kept.details(), episode_id: deleted_id })
+    retitling =
+      Edit.of(kept.episode.details(), EpisodeDetails { ..kept.episode.details(), title: "Moon" })
     for outsider in [admin, bo] {
+      _ = outsider.post_call(Server.premieres.of(withdrawn_id))
+      _ = outsider.post_call(Server.facts.update(kept.id, moving))
+      _ = outsider.post_call(Server.episodes.update(withdrawn_id, retitling))
       _ = outsider.post_call(Server.orders.set_air_date(peru, withdrawn_id, [], unscheduling))
       _ = outsider.post_call(Server.episodes.delete(Seen.of(deleted)))
     }

@@ -6,7 +6,7 @@ import ./access
 import ./continuity { SavedFact }
 import ./seen { is_out }
 import ./state { SavedEpisode, State }
-import /share/schedule { Premiere }
+import /share/schedule { Premiere, Stage }
 import /share/story { Episode, EpisodeDetails }
 import /share/warnings { Warning }
 
@@ -19,7 +19,7 @@ pub data EpisodeRow {
   code: Text,
   title: Text,
   premiere: Premiere,
-  is_draft: Bool,
+  stage: Stage,
   facts: Int,
   twists: Int,
   unmaskings: Int,
@@ -40,7 +40,7 @@ export query list(writer: Staff, now: Now, db: State) -> List<EpisodeRow> {
       code: episode.code(),
       title,
       premiere,
-      is_draft: not premiere.is_out(now),
+      stage: access.stage(db, writer, now, id),
       facts: script.size,
       twists: count_twists(script, edit faces),
       unmaskings: script.count(it => it.really_id is not none),
@@ -51,9 +51,8 @@ export query list(writer: Staff, now: Now, db: State) -> List<EpisodeRow> {
 }
 
 // A query that reads the clock is run again every few seconds, so the costly ones leave this out.
-export query draft_ids(writer: Staff, now: Now, db: State) -> List<Text> {
-  ids = access.episodes(db, writer).map(it => it.id)
-  ids.filter(id => not access.premiere(db, writer, id).is_out(now))
+export query stages(writer: Staff, now: Now, db: State) -> Map<Text, Stage> {
+  Map.of(access.episodes(db, writer), it => (it.id, access.stage(db, writer, now, it.id)))
 }
 
 // A twist is a fact that disproves another, as any unmasking does once its mask has had two faces.
@@ -97,6 +96,7 @@ export mutation update(
   claim if succeeds { has_same_facts(old db, db) }
   claim if succeeds {
     db.episodes.row(id)?.premiere == (old db).episodes.row(id)?.premiere
+      and db.episodes.row(id)?.was_out == (old db).episodes.row(id)?.was_out
   }
 
   details = change.over(access.episode(db, writer, id).details())
@@ -128,7 +128,8 @@ fn save(edit db: State, id: Str, details: EpisodeDetails, premiere: Premiere) {
     fail calls.invalid("“{other.title}” already has that number.", field: "number")
   }
 
-  db.episodes.put(id, SavedEpisode { season, number, title, premiere })
+  was_out = db.episodes.get(id) is some(saved) and saved.was_out
+  db.episodes.put(id, SavedEpisode { season, number, title, premiere, was_out })
 }
 
 // If a twist went along with its episode, what it disproved would be true again.

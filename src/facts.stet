@@ -6,7 +6,7 @@ import /share/story { Fact, FactDetails }
 import /share/warnings { Warning }
 import ./access
 import ./continuity { SavedFact }
-import ./seen { is_out }
+import ./seen { has_been_out, is_out }
 import ./state { Script, State }
 import ./threads { Thread, threads_of }
 
@@ -53,17 +53,19 @@ export mutation update(
   // The order in an episode decides which of two unmaskings stands, so an edit keeps it.
   claim if succeeds { keeps_its_place(old db, db, result.episode_id, id) }
 
-  // A fact that was only in drafts doesn't reach an episode that's out unless the writer has
-  // agreed.
-  claim if succeeds and not is_confirmed and is_out(db, now, result.episode_id) {
+  // A fact that was only in drafts doesn't reach another episode that has ever been out unless the
+  // writer has agreed.
+  claim if succeeds and not is_confirmed and has_been_out(db, now, result.episode_id) {
     any episode_id: Text {
-      is_out(db, now, episode_id) and (old db).saved_script(episode_id).any(it => it.id == id)
+      (is_out(db, now, episode_id) or episode_id == result.episode_id)
+        and (old db).saved_script(episode_id).any(it => it.id == id)
     }
   }
 
   saved = access.fact(db, writer, id)
   details = change.over(saved.details())
-  if details.episode_id != saved.episode.id { remove(edit db, writer, saved) }
+  is_moved = details.episode_id != saved.episode.id
+  if is_moved { remove(edit db, writer, saved) }
   save(edit db, writer, id, details)
   if not db.has_continuity() {
     fail calls.invalid(
@@ -71,11 +73,12 @@ export mutation update(
     )
   }
 
-  was_out = access.premiere(db, writer, saved.episode.id).is_out(now)
-  if not was_out
-      and access.premiere(db, writer, details.episode_id).is_out(now)
-      and not is_confirmed {
-    fail Warning.fact_let_out.refusal()
+  if is_moved and not is_confirmed and access.stage(db, writer, now, saved.episode.id) is not :out {
+    match access.stage(db, writer, now, details.episode_id) {
+      :out => fail Warning.fact_let_out.refusal()
+      :withdrawn => fail Warning.fact_into_withdrawn.refusal()
+      :draft => {}
+    }
   }
 
   details

@@ -2,18 +2,22 @@
 // whether anyone has kept one that they withdraw.
 import calls { Edit, Seen }
 import server/backend { Now, Staff }
-import /share/schedule { Premiere }
+import /share/schedule { Premiere, Stage }
 import /share/story { Episode }
 import /share/warnings { Warning }
 import ./access
-import ./seen { is_out }
+import ./seen { has_been_out, is_out }
 import ./state { State }
 
-pub data Status { premiere: Premiere, is_draft: Bool }
+pub data Status { premiere: Premiere, stage: Stage }
 
 export query of(writer: Staff, now: Now, db: State, id: Text) -> Status {
-  premiere = access.premiere(db, writer, id)
-  Status { premiere, is_draft: not premiere.is_out(now) }
+  claim if succeeds {
+    (result.stage is :out) == is_out(db, now, id)
+      and (result.stage is :draft) != has_been_out(db, now, id)
+  }
+
+  Status { premiere: access.premiere(db, writer, id), stage: access.stage(db, writer, now, id) }
 }
 
 export mutation set(
@@ -30,13 +34,18 @@ export mutation set(
   // No episode is released or withdrawn at once unless the writer has agreed to it.
   claim is_confirmed or every other: Text { is_out(db, now, other) == is_out(old db, now, other) }
 
+  // A withdrawal is remembered, and a postponement before the premiere isn't one.
+  claim every other: Text {
+    has_been_out(db, now, other) == (is_out(db, now, other) or has_been_out(old db, now, other))
+  }
+
   was = access.premiere(db, writer, id)
   premiere = change.over(was)
   if premiere.is_out(now) != was.is_out(now) and not is_confirmed {
     fail (if was.is_out(now) { Warning.withdrawal } else { Warning.release }).refusal()
   }
 
-  save(edit db, id, premiere)
+  save(edit db, now, id, premiere)
   premiere
 }
 
@@ -50,9 +59,12 @@ export mutation release_now(writer: Staff, now: Now, edit db: State, seen: Seen<
 
   id = seen.value.id
   seen.check_unchanged(access.episode(db, writer, id))
-  if not access.premiere(db, writer, id).is_out(now) { save(edit db, id, :at(now)) }
+  if not access.premiere(db, writer, id).is_out(now) { save(edit db, now, id, :at(now)) }
 }
 
-fn save(edit db: State, id: Str, premiere: Premiere) {
-  _ = db.episodes.update(id, episode => { episode.premiere = premiere })
+fn save(edit db: State, now: Moment, id: Str, premiere: Premiere) {
+  _ = db.episodes.update(id, episode => {
+    if episode.premiere.is_out(now) { episode.was_out = true }
+    episode.premiere = premiere
+  })
 }

@@ -163,7 +163,7 @@ test "a change has to be confirmed just if it releases or withdraws an episode a
           expect writer.send(change) fails e
             and e.code == if from < 2 { "release" } else { "withdrawal" }
           expect writer.send(Server.premieres.of(id))
-            == Status { premiere: was, is_draft: from < 2 }
+            == Status { premiere: was, stage: if from < 2 { :draft } else { :out } }
         }
       }
     }
@@ -180,11 +180,11 @@ test "an edit keeps the premiere, and so does releasing an episode that's out" {
       title: "Fog",
     })))
 
-    expect writer.send(Server.premieres.of(id)) == Status { premiere, is_draft: true }
+    expect writer.send(Server.premieres.of(id)) == Status { premiere, stage: :draft }
 
     move_clock(2h)
     writer.send(Server.premieres.release_now(Seen.of(writer.send(Server.episodes.one(id)))))
-    expect writer.send(Server.premieres.of(id)) == Status { premiere, is_draft: false }
+    expect writer.send(Server.premieres.of(id)) == Status { premiere, stage: :out }
   })
 }
 
@@ -214,7 +214,7 @@ test "the page asks before it releases or withdraws an episode" with test_tabs {
     expect listed_codes(bo).size == 11
     tab.click("Save")
     tab.click("Withdraw")
-    expect tab.texts(css(".premiere span")) == ["Draft", "No premiere"]
+    expect tab.texts(css(".premiere span")) == ["Withdrawn", "No premiere"]
     expect listed_codes(bo).size == 10
   })
 }

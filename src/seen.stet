@@ -25,6 +25,10 @@ pub spec fn is_out(db: State, now: Moment, episode_id: Text) -> Bool {
     and (row.premiere is :already_out or (row.premiere is :at(moment) and now >= moment))
 }
 
+pub spec fn has_been_out(db: State, now: Moment, episode_id: Text) -> Bool {
+  is_out(db, now, episode_id) or (db.episodes.row(episode_id) is some(row) and row.was_out)
+}
+
 pub spec fn may_know_of(db: State, user_id: Text, now: Moment, episode_id: Text) -> Bool {
   is_out_or_kept(db, saved_checklist(db, user_id), now, episode_id)
 }

@@ -13,19 +13,24 @@ import server/store
 import ./continuity { SavedFact }
 import ./roles { Role }
 import /share/look { Look }
-import /share/schedule { AirDate, Premiere }
+import /share/schedule { AirDate, Premiere, Stage }
 import /share/story { CharacterName, EpisodeNumber, OrderName, Season, Title }
 
 // A form shows the message that follows each `where`.
 pub type UserName = Text
   where not it.is_blank() and it.char_count() <= 100, "Enter a name of up to 100 characters."
 
-// The default is for rows that were saved before there were premieres. A new row has to name one.
+// The defaults are for rows that an earlier release saved. A new row has to name its premiere.
 pub data SavedEpisode {
   season: Season,
   number: EpisodeNumber,
   title: Title,
   premiere: Premiere = :already_out,
+  was_out: Bool = false,  // under a premiere that has since been changed
+}
+
+pub fn SavedEpisode.stage(self, now: Moment) -> Stage {
+  if @premiere.is_out(now) { :out } else if @was_out { :withdrawn } else { :draft }
 }
 
 pub data EpisodeIndexes { place: store.Index<(Int, Int)> }
@@ -85,7 +90,7 @@ pub State is saved_state.Stored {
 
   // This runs after every change. If a rule is broken, nothing is saved.
   fn rules(before: State, after: State, edit tx: saved_state.Tx) {
-    State { names, episodes: _, characters: _, orders, scripts: _, checklists } = after
+    State { names, episodes, characters: _, orders, scripts: _, checklists } = after
 
     only_own_name = names.all_changes(before.names, (member_id, _, _) => member_id == tx.user_id)
     tx.guard_rule(
@@ -104,6 +109,12 @@ pub State is saved_state.Stored {
       or (after.has_same_story(before) and orders.all_changes(before.orders, (_, _, _) => false))
     kept_story = tx.keeps_rule("only writers change the story or how it airs", by_writer)
     proved require kept_story
+
+    keeps_its_past = episodes.all_changes(before.episodes, (_, was, row) => {
+      was is none or was?.stage(tx.now) == :draft or row?.stage(tx.now) != :draft
+    })
+
+    tx.guard_rule("an episode that has been out is never a plain draft again", keeps_its_past)
 
     // This isn't an invariant, since a show may have been saved with two alike.
     has_own_name = orders.all_new_values(

@@ -49,6 +49,17 @@ test "only writers change the story or how it airs" {
   expect is_only_for_writers(db => write(edit db, "finale", []))
 }
 
+test "an episode that has been out is never a plain draft again" {
+  hidden = SavedEpisode { ..pilot, premiere: each(:unset, :at(Moment.epoch() + 1h)) }
+  expect not is_allowed("wren", :writer, db => db.episodes.put("pilot", hidden))
+  withdrawn = SavedEpisode { ..hidden, was_out: true }
+  expect is_allowed("wren", :writer, db => db.episodes.put("pilot", withdrawn))
+  expect is_allowed("wren", :writer, db => db.episodes.put("next", SavedEpisode {
+    ..hidden,
+    number: 2,
+  }))
+}
+
 test "a fact's episode and characters exist" {
   expect not is_allowed("wren", :writer, db => db.episodes.remove("finale"))
   expect not is_allowed("wren", :writer, db => db.characters.remove("pip"))

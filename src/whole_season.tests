@@ -3,7 +3,7 @@
 // also moves a secret about, and has to be asked just when that might let it out.
 import calls { Edit, Seen }
 import server/scenarios { TestClient, move_clock }
-import /share/schedule { AirDate, Airing, Premiere }
+import /share/schedule { AirDate, Airing, Premiere, Stage }
 import /share/story { Episode, EpisodeDetails, FactDetails }
 import ./account { joined, signed_in }
 import ./cast { add_character }
@@ -171,6 +171,15 @@ fn Model.check_list(self, viewer: TestClient) {
     .map(it => Airing { episode: it.episode, air_date: @air_date(it.airs) })
 }
 
+fn Model.check_marks(self, writer: TestClient) {
+  marks: List<Stage> = @rows.map(it => {
+    if @is_out(it) { :out } else if it.has_been_out { :withdrawn } else { :draft }
+  })
+
+  expect writer.send(Server.episodes.list()).map(it => it.stage) == marks
+  expect writer.send(Server.episodes.stages()).values() == marks
+}
+
 fn compare_with_model(steps: [Step]) {
   play(() => {
     (writer, viewer) = (signed_in("admin"), joined("ann"))
@@ -191,6 +200,7 @@ fn compare_with_model(steps: [Step]) {
     for step in opening + steps {
       model.take_step(writer, viewer, step)
       model.check_list(viewer)
+      model.check_marks(writer)
     }
   })
 }

@@ -1,10 +1,13 @@
 // Drafts that have been out, which viewers may have kept.
+import calls { Edit }
 import test_tabs { css }
-import server/scenarios { TestClient, kill, start }
-import ./account { joined }
+import server/scenarios { day, kill, move_clock, start }
+import /share/story { Fact, FactDetails }
+import ./account { joined, signed_in }
 import ./checklist { watch }
 import ./episodes { add_episode }
 import ./facts { add_fact }
+import ./guide { rewrite }
 import ./main { play }
 import ./premieres { card_of, decline, set_premiere }
 import ./sample { Show, loaded_show }
@@ -81,4 +84,38 @@ test "the writers' room marks a withdrawn episode apart from a draft, also after
     expect tab.has_text(css("dialog"), "This is withdrawn")
       and not tab.has_text(css("dialog"), "draft")
   })
+}
+
+test "a postponed episode is only withdrawn once its premiere has passed, and until it's out again"
+    with test_tabs {
+  play(() => {
+    show = loaded_show()
+    writer = copy show.writer
+    first = add_episode(writer, 1, "Moonrise", season: 3, premiere: :unset)
+    second = add_episode(writer, 2, "Moonset", season: 3, premiere: :at(Clock.now() + day))
+    set_premiere(writer, second, :at(Clock.now() + day * 8))
+    expect marks(second) == ["Draft"]
+    _ = add_fact(writer, first, show.character(:rusty), secret)
+    move_unasked(show, first, second)
+
+    move_clock(day * 9)
+    set_premiere(writer, second, :at(Clock.now() + day))
+    expect marks(second) == ["Withdrawn"]
+    move_unasked(show, show.episode(:parcel), second)
+    expect writer.send(Server.facts.in_episode(second)).map(it => it.fact.text)
+      == [secret, "Builds kites out of whatever the tide brings in."]
+
+    move_clock(day)
+    expect marks(second).is_empty()
+  })
+}
+
+fn marks(episode_id: Str) -> List<Text> {
+  signed_in("admin").open_tab("/writers/episodes/{episode_id}").texts(css(".premiere .badge"))
+}
+
+// Moves an episode's first fact.
+fn move_unasked(show: Show, from_id: Text, to_id: Text) {
+  fact = copy show.writer.send(Server.facts.in_episode(from_id))[0].fact
+  rewrite(show.writer, fact, FactDetails { ..fact.details(), episode_id: to_id })
 }

@@ -1,18 +1,12 @@
 // The dialog that says when an episode airs in one order.
 import editing { Draft }
-import /share/schedule { Airing }
+import /share/schedule { Airing, Stage }
 import /share/story { Order }
 import /src/orders
 import ./room { FormButtons, FormDialog, dialog_form }
 import ./times { TimeField }
 
-pub view AirDateDialog(
-  order: Order,
-  airing: Airing,
-  is_draft: Bool,
-  below: List<Airing>,
-  on.close,
-) {
+pub view AirDateDialog(order: Order, airing: Airing, stage: Stage, below: List<Airing>, on.close) {
   var draft = Draft.of(airing.air_date)
   var is_for_all_below = false
   live episode = airing.episode
@@ -48,10 +42,14 @@ pub view AirDateDialog(
           "And all below it ({below.size.with_noun("episode", "episodes")})"
         </label>
       }
-      if is_draft {
-        <small class="muted">
+      match stage {
+        :draft => <small class="muted">
           "This is a draft, so it stays hidden until its premiere, whatever its air date."
         </small>
+        :withdrawn => <small class="muted">
+          "This is withdrawn, so until its premiere only those who kept it see it, whatever its air date."
+        </small>
+        :out => {}
       }
       <FormButtons submit="Save" on.cancel={on.close()}/>
     </form>

@@ -44,7 +44,7 @@ view EpisodesScreen() at "/writers/episodes" in WritersRoom {
           "position" => <span class="episode-code">{row.code}</span>
           "title" => <a class="row-link" href="/writers/episodes/{row.id}">{row.title}</a>
           "premiere" => <span>
-            if row.is_draft { <DraftBadge/>" " }
+            if row.stage is not :out { <DraftBadge stage={row.stage}/>" " }
             {premiere_text(row.premiere)}
           </span>
           else => "{@table.cell_text(row, field)}"

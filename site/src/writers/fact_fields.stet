@@ -24,7 +24,7 @@ pub view FactFields(edit draft: Draft<FactDetails>, fact_id: Text?) {
         <option value="">"Choose an episode"</option>
         for row in rows key row.id {
           <option value={row.id}>
-            "{row.code}{if row.is_draft { " (draft)" } else { "" }} · {row.title}"
+            "{row.code}{if row.stage is :out { "" } else { " ({row.stage.name})" }} · {row.title}"
           </option>
         }
       </select>

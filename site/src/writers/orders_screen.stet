@@ -5,7 +5,7 @@ import icons { Icon }
 import locale
 import extra/sortable { Sortable }
 import widgets/dialog
-import /share/schedule { Airing }
+import /share/schedule { Airing, Stage }
 import /share/story { Order }
 import /src/episodes
 import /src/orders { Lineup }
@@ -15,7 +15,7 @@ import ./times { DraftBadge }
 
 view OrdersScreen() at "/writers/orders" in WritersRoom {
   live lineups = await Server.orders.list()
-  live draft_ids = await Server.episodes.draft_ids()
+  live stages = await Server.episodes.stages()
 
   <title>"Airing orders"</title>
   <header>
@@ -48,12 +48,12 @@ view OrdersScreen() at "/writers/orders" in WritersRoom {
   }
   <div class="lineups">
     for lineup in @lineups key lineup.order.id {
-      <LineupCard lineup={lineup} draft_ids={@draft_ids}/>
+      <LineupCard lineup={lineup} stages={@stages}/>
     }
   </div>
 }
 
-view LineupCard(lineup: Lineup, draft_ids: List<Text>) {
+view LineupCard(lineup: Lineup, stages: Map<Text, Stage>) {
   live id = lineup.order.id
   live moves = Server.orders.move.pending.filter(call => call.args.id == @id)
   live shown = with_moves(lineup.airings, @moves.map(it => (it.args.episode_id, it.args.before_id)))
@@ -71,7 +71,7 @@ view LineupCard(lineup: Lineup, draft_ids: List<Text>) {
       view row(airing) {
         <AiringRow
           airing={airing}
-          is_draft={draft_ids.has(airing.episode.id)}
+          stage={stages.get(airing.episode.id) else :out}
           order={lineup.order}
           on.edit_date={@dating_id = airing.episode.id}
         />
@@ -81,7 +81,7 @@ view LineupCard(lineup: Lineup, draft_ids: List<Text>) {
       <AirDateDialog
         order={lineup.order}
         airing={@shown[at]}
-        is_draft={draft_ids.has(@dating_id)}
+        stage={stages.get(@dating_id) else :out}
         below={@shown[at + 1..]}
         on.close={@dating_id = ""}
       />
@@ -89,11 +89,11 @@ view LineupCard(lineup: Lineup, draft_ids: List<Text>) {
   </div>
 }
 
-view AiringRow(airing: Airing, is_draft: Bool, order: Order, on.edit_date) {
+view AiringRow(airing: Airing, stage: Stage, order: Order, on.edit_date) {
   <div class="airing">
     <div>
       <span class="episode-code">{airing.episode.code()}</span>" {airing.episode.title}"
-      if is_draft { " " <DraftBadge/> }
+      if stage is not :out { " " <DraftBadge stage={stage}/> }
       match airing.air_date {
         :with_premiere => {}
         :at(moment) => <small class="muted">"Airs {locale.date_time(moment)}"</small>

@@ -14,10 +14,10 @@ pub view PremiereBar(episode: Episode, status: Status) {
   var is_editing = false
 
   <div class="card row premiere">
-    if status.is_draft { <DraftBadge/> }
+    <DraftBadge stage={status.stage}/>
     <span>
       if status.premiere is :at(_) {
-        if status.is_draft { "Premieres " } else { "Premiered " }
+        if status.stage is :out { "Premiered " } else { "Premieres " }
       }
       {premiere_text(status.premiere)}
     </span>
@@ -25,7 +25,7 @@ pub view PremiereBar(episode: Episode, status: Status) {
       <Icon name={icons.calendar_clock}/>
       if status.premiere is :unset { "Set premiere" } else { "Change premiere" }
     </button>
-    if status.is_draft {
+    if status.stage is not :out {
       <button
         on.click={
           if await asking.agrees_to(:release) { await Server.premieres.release_now(@decision.seen) }
@@ -35,6 +35,11 @@ pub view PremiereBar(episode: Episode, status: Status) {
       </button>
     }
   </div>
+  if status.stage is :withdrawn {
+    <p class="alert warning">
+      "Viewers who checked this off before it was withdrawn may have kept it, and see whatever is saved in it."
+    </p>
+  }
   if @is_editing {
     <PremiereDialog id={episode.id} premiere={status.premiere} on.close={@is_editing = false}/>
   }

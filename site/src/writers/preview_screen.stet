@@ -1,5 +1,6 @@
 // Lets a writer step through an airing order, and watch a viewer's guide fill in.
 import widgets/dialog { Dialog }
+import /share/story { Episode }
 import /src/episodes
 import /src/preview
 import ../character_cards { CardFace }
@@ -13,8 +14,9 @@ view PreviewScreen(
   edit count: Int = 1,
 ) at "/writers/preview" in WritersRoom {
   live shown = await Server.preview.after(@order, @count)
-  live draft_ids = await Server.episodes.draft_ids()
-  live drafts = @shown.watched.filter(it => @draft_ids.has(it.id))
+  live stages = await Server.episodes.stages()
+  live drafts = @shown.watched.filter(it => @stages.get(it.id) is some(:draft))
+  live withdrawn = @shown.watched.filter(it => @stages.get(it.id) is some(:withdrawn))
   var open_id = ""
 
   <title>"Preview"</title>
@@ -43,16 +45,8 @@ view PreviewScreen(
       />
     </div>
   </div>
-  if not @drafts.is_empty() {
-    <div class="alert warning" role="status">
-      if @drafts.size == 1 {
-        "This includes a draft: "
-      } else {
-        "This includes {@drafts.size} drafts: "
-      }
-      {@drafts.map(it => it.code()).join(", ")}
-    </div>
-  }
+  <Included kind="draft" included={@drafts}/>
+  <Included kind="withdrawn episode" included={@withdrawn}/>
   if @shown.cards.is_empty() { <p class="empty">"This viewer hasn't met anyone yet."</p> }
   <ul class="cards">
     for card in @shown.cards key card.lead.id {
@@ -74,4 +68,17 @@ view PreviewScreen(
       <KnowledgeColumns known={entry.known} has_links={false}/>
     </Dialog>
   }
+}
+
+view Included(kind: Str, included: List<Episode>) {
+  if included.is_empty() { return }
+
+  <div class="alert warning" role="status">
+    if included.size == 1 {
+      "This includes a {kind}: "
+    } else {
+      "This includes {included.size} {kind}s: "
+    }
+    {included.map(it => it.code()).join(", ")}
+  </div>
 }

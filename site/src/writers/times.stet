@@ -1,6 +1,6 @@
 // How the writers' room shows and asks for times.
 import locale
-import /share/schedule { Premiere }
+import /share/schedule { Premiere, Stage }
 
 // A field for a date and time, which names the time zone that it's read in.
 pub view TimeField(label: Str, ...input) {
@@ -20,4 +20,10 @@ pub fn premiere_text(premiere: Premiere) -> Text {
   }
 }
 
-pub view DraftBadge() { <span class="badge warning">"Draft"</span> }
+pub view DraftBadge(stage: Stage) {
+  match stage {
+    :draft => <span class="badge warning">"Draft"</span>
+    :withdrawn => <span class="badge danger">"Withdrawn"</span>
+    :out => {}
+  }
+}
