@@ -103,6 +103,16 @@ test "the form ticks copies together, and says that an unticked one will still f
   })
 }
 
+test "unticking the copy that was clicked clears both" with test_tabs {
+  play(() => {
+    tab = start_fact(show_with_a_copy(), :fog, "Bolt", "Gets a letter.")
+    clicked = each("S1 E2 {alone}", "S1 E4 {alone}")
+    tab.click(clicked)
+    tab.click(clicked)
+    expect ticks(tab).is_empty() and tab.count(css(".replaced")) == 0
+  })
+}
+
 test "only what would share a line is a copy, in any alphabet" {
   play(() => {
     (show, ann) = (loaded_show(), joined("ann"))
