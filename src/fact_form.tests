@@ -1,10 +1,11 @@
-// What the fact form ticks and promises. The answers are worked out by hand from the sample.
-import test_tabs { css }
+// What the fact form ticks and promises.
+import test_tabs { BrowserTab, css }
 import server/scenarios
 import ./account { joined }
 import ./checklist { watch }
 import ./copies { start_fact, ticks }
-import ./guide
+import ./facts { add_fact }
+import ./guide { Mystery }
 import ./main { play }
 import ./sample { loaded_show }
 
@@ -43,5 +44,83 @@ test "a tick that the form added goes when a field no longer calls for it" with 
     watch(ann, show, [:kites, :dark])
     entry = ann.send(Server.guide.entry(show.character(:juniper)))
     expect entry.known.facts.size == 3 and entry.known.crossed_out.is_empty()
+  })
+}
+
+// ## Any use of the form
+
+// Shadow's story has copies, a chain of corrections and a replaced face. Episode 4 is still empty.
+fn tangled_show() -> Mystery {
+  show = Mystery.unwritten(4)
+  Mystery { writer, episode_ids, shadow, ada, ben } = show
+  ghost = add_fact(writer, episode_ids[0], shadow, "Is a ghost.")
+  _ = show.unmask(1, shadow, ada, "It's Ada.")
+  _ = add_fact(writer, episode_ids[1], shadow, "Is a ghost.")
+  robot = show.disprove(2, ghost, "Is a robot.")
+  _ = add_fact(writer, episode_ids[2], shadow, "It's Ben.", really_id: ben, disproves: [robot])
+  show
+}
+
+const names: List<Text> = ["Shadow", "Ada", "Ben"]
+type Someone = Int where 0 <= it <= 2
+type Number = Int where 1 <= it <= 4
+data Fields { about: Someone = 0, face: Someone? = none, episode: Number = 4 }
+
+fn Fields.enter(self, tab: BrowserTab) {
+  tab.type("About", names[@about])
+  tab.type("Unmasked as", if @face is some(face) { names[face] } else { "" })
+  tab.type("Revealed in", "S1 E{@episode} · Part {@episode}")
+}
+
+fn open_form(show: Mystery, fields: Fields) -> BrowserTab {
+  tab = show.writer.open_tab("/writers/episodes/{show.episode_ids[3]}")
+  tab.click("New fact")
+  fields.enter(tab)
+  tab
+}
+
+// A click counts boxes from the last, which has the longest chain behind it.
+type FromLast = Int where 0 <= it <= 4
+type Step = click(FromLast) | about(Someone) | face(Someone?) | episode(Number)
+type Steps = List<Step> where it.size <= 6
+
+// What's called for is what a new form ticks, given the same fields and only the writer's own
+// ticks.
+test "a tick that I didn't make is there just while mine call for it" (
+  first: FromLast,
+  steps: Steps,
+) with test_tabs {
+  set_time_limit(5m)
+  play(() => {
+    show = tangled_show()
+    var fields = Fields {}, own = Set<Text>(), added = Set<Text>()
+    tab = open_form(show, fields)
+    for step in [Step.click(first)] + steps {
+      match step {
+        :click(n) => {
+          box = tab.texts(css(".beliefs label")).reversed().get(n) else continue
+          before = ticks(tab)
+          tab.click(box)
+          added.extend(ticks(tab).filter(it => not before.has(it)))
+          added.swap_remove(box)
+          if before.has(box) { own.swap_remove(box) } else { own.add(box) }
+          continue
+        }
+        :about(about) => fields.about = about
+        :face(face) => fields.face = face
+        :episode(number) => fields.episode = number
+      }
+
+      fields.enter(tab)
+    }
+
+    fresh = open_form(show, fields)
+    for box in fresh.texts(css(".beliefs label")) {
+      if own.has(box) and not fresh.is_checked(box) { fresh.click(box) }
+    }
+
+    called_for = ticks(fresh)
+    expect ticks(tab) == tab.texts(css(".beliefs label"))
+      .filter(box => own.has(box) or (added.has(box) and called_for.has(box)))
   })
 }
