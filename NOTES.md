@@ -68,6 +68,7 @@ What writers may save:
 - An unmasking disproves only beliefs about its mask. To disprove one about the face takes a second fact.
 - If I see a correction before the belief that it disproves, it reads as a plain fact. The belief later arrives already crossed out.
 - A skipped correction crosses out nothing. If C disproves B and B disproved A, a viewer who skipped B has A crossed out only if C disproves it too. The form ticks A along with B, however long the chain is, and the writers' lists warn if it's left out, unless C brings back the face that B replaced. They don't warn if A's own episode or C's disproves it anyway.
+- A tick that the form added goes when no tick of the writer's own calls for it any more, after an untick or a change of field. It comes back if the field is changed back. A tick that the writer made, or that's already saved, stays until they untick it. The form only adds ticks when a box is ticked, so one that the writer unticks stays off until then.
 - A belief that was right after all stays crossed out, and the twist states it afresh.
 - Unchecking an episode takes back its disproofs.
 - Two copies of a belief, or two unmaskings of the same two names, either way round, are repeats unless the first was disproved in between, and then the second is fresh. The form ticks repeats together. The lists warn of any copy or unmasking that a fact crosses out, if a viewer who skips the ticked or replaced one would keep it. That goes for a fresh one too.

@@ -65,9 +65,7 @@ pub fn start_fact(show: Show, part: Part, name: Str, text: Str) -> BrowserTab {
   tab
 }
 
-pub fn ticks(tab: BrowserTab) -> List<Text> {
-  tab.texts(css(".beliefs label")).filter(it => tab.is_checked(it))
-}
+pub fn ticks(tab: BrowserTab) -> List<Text> { tab.texts(css(".beliefs label:has(:checked)")) }
 
 test "a later copy stands, and neither the form nor the lists ask to cross it out" with test_tabs {
   play(() => {

@@ -1,11 +1,12 @@
 // What the fact form ticks and promises.
 import test_tabs { BrowserTab, css }
-import server/scenarios
+import server/scenarios { wait }
+import /share/story { FactDetails }
 import ./account { joined }
 import ./checklist { watch }
 import ./copies { start_fact, ticks }
 import ./facts { add_fact }
-import ./guide { Mystery }
+import ./guide { Mystery, rewrite }
 import ./main { play }
 import ./sample { loaded_show }
 
@@ -47,6 +48,65 @@ test "a tick that the form added goes when a field no longer calls for it" with 
   })
 }
 
+test "an added tick stays while another calls for it, and stays off if I untick it" with test_tabs {
+  play(() => {
+    never_touched = "S2 E3 Never so much as touched the lantern."
+    tab = start_fact(loaded_show(), :dark, "Rusty", "Likes toast.")
+    tab.click(borrowed)
+    tab.click(never_touched)
+    tab.click(borrowed)
+    expect ticks(tab) == [stole, never_touched]
+    tab.click(stole)
+    tab.type("Revealed in", "S2 E3 · The Barnacle Ball")
+    expect ticks(tab) == [never_touched]
+  })
+}
+
+test "a saved tick stays when the one that caused it goes, whoever saved it" with test_tabs {
+  play(() => {
+    show = loaded_show()
+    tab = start_fact(show, :fog, "Rusty", "Likes toast.")
+    is_saved_first = each(true, false)
+    if is_saved_first { tab.click(borrowed) }
+    tab.click("Add fact")
+    tab.click("Edit: Likes toast.")
+    if not is_saved_first {
+      tab.click(borrowed)
+      [belief, _, toast, _] =
+        show.writer.send(Server.facts.beliefs(show.character(:rusty))) else never
+      rewrite(show.writer, toast, FactDetails { ..toast.details(), disproves: [belief.id] })
+      wait(15s)
+    }
+
+    tab.click(borrowed)
+    expect ticks(tab) == [stole]
+  })
+}
+
+test "an edit doesn't add a tick that was left out" with test_tabs {
+  play(() => {
+    tab = start_fact(loaded_show(), :fog, "Rusty", "Likes toast.")
+    tab.click(borrowed)
+    tab.click(stole)
+    tab.click("Add fact")
+    tab.click("Edit: Likes toast.")
+    tab.type("Revealed in", "S1 E6 · Thirteen O'Clock")
+    expect ticks(tab) == [borrowed]
+  })
+}
+
+test "an added tick is gone by the save, even if Enter sends the form from the changed field"
+    with test_tabs {
+  play(() => {
+    show = loaded_show()
+    tab = start_fact(show, :dark, "Captain Comet", "Flies a kite.")
+    tab.click(as_pip)
+    for key in ["j", "u", "n", "i", "p", "e", "r", "enter"] { tab.press_in("Unmasked as", key) }
+    expect show.writer.send(Server.facts.in_episode(show.episode(:dark)))[2].fact.disproves.size
+      == 1
+  })
+}
+
 // ## Any use of the form
 
 // Shadow's story has copies, a chain of corrections and a replaced face. Episode 4 is still empty.
@@ -66,17 +126,20 @@ type Someone = Int where 0 <= it <= 2
 type Number = Int where 1 <= it <= 4
 data Fields { about: Someone = 0, face: Someone? = none, episode: Number = 4 }
 
-fn Fields.enter(self, tab: BrowserTab) {
-  tab.type("About", names[@about])
-  tab.type("Unmasked as", if @face is some(face) { names[face] } else { "" })
-  tab.type("Revealed in", "S1 E{@episode} · Part {@episode}")
+// Only types in the fields that differ from `was`, since each step of a page test is slow.
+fn Fields.enter(self, tab: BrowserTab, was: Fields) {
+  if @about != was.about { tab.type("About", names[@about]) }
+  if @face != was.face {
+    tab.type("Unmasked as", if @face is some(face) { names[face] } else { "" })
+  }
+
+  if @episode != was.episode { tab.type("Revealed in", "S1 E{@episode} · Part {@episode}") }
 }
 
-fn open_form(show: Mystery, fields: Fields) -> BrowserTab {
-  tab = show.writer.open_tab("/writers/episodes/{show.episode_ids[3]}")
+fn open_form(tab: BrowserTab, fields: Fields) {
   tab.click("New fact")
-  fields.enter(tab)
-  tab
+  tab.type("About", "Shadow")
+  fields.enter(tab, Fields {})
 }
 
 // A click counts boxes from the last, which has the longest chain behind it.
@@ -94,13 +157,15 @@ test "a tick that I didn't make is there just while mine call for it" (
   play(() => {
     show = tangled_show()
     var fields = Fields {}, own = Set<Text>(), added = Set<Text>()
-    tab = open_form(show, fields)
+    tab = show.writer.open_tab("/writers/episodes/{show.episode_ids[3]}")
+    open_form(tab, fields)
     for step in [Step.click(first)] + steps {
+      was = copy fields
       match step {
         :click(n) => {
           box = tab.texts(css(".beliefs label")).reversed().get(n) else continue
           before = ticks(tab)
-          tab.click(box)
+          tab.press_in(box, "space")
           added.extend(ticks(tab).filter(it => not before.has(it)))
           added.swap_remove(box)
           if before.has(box) { own.swap_remove(box) } else { own.add(box) }
@@ -111,16 +176,18 @@ test "a tick that I didn't make is there just while mine call for it" (
         :episode(number) => fields.episode = number
       }
 
-      fields.enter(tab)
+      fields.enter(tab, was)
     }
 
-    fresh = open_form(show, fields)
-    for box in fresh.texts(css(".beliefs label")) {
-      if own.has(box) and not fresh.is_checked(box) { fresh.click(box) }
+    (boxes, ticked) = (tab.texts(css(".beliefs label")), ticks(tab))
+    tab.press_in("Cancel", "enter")
+    open_form(tab, fields)
+    for box in tab.texts(css(".beliefs label")) {
+      if own.has(box) and not tab.is_checked(box) { tab.press_in(box, "space") }
     }
 
-    called_for = ticks(fresh)
-    expect ticks(tab) == tab.texts(css(".beliefs label"))
-      .filter(box => own.has(box) or (added.has(box) and called_for.has(box)))
+    called_for = ticks(tab)
+    expect ticked == boxes.filter(box => own.has(box) or (added.has(box) and called_for.has(box)))
+    expect own.all(box => ticked.has(box) or fields.about != 0)
   })
 }

@@ -1,4 +1,4 @@
-// The fields of a fact. `fact_id` is none for one that hasn't been saved yet.
+// The fields of a fact. `saved` is none for one that hasn't been saved yet.
 import editing { Draft }
 import text_search
 import widgets/combobox { Option }
@@ -9,7 +9,7 @@ import /src/cast
 import /src/episodes
 import /src/facts
 
-pub view FactFields(edit draft: Draft<FactDetails>, fact_id: Text?) {
+pub view FactFields(edit draft: Draft<FactDetails>, saved: Fact?) {
   live loaded_episodes = Server.episodes.list()
   live loaded_cast = Server.cast.list()
 
@@ -40,7 +40,7 @@ pub view FactFields(edit draft: Draft<FactDetails>, fact_id: Text?) {
       "Leave this blank unless the fact shows that two characters are one."
     </small>
   </div>
-  <Beliefs draft={edit @draft} fact_id={fact_id} story_order={rows.map(row => row.id)}/>
+  <Beliefs draft={edit @draft} saved={saved} story_order={rows.map(row => row.id)}/>
 }
 
 view CharacterField(label: Str, edit value: Draft<Text?>, characters: List<Character>) {
@@ -66,13 +66,13 @@ fn chosen_id(part: Draft<Text?>) -> Text { (part.value() else none) else "" }
 
 // Offers the character's earlier facts. One that's ticked stays here even if it's no longer on
 // offer, so that a disproof is never dropped without the writer's knowing.
-view Beliefs(edit draft: Draft<FactDetails>, fact_id: Text?, story_order: List<Text>) {
+view Beliefs(edit draft: Draft<FactDetails>, saved: Fact?, story_order: List<Text>) {
   live ticked = @draft.disproves.value() else []
   live character_id = chosen_id(@draft.character_id)
   live face_id = @draft.really_id.value() else none
   live arc = Server.facts.beliefs(@character_id)
   live known = @arc else []
-  live earlier = facts_before(@known, fact_id, @draft.episode_id.text(), story_order)
+  live earlier = facts_before(@known, saved?.id, @draft.episode_id.text(), story_order)
   live earlier_ids = @earlier.map(it => it.id)
   live offered = @known.filter(it => @earlier_ids.has(it.id) or @ticked.has(it.id))
   live strays = @ticked.filter(id => not @known.any(it => it.id == id))
@@ -82,13 +82,35 @@ view Beliefs(edit draft: Draft<FactDetails>, fact_id: Text?, story_order: List<T
   live replaced_ids = Set.of(@replaced.map(it => it.id))
   live by_ticks = @twist.crossed_out(@earlier, @ties).filter(it => not @replaced_ids.has(it.id))
 
-  // What the belief repeats or had replaced is usually false too, and a viewer may see only that.
-  fn tick_chain(belief: Fact) {
-    ids = @draft.disproves.value() else []
-    at = @earlier.find_where(it => it.id == belief.id) else return
-    with_belief = Twist { ..@twist, ticked: ids + [belief.id] }
-    chain = with_belief.overturned(@earlier, @ties, [at])
-    @draft.disproves.set(ids + chain.map(it => it.id).filter(id => not ids.has(id)))
+  // The boxes that the form has ticked, and the writer hasn't touched since. Each is only ticked
+  // while one of the writer's own calls for it.
+  var added = Set<Text>()
+  live own = @ticked.filter(id => not @added.has(id))
+  live wanted = @own + called_for(@own).filter(id => @added.has(id))
+  live saved_ticks = saved?.disproves else []
+
+  // What a belief repeats or had replaced is usually false too, and a viewer may see only that.
+  fn called_for(ids: [Text]) -> List<Text> {
+    disproved = ids.filter_map(id => @earlier_ids.find(id))
+    Twist { ..@twist, ticked: @own }.overturned(@earlier, @ties, disproved).map(it => it.id)
+  }
+
+  fn note_click(id: Text, is_ticked: Bool) {
+    @added.swap_remove(id)
+    if is_ticked { @added.extend(called_for([id]).filter(it => not @ticked.has(it))) }
+  }
+
+  task tick_what_is_wanted {
+    restart on @wanted
+
+    if @ticked.sorted() != @wanted.sorted() { @draft.disproves.set(@wanted) }
+  }
+
+  // Another writer may save a tick that this form had only added.
+  task keep_saved_ticks {
+    restart on @saved_ticks
+
+    for id in @saved_ticks { @added.swap_remove(id) }
   }
 
   <CrossedOut reason="A mask has one face" beliefs={@replaced}/>
@@ -101,7 +123,7 @@ view Beliefs(edit draft: Draft<FactDetails>, fact_id: Text?, story_order: List<T
             type="checkbox"
             value={belief.id}
             checked={edit @draft.disproves}
-            on.change={if checked { tick_chain(belief) }}
+            on.change={note_click(belief.id, checked)}
           />
           <span><Quote belief={belief}/></span>
         </label>

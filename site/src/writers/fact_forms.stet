@@ -34,7 +34,7 @@ view NewFactDialog(episode_id: Text, character_id: Text?, on.close) {
       }
     >
       <h2>"Add a fact"</h2>
-      <FactFields draft={edit @draft} fact_id={none}/>
+      <FactFields draft={edit @draft} saved={none}/>
       <FormButtons submit="Add fact" on.cancel={on.close()}/>
     </form>
   </FormDialog>
@@ -57,7 +57,7 @@ pub view EditFactDialog(fact: Fact, on.close) {
       }
     >
       <h2>"Edit this fact"</h2>
-      <FactFields draft={edit @draft} fact_id={fact.id}/>
+      <FactFields draft={edit @draft} saved={fact}/>
       <FormButtons submit="Save" on.cancel={on.close()}/>
     </form>
   </FormDialog>
