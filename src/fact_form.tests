@@ -107,6 +107,22 @@ test "an added tick is gone by the save, even if Enter sends the form from the c
   })
 }
 
+test "an edit that changes who a fact is about is only offered what comes before it"
+    with test_tabs {
+  play(() => {
+    show = loaded_show()
+    tab = show.writer.open_tab("/writers/episodes/{show.episode(:kites)}")
+    tab.click("Edit: Wins the kite race backward, by accident.")
+    tab.type("About", "Captain Comet")
+    tab.type("Unmasked as", "Pip Thistle")
+    expect tab.texts(css(".replaced li")).is_empty()
+    expect tab.texts(css(".beliefs label"))
+      == ["S1 E1 Swoops down whenever the harbor is in trouble."]
+    tab.type("Revealed in", "S1 E5 · Fog on Toast")
+    expect tab.texts(css(".replaced li")) == [as_juniper]
+  })
+}
+
 // ## Any use of the form
 
 // Shadow's story has copies, a chain of corrections and a replaced face. Episode 4 is still empty.
