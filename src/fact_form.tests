@@ -1,7 +1,7 @@
 // What the fact form ticks and promises.
 import test_tabs { BrowserTab, css }
 import server/scenarios { wait }
-import /share/story { FactDetails }
+import /share/story { Fact, FactDetails }
 import ./account { joined }
 import ./checklist { watch }
 import ./copies { start_fact, ticks }
@@ -205,5 +205,56 @@ test "a tick that I didn't make is there just while mine call for it" (
     called_for = ticks(tab)
     expect ticked == boxes.filter(box => own.has(box) or (added.has(box) and called_for.has(box)))
     expect own.all(box => ticked.has(box) or fields.about != 0)
+  })
+}
+
+fn quoted(fact: Fact) -> Text {
+  face = fact.really else return "{fact.episode.code()} {fact.text}"
+  "{fact.episode.code()} {fact.about.name} is really {face.name}: “{fact.text}”"
+}
+
+// Each fact is about someone, and unmasks them as the next or the next but one, if at all.
+type Ahead = Int where 0 <= it <= 2
+data Told { about: Someone, face: Ahead, is_in_second: Bool }
+
+fn Told.fields(self) -> Fields {
+  Fields {
+    about: @about,
+    face: if @face == 0 { none } else { (@about + @face) % 3 },
+    episode: if @is_in_second { 2 } else { 1 },
+  }
+}
+
+test "any edit is offered just the facts before it, and crosses out just what was promised" (
+  story: (Told, Told, Told, Told),
+  edited: Someone,
+  change: Told,
+) with test_tabs {
+  set_time_limit(5m)
+  play(() => {
+    Mystery { writer, episode_ids, shadow, ada, ben } = Mystery.unwritten(2)
+    cast: List<Text> = [shadow, ada, ben]
+    told = [story.0, story.1, story.2, story.3].map(it => it.fields())
+    for i, it in told {
+      face_id = it.face.map(face => cast[face])
+      _ = add_fact(
+        writer,
+        episode_ids[it.episode - 1],
+        cast[it.about],
+        "Clue {i}.",
+        really_id: face_id,
+      )
+    }
+
+    tab = writer.open_tab("/writers/episodes/{episode_ids[told[edited].episode - 1]}")
+    tab.click("Edit: Clue {edited}.")
+    change.fields().enter(tab, told[edited])
+    (offered, promised) = (tab.texts(css(".beliefs label")), tab.texts(css(".replaced li")))
+    tab.press_in("Save", "enter")
+
+    saved = writer.send(Server.facts.about(cast[change.about]))
+    at = saved.find_where(it => it.fact.text == "Clue {edited}.") else never
+    expect offered == saved[..at].map(it => quoted(it.fact))
+    expect promised == saved[at].disproves.map(quoted)
   })
 }
