@@ -73,6 +73,7 @@ What writers may save:
 - Unchecking an episode takes back its disproofs.
 - Two copies of a belief, or two unmaskings of the same two names, either way round, are repeats unless the first was disproved in between, and then the second is fresh. The form ticks repeats together. The lists warn of any copy or unmasking that a fact crosses out, if a viewer who skips the ticked or replaced one would keep it. That goes for a fresh one too.
 - The form doesn't tick by itself, and the lists don't warn of, a copy or an unmasking whose tick would cross out a fresh one that the fact otherwise leaves alone. A writer may still tick it. A fact doesn't leave one alone if it crosses that out anyway, or if that's in the chain behind a belief that it ticks.
+- An edit keeps a fact's place, and a fact that's new to an episode goes at its end. The form offers, and promises to cross out, only facts that will come before it. A box that's ticked stays until it's unticked.
 - The form lists the unmaskings that a fact will cross out, and the copies of a belief that it ticks, if there's more than one. The writers' lists show each tie on both facts, however many there are. Wherever either quotes an unmasking, it says who was unmasked as whom.
 - An episode or a character can't be deleted while it has facts, and nor can a belief while a fact has it ticked. The tie to a copy, or to a replaced or repeated unmasking, isn't a tick, so it never stops an edit, a move or a deletion.
 - The writers' list of episodes counts a fact as a twist if it disproves another, ticked or not.

@@ -18,9 +18,15 @@ export query about(writer: Staff, db: State, character_id: Text) -> List<Thread>
   threads_of(access.all_facts(db, writer), it => it.names(character_id))
 }
 
-// The fact form needs no ties, and a mask that's often unmasked has a great many.
-export query beliefs(writer: Staff, db: State, character_id: Text) -> List<Fact> {
-  access.all_facts(db, writer).filter(it => it.names(character_id))
+// The fact form needs no ties, and a mask that's often unmasked has a great many. The fact that's
+// being edited is here whoever it was about, since only its place says which of them come first.
+export query beliefs(
+  writer: Staff,
+  db: State,
+  character_id: Text,
+  edited_id: Text? = none,
+) -> List<Fact> {
+  access.all_facts(db, writer).filter(it => it.names(character_id) or edited_id == it.id)
 }
 
 export mutation add(writer: Staff, edit db: State, edit tx: Tx, details: FactDetails) -> Text {

@@ -70,7 +70,7 @@ view Beliefs(edit draft: Draft<FactDetails>, saved: Fact?, story_order: List<Tex
   live ticked = @draft.disproves.value() else []
   live character_id = chosen_id(@draft.character_id)
   live face_id = @draft.really_id.value() else none
-  live arc = Server.facts.beliefs(@character_id)
+  live arc = Server.facts.beliefs(@character_id, edited_id: saved?.id)
   live known = @arc else []
   live earlier = facts_before(@known, saved?.id, @draft.episode_id.text(), story_order)
   live earlier_ids = @earlier.map(it => it.id)
