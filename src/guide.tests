@@ -411,6 +411,22 @@ test "a search never offers a disproved belief as fact" with test_tabs {
   })
 }
 
+test "a search finds a disproved unmasking by its two names, after the entry's own" with test_tabs {
+  play(() => {
+    (show, ann) = (loaded_show(), joined("ann"))
+    watch(ann, show, [:ladder])
+    tab = ann.open_tab("/")
+    expect names_found(tab, "juniper").is_empty()
+
+    watch(ann, show, [:kites])
+    expect names_found(tab, "comet juniper") == ["Juniper", "Pip Thistle"]
+    expect tab.count(css(".excerpt", text: "Not true: Hides the famous cape in a kite bag.")) == 2
+    expect names_found(tab, "comet") == ["Pip Thistle", "Juniper"]
+    expect names_found(tab, "pip") == ["Pip Thistle"]
+    expect tab.texts(css(".aliases")) == ["Also known as Captain Comet"]
+  })
+}
+
 test "punctuation in a search ends a word" with test_tabs {
   play(() => {
     (show, ann) = (loaded_show(), joined("ann"))
