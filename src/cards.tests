@@ -1,5 +1,6 @@
 import unicode
-import ./entries { build, fact }
+import ./entries { Line, build, fact }
+import ./threads { Plot, story_of }
 
 // Searches a guide in which each of these has an entry.
 fn names_found(cast: [Text], typed: Str) -> List<Text> {
@@ -56,6 +57,41 @@ test "a card quotes and counts a disproved belief only as crossed out" {
   expect june.excerpt == Excerpt { text: "Wears June's cape", is_crossed_out: true }
   expect pip.excerpt == Excerpt { text: "Is seven", is_crossed_out: false }
   expect search(guide, "six")[0].excerpt == Excerpt { text: "Is six", is_crossed_out: true }
+}
+
+// The words of a line as an entry shows it, under its heading. A plot's are all ASCII.
+fn words_shown(line: Line) -> Text {
+  "{line.about.name} {line.really?.name else ""} {line.text}".lower_ascii()
+}
+
+type Word = p0 | p1 | p2 | hums | clue2 | clue3 | absent
+
+test "a search finds the entries that show all of its words, and quotes the line with most" (
+  plot: Plot,
+  first: Word,
+  second: Word,
+) {
+  var story = story_of(plot)
+  for edit it in story { it.text = "{it.text} Clue{it.id}" }
+
+  words: List<Text> = [first.name, second.name]
+  var expected = List<(Int, Text)>()
+  (guide, typed) = (build(story), words.join(" "))
+  found = search(guide, typed)
+  for entry in guide {
+    own_names = ([entry.lead] + entry.aliases).map(it => it.name.lower_ascii())
+    rest = words.filter(word => not own_names.has(word))
+    lines = entry.known.facts + entry.known.crossed_out.map(it => it.belief)
+    if not rest.all(word => lines.any(line => words_shown(line).contains(word))) { continue }
+    expected.push((rest.size, entry.lead.name))
+
+    card = found.first_where(it => it.lead == entry.lead) else continue
+    quoted = lines.first_where(it => it.text == card.excerpt?.text) else never
+    expect rest.count(word => words_shown(quoted).contains(word))
+      == lines.map(line => rest.count(word => words_shown(line).contains(word))).max()
+  }
+
+  expect found.map(it => Text(it.lead.name)) == expected.sorted().map(it => it.1)
 }
 
 // At this size, going through every character, fact or belief for each entry would take minutes.
