@@ -80,6 +80,7 @@ What writers may save:
 - No two characters have the same name. Names of characters and of airing orders are compared without their case or the spaces around them.
 - Two airing orders that were saved with one name can each still be arranged, renamed apart or deleted.
 - A search finds the entries that have all of its words (up to 20), whatever their case or accents, with matching names first. It finds a disproved belief too, and shows it crossed out.
+- The two names of any unmasking in an entry count among that fact's words in a search. They don't become the entry's own names.
 - A space or punctuation of any language ends a word in a search. Symbols such as + and emoji don't. In a search with no letter or digit, only a space or an apostrophe does, so "???" can be found.
 - "Seen all up to here" checks off every episode that my list showed down to that one, apart from any that by then hasn't aired in my order. If one has since been withdrawn or deleted, it checks off none. Its Undo unchecks just those that weren't checked off already.
 - An airing order only arranges the checklist, and says what has aired. Once it's been rearranged, even by moving a draft, a new episode goes at its end.

@@ -2,7 +2,7 @@
 import text_search
 import /share/searching { search_words }
 import /share/story { Character }
-import ./entries { Entry, line_for }
+import ./entries { Entry, Line, line_for }
 import ./learned { Learned, Names }
 import ./repeats { beliefs_in, line_count }
 
@@ -57,7 +57,7 @@ fn names(entry: Entry) -> Text {
 }
 
 fn all_text(entry: Entry) -> Text {
-  "{names(entry)} {excerpts(entry).map(it => it.text).join(" ")}"
+  "{names(entry)} {passages(entry).map(it => it.words).join(" ")}"
 }
 
 // The excerpt shows why the entry was found, if its names don't.
@@ -69,20 +69,29 @@ fn Card.new(entry: Entry, words: [Text]) -> Card {
   Card {
     lead: entry.lead,
     aliases: entry.aliases,
-    excerpt: excerpts(entry).min_by(it => -count_words(it.text, unexplained)),
+    excerpt: passages(entry).min_by(it => -count_words(it.words, unexplained))?.excerpt,
     fact_count,
     crossed_out_count,
   }
 }
 
+// A fact as a card would quote it, and all the words that it's found by.
+data Passage { excerpt: Excerpt, words: Text }
+
+// An entry heads an unmasking with its two names, even once they've come apart.
+fn Passage.new(line: Line, is_crossed_out: Bool) -> Passage {
+  heading: Text = if line.really is some(face) { "{line.about.name} {face.name} " } else { "" }
+  Passage { excerpt: Excerpt { text: line.text, is_crossed_out }, words: heading + line.text }
+}
+
 // Facts that were learned under the entry's own name come first, since they introduce it best.
-fn excerpts(entry: Entry) -> List<Excerpt> {
-  claim every it in result { it.is_from(entry) }
+fn passages(entry: Entry) -> List<Passage> {
+  claim every it in result { it.excerpt.is_from(entry) }
   claim result.size == entry.known.facts.size + entry.known.crossed_out.size
 
   facts = entry.known.facts.sorted_by(line => line.about.id != entry.lead.id)
-  facts.map(line => Excerpt { text: line.text, is_crossed_out: false })
-    + entry.known.crossed_out.map(it => Excerpt { text: it.belief.text, is_crossed_out: true })
+  facts.map(line => Passage(line, false))
+    + entry.known.crossed_out.map(it => Passage(it.belief, true))
 }
 
 // ## What the claims mean
