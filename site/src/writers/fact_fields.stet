@@ -9,7 +9,7 @@ import /src/cast
 import /src/episodes
 import /src/facts
 
-pub view FactFields(edit draft: Draft<FactDetails>, saved: Fact?) {
+pub view FactFields(edit draft: Draft<FactDetails>, saved: read Fact?) {
   live loaded_episodes = Server.episodes.list()
   live loaded_cast = Server.cast.list()
 
@@ -66,7 +66,7 @@ fn chosen_id(part: Draft<Text?>) -> Text { (part.value() else none) else "" }
 
 // Offers the character's earlier facts. One that's ticked stays here even if it's no longer on
 // offer, so that a disproof is never dropped without the writer's knowing.
-view Beliefs(edit draft: Draft<FactDetails>, saved: Fact?, story_order: List<Text>) {
+view Beliefs(edit draft: Draft<FactDetails>, saved: read Fact?, story_order: List<Text>) {
   live ticked = @draft.disproves.value() else []
   live character_id = chosen_id(@draft.character_id)
   live face_id = @draft.really_id.value() else none
@@ -97,7 +97,9 @@ view Beliefs(edit draft: Draft<FactDetails>, saved: Fact?, story_order: List<Tex
 
   fn note_click(id: Text, is_ticked: Bool) {
     @added.swap_remove(id)
-    if is_ticked { @added.extend(called_for([id]).filter(it => not @ticked.has(it))) }
+    if is_ticked {
+      @added.extend(called_for([id]).filter(it => not @ticked.has(it)))
+    }
   }
 
   task tick_what_is_wanted {
