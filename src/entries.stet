@@ -37,7 +37,9 @@ pub data CrossedOut { belief: Line, disproved_in: List<Episode> }
 // Facts, sorted into those that still stand and those that don't.
 pub data Knowledge { facts: List<Line>, crossed_out: List<CrossedOut> }
 
-pub fn Knowledge.new(facts: [Fact]) -> Knowledge {
+pub fn Knowledge.new(facts: [Fact], disproved: Corrections) -> Knowledge {
+  proved require every id: Text { disproved.has(id) == is_disproved(facts, id) }
+
   // A belief that any known fact disproves is never given as a fact.
   claim every line in result.facts { not is_disproved(facts, line.id) }
 
@@ -67,7 +69,6 @@ pub fn Knowledge.new(facts: [Fact]) -> Knowledge {
     a_copy_falls_too(facts, at, belief, told)
   }
 
-  disproved = corrections(facts)
   Knowledge {
     facts: still_standing(facts, disproved).map(it => Line(it)),
     crossed_out: cross_out(facts, disproved),
@@ -90,8 +91,9 @@ pub fn build(facts: [Fact]) -> List<Entry> {
 
   claim is_guide_to(result, learned_from(facts))
 
-  known = Knowledge(facts)
-  who = identities.revealed_by(still_standing(facts, corrections(facts)))
+  disproved = corrections(facts)
+  known = Knowledge(facts, disproved)
+  who = identities.revealed_by(still_standing(facts, disproved))
   cast = everyone_named(facts)
   guide = group(cast, who, known)
 
@@ -112,7 +114,7 @@ pub fn revealed_in(facts: [Fact], episode_id: Text) -> Knowledge {
   claim every line in result.facts { not is_disproved(facts, line.id) }
   claim result.shows(learned_from(facts).in_episode(episode_id))
 
-  known = Knowledge(facts)
+  known = Knowledge(facts, corrections(facts))
   proof picking_an_episode(known, learned_from(facts), episode_id)
   known.only(line => line.episode.id == episode_id)
 }

@@ -1,4 +1,5 @@
 // What must never happen to a viewer, judged only by what their guide said before.
+import /share/disproofs { corrections }
 import /share/story { Fact }
 import ./entries { Knowledge, Line }
 import ./repeats { are_repeats }
@@ -9,7 +10,10 @@ fn watching(facts: [Fact], ranks: [u8]) -> List<Knowledge> {
   ids = Set.of(facts.map(it => it.episode.id)).keys()
   order =
     List.filled_by(ids.size, at => at).sorted_by(at => ranks.get(at) else 0).map(at => ids[at])
-  List.filled_by(order.size, n => Knowledge(facts.filter(it => order[..n + 1].has(it.episode.id))))
+  List.filled_by(order.size, n => {
+    seen = facts.filter(it => order[..n + 1].has(it.episode.id))
+    Knowledge(seen, corrections(seen))
+  })
 }
 
 fn join_the_same_two(one: Line, other: Line) -> Bool {

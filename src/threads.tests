@@ -41,7 +41,7 @@ pub fn story_of(plot: Plot) -> List<Fact> {
 // Whether a viewer who has seen only these two facts' episodes is given the first as true.
 fn is_still_believed(facts: [Fact], belief: Fact, twist: Fact) -> Bool {
   seen = facts.filter(it => it.episode == belief.episode or it.episode == twist.episode)
-  Knowledge(seen).facts.any(it => it.id == belief.id)
+  Knowledge(seen, disproofs.corrections(seen)).facts.any(it => it.id == belief.id)
 }
 
 // Whether the twist ticks or replaces this belief, a copy of it, or an unmasking of its two names.
