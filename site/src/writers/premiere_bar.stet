@@ -36,9 +36,9 @@ pub view PremiereBar(episode: Episode, status: Status) {
     }
   </div>
   if status.stage is :withdrawn {
-    <p class="alert warning">
+    <div class="alert warning">
       "Viewers who checked this off before it was withdrawn may have kept it, and see whatever is saved in it."
-    </p>
+    </div>
   }
   if @is_editing {
     <PremiereDialog id={episode.id} premiere={status.premiere} on.close={@is_editing = false}/>
