@@ -16,7 +16,7 @@ Drafts and air dates:
 - Outside the writers' room, nothing that I'm sent depends on a draft that I haven't checked off, not even on whether it exists. That goes for a writer too, and for lists, counts and refusals.
 - No premiere, withdrawal or air date changes my ticks, entries, searches or recaps.
 - An air date never lets a draft out, or hints at one.
-- No fact moves from a draft to where a viewer might read it unless the writer agrees.
+- No fact moves from a draft to where a viewer might read it unless the writer agrees. The one exception is an episode that was withdrawn before withdrawals were recorded.
 - Writers never learn whether anyone has kept a withdrawn episode.
 - "Seen all up to here" never checks off an episode that hasn't aired in my order.
 
@@ -67,7 +67,7 @@ What writers may save:
 - A fact that disproves an unmasking, by a tick or as a new face, also disproves every other unmasking of the same two names, either way round, that comes before that fact in the story, even one that was stated afresh. That counts once I've checked off the episodes of both the fact and the unmasking that it ticks or replaces. "Disproved in" names the fact's episode, once.
 - An unmasking disproves only beliefs about its mask. To disprove one about the face takes a second fact.
 - If I see a correction before the belief that it disproves, it reads as a plain fact. The belief later arrives already crossed out.
-- A skipped correction crosses out nothing. If C disproves B and B disproved A, a viewer who skipped B has A crossed out only if C disproves it too. The form ticks A along with B, however long the chain is, and the writers' lists warn if it's left out, unless C brings back the face that B replaced. They don't warn if A's own episode or C's disproves it anyway.
+- A skipped correction crosses out nothing. If C disproves B and B disproved A, a viewer who skipped B has A crossed out only if C disproves it too. The form ticks A along with B, however long the chain is, if A is about C's character, and the writers' lists warn if it's left out, unless C brings back the face that B replaced. They don't warn if A's own episode or C's disproves it anyway.
 - A tick that the form added goes when no tick of the writer's own calls for it any more, after an untick or a change of field. It comes back if the field is changed back. A tick that the writer made, or that's already saved, stays until they untick it. The form only adds ticks when a box is ticked, so one that the writer unticks stays off until then.
 - A belief that was right after all stays crossed out, and the twist states it afresh.
 - Unchecking an episode takes back its disproofs.
