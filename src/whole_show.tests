@@ -225,6 +225,15 @@ fn Model.has_missing_target(self, step: Step) -> Bool {
   }
 }
 
+// Whether the lead's entry has this name, if only on a disproved unmasking, and a fact in these
+// words.
+fn Model.shows_both(self, lead: Character, who: Character, text: Str) -> Bool {
+  names = @same_person(lead)
+  shown = @facts.filter(fact => @seen.has(fact.episode.id) and names.any(it => is_about(fact, it)))
+  shown.any(it => is_about(it, who))
+    and shown.any(it => it.text.trim().equals_no_case_ascii(text.trim()))
+}
+
 fn Model.check_guide(self, viewer: TestClient) {
   cards = viewer.send(Server.guide.search(""))
   for who in @cast {
@@ -244,8 +253,8 @@ fn Model.check_guide(self, viewer: TestClient) {
     expect ([entry.lead] + entry.aliases).sorted_by(it => Text(it.name)) == names
     if @facts.last() is some(newest) {
       found = viewer.send(Server.guide.search("{who.name} {newest.text}"))
-      is_theirs = texts.any(it => it.trim().equals_no_case_ascii(newest.text.trim()))
-      expect found.map(it => it.lead) == List.filled(Int(is_theirs), entry.lead)
+      leads = cards.map(it => it.lead).filter(lead => @shows_both(lead, who, newest.text))
+      expect found.map(it => it.lead) == leads.sorted_by(it => (it != entry.lead, Text(it.name)))
     }
   }
 
