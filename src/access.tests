@@ -5,15 +5,15 @@ import server/two_worlds
 import /share/schedule { AirDate, Premiere }
 import /share/story { EpisodeDetails, FactDetails }
 import ./account { joined, signed_in }
-import ./cast { add_character }
 import ./checklist
-import ./episodes { add_episode }
-import ./facts { add_fact }
+import ./episodes
+import ./facts
 import ./guide
+import ./helpers/writing { add_character, add_episode, add_fact, set_premiere }
 import ./main { play }
 import ./orders
 import ./people { invited }
-import ./premieres { set_premiere }
+import ./premieres
 import ./reset
 import ./sample
 

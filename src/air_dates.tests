@@ -2,15 +2,17 @@
 import calls { Edit, Seen }
 import test_tabs { BrowserTab, css }
 import time
-import server/scenarios { TestClient, becomes_true, day, move_clock, wait }
+import server/scenarios { TestClient, becomes_true, day, move_clock }
 import /share/schedule { AirDate }
 import /share/story { EpisodeDetails, OrderDetails }
 import ./checklist
 import ./episodes
 import ./guide
+import ./helpers/shows { NextSeason }
+import ./helpers/viewing { card_of, expect_hidden, listed_codes, open_tab_in }
 import ./main { play }
 import ./orders { Lineup }
-import ./premieres { NextSeason, card_of, expect_hidden, listed_codes, open_tab_in }
+import ./premieres
 
 with scenarios
 

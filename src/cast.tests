@@ -1,13 +1,10 @@
 import test_tabs { css }
-import server/scenarios { TestClient }
+import server/scenarios
 import ./account { signed_in }
+import ./helpers/writing { add_character }
 import ./main { play }
 
 with scenarios
-
-pub fn add_character(writer: TestClient, name: Str) -> Text {
-  writer.send(Server.cast.add(CharacterDetails { name }))
-}
 
 test "a writer draws a character, renames them and deletes them" with test_tabs {
   play(() => {

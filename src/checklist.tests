@@ -2,17 +2,15 @@ import calls { Seen }
 import test_tabs { css }
 import server/scenarios { TestClient, wait }
 import ./account { joined }
-import ./episodes { add_episode }
+import ./episodes
+import ./helpers/shows { loaded_show }
+import ./helpers/viewing { watch }
+import ./helpers/writing { add_episode }
 import ./main { play }
 import ./orders
-import ./sample { Show, loaded_show }
 import ./sample_show { Part }
 
 with scenarios
-
-pub fn watch(viewer: TestClient, show: Show, parts: [Part]) {
-  viewer.send(Server.checklist.set_all_seen(parts.map(it => show.episode(it)), true))
-}
 
 fn seen_codes(viewer: TestClient) -> List<Text> {
   viewer.send(Server.checklist.mine()).items.filter(it => it.is_seen).map(it => it.episode.code())

@@ -1,15 +1,13 @@
 // A disproved belief's word-for-word copies. The answers are worked out by hand from the sample.
-import test_tabs { BrowserTab, css }
-import server/scenarios { TestClient }
+import test_tabs { css }
+import server/scenarios
 import ./account { joined }
 import ./cards { Excerpt }
-import ./checklist { watch }
-import ./facts { add_fact }
 import ./guide
+import ./helpers/shows { Show, loaded_show }
+import ./helpers/viewing { card_of, watch }
+import ./helpers/writing { add_fact, start_fact, ticks }
 import ./main { play }
-import ./premieres { card_of }
-import ./sample { Show, loaded_show }
-import ./sample_show { Part }
 
 with scenarios
 
@@ -55,17 +53,6 @@ test "a copy stands until the ticked one is seen, and writers are warned of that
     expect tab.texts(css(".threads li:last-child small")) == ["Disproved in S2 E1"]
   })
 }
-
-// Opens the form for a new fact.
-pub fn start_fact(show: Show, part: Part, name: Str, text: Str) -> BrowserTab {
-  tab = show.writer.open_tab("/writers/episodes/{show.episode(part)}")
-  tab.click("New fact")
-  tab.type("About", name)
-  tab.type("What we learn", text)
-  tab
-}
-
-pub fn ticks(tab: BrowserTab) -> List<Text> { tab.texts(css(".beliefs label:has(:checked)")) }
 
 test "a later copy stands, and neither the form nor the lists ask to cross it out" with test_tabs {
   play(() => {

@@ -1,25 +1,10 @@
 import test_tabs { css }
-import server/scenarios { TestClient }
+import server/scenarios
 import ./account { joined, signed_in }
+import ./helpers/writing { add_episode }
 import ./main { play }
 
 with scenarios
-
-pub fn add_episode(
-  writer: TestClient,
-  number: Int,
-  title: Str,
-  season: Int = 1,
-  premiere: Premiere = :already_out,
-) -> Text {
-  writer.send(
-    Server.episodes.add(
-      EpisodeDetails { season, number, title },
-      premiere: premiere,
-      is_confirmed: true,
-    )
-  )
-}
 
 test "only writers add episodes, and no two share a number" {
   play(() => {

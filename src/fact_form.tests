@@ -3,12 +3,12 @@ import test_tabs { BrowserTab, css }
 import server/scenarios { wait }
 import /share/story { Fact, FactDetails }
 import ./account { joined }
-import ./checklist { watch }
-import ./copies { start_fact, ticks }
-import ./facts { add_fact }
-import ./guide { Mystery, rewrite }
+import ./facts
+import ./guide
+import ./helpers/shows { Mystery, loaded_show }
+import ./helpers/viewing { watch }
+import ./helpers/writing { add_fact, rewrite, start_fact, ticks }
 import ./main { play }
-import ./sample { loaded_show }
 
 with scenarios
 

@@ -1,31 +1,16 @@
 import test_tabs { css }
-import server/scenarios { TestClient }
+import server/scenarios
 import /share/story { EpisodeDetails }
 import ./account { signed_in }
-import ./cast { add_character }
+import ./cast
 import ./checklist
-import ./episodes { add_episode }
-import ./guide { Mystery }
+import ./episodes
+import ./guide
+import ./helpers/shows { Mystery }
+import ./helpers/writing { add_character, add_episode, add_fact }
 import ./main { play }
 
 with scenarios
-
-pub fn add_fact(
-  writer: TestClient,
-  episode_id: Str,
-  character_id: Str,
-  text: Str,
-  really_id: Text? = none,
-  disproves: List<Text> = [],
-) -> Text {
-  writer.send(Server.facts.add(FactDetails {
-    episode_id,
-    character_id,
-    text,
-    really_id,
-    disproves,
-  }))
-}
 
 test "a writer is told why a fact makes no sense" {
   play(() => {

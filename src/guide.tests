@@ -1,17 +1,19 @@
 // The answers here are worked out by hand from sample_show.stet.
 import calls { Edit, Seen }
-import test_tabs { BrowserTab, css }
-import server/scenarios { TestClient, anonymous, becomes_true, wait }
-import /share/story { EpisodeDetails, Fact, FactDetails }
-import ./account { joined, signed_in }
-import ./cast { add_character }
-import ./checklist { watch }
-import ./episodes { add_episode }
-import ./facts { add_fact }
+import test_tabs { css }
+import server/scenarios { anonymous, becomes_true }
+import /share/story { EpisodeDetails, FactDetails }
+import ./account { joined }
+import ./cast
+import ./checklist
+import ./episodes
+import ./facts
+import ./helpers/shows { Mystery, loaded_show }
+import ./helpers/viewing { names_found, watch }
+import ./helpers/writing { add_fact, rewrite }
 import ./main { play }
-import ./sample { loaded_show }
-import ./preview
 import ./orders
+import ./preview
 
 with scenarios
 
@@ -213,68 +215,6 @@ test "a mask behind a mask crosses nothing out" {
   })
 }
 
-pub fn rewrite(writer: TestClient, fact: Fact, details: FactDetails) {
-  _ = writer.send(Server.facts.update(fact.id, Edit.of(fact.details(), details)))
-}
-
-pub data Mystery { writer: TestClient, episode_ids: List<Text>, shadow: Text, ada: Text, ben: Text }
-
-// Shadow is unmasked as Ada in episode 1 and as Ben in episode 2, and episode 3 is still empty.
-pub fn Mystery.new() -> Mystery {
-  show = Mystery.unwritten(3)
-  _ = show.unmask(1, show.shadow, show.ada, "It's Ada.")
-  _ = show.unmask(2, show.shadow, show.ben, "It's Ben.")
-  show
-}
-
-// Shadow is unmasked as Ada in episodes 1 and 2, and episode 3 ticks just one of those.
-pub fn Mystery.repeated(ticked_episode: Int) -> Mystery {
-  show = Mystery.unwritten(3)
-  ids = [
-    show.unmask(1, show.shadow, show.ada, "It's Ada."),
-    show.unmask(2, show.shadow, show.ada, "Still Ada."),
-  ]
-  _ = show.disprove(3, ids[ticked_episode - 1], "Isn't Ada.")
-  show
-}
-
-pub fn Mystery.unwritten(episode_count: Size) -> Mystery {
-  writer = signed_in("admin")
-  episode_ids = List.filled_by(episode_count, i => add_episode(writer, i + 1, "Part {i + 1}"))
-  (shadow, ada, ben) =
-    (add_character(writer, "Shadow"), add_character(writer, "Ada"), add_character(writer, "Ben"))
-  Mystery { writer, episode_ids, shadow, ada, ben }
-}
-
-pub fn Mystery.unmask(self, number: Int, mask_id: Str, face_id: Text, text: Str) -> Text {
-  add_fact(@writer, @episode_ids[number - 1], mask_id, text, really_id: face_id)
-}
-
-// Adds a plain fact about Shadow.
-pub fn Mystery.disprove(self, number: Int, belief_id: Text, text: Str) -> Text {
-  add_fact(@writer, @episode_ids[number - 1], @shadow, text, disproves: [belief_id])
-}
-
-pub fn Mystery.fact_in(self, number: Int) -> Fact {
-  @writer.send(Server.facts.in_episode(@episode_ids[number - 1]))[0].fact
-}
-
-// Writes an entry as "Lead+Alias: E3, ~E1 by E2", in which each fact goes by its episode.
-pub fn Mystery.guide_after(self, seen: [Int]) -> List<Text> {
-  for i, id in @episode_ids { @writer.send(Server.checklist.set_seen(id, seen.has(i + 1))) }
-
-  @writer.send(Server.guide.search("")).map(card => {
-    Entry { lead, aliases, known } = @writer.send(Server.guide.entry(card.lead.id))
-    names = ([lead] + aliases).map(it => "{it.name}")
-    standing = known.facts.map(it => "E{it.episode.number}")
-    crossed_out = known.crossed_out.map(it => {
-      "~E{it.belief.episode.number} by {it.disproved_in.map(one => "E{one.number}").join(" ")}"
-    })
-
-    "{names.join("+")}: {(standing + crossed_out).join(", ")}"
-  })
-}
-
 test "a face that comes back is stated afresh, and only a seen one in between crosses out" {
   play(() => {
     show = Mystery()
@@ -378,12 +318,6 @@ test "a new face crosses out a repeat that was entered the other way round" {
 }
 
 // ## Searching
-
-fn names_found(tab: BrowserTab, typed: Str) -> List<Text> {
-  tab.type("Search your guide", typed)
-  wait(1s)
-  tab.texts(css(".cards h2"))
-}
 
 test "a search finds only what the viewer knows, with names first" with test_tabs {
   play(() => {

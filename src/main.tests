@@ -7,15 +7,16 @@ import server/scenarios { kill, start, wait }
 import /share/schedule { Premiere }
 import /share/story { FactDetails, OrderDetails }
 import ./account { joined, signed_in }
-import ./cast { add_character }
-import ./checklist { watch }
-import ./episodes { add_episode }
-import ./facts { add_fact }
+import ./cast
+import ./checklist
+import ./facts
 import ./guide
+import ./helpers/shows { loaded_show }
+import ./helpers/viewing { watch }
+import ./helpers/writing { add_character, add_episode, add_fact }
 import ./orders
 import ./people { invited }
 import ./premieres
-import ./sample { loaded_show }
 import ./sample_show { Beat, Part, airings, beats }
 
 // Starts the server and runs a scene.

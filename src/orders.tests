@@ -1,7 +1,8 @@
 import test_tabs { css }
 import server/scenarios
 import ./account { signed_in }
-import ./episodes { add_episode }
+import ./episodes
+import ./helpers/writing { add_episode }
 import ./main { play }
 import ./sample
 

@@ -1,76 +1,19 @@
 // Drafts, and how they come out. Most scenes start from the sample, with a finale that's a draft.
-import test_tabs { BrowserTab, css, open_blank_tab }
+import test_tabs { css }
 import time
-import server/scenarios { TestClient, becomes_true, day, kill, move_clock, start, wait }
+import server/scenarios { becomes_true, day, kill, move_clock, start, wait }
 import /share/story { EpisodeDetails, FactDetails }
-import ./account { joined, signed_in }
-import ./cast { add_character }
-import ./checklist { watch }
-import ./episodes { add_episode }
-import ./facts { add_fact }
+import ./account { signed_in }
+import ./checklist
+import ./episodes
+import ./facts
 import ./guide
+import ./helpers/shows { NextSeason, loaded_show }
+import ./helpers/viewing { card_of, expect_hidden, listed_codes, open_tab_in }
+import ./helpers/writing { add_episode, decline, set_premiere }
 import ./main { play }
-import ./sample { Show, loaded_show }
-import ./sample_show { Part }
 
 with scenarios
-
-// Ann has checked off all ten of the sample's episodes, and Bo none. `finale` is the id of S3 E1.
-pub data NextSeason {
-  show: Show,
-  writer: TestClient,
-  ann: TestClient,
-  bo: TestClient,
-  finale: Text,
-}
-
-pub fn NextSeason.new() -> NextSeason {
-  (show, ann, bo) = (loaded_show(), joined("ann"), joined("bo"))
-  writer = copy show.writer
-  watch(ann, show, Part.all)
-  finale = add_episode(writer, 1, "Rust Never Sleeps", season: 3, premiere: :unset)
-  (terror, granny) = (add_character(writer, "Tin Terror"), show.character(:granny))
-  _ = add_fact(writer, finale, terror, "The visor lifts.", really_id: show.character(:bolt))
-  pirate = writer.send(Server.facts.beliefs(granny)).filter(it => it.text.contains("pirate queen"))
-  _ = add_fact(writer, finale, granny, "Gets seasick.", disproves: pirate.map(it => it.id))
-  NextSeason { show, writer, ann, bo, finale }
-}
-
-pub fn listed_codes(viewer: TestClient) -> List<Text> {
-  viewer.send(Server.checklist.mine()).items.map(it => it.episode.code())
-}
-
-pub fn set_premiere(writer: TestClient, id: Text, premiere: Premiere) {
-  was = writer.send(Server.premieres.of(id)).premiere
-  _ = writer.send(Server.premieres.set(id, Edit.of(was, premiere), is_confirmed: true))
-}
-
-pub fn open_tab_in(zone: Str, client: TestClient, address: Str) -> BrowserTab {
-  client.open_tab(address, browser: "{zone}").close()
-  tab = open_blank_tab(browser: "{zone}")
-  tab.set_time_zone(zone)
-  tab.visit(address)
-  tab
-}
-
-fn replies_about(viewer: TestClient, id: Text) -> List<(Int, Text)> {
-  replies = [
-    viewer.post_call(Server.checklist.set_seen(id, true)),
-    viewer.post_call(Server.checklist.set_all_seen([id], true)),
-    viewer.post_call(Server.checklist.catch_up([id])),
-    viewer.post_call(Server.guide.recap(id)),
-    viewer.post_call(Server.checklist.set_seen(id, false)),
-  ]
-  replies.map(it => (Int(it.status()), Text(it.body)))
-}
-
-pub fn expect_hidden(viewer: TestClient, id: Text) {
-  list = viewer.send(Server.checklist.mine())
-  expect list.items.size + list.awaited.size == 10
-  replies = replies_about(viewer, id)
-  expect replies == replies_about(viewer, "made-up")
-  expect replies.map(it => it.0) == [404, 404, 404, 403, 200]
-}
 
 test "outside the writers' room, a draft looks like an episode that doesn't exist" with test_tabs {
   play(() => {
@@ -119,12 +62,6 @@ test "an open checklist gains an episode at its premiere, even after a stop" wit
     expect card_of(ann, "Bolt") == (["Tin Terror"], 3, 1)
     expect card_of(ann, "Granny Puddle") == ([], 2, 2)
   })
-}
-
-// Someone's aliases, and how many of their facts stand and are crossed out.
-pub fn card_of(viewer: TestClient, name: Str) -> (List<Text>, Int, Int) {
-  card = viewer.send(Server.guide.search("")).first_where(it => it.lead.name == name) else never
-  (card.aliases.map(it => Text(it.name)), card.fact_count, card.crossed_out_count)
 }
 
 test "whoever has checked off a withdrawn episode keeps it, until they uncheck it" {
@@ -218,9 +155,6 @@ test "the page asks before it releases or withdraws an episode" with test_tabs {
     expect listed_codes(bo).size == 10
   })
 }
-
-// Says no to a question that's asked over a form, which has a Cancel of its own.
-pub fn decline(tab: BrowserTab) { tab.click(css("[role=alertdialog] button", text: "Cancel")) }
 
 test "a premiere that passes while a save is on its way isn't postponed unasked" with test_tabs {
   play(() => {

@@ -1,8 +1,8 @@
 import test_tabs { css }
 import server/scenarios { wait }
 import ./account { joined }
+import ./helpers/shows { loaded_show }
 import ./main { play }
-import ./sample { loaded_show }
 
 with scenarios
 

@@ -4,13 +4,15 @@ import test_tabs { BrowserTab, css }
 import server/scenarios { TestClient, becomes_true, wait }
 import ./account { joined }
 import ./cards
-import ./checklist { watch }
+import ./checklist
 import ./entries { build }
-import ./facts { add_fact }
+import ./facts
 import ./guide
+import ./helpers/shows { Show, loaded_show }
+import ./helpers/viewing { watch }
+import ./helpers/writing { add_fact }
 import ./main { play }
 import ./preview
-import ./sample { Show, loaded_show }
 import ./sample_show { Part, Who }
 import ./threads { Plot, story_of }
 

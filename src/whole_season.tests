@@ -6,14 +6,14 @@ import server/scenarios { TestClient, move_clock }
 import /share/schedule { AirDate, Airing, Premiere, Stage }
 import /share/story { Episode, EpisodeDetails, FactDetails }
 import ./account { joined, signed_in }
-import ./cast { add_character }
 import ./checklist { Item }
-import ./episodes { add_episode }
-import ./facts { add_fact }
+import ./episodes
+import ./facts
 import ./guide
+import ./helpers/writing { add_character, add_episode, add_fact, set_premiere }
 import ./main { play }
 import ./orders
-import ./premieres { set_premiere }
+import ./premieres
 
 type Slot = Int where 0 <= it <= 3
 type Hour = Int where 0 <= it <= 3

@@ -6,12 +6,13 @@ import /share/look { plain_look }
 import /share/schedule { Premiere }
 import /share/story { Character, Episode, Fact }
 import ./account { joined, signed_in }
-import ./cast { add_character }
+import ./cast
 import ./checklist
 import ./entries { CrossedOut, Knowledge, Line, are_copies }
-import ./episodes { add_episode }
+import ./episodes
 import ./facts
 import ./guide
+import ./helpers/writing { add_character, add_episode }
 import ./main { play }
 import ./premieres
 import ./repeats { said_once }

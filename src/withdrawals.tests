@@ -1,16 +1,13 @@
 // Drafts that have been out, which viewers may have kept.
-import calls { Edit }
 import test_tabs { css }
 import server/scenarios { day, kill, move_clock, start }
-import /share/story { Fact, FactDetails }
+import /share/story { FactDetails }
 import ./account { joined, signed_in }
-import ./checklist { watch }
-import ./episodes { add_episode }
-import ./facts { add_fact }
-import ./guide { rewrite }
+import ./facts
+import ./helpers/shows { Show, loaded_show }
+import ./helpers/viewing { card_of, watch }
+import ./helpers/writing { add_episode, add_fact, decline, rewrite, set_premiere }
 import ./main { play }
-import ./premieres { card_of, decline, set_premiere }
-import ./sample { Show, loaded_show }
 
 with scenarios
 
