@@ -1,9 +1,17 @@
+// Searching a guide.
+import test_tabs { css }
 import unicode
+import server/scenarios
+import ./account { joined }
 import ./entries { Line, build, fact }
+import ./helpers/shows { loaded_show }
+import ./helpers/viewing { names_found, watch }
+import ./main { play }
 import ./threads { Plot, story_of }
+import ./checklist
 
 // Searches a guide in which each of these has an entry.
-fn names_found(cast: [Text], typed: Str) -> List<Text> {
+fn leads_found(cast: [Text], typed: Str) -> List<Text> {
   search(build(cast.map(name => fact(name, "Hums"))), typed).map(it => Text(it.lead.name))
 }
 
@@ -13,7 +21,7 @@ test "no punctuation mark of any language hides a name, wherever it's typed" {
       mark = Char(u32(code))
       searches: List<Text> = ["{mark}Pip", "Pip{mark}", "Thistle{mark}Pip", "Pip\u{a0}{mark}"]
       for typed in searches {
-        expect (typed, names_found(["Pip Thistle", "Rusty"], typed)) == (typed, ["Pip Thistle"])
+        expect (typed, leads_found(["Pip Thistle", "Rusty"], typed)) == (typed, ["Pip Thistle"])
       }
     }
   }
@@ -24,24 +32,24 @@ test "no space of any language hides a name" {
   for space in spaces + ['\u{200b}'] {
     searches: List<Text> = ["{space}Pip", "Pip{space}?", "Thistle{space}Pip"]
     for typed in searches {
-      expect (typed, names_found(["Pip Thistle", "???"], typed)) == (typed, ["Pip Thistle"])
+      expect (typed, leads_found(["Pip Thistle", "???"], typed)) == (typed, ["Pip Thistle"])
     }
 
-    expect names_found(["Pip Thistle", "???"], "???{space}") == ["???"]
+    expect leads_found(["Pip Thistle", "???"], "???{space}") == ["???"]
   }
 }
 
 test "a search with no letter or digit is matched with its marks" {
   cast: List<Text> = ["???", "❤️!", "R2", "Ёж"]
-  expect names_found(cast, "???") == ["???"] and names_found(cast, "? ’?") == ["???"]
-  expect names_found(cast, "❤️!") == ["❤️!"] and names_found(cast, "❤️?").is_empty()
-  expect names_found(cast, "’ '").size == 4
-  expect names_found(cast, "2?") == ["R2"] and names_found(cast, "«ёж»") == ["Ёж"]
+  expect leads_found(cast, "???") == ["???"] and leads_found(cast, "? ’?") == ["???"]
+  expect leads_found(cast, "❤️!") == ["❤️!"] and leads_found(cast, "❤️?").is_empty()
+  expect leads_found(cast, "’ '").size == 4
+  expect leads_found(cast, "2?") == ["R2"] and leads_found(cast, "«ёж»") == ["Ёж"]
 }
 
 test "symbols and vowel signs are still part of a word" {
-  expect names_found(["C++", "Cy"], "c++?") == ["C++"]
-  expect names_found(["राम", "मर"], "राम।") == ["राम"]
+  expect leads_found(["C++", "Cy"], "c++?") == ["C++"]
+  expect leads_found(["राम", "मर"], "राम।") == ["राम"]
 }
 
 test "a card quotes and counts a disproved belief only as crossed out" {
@@ -101,4 +109,77 @@ test "a search of a huge show with twists and masks ends within a test's time li
     fact("P{n}", "twist {n}", disproves: if n % 2 == 0 { ["belief {n}"] } else { [] }),
   ])
   expect search(build(facts), "twist").size == 20_000 - 400
+}
+
+// ## Through the page
+
+test "a search finds only what the viewer knows, with names first" with scenarios, test_tabs {
+  play(() => {
+    (show, ann) = (loaded_show(), joined("ann"))
+    watch(ann, show, [:blink, :clock])
+    tab = ann.open_tab("/")
+    expect names_found(tab, "JUNÍPER") == ["Juniper", "Captain Comet"]
+    expect tab.texts(css("mark")) == ["Juniper", "Juniper"]
+    expect names_found(tab, "pip comet").is_empty() and names_found(tab, "helmet").is_empty()
+    expect tab.is_visible("Nothing in the episodes you've seen matches “helmet”.")
+
+    watch(ann, show, [:ladder])
+    expect names_found(tab, "pip comet") == ["Pip Thistle"]
+    expect names_found(tab, "comet") == ["Pip Thistle", "Juniper"]
+  })
+}
+
+test "a search never offers a disproved belief as fact" with scenarios, test_tabs {
+  play(() => {
+    (show, ann) = (loaded_show(), joined("ann"))
+    watch(ann, show, [:ball, :blink])
+    tab = ann.open_tab("/")
+    expect names_found(tab, "stole") == ["Rusty"]
+    expect tab.texts(css(".excerpt")) == ["Not true: Stole the lighthouse's lantern."]
+  })
+}
+
+test "a search finds a disproved unmasking by its two names, after the entry's own"
+    with scenarios, test_tabs {
+  play(() => {
+    (show, ann) = (loaded_show(), joined("ann"))
+    watch(ann, show, [:ladder])
+    tab = ann.open_tab("/")
+    expect names_found(tab, "juniper").is_empty()
+
+    watch(ann, show, [:kites])
+    expect names_found(tab, "comet juniper") == ["Juniper", "Pip Thistle"]
+    expect tab.count(css(".excerpt", text: "Not true: Hides the famous cape in a kite bag.")) == 2
+    expect names_found(tab, "comet") == ["Pip Thistle", "Juniper"]
+    expect names_found(tab, "pip") == ["Pip Thistle"]
+    expect tab.texts(css(".aliases")) == ["Also known as Captain Comet"]
+  })
+}
+
+test "punctuation in a search ends a word" with scenarios, test_tabs {
+  play(() => {
+    (show, ann) = (loaded_show(), joined("ann"))
+    ann.send(Server.checklist.set_all_seen(show.episode_ids, true))
+    tab = ann.open_tab("/")
+    for typed in ["Rusty?", "¿Rusty?", "Rusty？"] {
+      expect names_found(tab, typed) == ["Rusty"]
+      expect tab.texts(css("h2 mark")) == ["Rusty"]
+    }
+
+    expect names_found(tab, "Pip, Comet") == ["Pip Thistle"]
+    expect names_found(tab, "“Captain Comet”") == ["Pip Thistle", "Juniper"]
+    expect names_found(tab, `"Captain Comet"`) == ["Pip Thistle", "Juniper"]
+    expect names_found(tab, "?").is_empty()
+  })
+}
+
+test "a thin space ends a word, and a search of nothing else finds everyone"
+    with scenarios, test_tabs {
+  play(() => {
+    (show, ann) = (loaded_show(), joined("ann"))
+    watch(ann, show, [:kites])
+    tab = ann.open_tab("/")
+    expect names_found(tab, "Rusty\u{2009}?") == ["Rusty"]
+    expect names_found(tab, "\u{2009}") == ["Juniper", "Rusty"]
+  })
 }

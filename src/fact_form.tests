@@ -1,14 +1,15 @@
-// What the fact form ticks and promises.
+// The form in which a writer adds or edits a fact.
 import test_tabs { BrowserTab, css }
 import server/scenarios { wait }
 import /share/story { Fact, FactDetails }
-import ./account { joined }
+import ./account { joined, signed_in }
 import ./facts
 import ./guide
-import ./helpers/shows { Mystery, loaded_show }
-import ./helpers/viewing { watch }
-import ./helpers/writing { add_fact, rewrite, start_fact, ticks }
+import ./helpers/shows { Mystery, alone, loaded_show, show_with_a_copy }
+import ./helpers/viewing { card_of, watch }
+import ./helpers/writing { add_character, add_episode, add_fact, rewrite, start_fact, ticks }
 import ./main { play }
+import ./checklist
 
 with scenarios
 
@@ -17,6 +18,196 @@ const borrowed = "S1 E4 Borrowed the lantern to read by."
 const as_juniper = "S1 E4 Captain Comet is really Juniper: “Hides the famous cape in a kite bag.”"
 
 const as_pip = "S2 E2 Captain Comet is really Pip Thistle: “The helmet comes off at the very top of the lighthouse.”"
+
+// ## Adding and editing
+
+test "a writer adds a fact from a character's page, and moves it to another episode"
+    with test_tabs {
+  play(() => {
+    writer = signed_in("admin")
+    _ = (add_episode(writer, 1, "First"), add_episode(writer, 2, "Second"))
+    tab = writer.open_tab("/writers/cast/{add_character(writer, "Pip")}")
+    tab.click("New fact")
+    tab.type("Revealed in", "S1 E1 · First")
+    tab.type("What we learn", "Is six.")
+    tab.click("Add fact")
+    tab.click("Edit: Is six.")
+    tab.type("Revealed in", "S1 E2 · Second")
+    tab.click("Save")
+    expect tab.texts(css(".threads .source")) == ["S1 E2 · Second"]
+  })
+}
+
+test "a stray click beside the form doesn't throw away the fact that's being typed" with test_tabs {
+  play(() => {
+    writer = signed_in("admin")
+    tab = writer.open_tab("/writers/episodes/{add_episode(writer, 1, "First")}")
+    tab.click("New fact")
+    tab.type("What we learn", "Is six, and nearly seven.")
+    tab.point_at(css("dialog"), -30.0, 30.0)
+    tab.pointer_down()
+    tab.pointer_up()
+    expect tab.count(css("dialog textarea")) == 1
+    tab.click("Keep editing")
+    expect tab.value("What we learn") == "Is six, and nearly seven."
+  })
+}
+
+test "the form's buttons stay in view, however much it will cross out" with test_tabs {
+  play(() => {
+    show = Mystery.unwritten(9)
+    for number in 1..=8 { _ = show.unmask(number, show.shadow, show.ada, "It's Ada.") }
+    tab = show.writer.open_tab("/writers/episodes/{show.episode_ids[8]}")
+    _ = show.unmask(9, show.shadow, show.ben, "It's Ben.")
+    tab.resize(each(1280, 390), 800)
+    tab.reload()
+    tab.click("Edit: It's Ben.")
+    expect tab.count(css(".replaced li")) == 8
+    (frame, save) = (tab.bounding_box(css("dialog")), tab.bounding_box("Save"))
+    expect save.y + save.height <= min(frame.y + frame.height, 800.0)
+  })
+}
+
+// ## What a tick calls for
+
+test "a writer enters a twist, and the whole chain behind it is ticked" with test_tabs {
+  play(() => {
+    writer = signed_in("admin")
+    ids = [1, 2, 3, 4].map(number => add_episode(writer, number, "Part {number}"))
+    (pip, comet) = (add_character(writer, "Pip"), add_character(writer, "Comet"))
+    _ = add_fact(writer, ids[1], pip, "Is seven.", disproves: [
+      add_fact(writer, ids[0], pip, "Is six."),
+    ])
+    _ = (add_fact(writer, ids[3], pip, "Moves away."), add_fact(writer, ids[0], comet, "Flies."))
+
+    tab = writer.open_tab("/writers/episodes/{ids[2]}")
+    tab.click("New fact")
+    tab.type("What we learn", "Is eight.")
+    tab.click("Add fact")
+    expect tab.is_visible("Choose who this is about.")
+    tab.type("About", "Pip")
+    expect tab.texts(css(".beliefs label")) == ["S1 E1 Is six.", "S1 E2 Is seven."]
+    tab.click("S1 E2 Is seven.")
+    tab.click("Add fact")
+    expect tab.texts(css(".threads small"))
+      == ["Disproves “Is six.” (S1 E1)", "Disproves “Is seven.” (S1 E2)"]
+
+    tab.click("Edit: Is eight.")
+    expect tab.texts(css(".beliefs label")) == ["S1 E1 Is six.", "S1 E2 Is seven."]
+    tab.type("About", "Comet")
+    tab.click("Let that belief stand")
+    tab.type("Unmasked as", "Pip")
+    tab.click("Save")
+    expect tab.texts(css(".threads h3")) == ["Comet is really Pip"]
+    expect tab.count(css(".threads small")) == 0
+  })
+}
+
+test "ticking an unmasking ticks the one it replaced, unless that face is coming back"
+    with test_tabs {
+  play(() => {
+    show = Mystery()
+    is_ada_again = each(false, true)
+    tab = show.writer.open_tab("/writers/cast/{show.shadow}")
+    tab.click("New fact")
+    tab.type("Revealed in", "S1 E3 · Part 3")
+    if is_ada_again { tab.type("Unmasked as", "Ada") }
+    tab.click("S1 E2 Shadow is really Ben: “It's Ben.”")
+    expect tab.is_checked("S1 E1 Shadow is really Ada: “It's Ada.”") == not is_ada_again
+  })
+}
+
+test "ticking a belief ticks its repeats and all behind it, so no late episode brings one back"
+    with test_tabs {
+  play(() => {
+    writer = signed_in("admin")
+    ids = [1, 2, 3, 4, 5].map(number => add_episode(writer, number, "Part {number}"))
+    (shadow, ada) = (add_character(writer, "Shadow"), add_character(writer, "Ada"))
+    ghost = add_fact(writer, ids[0], shadow, "Is a ghost.")
+    robot = add_fact(writer, ids[1], shadow, "Is a robot.", disproves: [ghost])
+    _ = add_fact(writer, ids[2], shadow, "It's Ada.", really_id: ada, disproves: [robot])
+    _ = add_fact(writer, ids[3], shadow, "Still Ada.", really_id: ada)
+
+    tab = writer.open_tab("/writers/episodes/{ids[4]}")
+    tab.click("New fact")
+    tab.type("About", "Shadow")
+    tab.type("What we learn", "Is three raccoons.")
+    tab.click(
+      each("S1 E3 Shadow is really Ada: “It's Ada.”", "S1 E4 Shadow is really Ada: “Still Ada.”")
+    )
+    tab.click("Add fact")
+    for id in ids.reversed() {
+      writer.send(Server.checklist.set_all_seen(ids, false))
+      writer.send(Server.checklist.set_all_seen([ids[4], id], true))
+      expect writer.send(Server.guide.entry(shadow)).known.facts.map(it => it.text)
+        == ["Is three raccoons."]
+    }
+  })
+}
+
+test "the form doesn't tick an unmasking that was stated afresh later, but a writer may"
+    with test_tabs {
+  play(() => {
+    show = Mystery.unwritten(4)
+    _ = show.disprove(2, show.unmask(1, show.shadow, show.ada, "It's Ada."), "Isn't Ada.")
+    _ = show.unmask(3, show.shadow, show.ada, "Ada after all.")
+    tab = show.writer.open_tab("/writers/episodes/{show.episode_ids[3]}")
+    tab.click("New fact")
+    tab.type("About", "Shadow")
+    tab.type("What we learn", "Had a double.")
+    tab.click("S1 E2 Isn't Ada.")
+    expect not tab.is_checked("S1 E1 Shadow is really Ada: “It's Ada.”")
+    expect tab.count(css(".replaced")) == 0
+    tab.click("Add fact")
+    expect tab.texts(css(".threads small")) == ["Disproves “Isn't Ada.” (S1 E2)"]
+    expect show.guide_after([1, 2, 3, 4]) == ["Ada+Shadow: E3, E4, ~E1 by E2, ~E2 by E4"]
+
+    tab.click("Edit: Had a double.")
+    tab.click("S1 E1 Shadow is really Ada: “It's Ada.”")
+    expect not tab.is_checked("S1 E3 Shadow is really Ada: “Ada after all.”")
+    expect tab.texts(css(".replaced li"))
+      == ["S1 E1 Shadow is really Ada: “It's Ada.”", "S1 E3 Shadow is really Ada: “Ada after all.”"]
+    tab.click("Save")
+    expect show.guide_after([1, 2, 3, 4])
+      == ["Ada: ~E1 by E2 E4, ~E3 by E4", "Shadow: E4, ~E1 by E2 E4, ~E2 by E4, ~E3 by E4"]
+  })
+}
+
+test "the form ticks copies together, and says that an unticked one will still fall"
+    with test_tabs {
+  play(() => {
+    both: List<Text> = ["S1 E2 {alone}", "S1 E4 {alone}"]
+    clicked = each(0, 1)
+    tab = start_fact(show_with_a_copy(), :fog, "Bolt", "Gets a letter.")
+    tab.click(both[clicked])
+    expect ticks(tab) == both
+    tab.click(both[1 - clicked])
+    expect ticks(tab) == [both[clicked]] and tab.texts(css(".replaced li")) == both
+  })
+}
+
+test "a later copy stands, and neither the form nor the lists ask to cross it out" with test_tabs {
+  play(() => {
+    (show, ann) = (show_with_a_copy(), joined("ann"))
+    _ = add_fact(show.writer, show.episode(:ball), show.character(:bolt), alone.upper_ascii())
+    watch(ann, show, [:parcel, :bay, :kites, :ball])
+    expect card_of(ann, "Bolt") == ([], 3, 1)
+
+    sisters = "Has forty-one sisters, who live in a shipwreck."
+    tab = start_fact(show, :dark, "Bolt", "The sisters were cardboard.")
+    tab.click("S2 E1 {sisters}")
+    expect ticks(tab) == ["S2 E1 {sisters}"] and tab.count(css(".replaced")) == 0
+    tab.click("Add fact")
+    expect tab.texts(css(".threads li:last-child small")) == ["Disproves “{sisters}” (S2 E1)"]
+
+    watch(ann, show, [:dark])
+    expect card_of(ann, "Bolt") == ([], 3, 2)
+    expect ann.send(Server.guide.entry(show.character(:bolt))).known.facts[1].text
+      == alone.upper_ascii()
+  })
+}
+
+// ## Whose tick is whose
 
 test "a tick that the form added goes with the one that caused it, and my own stays"
     with test_tabs {
@@ -104,6 +295,72 @@ test "an added tick is gone by the save, even if Enter sends the form from the c
     for key in ["j", "u", "n", "i", "p", "e", "r", "enter"] { tab.press_in("Unmasked as", key) }
     expect show.writer.send(Server.facts.in_episode(show.episode(:dark)))[2].fact.disproves.size
       == 1
+  })
+}
+
+test "unticking the copy that was clicked clears both" with test_tabs {
+  play(() => {
+    tab = start_fact(show_with_a_copy(), :fog, "Bolt", "Gets a letter.")
+    clicked = each("S1 E2 {alone}", "S1 E4 {alone}")
+    tab.click(clicked)
+    tab.click(clicked)
+    expect ticks(tab).is_empty() and tab.count(css(".replaced")) == 0
+  })
+}
+
+// ## What it offers and promises
+
+test "the form says which unmaskings this one will cross out, and saves no tick" with test_tabs {
+  play(() => {
+    show = Mystery()
+    (ada, ben) =
+      ("S1 E1 Shadow is really Ada: “It's Ada.”", "S1 E2 Shadow is really Ben: “It's Ben.”")
+    _ = add_character(show.writer, "Cy")
+    tab = show.writer.open_tab("/writers/cast/{show.shadow}")
+    tab.click("New fact")
+    tab.type("Revealed in", "S1 E3 · Part 3")
+    tab.type("What we learn", "The hood falls.")
+    expect tab.count(css(".replaced")) == 0
+    tab.type("Unmasked as", "Ben")
+    expect tab.texts(css(".replaced li")) == [ada]
+    tab.type("Unmasked as", "Cy")
+    expect tab.texts(css(".replaced li")) == [ada, ben]
+    tab.type("Revealed in", "S1 E1 · Part 1")
+    expect tab.texts(css(".replaced li")) == [ada]
+    tab.click("Add fact")
+    expect show.writer.send(Server.facts.beliefs(show.shadow)).map(it => it.disproves.size)
+      == [0, 0, 0]
+
+    tab.click("Edit: It's Ada.")
+    expect tab.count(css(".replaced")) == 0
+    tab.type("Revealed in", "S1 E2 · Part 2")
+    expect tab.texts(css(".replaced li")) == ["S1 E1 Shadow is really Cy: “The hood falls.”", ben]
+  })
+}
+
+test "the form says that a new face crosses out a repeat that's the other way round"
+    with test_tabs {
+  play(() => {
+    show = Mystery.unwritten(3)
+    _ = show.unmask(1, show.ada, show.shadow, "Wears the hood.")
+    _ = show.unmask(2, show.shadow, show.ada, "It's Ada.")
+    both: List<Text> = [
+      "S1 E1 Ada is really Shadow: “Wears the hood.”",
+      "S1 E2 Shadow is really Ada: “It's Ada.”",
+    ]
+    tab = show.writer.open_tab("/writers/cast/{show.shadow}")
+    tab.click("New fact")
+    tab.type("Revealed in", "S1 E3 · Part 3")
+    tab.type("Unmasked as", "Ben")
+    expect tab.texts(css(".beliefs label")) == both and tab.texts(css(".replaced li")) == both
+    tab.click(both[1])
+    expect tab.is_checked(both[0]) and tab.texts(css(".replaced li")) == both
+
+    // The first has nothing to fall with until the second has been told.
+    tab.click(both[0])
+    tab.click(both[1])
+    tab.type("Revealed in", "S1 E1 · Part 1")
+    expect tab.count(css(".replaced")) == 0
   })
 }
 

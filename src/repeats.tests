@@ -8,7 +8,7 @@ import ./checklist
 import ./entries { build }
 import ./facts
 import ./guide
-import ./helpers/shows { Show, loaded_show }
+import ./helpers/shows { Show, alone, loaded_show }
 import ./helpers/viewing { watch }
 import ./helpers/writing { add_fact }
 import ./main { play }
@@ -121,7 +121,7 @@ test "a crossed-out line folds its episodes too, but never its disproofs" with t
     (show, ann) = watched_show()
     bolt = show.character(:bolt)
     for part in [Part.soup, :kites, :fog] {
-      copy_id = add_fact(show.writer, show.episode(part), bolt, "Has no family at all.")
+      copy_id = add_fact(show.writer, show.episode(part), bolt, alone)
       _ = add_fact(show.writer, show.episode(part), bolt, "Gets a letter.", disproves: [copy_id])
     }
 
@@ -192,7 +192,7 @@ test "a repeated unmasking is one line, and its words without it are another" wi
 test "crossed-out copies share a line, but not with one that's stated afresh" with test_tabs {
   play(() => {
     (show, ann) = watched_show()
-    (bolt, alone) = (show.character(:bolt), "Has no family at all.")
+    bolt = show.character(:bolt)
     copy_id = add_fact(show.writer, show.episode(:ball), bolt, alone)
     tab = open_entry(ann, show, :bolt)
     expect tab.texts(css(".facts p"))[2] == alone and sources(tab, 3) == ["S2 E3"]
@@ -211,7 +211,7 @@ test "a line's disproofs are in the story's order, whichever copy fell first" wi
   play(() => {
     (show, ann) = watched_show()
     bolt = show.character(:bolt)
-    copy_id = add_fact(show.writer, show.episode(:kites), bolt, "Has no family at all.")
+    copy_id = add_fact(show.writer, show.episode(:kites), bolt, alone)
     _ = add_fact(show.writer, show.episode(:fog), bolt, "Gets a letter.", disproves: [copy_id])
     expect sources(open_entry(ann, show, :bolt), 1, list: "crossed-out")
       == ["It seemed so in S1 E2", "S1 E4", "Disproved in S1 E5", "Disproved in S2 E1"]

@@ -30,6 +30,15 @@ pub fn Show.episode(self, part: Part) -> Text { @episode_ids[Int(part)] }
 
 pub fn Show.character(self, who: Who) -> Text { @character_ids.get(who.full_name) else never }
 
+pub const alone = "Has no family at all."
+
+// S1 E2 says this too, and S2 E1 has only that copy ticked.
+pub fn show_with_a_copy() -> Show {
+  show = loaded_show()
+  _ = add_fact(show.writer, show.episode(:kites), show.character(:bolt), alone)
+  show
+}
+
 // ## The sample, with a finale that's a draft
 
 // Ann has checked off all ten of the sample's episodes, and Bo none. `finale` is the id of S3 E1.
