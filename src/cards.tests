@@ -3,12 +3,12 @@ import test_tabs { css }
 import unicode
 import server/scenarios
 import ./account { joined }
-import ./entries { Line, build, fact }
+import ./checklist
+import ./entries { Line, build }
+import ./helpers/plots { Plot, fact, story_of }
 import ./helpers/shows { loaded_show }
 import ./helpers/viewing { names_found, watch }
 import ./main { play }
-import ./threads { Plot, story_of }
-import ./checklist
 
 // Searches a guide in which each of these has an entry.
 fn leads_found(cast: [Text], typed: Str) -> List<Text> {

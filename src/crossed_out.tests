@@ -6,15 +6,15 @@ import server/scenarios
 import /share/story { EpisodeDetails, FactDetails }
 import ./account { joined }
 import ./cards { Excerpt }
+import ./checklist
+import ./episodes
+import ./facts
+import ./guide
 import ./helpers/shows { Mystery, alone, loaded_show, show_with_a_copy }
 import ./helpers/viewing { card_of, names_found, watch }
 import ./helpers/writing { add_fact, rewrite }
 import ./main { play }
-import ./guide
-import ./checklist
-import ./facts
 import ./preview
-import ./episodes
 
 with scenarios
 

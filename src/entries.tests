@@ -1,20 +1,6 @@
-import /share/look { plain_look }
+import ./helpers/plots { fact }
+import ./helpers/rules { are_repeats, ticks_or_replaces }
 import ./threads { threads_of }
-
-fn person(name: Str) -> Character { Character { id: name, name, look: plain_look } }
-
-// A fact's text is its id too.
-pub fn fact(name: Str, text: Str, really: Text? = none, disproves: List<Text> = []) -> Fact {
-  episode = Episode { id: "1", season: 1, number: 1, title: "Pilot" }
-  Fact {
-    id: text,
-    episode,
-    about: person(name),
-    text,
-    really: really.map(it => person(it)),
-    disproves,
-  }
-}
 
 // Writes an entry as "Lead+Alias: fact, ~belief".
 fn describe(facts: [Fact]) -> List<Text> {
@@ -73,7 +59,10 @@ test "a guide to a huge cast is built within a test's time limit" {
 
 type Someone = Int where 0 <= it <= 5
 type Position = Int where 0 <= it <= 11
-data Drawn { about: Someone, really: Someone?, disproves: Position?, is_copy: Bool }
+
+// Unlike a Plot, these include what the server would refuse, such as a tick on a later fact or on
+// another character's, or someone who's unmasked as themselves.
+data AnyFact { about: Someone, really: Someone?, disproves: Position?, is_copy: Bool }
 
 // Everyone who can be reached from `start` by unmaskings, in either direction.
 fn reachable(facts: [Fact], start: Str) -> Set<Text> {
@@ -89,40 +78,23 @@ fn reachable(facts: [Fact], start: Str) -> Set<Text> {
   found
 }
 
-pub fn names_joined(told: Fact) -> List<Text> {
-  if told.really is some(face) { [told.about.id, face.id].sorted() } else { [] }
-}
-
-// The tests that use this only draw ASCII wordings.
-pub fn are_copies(one: Fact, other: Fact) -> Bool {
-  one.about == other.about
-    and one.really == other.really
-    and one.text.trim().equals_no_case_ascii(other.text.trim())
-}
-
-// The episodes with a fact that has this one ticked, or a later fact that ticks any earlier copy of
-// it. For an unmasking, so do those with a later fact that ticks any earlier one of the same two
-// names, or shows another face under its mask.
+// The episodes with a fact that has this one ticked, or with a later fact that ticks or replaces
+// any earlier repeat of it.
 fn episodes_against(facts: [Fact], belief: Fact) -> List<Episode> {
   var found = List<Episode>(), tellings = List<Fact>()
   for it in facts {
-    is_against_one = tellings.any(told => {
-      faces = Set.of([told, it].filter_map(one => one.really?.id))
-      it.disproves.has(told.id) or (it.about == told.about and faces.size == 2)
-    })
-
+    is_against_one = tellings.any(told => ticks_or_replaces(it, told))
     is_against = it.disproves.has(belief.id) or (tellings.has(belief) and is_against_one)
     if is_against and not found.has(it.episode) { found.push(it.episode) }
-    has_same_names = it.really is not none and names_joined(it) == names_joined(belief)
-    if has_same_names or are_copies(it, belief) { tellings.push(it) }
+    if are_repeats(Line(it), Line(belief)) { tellings.push(it) }
   }
 
   found
 }
 
-fn story_of(drawn: [Drawn]) -> List<Fact> {
+fn facts_from(jumble: [AnyFact]) -> List<Fact> {
   var facts = List<Fact>()
-  for i, it in drawn {
+  for i, it in jumble {
     disproves: List<Text> = if it.disproves is some(target) { ["{target}"] } else { [] }
     told = fact("P{it.about}", "{i}", really: it.really.map(n => "P{n}"), disproves: disproves)
     text: Text = if not it.is_copy { "{i}" } else if i % 2 == 0 { "Hums." } else { " HUMS. " }
@@ -132,8 +104,8 @@ fn story_of(drawn: [Drawn]) -> List<Fact> {
   facts
 }
 
-test "any facts at all give the entries that the model does" (drawn: List<Drawn>) {
-  facts = story_of(drawn)
+test "any facts at all give the entries that the model does" (jumble: List<AnyFact>) {
+  facts = facts_from(jumble)
   standing = facts.filter(it => episodes_against(facts, it).is_empty())
   guide = build(facts)
   for n in 0..=5 {
@@ -154,9 +126,9 @@ test "any facts at all give the entries that the model does" (drawn: List<Drawn>
   }
 }
 
-test "the writers' lists have the model's ties, on both facts" (drawn: List<Drawn>) {
+test "the writers' lists have the model's ties, on both facts" (jumble: List<AnyFact>) {
   // The server only saves a tick on an earlier fact.
-  var facts = story_of(drawn)
+  var facts = facts_from(jumble)
   for i, edit it in facts { it.disproves.retain(id => (id.to_int() else never) < i) }
 
   listed = threads_of(facts, _ => true)

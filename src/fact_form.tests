@@ -3,13 +3,13 @@ import test_tabs { BrowserTab, css }
 import server/scenarios { wait }
 import /share/story { Fact, FactDetails }
 import ./account { joined, signed_in }
+import ./checklist
 import ./facts
 import ./guide
 import ./helpers/shows { Mystery, alone, loaded_show, show_with_a_copy }
 import ./helpers/viewing { card_of, watch }
 import ./helpers/writing { add_character, add_episode, add_fact, rewrite, start_fact, ticks }
 import ./main { play }
-import ./checklist
 
 with scenarios
 

@@ -1,9 +1,9 @@
 // What must never happen to a viewer, judged only by what their guide said before.
 import /share/disproofs { corrections }
 import /share/story { Fact }
-import ./entries { Knowledge, Line }
-import ./repeats { are_repeats }
-import ./threads { Plot, story_of }
+import ./entries { Knowledge }
+import ./helpers/plots { Plot, story_of }
+import ./helpers/rules { are_repeats }
 
 // What a viewer knows after each episode, if they watch them in the order of these ranks.
 fn watching(facts: [Fact], ranks: [u8]) -> List<Knowledge> {
@@ -16,29 +16,7 @@ fn watching(facts: [Fact], ranks: [u8]) -> List<Knowledge> {
   })
 }
 
-fn join_the_same_two(one: Line, other: Line) -> Bool {
-  one.really is some(face)
-    and ((other.about == one.about and other.really == face)
-      or (other.about == face and other.really == one.about))
-}
-
-test "once an unmasking is disproved, no earlier episode gives it as fact, either way round" (
-  plot: Plot,
-  ranks: List<u8>,
-) {
-  guides = watching(story_of(plot), ranks)
-  for at, known in guides {
-    for crossed_out in known.crossed_out {
-      for line in guides[at..].flat_map(it => it.facts) {
-        if join_the_same_two(line, crossed_out.belief) {
-          expect crossed_out.disproved_in.all(disproof => disproof.id <= line.episode.id)
-        }
-      }
-    }
-  }
-}
-
-test "once a belief is disproved, no episode before the disproof gives a copy of it as fact" (
+test "once a belief is disproved, no episode before the disproof gives a repeat of it as fact" (
   plot: Plot,
   ranks: List<u8>,
 ) {

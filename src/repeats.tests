@@ -8,13 +8,14 @@ import ./checklist
 import ./entries { build }
 import ./facts
 import ./guide
+import ./helpers/plots { Plot, story_of }
+import ./helpers/rules { said_once }
 import ./helpers/shows { Show, alone, loaded_show }
 import ./helpers/viewing { watch }
 import ./helpers/writing { add_fact }
 import ./main { play }
 import ./preview
 import ./sample_show { Part, Who }
-import ./threads { Plot, story_of }
 
 with scenarios
 
@@ -238,40 +239,7 @@ test "a search finds a copy by its own wording, even if its line has another" {
   })
 }
 
-// ## A slow, plain model
-
-// The tests that use this only draw ASCII wordings.
-pub fn are_repeats(one: Line, other: Line) -> Bool {
-  one.about == other.about
-    and one.really == other.really
-    and one.text.trim().equals_no_case_ascii(other.text.trim())
-}
-
-fn mention(edit lines: List<CrossedOut>, told: CrossedOut) {
-  for edit it in lines {
-    if not are_repeats(it.belief, told.belief) { continue }
-    episode = told.belief.episode
-    if episode != it.belief.episode and not it.belief.also_in.has(episode) {
-      it.belief.also_in.push(episode)
-    }
-
-    it.disproved_in.extend(told.disproved_in.filter(one => not it.disproved_in.has(one)))
-    it.disproved_in.sort_by(one => one.season * 10_000 + one.number)
-    return
-  }
-
-  lines.push(told)
-}
-
-pub fn said_once(known: Knowledge) -> Knowledge {
-  var standing = List<CrossedOut>(), crossed_out = List<CrossedOut>()
-  for line in known.facts {
-    mention(edit standing, CrossedOut { belief: line, disproved_in: [] })
-  }
-
-  for it in known.crossed_out { mention(edit crossed_out, it) }
-  Knowledge { facts: standing.map(it => it.belief), crossed_out }
-}
+// ## On any plot
 
 type Wording = Int where 0 <= it <= 3
 const wordings: List<Text> = ["Hums.", " HUMS. ", "hums.", "Hums"]

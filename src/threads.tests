@@ -3,12 +3,14 @@ import test_tabs { css }
 import server/scenarios
 import /share/story { Episode }
 import ./account { signed_in }
-import ./entries { Knowledge, are_copies, fact, names_joined }
+import ./entries { Knowledge, Line }
+import ./episodes
+import ./facts
+import ./helpers/plots { Plot, fact, story_of }
+import ./helpers/rules { are_repeats, ticks_or_replaces }
 import ./helpers/shows { Mystery }
 import ./helpers/writing { add_character, add_episode, add_fact }
 import ./main { play }
-import ./facts
-import ./episodes
 
 test "a replaced unmasking is a loose end of a twist that disproves only its replacement"
     with scenarios {
@@ -146,61 +148,22 @@ test "writers see the tie to a repeat on both facts, and are warned that it can 
 
 // ## On any plot, judged by the guides that viewers would really get
 
-// With so few characters and wordings, an unmasking or a belief is often repeated.
-type Someone = Int where 0 <= it <= 2
-type StepsBack = Int where 0 <= it <= 2
-type Wording = Int where 0 <= it <= 2
-const wordings: List<Text> = ["Hums.", " HUMS. ", "Hums"]
-
-pub data Drawn {
-  about: Someone,
-  wording: Wording,
-  really: Someone?,
-  disproves: StepsBack?,
-  shares_episode: Bool,
-}
-
-pub type Plot = List<Drawn> where it.size <= 12
-
-// Makes a story that the server would accept. Its episodes' ids sort in the story's order.
-pub fn story_of(plot: Plot) -> List<Fact> {
-  var facts = List<Fact>(), episode_count = 0
-  for i, drawn in plot {
-    name: Text = "P{drawn.about}"
-    face = if drawn.really == drawn.about { none } else { drawn.really.map(it => Text("P{it}")) }
-    beliefs = facts.filter(it => it.names(name)).reversed()
-    ticked = if drawn.disproves is some(n) { beliefs.get(n)?.id } else { none }
-    told = fact(name, "{i}", really: face, disproves: [ticked].filter_map(it => it))
-    if not drawn.shares_episode { episode_count += 1 }
-    facts.push(Fact {
-      ..told,
-      text: wordings[drawn.wording],
-      episode: Episode { ..told.episode, id: "{episode_count.zero_pad(2)}" },
-    })
-  }
-
-  facts
-}
-
 // Whether a viewer who has seen only these two facts' episodes is given the first as true.
 fn is_still_believed(facts: [Fact], belief: Fact, twist: Fact) -> Bool {
   seen = facts.filter(it => it.episode == belief.episode or it.episode == twist.episode)
   Knowledge(seen, disproofs.corrections(seen)).facts.any(it => it.id == belief.id)
 }
 
-// Whether the twist ticks or replaces this belief, a copy of it, or an unmasking of its two names.
+// Whether the twist ticks or replaces this belief, or a repeat of it.
 fn is_disproved_by(facts: [Fact], belief: Fact, twist: Fact) -> Bool {
   earlier = facts[..facts.find(twist) else never]
-  earlier.has(belief) and earlier.any(it => is_alike(it, belief) and twist.corrects(it))
-}
-
-fn is_alike(one: Fact, other: Fact) -> Bool {
-  are_copies(one, other) or (one.really is not none and names_joined(one) == names_joined(other))
+  earlier.has(belief)
+    and earlier.any(it => are_repeats(Line(it), Line(belief)) and ticks_or_replaces(twist, it))
 }
 
 // Whether `other` says the same as `belief`, after something has disproved that.
 fn is_fresh(facts: [Fact], other: Fact, belief: Fact) -> Bool {
-  is_alike(other, belief)
+  are_repeats(Line(other), Line(belief))
     and facts[..(facts.find(other) else never) + 1].any(it => is_disproved_by(facts, belief, it))
 }
 
@@ -214,7 +177,8 @@ test "a late episode brings back nothing that a twist overturns, unless the writ
       // There's no warning if heeding it would cross out a fresh one too.
       if facts[..at].any(it => is_fresh(facts, it, kept) and not overturned.has(it)) { continue }
       if overturned.any(
-        it => it.disproves.has(kept.id) or (is_alike(kept, it) and not is_fresh(facts, kept, it))
+        it => it.disproves.has(kept.id)
+          or (are_repeats(Line(kept), Line(it)) and not is_fresh(facts, kept, it))
       ) {
         expect thread.loose_ends.has(kept)
       }

@@ -8,14 +8,14 @@ import /share/story { Character, Episode, Fact }
 import ./account { joined, signed_in }
 import ./cast
 import ./checklist
-import ./entries { CrossedOut, Knowledge, Line, are_copies }
+import ./entries { CrossedOut, Knowledge, Line }
 import ./episodes
 import ./facts
 import ./guide
+import ./helpers/rules { are_repeats, said_once, ticks_or_replaces }
 import ./helpers/writing { add_character, add_episode }
 import ./main { play }
 import ./premieres
-import ./repeats { said_once }
 
 // With so few episodes and characters, steps often meet. A Position wraps around the facts.
 type Slot = Int where 0 <= it <= 3
@@ -53,18 +53,6 @@ fn Model.story(self) -> List<Fact> {
 
 fn is_about(fact: Fact, who: Character) -> Bool { fact.about == who or fact.really == who }
 
-fn has_same_two_names(one: Fact, other: Fact) -> Bool {
-  one.really is some(face) and is_about(other, one.about) and is_about(other, face)
-}
-
-fn ticks_or_replaces(later: Fact, belief: Fact) -> Bool {
-  is_new_face = later.about == belief.about
-    and belief.really is not none
-    and later.really is not none
-    and later.really != belief.really
-  is_new_face or later.disproves.has(belief.id)
-}
-
 fn Model.may_be_saved(self) -> Bool {
   told = @story()
   for i, fact in told {
@@ -88,7 +76,7 @@ fn Model.known(self, is_wanted: fn(Fact) -> Bool) -> Knowledge {
     var against = List<Episode>()
     for j in i + 1..watched.size {
       later = watched[j]
-      tellings = watched[..j].filter(it => are_copies(it, fact) or has_same_two_names(it, fact))
+      tellings = watched[..j].filter(it => are_repeats(Line(it), Line(fact)))
       if tellings.any(it => ticks_or_replaces(later, it)) and not against.has(later.episode) {
         against.push(later.episode)
       }
