@@ -3,13 +3,13 @@ import server/access_test { Customer }
 import server/scenarios { TestClient, anonymous }
 import server/two_worlds
 import /share/schedule { AirDate, Premiere }
-import /share/story { EpisodeDetails, FactDetails }
+import /share/story { FactDetails }
 import ./account { joined, signed_in }
 import ./checklist
 import ./episodes
 import ./facts
 import ./guide
-import ./helpers/writing { add_character, add_episode, add_fact, set_premiere }
+import ./helpers/writing { add_character, add_episode, add_fact, episode_edit, set_premiere }
 import ./main { play }
 import ./orders
 import ./people { invited }
@@ -139,12 +139,10 @@ test "nobody else can tell what a viewer has seen or kept, not even an admin" wi
     deleted = admin.send(Server.episodes.one(deleted_id))
     kept = copy admin.send(Server.facts.in_episode(withdrawn_id))[0].fact
     moving = Edit.of(kept.details(), FactDetails { ..kept.details(), episode_id: deleted_id })
-    retitling =
-      Edit.of(kept.episode.details(), EpisodeDetails { ..kept.episode.details(), title: "Moon" })
     for outsider in [admin, bo] {
       _ = outsider.post_call(Server.premieres.of(withdrawn_id))
       _ = outsider.post_call(Server.facts.update(kept.id, moving))
-      _ = outsider.post_call(Server.episodes.update(withdrawn_id, retitling))
+      _ = outsider.post_call(episode_edit(kept.episode, title: "Moon"))
       _ = outsider.post_call(Server.orders.set_air_date(peru, withdrawn_id, [], unscheduling))
       _ = outsider.post_call(Server.episodes.delete(Seen.of(deleted)))
     }

@@ -4,12 +4,13 @@ import test_tabs { BrowserTab, css }
 import time
 import server/scenarios { TestClient, becomes_true, day, move_clock }
 import /share/schedule { AirDate }
-import /share/story { EpisodeDetails, OrderDetails }
+import /share/story { OrderDetails }
 import ./checklist
 import ./episodes
 import ./guide
 import ./helpers/shows { NextSeason }
 import ./helpers/viewing { card_of, expect_hidden, listed_codes, open_tab_in }
+import ./helpers/writing { episode_edit }
 import ./main { play }
 import ./orders { Lineup }
 import ./premieres
@@ -176,12 +177,7 @@ test "an air date stays with its episode through a move, a renaming or a new num
       name: "NHK",
     })))
 
-    was = writer.send(Server.episodes.one(ladder)).details()
-    _ = writer.send(Server.episodes.update(ladder, Edit.of(was, EpisodeDetails {
-      ..was,
-      number: 9,
-    })))
-
+    _ = writer.send(episode_edit(writer.send(Server.episodes.one(ladder)), number: 9))
     expect awaited_codes(bo) == ["S2 E9"]
 
     writer.send(Server.orders.delete(Seen.of(lineup_of(writer, "NHK").order)))

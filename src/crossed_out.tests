@@ -1,18 +1,17 @@
 // What's crossed out in a viewer's guide. The answers are worked out by hand, and
 // late_episodes.tests has generated plots.
-import calls { Edit, Seen }
+import calls { Seen }
 import test_tabs { css }
 import server/scenarios
-import /share/story { EpisodeDetails, FactDetails }
+import /share/story { FactDetails }
 import ./account { joined }
 import ./cards { Excerpt }
 import ./checklist
-import ./episodes
 import ./facts
 import ./guide
 import ./helpers/shows { Mystery, alone, loaded_show, show_with_a_copy }
 import ./helpers/viewing { card_of, names_found, watch }
-import ./helpers/writing { add_fact, rewrite }
+import ./helpers/writing { add_fact, episode_edit, rewrite }
 import ./main { play }
 import ./preview
 
@@ -199,9 +198,7 @@ test "a replaced unmasking doesn't return when its replacement is disproved" {
 test "the tie between two unmaskings follows them as they're renumbered, moved and edited" {
   play(() => {
     show = Mystery()
-    was = show.fact_in(1).episode.details()
-    renumbering = Edit.of(was, EpisodeDetails { ..was, number: 4 })
-    _ = show.writer.send(Server.episodes.update(show.episode_ids[0], renumbering))
+    _ = show.writer.send(episode_edit(show.fact_in(1).episode, number: 4))
     expect show.guide_after([1, 2]) == ["Ada+Shadow: E4, ~E2 by E4", "Ben: ~E2 by E4"]
 
     ben = show.fact_in(2)

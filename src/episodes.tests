@@ -1,7 +1,7 @@
 import test_tabs { css }
 import server/scenarios
 import ./account { joined, signed_in }
-import ./helpers/writing { add_episode }
+import ./helpers/writing { add_episode, episode_edit }
 import ./main { play }
 
 with scenarios
@@ -47,10 +47,8 @@ test "an episode that has changed can't be edited or deleted from a page that's 
     writer = signed_in("admin")
     id = add_episode(writer, 1, "Pilot")
     stale = Episode { id, season: 1, number: 1, title: "Pilot" }
-    was = stale.details()
-    _ = writer.send(Server.episodes.update(id, Edit.of(was, EpisodeDetails { ..was, number: 2 })))
-    retitling = Server.episodes.update(id, Edit.of(was, EpisodeDetails { ..was, title: "Fog" }))
-    expect writer.send(retitling) fails e and e.code == "changed_elsewhere"
+    _ = writer.send(episode_edit(stale, number: 2))
+    expect writer.send(episode_edit(stale, title: "Fog")) fails e and e.code == "changed_elsewhere"
     expect writer.send(Server.episodes.delete(Seen.of(stale))) fails e
       and e.code == "changed_elsewhere"
   })

@@ -1,10 +1,9 @@
 // Which facts the server saves. fact_form.tests has the form, and threads.tests the writers' lists.
 import server/scenarios
-import /share/story { EpisodeDetails }
 import ./account { signed_in }
 import ./cast
 import ./episodes
-import ./helpers/writing { add_character, add_episode, add_fact }
+import ./helpers/writing { add_character, add_episode, add_fact, episode_edit }
 import ./main { play }
 
 with scenarios
@@ -50,9 +49,7 @@ test "nothing that a twist rests on can be deleted, or moved after it" {
     moving = Edit.of(belief.details(), FactDetails { ..belief.details(), episode_id: third })
     expect writer.send(Server.facts.update(belief.id, moving)) fails e
       and e.message.contains("has to come before")
-    was = belief.episode.details()
-    renumbering = Edit.of(was, EpisodeDetails { ..was, number: 4 })
-    expect writer.send(Server.episodes.update(first, renumbering)) fails e
+    expect writer.send(episode_edit(belief.episode, number: 4)) fails e
       and e.message.contains("would put a belief after")
     expect writer.send(Server.facts.in_episode(first)).size == 1
   })

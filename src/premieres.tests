@@ -2,7 +2,7 @@
 import test_tabs { css }
 import time
 import server/scenarios { becomes_true, day, kill, move_clock, start, wait }
-import /share/story { EpisodeDetails, FactDetails }
+import /share/story { FactDetails }
 import ./account { signed_in }
 import ./checklist
 import ./episodes
@@ -10,7 +10,7 @@ import ./facts
 import ./guide
 import ./helpers/shows { NextSeason, loaded_show }
 import ./helpers/viewing { card_of, expect_hidden, listed_codes, open_tab_in }
-import ./helpers/writing { add_episode, decline, set_premiere }
+import ./helpers/writing { add_episode, decline, episode_edit, set_premiere }
 import ./main { play }
 
 with scenarios
@@ -111,12 +111,7 @@ test "an edit keeps the premiere, and so does releasing an episode that's out" {
   play(() => {
     (writer, premiere) = (signed_in("admin"), Premiere.at(Clock.now() + 1h))
     id = add_episode(writer, 1, "Pilot", premiere: premiere)
-    was = writer.send(Server.episodes.one(id)).details()
-    _ = writer.send(Server.episodes.update(id, Edit.of(was, EpisodeDetails {
-      ..was,
-      title: "Fog",
-    })))
-
+    _ = writer.send(episode_edit(writer.send(Server.episodes.one(id)), title: "Fog"))
     expect writer.send(Server.premieres.of(id)) == Status { premiere, stage: :draft }
 
     move_clock(2h)

@@ -4,13 +4,13 @@
 import calls { Edit, Seen }
 import server/scenarios { TestClient, move_clock }
 import /share/schedule { AirDate, Airing, Premiere, Stage }
-import /share/story { Episode, EpisodeDetails, FactDetails }
+import /share/story { Episode, FactDetails }
 import ./account { joined, signed_in }
 import ./checklist { Item }
 import ./episodes
 import ./facts
 import ./guide
-import ./helpers/writing { add_character, add_episode, add_fact, set_premiere }
+import ./helpers/writing { add_character, add_episode, add_fact, episode_edit, set_premiere }
 import ./main { play }
 import ./orders
 import ./premieres
@@ -147,10 +147,8 @@ fn Model.take_step(edit self, writer: TestClient, viewer: TestClient, step: Step
       @hour += 1
     }
     :retitle(slot) => {
-      was = @rows[slot].episode.details()
-      change = Edit.of(was, EpisodeDetails { ..was, title: "{was.title}!" })
-      @rows[slot].episode.title =
-        writer.send(Server.episodes.update(@rows[slot].episode.id, change)).title
+      was = copy @rows[slot].episode
+      @rows[slot].episode.title = writer.send(episode_edit(was, title: "{was.title}!")).title
     }
     :move_secret(slot) => @move_secret(writer, viewer, slot)
   }

@@ -13,7 +13,7 @@ import ./episodes
 import ./facts
 import ./guide
 import ./helpers/rules { are_repeats, said_once, ticks_or_replaces }
-import ./helpers/writing { add_character, add_episode }
+import ./helpers/writing { add_character, add_episode, episode_edit }
 import ./main { play }
 import ./premieres
 
@@ -171,8 +171,7 @@ fn Model.attempt(edit self, writer: TestClient, viewer: TestClient, step: Step, 
         if it.episode == was { it.episode = now }
       }
 
-      writer.post_call(Server.episodes.update(was.id, Edit.of(was.details(), now.details())))
-        .status()
+      writer.post_call(episode_edit(was, season: now.season, number: now.number)).status()
     }
     :delete_episode(slot) => {
       @gone.add(@episodes[slot].id)

@@ -1,9 +1,11 @@
 // What a writer does in a scene. Accounts come from account.tests and people.tests.
-import calls { Edit }
+import calls { Edit, ExportCall }
 import test_tabs { BrowserTab, css }
 import server/scenarios { TestClient }
 import /share/schedule { Premiere }
-import /share/story { CharacterDetails, EpisodeDetails, Fact, FactDetails }
+import /share/story {
+  CharacterDetails, Episode, EpisodeDetails, EpisodeNumber, Fact, FactDetails, Season, Title,
+}
 import ../cast
 import ../episodes
 import ../facts
@@ -25,6 +27,20 @@ pub fn add_episode(
       is_confirmed: true,
     )
   )
+}
+
+// The call that changes these details of an episode, from a page that shows it as `was`.
+pub fn episode_edit(
+  was: Episode,
+  season: Season? = none,
+  number: EpisodeNumber? = none,
+  title: Title? = none,
+) -> ExportCall<EpisodeDetails> {
+  Server.episodes.update(was.id, Edit.of(was.details(), EpisodeDetails {
+    season: season else was.season,
+    number: number else was.number,
+    title: title else was.title,
+  }))
 }
 
 pub fn set_premiere(writer: TestClient, id: Text, premiere: Premiere) {
