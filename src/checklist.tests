@@ -1,7 +1,7 @@
 import calls { Seen }
 import test_tabs { css }
 import server/scenarios { TestClient, wait }
-import ./account { joined }
+import ./account { joined, signed_in }
 import ./episodes
 import ./helpers/shows { loaded_show }
 import ./helpers/viewing { watch }
@@ -9,6 +9,7 @@ import ./helpers/writing { add_episode }
 import ./main { play }
 import ./orders
 import ./sample_show { Part }
+import ./premieres
 
 with scenarios
 
@@ -30,6 +31,25 @@ test "a viewer checks episodes off and on, and nobody else's list changes" with 
     expect tab.has_text(css(".checklist li:nth-child(2)"), "Up next")
     expect seen_codes(ann) == ["S1 E1", "S1 E5"]
     expect seen_codes(joined("bo")).is_empty() and seen_codes(show.writer).is_empty()
+  })
+}
+
+test "a show's only episode is listed once it's out, even with no facts" with test_tabs {
+  play(() => {
+    (writer, ann) = (signed_in("admin"), joined("ann"))
+    id = add_episode(writer, 1, "Pilot", premiere: :unset)
+    tab = ann.open_tab("/episodes")
+    expect tab.is_visible("The writers haven't added any episodes yet.")
+    expect not tab.is_visible("You're caught up!")
+
+    writer.send(Server.premieres.release_now(Seen.of(writer.send(Server.episodes.one(id)))))
+    tab.reload()
+    tab.click("S1 E1 Pilot")
+    expect tab.is_visible("1 of 1 episode seen") and tab.is_visible("You're caught up!")
+    tab.click("What Pilot revealed")
+    expect tab.is_visible("Nothing for certain, so far.")
+    tab.click("My guide")
+    expect tab.is_visible("You haven't met anyone yet")
   })
 }
 

@@ -11,7 +11,7 @@ import ./facts
 import ./guide
 import ./helpers/shows { Mystery, alone, loaded_show, show_with_a_copy }
 import ./helpers/viewing { card_of, names_found, watch }
-import ./helpers/writing { add_fact, episode_edit, rewrite }
+import ./helpers/writing { add_character, add_fact, episode_edit, rewrite }
 import ./main { play }
 import ./preview
 
@@ -87,6 +87,22 @@ test "a copy stands until the ticked one is seen, and writers are warned of that
   })
 }
 
+test "a fact that's reworded is no longer a copy, and stands" with test_tabs {
+  play(() => {
+    (show, ann) = (show_with_a_copy(), joined("ann"))
+    watch(ann, show, [:parcel, :kites, :bay])
+    expect card_of(ann, "Bolt") == ([], 2, 1)
+
+    tab = show.writer.open_tab("/writers/episodes/{show.episode(:kites)}")
+    tab.click("Edit: {alone}")
+    tab.type("What we learn", "Has no family at all")
+    tab.click("Save")
+    expect card_of(ann, "Bolt") == ([], 3, 1)
+    tab.visit("/writers/episodes/{show.episode(:bay)}")
+    expect tab.texts(css(".threads li:first-child small")) == ["Disproves “{alone}” (S1 E2)"]
+  })
+}
+
 test "only what would share a line is a copy, in any alphabet" {
   play(() => {
     (show, ann) = (loaded_show(), joined("ann"))
@@ -141,6 +157,28 @@ test "a false unmasking that's watched after the true one joins nobody" with tes
     expect tab.texts(css(".aliases")) == ["Also known as Captain Comet"]
     expect tab.texts(css(".cards small")) == ["2 facts", "1 fact"]
     expect names_found(tab, "Pip").is_empty()
+  })
+}
+
+test "someone who's only met as a replaced face has nothing for certain" with test_tabs {
+  play(() => {
+    (show, ann) = (loaded_show(), joined("ann"))
+    (moth, comet) = (add_character(show.writer, "Moth"), show.character(:comet))
+    _ = add_fact(show.writer, show.episode(:soup), comet, "Has dusty wings.", really_id: moth)
+    watch(ann, show, [:soup, :kites])
+    tab = ann.open_tab("/")
+    card: Text = "a[href='/characters/{moth}']"
+    expect tab.texts(css("{card} small")) == ["0 facts · 1 crossed out"]
+    expect tab.texts(css("{card} .excerpt")) == ["Not true: Has dusty wings."]
+    expect card_of(ann, "Juniper") == (["Captain Comet"], 2, 1)
+
+    tab.click(css(card))
+    expect tab.is_visible("Nothing for certain, so far.")
+    expect tab.texts(css(".crossed-out h3 s")) == ["Captain Comet is really Moth!"]
+    expect tab.texts(css(".crossed-out .source")) == [
+      "It seemed so in S1 E3 · Soup for a Stormy Day",
+      "Disproved in S1 E4 · The Great Kite Race",
+    ]
   })
 }
 

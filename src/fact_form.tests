@@ -38,6 +38,22 @@ test "a writer adds a fact from a character's page, and moves it to another epis
   })
 }
 
+test "a fact has up to 400 characters, and a longer one stays in the form" with test_tabs {
+  play(() => {
+    show = loaded_show()
+    script = Server.facts.in_episode(show.episode(:fog))
+    tab = start_fact(show, :fog, "Rusty", "a".repeat(401))
+    tab.click("Add fact")
+    expect tab.is_visible("Say what we learn, in up to 400 characters.")
+    expect tab.value("What we learn") == "a".repeat(401) and show.writer.send(script).size == 3
+
+    tab.type("What we learn", "é".repeat(400))
+    tab.click("Add fact")
+    saved = show.writer.send(script)
+    expect saved.size == 4 and saved[3].fact.text == "é".repeat(400)
+  })
+}
+
 test "a stray click beside the form doesn't throw away the fact that's being typed" with test_tabs {
   play(() => {
     writer = signed_in("admin")
@@ -239,6 +255,21 @@ test "a tick that the form added goes when a field no longer calls for it" with 
   })
 }
 
+test "an added tick comes back when the field is changed back" with test_tabs {
+  play(() => {
+    tab = start_fact(loaded_show(), :dark, "Captain Comet", "Flies a kite.")
+    tab.click(as_pip)
+    expect ticks(tab) == [as_juniper, as_pip]
+    tab.type("Unmasked as", "Juniper")
+    expect ticks(tab) == [as_pip]
+    tab.type("Unmasked as", "")
+    expect ticks(tab) == [as_juniper, as_pip]
+    expect tab.texts(css(".replaced p"))
+      == ["A tick disproves every earlier unmasking of the same two names, so this will cross out:"]
+    expect tab.texts(css(".replaced li")) == [as_juniper, as_pip]
+  })
+}
+
 test "an added tick stays while another calls for it, and stays off if I untick it" with test_tabs {
   play(() => {
     never_touched = "S2 E3 Never so much as touched the lantern."
@@ -361,6 +392,24 @@ test "the form says that a new face crosses out a repeat that's the other way ro
     tab.click(both[1])
     tab.type("Revealed in", "S1 E1 · Part 1")
     expect tab.count(css(".replaced")) == 0
+  })
+}
+
+test "a new face and a ticked copy each have a notice of their own" with test_tabs {
+  play(() => {
+    (show, swoops) = (loaded_show(), "Swoops down whenever the harbor is in trouble.")
+    _ = add_fact(show.writer, show.episode(:soup), show.character(:comet), swoops)
+    tab = start_fact(show, :fog, "Captain Comet", "Has a bushy tail.")
+    tab.type("Unmasked as", "Rusty")
+    tab.click("S1 E3 {swoops}")
+    both: List<Text> = ["S1 E1 {swoops}", "S1 E3 {swoops}"]
+    expect ticks(tab) == both
+    expect tab.texts(css(".replaced p")) == [
+      "A mask has one face, so this will cross out:",
+      "A tick disproves every earlier copy of the same belief, so this will cross out:",
+    ]
+    expect tab.texts(css(".replaced:has(+ .beliefs) li")) == [as_juniper]
+    expect tab.texts(css(".beliefs + .replaced li")) == both
   })
 }
 

@@ -8,6 +8,7 @@ import ./helpers/shows { Show, loaded_show }
 import ./helpers/viewing { card_of, watch }
 import ./helpers/writing { add_episode, add_fact, decline, rewrite, set_premiere }
 import ./main { play }
+import ./sample_show { Part }
 
 with scenarios
 
@@ -47,6 +48,30 @@ test "the page asks before it moves a secret into a withdrawn episode, kept or n
       expect screen.is_visible("1 of 10 episodes seen")
       expect not screen.screen().lower_ascii().contains("withdrawn")
     }
+  })
+}
+
+test "a move out of a withdrawn episode asks first, unless it's into a draft" with test_tabs {
+  play(() => {
+    show = loaded_show()
+    for part in [Part.blink, :parcel] { set_premiere(show.writer, show.episode(part), :unset) }
+    _ = add_episode(show.writer, 1, "Moonrise", season: 3, premiere: :unset)
+    tab = show.writer.open_tab("/writers/episodes/{show.episode(:blink)}")
+    tab.click("Edit: Runs the town, and cuts a ribbon every single day.")
+    tab.type("Revealed in", "S1 E2 (withdrawn) · Special Delivery")
+    tab.click("Save")
+    expect tab.is_visible("Move this fact into a withdrawn episode?")
+    decline(tab)
+
+    tab.type("Revealed in", "S1 E3 · Soup for a Stormy Day")
+    tab.click("Save")
+    expect tab.is_visible("Move this fact out of a draft?")
+    decline(tab)
+    expect tab.count(css(".threads > li")) == 5
+
+    tab.type("Revealed in", "S3 E1 (draft) · Moonrise")
+    tab.click("Save")
+    expect tab.count(css("dialog")) == 0 and tab.count(css(".threads > li")) == 4
   })
 }
 
