@@ -241,9 +241,9 @@ pub fn known_facts(db: State, user: User) -> List<Fact> {
 
   claim are_read_from(db, saved_checklist(db, user.id).seen.keys(), result)
 
-  ticked = checklist(db, user).seen.keys()
-  prove has_no_repeats(ticked)
-  facts_from(db, ticked)
+  seen_ids = checklist(db, user).seen.keys()
+  prove has_no_repeats(seen_ids)
+  facts_from(db, seen_ids)
 }
 
 pub fn all_facts(db: State, _writer: Staff) -> List<Fact> {

@@ -5,7 +5,7 @@ import server/private_rows { Private }
 import /share/schedule { Airing }
 import /share/story { Episode, Order }
 import ./access
-import ./seen { has_ticked, is_waiting_for, knows_is_false, may_know_of, saved_checklist }
+import ./seen { has_checked_off, is_waiting_for, knows_is_false, may_know_of, saved_checklist }
 import ./state { Checklist, State }
 
 pub data Item { episode: Episode, is_seen: Bool }
@@ -26,7 +26,7 @@ export query mine(user: User, now: Now, db: State) -> MyList {
   }
 
   claim succeeds
-    and every it in result.items { it.is_seen == has_ticked(db, user.id, it.episode.id) }
+    and every it in result.items { it.is_seen == has_checked_off(db, user.id, it.episode.id) }
 
   own = access.checklist(db, user)
   listed = access.listed_airings(db, own, now)
@@ -82,10 +82,10 @@ export mutation catch_up(
   spec aired = episode_ids.filter(id => not is_waiting_for(old db, user.id, now, id))
   claim if succeeds { sets_only(old db, db, user.id, aired, true) }
 
-  // So unchecking them takes back this call's ticks, and no other.
+  // So unchecking them takes back this call's checks, and no others.
   claim if succeeds {
     every id: Text {
-      result.has(id) == (has_ticked(db, user.id, id) != has_ticked(old db, user.id, id))
+      result.has(id) == (has_checked_off(db, user.id, id) != has_checked_off(old db, user.id, id))
     }
   }
 
@@ -124,7 +124,11 @@ export mutation set_all_seen(
   for done, id in episode_ids {
     invariant every other: Text {
       own.seen.has(other)
-        == if episode_ids[..done].has(other) { is_seen } else { has_ticked(db, user.id, other) }
+        == if episode_ids[..done].has(other) {
+          is_seen
+        } else {
+          has_checked_off(db, user.id, other)
+        }
     }
 
     if is_seen { own.seen.add(id) } else { own.seen.swap_remove(id) }
@@ -139,7 +143,7 @@ fn save(edit db: State, user: User, own: Checklist) {
   db.checklists.put(user.id, Private(user.id, own))
 }
 
-// These episodes' ticks are now `is_seen`, and the rest of the checklist is as it was.
+// These episodes are checked off just if `is_seen`, and the rest of the checklist is as it was.
 spec fn sets_only(
   before: State,
   after: State,
@@ -149,7 +153,7 @@ spec fn sets_only(
 ) -> Bool {
   saved_checklist(after, user_id).order_id == saved_checklist(before, user_id).order_id
     and every id: Text {
-      has_ticked(after, user_id, id)
-        == if episode_ids.has(id) { is_seen } else { has_ticked(before, user_id, id) }
+      has_checked_off(after, user_id, id)
+        == if episode_ids.has(id) { is_seen } else { has_checked_off(before, user_id, id) }
     }
 }

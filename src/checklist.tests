@@ -66,7 +66,7 @@ test "catching up can be undone, which keeps what was checked off before" with t
   })
 }
 
-test "undoing a catch-up keeps a tick that was still being saved" with test_tabs {
+test "undoing a catch-up keeps a check that was still being saved" with test_tabs {
   play(() => {
     (_, ann) = (loaded_show(), joined("ann"))
     tab = ann.open_tab("/episodes")
@@ -83,7 +83,7 @@ test "undoing a catch-up keeps a tick that was still being saved" with test_tabs
 type Change = none_at_all | still_sending | on_another_device
 data Box { was_seen: Bool, change: Change }
 
-test "catching up ticks all so far, and Undo puts back just what was there, however stale the page" (
+test "catching up checks off all so far, and Undo puts back what was there, however stale the page" (
   boxes: [Box; 3],
 ) with test_tabs {
   set_time_limit(2m)
@@ -130,7 +130,7 @@ test "catching up leaves out an episode that was added after the list was shown"
   })
 }
 
-test "catching up past a deleted episode ticks nothing, and a new order unticks nothing" {
+test "catching up past a deleted episode checks off nothing, and a new order unchecks nothing" {
   play(() => {
     (show, ann) = (loaded_show(), joined("ann"))
     watch(ann, show, [:parcel])
@@ -144,7 +144,7 @@ test "catching up past a deleted episode ticks nothing, and a new order unticks 
   })
 }
 
-test "a tick shows at once, and goes back if it can't be saved" with test_tabs {
+test "a check shows at once, and goes back if it can't be saved" with test_tabs {
   play(() => {
     (_, tab) = (loaded_show(), joined("ann").open_tab("/episodes"))
     tab.set_network(:offline)

@@ -14,7 +14,7 @@ import ./entries { Entry, Knowledge, learned_from }
 import ./identities { is_unmasked }
 import ./learned { Learned, Names }
 import ./repeats
-import ./seen { has_ticked, learned_by }
+import ./seen { has_checked_off, learned_by }
 import ./state { State }
 
 // A blank search finds every entry.
@@ -92,7 +92,7 @@ pub data Recap { episode: Episode, known: Knowledge }
 export query recap(user: User, db: State, episode_id: Text) -> Recap {
   claim if succeeds { nothing_disproved(db, user, result.known) }
 
-  claim succeeds == (has_ticked(db, user.id, episode_id) and db.episodes.has(episode_id))
+  claim succeeds == (has_checked_off(db, user.id, episode_id) and db.episodes.has(episode_id))
   claim if db.has_unique_numbers() and succeeds {
     result.known.shows(learned_by(db, user.id).in_episode(episode_id))
   }

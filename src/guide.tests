@@ -93,7 +93,7 @@ test "an episode's recap opens once it's seen, and doesn't repeat what's disprov
   })
 }
 
-test "a guide stays the same as unseen rows are deleted, orders change and others tick" {
+test "a guide stays the same as unseen rows are deleted, orders change and others watch" {
   play(() => {
     (show, ann) = (Mystery(), joined("ann"))
     Mystery { writer, episode_ids, .. } = show

@@ -59,7 +59,8 @@ test "at each step of each airing order, a viewer's facts are those seen and not
   })
 }
 
-test "writers who add facts at once, and devices that tick at once, lose nothing" with scenarios {
+test "writers who add facts at once, and devices that check off at once, lose nothing"
+    with scenarios {
   set_time_limit(2m)
   play(() => {
     (admin, (wren, _), ann) = (signed_in("admin"), invited("wren", :writer), joined("ann"))
@@ -121,7 +122,7 @@ test "if two writers give two orders one name at once, just one succeeds" with s
   })
 }
 
-test "a tick that races a withdrawal is either kept or refused" with scenarios {
+test "a check that races a withdrawal is either kept or refused" with scenarios {
   set_time_limit(2m)
   play(() => {
     (writer, ann) = (signed_in("admin"), joined("ann"))
@@ -136,9 +137,9 @@ test "a tick that races a withdrawal is either kept or refused" with scenarios {
         }
       })
 
-      ticks = ann.send(Server.checklist.mine()).items.map(it => it.is_seen)
+      checks = ann.send(Server.checklist.mine()).items.map(it => it.is_seen)
       expect replies[1].status() == 200
-      expect (replies[0].status(), ticks) is (200, [true]) | (404, [])
+      expect (replies[0].status(), checks) is (200, [true]) | (404, [])
     })
   })
 }

@@ -1,12 +1,13 @@
 // Proves that nothing on a viewer's checklist depends on a draft that they haven't checked off. It
-// works as no_spoilers.stet does, which covers their guide. checklist.stet covers a tick's refusal.
+// works as no_spoilers.stet does, which covers their guide. checklist.stet covers the refusal
+// to check one off.
 import server/backend { Now, User }
 import server/private_rows { Private }
 import /share/schedule { AirDate }
 import ./access
 import ./checklist
 import ./no_spoilers { reply }
-import ./seen { has_ticked, is_out, may_know_of, saved_air_date, saved_checklist }
+import ./seen { has_checked_off, is_out, may_know_of, saved_air_date, saved_checklist }
 import ./state { SavedEpisode, Script, State }
 
 // It makes no difference what a draft is called, where it comes in the story, when it will come
@@ -19,7 +20,7 @@ pub fn hides_draft(
   draft: SavedEpisode?,
   script: Private<Script>?,
 ) -> ProofOnly<Bool> fails nothing {
-  proved require not is_out(db, now, draft_id) and not has_ticked(db, user.id, draft_id)
+  proved require not is_out(db, now, draft_id) and not has_checked_off(db, user.id, draft_id)
   proved require if draft is some(row) { not row.premiere.is_out(now) }
 
   claim result
@@ -39,7 +40,7 @@ pub fn hides_air_date(
   order_id: Text,
   air_date: AirDate,
 ) -> ProofOnly<Bool> fails nothing {
-  proved require not is_out(db, now, draft_id) and not has_ticked(db, user.id, draft_id)
+  proved require not is_out(db, now, draft_id) and not has_checked_off(db, user.id, draft_id)
 
   claim result
 

@@ -14,7 +14,7 @@ import ./checklist
 import ./entries { Entry }
 import ./guide { Recap }
 import ./premieres
-import ./seen { fact_for, has_ticked, saved_chapter, saved_checklist }
+import ./seen { fact_for, has_checked_off, saved_chapter, saved_checklist }
 import ./state { Checklist, SavedCharacter, SavedEpisode, SavedOrder, Script, State }
 
 // It makes no difference what an unseen episode reveals, what it's called, where it comes in the
@@ -27,7 +27,7 @@ pub fn hides_episode(
   episode: SavedEpisode?,
   script: Private<Script>?,
 ) -> ProofOnly<Bool> fails nothing {
-  proved require not has_ticked(db, user.id, episode_id)
+  proved require not has_checked_off(db, user.id, episode_id)
 
   claim result
 
@@ -64,7 +64,7 @@ pub fn hides_character(
   reply_alike(before, db, user, asked)
 }
 
-// Setting or clearing a premiere changes no tick and no guide, even if the viewer has seen that
+// Setting or clearing a premiere changes no check and no guide, even if the viewer has seen that
 // episode. Nor can its passing, since these queries aren't given the time.
 pub fn ignores_premiere(
   edit db: State,
@@ -160,8 +160,8 @@ spec fn is_named_to(db: State, user_id: Text, character_id: Text) -> Bool {
   }
 }
 
-// Whether two stores agree on a viewer's ticks, on the ticked episodes, and on the characters whom
-// those name. They may differ in anything else.
+// Whether two stores agree on what a viewer has checked off, on those episodes, and on the
+// characters whom they name. They may differ in anything else.
 spec fn look_alike(one: State, other: State, user_id: Text) -> Bool {
   identical(saved_checklist(one, user_id).seen, saved_checklist(other, user_id).seen)
     and every id in saved_checklist(one, user_id).seen { agree_on(one, other, id) }
@@ -184,8 +184,8 @@ fn reply_alike(one: State, other: State, user: User, asked: Text) -> ProofOnly<B
   (known, also_known) = (access.known_facts(one, user), access.known_facts(other, user))
   proof read_alike(one, other, saved_checklist(one, user.id).seen.keys(), known, also_known)
   prove identical(known, also_known)
-  prove has_ticked(one, user.id, asked) == has_ticked(other, user.id, asked)
-  prove if has_ticked(one, user.id, asked) {
+  prove has_checked_off(one, user.id, asked) == has_checked_off(other, user.id, asked)
+  prove if has_checked_off(one, user.id, asked) {
     identical(saved_chapter(one, asked), saved_chapter(other, asked))
   }
 

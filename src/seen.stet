@@ -16,7 +16,7 @@ pub spec fn saved_checklist(db: State, user_id: Text) -> Checklist {
   stored.read(private_rows.read_as(stored.owner)) else Checklist {}
 }
 
-pub spec fn has_ticked(db: State, user_id: Text, episode_id: Text) -> Bool {
+pub spec fn has_checked_off(db: State, user_id: Text, episode_id: Text) -> Bool {
   saved_checklist(db, user_id).seen.has(episode_id)
 }
 
@@ -45,11 +45,11 @@ pub spec fn saved_air_date(db: State, order_id: Text, episode_id: Text) -> AirDa
 // The episode hasn't aired in the viewer's order, and they haven't checked it off.
 pub spec fn is_waiting_for(db: State, user_id: Text, now: Moment, episode_id: Text) -> Bool {
   air_date = saved_air_date(db, saved_checklist(db, user_id).order_id, episode_id)
-  not has_ticked(db, user_id, episode_id)
+  not has_checked_off(db, user_id, episode_id)
     and (air_date is :not_scheduled or (air_date is :at(moment) and now < moment))
 }
 
-// All the facts of the episodes that the viewer has ticked.
+// All the facts of the episodes that the viewer has checked off.
 pub spec fn facts_seen_by(db: State, user_id: Text) -> [Fact] {
   saved_facts(db, saved_checklist(db, user_id).seen.keys())
 }

@@ -26,7 +26,7 @@ type Step =
   | air_all_below(Slot, When)
   | move_last(Slot)
   | choose_peru(Bool)
-  | tick(Slot, Bool)
+  | check(Slot, Bool)
   | catch_up(Slot)
   | next_hour
   | retitle(Slot)
@@ -121,7 +121,7 @@ fn Model.take_step(edit self, writer: TestClient, viewer: TestClient, step: Step
       viewer.send(Server.checklist.choose_order(if is_chosen { @peru_id } else { "" }))
       @is_in_peru = is_chosen
     }
-    :tick(slot, is_seen) => {
+    :check(slot, is_seen) => {
       is_fair = not is_seen or @is_known(@rows[slot])
       reply = viewer.post_call(Server.checklist.set_seen(@rows[slot].episode.id, is_seen))
       expect reply.status() == if is_fair { 200 } else { 404 }
@@ -136,10 +136,10 @@ fn Model.take_step(edit self, writer: TestClient, viewer: TestClient, step: Step
         return
       }
 
-      ticked = named.filter(it => @is_here(it) and not it.is_seen).map(it => it.episode.id)
-      expect viewer.send(call) == ticked
+      added = named.filter(it => @is_here(it) and not it.is_seen).map(it => it.episode.id)
+      expect viewer.send(call) == added
       for edit row in @rows {
-        if ticked.has(row.episode.id) { row.is_seen = true }
+        if added.has(row.episode.id) { row.is_seen = true }
       }
     }
     :next_hour => {
@@ -214,6 +214,6 @@ test "a secret never moves from a draft to where a viewer might read it unasked"
     with scenarios {
   set_time_limit(5m)
   tour: List<Slot> = [3, 0, 0, 1, 1, 2, 2, 3, 1, 0, 2, 0, 3, 2, 1, 3]
-  withdrawal: List<Step> = [:tick(0, true), :premiere(0, none)]
+  withdrawal: List<Step> = [:check(0, true), :premiere(0, none)]
   compare_with_model(withdrawal + steps + tour.map(slot => Step.move_secret(slot)))
 }

@@ -31,7 +31,7 @@ type Step =
   | renumber(Slot, Position)
   | delete_episode(Slot)
   | delete_character(Slot)
-  | tick(Slot, Bool)
+  | check(Slot, Bool)
   | withdraw(Slot)
   | release(Slot)
 
@@ -181,7 +181,7 @@ fn Model.attempt(edit self, writer: TestClient, viewer: TestClient, step: Step, 
       @gone.add(@cast[slot].id)
       writer.post_call(Server.cast.delete(Seen.of(@cast[slot]))).status()
     }
-    :tick(slot, is_seen) => {
+    :check(slot, is_seen) => {
       id = copy @episodes[slot].id
       if is_seen { @seen.add(id) } else { @seen.swap_remove(id) }
       viewer.post_call(Server.checklist.set_seen(id, is_seen)).status()
@@ -204,7 +204,7 @@ fn Model.has_missing_target(self, step: Step) -> Bool {
   match step {
     :renumber(slot, _) | :delete_episode(slot) | :withdraw(slot) | :release(slot) =>
       @gone.has(@episodes[slot].id)
-    :tick(slot, true) => {
+    :check(slot, true) => {
       id = @episodes[slot].id
       @gone.has(id) or (@drafts.has(id) and not @seen.has(id))
     }
@@ -305,14 +305,14 @@ test "it agrees on a ring of masks, and on rows that were deleted while in use" 
     :add(Draft { episode: 0, about: 1, really: 2, disproves: none }),
     :add(Draft { episode: 3, about: 2, really: 0, disproves: none }),
     :renumber(0, 4),
-    :tick(1, false),
-    :tick(1, true),
+    :check(1, false),
+    :check(1, true),
     :move(4, 1),
     :delete_episode(3),
     :move(4, 3),
     :renumber(2, 3),
-    :tick(3, false),
-    :tick(3, true),
+    :check(3, false),
+    :check(3, true),
     :delete_character(3),
     :rewrite(2, Draft { episode: 1, about: 0, really: 3, disproves: none }),
   ])
@@ -323,8 +323,8 @@ test "it agrees on repeats of an unmasking, as they're skipped, moved and delete
     :add(Draft { episode: 0, about: 1, really: 0, disproves: none }),
     :add(Draft { episode: 2, about: 0, really: 1, disproves: none }),
     :add(Draft { episode: 3, about: 1, really: none, disproves: 2 }),
-    :tick(1, false),
-    :tick(1, true),
+    :check(1, false),
+    :check(1, true),
     :move(4, 3),
     :add(Draft { episode: 3, about: 0, really: 2, disproves: none }),
     :renumber(0, 4),
@@ -341,8 +341,8 @@ test "it agrees on copies of a fact, as they're disproved, moved and skipped" wi
     :repeat(2, 2),
     :add(Draft { episode: 3, about: 0, really: 2, disproves: none }),
     :move(5, 1),
-    :tick(1, false),
-    :tick(1, true),
+    :check(1, false),
+    :check(1, true),
     :renumber(3, 4),
     :delete(4),
   ])
@@ -353,11 +353,11 @@ test "it agrees on a withdrawn episode, as it's kept, edited, unchecked and rele
   compare_with_model([
     :withdraw(2),
     :add(Draft { episode: 2, about: 2, really: 3, disproves: none }),
-    :tick(2, true),
+    :check(2, true),
     :move(3, 3),
-    :tick(2, false),
-    :tick(2, true),
+    :check(2, false),
+    :check(2, true),
     :release(2),
-    :tick(2, true),
+    :check(2, true),
   ])
 }

@@ -1,5 +1,5 @@
-// Where a viewer checks off episodes. It shows no facts, so a box that's ticked by mistake spoils
-// nothing.
+// Where a viewer checks off episodes. It shows no facts, so one that's checked off by mistake
+// spoils nothing.
 import locale
 import widgets/toasts
 import /share/schedule { Airing }

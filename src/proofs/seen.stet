@@ -8,7 +8,7 @@ pub proof fn watching_more(before: State, after: State, user_id: Text) {
     identical(saved_chapter(before, id), saved_chapter(after, id))
   }
 
-  claim if keeps_every_tick(before, after, user_id) {
+  claim if keeps_every_check(before, after, user_id) {
     every id: Text {
       if has_seen_repeat_disproved(before, user_id, id) {
         has_seen_repeat_disproved(after, user_id, id)
@@ -16,7 +16,7 @@ pub proof fn watching_more(before: State, after: State, user_id: Text) {
     }
   }
 
-  if not keeps_every_tick(before, after, user_id) { return }
+  if not keeps_every_check(before, after, user_id) { return }
   fewer = saved_checklist(before, user_id).seen.keys().map(id => saved_chapter(before, id))
   more = saved_checklist(after, user_id).seen.keys().map(id => saved_chapter(after, id))
   prove every it in fewer {
@@ -30,8 +30,8 @@ pub proof fn watching_more(before: State, after: State, user_id: Text) {
   }
 }
 
-spec fn keeps_every_tick(before: State, after: State, user_id: Text) -> Bool {
+spec fn keeps_every_check(before: State, after: State, user_id: Text) -> Bool {
   every id: Text {
-    if has_ticked(before, user_id, id) { has_ticked(after, user_id, id) }
+    if has_checked_off(before, user_id, id) { has_checked_off(after, user_id, id) }
   }
 }
