@@ -56,8 +56,9 @@ pub fn Fact.names(self, character_id: Str) -> Bool {
   @about.id == character_id or (@really is some(other) and other.id == character_id)
 }
 
-// What a fact shares with its repeats. For an unmasking that's its two names, whichever of them is
-// the mask, and for any other fact it's the character and the wording.
+// What a fact shares with its repeats, which are disproved along with it. For a plain fact that's
+// its character and wording, so its repeats are just the copies that share its line in an entry
+// (src/copies.stet). For an unmasking it's the two names, in any words and either way round.
 pub type Topic = pair(Text, Text) | belief(Text, Text)
 
 pub fn Fact.topic(self) -> Topic {

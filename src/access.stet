@@ -242,7 +242,7 @@ pub fn known_facts(db: State, user: User) -> List<Fact> {
   claim are_read_from(db, saved_checklist(db, user.id).seen.keys(), result)
 
   seen_ids = checklist(db, user).seen.keys()
-  prove has_no_repeats(seen_ids)
+  prove are_distinct(seen_ids)
   facts_from(db, seen_ids)
 }
 
@@ -297,7 +297,7 @@ fn facts_from(db: State, episode_ids: [Text]) -> List<Fact> {
     if is_replaced_within(db, episode_ids, id) { is_replaced(result, id) }
   }
 
-  claim if db.has_unique_numbers() and has_no_repeats(episode_ids) {
+  claim if db.has_unique_numbers() and are_distinct(episode_ids) {
     every id: Text {
       if is_replaced(result, id) { is_replaced_within(db, episode_ids, id) }
     }
@@ -307,7 +307,7 @@ fn facts_from(db: State, episode_ids: [Text]) -> List<Fact> {
     if falls_as_repeat_within(db, episode_ids, id) { falls_as_repeat(result, id) }
   }
 
-  claim if db.has_unique_numbers() and has_no_repeats(episode_ids) {
+  claim if db.has_unique_numbers() and are_distinct(episode_ids) {
     every id: Text {
       if falls_as_repeat(result, id) { falls_as_repeat_within(db, episode_ids, id) }
     }

@@ -4,7 +4,7 @@ import /share/searching { search_words }
 import /share/story { Character }
 import ./entries { Entry, Line, line_for }
 import ./learned { Learned, Names }
-import ./repeats { beliefs_in, line_count }
+import ./copies { beliefs_in, line_count }
 
 pub data Excerpt { text: Text, is_crossed_out: Bool }
 
@@ -65,7 +65,7 @@ fn Card.new(entry: Entry, words: [Text]) -> Card {
   claim result.is_for(entry)
 
   unexplained = words.filter(word => not text_search.contains(names(entry), word))
-  (fact_count, crossed_out_count) = repeats.count_lines(entry.known)
+  (fact_count, crossed_out_count) = copies.count_lines(entry.known)
   Card {
     lead: entry.lead,
     aliases: entry.aliases,

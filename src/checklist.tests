@@ -8,8 +8,8 @@ import ./helpers/viewing { watch }
 import ./helpers/writing { add_episode }
 import ./main { play }
 import ./orders
-import ./sample_show { Part }
 import ./premieres
+import ./sample_show { Part }
 
 with scenarios
 

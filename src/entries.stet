@@ -7,7 +7,7 @@ import /share/disproofs { Corrections, corrections, is_disproved }
 import /share/story { Character, Episode, Fact }
 import ./identities { Identities, have_one_face, is_unmasked, never_cross }
 import ./learned { Learned, Names }
-import ./repeats { point_of }
+import ./copies { point_of }
 
 // A fact as a viewer is sent it, which doesn't say whether it disproves anything.
 pub data Line {
@@ -16,7 +16,7 @@ pub data Line {
   about: Character,
   text: Text,
   really: Character?,
-  also_in: List<Episode> = [],  // The later episodes that repeat it, which repeats.stet fills in.
+  also_in: List<Episode> = [],  // Its later copies' episodes, which copies.stet fills in.
 }
 
 pub fn Line.new(fact: Fact) -> Line {

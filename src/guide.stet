@@ -13,7 +13,7 @@ import ./cards { Card }
 import ./entries { Entry, Knowledge, learned_from }
 import ./identities { is_unmasked }
 import ./learned { Learned, Names }
-import ./repeats
+import ./copies
 import ./seen { has_checked_off, learned_by }
 import ./state { State }
 
@@ -71,14 +71,14 @@ export query entry(user: User, db: State, character_id: Text) -> Entry {
   claim if db.has_unique_numbers() and succeeds {
     result.names().has(character_id)
       and result.names().are_one_person(learned.standing)
-      and repeats.shows_once(result.known, learned.about(result.names()))
+      and copies.shows_once(result.known, learned.about(result.names()))
   }
 
   found = own_entries(db, user).first_where(it => it.goes_by(character_id))
     else fail calls.not_found("There's nobody like that in the episodes you've checked off.")
-  shown = repeats.shorten(found)
+  shown = copies.shorten(found)
   prove if db.has_unique_numbers() {
-    repeats.shows_once(shown.known, learned.about(found.names()))
+    copies.shows_once(shown.known, learned.about(found.names()))
   } by {
     showing_once(shown.known, found.known, learned.about(found.names()))
   }

@@ -4,7 +4,7 @@ import /share/story { Episode, Order }
 import ./access
 import ./cards { Card }
 import ./entries { Entry }
-import ./repeats
+import ./copies
 import ./state { State }
 
 pub data Preview {
@@ -24,6 +24,6 @@ export query after(writer: Staff, db: State, order_id: Text, count: Int) -> Prev
     episode_count: aired.size,
     watched,
     cards: cards.search(guide, ""),
-    entries: guide.map(repeats.shorten),
+    entries: guide.map(copies.shorten),
   }
 }

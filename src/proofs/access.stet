@@ -13,7 +13,7 @@ spec fn is_in_its_script(db: State, fact: Fact) -> Bool {
   db.saved_script(fact.episode.id).any(it => it.id == fact.id)
 }
 
-spec fn has_no_repeats(ids: [Text]) -> Bool {
+spec fn are_distinct(ids: [Text]) -> Bool {
   every b in 0..ids.size {
     every a in 0..b { ids[a] != ids[b] }
   }
@@ -110,13 +110,13 @@ proof fn adds_no_replacement(
   require were_read(db, ids, found, told, facts)
   require if are_numbered_apart(found) { makes_up_no_order(told, found) }
 
-  claim if db.has_unique_numbers() and has_no_repeats(ids) {
+  claim if db.has_unique_numbers() and are_distinct(ids) {
     every id: Text {
       if is_replaced(facts, id) { is_replaced_within(db, ids, id) }
     }
   }
 
-  if not (db.has_unique_numbers() and has_no_repeats(ids)) { return }
+  if not (db.has_unique_numbers() and are_distinct(ids)) { return }
   prove are_numbered_apart(found)
   prove every i in 0..told.size {
     facts[i].id == told[i].1.id
@@ -178,13 +178,13 @@ proof fn adds_no_fallen_repeat(
   require were_read(db, ids, found, told, facts)
   require if are_numbered_apart(found) { makes_up_no_order(told, found) }
 
-  claim if db.has_unique_numbers() and has_no_repeats(ids) {
+  claim if db.has_unique_numbers() and are_distinct(ids) {
     every id: Text {
       if falls_as_repeat(facts, id) { falls_as_repeat_within(db, ids, id) }
     }
   }
 
-  if not (db.has_unique_numbers() and has_no_repeats(ids)) { return }
+  if not (db.has_unique_numbers() and are_distinct(ids)) { return }
   prove are_numbered_apart(found)
   repeats_fall_alike(db, told, facts)
   prove every id: Text {

@@ -4,7 +4,7 @@ part of guide
 
 import /share/disproofs { is_disproved }
 import /share/story { Fact }
-import ../repeats { beliefs_in, say_once }
+import ../copies { beliefs_in, say_once }
 
 spec fn are_reordered(one: Learned, other: Learned) -> Bool {
   is_permutation(one.standing, other.standing) and is_permutation(one.disproved, other.disproved)
@@ -96,10 +96,10 @@ proof fn showing_once(shown: Knowledge, known: Knowledge, learned: Learned) {
   require known.shows(learned) and say_once(shown.facts, known.facts)
   require say_once(beliefs_in(shown.crossed_out), beliefs_in(known.crossed_out))
 
-  claim repeats.shows_once(shown, learned)
+  claim copies.shows_once(shown, learned)
 
-  repeats.saying_in_any_order(shown.facts, known.facts, learned.standing.map(entries.line_for))
-  repeats.saying_in_any_order(
+  copies.saying_in_any_order(shown.facts, known.facts, learned.standing.map(entries.line_for))
+  copies.saying_in_any_order(
     beliefs_in(shown.crossed_out),
     beliefs_in(known.crossed_out),
     learned.disproved.map(entries.line_for),
@@ -113,8 +113,8 @@ proof fn card_sums_up(card: Card, shown: Entry, guide: [Entry], learned: Learned
 
   own = learned.about(shown.names())
   prove identical(card.names(), shown.names()) and shown.known.shows(own)
-  repeats.counting_in_any_order(shown.known.facts, own.standing.map(entries.line_for))
-  repeats.counting_in_any_order(
+  copies.counting_in_any_order(shown.known.facts, own.standing.map(entries.line_for))
+  copies.counting_in_any_order(
     beliefs_in(shown.known.crossed_out),
     own.disproved.map(entries.line_for),
   )

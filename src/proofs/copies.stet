@@ -1,5 +1,5 @@
-// The steps from how repeats are grouped to what `shorten` claims.
-part of repeats
+// The steps from how copies are grouped to what `shorten` claims.
+part of copies
 
 // Whether these are the points that the copies make, once each.
 spec fn are_points_of(points: [Gist], copies: [Line]) -> Bool {

@@ -1,6 +1,6 @@
-// Where an entry would repeat itself, it shows one line. This comes last, so that disproofs and
-// searches still go by every copy.
-part proofs/repeats
+// An entry shows a fact's copies as one line. This comes last, so that disproofs and searches still
+// go by every copy.
+part proofs/copies
 
 import unicode
 import /share/story { Episode }
@@ -32,7 +32,9 @@ pub fn count_lines(known: Knowledge) -> (Int, Int) {
   (Set.of(known.facts.map(gist)).size, Set.of(known.crossed_out.map(it => gist(it.belief))).size)
 }
 
-// All that two facts have to share to be repeats: their character, wording and unmasked face.
+// What a fact shares with its copies: its character, its wording and any face that it unmasks. This
+// is narrower than the `Topic` that it shares with its repeats. Unmaskings of the same two names,
+// in other words or the other way round, are disproved together but each keep their own line.
 type Gist = (Text, Text, Text?)
 
 fn gist(line: Line) -> Gist {
@@ -119,7 +121,7 @@ fn each_once(episodes: [Episode]) -> List<Episode> {
 
 // ## What the claims mean
 
-// Facts are repeats if they make the same point.
+// Facts are copies if they make the same point.
 pub spec fn point_of(line: Line) -> (Text, Text, Text?) {
   Line { about, text, really, .. } = line
   (about.id, unicode.name_key(text), if really is some(face) { some(face.id) } else { none })
@@ -129,7 +131,7 @@ pub spec fn line_count(copies: [Line]) -> Int { SpecSet.of(copies.map(point_of))
 
 pub spec fn beliefs_in(crossed_out: [CrossedOut]) -> [Line] { crossed_out.map(it => it.belief) }
 
-// Each fact is on one line with its repeats, and is crossed out just if it's disproved.
+// Each fact is on one line with its copies, and is crossed out just if it's disproved.
 pub spec fn shows_once(known: Knowledge, learned: Learned) -> Bool {
   say_once(known.facts, learned.standing.map(line_for))
     and say_once(beliefs_in(known.crossed_out), learned.disproved.map(line_for))

@@ -1,4 +1,4 @@
-// The answers here are worked out by hand from sample_show.stet.
+// How copies share a line in an entry. The answers are worked out by hand from sample_show.stet.
 import calls { Seen }
 import test_tabs { BrowserTab, css }
 import server/scenarios { TestClient, becomes_true, wait }
@@ -172,7 +172,7 @@ test "the same words about two names of a joined entry are a line for each" with
   })
 }
 
-test "a repeated unmasking is one line, and its words without it are another" with test_tabs {
+test "an unmasking's copies are one line, and its words without it are another" with test_tabs {
   play(() => {
     (show, ann) = watched_show()
     helmet = "The helmet comes off at the very top of the lighthouse."
