@@ -6,9 +6,9 @@ import ./access
 import ./continuity { SavedFact }
 import ./seen { is_out }
 import ./state { SavedEpisode, State }
+import /share/questions { Question }
 import /share/schedule { Premiere, Stage }
 import /share/story { Episode, EpisodeDetails }
-import /share/warnings { Warning }
 
 // `position` is the episode's place in the story, which the table sorts by.
 pub data EpisodeRow {
@@ -83,7 +83,7 @@ export mutation add(
   id = state.new_id(edit tx)
   if db.episodes.has(id) { panic("a new id is never in use") }
   save(edit db, id, details, premiere)
-  if premiere.is_out(tx.now) and not is_confirmed { fail Warning.release.refusal() }
+  if premiere.is_out(tx.now) and not is_confirmed { fail Question.release.refusal() }
   id
 }
 

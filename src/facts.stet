@@ -2,8 +2,8 @@
 import calls { Edit, Seen }
 import server/backend { Now, Staff, Tx }
 import server/private_rows { Private }
+import /share/questions { Question }
 import /share/story { Fact, FactDetails }
-import /share/warnings { Warning }
 import ./access
 import ./continuity { SavedFact }
 import ./seen { has_been_out, is_out }
@@ -81,8 +81,8 @@ export mutation update(
 
   if is_moved and not is_confirmed and access.stage(db, writer, now, saved.episode.id) is not :out {
     match access.stage(db, writer, now, details.episode_id) {
-      :out => fail Warning.fact_let_out.refusal()
-      :withdrawn => fail Warning.fact_into_withdrawn.refusal()
+      :out => fail Question.fact_let_out.refusal()
+      :withdrawn => fail Question.fact_into_withdrawn.refusal()
       :draft => {}
     }
   }

@@ -2,9 +2,9 @@
 // whether anyone has kept one that they withdraw.
 import calls { Edit, Seen }
 import server/backend { Now, Staff }
+import /share/questions { Question }
 import /share/schedule { Premiere, Stage }
 import /share/story { Episode }
-import /share/warnings { Warning }
 import ./access
 import ./seen { has_been_out, is_out }
 import ./state { State }
@@ -42,7 +42,7 @@ export mutation set(
   was = access.premiere(db, writer, id)
   premiere = change.over(was)
   if premiere.is_out(now) != was.is_out(now) and not is_confirmed {
-    fail (if was.is_out(now) { Warning.withdrawal } else { Warning.release }).refusal()
+    fail (if was.is_out(now) { Question.withdrawal } else { Question.release }).refusal()
   }
 
   save(edit db, now, id, premiere)

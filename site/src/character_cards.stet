@@ -6,7 +6,7 @@ import /src/cards { Card }
 import ./portrait { Portrait }
 
 pub view CardFace(card: Card, search: Str = "") {
-  <Stage lead={card.lead} aliases={card.aliases}/>
+  <Portraits lead={card.lead} aliases={card.aliases}/>
   <div class="card-words">
     <h2><Marked text={card.lead.name} search={search}/></h2>
     <Aliases aliases={card.aliases}/>
@@ -28,7 +28,7 @@ pub view CardFace(card: Card, search: Str = "") {
 }
 
 // Someone's face, with their disguises beside it.
-pub view Stage(lead: Character, aliases: List<Character>) {
+pub view Portraits(lead: Character, aliases: List<Character>) {
   <div class="stage" style.background-color={lead.look.color.fill}>
     <Portrait look={lead.look}/>
     for alias in aliases { <Portrait look={alias.look}/> }

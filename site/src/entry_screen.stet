@@ -1,7 +1,7 @@
 // One entry of a viewer's guide. Any of its characters' ids opens it.
 import /src/entries { Entry }
 import /src/guide
-import ./character_cards { Aliases, Stage }
+import ./character_cards { Aliases, Portraits }
 import ./knowledge { KnowledgeColumns }
 import ./layout { Shell }
 
@@ -15,7 +15,7 @@ view EntryScreen(id: Text) at "/characters/{id}" in Shell {
 
 pub view EntryBanner(entry: Entry) {
   <div class="banner">
-    <Stage lead={entry.lead} aliases={entry.aliases}/>
+    <Portraits lead={entry.lead} aliases={entry.aliases}/>
     <div>
       <h1>{entry.lead.name}</h1>
       <Aliases aliases={entry.aliases}/>

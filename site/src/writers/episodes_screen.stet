@@ -5,7 +5,8 @@ import /src/episodes
 import /src/sample
 import ./episode_forms { NewEpisodeDialog }
 import ./room { WritersRoom }
-import ./times { DraftBadge, premiere_text }
+import ./stage_badge { StageBadge }
+import ./times { premiere_text }
 
 view EpisodesScreen() at "/writers/episodes" in WritersRoom {
   live rows = await Server.episodes.list()
@@ -44,7 +45,7 @@ view EpisodesScreen() at "/writers/episodes" in WritersRoom {
           "position" => <span class="episode-code">{row.code}</span>
           "title" => <a class="row-link" href="/writers/episodes/{row.id}">{row.title}</a>
           "premiere" => <span>
-            if row.stage is not :out { <DraftBadge stage={row.stage}/>" " }
+            if row.stage is not :out { <StageBadge stage={row.stage}/>" " }
             {premiere_text(row.premiere)}
           </span>
           else => "{@table.cell_text(row, field)}"

@@ -40,7 +40,7 @@ pub view FactFields(edit draft: Draft<FactDetails>, saved: read Fact?) {
       "Leave this blank unless the fact shows that two characters are one."
     </small>
   </div>
-  <Beliefs draft={edit @draft} saved={saved} story_order={rows.map(row => row.id)}/>
+  <DisproofFields draft={edit @draft} saved={saved} story_order={rows.map(row => row.id)}/>
 }
 
 view CharacterField(label: Str, edit value: Draft<Text?>, characters: List<Character>) {
@@ -66,7 +66,7 @@ fn chosen_id(part: Draft<Text?>) -> Text { (part.value() else none) else "" }
 
 // Offers the character's earlier facts. One that's ticked stays here even if it's no longer on
 // offer, so that a disproof is never dropped without the writer's knowing.
-view Beliefs(edit draft: Draft<FactDetails>, saved: read Fact?, story_order: List<Text>) {
+view DisproofFields(edit draft: Draft<FactDetails>, saved: read Fact?, story_order: List<Text>) {
   live ticked = @draft.disproves.value() else []
   live character_id = chosen_id(@draft.character_id)
   live face_id = @draft.really_id.value() else none

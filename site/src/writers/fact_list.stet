@@ -39,7 +39,7 @@ view FactRow(thread: Thread, shows_episode: Bool) {
           "{@fact.episode.code()} · {@fact.episode.title}"
         </a>
       }
-      <Ties thread={thread}/>
+      <TieNotes thread={thread}/>
     </div>
     <button class="ghost icon" aria-label="Edit: {@fact.text}" on.click={@is_editing = true}>
       <Icon name={icons.pencil}/>
@@ -66,7 +66,7 @@ view FactRow(thread: Thread, shows_episode: Bool) {
   </li>
 }
 
-view Ties(thread: Thread) {
+view TieNotes(thread: Thread) {
   for belief in thread.disproves {
     <small><Icon name={icons.eraser}/>"Disproves {quoted(belief)}"</small>
   }

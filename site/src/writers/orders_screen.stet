@@ -11,7 +11,7 @@ import /src/episodes
 import /src/orders { Lineup }
 import ./air_date_form { AirDateDialog }
 import ./room { FormButtons, WritersRoom }
-import ./times { DraftBadge }
+import ./stage_badge { StageBadge }
 
 view OrdersScreen() at "/writers/orders" in WritersRoom {
   live lineups = await Server.orders.list()
@@ -93,7 +93,7 @@ view AiringRow(airing: Airing, stage: Stage, order: Order, on.edit_date) {
   <div class="airing">
     <div>
       <span class="episode-code">{airing.episode.code()}</span>" {airing.episode.title}"
-      if stage is not :out { " " <DraftBadge stage={stage}/> }
+      if stage is not :out { " " <StageBadge stage={stage}/> }
       match airing.air_date {
         :with_premiere => {}
         :at(moment) => <small class="muted">"Airs {locale.date_time(moment)}"</small>

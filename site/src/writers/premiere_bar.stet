@@ -7,14 +7,15 @@ import /share/story { Episode }
 import /src/premieres { Status }
 import ./asking
 import ./room { FormButtons, FormDialog, dialog_form }
-import ./times { DraftBadge, TimeField, premiere_text }
+import ./stage_badge { StageBadge }
+import ./times { TimeField, premiere_text }
 
 pub view PremiereBar(episode: Episode, status: Status) {
   live decision = calls.deciding_on(episode)
   var is_editing = false
 
   <div class="card row premiere">
-    <DraftBadge stage={status.stage}/>
+    <StageBadge stage={status.stage}/>
     <span>
       if status.premiere is :at(_) {
         if status.stage is :out { "Premiered " } else { "Premieres " }

@@ -1,6 +1,6 @@
 // How the writers' room shows and asks for times.
 import locale
-import /share/schedule { Premiere, Stage }
+import /share/schedule { Premiere }
 
 // A field for a date and time, which names the time zone that it's read in.
 pub view TimeField(label: Str, ...input) {
@@ -17,13 +17,5 @@ pub fn premiere_text(premiere: Premiere) -> Text {
     :unset => "No premiere"
     :at(moment) => locale.date_time(moment)
     :already_out => "Already out"
-  }
-}
-
-pub view DraftBadge(stage: Stage) {
-  match stage {
-    :draft => <span class="badge warning">"Draft"</span>
-    :withdrawn => <span class="badge danger">"Withdrawn"</span>
-    :out => {}
   }
 }

@@ -1,15 +1,15 @@
-// What a writer has to agree to before it's saved. Only the server can tell when one applies, since
-// a page's clock may be wrong and its lists out of date.
+// What a writer is asked before a change is saved. Only the server can tell when to ask, since a
+// page's clock may be wrong and its lists out of date.
 import calls { CallError }
 
-pub table Warning     | question: Str                              | accept: Str {
+pub table Question    | text: Str                                  | accept: Str {
   release             | "Release this episode now?"                | "Release"
   withdrawal          | "Withdraw this episode?"                   | "Withdraw"
   fact_let_out        | "Move this fact out of a draft?"           | "Move it"
   fact_into_withdrawn | "Move this fact into a withdrawn episode?" | "Move it"
 }
 
-pub fn Warning.detail(self) -> Str {
+pub fn Question.detail(self) -> Str {
   match self {
     :release => "Every viewer will see its title at once, and can check it off and read its facts."
     :withdrawal => "It will be a draft again. Anyone who has already checked it off keeps it, and will see your later edits too."
@@ -19,8 +19,8 @@ pub fn Warning.detail(self) -> Str {
   }
 }
 
-// The page asks its question when it gets this, and then sends the change again with
+// The page asks the question when it gets this, and then sends the change again with
 // `is_confirmed`.
-pub fn Warning.refusal(self) -> CallError {
+pub fn Question.refusal(self) -> CallError {
   calls.invalid("Nothing was saved, since this has to be confirmed. {@detail()}").with_code(@name)
 }
