@@ -4,39 +4,33 @@ part proofs/disproofs
 import unicode
 import ./story { Fact, Topic }
 
+// A tick counts wherever it points, though the server only saves one on an earlier fact.
 pub spec fn is_disproved(facts: [Fact], id: Text) -> Bool {
-  is_replaced(facts, id)
-    or falls_as_repeat(facts, id)
-    or any fact in facts { fact.disproves.has(id) }
+  is_ticked(facts, id) or is_overturned(facts, id)
 }
 
-// A mask has one face, so an unmasking is replaced by a later one that shows someone else.
-pub spec fn is_replaced(facts: [Fact], id: Text) -> Bool {
+spec fn is_ticked(facts: [Fact], id: Text) -> Bool {
+  any fact in facts { fact.disproves.has(id) }
+}
+
+// A fact overturns each earlier one that it ticks or replaces, and all earlier repeats of those.
+pub spec fn is_overturned(facts: [Fact], id: Text) -> Bool {
   any later in 0..facts.size {
     any earlier in 0..later {
-      facts[earlier].id == id and show_two_faces(facts[earlier], facts[later])
+      facts[earlier].id == id and overturns(facts, later, facts[earlier])
     }
   }
 }
 
-// A fact that ticks or replaces another disproves each earlier repeat of that too.
-pub spec fn falls_as_repeat(facts: [Fact], id: Text) -> Bool {
-  any later in 0..facts.size {
-    any repeat in 0..later {
-      facts[repeat].id == id and overturns(facts, later, facts[repeat])
-    }
-  }
-}
-
-// Whether the fact at this position ticks or replaces anything that says what the repeat does.
-spec fn overturns(facts: [Fact], at: Int, repeat: Fact) -> Bool {
+// Whether the fact at this position ticks or replaces the belief, or a repeat of it.
+spec fn overturns(facts: [Fact], at: Int, belief: Fact) -> Bool {
   facts.get(at) is some(twist) and any i in 0..at {
     (twist.disproves.has(facts[i].id) or show_two_faces(facts[i], twist))
-      and say_the_same(facts[i], repeat)
+      and say_the_same(facts[i], belief)
   }
 }
 
-// Whether these unmask the same character as two different people.
+// A mask has one face, so the later of two such unmaskings replaces the earlier.
 pub spec fn show_two_faces(one: Fact, other: Fact) -> Bool {
   one.about.id == other.about.id
     and one.really is some(face)

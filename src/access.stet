@@ -8,18 +8,17 @@ import server/backend { Staff, User }
 import server/private_rows
 import server/store
 import ./state { Checklist, SavedCharacter, SavedEpisode, SavedOrder, State }
-import /share/disproofs { falls_as_repeat, is_disproved, is_replaced }
+import /share/disproofs { is_disproved, is_overturned }
 import /share/schedule { AirDate, Airing, Premiere, Stage }
 import /share/story { Character, Episode, Fact, Order }
 import ./chapters {
-  Chapter, are_numbered_apart, falls_as_repeat_in, falls_with, flattened, has_each_fact,
-  in_story_order, keeps_every_order, keeps_order, makes_up_no_order,
+  Chapter, are_numbered_apart, is_overturned_in, falls_with, flattened, has_each_fact,
+  in_story_order, keeps_every_order, makes_up_no_order,
 }
 import ./continuity { SavedFact }
 import ./seen {
-  fact_for, falls_as_repeat_within, has_seen_disproved, has_seen_repeat_disproved,
-  has_seen_replaced, is_out_or_kept, is_replaced_within, saved_air_date, knows_is_false,
-  saved_chapter, saved_checklist, saved_facts,
+  fact_for, is_overturned_within, has_seen_ticked, has_seen_overturned, is_out_or_kept,
+  saved_air_date, knows_is_false, saved_chapter, saved_checklist, saved_facts,
 }
 
 // ## Checklists
@@ -218,17 +217,13 @@ fn shown_character(id: Str, saved: SavedCharacter) -> Character {
 pub fn known_facts(db: State, user: User) -> List<Fact> {
   claim every it in result { checklist(db, user).seen.has(it.episode.id) }
   claim every id: Text {
-    if has_seen_disproved(db, user.id, id) {
+    if has_seen_ticked(db, user.id, id) {
       any it in result { it.disproves.has(id) }
     }
   }
 
   claim every id: Text {
-    if has_seen_replaced(db, user.id, id) { is_replaced(result, id) }
-  }
-
-  claim every id: Text {
-    if has_seen_repeat_disproved(db, user.id, id) { falls_as_repeat(result, id) }
+    if has_seen_overturned(db, user.id, id) { is_overturned(result, id) }
   }
 
   // Nothing is left out or added, and nothing else is disproved.
@@ -294,22 +289,12 @@ fn facts_from(db: State, episode_ids: [Text]) -> List<Fact> {
   }
 
   claim every id: Text {
-    if is_replaced_within(db, episode_ids, id) { is_replaced(result, id) }
+    if is_overturned_within(db, episode_ids, id) { is_overturned(result, id) }
   }
 
   claim if db.has_unique_numbers() and are_distinct(episode_ids) {
     every id: Text {
-      if is_replaced(result, id) { is_replaced_within(db, episode_ids, id) }
-    }
-  }
-
-  claim every id: Text {
-    if falls_as_repeat_within(db, episode_ids, id) { falls_as_repeat(result, id) }
-  }
-
-  claim if db.has_unique_numbers() and are_distinct(episode_ids) {
-    every id: Text {
-      if falls_as_repeat(result, id) { falls_as_repeat_within(db, episode_ids, id) }
+      if is_overturned(result, id) { is_overturned_within(db, episode_ids, id) }
     }
   }
 
@@ -322,10 +307,8 @@ fn facts_from(db: State, episode_ids: [Text]) -> List<Fact> {
   prove facts == told.map(pair => fact_for(db, pair.0, pair.1))
   proof has_the_saved_facts(db, episode_ids, found, told, facts)
   proof has_the_saved_ticks(db, episode_ids, found, told, facts)
-  proof keeps_replacements(db, episode_ids, found, told, facts)
-  proof adds_no_replacement(db, episode_ids, found, told, facts)
-  proof keeps_fallen_repeats(db, episode_ids, found, told, facts)
-  proof adds_no_fallen_repeat(db, episode_ids, found, told, facts)
+  proof keeps_the_overturned(db, episode_ids, found, told, facts)
+  proof overturns_no_other(db, episode_ids, found, told, facts)
   facts
 }
 

@@ -77,18 +77,8 @@ pub spec fn are_numbered_apart(chapters: [Chapter?]) -> Bool {
 
 spec fn Chapter.place(self) -> (Int, Int) { (@episode.season, @episode.number) }
 
-// Whether a fact in `second` shows another face under the mask of this earlier one in `first`.
-pub spec fn is_replaced_in(first: Chapter, second: Chapter, fact_id: Text) -> Bool {
-  any i, belief in first.facts {
-    any j, twist in second.facts {
-      belief.id == fact_id and comes_before(first, i, second, j) and is_new_face(belief, twist)
-    }
-  }
-}
-
-// Whether this comes before a fact that ticks or replaces a copy of it, or an unmasking of the same
-// two names.
-pub spec fn falls_as_repeat_in(chapters: [Chapter?], fact_id: Text) -> Bool {
+// Whether this comes before a fact that ticks or replaces it, or a repeat of it.
+pub spec fn is_overturned_in(chapters: [Chapter?], fact_id: Text) -> Bool {
   any twist: SavedFact {
     any belief: SavedFact {
       any repeat: SavedFact {

@@ -6,7 +6,7 @@ import server/private_rows
 import /share/look { plain_look }
 import /share/schedule { AirDate }
 import /share/story { Character, Episode, Fact }
-import ./chapters { Chapter, falls_as_repeat_in, flattened, is_replaced_in }
+import ./chapters { Chapter, flattened, is_overturned_in }
 import ./continuity { SavedFact }
 import ./learned { Learned }
 import ./state { Checklist, State }
@@ -65,42 +65,25 @@ pub spec fn learned_by(db: State, user_id: Text) -> Learned {
 }
 
 pub spec fn knows_is_false(db: State, user_id: Text, fact_id: Text) -> Bool {
-  has_seen_disproved(db, user_id, fact_id)
-    or has_seen_replaced(db, user_id, fact_id)
-    or has_seen_repeat_disproved(db, user_id, fact_id)
+  has_seen_ticked(db, user_id, fact_id) or has_seen_overturned(db, user_id, fact_id)
 }
 
 // A fact that the viewer has seen has this one ticked.
-pub spec fn has_seen_disproved(db: State, user_id: Text, fact_id: Text) -> Bool {
+pub spec fn has_seen_ticked(db: State, user_id: Text, fact_id: Text) -> Bool {
   any episode_id in saved_checklist(db, user_id).seen {
     db.episodes.has(episode_id)
       and any saved in db.saved_script(episode_id) { saved.disproves.has(fact_id) }
   }
 }
 
-// A later fact that the viewer has seen unmasks the same character as someone else.
-pub spec fn has_seen_replaced(db: State, user_id: Text, fact_id: Text) -> Bool {
-  is_replaced_within(db, saved_checklist(db, user_id).seen.keys(), fact_id)
+// A later fact that the viewer has seen ticks or replaces this one, or a repeat of it that they've
+// seen too.
+pub spec fn has_seen_overturned(db: State, user_id: Text, fact_id: Text) -> Bool {
+  is_overturned_within(db, saved_checklist(db, user_id).seen.keys(), fact_id)
 }
 
-// A later fact that the viewer has seen ticks or replaces a copy of this one, or an unmasking of
-// the same two names, which they've seen too.
-pub spec fn has_seen_repeat_disproved(db: State, user_id: Text, fact_id: Text) -> Bool {
-  falls_as_repeat_within(db, saved_checklist(db, user_id).seen.keys(), fact_id)
-}
-
-pub spec fn falls_as_repeat_within(db: State, episode_ids: [Text], fact_id: Text) -> Bool {
-  falls_as_repeat_in(episode_ids.map(id => saved_chapter(db, id)), fact_id)
-}
-
-pub spec fn is_replaced_within(db: State, episode_ids: [Text], fact_id: Text) -> Bool {
-  any first_id in episode_ids {
-    any second_id in episode_ids {
-      saved_chapter(db, first_id) is some(first)
-        and saved_chapter(db, second_id) is some(second)
-        and is_replaced_in(first, second, fact_id)
-    }
-  }
+pub spec fn is_overturned_within(db: State, episode_ids: [Text], fact_id: Text) -> Bool {
+  is_overturned_in(episode_ids.map(id => saved_chapter(db, id)), fact_id)
 }
 
 pub spec fn saved_facts(db: State, episode_ids: [Text]) -> [Fact] {

@@ -5,10 +5,6 @@ spec fn is_filed<K: Key>(index: Index<K>, key: K, at: Int) -> Bool {
   index.get(key) is some(positions) and positions.has(at)
 }
 
-spec fn is_ticked(facts: [Fact], id: Text) -> Bool {
-  any fact in facts { fact.disproves.has(id) }
-}
-
 spec fn Beliefs.hold(self, facts: [Fact]) -> Bool {
   (every key: Text {
     every i: Int {

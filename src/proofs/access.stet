@@ -71,61 +71,7 @@ proof fn has_the_saved_ticks(
   }
 }
 
-proof fn keeps_replacements(
-  db: State,
-  ids: [Text],
-  found: [Chapter?],
-  told: [(Episode, SavedFact)],
-  facts: [Fact],
-) {
-  require were_read(db, ids, found, told, facts) and keeps_every_order(told, found)
-
-  claim every id: Text {
-    if is_replaced_within(db, ids, id) { is_replaced(facts, id) }
-  }
-
-  prove every i in 0..told.size {
-    facts[i].id == told[i].1.id
-      and facts[i].about.id == told[i].1.character_id
-      and facts[i].really?.id == told[i].1.really_id
-  }
-
-  prove every first_id in ids {
-    every second_id in ids {
-      if saved_chapter(db, first_id) is some(first)
-          and saved_chapter(db, second_id) is some(second) {
-        keeps_order(told, first, second)
-      }
-    }
-  }
-}
-
-proof fn adds_no_replacement(
-  db: State,
-  ids: [Text],
-  found: [Chapter?],
-  told: [(Episode, SavedFact)],
-  facts: [Fact],
-) {
-  require were_read(db, ids, found, told, facts)
-  require if are_numbered_apart(found) { makes_up_no_order(told, found) }
-
-  claim if db.has_unique_numbers() and are_distinct(ids) {
-    every id: Text {
-      if is_replaced(facts, id) { is_replaced_within(db, ids, id) }
-    }
-  }
-
-  if not (db.has_unique_numbers() and are_distinct(ids)) { return }
-  prove are_numbered_apart(found)
-  prove every i in 0..told.size {
-    facts[i].id == told[i].1.id
-      and facts[i].about.id == told[i].1.character_id
-      and facts[i].really?.id == told[i].1.really_id
-  }
-}
-
-spec fn falls_as_told(told: [(Episode, SavedFact)], id: Text) -> Bool {
+spec fn is_overturned_as_told(told: [(Episode, SavedFact)], id: Text) -> Bool {
   any later in 0..told.size {
     any repeat in 0..later {
       any belief in 0..later {
@@ -135,10 +81,10 @@ spec fn falls_as_told(told: [(Episode, SavedFact)], id: Text) -> Bool {
   }
 }
 
-proof fn repeats_fall_alike(db: State, told: [(Episode, SavedFact)], facts: [Fact]) {
+proof fn overturns_alike(db: State, told: [(Episode, SavedFact)], facts: [Fact]) {
   require facts == told.map(pair => fact_for(db, pair.0, pair.1))
 
-  claim every id: Text { falls_as_repeat(facts, id) == falls_as_told(told, id) }
+  claim every id: Text { is_overturned(facts, id) == is_overturned_as_told(told, id) }
 
   prove every i in 0..told.size {
     facts[i].id == told[i].1.id
@@ -149,7 +95,7 @@ proof fn repeats_fall_alike(db: State, told: [(Episode, SavedFact)], facts: [Fac
   }
 }
 
-proof fn keeps_fallen_repeats(
+proof fn keeps_the_overturned(
   db: State,
   ids: [Text],
   found: [Chapter?],
@@ -159,16 +105,16 @@ proof fn keeps_fallen_repeats(
   require were_read(db, ids, found, told, facts) and keeps_every_order(told, found)
 
   claim every id: Text {
-    if falls_as_repeat_within(db, ids, id) { falls_as_repeat(facts, id) }
+    if is_overturned_within(db, ids, id) { is_overturned(facts, id) }
   }
 
-  repeats_fall_alike(db, told, facts)
+  overturns_alike(db, told, facts)
   prove every id: Text {
-    if falls_as_repeat_in(found, id) { falls_as_told(told, id) }
+    if is_overturned_in(found, id) { is_overturned_as_told(told, id) }
   }
 }
 
-proof fn adds_no_fallen_repeat(
+proof fn overturns_no_other(
   db: State,
   ids: [Text],
   found: [Chapter?],
@@ -180,14 +126,14 @@ proof fn adds_no_fallen_repeat(
 
   claim if db.has_unique_numbers() and are_distinct(ids) {
     every id: Text {
-      if falls_as_repeat(facts, id) { falls_as_repeat_within(db, ids, id) }
+      if is_overturned(facts, id) { is_overturned_within(db, ids, id) }
     }
   }
 
   if not (db.has_unique_numbers() and are_distinct(ids)) { return }
   prove are_numbered_apart(found)
-  repeats_fall_alike(db, told, facts)
+  overturns_alike(db, told, facts)
   prove every id: Text {
-    if falls_as_told(told, id) { falls_as_repeat_in(found, id) }
+    if is_overturned_as_told(told, id) { is_overturned_in(found, id) }
   }
 }

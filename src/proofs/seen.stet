@@ -10,9 +10,7 @@ pub proof fn watching_more(before: State, after: State, user_id: Text) {
 
   claim if keeps_every_check(before, after, user_id) {
     every id: Text {
-      if has_seen_repeat_disproved(before, user_id, id) {
-        has_seen_repeat_disproved(after, user_id, id)
-      }
+      if has_seen_overturned(before, user_id, id) { has_seen_overturned(after, user_id, id) }
     }
   }
 
