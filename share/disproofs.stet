@@ -106,17 +106,6 @@ pub fn corrections(facts: [Fact]) -> Corrections {
   found
 }
 
-// For each fact in turn, the positions of those that disprove it, and a number for its topic.
-pub data Ties { against: List<List<Int>>, topics: List<Int> }
-
-pub fn Ties.new(facts: [Fact]) -> Ties {
-  found = corrections(facts)
-  Ties {
-    against: facts.map(it => found.get(it.id) else []),
-    topics: numbered(facts.map(it => some(it.topic()))).filter_map(it => it),
-  }
-}
-
 fn note(edit found: Corrections, id: Str, at: Int) {
   edit positions = found.get_or_insert(id, [])
   if positions.last() != at { positions.push(at) }
@@ -149,7 +138,7 @@ fn Beliefs.new(facts: [Fact]) -> Beliefs {
 }
 
 // A number is quicker to compare than the topic that it stands for.
-fn numbered(topics: [Topic?]) -> List<Int?> {
+pub fn numbered(topics: [Topic?]) -> List<Int?> {
   distinct = Set.of(topics.filter_map(it => it))
   topics.map(it => Int(try distinct.position(try it)))
 }
@@ -163,14 +152,16 @@ fn Beliefs.disproved_by(self, facts: [Fact], at: Int) -> List<Int> {
   }
 
   fact = facts[at]
+  if fact.disproves.is_empty() and fact.really is none { return [] }
+  twist = fact.twist()
   ticked = look_up(@by_id, fact.disproves)
   same_mask = if fact.really is none { [] } else { look_up(@by_mask, [fact.about.id]) }
-  corrected = (ticked + same_mask).filter(i => i < at and fact.corrects(facts[i]))
+  corrected = (ticked + same_mask).filter(i => i < at and twist.corrects(facts[i]))
   topics = Set.of(corrected.filter_map(i => @topic_numbers[i])).keys()
   repeats = look_up(@by_topic, topics)
 
   // To share a number with a corrected fact is to say the same.
-  prove every i in 0..at { corrected.has(i) == fact.corrects(facts[i]) }
+  prove every i in 0..at { corrected.has(i) == twist.corrects(facts[i]) }
   prove every i in corrected {
     if @topic_numbers[i] is some(number) { topics.has(number) }
   }

@@ -66,19 +66,24 @@ pub fn Fact.topic(self) -> Topic {
   if @about.id < face.id { :pair(@about.id, face.id) } else { :pair(face.id, @about.id) }
 }
 
-// Whether this ticks or replaces the earlier fact itself, and not just a repeat of it.
-pub fn Fact.corrects(self, earlier: Fact) -> Bool {
-  @disproves.has(earlier.id) or @replaces(earlier)
+// All that decides what a fact corrects, whether it's saved or still being typed. If it's an
+// unmasking, `face_id` is whom it shows.
+pub data Twist { about_id: Text, face_id: Text?, ticked: List<Text> }
+
+pub fn Fact.twist(self) -> Twist {
+  Twist { about_id: @about.id, face_id: @really?.id, ticked: @disproves }
 }
+
+// Whether this ticks or replaces the earlier fact itself, and not just a repeat of it.
+pub fn Twist.corrects(self, earlier: Fact) -> Bool { @ticked.has(earlier.id) or @replaces(earlier) }
 
 // A mask has one face, so an unmasking disproves each earlier one that showed another. This is
 // never saved, so it follows the facts as they change.
-pub fn Fact.replaces(self, earlier: Fact) -> Bool {
-  @really is some(face) and earlier.shows_another_face(@about.id, face.id)
-}
-
-pub fn Fact.shows_another_face(self, mask_id: Str, face_id: Str) -> Bool {
-  @really is some(face) and @about.id == mask_id and face.id != face_id
+fn Twist.replaces(self, earlier: Fact) -> Bool {
+  @face_id is some(face_id)
+    and earlier.really is some(face)
+    and earlier.about.id == @about_id
+    and face.id != face_id
 }
 
 pub fn Fact.details(self) -> FactDetails {

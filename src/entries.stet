@@ -47,7 +47,7 @@ pub fn Knowledge.new(facts: [Fact], disproved: Corrections) -> Knowledge {
   claim every at, twist in facts {
     every belief in facts[..at] {
       every told in facts[..at] {
-        if twist.corrects(belief) and would_share_a_line(belief, told) {
+        if twist.twist().corrects(belief) and would_share_a_line(belief, told) {
           not result.facts.has(line_for(told))
         }
       }
@@ -60,7 +60,7 @@ pub fn Knowledge.new(facts: [Fact], disproved: Corrections) -> Knowledge {
   prove every at, twist in facts {
     every belief in facts[..at] {
       every told in facts[..at] {
-        if twist.corrects(belief) and would_share_a_line(belief, told) {
+        if twist.twist().corrects(belief) and would_share_a_line(belief, told) {
           is_disproved(facts, told.id)
         }
       }

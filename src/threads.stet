@@ -1,10 +1,10 @@
 // How each fact is tied to the others, for the writers to check.
-import /share/disproofs { Ties }
+import /share/disproofs
 import /share/story { Fact }
-import /share/twists { Twist }
+import /share/ties { Ties }
 
-// `loose_ends` has the beliefs that this fact overturns but doesn't tick or replace, which a viewer
-// may therefore keep.
+// `loose_ends` has the beliefs that this fact should tick, but doesn't tick or replace, which a
+// viewer may therefore keep.
 pub data Thread {
   fact: Fact,
   disproves: List<Fact>,
@@ -26,13 +26,15 @@ pub fn threads_of(all_facts: [Fact], is_wanted: fn(Fact) -> Bool) -> List<Thread
 fn Thread.new(all_facts: [Fact], ties: Ties, at: Int) -> Thread {
   (earlier, fact) = (all_facts[..at], all_facts[at])
   disproved = List.filled_by(at, i => i).filter(i => ties.against[i].has(at))
-  twist = Twist { about_id: fact.about.id, face_id: fact.really?.id, ticked: fact.disproves }
-  overturned = twist.overturned(earlier, ties, disproved)
+  twist = fact.twist()
+  called_for = ties.called_for(twist, earlier, disproved)
   Thread {
     fact,
     disproves: disproved.map(i => earlier[i]),
     disproved_by: ties.against[at].map(i => all_facts[i]),
-    loose_ends: overturned.filter(it => not fact.corrects(it) and can_outlast(all_facts, it, fact)),
+    loose_ends: called_for.filter(
+      it => not twist.corrects(it) and can_outlast(all_facts, it, fact)
+    ),
   }
 }
 

@@ -202,10 +202,8 @@ test "heeding the warnings crosses out no other fact that any viewer would keep"
 test "the form names just what the saved fact will cross out" (plot: Plot) {
   facts = story_of(plot)
   for at, thread in threads_of(facts, _ => true) {
-    Fact { about, really, disproves, .. } = thread.fact
-    twist = Twist { about_id: about.id, face_id: really?.id, ticked: disproves }
-    offered = facts[..at].filter(it => it.names(about.id))
-    expect twist.crossed_out(offered, Ties(offered)) == thread.disproves
+    offered = facts[..at].filter(it => it.names(thread.fact.about.id))
+    expect Ties(offered).crossed_out_by(thread.fact.twist(), offered) == thread.disproves
   }
 }
 

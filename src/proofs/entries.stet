@@ -189,7 +189,7 @@ proof fn picking_beliefs(crossed_out: [CrossedOut], wants_line: fn(Line) -> Bool
 
 proof fn a_copy_falls_too(facts: [Fact], at: Int, belief: Fact, told: Fact) {
   require 0 <= at < facts.size and facts[..at].has(belief) and facts[..at].has(told)
-  require facts[at].corrects(belief) and belief.about.id == told.about.id
+  require facts[at].twist().corrects(belief) and belief.about.id == told.about.id
   require belief.really?.id == told.really?.id
     and disproofs.have_one_wording(belief.text, told.text)
 

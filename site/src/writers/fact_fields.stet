@@ -2,9 +2,8 @@
 import editing { Draft }
 import text_search
 import widgets/combobox { Option }
-import /share/disproofs { Ties }
-import /share/story { Character, Fact, FactDetails }
-import /share/twists { Twist }
+import /share/story { Character, Fact, FactDetails, Twist }
+import /share/ties { Ties }
 import /src/cast
 import /src/episodes
 import /src/facts
@@ -78,9 +77,9 @@ view DisproofFields(edit draft: Draft<FactDetails>, saved: read Fact?, story_ord
   live strays = @ticked.filter(id => not @known.any(it => it.id == id))
   live twist = Twist { about_id: @character_id, face_id: @face_id, ticked: @ticked }
   live ties = Ties(@earlier)
-  live replaced = Twist { ..@twist, ticked: [] }.crossed_out(@earlier, @ties)
+  live replaced = @ties.crossed_out_by(Twist { ..@twist, ticked: [] }, @earlier)
   live replaced_ids = Set.of(@replaced.map(it => it.id))
-  live by_ticks = @twist.crossed_out(@earlier, @ties).filter(it => not @replaced_ids.has(it.id))
+  live by_ticks = @ties.crossed_out_by(@twist, @earlier).filter(it => not @replaced_ids.has(it.id))
 
   // The boxes that the form has ticked, and the writer hasn't touched since. Each is only ticked
   // while one of the writer's own calls for it.
@@ -92,7 +91,7 @@ view DisproofFields(edit draft: Draft<FactDetails>, saved: read Fact?, story_ord
   // What a belief repeats or had replaced is usually false too, and a viewer may see only that.
   fn called_for(ids: [Text]) -> List<Text> {
     disproved = ids.filter_map(id => @earlier_ids.find(id))
-    Twist { ..@twist, ticked: @own }.overturned(@earlier, @ties, disproved).map(it => it.id)
+    @ties.called_for(Twist { ..@twist, ticked: @own }, @earlier, disproved).map(it => it.id)
   }
 
   fn note_click(id: Text, is_ticked: Bool) {
