@@ -2,6 +2,7 @@
 part proofs/disproofs
 
 import unicode
+import ./index { Index }
 import ./story { Fact, Topic }
 
 // A tick counts wherever it points, though the server only saves one on an earlier fact.
@@ -72,7 +73,7 @@ pub type Corrections = Map<Text, List<Int>>
 pub fn corrections(facts: [Fact]) -> Corrections {
   claim every id: Text { result.has(id) == is_disproved(facts, id) }
 
-  beliefs = Beliefs(facts)
+  suspects = Suspects(facts)
   var found = Corrections()
   for at, fact in facts {
     invariant every id: Text {
@@ -89,7 +90,7 @@ pub fn corrections(facts: [Fact]) -> Corrections {
     }
 
     spec ticked = found
-    fallen = beliefs.disproved_by(facts, at)
+    fallen = suspects.overturned_by(facts, at)
     for done, earlier in fallen {
       invariant every id: Text {
         found.has(id) == (ticked.has(id) or any i in fallen[..done] { facts[i].id == id })
@@ -112,29 +113,37 @@ fn note(edit found: Corrections, id: Str, at: Int) {
 }
 
 // The positions of the facts that may be disproved, so that no fact has to look through them all.
-data Beliefs {
+data Suspects {
   by_id: Index<Text>,
   by_mask: Index<Text>,
   by_topic: Index<Int>,
   topic_numbers: List<Int?>,
 }
 
-fn Beliefs.new(facts: [Fact]) -> Beliefs {
+fn Suspects.new(facts: [Fact]) -> Suspects {
   claim result.hold(facts)
 
-  // Wording is slow to compare, so that's only done for characters with a belief that's ticked.
   ticked = Set.of(facts.flat_map(it => it.disproves))
-  doubted = Set.of(facts.filter(it => ticked.has(it.id)).map(it => it.about.id))
-  topic_numbers = numbered(facts.map(it => {
-    if it.really is none and not doubted.has(it.about.id) { none } else { some(it.topic()) }
-  }))
-
-  Beliefs {
-    by_id: index_of(facts.map(it => if ticked.has(it.id) { some(it.id) } else { none })),
-    by_mask: index_of(facts.map(it => if it.really is none { none } else { some(it.about.id) })),
-    by_topic: index_of(topic_numbers),
+  prove every id: Text { ticked.has(id) == is_ticked(facts, id) }
+  topic_numbers = number_doubted_topics(facts, ticked)
+  Suspects {
+    by_id: Index(facts, it => if ticked.has(it.id) { some(it.id) } else { none }),
+    by_mask: Index(facts, it => if it.really is none { none } else { some(it.about.id) }),
+    by_topic: Index(topic_numbers, it => it),
     topic_numbers,
   }
+}
+
+// Wording is slow to compare, so that's only done for characters with a belief that's ticked.
+fn number_doubted_topics(facts: [Fact], ticked: Set<Text>) -> List<Int?> {
+  proved require every id: Text { ticked.has(id) == is_ticked(facts, id) }
+
+  claim are_numbered_by_topic(facts, result)
+
+  doubted = Set.of(facts.filter(it => ticked.has(it.id)).map(it => it.about.id))
+  numbered(facts.map(it => {
+    if it.really is none and not doubted.has(it.about.id) { none } else { some(it.topic()) }
+  }))
 }
 
 // A number is quicker to compare than the topic that it stands for.
@@ -144,7 +153,7 @@ pub fn numbered(topics: [Topic?]) -> List<Int?> {
 }
 
 // The positions of the facts that the one at `at` ticks or replaces, and of their repeats.
-fn Beliefs.disproved_by(self, facts: [Fact], at: Int) -> List<Int> {
+fn Suspects.overturned_by(self, facts: [Fact], at: Int) -> List<Int> {
   proved require @hold(facts) and 0 <= at < facts.size
 
   claim every i: Int {
@@ -154,11 +163,11 @@ fn Beliefs.disproved_by(self, facts: [Fact], at: Int) -> List<Int> {
   fact = facts[at]
   if fact.disproves.is_empty() and fact.really is none { return [] }
   twist = fact.twist()
-  ticked = look_up(@by_id, fact.disproves)
-  same_mask = if fact.really is none { [] } else { look_up(@by_mask, [fact.about.id]) }
+  ticked = @by_id.look_up(fact.disproves)
+  same_mask = if fact.really is none { [] } else { @by_mask.look_up([fact.about.id]) }
   corrected = (ticked + same_mask).filter(i => i < at and twist.corrects(facts[i]))
   topics = Set.of(corrected.filter_map(i => @topic_numbers[i])).keys()
-  repeats = look_up(@by_topic, topics)
+  repeats = @by_topic.look_up(topics)
 
   // To share a number with a corrected fact is to say the same.
   prove every i in 0..at { corrected.has(i) == twist.corrects(facts[i]) }
@@ -183,44 +192,4 @@ fn Beliefs.disproved_by(self, facts: [Fact], at: Int) -> List<Int> {
   }
 
   repeats.filter(i => i < at)
-}
-
-type Index<K> = Map<K, List<Int>>
-
-fn index_of<K: Key + Copy>(keys: [K?]) -> Index<K> {
-  claim every key: K {
-    every i: Int {
-      is_filed(result, key, i) == (0 <= i < keys.size and keys[i] == some(key))
-    }
-  }
-
-  var index = Index<K>()
-  for at, it in keys {
-    invariant every key: K {
-      every i: Int {
-        is_filed(index, key, i) == (0 <= i < at and keys[i] == some(key))
-      }
-    }
-
-    if it is some(key) { index.get_or_insert(key, []).push(at) }
-  }
-
-  index
-}
-
-fn look_up<K: Key>(index: Index<K>, keys: [K]) -> List<Int> {
-  claim every i: Int {
-    result.has(i) == any key in keys { is_filed(index, key, i) }
-  }
-
-  var found = List<Int>()
-  for done, key in keys {
-    invariant every i: Int {
-      found.has(i) == any it in keys[..done] { is_filed(index, it, i) }
-    }
-
-    if index.get(key) is some(positions) { found.extend(positions) }
-  }
-
-  found
 }

@@ -4,6 +4,7 @@ part proofs/entries
 
 import unicode
 import /share/disproofs { Corrections, corrections, is_disproved }
+import /share/index { Index }
 import /share/story { Character, Episode, Fact }
 import ./identities { Identities, have_one_face, is_unmasked, never_cross }
 import ./learned { Learned, Names }
@@ -202,16 +203,21 @@ fn everyone_named(facts: [Fact]) -> List<Character> {
   cast
 }
 
-// Where to find all that goes in each entry, so that no entry has to look through the rest.
-data Files { followers: Index, facts: Index, crossed_out: Index }
+// Where to find all that goes in each entry, by its lead's id. A line only goes in two entries if
+// it's an unmasking that has been disproved.
+data Files { followers: Index<Text>, facts: Index<Text>, crossed_out: Index<Text> }
 
 fn Files.new(cast: [Character], who: Identities, known: Knowledge) -> Files {
   claim result.hold(cast, who, known)
 
   Files {
-    followers: index_by(cast, it => (who.lead_of(it.id), who.lead_of(it.id))),
-    facts: index_by(known.facts, line => line.leads(who)),
-    crossed_out: index_by(known.crossed_out, it => it.belief.leads(who)),
+    followers: Index(cast, it => some(who.lead_of(it.id))),
+    facts: Index(known.facts, line => line.own_lead(who), also_by: line => line.face_lead(who)),
+    crossed_out: Index(
+      known.crossed_out,
+      it => it.belief.own_lead(who),
+      also_by: it => it.belief.face_lead(who),
+    ),
   }
 }
 
@@ -220,49 +226,17 @@ fn Files.entry_for(self, lead: Character, cast: [Character], known: Knowledge) -
 
   Entry {
     lead,
-    aliases: look_up(cast, @followers, lead.id).filter(it => it.id != lead.id),
+    aliases: @followers.pick(lead.id, cast).filter(it => it.id != lead.id),
     known: Knowledge {
-      facts: look_up(known.facts, @facts, lead.id),
-      crossed_out: look_up(known.crossed_out, @crossed_out, lead.id),
+      facts: @facts.pick(lead.id, known.facts),
+      crossed_out: @crossed_out.pick(lead.id, known.crossed_out),
     },
   }
 }
 
-// Positions in a list, by a lead's id.
-type Index = Map<Text, List<Int>>
+fn Line.own_lead(self, who: Identities) -> Text? { who.lead_of(@about.id) }
 
-// Files each item under both of its leads, or once if they're the same.
-fn index_by<T: Copy + Equal>(items: [T], leads_of: fn(T) -> (Text, Text)) -> Index {
-  claim every id: Text {
-    filed_under(id, items, result)
-      == items.filter(it => leads_of(it).0 == id or leads_of(it).1 == id)
-  }
-
-  var index = Index()
-  for at, item in items {
-    invariant every id: Text {
-      filed_under(id, items, index)
-        == items[..at].filter(it => leads_of(it).0 == id or leads_of(it).1 == id)
-    }
-
-    (first, second) = leads_of(item)
-    index.get_or_insert(first, []).push(at)
-    if second != first { index.get_or_insert(second, []).push(at) }
-  }
-
-  index
-}
-
-fn look_up<T: Copy>(items: [T], index: Index, lead_id: Text) -> List<T> {
-  claim result == filed_under(lead_id, items, index)
-
-  (index.get(lead_id) else []).map(at => copy items[at])
-}
-
-// The entries that this goes in, which are only two for an unmasking that has been disproved.
-fn Line.leads(self, who: Identities) -> (Text, Text) {
-  (who.lead_of(@about.id), who.lead_of(@really?.id else @about.id))
-}
+fn Line.face_lead(self, who: Identities) -> Text? { who.lead_of(try @really?.id) }
 
 fn Knowledge.only(self, is_wanted: fn(Line) -> Bool) -> Knowledge {
   Knowledge {

@@ -1,22 +1,17 @@
 // What the steps in `corrections` and its helpers mean.
 part of disproofs
 
-spec fn is_filed<K: Key>(index: Index<K>, key: K, at: Int) -> Bool {
-  index.get(key) is some(positions) and positions.has(at)
-}
-
-spec fn Beliefs.hold(self, facts: [Fact]) -> Bool {
+spec fn Suspects.hold(self, facts: [Fact]) -> Bool {
   (every key: Text {
     every i: Int {
-      is_filed(@by_id, key, i)
-          == (0 <= i < facts.size and facts[i].id == key and is_ticked(facts, key))
-        and is_filed(@by_mask, key, i)
+      @by_id.has(key, i) == (0 <= i < facts.size and facts[i].id == key and is_ticked(facts, key))
+        and @by_mask.has(key, i)
           == (0 <= i < facts.size and facts[i].really is not none and facts[i].about.id == key)
     }
   })
     and (every number: Int {
       every i: Int {
-        is_filed(@by_topic, number, i)
+        @by_topic.has(number, i)
           == (0 <= i < @topic_numbers.size and @topic_numbers[i] == some(number))
       }
     })

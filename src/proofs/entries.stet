@@ -43,28 +43,24 @@ spec fn Line.names_only(self, cast: [Character]) -> Bool {
 }
 
 spec fn Line.is_filed_under(self, lead_id: Text, who: Identities) -> Bool {
-  @leads(who).0 == lead_id or @leads(who).1 == lead_id
-}
-
-spec fn filed_under<T: Copy>(lead_id: Text, items: [T], index: Index) -> [T] {
-  (index.get(lead_id) else []).filter_map(at => items.get(at))
+  @own_lead(who) == lead_id or @face_lead(who) == lead_id
 }
 
 spec fn Files.hold(self, cast: [Character], who: Identities, known: Knowledge) -> Bool {
   every id: Text {
-    filed_under(id, cast, @followers) == cast.filter(it => who.lead_of(it.id) == id)
-      and filed_under(id, known.facts, @facts)
+    @followers.filed_under(id, cast) == cast.filter(it => who.lead_of(it.id) == id)
+      and @facts.filed_under(id, known.facts)
         == known.facts.filter(line => line.is_filed_under(id, who))
-      and filed_under(id, known.crossed_out, @crossed_out)
+      and @crossed_out.filed_under(id, known.crossed_out)
         == known.crossed_out.filter(it => it.belief.is_filed_under(id, who))
   }
 }
 
 spec fn Files.make(self, entry: Entry, cast: [Character], known: Knowledge) -> Bool {
   id = entry.lead.id
-  entry.aliases == filed_under(id, cast, @followers).filter(it => it.id != id)
-    and entry.known.facts == filed_under(id, known.facts, @facts)
-    and entry.known.crossed_out == filed_under(id, known.crossed_out, @crossed_out)
+  entry.aliases == @followers.filed_under(id, cast).filter(it => it.id != id)
+    and entry.known.facts == @facts.filed_under(id, known.facts)
+    and entry.known.crossed_out == @crossed_out.filed_under(id, known.crossed_out)
 }
 
 proof fn filed_entry_is_whole(
