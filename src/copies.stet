@@ -3,8 +3,9 @@
 part proofs/copies
 
 import unicode
-import /share/story { Episode }
-import ./entries { CrossedOut, Entry, Knowledge, Line, line_for }
+import /share/disproofs { have_one_wording, is_disproved }
+import /share/story { Episode, Fact }
+import ./entries { CrossedOut, Entry, Knowledge, Line, learned_from, line_for }
 import ./learned { Learned }
 
 // `entry` has a line for each fact, in the story's order.
@@ -119,7 +120,25 @@ fn each_once(episodes: [Episode]) -> List<Episode> {
   Set.of(episodes).keys()
 }
 
+// A promise that `Gist` and `Topic` agree where it matters. Once a fact corrects a belief, nothing
+// before it that would share that belief's line is among the facts that `Knowledge.new` gives.
+pub proof fn copies_fall_together(facts: [Fact], at: Int, belief: Fact, told: Fact) {
+  require 0 <= at < facts.size and facts[..at].has(belief) and facts[..at].has(told)
+  require facts[at].twist().corrects(belief) and would_share_a_line(belief, told)
+
+  claim not learned_from(facts).standing.map(line_for).has(line_for(told))
+
+  prove have_one_wording(belief.text, told.text)
+  prove is_disproved(facts, told.id)
+}
+
 // ## What the claims mean
+
+spec fn would_share_a_line(one: Fact, other: Fact) -> Bool {
+  unicode.name_key(one.text) returns _
+    and unicode.name_key(other.text) returns _
+    and point_of(line_for(one)) == point_of(line_for(other))
+}
 
 // Facts are copies if they make the same point.
 pub spec fn point_of(line: Line) -> (Text, Text, Text?) {

@@ -1,14 +1,15 @@
 // Turns the facts that a viewer knows into the entries of their guide. Nothing here can read the
 // store, so an entry depends on those facts alone.
+//
+// `build` and `revealed_in` claim just what an entry and a recap hold. The other claims here are
+// steps toward those.
 part proofs/entries
 
-import unicode
 import /share/disproofs { Corrections, corrections, is_disproved }
 import /share/index { Index }
 import /share/story { Character, Episode, Fact }
 import ./identities { Identities, have_one_face, is_unmasked, never_cross }
 import ./learned { Learned, Names }
-import ./copies { point_of }
 
 // A fact as a viewer is sent it, which doesn't say whether it disproves anything.
 pub data Line {
@@ -41,34 +42,8 @@ pub data Knowledge { facts: List<Line>, crossed_out: List<CrossedOut> }
 pub fn Knowledge.new(facts: [Fact], disproved: Corrections) -> Knowledge {
   proved require every id: Text { disproved.has(id) == is_disproved(facts, id) }
 
-  // A belief that any known fact disproves is never given as a fact.
-  claim every line in result.facts { not is_disproved(facts, line.id) }
-
-  // Nor is anything before that fact which would share a line with the belief.
-  claim every at, twist in facts {
-    every belief in facts[..at] {
-      every told in facts[..at] {
-        if twist.twist().corrects(belief) and would_share_a_line(belief, told) {
-          not result.facts.has(line_for(told))
-        }
-      }
-    }
-  }
-
   claim result.facts == learned_from(facts).standing.map(line_for)
   claim result.crossed_out.map(it => it.belief) == learned_from(facts).disproved.map(line_for)
-
-  prove every at, twist in facts {
-    every belief in facts[..at] {
-      every told in facts[..at] {
-        if twist.twist().corrects(belief) and would_share_a_line(belief, told) {
-          is_disproved(facts, told.id)
-        }
-      }
-    }
-  } by {
-    a_copy_falls_too(facts, at, belief, told)
-  }
 
   Knowledge {
     facts: still_standing(facts, disproved).map(it => Line(it)),
@@ -80,16 +55,6 @@ pub data Entry { lead: Character, aliases: List<Character>, known: Knowledge }
 
 // `facts` is in the story's order. The order in which they were learned makes no difference.
 pub fn build(facts: [Fact]) -> List<Entry> {
-  // A belief that any known fact disproves is never given as a fact.
-  claim every entry in result {
-    every line in entry.known.facts { not is_disproved(facts, line.id) }
-  }
-
-  // Every other name in an entry has been unmasked, so two people who haven't never share one.
-  claim every entry in result {
-    every alias in entry.aliases { is_unmasked(facts, alias.id) }
-  }
-
   claim is_guide_to(result, learned_from(facts))
 
   disproved = corrections(facts)
@@ -112,7 +77,6 @@ pub fn build(facts: [Fact]) -> List<Entry> {
 }
 
 pub fn revealed_in(facts: [Fact], episode_id: Text) -> Knowledge {
-  claim every line in result.facts { not is_disproved(facts, line.id) }
   claim result.shows(learned_from(facts).in_episode(episode_id))
 
   known = Knowledge(facts, corrections(facts))
@@ -123,10 +87,6 @@ pub fn revealed_in(facts: [Fact], episode_id: Text) -> Knowledge {
 // Gives an entry to each lead in the cast.
 fn group(cast: [Character], who: Identities, known: Knowledge) -> List<Entry> {
   proved require has_each_once(cast) and has_every_lead(cast, who) and known.names_only(cast)
-
-  claim every entry in result {
-    every line in entry.known.facts { known.facts.any(it => it.id == line.id) }
-  }
 
   claim every entry in result { are_followers(entry.names(), cast, who) }
   claim every entry in result { entry.has_its_lines(known) }
@@ -273,12 +233,6 @@ pub spec fn learned_from(facts: [Fact]) -> Learned {
 pub spec fn line_for(fact: Fact) -> Line {
   Fact { id, episode, about, text, really, .. } = fact
   Line { id, episode, about, text, really }
-}
-
-spec fn would_share_a_line(one: Fact, other: Fact) -> Bool {
-  unicode.name_key(one.text) returns _
-    and unicode.name_key(other.text) returns _
-    and point_of(line_for(one)) == point_of(line_for(other))
 }
 
 pub spec fn Entry.names(self) -> Names { Names { lead: @lead, aliases: @aliases } }

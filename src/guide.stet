@@ -1,7 +1,8 @@
 // A viewer's own guide. Each answer is made only from the episodes that they've checked off.
 //
-// The claims go by the saved rows. Some need the story's order to have no ties, so they begin with
-// `has_unique_numbers`, which state.stet proves of every store.
+// The queries' claims are promises, and go by the saved rows. Those that say just what an answer
+// holds need the story's order to have no ties, so they begin with `has_unique_numbers`, which
+// state.stet proves of every store. After them come the harms, which are at the end of this file.
 part proofs/guide
 
 import calls
@@ -19,10 +20,6 @@ import ./state { State }
 
 // A blank search finds every entry.
 export query search(user: User, db: State, typed: Text) -> List<Card> {
-  claim if succeeds {
-    every card in result { are_all_masks(db, user, card.aliases) }
-  }
-
   spec learned = learned_by(db, user.id)
   claim succeeds
   claim if db.has_unique_numbers() and succeeds {
@@ -46,6 +43,10 @@ export query search(user: User, db: State, typed: Text) -> List<Card> {
     }
   }
 
+  claim if succeeds {
+    every card in result { are_all_masks(db, user, card.aliases) }
+  }
+
   guide = own_entries(db, user)
   found = cards.search(guide, typed)
   prove every card in found {
@@ -63,9 +64,6 @@ export query search(user: User, db: State, typed: Text) -> List<Card> {
 
 // A character whom the viewer hasn't met gets the same refusal as one who doesn't exist.
 export query entry(user: User, db: State, character_id: Text) -> Entry {
-  claim if succeeds { nothing_disproved(db, user, result.known) }
-  claim if succeeds { are_all_masks(db, user, result.aliases) }
-
   spec learned = learned_by(db, user.id)
   claim if db.has_unique_numbers() { succeeds == learned.has_met(character_id) }
   claim if db.has_unique_numbers() and succeeds {
@@ -73,6 +71,9 @@ export query entry(user: User, db: State, character_id: Text) -> Entry {
       and result.names().are_one_person(learned.standing)
       and copies.shows_once(result.known, learned.about(result.names()))
   }
+
+  claim if succeeds { nothing_disproved(db, user, result.known) }
+  claim if succeeds { are_all_masks(db, user, result.aliases) }
 
   found = own_entries(db, user).first_where(it => it.goes_by(character_id))
     else fail calls.not_found("There's nobody like that in the episodes you've checked off.")
@@ -90,12 +91,12 @@ pub data Recap { episode: Episode, known: Knowledge }
 
 // What one episode revealed, in the light of all the others that the viewer has seen.
 export query recap(user: User, db: State, episode_id: Text) -> Recap {
-  claim if succeeds { nothing_disproved(db, user, result.known) }
-
   claim succeeds == (has_checked_off(db, user.id, episode_id) and db.episodes.has(episode_id))
   claim if db.has_unique_numbers() and succeeds {
     result.known.shows(learned_by(db, user.id).in_episode(episode_id))
   }
+
+  claim if succeeds { nothing_disproved(db, user, result.known) }
 
   episode = access.seen_episode(db, user, episode_id)
   facts = access.known_facts(db, user)
@@ -110,13 +111,15 @@ export query recap(user: User, db: State, episode_id: Text) -> Recap {
   Recap { episode, known }
 }
 
+// These claims are steps toward those of `search` and `entry`.
 fn own_entries(db: State, user: User) -> List<Entry> {
+  claim if db.has_unique_numbers() { entries.is_guide_to(result, learned_by(db, user.id)) }
   claim every it in result { nothing_disproved(db, user, it.known) }
   claim every it in result { are_all_masks(db, user, it.aliases) }
-  claim if db.has_unique_numbers() { entries.is_guide_to(result, learned_by(db, user.id)) }
 
   facts = access.known_facts(db, user)
   guide = entries.build(facts)
+  prove every it in guide { does_no_harm(it, facts) } by { exact_entry_does_no_harm(it, facts) }
   prove if db.has_unique_numbers() { entries.is_guide_to(guide, learned_by(db, user.id)) } by {
     learns_the_saved_rows(db, user.id, facts)
     guide_in_any_order(guide, learned_from(facts), learned_by(db, user.id))
@@ -124,6 +127,11 @@ fn own_entries(db: State, user: User) -> List<Entry> {
 
   guide
 }
+
+// ## Two harms
+//
+// These add two things to the exact claims. They hold even if two episodes share a number, and they
+// don't go through `Learned` or `Names`, so a slip in those couldn't hide either harm.
 
 // Whatever else is checked off, and whenever it was, a disproved belief isn't given as a fact.
 spec fn nothing_disproved(db: State, user: User, known: Knowledge) -> Bool {

@@ -182,12 +182,3 @@ proof fn picking_beliefs(crossed_out: [CrossedOut], wants_line: fn(Line) -> Bool
   claim crossed_out.filter(it => wants_line(it.belief)).map(it => it.belief)
     == crossed_out.map(it => it.belief).filter(wants_line)
 }
-
-proof fn a_copy_falls_too(facts: [Fact], at: Int, belief: Fact, told: Fact) {
-  require 0 <= at < facts.size and facts[..at].has(belief) and facts[..at].has(told)
-  require facts[at].twist().corrects(belief) and belief.about.id == told.about.id
-  require belief.really?.id == told.really?.id
-    and disproofs.have_one_wording(belief.text, told.text)
-
-  claim is_disproved(facts, told.id)
-}

@@ -33,6 +33,18 @@ proof fn learns_the_saved_rows(db: State, user_id: Text, facts: [Fact]) {
   permutation_filter(facts, saved, it => not seen.knows_is_false(db, user_id, it.id))
 }
 
+spec fn does_no_harm(shown: Entry, facts: [Fact]) -> Bool {
+  (every line in shown.known.facts { not is_disproved(facts, line.id) })
+    and every alias in shown.aliases { is_unmasked(facts, alias.id) }
+}
+
+proof fn exact_entry_does_no_harm(shown: Entry, facts: [Fact]) {
+  require shown.has_its_facts(learned_from(facts))
+  require shown.names().go_by_the_face(learned_from(facts).standing)
+
+  claim does_no_harm(shown, facts)
+}
+
 proof fn guide_in_any_order(guide: [Entry], one: Learned, other: Learned) {
   require are_reordered(one, other) and entries.is_guide_to(guide, one)
 
