@@ -1,24 +1,18 @@
 // Who may see what. Queries and mutations get their rows from these functions. One that takes
 // `Staff` is for writers, since the server gives that to nobody else.
-part proofs/access
-
 import calls
 import text_search
 import server/backend { Staff, User }
 import server/private_rows
-import server/store
-import ./state { Checklist, SavedCharacter, SavedEpisode, SavedOrder, State }
+import ./state { Checklist, SavedEpisode, SavedOrder, State }
 import /share/disproofs { is_disproved, is_overturned }
 import /share/schedule { AirDate, Airing, Premiere, Stage }
 import /share/story { Character, Episode, Fact, Order }
-import ./chapters {
-  Chapter, are_numbered_apart, is_overturned_in, falls_with, flattened, has_each_fact,
-  in_story_order, keeps_every_order, makes_up_no_order,
-}
 import ./continuity { SavedFact }
+import ./scripts { are_distinct, are_read_from, facts_from, has_whole_script, is_in_its_script }
 import ./seen {
-  fact_for, is_overturned_within, has_seen_ticked, has_seen_overturned, is_out_or_kept,
-  saved_air_date, knows_is_false, saved_chapter, saved_checklist, saved_facts,
+  has_seen_overturned, has_seen_ticked, is_out_or_kept, knows_is_false, saved_air_date,
+  saved_checklist, saved_facts,
 }
 
 // ## Checklists
@@ -36,12 +30,10 @@ pub fn checklist(db: State, user: User) -> Checklist {
 pub fn episodes(db: State, _writer: Staff) -> List<Episode> {
   claim every id: Text { result.any(it => it.id == id) == db.episodes.has(id) }
 
-  db.episodes.all_by(it => it.place).to_list().map(((id, saved)) => shown_episode(id, saved))
+  db.episodes.all_by(it => it.place).to_list().map(((id, saved)) => saved.shown(id))
 }
 
-pub fn episode(db: State, _writer: Staff, id: Str) -> Episode {
-  shown_episode(id, saved_episode(db, id))
-}
+pub fn episode(db: State, _writer: Staff, id: Str) -> Episode { saved_episode(db, id).shown(id) }
 
 pub fn premiere(db: State, _writer: Staff, id: Str) -> Premiere { saved_episode(db, id).premiere }
 
@@ -70,7 +62,7 @@ pub fn listed_episodes(db: State, own: Checklist, now: Moment) -> List<Episode> 
   }
 
   rows = listed_rows(db, own, now)
-  in_story = rows.map(row => shown_episode(row.0, row.1)).sorted_by(it => (it.season, it.number))
+  in_story = rows.map(row => row.1.shown(row.0)).sorted_by(it => (it.season, it.number))
   prove every id: Text {
     in_story.any(it => it.id == id) == rows.any(row => row.0 == id)
   }
@@ -121,7 +113,7 @@ pub fn seen_episode(db: State, user: User, id: Str) -> Episode {
     fail calls.forbidden("No peeking! Check that episode off once you've seen it.")
   }
 
-  shown_episode(id, saved_episode(db, id))
+  saved_episode(db, id).shown(id)
 }
 
 fn saved_episode(db: State, id: Str) -> SavedEpisode {
@@ -129,10 +121,6 @@ fn saved_episode(db: State, id: Str) -> SavedEpisode {
 }
 
 pub fn no_such_episode() -> calls.CallError { calls.not_found("That episode has been removed.") }
-
-fn shown_episode(id: Str, saved: SavedEpisode) -> Episode {
-  Episode { id, season: saved.season, number: saved.number, title: saved.title }
-}
 
 // ## Airing orders
 
@@ -198,17 +186,13 @@ fn as_aired(db: State, order_id: Str, in_story: [Episode]) -> List<Episode> {
 
 // In the order of their names.
 pub fn whole_cast(db: State, _writer: Staff) -> List<Character> {
-  everyone = db.characters.all().map(row => shown_character(row.key(), row.value()))
+  everyone = db.characters.all().map(row => row.value().shown(row.key()))
   everyone.sorted_by(it => text_search.fold(it.name))
 }
 
 pub fn character(db: State, _writer: Staff, id: Str) -> Character {
   saved = db.characters.get(id) else fail calls.not_found("That character has been removed.")
-  shown_character(id, saved)
-}
-
-fn shown_character(id: Str, saved: SavedCharacter) -> Character {
-  Character { id, name: saved.name, look: saved.look }
+  saved.shown(id)
 }
 
 // ## Facts
@@ -263,76 +247,5 @@ pub fn fact(db: State, writer: Staff, id: Str) -> Fact {
 }
 
 pub fn script(db: State, _writer: Staff, episode_id: Str) -> List<SavedFact> {
-  chapter(db, episode_id)?.facts else fail no_such_episode()
-}
-
-fn chapter(db: State, id: Str) -> Chapter? {
-  claim identical(result, saved_chapter(db, id))
-
-  Chapter { episode: shown_episode(id, try db.episodes.get(id)), facts: db.open_script(id) }
-}
-
-// What these episodes reveal, in the story's order. Rows are only fetched by their ids, so no other
-// episode is read, and nor is a character that these don't name.
-fn facts_from(db: State, episode_ids: [Text]) -> List<Fact> {
-  claim every it in result { episode_ids.has(it.episode.id) and is_in_its_script(db, it) }
-  claim is_permutation(result, saved_facts(db, episode_ids))
-  claim every id in episode_ids {
-    if db.episodes.has(id) { has_whole_script(db, id, result) }
-  }
-
-  claim every id: Text {
-    (any it in result { it.disproves.has(id) }) == any episode_id in episode_ids {
-      db.episodes.has(episode_id)
-        and any saved in db.saved_script(episode_id) { saved.disproves.has(id) }
-    }
-  }
-
-  claim every id: Text {
-    if is_overturned_within(db, episode_ids, id) { is_overturned(result, id) }
-  }
-
-  claim if db.has_unique_numbers() and are_distinct(episode_ids) {
-    every id: Text {
-      if is_overturned(result, id) { is_overturned_within(db, episode_ids, id) }
-    }
-  }
-
-  claim are_read_from(db, episode_ids, result)
-
-  found = episode_ids.map(id => chapter(db, id))
-  told = in_story_order(found)
-  facts = told.map(((source, saved)) => shown_fact(db.characters, source, saved))
-  prove identical(found, episode_ids.map(id => saved_chapter(db, id)))
-  prove facts == told.map(pair => fact_for(db, pair.0, pair.1))
-  proof has_the_saved_facts(db, episode_ids, found, told, facts)
-  proof has_the_saved_ticks(db, episode_ids, found, told, facts)
-  proof keeps_the_overturned(db, episode_ids, found, told, facts)
-  proof overturns_no_other(db, episode_ids, found, told, facts)
-  facts
-}
-
-// Whether these facts come from the episodes' own rows and their characters', and from no others.
-pub spec fn are_read_from(db: State, episode_ids: [Text], facts: [Fact]) -> Bool {
-  found = episode_ids.map(id => saved_chapter(db, id))
-  in_story_order(found) returns _
-    and facts == in_story_order(found).map(pair => fact_for(db, pair.0, pair.1))
-}
-
-type Cast = store.Table<Text, SavedCharacter>
-
-// This takes only the cast, so that a proof needn't ask whether it reads an episode.
-fn shown_fact(cast: Cast, source: Episode, saved: SavedFact) -> Fact {
-  Fact {
-    id: saved.id,
-    episode: source,
-    about: named_character(cast, saved.character_id),
-    text: saved.text,
-    really: if saved.really_id is some(id) { named_character(cast, id) } else { none },
-    disproves: saved.disproves,
-  }
-}
-
-fn named_character(cast: Cast, id: Str) -> Character {
-  shown_character(id, cast.get(id) else panic("an invariant keeps a fact's characters"))
+  scripts.chapter(db, episode_id)?.facts else fail no_such_episode()
 }

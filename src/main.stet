@@ -17,13 +17,21 @@ import ./no_hints
 import ./no_spoilers
 import ./people
 import ./routes
+import ./scripts
 import ./state { database }
 
 // No query can read a script or a checklist except through access.stet.
 claim never uses private_rows.read_as except [
-  access.chapter,
   access.checklist,
+  scripts.chapter,
   state.State.facts_in,
+]
+
+claim never uses scripts.chapter except [
+  access.all_facts,
+  access.known_facts,
+  access.previewed_facts,
+  access.script,
 ]
 
 fn main() {

@@ -14,6 +14,7 @@ import ./checklist
 import ./entries { Entry }
 import ./guide { Recap }
 import ./premieres
+import ./scripts { are_read_from }
 import ./seen { fact_for, has_checked_off, saved_chapter, saved_checklist }
 import ./state { Checklist, SavedCharacter, SavedEpisode, SavedOrder, Script, State }
 
@@ -198,7 +199,7 @@ fn reply_alike(one: State, other: State, user: User, asked: Text) -> ProofOnly<B
 
 proof fn read_alike(one: State, other: State, ids: [Text], known: [Fact], also_known: [Fact]) {
   require every id in ids { agree_on(one, other, id) }
-  require access.are_read_from(one, ids, known) and access.are_read_from(other, ids, also_known)
+  require are_read_from(one, ids, known) and are_read_from(other, ids, also_known)
 
   claim known == also_known
 

@@ -14,7 +14,7 @@ import ./continuity { SavedFact }
 import ./roles { Role }
 import /share/look { Look }
 import /share/schedule { AirDate, Premiere, Stage }
-import /share/story { CharacterName, EpisodeNumber, OrderName, Season, Title }
+import /share/story { Character, CharacterName, Episode, EpisodeNumber, OrderName, Season, Title }
 
 // A form shows the message that follows each `where`.
 pub type UserName = Text
@@ -33,6 +33,10 @@ pub fn SavedEpisode.stage(self, now: Moment) -> Stage {
   if @premiere.is_out(now) { :out } else if @was_out { :withdrawn } else { :draft }
 }
 
+pub fn SavedEpisode.shown(self, id: Str) -> Episode {
+  Episode { id, season: @season, number: @number, title: @title }
+}
+
 pub data EpisodeIndexes { place: store.Index<(Int, Int)> }
 
 pub EpisodeIndexes is store.Indexes<Text, SavedEpisode> {
@@ -42,6 +46,10 @@ pub EpisodeIndexes is store.Indexes<Text, SavedEpisode> {
 }
 
 pub data SavedCharacter { name: CharacterName, look: Look }
+
+pub fn SavedCharacter.shown(self, id: Str) -> Character {
+  Character { id, name: @name, look: @look }
+}
 
 // All that one episode reveals, in the order that it was written.
 pub data Script { facts: List<SavedFact> }

@@ -1,7 +1,7 @@
 // The steps from how facts are read to what `facts_from` claims of the saved rows.
-part of access
+part of scripts
 
-spec fn has_whole_script(db: State, episode_id: Text, facts: [Fact]) -> Bool {
+pub spec fn has_whole_script(db: State, episode_id: Text, facts: [Fact]) -> Bool {
   every saved in db.saved_script(episode_id) {
     any it in facts {
       it.id == saved.id and it.about.id == saved.character_id and it.really?.id == saved.really_id
@@ -9,11 +9,11 @@ spec fn has_whole_script(db: State, episode_id: Text, facts: [Fact]) -> Bool {
   }
 }
 
-spec fn is_in_its_script(db: State, fact: Fact) -> Bool {
+pub spec fn is_in_its_script(db: State, fact: Fact) -> Bool {
   db.saved_script(fact.episode.id).any(it => it.id == fact.id)
 }
 
-spec fn are_distinct(ids: [Text]) -> Bool {
+pub spec fn are_distinct(ids: [Text]) -> Bool {
   every b in 0..ids.size {
     every a in 0..b { ids[a] != ids[b] }
   }
