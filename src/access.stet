@@ -1,18 +1,19 @@
 // Who may see what. Queries and mutations get their rows from these functions. One that takes
-// `Staff` is for writers, since the server gives that to nobody else.
+// `Staff` is for writers, since the server gives that to nobody else. scripts.stet assembles the
+// facts that are chosen here, and lineups.stet arranges the episodes.
 import calls
 import text_search
 import server/backend { Staff, User }
 import server/private_rows
 import ./state { Checklist, SavedEpisode, SavedOrder, State }
 import /share/disproofs { is_disproved, is_overturned }
-import /share/schedule { AirDate, Airing, Premiere, Stage }
+import /share/schedule { Premiere, Stage }
 import /share/story { Character, Episode, Fact, Order }
 import ./continuity { SavedFact }
 import ./scripts { are_distinct, are_read_from, facts_from, has_whole_script, is_in_its_script }
 import ./seen {
-  has_seen_overturned, has_seen_ticked, is_out_or_kept, knows_is_false, saved_air_date,
-  saved_checklist, saved_facts,
+  has_seen_overturned, has_seen_ticked, is_out_or_kept, knows_is_false, saved_checklist,
+  saved_facts,
 }
 
 // ## Checklists
@@ -26,8 +27,8 @@ pub fn checklist(db: State, user: User) -> Checklist {
 
 // ## Episodes
 
-// Every episode, drafts included, in the story's order.
-pub fn episodes(db: State, _writer: Staff) -> List<Episode> {
+// Every episode, in the story's order.
+pub fn episodes_with_drafts(db: State, _writer: Staff) -> List<Episode> {
   claim every id: Text { result.any(it => it.id == id) == db.episodes.has(id) }
 
   db.episodes.all_by(it => it.place).to_list().map(((id, saved)) => saved.shown(id))
@@ -42,44 +43,27 @@ pub fn stage(db: State, _writer: Staff, now: Moment, id: Str) -> Stage {
   saved_episode(db, id).stage(now)
 }
 
-// The episodes that a viewer may know of, as they air in their order. A writer has no more of them
-// than anyone.
-pub fn listed_airings(db: State, own: Checklist, now: Moment) -> List<Airing> {
-  claim every id: Text {
-    result.any(it => it.episode.id == id) == is_out_or_kept(db, own, now, id)
-  }
-
-  claim every it in result {
-    it.air_date == saved_air_date(db, own.order_id, it.episode.id)
-  }
-
-  with_air_dates(db, own.order_id, listed_episodes(db, own, now))
-}
-
-pub fn listed_episodes(db: State, own: Checklist, now: Moment) -> List<Episode> {
+// The episodes that a viewer may know of. A writer has no more of them than anyone. They're in the
+// order of their ids, since a proof can't tell that a walk by the index gives each just once.
+pub fn episodes_out_or_kept(db: State, own: Checklist, now: Moment) -> List<Episode> {
   claim every id: Text {
     result.any(it => it.id == id) == is_out_or_kept(db, own, now, id)
   }
 
-  rows = listed_rows(db, own, now)
-  in_story = rows.map(row => row.1.shown(row.0)).sorted_by(it => (it.season, it.number))
+  claim every it in result {
+    db.episodes.row(it.id) is some(saved) and it == saved.shown(it.id)
+  }
+
+  claim result.strictly_sorted((a, b) => a.id < b.id)
+
+  rows = db.episodes.all().to_list().filter(row => is_listed(own, now, row.0, row.1))
   prove every id: Text {
-    in_story.any(it => it.id == id) == rows.any(row => row.0 == id)
+    rows.any(row => row.0 == id) == is_out_or_kept(db, own, now, id)
   }
 
-  as_aired(db, own.order_id, in_story)
-}
-
-// This goes by id, since a proof can't tell that a walk by the index gives each episode just once.
-pub fn listed_rows(db: State, own: Checklist, now: Moment) -> List<(Text, SavedEpisode)> {
-  claim every id: Text {
-    result.any(row => row.0 == id) == is_out_or_kept(db, own, now, id)
-  }
-
-  claim every row in result { identical(db.episodes.row(row.0), some(row.1)) }
-  claim result.strictly_sorted((a, b) => a.0 < b.0)
-
-  db.episodes.all().to_list().filter(row => is_listed(own, now, row.0, row.1))
+  listed = rows.map(row => row.1.shown(row.0))
+  prove every i in 0..rows.size { listed[i].id == rows[i].0 }
+  listed
 }
 
 // A draft gets the same refusal as an episode that doesn't exist.
@@ -89,18 +73,6 @@ pub fn check_listed(db: State, own: Checklist, now: Moment, ids: [Text]) {
   if not ids.all(id => db.episodes.get(id) is some(saved) and is_listed(own, now, id, saved)) {
     fail no_such_episode()
   }
-}
-
-// Those of these episodes that have aired in the viewer's order. A draft is refused whatever its
-// air date, since to leave it out would tell it from a made-up id.
-pub fn aired_among(db: State, own: Checklist, now: Moment, ids: [Text]) -> List<Text> {
-  claim if succeeds {
-    result == ids.filter(id => saved_air_date(db, own.order_id, id).has_come(now))
-  }
-
-  check_listed(db, own, now, ids)
-  dates = air_dates(db, own.order_id)
-  ids.filter(id => air_date_in(dates, id).has_come(now))
 }
 
 // Whoever checked an episode off before it was withdrawn keeps it.
@@ -129,6 +101,7 @@ pub fn orders(db: State) -> List<Order> {
   orders_by_id(db).sorted_by(it => text_search.fold(it.name))
 }
 
+// This is only public for no_hints.stet, whose proof has to name the list before it's sorted.
 pub fn orders_by_id(db: State) -> List<Order> {
   claim every order: Order {
     result.has(order) == (db.orders.row(order.id)?.name == order.name)
@@ -141,45 +114,6 @@ pub fn orders_by_id(db: State) -> List<Order> {
 
 pub fn order(db: State, id: Str) -> SavedOrder {
   db.orders.get(id) else fail calls.not_found("That airing order has been removed.")
-}
-
-pub fn airings(db: State, writer: Staff, order_id: Str) -> List<Airing> {
-  with_air_dates(db, order_id, episodes_as_aired(db, writer, order_id))
-}
-
-pub fn air_date(db: State, _writer: Staff, order_id: Str, episode_id: Str) -> AirDate {
-  air_date_in(air_dates(db, order_id), episode_id)
-}
-
-fn with_air_dates(db: State, order_id: Str, shown: [Episode]) -> List<Airing> {
-  claim result
-    == shown.map(episode => Airing { episode, air_date: saved_air_date(db, order_id, episode.id) })
-
-  dates = air_dates(db, order_id)
-  shown.map(episode => Airing { episode, air_date: air_date_in(dates, episode.id) })
-}
-
-// The story's order has none.
-fn air_dates(db: State, order_id: Str) -> Map<Text, AirDate> {
-  db.orders.get(order_id)?.air_dates else Map()
-}
-
-fn air_date_in(dates: Map<Text, AirDate>, episode_id: Str) -> AirDate {
-  dates.get(episode_id) else :with_premiere
-}
-
-pub fn episodes_as_aired(db: State, writer: Staff, order_id: Str) -> List<Episode> {
-  as_aired(db, order_id, episodes(db, writer))
-}
-
-// Episodes that the order hasn't placed go last. If there's no such order, that's all of them.
-fn as_aired(db: State, order_id: Str, in_story: [Episode]) -> List<Episode> {
-  claim every id: Text {
-    result.any(it => it.id == id) == in_story.any(it => it.id == id)
-  }
-
-  placed = Set.of(db.orders.get(order_id)?.episode_ids else [])
-  in_story.sorted_by(it => placed.position(it.id) else placed.size)
 }
 
 // ## Characters
@@ -200,6 +134,8 @@ pub fn character(db: State, _writer: Staff, id: Str) -> Character {
 // All that a viewer may know.
 pub fn known_facts(db: State, user: User) -> List<Fact> {
   claim every it in result { checklist(db, user).seen.has(it.episode.id) }
+
+  // No disproof that they've seen is lost.
   claim every id: Text {
     if has_seen_ticked(db, user.id, id) {
       any it in result { it.disproves.has(id) }
@@ -218,6 +154,7 @@ pub fn known_facts(db: State, user: User) -> List<Fact> {
     }
   }
 
+  // No other row has any effect, which no_spoilers.stet relies on.
   claim are_read_from(db, saved_checklist(db, user.id).seen.keys(), result)
 
   seen_ids = checklist(db, user).seen.keys()

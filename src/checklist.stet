@@ -5,6 +5,7 @@ import server/private_rows { Private }
 import /share/schedule { Airing }
 import /share/story { Episode, Order }
 import ./access
+import ./lineups
 import ./seen { has_checked_off, is_waiting_for, knows_is_false, may_know_of, saved_checklist }
 import ./state { Checklist, State }
 
@@ -29,7 +30,8 @@ export query mine(user: User, now: Now, db: State) -> MyList {
     and every it in result.items { it.is_seen == has_checked_off(db, user.id, it.episode.id) }
 
   own = access.checklist(db, user)
-  listed = access.listed_airings(db, own, now)
+  in_story = lineups.by_number(access.episodes_out_or_kept(db, own, now))
+  listed = lineups.airings(db, own.order_id, in_story)
   here = listed.filter(it => not is_awaited(own, now, it)).map(it => it.episode)
   orders = access.orders(db)
   MyList {
@@ -90,7 +92,11 @@ export mutation catch_up(
   }
 
   own = access.checklist(db, user)
-  new_ids = access.aired_among(db, own, now, episode_ids).filter(id => not own.seen.has(id))
+
+  // A draft is refused even if it hasn't aired, since to skip it would tell it from a made-up id.
+  access.check_listed(db, own, now, episode_ids)
+  new_ids =
+    lineups.aired_among(db, own.order_id, now, episode_ids).filter(id => not own.seen.has(id))
   set_all_seen(user, now, edit db, new_ids, true)
   new_ids
 }

@@ -29,7 +29,7 @@ pub EpisodeRow is fields.Fields
 
 export query list(writer: Staff, now: Now, db: State) -> List<EpisodeRow> {
   var rows = List<EpisodeRow>(), faces = Map<Text, Set<Text>>()
-  for position, episode in access.episodes(db, writer) {
+  for position, episode in access.episodes_with_drafts(db, writer) {
     Episode { id, season, number, title } = episode
     (premiere, script) = (access.premiere(db, writer, id), access.script(db, writer, id))
     rows.push(EpisodeRow {
@@ -52,7 +52,10 @@ export query list(writer: Staff, now: Now, db: State) -> List<EpisodeRow> {
 
 // A query that reads the clock is run again every few seconds, so the costly ones leave this out.
 export query stages(writer: Staff, now: Now, db: State) -> Map<Text, Stage> {
-  Map.of(access.episodes(db, writer), it => (it.id, access.stage(db, writer, now, it.id)))
+  Map.of(
+    access.episodes_with_drafts(db, writer),
+    it => (it.id, access.stage(db, writer, now, it.id)),
+  )
 }
 
 // A twist is a fact that disproves another, as any unmasking does once its mask has had two faces.

@@ -6,6 +6,7 @@ import server/private_rows { Private }
 import /share/schedule { AirDate }
 import ./access
 import ./checklist
+import ./lineups
 import ./no_spoilers { reply }
 import ./seen { has_checked_off, is_out, may_know_of, saved_air_date, saved_checklist }
 import ./state { SavedEpisode, Script, State }
@@ -75,16 +76,20 @@ fn list_alike(one: State, other: State, user: User, now: Now) -> ProofOnly<Bool>
   claim result
 
   own = access.checklist(one, user)
-  (rows, other_rows) = (access.listed_rows(one, own, now), access.listed_rows(other, own, now))
-  proof same_members_sorted(rows, other_rows, (a, b) => a.0 < b.0)
   (listed, also_listed) =
-    (access.listed_episodes(one, own, now), access.listed_episodes(other, own, now))
+    (access.episodes_out_or_kept(one, own, now), access.episodes_out_or_kept(other, own, now))
+  proof same_members_sorted(listed, also_listed, (a, b) => a.id < b.id)
   prove identical(listed, also_listed)
   (orders, other_orders) = (access.orders_by_id(one), access.orders_by_id(other))
   proof same_members_sorted(orders, other_orders, (a, b) => a.id < b.id)
-  prove every it in listed { may_know_of(one, user.id, now, it.id) }
+  in_story = lineups.by_number(listed)
+  (aired, also_aired) =
+    (lineups.as_aired(one, own.order_id, in_story), lineups.as_aired(other, own.order_id, in_story))
+  prove identical(aired, also_aired)
+  prove every it in aired { listed.any(known => known.id == it.id) }
+  prove every it in aired { may_know_of(one, user.id, now, it.id) }
   (airings, other_airings) =
-    (access.listed_airings(one, own, now), access.listed_airings(other, own, now))
+    (lineups.airings(one, own.order_id, in_story), lineups.airings(other, own.order_id, in_story))
   prove identical(airings, other_airings)
   first = reply(() => checklist.mine(user, now, one))
   second = reply(() => checklist.mine(user, now, other))

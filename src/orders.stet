@@ -6,13 +6,15 @@ import server/backend { Staff, Tx }
 import /share/schedule { AirDate, Airing }
 import /share/story { Order, OrderDetails, OrderName }
 import ./access
+import ./lineups
 import ./seen { saved_air_date }
 import ./state { SavedOrder, State }
 
 pub data Lineup { order: Order, airings: List<Airing> }
 
 export query list(writer: Staff, db: State) -> List<Lineup> {
-  access.orders(db).map(order => Lineup { order, airings: access.airings(db, writer, order.id) })
+  in_story = access.episodes_with_drafts(db, writer)
+  access.orders(db).map(order => Lineup { order, airings: lineups.airings(db, order.id, in_story) })
 }
 
 export mutation add(_: Staff, edit db: State, edit tx: Tx, name: OrderName) {
@@ -40,7 +42,8 @@ export mutation move(writer: Staff, edit db: State, id: Text, episode_id: Text, 
 
   saved = access.order(db, id)
   moved = access.episode(db, writer, episode_id)
-  var ids = access.episodes_as_aired(db, writer, id).map(it => it.id).filter(it => it != moved.id)
+  aired = lineups.as_aired(db, id, access.episodes_with_drafts(db, writer))
+  var ids = aired.map(it => it.id).filter(it => it != moved.id)
   place = if before_id is some(next_id) {
     ids.find_where(it => it == next_id)
       else fail calls.invalid("The episodes have changed. Move it again.")
@@ -76,7 +79,7 @@ export mutation set_air_date(
   }
 
   var order = access.order(db, id)
-  air_date = change.over(access.air_date(db, writer, id, episode_id))
+  air_date = change.over(lineups.air_date_in(order.air_dates, episode_id))
   named_ids = [episode_id] + below_ids
   for done, named_id in named_ids {
     invariant every other: Text {

@@ -4,6 +4,7 @@ import /share/story { Episode, Order }
 import ./access
 import ./cards { Card }
 import ./entries { Entry }
+import ./lineups
 import ./copies
 import ./state { State }
 
@@ -16,7 +17,7 @@ pub data Preview {
 }
 
 export query after(writer: Staff, db: State, order_id: Text, count: Int) -> Preview {
-  aired = access.episodes_as_aired(db, writer, order_id)
+  aired = lineups.as_aired(db, order_id, access.episodes_with_drafts(db, writer))
   watched = aired[..count.clamp(0, aired.size)]
   guide = entries.build(access.previewed_facts(db, writer, watched))
   Preview {
