@@ -22,7 +22,7 @@ My guide:
 
 What writers save:
 - Every fact belongs to one episode that exists, and is about characters who exist. Nobody is unmasked as themselves, and no fact is merged or lost because another says the same.
-- A fact only disproves an earlier belief about the same character, which for an unmasking is the mask. A correction that crossed from one name to another would hint that they're one person.
+- A fact only disproves an earlier belief about the same character, and an unmasking only one about its mask. A correction that crossed from one name to another would hint that they're one person.
 - No two episodes have the same season and number, and no airing order is given another's name.
 
 ## Other rules
