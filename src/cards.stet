@@ -2,9 +2,9 @@
 import text_search
 import /share/searching { search_words }
 import /share/story { Character }
+import ./copies { beliefs_in, line_count }
 import ./entries { Entry, Line, line_for }
 import ./learned { Learned, Names }
-import ./copies { beliefs_in, line_count }
 
 pub data Excerpt { text: Text, is_crossed_out: Bool }
 

@@ -2,7 +2,8 @@
 //
 // The queries' claims are promises, and go by the saved rows. Those that say just what an answer
 // holds need the story's order to have no ties, so they begin with `has_unique_numbers`, which
-// state.stet proves of every store. After them come the harms, which are at the end of this file.
+// state.stet proves of every store. Any after those rule out a harm that the end of this file
+// defines.
 part proofs/guide
 
 import calls
@@ -11,10 +12,10 @@ import /share/searching { search_words }
 import /share/story { Character, Episode }
 import ./access
 import ./cards { Card }
+import ./copies
 import ./entries { Entry, Knowledge, learned_from }
 import ./identities { is_unmasked }
 import ./learned { Learned, Names }
-import ./copies
 import ./seen { has_checked_off, learned_by }
 import ./state { State }
 

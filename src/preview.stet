@@ -3,9 +3,9 @@ import server/backend { Staff }
 import /share/story { Episode, Order }
 import ./access
 import ./cards { Card }
+import ./copies
 import ./entries { Entry }
 import ./lineups
-import ./copies
 import ./state { State }
 
 pub data Preview {
